@@ -1,12 +1,54 @@
-// A recording is one channel of 16-bit samples.
+// A recording is one channel of 16-bit samples, with an index that makes long spans quick to
+// measure.
+import ./measure { Measure, describes }
 import ./span { Span }
 
-// Samples a second. Browsers can play every rate in this range.
+const block_size = 128
+
+// Samples a second.
 pub type Rate = Int where 8000 <= it <= 192_000
 
-pub data Recording { rate: Rate, samples: List<i16> } where samples.size > 0
+pub type Recording {
+  pub readonly rate: Rate,
+  pub readonly samples: List<i16>,
+  blocks: List<Measure>,
+} where samples.size > 0
+  claim @blocks.size == @samples.size / block_size
+  claim every i, block in @blocks {
+    describes(block, @samples, i * block_size, (i + 1) * block_size)
+  }
+
+pub fn Recording.new(rate: Rate, take samples: List<i16>) -> Recording {
+  require samples.size > 0
+
+  var blocks = List<Measure>()
+  for i in 0..samples.size / block_size {
+    blocks.push(Measure.of(samples, i * block_size, (i + 1) * block_size))
+  }
+
+  Recording { rate, samples, blocks }
+}
 
 pub fn Recording.whole(self) -> Span { Span(0, @samples.size) }
+
+pub fn Recording.measure(self, span: Span) -> Measure {
+  require span.end <= @samples.size
+  claim describes(result, @samples, span.start, span.end)
+
+  var total = Measure {}
+  var at = span.start
+  while at < span.end {
+    invariant at <= span.end and describes(total, @samples, span.start, at)
+
+    block = at / block_size
+    next = min((block + 1) * block_size, span.end)
+    part = if next - at == block_size { @blocks[block] } else { Measure.of(@samples, at, next) }
+    total = total.plus(part)
+    at = next
+  }
+
+  total
+}
 
 // Some converters stop at -32,767 and others at -32,768, so both count.
 pub fn is_full_scale(sample: i16) -> Bool { sample >= 32_767 or sample <= -32_767 }
