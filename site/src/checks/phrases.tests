@@ -1,0 +1,46 @@
+import ../signals { buzz, hiss, tone, zeros }
+
+fn parts(samples: List<i16>) -> List<Text> {
+  recording = Recording(8000, samples)
+  divide(recording, speech_threshold_db(recording)).segments
+    .map(segment => "{segment.part.name} {segment.span.start}..{segment.span.end}")
+}
+
+test "speech and hiss take turns as phrases and pauses" {
+  samples = hiss(100, 30.0) + tone(500) + hiss(400, 30.0) + tone(303)
+  expect parts(samples)
+    == ["pause 0..800", "phrase 800..4800", "pause 4800..8000", "phrase 8000..10424"]
+}
+
+test "a gap is a pause once it lasts 200 ms" {
+  expect parts(tone(300) + hiss(190, 30.0) + tone(300)) == ["phrase 0..6320"]
+  expect parts(tone(300) + hiss(200, 30.0) + tone(300)).size == 3
+}
+
+test "a click doesn't split a pause" {
+  var samples = tone(300) + hiss(300, 30.0) + tone(300)
+  samples[3600] = 20_000
+  expect parts(samples) == ["phrase 0..2400", "pause 2400..4800", "phrase 4800..7200"]
+}
+
+test "the threshold suits a noisy room and a soft voice" {
+  expect parts(tone(500, peak: 16_000.0) + buzz(500, 600)) == ["phrase 0..4000", "pause 4000..8000"]
+  expect parts(tone(500, peak: 400.0) + buzz(500, 3)) == ["phrase 0..4000", "pause 4000..8000"]
+}
+
+test "a recording of just one thing is one segment" {
+  expect parts(tone(500)) == ["phrase 0..4000"]
+  expect parts(hiss(500, 30.0)) == ["pause 0..4000"]
+  expect parts(zeros(500)) == ["pause 0..4000"]
+  expect parts([9000]) == ["phrase 0..1"]
+}
+
+test "each sample is counted once" (first: i16, pieces: List<(Bool, u8)>) {
+  var samples: List<i16> = [first]
+  for (is_speech, length) in pieces {
+    samples += if is_speech { tone(length) } else { zeros(length) }
+  }
+
+  segments = divide(Recording(8000, samples), -38.0).segments
+  expect segments.sum(segment => segment.span.size()) == samples.size
+}
