@@ -53,3 +53,4 @@ pub fn Measure.rms_db(self) -> F64? {
 }
 
 pub fn decibels(amplitude: F64) -> F64 { 20.0 * (amplitude / full_scale).log10() }
+pub fn amplitude(level_db: F64) -> F64 { full_scale * F64(10).pow(level_db / 20.0) }

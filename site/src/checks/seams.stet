@@ -1,0 +1,123 @@
+// Finds likely splices, where steady room tone gives way at once to a different steady room tone.
+//
+// The room tone is cut into short readings, and those from all the pauses go in one row. So a seam
+// that's hidden under a phrase shows too, between the readings on either side of that phrase.
+import ../audio/measure { decibels }
+import ../audio/recording { Recording, samples_in }
+import ../audio/span { Span }
+
+const reading_ms = 25
+const readings_a_side = 5
+const least_step_db = 4.0
+
+// Hiss can change in loudness, or keep its loudness and change how much treble it has.
+pub type Band = whole | treble
+
+// The span is one sample if the change is in the open. Otherwise the change is somewhere in it.
+pub data Seam { span: Span, band: Band, before_db: F64, after_db: F64 }
+
+fn Seam.step_db(self) -> F64 { (@after_db - @before_db).abs() }
+
+data Reading { span: Span, whole_db: F64, treble_db: F64 }
+
+pub fn find(recording: Recording, room_tone: [Span]) -> List<Seam> {
+  readings = room_tone.flat_map(tone => readings_of(recording, tone))
+  var seams = List<Seam>()
+  var at = 0
+  while at < readings.size {
+    if Band.all.filter_map(band => cleanest_step_at(readings, at, band)).first() is some(seam) {
+      is_in_the_open = seam.span.size() == 3 * readings[at].span.size()
+      seams.push(if is_in_the_open { pinpoint(recording.samples, seam) } else { seam })
+      at += readings_a_side
+    }
+
+    at += 1
+  }
+
+  seams
+}
+
+fn readings_of(recording: Recording, tone: Span) -> List<Reading> {
+  size = samples_in(reading_ms, recording.rate)
+  List.filled_by(tone.size() / size, i => {
+    span = Span(tone.start + i * size, tone.start + (i + 1) * size)
+    Reading {
+      span,
+      whole_db: level_db(recording.samples, span, :whole),
+      treble_db: level_db(recording.samples, span, :treble),
+    }
+  })
+}
+
+// The treble is the difference between a sample and the one before it.
+fn power(samples: [i16], at: Int, band: Band) -> F64 {
+  value = match band {
+    :whole => F64(samples[at])
+    :treble => F64(samples[at]) - F64(samples[at - 1])
+  }
+
+  value * value
+}
+
+fn level_db(samples: [i16], span: Span, band: Band) -> F64 {
+  var total = 0.0
+  for at in span.start + 1..span.end { total += power(samples, at, band) }
+
+  // Below half of one step, a 16-bit level says more about rounding than about the room.
+  decibels(max(0.5, (total / F64(span.size() - 1)).sqrt()))
+}
+
+// A step begins to show a reading early, while one side still has some of the other's hiss in it.
+fn cleanest_step_at(readings: [Reading], at: Int, band: Band) -> Seam? {
+  seam = try step_at(readings, at, band)
+  if step_at(readings, at + 1, band) is some(next) and next.step_db() > seam.step_db() {
+    return none
+  }
+
+  seam
+}
+
+// Compares the readings before this one with those after it, since it may straddle the change.
+fn step_at(readings: [Reading], at: Int, band: Band) -> Seam? {
+  if at < readings_a_side or at + readings_a_side >= readings.size { return none }
+  before = levels(readings[at - readings_a_side..at], band)
+  after = levels(readings[at + 1..at + 1 + readings_a_side], band)
+  (before_db, after_db) = (mean(before), mean(after))
+  step = (after_db - before_db).abs()
+
+  // A breath or a fade changes the level too, but it isn't steady on both sides.
+  if step < least_step_db or max(spread(before), spread(after)) > step / 2.0 { return none }
+  Seam {
+    span: Span(readings[at - 1].span.start, readings[at + 1].span.end),
+    band,
+    before_db,
+    after_db,
+  }
+}
+
+fn levels(readings: [Reading], band: Band) -> List<F64> {
+  readings.map(reading => if band is :whole { reading.whole_db } else { reading.treble_db })
+}
+
+fn mean(values: [F64]) -> F64 { values.sum() / F64(values.size) }
+
+fn spread(values: [F64]) -> F64 {
+  var low = values[0], high = values[0]
+  for value in values { (low, high) = (min(low, value), max(high, value)) }
+
+  high - low
+}
+
+// Narrows a seam to the sample that best parts the old hiss from the new. Each sample is evidence
+// for one or the other, and the evidence for the old is at its greatest just before the change.
+fn pinpoint(samples: [i16], seam: Seam) -> Seam {
+  (before, after) =
+    (measure.amplitude(seam.before_db).powi(2), measure.amplitude(seam.after_db).powi(2))
+  var evidence = 0.0, most = 0.0, change = seam.span.start + 1
+  for at in seam.span.start + 1..seam.span.last() {
+    evidence += (after / before).ln() + power(samples, at, seam.band) * (1.0 / after - 1.0 / before)
+    if evidence > most { (most, change) = (evidence, at + 1) }
+  }
+
+  Seam { ..seam, span: Span(change, change + 1) }
+}

@@ -1,0 +1,38 @@
+import ../signals { buzz, hiss, rounded, tone }
+
+fn seams_in(samples: List<i16>) -> List<Seam> {
+  recording = Recording(8000, samples)
+  find(recording, [recording.whole()])
+}
+
+test "a step in the hiss is found at its first new sample, going up or down" {
+  [up, down] =
+    seams_in(buzz(407, 30) + buzz(400, 90) + buzz(400, 30)) else panic("expected two seams")
+  expect (up.span, down.span) == (Span(3256, 3257), Span(6456, 6457))
+  expect (up.before_db.to_fixed(1), up.after_db.to_fixed(1)) == ("-60.8", "-51.2")
+}
+
+test "a step in random hiss is found to within 5 ms" {
+  seed = each(1..=10)
+  [seam] = seams_in(hiss(510, 20.0, seed: seed) + hiss(500, 60.0, seed: -seed))
+    else panic("expected one seam")
+  expect (seam.span.start - 4080).abs() <= 40
+}
+
+test "hiss that changes its tone but not its level is a seam" {
+  dull = List.filled_by(4000, i => if i % 20 < 10 { i16(30) } else { -30 })
+  expect seams_in(buzz(500, 30) + dull).map(seam => seam.band) == [Band.treble]
+}
+
+test "steady hiss, a small step and a fade aren't seams" {
+  expect seams_in(hiss(10_000, 30.0)).is_empty()
+  expect seams_in(buzz(500, 30) + buzz(500, 45)).is_empty()
+  fade = List.filled_by(4000, i => rounded(F64(1 - i % 2 * 2) * 300.0 * (-F64(i) / 1000.0).exp()))
+  expect seams_in(fade).is_empty()
+}
+
+test "a change under a phrase is placed somewhere around that phrase" {
+  recording = Recording(8000, buzz(500, 30) + tone(1000) + buzz(500, 90))
+  [seam] = find(recording, [Span(0, 4000), Span(12_000, 16_000)]) else panic("expected one seam")
+  expect seam.span == Span(3600, 12_200)
+}
