@@ -16,6 +16,11 @@ pub fn Span.has(self, at: Int) -> Bool { @start <= at < @end }
 pub fn Span.contains(self, other: Span) -> Bool { @start <= other.start and other.end <= @end }
 pub fn Span.overlaps(self, other: Span) -> Bool { @start < other.end and other.start < @end }
 
+// Whether the spans overlap, or have fewer than `reach` samples between them.
+pub fn Span.is_near(self, other: Span, reach: Size) -> Bool {
+  @start < other.end + reach and other.start < @end + reach
+}
+
 // Whether each span ends before any later one starts, so that no sample is in two of them.
 pub spec fn are_in_order(spans: [Span]) -> Bool {
   every later in 0..spans.size {

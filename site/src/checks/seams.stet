@@ -18,6 +18,17 @@ pub data Seam { span: Span, band: Band, before_db: F64, after_db: F64 }
 
 fn Seam.step_db(self) -> F64 { (@after_db - @before_db).abs() }
 
+pub fn Seam.describe(self) -> Text {
+  change = match (@band, @after_db > @before_db) {
+    (:whole, true) => "rises by {@step_db().to_fixed(0)} dB"
+    (:whole, false) => "falls by {@step_db().to_fixed(0)} dB"
+    (:treble, true) => "turns brighter"
+    (:treble, false) => "turns duller"
+  }
+
+  if @span.size() == 1 { "Hiss {change}" } else { "Hiss {change} somewhere in here" }
+}
+
 data Reading { span: Span, whole_db: F64, treble_db: F64 }
 
 pub fn find(recording: Recording, room_tone: [Span]) -> List<Seam> {

@@ -1,0 +1,33 @@
+// Writes times and levels as an editor reads them.
+import ./recording { Rate }
+
+// The time at which a sample starts, as in "1:02.345". It's cut short and not rounded, so that a
+// time never points past its sample.
+pub fn timecode(at: Int, rate: Rate, places: Int = 3) -> Text {
+  seconds = at / rate
+  whole = "{seconds / 60}:{(seconds % 60).zero_pad(2)}"
+  if places == 0 { return whole }
+  "{whole}.{(at % rate * Int(10).pow(places) / rate).zero_pad(places)}"
+}
+
+pub fn length(samples: Int, rate: Rate) -> Text {
+  milliseconds = F64(samples) * 1000.0 / F64(rate)
+  if milliseconds >= 999.5 { return "{(milliseconds / 1000.0).to_fixed(2)} s" }
+  "{milliseconds.to_fixed(if milliseconds < 10.0 { 2 } else { 0 })} ms"
+}
+
+pub fn level(level_db: F64?) -> Text {
+  known = level_db else return "silent"
+  digits = known.abs().to_fixed(1)
+  if digits == "0.0" { "0.0 dBFS" } else { "−{digits} dBFS" }
+}
+
+expect timecode(498_765, 8000) == "1:02.345"
+expect timecode(479_999, 8000) == "0:59.999"
+expect timecode(1, 8000, places: 6) == "0:00.000125"
+expect timecode(480_000, 8000, places: 0) == "1:00"
+
+expect [3, 800, 7999, 20_000].map(size => length(size, 8000))
+  == ["0.38 ms", "100 ms", "1.00 s", "2.50 s"]
+
+expect [level(-6.02), level(-0.0003), level(none)] == ["−6.0 dBFS", "0.0 dBFS", "silent"]

@@ -1,0 +1,105 @@
+// Runs every check on a recording. The page's rules are claims on the Report that it shows.
+import ../audio/measure { Measure, square }
+import ../audio/recording { Recording, samples_in }
+import ../audio/span { Span, are_in_order }
+import ../audio/timeline { Timeline }
+import ./clicks
+import ./finding { Finding, Kind }
+import ./flat_tops
+import ./noise
+import ./phrases
+import ./runs { Stuck, is_run }
+import ./seams { Seam }
+
+// The ends of a pause still hold the fading edges of speech.
+const pause_margin_ms = 50
+
+pub type Report {
+  pub readonly recording: Recording,
+  pub readonly threshold_db: F64,
+  pub readonly timeline: Timeline,
+  pub readonly room_tone: List<Span>,
+  pub readonly noise: Measure,
+  pub readonly findings: List<Finding>,
+}
+  // A Timeline covers each of its samples exactly once, and this one has all of the recording's.
+  claim @timeline.size == @recording.samples.size
+  // Each run at full scale is one finding, and so is each run of digital silence.
+  claim lists_each_run(@findings, :clipping, @recording.samples, :at_full_scale)
+  claim lists_each_run(@findings, :silence, @recording.samples, :at_zero)
+  claim every i in 1..@findings.size { @findings[i - 1].span.start <= @findings[i].span.start }
+  // The noise is that of the room tone, with no sample counted twice.
+  claim are_in_order(@room_tone)
+    and every tone in @room_tone { tone.end <= @recording.samples.size }
+  claim @noise.count == @room_tone.sum(tone => tone.size())
+  claim @noise.energy
+    == @room_tone.sum(tone => @recording.samples[tone.start..tone.end].sum(square))
+  // Speech can't make the room seem noisier than it is, and digital silence can't flatter it.
+  claim every tone in @room_tone {
+    any segment in @timeline.segments { segment.part == :pause and segment.span.contains(tone) }
+  }
+  claim every tone in @room_tone {
+    every run: Span {
+      if is_run(@recording.samples, :at_zero, run) { not tone.overlaps(run) }
+    }
+  }
+
+// Whether the findings of one kind are just the runs, with each run listed once.
+spec fn lists_each_run(findings: [Finding], kind: Kind, samples: [i16], stuck: Stuck) -> Bool {
+  (every found in findings {
+    if found.kind == kind { is_run(samples, stuck, found.span) }
+  })
+    and every run: Span {
+      if is_run(samples, stuck, run) { times_listed(findings, kind, run) == 1 }
+    }
+}
+
+spec fn times_listed(findings: [Finding], kind: Kind, span: Span) -> Int {
+  findings.count(found => found.kind == kind and found.span == span)
+}
+
+pub fn Report.new(take recording: Recording) -> Report {
+  threshold_db = phrases.speech_threshold_db(recording)
+  timeline = phrases.divide(recording, threshold_db)
+  var findings = sample_faults(recording)
+  margin = samples_in(pause_margin_ms, recording.rate)
+  room_tone = noise.room_tone(timeline.spans_of(:pause), findings.map(found => found.span), margin)
+  findings += seams.find(recording, room_tone).map(seam_finding)
+  findings.sort_by(found => found.span.start)
+  Report {
+    noise: noise.measure(recording, room_tone),
+    recording,
+    threshold_db,
+    timeline,
+    room_tone,
+    findings,
+  }
+}
+
+// The faults that show in the samples themselves, wherever the pauses are.
+fn sample_faults(recording: Recording) -> List<Finding> {
+  claim lists_each_run(result, :clipping, recording.samples, :at_full_scale)
+  claim lists_each_run(result, :silence, recording.samples, :at_zero)
+
+  clipped = runs.find(recording.samples, :at_full_scale)
+  silent = runs.find(recording.samples, :at_zero)
+  flattened = flat_tops.find(recording.samples)
+
+  // The corners of a flat top are sharp, but they're part of that one fault.
+  tops = clipped + flattened
+  reach = samples_in(1, recording.rate)
+  spikes = clicks.find(recording).filter(click => not tops.any(top => top.is_near(click, reach)))
+
+  findings_at(clipped, :clipping, "Stuck at full scale")
+    + findings_at(silent, :silence, "Every sample is exactly zero")
+    + findings_at(flattened, :flat_top, "Cut flat below full scale")
+    + findings_at(spikes, :click, "Far sharper than the sound around it")
+}
+
+fn findings_at(spans: [Span], kind: Kind, note: Str) -> List<Finding> {
+  spans.map(span => Finding { kind, span, note })
+}
+
+fn seam_finding(seam: Seam) -> Finding {
+  Finding { kind: :seam, span: seam.span, note: seam.describe() }
+}

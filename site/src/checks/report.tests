@@ -1,0 +1,39 @@
+import ../signals { buzz, faulty_take, tone, zeros }
+
+fn listed(samples: List<i16>) -> List<Text> {
+  Report(Recording(8000, samples)).findings
+    .map(found => "{found.kind.name} {found.span.start}-{found.span.last()}")
+}
+
+test "each fault is listed once, in order of time" {
+  expect listed(faulty_take()) == [
+    "clipping 6009-6011",
+    "click 14000-14000",
+    "seam 16000-16000",
+    "flat_top 22008-22012",
+    "silence 35200-36799",
+  ]
+}
+
+test "the noise leaves out speech, the edges of pauses, clicks and digital silence" {
+  report = Report(Recording(8000, faulty_take()))
+  (quiet, loud) = (3200 + 3600 - 1, 3600 + 5600)
+  expect report.noise.count == quiet + loud
+  expect report.noise.energy == quiet * 30 * 30 + loud * 90 * 90
+}
+
+test "a short burst at full scale in a pause isn't also a click, and isn't noise" {
+  samples = buzz(300, 30) + [i16(32_767), 32_767] + buzz(300, 30)
+  expect listed(samples) == ["clipping 2400-2401"]
+  expect Report(Recording(8000, samples)).noise.peak() == 30
+}
+
+test "there's no noise to measure without a pause, or if the pauses are pure silence" {
+  expect Report(Recording(8000, tone(500))).noise.count == 0
+  expect Report(Recording(8000, tone(500) + zeros(500))).noise.count == 0
+}
+
+test "any samples can be checked" (rate: recording.Rate, first: i16, pieces: List<(i16, u8)>) {
+  samples = [first] + pieces.flat_map(((sample, count)) => List.filled(count, sample))
+  for found in Report(Recording(rate, samples)).findings { expect found.span.end <= samples.size }
+}
