@@ -12,6 +12,7 @@ pub fn Span.new(start: Size, end: Size) -> Span {
 pub fn Span.size(self) -> Size { @end - @start }
 pub fn Span.last(self) -> Size { @end - 1 }
 pub fn Span.middle(self) -> Size { @start + @size() / 2 }
+pub fn Span.moved(self, by: Size) -> Span { Span(@start + by, @end + by) }
 pub fn Span.has(self, at: Int) -> Bool { @start <= at < @end }
 pub fn Span.contains(self, other: Span) -> Bool { @start <= other.start and other.end <= @end }
 pub fn Span.overlaps(self, other: Span) -> Bool { @start < other.end and other.start < @end }

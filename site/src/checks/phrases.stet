@@ -18,8 +18,8 @@ fn frames(recording: Recording) -> List<Span> {
   List.filled_by(total.ceil_div(size), i => Span(i * size, min((i + 1) * size, total)))
 }
 
-// The level above which sound counts as speech. It's halfway between the quiet frames and the loud
-// ones, so that it suits both a noisy room and a soft voice.
+// The level above which sound counts as speech. It follows the recording, to suit both a noisy room
+// and a soft voice. It's nearer the quiet frames than the loud ones, so that an "s" is speech too.
 pub fn speech_threshold_db(recording: Recording) -> F64 {
   var levels = frames(recording).filter_map(frame => recording.measure(frame).rms_db())
   if levels.is_empty() { return usual_threshold_db }
@@ -27,7 +27,7 @@ pub fn speech_threshold_db(recording: Recording) -> F64 {
   quiet = levels[levels.size / 20]
   loud = levels[levels.size * 19 / 20]
   if loud - quiet < least_contrast_db { return usual_threshold_db }
-  ((quiet + loud) / 2.0).clamp(usual_threshold_db - 8.0, usual_threshold_db + 10.0)
+  (quiet + (loud - quiet) / 3.0).clamp(usual_threshold_db - 8.0, usual_threshold_db + 10.0)
 }
 
 pub fn divide(recording: Recording, threshold_db: F64) -> Timeline {

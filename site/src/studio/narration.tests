@@ -1,0 +1,41 @@
+import ../checks/report { Report }
+
+// What the checker got wrong about a narration. It has to be right to within 10 ms.
+fn disagreements(order: Order) -> List<Text> {
+  made = record(order)
+  checked = Report(made.recording)
+  missed = made.faults.filter(fault => not checked.findings.any(found => is_same(found, fault)))
+  extra = checked.findings.filter(found => not made.faults.any(fault => is_same(found, fault)))
+  var wrong = missed.map(fault => "missed {fault.kind.name} at {fault.span.start}")
+    + extra.map(found => "extra {found.kind.name} at {found.span.start}")
+  phrases = checked.timeline.spans_of(:phrase).size
+  if phrases != order.length.phrases { wrong.push("{phrases} phrases") }
+  wrong
+}
+
+fn is_same(found: finding.Finding, fault: Fault) -> Bool {
+  found.kind == fault.kind and found.span.is_near(fault.span, 240)
+}
+
+test "the checker finds every hidden fault, nothing else, and each phrase" {
+  set_time_limit(120s)
+  expect disagreements(Order {
+    number: each(1..=6),
+    length: :page,
+    difficulty: each(Difficulty.obvious, Difficulty.moderate, Difficulty.subtle),
+  }) == []
+}
+
+test "soft consonants in a noisy room don't split a phrase" {
+  expect disagreements(Order { number: each(7, 52, 100), length: :page, difficulty: :obvious })
+    == []
+}
+
+test "an order always gives the same narration, and another number gives another" {
+  order = Order { number: 1, length: :page, difficulty: :obvious }
+  first = record(order)
+  expect first.recording.samples == record(order).recording.samples
+  expect first.faults != record(Order { ..order, number: 2 }).faults
+  expect first.faults.size == 6
+  expect Kind.all.all(kind => first.faults.any(fault => fault.kind == kind))
+}
