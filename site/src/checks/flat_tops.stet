@@ -2,8 +2,8 @@
 import ../audio/recording { is_full_scale }
 import ../audio/span { Span }
 
-// Three equal samples in a row still happen by chance in a long recording.
-const shortest_top = 4
+// Four equal samples in a row still happen by chance, every few hours of speech.
+const shortest_top = 5
 const lowest_top = 2048
 
 // A slow, round peak may repeat a sample too, but it then falls away by less than this.

@@ -3,19 +3,19 @@ import ../signals { rounded }
 
 test "a peak that's cut flat is found, above or below zero" {
   samples: List<i16> = [
-    0, 7000, 9000, 9000, 9000, 9000, 7000, 0, -8000, -8000, -8000, -8000, -8000, -7999, 0,
+    0, 7000, 9000, 9000, 9000, 9000, 9000, 7000, 0, -8000, -8000, -8000, -8000, -8000, -7999, 0,
   ]
-  expect find(samples) == [Span(2, 6), Span(8, 13)]
+  expect find(samples) == [Span(2, 7), Span(9, 14)]
 }
 
 test "a run at full scale is left to be reported as clipping" {
-  expect find([0, 9000, 32_767, 32_767, 32_767, 32_767, 9000, 0]).is_empty()
+  expect find([0, 9000, 32_767, 32_767, 32_767, 32_767, 32_767, 9000, 0]).is_empty()
 }
 
 test "a ledge on a slope, a short top and a quiet one aren't flattened peaks" {
-  expect find([0, 4000, 9000, 9000, 9000, 9000, 12_000, 15_000]).is_empty()
-  expect find([0, 4000, 9000, 9000, 9000, 4000, 0]).is_empty()
-  expect find([0, 400, 900, 900, 900, 900, 400, 0]).is_empty()
+  expect find([0, 4000, 9000, 9000, 9000, 9000, 9000, 12_000, 15_000]).is_empty()
+  expect find([0, 4000, 9000, 9000, 9000, 9000, 4000, 0]).is_empty()
+  expect find([0, 400, 900, 900, 900, 900, 900, 400, 0]).is_empty()
 }
 
 test "the round peaks of a slow hum aren't flattened" {

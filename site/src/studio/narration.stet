@@ -18,9 +18,9 @@ pub table Length | label: Str         | phrases: Int | faults: Int {
 }
 
 pub table Difficulty | label: Str | flat_samples: Int | click: F64 | seam_db: F64 | mute_ms: Int {
-  obvious            | "Obvious"  | 7                 | 14_000.0   | 13.0         | 220
-  moderate           | "Moderate" | 5                 | 5000.0     | 9.0          | 90
-  subtle             | "Subtle"   | 4                 | 1200.0     | 6.0          | 25
+  obvious            | "Obvious"  | 8                 | 14_000.0   | 13.0         | 220
+  moderate           | "Moderate" | 6                 | 5000.0     | 9.0          | 90
+  subtle             | "Subtle"   | 5                 | 1200.0     | 6.0          | 25
 }
 
 // The same order always gives the same narration.

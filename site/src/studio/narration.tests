@@ -31,6 +31,10 @@ test "soft consonants in a noisy room don't split a phrase" {
     == []
 }
 
+test "a peak that's level by chance isn't a flat top" {
+  expect disagreements(Order { number: 103, length: :page, difficulty: :subtle }) == []
+}
+
 test "an order always gives the same narration, and another number gives another" {
   order = Order { number: 1, length: :page, difficulty: :obvious }
   first = record(order)
