@@ -9,6 +9,11 @@ pub fn Span.new(start: Size, end: Size) -> Span {
   Span { start, end }
 }
 
+// The samples between two edges, which may come in either order.
+pub fn Span.between(one: Size, other: Size) -> Span? {
+  if one == other { none } else { Span(min(one, other), max(one, other)) }
+}
+
 pub fn Span.size(self) -> Size { @end - @start }
 pub fn Span.last(self) -> Size { @end - 1 }
 pub fn Span.middle(self) -> Size { @start + @size() / 2 }
