@@ -43,13 +43,15 @@ pub fn Measure.plus(self, other: Measure) -> Measure {
 // How far the largest sample is from zero.
 pub fn Measure.peak(self) -> Int { max(0, max(Int(@high), -Int(@low))) }
 
+pub fn Measure.rms(self) -> F64 { (F64(@energy) / F64(max(1, @count))).sqrt() }
+
 // Levels are in decibels below full scale (dBFS). Pure silence has no level.
 pub fn Measure.peak_db(self) -> F64? {
   if @peak() == 0 { none } else { decibels(F64(@peak())) }
 }
 
 pub fn Measure.rms_db(self) -> F64? {
-  if @energy == 0 { none } else { decibels((F64(@energy) / F64(@count)).sqrt()) }
+  if @energy == 0 { none } else { decibels(@rms()) }
 }
 
 pub fn decibels(amplitude: F64) -> F64 { 20.0 * (amplitude / full_scale).log10() }

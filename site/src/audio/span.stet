@@ -22,6 +22,11 @@ pub fn Span.has(self, at: Int) -> Bool { @start <= at < @end }
 pub fn Span.contains(self, other: Span) -> Bool { @start <= other.start and other.end <= @end }
 pub fn Span.overlaps(self, other: Span) -> Bool { @start < other.end and other.start < @end }
 
+// The part of this span that's inside the other.
+pub fn Span.within(self, other: Span) -> Span? {
+  if @overlaps(other) { Span(max(@start, other.start), min(@end, other.end)) } else { none }
+}
+
 // Whether the spans overlap, or have fewer than `reach` samples between them.
 pub fn Span.is_near(self, other: Span, reach: Size) -> Bool {
   @start < other.end + reach and other.start < @end + reach

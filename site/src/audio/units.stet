@@ -3,7 +3,7 @@ import ./recording { Rate }
 
 // The time at which a sample starts, as in "1:02.345". It's cut short and not rounded, so that a
 // time never points past its sample.
-pub fn timecode(at: Int, rate: Rate, places: Int = 3) -> Text {
+pub fn timecode(at: Int, rate: Int, places: Int = 3) -> Text {
   seconds = at / rate
   whole = "{seconds / 60}:{(seconds % 60).zero_pad(2)}"
   if places == 0 { return whole }

@@ -1,0 +1,33 @@
+import ../signals { buzz, zeros }
+
+test "up close, each sample has a dot in the middle of its own slot" {
+  recording = Recording(8000, [7, 0, 16_384, -32_768, 3277, 7])
+  drawn = wave(recording, Span(1, 5), 1)
+  expect drawn.line == "M150.00 0L450.00 -500L750.00 1000L1050.00 -100"
+  expect drawn.dots == "M150.00 0h0M450.00 -500h0M750.00 1000h0M1050.00 -100h0"
+  expect wave(recording, Span(4, 5), 4).line == "M600.00 -400"
+}
+
+test "one sample's spike still shows when a hundred thousand are in view" {
+  var samples = List.filled(100_003, i16(0))
+  samples[each(0, 83, 84, 50_000, 100_002)] = 16_384
+  recording = Recording(8000, samples)
+  expect wave(recording, recording.whole(), 1).outline
+      .split(' ')
+      .list()
+      .count(word => word == "-500")
+    == 1
+}
+
+test "the level lane is as deep as the level is low, and silence is at the bottom" {
+  recording = Recording(8000, buzz(1000, 3277) + buzz(1000, 33) + zeros(1000))
+  path = levels(recording, recording.whole())
+  expect path.contains("L200 20.0L")
+    and path.contains("L600 59.9L")
+    and path.contains("L1000 80.0L")
+}
+
+test "boxes are cut to the view" {
+  expect boxes([Span(0, 50), Span(90, 125), Span(200, 210)], Span(100, 200))
+    == "M0.0 0H300.0V80H0.0Z"
+}
