@@ -79,31 +79,30 @@ fn height_of(amplitude: F64, gain: Int) -> Int {
   (-amplitude * F64(gain * reach) / full_scale).round().to_int_clamped(-2 * reach, 2 * reach)
 }
 
-// The area under the RMS level, which shows hiss that's too quiet to see in the waveform.
-pub fn levels(recording: Recording, view: Span) -> Text {
-  step = 2
-  half = max(samples_in(level_window_ms, recording.rate), view.size() * step / width) / 2
-  var path = "M0 {level_depth}"
-  for x in 0..=width by step {
-    at = view.start + view.size() * x / width
-    level_db =
-      recording.measure(Span(max(0, at - half), min(recording.samples.size, at + half))).rms_db()
-    depth = min(-(level_db else -F64(level_depth)), F64(level_depth))
-    path += "L{x} {depth.to_fixed(1)}"
-  }
-
-  path + "V{level_depth}Z"
-}
-
-// A box as deep as the level lane for each span that's in view.
-pub fn boxes(spans: [Span], view: Span) -> Text {
+// The area under the RMS level of each span, which shows hiss that's too quiet to see in the
+// waveform. Only a span's own samples are measured, so speech never leaks into room tone.
+pub fn levels(recording: Recording, spans: [Span], view: Span) -> Text {
+  step = max(1, view.size() * 2 / width)
+  half = max(samples_in(level_window_ms, recording.rate), step) / 2
   var path = ""
   for span in spans {
     shown = span.within(view) else continue
-    left = (across(F64(shown.start), view) * F64(width)).to_fixed(1)
-    right = (across(F64(shown.end), view) * F64(width)).to_fixed(1)
-    path += "M{left} 0H{right}V{level_depth}H{left}Z"
+    path += "M{x_of(shown.start, view)} {level_depth}"
+    for i in 0..=shown.size().ceil_div(step) {
+      at = min(shown.start + i * step, shown.end)
+      around = Span(max(span.start, at - half), min(span.end, at + half))
+      path += "L{x_of(at, view)} {depth_of(recording.measure(around)).to_fixed(1)}"
+    }
+
+    path += "V{level_depth}Z"
   }
 
   path
+}
+
+fn x_of(edge: Int, view: Span) -> Text { (across(F64(edge), view) * F64(width)).to_fixed(1) }
+
+fn depth_of(level: Measure) -> F64 {
+  bottom = F64(level_depth)
+  min(-(level.rms_db() else -bottom), bottom)
 }

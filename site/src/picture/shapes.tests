@@ -21,13 +21,13 @@ test "one sample's spike still shows when a hundred thousand are in view" {
 
 test "the level lane is as deep as the level is low, and silence is at the bottom" {
   recording = Recording(8000, buzz(1000, 3277) + buzz(1000, 33) + zeros(1000))
-  path = levels(recording, recording.whole())
-  expect path.contains("L200 20.0L")
-    and path.contains("L600 59.9L")
-    and path.contains("L1000 80.0L")
+  path = levels(recording, [recording.whole()], recording.whole())
+  expect path.contains("L200.0 20.0L")
+    and path.contains("L600.0 59.9L")
+    and path.contains("L1000.0 80.0L")
 }
 
-test "boxes are cut to the view" {
-  expect boxes([Span(0, 50), Span(90, 125), Span(200, 210)], Span(100, 200))
-    == "M0.0 0H300.0V80H0.0Z"
+test "a span's level leaves out its neighbors, and is cut to the view" {
+  recording = Recording(8000, [33, 33, 33, 9000, 9000])
+  expect levels(recording, [Span(0, 3)], Span(1, 5)) == "M0.0 80L0.0 59.9L300.0 59.9L600.0 59.9V80Z"
 }

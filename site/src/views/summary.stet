@@ -1,0 +1,49 @@
+// The recording's main figures.
+import ../audio/units
+import ../state/session
+
+pub view Summary() {
+  live pauses = session.checked.timeline.spans_of(:pause).map(pause => pause.size())
+  live phrases = session.checked.timeline.spans_of(:phrase).map(phrase => phrase.size())
+  live silences =
+    session.checked.findings.filter(found => found.kind == :silence).map(found => found.span.size())
+  live overall = session.checked.recording.measure(session.whole)
+  live noise = session.checked.noise
+
+  <dl class="summary">
+    <Figure name="Length" value={units.timecode(session.whole.end, session.rate)}>
+      {session.whole.size().with_noun("sample", "samples")}
+    </Figure>
+    <Figure name="Phrases" value={@phrases.size.with_commas()}>
+      if not @phrases.is_empty() { "{units.length(@phrases.sum(), session.rate)} in all" }
+    </Figure>
+    <Figure name="Pauses" value={@pauses.size.with_commas()}>
+      if @pauses.max() is some(longest) { "longest {units.length(longest, session.rate)}" }
+    </Figure>
+    <Figure name="Peak" value={units.level(@overall.peak_db())}>
+      "RMS {units.level(@overall.rms_db())}"
+    </Figure>
+    if @noise.rms_db() is some(level) {
+      <Figure name="Background noise" value={units.level(level)}>
+        "from {units.length(@noise.count, session.rate)} of pauses"
+      </Figure>
+    } else {
+      <Figure name="Background noise" value="Unknown">"no room tone to measure"</Figure>
+    }
+    if @silences.is_empty() {
+      <Figure name="Digital silence" value="None"/>
+    } else {
+      <Figure name="Digital silence" value={units.length(@silences.sum(), session.rate)}>
+        "in {@silences.size.with_noun("place", "places")}"
+      </Figure>
+    }
+  </dl>
+}
+
+view Figure(name: Str, value: Str, children: view()) {
+  <div>
+    <dt>{name}</dt>
+    <dd class="value">{value}</dd>
+    <dd class="detail">children()</dd>
+  </div>
+}
