@@ -1,7 +1,12 @@
 import icons { Icon }
 import ./state/session
 import ./views/editor { Editor }
+import ./views/paste_dialog { PasteDialog }
 import ./views/summary { Summary }
+
+type Dialog = paste
+
+var open_dialog: Dialog? = none
 
 view Page() {
   <div class="app">
@@ -11,6 +16,11 @@ view Page() {
         <h1>"Narration Waveform Checker"</h1>
         <p>"{session.title} · {session.rate.with_commas()} Hz"</p>
       </hgroup>
+      <div class="row">
+        <button on.click={@open_dialog = :paste}>
+          <Icon name={icons.clipboard_paste}/>"Paste samples"
+        </button>
+      </div>
     </header>
     <main class="bench">
       <div class="desk">
@@ -18,5 +28,9 @@ view Page() {
         <Editor/>
       </div>
     </main>
+    match @open_dialog {
+      some(:paste) => <PasteDialog on.close={@open_dialog = none}/>
+      none => {}
+    }
   </div>
 }

@@ -6,7 +6,7 @@ import ./span { Span }
 const block_size = 128
 
 // Samples a second.
-pub type Rate = Int where 8000 <= it <= 192_000
+pub type Rate = Int where 8000 <= it <= 192_000, "Give a rate from 8000 to 192000."
 
 pub type Recording {
   pub readonly rate: Rate,
@@ -54,3 +54,11 @@ pub fn Recording.measure(self, span: Span) -> Measure {
 pub fn is_full_scale(sample: i16) -> Bool { sample >= 32_767 or sample <= -32_767 }
 
 pub fn samples_in(milliseconds: u16, rate: Rate) -> Size { rate * milliseconds / 1000 }
+
+// The sample for a value from -1 to 1. Only a true zero gives 0, so that rounding a faint sound
+// never turns it into digital silence.
+pub fn from_fraction(value: F64) -> i16 {
+  scaled = value * measure.full_scale
+  rounded = if 0.0 < scaled.abs() < 1.0 { scaled.sign() } else { scaled.round() }
+  i16(rounded.to_int_clamped(-32_768, 32_767))
+}

@@ -1,4 +1,6 @@
 // The recording that's open.
+import worker
+import ../audio/recording { Recording }
 import ../checks/report { Report }
 import ../studio/narration { Order }
 
@@ -10,3 +12,12 @@ pub var checked = Frozen.of(Report(narration.record(example).recording))
 
 pub live rate = @checked.recording.rate
 pub live whole = @checked.recording.whole()
+
+// Checks a recording off the page's own thread, if the browser can, and then shows it.
+pub action open(name: Text, recording: Recording) {
+  restart if running
+
+  made = await worker.run(() => Report(recording)) else Report(recording)
+  @title = name
+  @checked = Frozen.of(made)
+}

@@ -1,0 +1,1 @@
+textarea { field-sizing: fixed; height: 9rem; font-family: var(--digits); }

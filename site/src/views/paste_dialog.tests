@@ -1,0 +1,28 @@
+import test_tabs { open_tab, role, wait }
+
+with test_tabs
+
+test "a mistake is explained, and the text is still there after closing the dialog" {
+  tab = open_tab("/")
+  tab.click("Paste samples")
+  tab.type("Samples", "1 2 x")
+  tab.click("Check samples")
+  expect tab.is_visible("Entry 3, “x”, isn’t a number.")
+  tab.press("escape")
+  expect tab.is_visible("Worked example · 24,000 Hz")
+  tab.click("Paste samples")
+  expect tab.value("Samples") == "1 2 x"
+}
+
+test "nothing is checked until the rate makes sense" {
+  tab = open_tab("/")
+  tab.click("Paste samples")
+  tab.type("Samples", "5")
+  tab.type("Sample rate in Hz", each("", "44"))
+  tab.click("Check samples")
+  expect tab.is_visible(role(:dialog))
+  tab.type("Sample rate in Hz", "48000")
+  tab.click("Check samples")
+  wait(1s)
+  expect tab.is_visible("Pasted samples · 48,000 Hz")
+}

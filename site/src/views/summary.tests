@@ -1,0 +1,23 @@
+import test_tabs { open_tab }
+import ../signals { zeros }
+import ../steps { figures, open_faulty_take, paste_samples }
+
+with test_tabs
+
+test "the figures are those worked out by hand" {
+  expect figures(open_faulty_take()) == [
+    "Length 0:05.000 40,000 samples",
+    "Phrases 2 2.50 s in all",
+    "Pauses 3 longest 1.00 s",
+    "Peak 0.0 dBFS RMS −18.0 dBFS",
+    "Background noise −53.3 dBFS from 2.00 s of pauses",
+    "Digital silence 200 ms in 1 place",
+  ]
+}
+
+test "pure silence is reported as silence, and not as a quiet room" {
+  tab = open_tab("/")
+  paste_samples(tab, zeros(500))
+  expect figures(tab)[4..]
+    == ["Background noise Unknown no room tone to measure", "Digital silence 500 ms in 1 place"]
+}
