@@ -1,4 +1,6 @@
 import icons { Icon }
+import widgets/tooltips
+import ./state/commands
 import ./state/session
 import ./views/editor { Editor }
 import ./views/paste_dialog { PasteDialog }
@@ -9,7 +11,7 @@ type Dialog = paste
 var open_dialog: Dialog? = none
 
 view Page() {
-  <div class="app">
+  <div class="app" on.keydown={commands.press(event)}>
     <header class="masthead">
       <Icon name={icons.audio_waveform}/>
       <hgroup>
@@ -28,6 +30,7 @@ view Page() {
         <Editor/>
       </div>
     </main>
+    <tooltips.Tooltips/>
     match @open_dialog {
       some(:paste) => <PasteDialog on.close={@open_dialog = none}/>
       none => {}

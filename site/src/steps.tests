@@ -19,3 +19,12 @@ pub fn open_faulty_take() -> BrowserTab {
 }
 
 pub fn figures(tab: BrowserTab) -> List<Text> { tab.texts(css(".summary > div")) }
+
+// The times at the two ends of the view, as in "0:00.000 to 0:05.000".
+pub fn in_view(tab: BrowserTab) -> Text { tab.name_of(css(".stage")).replace("Waveform from ", "") }
+
+// Moves the pointer some of the way across an element, from 0 to 1.
+pub fn point_across(tab: BrowserTab, selector: Str, across: F64) {
+  box = tab.bounding_box(css(selector))
+  tab.point_at(css(selector), box.width * across, box.height / 2.0)
+}

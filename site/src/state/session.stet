@@ -3,6 +3,7 @@ import worker
 import ../audio/recording { Recording }
 import ../checks/report { Report }
 import ../studio/narration { Order }
+import ./camera
 
 // This one has every kind of fault, well spread out.
 const example = Order { number: 15, length: :page, difficulty: :obvious }
@@ -20,4 +21,5 @@ pub action open(name: Text, recording: Recording) {
   made = await worker.run(() => Report(recording)) else Report(recording)
   @title = name
   @checked = Frozen.of(made)
+  camera.show_all()
 }

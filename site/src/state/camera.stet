@@ -1,0 +1,24 @@
+// What the editor is looking at, and how much it's magnified.
+import ../picture/viewport { Viewport, fewest_samples }
+import ./session
+
+pub const gains = [1, 4, 16, 64]
+
+var frame = Viewport.of(session.whole)
+pub var gain = 1
+
+pub live shown = @frame.span()
+pub live can_zoom_in = @shown.size() > fewest_samples
+pub live can_zoom_out = @shown != session.whole
+
+pub fn show_all() {
+  move_to(Viewport.of(session.whole))
+  @gain = 1
+}
+
+pub fn zoom(scale: F64, across: F64) { move_to(@frame.zoomed(scale, across)) }
+pub fn pan(screens: F64) { move_to(@frame.panned(screens)) }
+pub fn center_on(position: F64) { move_to(@frame.centered_on(position)) }
+pub fn magnify(times: Int) { @gain = times }
+
+fn move_to(next: Viewport) { @frame = next }
