@@ -28,3 +28,9 @@ pub fn point_across(tab: BrowserTab, selector: Str, across: F64) {
   box = tab.bounding_box(css(selector))
   tab.point_at(css(selector), box.width * across, box.height / 2.0)
 }
+
+pub fn readout(tab: BrowserTab) -> Text { tab.texts(css(".readout dl > div")).join(", ") }
+
+// Moves the pointer to a sample of the faulty take, while all of that is in view. A pixel there
+// covers about 50 samples.
+pub fn point_at_sample(tab: BrowserTab, at: Int) { point_across(tab, ".stage", F64(at) / 40_000.0) }

@@ -1,5 +1,6 @@
 // Writes times and levels as an editor reads them.
 import ./recording { Rate }
+import ./span { Span }
 
 // The time at which a sample starts, as in "1:02.345". It's cut short and not rounded, so that a
 // time never points past its sample.
@@ -10,10 +11,16 @@ pub fn timecode(at: Int, rate: Int, places: Int = 3) -> Text {
   "{whole}.{(at % rate * Int(10).pow(places) / rate).zero_pad(places)}"
 }
 
-pub fn length(samples: Int, rate: Rate) -> Text {
-  milliseconds = F64(samples) * 1000.0 / F64(rate)
+pub fn length(size: Int, rate: Rate) -> Text {
+  milliseconds = F64(size) * 1000.0 / F64(rate)
   if milliseconds >= 999.5 { return "{(milliseconds / 1000.0).to_fixed(2)} s" }
   "{milliseconds.to_fixed(if milliseconds < 10.0 { 2 } else { 0 })} ms"
+}
+
+// The first and last sample of a span, counting from 0.
+pub fn samples(span: Span) -> Text {
+  first = span.start.with_commas()
+  if span.size() == 1 { first } else { "{first}–{span.last().with_commas()}" }
 }
 
 pub fn level(level_db: F64?) -> Text {

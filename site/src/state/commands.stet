@@ -1,14 +1,19 @@
 // What the toolbar and the keyboard can do. One table feeds the buttons, the keys and the help.
 import widgets/shortcuts
+import ../picture/shapes
 import ./camera
+import ./selection
 
-pub table Command | label: Str          | keys: Str {
-  zoom_in         | "Zoom in"           | "plus"
-  zoom_out        | "Zoom out"          | "-"
-  show_all        | "Show all"          | "0"
-  pan_back        | "Scroll back"       | ","
-  pan_on          | "Scroll forward"    | "."
-  magnify         | "Change the height" | "h"
+pub table Command | label: Str               | keys: Str {
+  zoom_in         | "Zoom in"                | "plus"
+  zoom_out        | "Zoom out"               | "-"
+  show_all        | "Show all"               | "0"
+  show_selection  | "Zoom to the selection"  | "z"
+  deselect        | "Clear the selection"    | "escape"
+  snap            | "Snap to zero crossings" | "s"
+  pan_back        | "Scroll back"            | ","
+  pan_on          | "Scroll forward"         | "."
+  magnify         | "Change the height"      | "h"
 }
 
 pub fn listed() -> List<shortcuts.Command<Command>> {
@@ -24,19 +29,32 @@ pub fn can_run(command: Command) -> Bool {
     :zoom_in => camera.can_zoom_in
     :zoom_out | :pan_back | :pan_on => camera.can_zoom_out
     :show_all => camera.can_zoom_out or camera.gain > 1
-    :magnify => true
+    :show_selection => selection.selected is not none
+    :deselect | :snap | :magnify => true
   }
 }
 
 pub fn run(command: Command) {
   match command {
-    :zoom_in => camera.zoom(2.0, 0.5)
-    :zoom_out => camera.zoom(0.5, 0.5)
+    :zoom_in => camera.zoom(2.0, zoom_point())
+    :zoom_out => camera.zoom(0.5, zoom_point())
+    :show_selection => if selection.selected is some(selected) { camera.glide_to(selected) }
+    :deselect => selection.choose(:nothing)
+    :snap => selection.toggle_snapping()
     :show_all => camera.show_all()
     :pan_back => camera.pan(-0.5)
     :pan_on => camera.pan(0.5)
     :magnify => camera.magnify(camera.gains.first_where(gain => gain > camera.gain) else 1)
   }
+}
+
+// Zooming holds the cursor in place if it's in view, and otherwise the middle.
+fn zoom_point() -> F64 {
+  if selection.cursor is some(at) and camera.shown.has(at) {
+    return shapes.across(F64(at) + 0.5, camera.shown)
+  }
+
+  0.5
 }
 
 var listener = shortcuts.Listener()

@@ -4,12 +4,14 @@ import ../audio/recording { Recording }
 import ../checks/report { Report }
 import ../studio/narration { Order }
 import ./camera
+import ./selection
 
 // This one has every kind of fault, well spread out.
 const example = Order { number: 15, length: :page, difficulty: :obvious }
 
 pub var title = "Worked example"
 pub var checked = Frozen.of(Report(narration.record(example).recording))
+pub var times_opened = 0
 
 pub live rate = @checked.recording.rate
 pub live whole = @checked.recording.whole()
@@ -21,5 +23,7 @@ pub action open(name: Text, recording: Recording) {
   made = await worker.run(() => Report(recording)) else Report(recording)
   @title = name
   @checked = Frozen.of(made)
+  @times_opened += 1
   camera.show_all()
+  selection.choose(:nothing)
 }

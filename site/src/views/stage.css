@@ -1,2 +1,6 @@
 .stage { position: relative; overflow: hidden; cursor: text; touch-action: pan-y; user-select: none; }
 .stage:focus-visible { outline: 1px solid var(--wave); outline-offset: -1px; }
+
+.selection, .cursor { min-width: 1px; pointer-events: none; }
+.selection { background: #ffffff21; box-shadow: inset 1px 0 #fffc, inset -1px 0 #fffc; }
+.cursor { background: linear-gradient(#fff, #fff) center / 1px 100% no-repeat, #ffffff14; }

@@ -3,4 +3,4 @@
   padding: 0.5rem 0.75rem; background: var(--console);
 }
 .group { display: flex; align-items: center; gap: 0.125rem; }
-.group > span { margin-inline: 0.375rem; font-size: 0.75rem; color: var(--faint); }
+.group > span, label { margin-inline: 0.375rem; font-size: 0.75rem; color: var(--faint); }

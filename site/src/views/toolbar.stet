@@ -2,6 +2,7 @@ import icons { Icon }
 import ../audio/units
 import ../state/camera
 import ../state/commands { Command }
+import ../state/selection
 import ../state/session
 
 pub view Toolbar() {
@@ -10,9 +11,19 @@ pub view Toolbar() {
       <Tool command={:zoom_out}><Icon name={icons.zoom_out}/></Tool>
       <Tool command={:zoom_in}><Icon name={icons.zoom_in}/></Tool>
       <Tool command={:show_all}><Icon name={icons.unfold_horizontal}/></Tool>
+      <Tool command={:show_selection}><Icon name={icons.scan_search}/></Tool>
       <span class="in-view">"{amount_in_view()} in view"</span>
     </div>
-    <div class="group end">
+    <label class="end">
+      <input
+        type="checkbox"
+        role="switch"
+        checked={selection.snaps}
+        on.change={commands.run(:snap)}
+      />
+      {Command.snap.label}
+    </label>
+    <div class="group">
       <span aria-hidden="true">"Height"</span>
       <div class="segmented" role="group" aria-label="Height">
         for gain in camera.gains {

@@ -1,0 +1,40 @@
+// The figures for the selection, or for the sample under the cursor.
+import ../audio/span { Span }
+import ../audio/units
+import ../state/selection
+import ../state/session
+
+pub view Readout() {
+  <div class="readout" role="status">
+    if selection.selected is some(selected) {
+      level = session.checked.recording.measure(selected)
+      <dl>
+        <Entry name="Selection">
+          "{units.timecode(selected.start, session.rate)} to {units.timecode(selected.end, session.rate)}"
+        </Entry>
+        <Entry name="Samples">{units.samples(selected)}</Entry>
+        <Entry name="Length">{units.length(selected.size(), session.rate)}</Entry>
+        <Entry name="Peak">{units.level(level.peak_db())}</Entry>
+        <Entry name="RMS">{units.level(level.rms_db())}</Entry>
+      </dl>
+    } else if selection.cursor is some(at) {
+      <dl>
+        <Entry name="Cursor">{units.timecode(at, session.rate, places: 6)}</Entry>
+        <Entry name="Sample">{at.with_commas()}</Entry>
+        <Entry name="Value">
+          {Int(session.checked.recording.samples[at]).with_commas().replace("-", "−")}
+        </Entry>
+        <Entry name="Level">
+          {units.level(session.checked.recording.measure(Span(at, at + 1)).peak_db())}
+        </Entry>
+      </dl>
+    } else {
+      <p>"Scroll or pinch to zoom. Drag to select, or double-click a phrase or a pause."</p>
+      <p class="legend">"Room tone, where noise is measured"</p>
+    }
+  </div>
+}
+
+view Entry(name: Str, children: view()) {
+  <div><dt>{name}</dt><dd>children()</dd></div>
+}
