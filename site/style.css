@@ -14,8 +14,27 @@
   --wave: #35b8a6;
   --wave-body: #a4f0e0;
   --room-tone: #d9bf94;
-  --clipping: #ff6b6b;
+  --clipping: #ff7b7b;
 }
+
+.kind-clipping { --kind: var(--clipping); }
+.kind-flat_top { --kind: #ffab5e; }
+.kind-click { --kind: #f5e050; }
+.kind-seam { --kind: #c9a2ff; }
+.kind-silence { --kind: #7dbcff; }
+
+.digits { font: 0.8125rem var(--digits); }
+
+/* The tables in the panel. A row's button covers the whole row. */
+.listing { min-height: 0; border: 0; border-radius: 0; }
+.listing tr { --row-background: var(--card); }
+.listing tr:has([aria-current="true"]) { --row-background: color-mix(in srgb, var(--primary) 14%, var(--card)); }
+.listing :is(th, td):nth-child(n) { padding-inline: 0.625rem; }
+.listing .entry {
+  display: flex; gap: 0.625rem; align-items: start; padding-block: 0.375rem;
+  text-align: start; line-height: 1.3; white-space: normal;
+}
+.listing .entry .muted { font-size: 0.75rem; font-weight: 400; }
 
 .app { max-width: 110rem; margin-inline: auto; padding: 0 clamp(0.75rem, 2vw, 1.5rem) 3rem; }
 

@@ -3,6 +3,7 @@ import widgets/tooltips
 import ./state/commands
 import ./state/session
 import ./views/editor { Editor }
+import ./views/panel { Panel }
 import ./views/paste_dialog { PasteDialog }
 import ./views/summary { Summary }
 
@@ -29,6 +30,7 @@ view Page() {
         <Summary/>
         <Editor/>
       </div>
+      <Panel key={session.times_opened}/>
     </main>
     <tooltips.Tooltips/>
     match @open_dialog {

@@ -1,4 +1,5 @@
 // What the editor is looking at, and how much it's magnified.
+import ../audio/measure { full_scale }
 import ../audio/span { Span }
 import ../picture/viewport { Viewport, fewest_samples }
 import ./session
@@ -33,6 +34,9 @@ pub action glide_to(span: Span, least: Size = 0) {
   restart if running
 
   (from, target) = (@frame, @frame.framing(span, least: least))
+  fitting = gain_to_fit(target.span())
+  @gain = min(@gain, fitting)
+  Window.scroll_into_view("stage")
   if not Window.matches_media("(prefers-reduced-motion: reduce)") {
     began = await Window.next_frame()
     loop {
@@ -43,4 +47,11 @@ pub action glide_to(span: Span, least: Size = 0) {
   }
 
   @frame = target
+  @gain = fitting
+}
+
+// The most that a span can be magnified without going out of the picture.
+fn gain_to_fit(span: Span) -> Int {
+  peak = session.checked.recording.measure(span).peak()
+  gains.last_where(times => F64(peak * times) <= full_scale) else 1
 }

@@ -3,17 +3,20 @@ import widgets/shortcuts
 import ../picture/shapes
 import ./camera
 import ./selection
+import ./tour
 
-pub table Command | label: Str               | keys: Str {
-  zoom_in         | "Zoom in"                | "plus"
-  zoom_out        | "Zoom out"               | "-"
-  show_all        | "Show all"               | "0"
-  show_selection  | "Zoom to the selection"  | "z"
-  deselect        | "Clear the selection"    | "escape"
-  snap            | "Snap to zero crossings" | "s"
-  pan_back        | "Scroll back"            | ","
-  pan_on          | "Scroll forward"         | "."
-  magnify         | "Change the height"      | "h"
+pub table Command  | label: Str               | keys: Str {
+  zoom_in          | "Zoom in"                | "plus"
+  zoom_out         | "Zoom out"               | "-"
+  show_all         | "Show all"               | "0"
+  show_selection   | "Zoom to the selection"  | "z"
+  deselect         | "Clear the selection"    | "escape"
+  snap             | "Snap to zero crossings" | "s"
+  next_finding     | "Next finding"           | "n"
+  previous_finding | "Previous finding"       | "p"
+  pan_back         | "Scroll back"            | ","
+  pan_on           | "Scroll forward"         | "."
+  magnify          | "Change the height"      | "h"
 }
 
 pub fn listed() -> List<shortcuts.Command<Command>> {
@@ -30,6 +33,7 @@ pub fn can_run(command: Command) -> Bool {
     :zoom_out | :pan_back | :pan_on => camera.can_zoom_out
     :show_all => camera.can_zoom_out or camera.gain > 1
     :show_selection => selection.selected is not none
+    :next_finding | :previous_finding => not tour.findings.is_empty()
     :deselect | :snap | :magnify => true
   }
 }
@@ -40,6 +44,8 @@ pub fn run(command: Command) {
     :zoom_out => camera.zoom(0.5, zoom_point())
     :show_selection => if selection.selected is some(selected) { camera.glide_to(selected) }
     :deselect => selection.choose(:nothing)
+    :next_finding => tour.step(1)
+    :previous_finding => tour.step(-1)
     :snap => selection.toggle_snapping()
     :show_all => camera.show_all()
     :pan_back => camera.pan(-0.5)

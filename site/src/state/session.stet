@@ -5,6 +5,7 @@ import ../checks/report { Report }
 import ../studio/narration { Order }
 import ./camera
 import ./selection
+import ./tour
 
 // This one has every kind of fault, well spread out.
 const example = Order { number: 15, length: :page, difficulty: :obvious }
@@ -26,4 +27,5 @@ pub action open(name: Text, recording: Recording) {
   @times_opened += 1
   camera.show_all()
   selection.choose(:nothing)
+  tour.reset()
 }

@@ -1,5 +1,6 @@
 // The waveform, with the controls above it and the readout below.
 import ../state/session
+import ./markers { Flags }
 import ./overview { Overview }
 import ./readout { Readout }
 import ./stage { Stage }
@@ -10,6 +11,7 @@ pub view Editor() {
     <Toolbar/>
     // The keys end any drag that was begun on the last recording.
     <Overview key={session.times_opened}/>
+    <Flags/>
     <Stage key={session.times_opened}/>
     <Readout/>
   </section>

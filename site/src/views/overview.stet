@@ -3,6 +3,7 @@ import ../picture/shapes { across, width }
 import ../state/camera
 import ../state/session
 import ./lanes { Over }
+import ./markers { Ticks }
 
 pub view Overview() {
   live outline = shapes.wave(session.checked.recording, session.whole, 1)
@@ -36,6 +37,7 @@ pub view Overview() {
       <path d={@outline.line}/>
     </svg>
     <Over span={camera.shown} shown={session.whole} class="window"/>
+    <Ticks/>
   </div>
 }
 

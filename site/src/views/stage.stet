@@ -5,6 +5,7 @@ import ../audio/units
 import ../state/camera
 import ../state/selection { Choice }
 import ../state/session
+import ../state/tour
 import ./lanes { Over }
 
 // A selection that's being drawn. `before` is put back if it's interrupted.
@@ -88,6 +89,9 @@ pub view Stage() {
     <lanes.Waveform shown={camera.shown} gain={camera.gain}/>
     <lanes.Phrases shown={camera.shown}/>
     <lanes.Levels shown={camera.shown}/>
+    if tour.current is some(found) {
+      <Over span={found.span} shown={camera.shown} class="finding kind-{found.kind.name}"/>
+    }
     if selection.selected is some(selected) {
       <Over span={selected} shown={camera.shown} class="selection"/>
     }

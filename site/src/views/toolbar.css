@@ -4,3 +4,4 @@
 }
 .group { display: flex; align-items: center; gap: 0.125rem; }
 .group > span, label { margin-inline: 0.375rem; font-size: 0.75rem; color: var(--faint); }
+label { margin-inline-start: auto; }

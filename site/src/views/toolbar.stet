@@ -14,7 +14,7 @@ pub view Toolbar() {
       <Tool command={:show_selection}><Icon name={icons.scan_search}/></Tool>
       <span class="in-view">"{amount_in_view()} in view"</span>
     </div>
-    <label class="end">
+    <label>
       <input
         type="checkbox"
         role="switch"

@@ -1,0 +1,40 @@
+// Goes from one finding to another, and shows each as closely as it needs.
+import ../audio/recording { samples_in }
+import ../audio/span { Span }
+import ../checks/finding { Finding, Kind }
+import ./camera
+import ./selection
+import ./session
+
+// The place in the list of the finding that was last visited.
+pub var place: Size? = none
+
+pub live findings: [Finding] = session.checked.findings
+pub live current: Finding? = if @place is some(index) { @findings.get(index) } else { none }
+
+// How much has to be in view to recognize each kind, in milliseconds.
+table context_ms(kind: Kind) -> u16 {
+  :clipping or :flat_top or :click => 3
+  :seam or :silence                => 300
+}
+
+pub fn reset() { @place = none }
+
+pub fn visit(index: Size) {
+  found = @findings.get(index) else return
+  @place = index
+  Window.scroll_into_view("finding-{index}")
+  look_at(found.span, found.kind)
+}
+
+// Goes to the next or the previous finding, and around at the ends.
+pub fn step(direction: Int) {
+  if @findings.is_empty() { return }
+  from: Int = @place else (if direction > 0 { -1 } else { 0 })
+  visit((from + direction).floor_mod(@findings.size))
+}
+
+pub fn look_at(span: Span, kind: Kind) {
+  selection.choose(:nothing)
+  camera.glide_to(span, least: samples_in(context_ms(kind), session.rate))
+}

@@ -1,0 +1,60 @@
+// The timed list.
+import fields
+import extra/data_table
+import ../audio/units
+import ../checks/finding { Kind }
+import ../state/session
+import ../state/tour
+import ./markers { Emblem }
+
+pub data Row { index: Size, start: Int, kind: Kind, note: Text, samples: Text }
+pub Row is fields.Fields
+
+pub view FindingList() {
+  live rows = List.filled_by(tour.findings.size, index => {
+    found = tour.findings[index]
+    noun = if found.span.size() == 1 { "Sample" } else { "Samples" }
+    Row {
+      index,
+      start: found.span.start,
+      kind: found.kind,
+      note: found.note,
+      samples: "{noun} {units.samples(found.span)}",
+    }
+  })
+
+  live columns = [
+    data_table.column("start", "Time", width: 96),
+    data_table.column("kind", "Finding", cell_class: "wrap"),
+  ]
+  live table =
+    data_table.table(@rows, row => "{row.index}", @columns, default_sort: "start", is_paged: false)
+
+  <data_table.Table
+    table={@table}
+    label="Findings"
+    class="listing"
+    cards={false}
+    empty="No faults were found."
+  >
+    view cell(row, field) {
+      if field == "start" {
+        <span class="digits">{units.timecode(row.start, session.rate)}</span>
+      } else {
+        <button
+          id="finding-{row.index}"
+          class="plain row-link entry"
+          aria-current={tour.place == row.index}
+          on.click={tour.visit(row.index)}
+        >
+          <Emblem kind={row.kind}/>
+          <div>
+            <strong>{row.kind.label}</strong>
+            <div class="muted">{row.note}</div>
+            <div class="muted">{row.samples}</div>
+          </div>
+        </button>
+      }
+    }
+  </data_table.Table>
+}

@@ -1,0 +1,44 @@
+import test_tabs { css, wait }
+import ../signals { tone }
+import ../steps { in_view, open_faulty_take, paste_samples }
+
+with test_tabs
+
+test "the findings are a timed list, with each one's first and last sample" {
+  tab = open_faulty_take()
+  expect tab.texts(css(".listing tr:has(.entry)")) == [
+    "0:00.751 Clipping Stuck at full scale Samples 6,009–6,011",
+    "0:01.750 Click Far sharper than the sound around it Sample 14,000",
+    "0:02.000 Likely splice Hiss rises by 10 dB Sample 16,000",
+    "0:02.751 Flat top Cut flat below full scale Samples 22,008–22,012",
+    "0:04.400 Digital silence Every sample is exactly zero Samples 35,200–36,799",
+  ]
+  expect (tab.attribute("Digital silence at 0:04.400", "style") else "").contains("90%")
+}
+
+test "picking a splice zooms to it, and magnifies the hiss" {
+  tab = open_faulty_take()
+  tab.click(each(css(".entry", showing: "Likely splice"), "Likely splice at 0:02.000"))
+  wait(1s)
+  expect in_view(tab) == "0:01.850 to 0:02.150" and tab.is_visible("3 of 5")
+  expect tab.attribute("×64", "aria-pressed") == "true"
+}
+
+test "the keys step through the findings, and around at the ends" {
+  tab = open_faulty_take()
+  tab.press("p")
+  expect tab.is_visible("5 of 5")
+  tab.press("n")
+  wait(1s)
+  expect tab.is_visible("1 of 5") and tab.is_visible("24 samples in view")
+  expect (tab.attribute(css(".finding"), "style") else "").contains("width: 12.5%")
+  expect tab.attribute("×1", "aria-pressed") == "true"
+}
+
+test "a recording that's opened during a glide is shown whole, with its own findings" {
+  tab = open_faulty_take()
+  tab.press("p")
+  paste_samples(tab, tone(100))
+  expect in_view(tab) == "0:00.000 to 0:00.100"
+  expect tab.is_visible("No faults were found.") and tab.is_disabled("Next finding")
+}

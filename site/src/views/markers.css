@@ -1,0 +1,9 @@
+.emblem {
+  display: inline-grid; flex: none; place-content: center; width: 1.25rem; height: 1.25rem;
+  border-radius: 5px; background: var(--kind); color: var(--screen);
+}
+.emblem :global(svg) { width: 0.8125rem; height: 0.8125rem; stroke-width: 2.5; }
+
+.flags { position: relative; height: 1.75rem; overflow: hidden; }
+.flag { position: absolute; top: 0.125rem; display: flex; min-height: 0; padding: 0.1875rem; translate: -50%; }
+.tick { position: absolute; top: 0; width: 3px; height: 0.5rem; translate: -50%; background: var(--kind); }
