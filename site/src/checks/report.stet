@@ -76,6 +76,10 @@ pub fn Report.new(take recording: Recording) -> Report {
   }
 }
 
+pub fn Report.noise_in(self, pause: Span) -> Measure {
+  noise.measure(@recording, @room_tone.filter(tone => pause.contains(tone)))
+}
+
 // The faults that show in the samples themselves, wherever the pauses are.
 fn sample_faults(recording: Recording) -> List<Finding> {
   claim lists_each_run(result, :clipping, recording.samples, :at_full_scale)

@@ -1,22 +1,50 @@
 // The lists beside the editor.
 import icons { Icon }
+import widgets/tabs
+import ../state/session
 import ../state/tour
 import ./findings { FindingList }
+import ./pauses { PauseList }
 import ./toolbar { Tool }
 
+type Tab = findings | pauses
+
 pub view Panel() {
-  <aside class="panel" aria-label="Results">
-    <FindingList/>
-    <footer>
-      <Tool command={:previous_finding}><Icon name={icons.chevron_left}/></Tool>
-      <Tool command={:next_finding}><Icon name={icons.chevron_right}/></Tool>
-      <small class="muted">
-        if tour.place is some(index) {
-          "{(index + 1).with_commas()} of {tour.findings.size.with_commas()}"
-        } else if not tour.findings.is_empty() {
-          "Pick one to see it up close"
-        }
-      </small>
-    </footer>
-  </aside>
+  <aside class="panel" aria-label="Results"><Results/></aside>
+}
+
+view Results() {
+  var open = Tab.findings
+
+  <tabs.Tabs id="lists" class="tabs" aria-label="Lists" items={Tab.all} selected={@open} on.select={@open = value}>
+    view label(tab) { {label_of(tab)} }
+  </tabs.Tabs>
+  <tabs.Panel id="lists" class="sheet">
+    match @open {
+      :findings => <FindingList/>
+      :pauses => <PauseList/>
+    }
+  </tabs.Panel>
+  <footer>
+    <Stepper/>
+  </footer>
+}
+
+fn label_of(tab: Tab) -> Text {
+  match tab {
+    :findings => "Findings ({tour.findings.size.with_commas()})"
+    :pauses => "Pauses ({session.checked.timeline.spans_of(:pause).size.with_commas()})"
+  }
+}
+
+view Stepper() {
+  <Tool command={:previous_finding}><Icon name={icons.chevron_left}/></Tool>
+  <Tool command={:next_finding}><Icon name={icons.chevron_right}/></Tool>
+  <small class="muted">
+    if tour.place is some(index) {
+      "{(index + 1).with_commas()} of {tour.findings.size.with_commas()}"
+    } else if not tour.findings.is_empty() {
+      "See each up close"
+    }
+  </small>
 }

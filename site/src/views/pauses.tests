@@ -1,0 +1,20 @@
+import test_tabs { css, wait }
+import ../signals { tone, zeros }
+import ../steps { in_view, open_faulty_take, paste_samples, readout }
+
+with test_tabs
+
+test "each pause has its own noise, which its click or its silence doesn't change" {
+  tab = open_faulty_take()
+  tab.click("Pauses (3)")
+  rows = css(".listing tr:has(.row-link)")
+  expect tab.texts(rows)
+    == ["0:00.000 500 ms −60.8 dBFS", "0:01.500 1.00 s −53.8 dBFS", "0:04.000 1.00 s −51.2 dBFS"]
+  tab.click("Pause at 0:01.500")
+  wait(1s)
+  expect in_view(tab) == "0:01.250 to 0:02.750" and readout(tab).contains("Samples 12,000–19,999")
+
+  paste_samples(tab, tone(100) + zeros(300))
+  tab.click("Pauses (1)")
+  expect tab.texts(rows) == ["0:00.100 300 ms unknown"]
+}
