@@ -1,4 +1,5 @@
 import icons { Icon }
+import widgets/toasts
 import widgets/tooltips
 import ./state/commands
 import ./state/session
@@ -32,6 +33,7 @@ view Page() {
       </div>
       <Panel key={session.times_opened}/>
     </main>
+    <toasts.ToastList/>
     <tooltips.Tooltips/>
     match @open_dialog {
       some(:paste) => <PasteDialog on.close={@open_dialog = none}/>

@@ -1,5 +1,6 @@
 // One entry in the timed list.
 import ../audio/span { Span }
+import ../audio/units
 
 pub table Kind | label: Str {
   clipping     | "Clipping"
@@ -11,3 +12,7 @@ pub table Kind | label: Str {
 
 // `note` says what was seen there.
 pub data Finding { kind: Kind, span: Span, note: Text }
+
+pub fn Finding.extent(self) -> Text {
+  "{if @span.size() == 1 { "Sample" } else { "Samples" }} {units.samples(@span)}"
+}

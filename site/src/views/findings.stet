@@ -7,19 +7,18 @@ import ../state/session
 import ../state/tour
 import ./markers { Emblem }
 
-pub data Row { index: Size, start: Int, kind: Kind, note: Text, samples: Text }
+pub data Row { index: Size, start: Int, kind: Kind, note: Text, extent: Text }
 pub Row is fields.Fields
 
 pub view FindingList() {
   live rows = List.filled_by(tour.findings.size, index => {
     found = tour.findings[index]
-    noun = if found.span.size() == 1 { "Sample" } else { "Samples" }
     Row {
       index,
       start: found.span.start,
       kind: found.kind,
       note: found.note,
-      samples: "{noun} {units.samples(found.span)}",
+      extent: found.extent(),
     }
   })
 
@@ -51,7 +50,7 @@ pub view FindingList() {
           <div>
             <strong>{row.kind.label}</strong>
             <div class="muted">{row.note}</div>
-            <div class="muted">{row.samples}</div>
+            <div class="muted">{row.extent}</div>
           </div>
         </button>
       }

@@ -3,6 +3,7 @@ import icons { Icon }
 import widgets/tabs
 import ../state/session
 import ../state/tour
+import ./export_menu { ExportMenu }
 import ./findings { FindingList }
 import ./pauses { PauseList }
 import ./toolbar { Tool }
@@ -27,6 +28,7 @@ view Results() {
   </tabs.Panel>
   <footer>
     <Stepper/>
+    <ExportMenu/>
   </footer>
 }
 
