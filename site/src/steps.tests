@@ -4,7 +4,7 @@ import ./signals { faulty_take }
 
 pub fn paste_samples(tab: BrowserTab, samples: [i16]) {
   tab.click("Paste samples")
-  tab.type("Samples", "")
+  if tab.is_visible("Clear") { tab.click("Clear") } else { tab.type("Samples", "") }
   tab.paste("Samples", samples.map(sample => "{sample}").join(" "))
   tab.type("Sample rate in Hz", "8000")
   tab.click("Check samples")

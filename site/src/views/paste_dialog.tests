@@ -26,3 +26,14 @@ test "nothing is checked until the rate makes sense" {
   wait(1s)
   expect tab.is_visible("Pasted samples · 48,000 Hz")
 }
+
+test "a long paste isn't put in the field, but is added to what was there" {
+  tab = open_tab("/")
+  tab.click("Paste samples")
+  tab.type("Samples", "7 ")
+  tab.paste("Samples", "1 ".repeat(30_000))
+  expect tab.has_text(role(:dialog), "60,002 characters are pasted")
+  tab.click("Check samples")
+  wait(1s)
+  expect tab.is_visible("30,001 samples")
+}
