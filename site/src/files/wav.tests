@@ -1,0 +1,49 @@
+// An 8,000 Hz file, with a chunk of odd size before its samples.
+pub fn file_of(body: [u8], tag: u16 = 1, bits: u16 = 16, channels: u16 = 1) -> List<u8> {
+  var file = concat(["RIFF....WAVEfmt "])
+  file.put_le32(16)
+  file.put_le16(tag)
+  file.put_le16(channels)
+  file.put_le32(8000)
+  file.extend("......")
+  file.put_le16(bits)
+  file.extend("LIST")
+  file.put_le32(3)
+  file.extend("abc.data")
+  file.put_le32(u32(body.size))
+  file + body
+}
+
+fn samples_of(file: [u8]) -> List<i16> { read(file).recording.samples }
+
+test "16-bit samples are read exactly, from the first channel" {
+  body: List<u8> = [0xff, 0x7f, 0x01, 0x00, 0x00, 0x80, 0x02, 0x00]
+  expect samples_of(file_of(body)) == [32_767, 1, -32_768, 2]
+  expect samples_of(file_of(body, channels: 2)) == [32_767, -32_768]
+}
+
+test "deeper samples keep full scale, and only true zeros become zero" {
+  deep: List<u8> = [0xff, 0xff, 0x7f, 0, 0, 0xc0, 1, 0, 0, 0, 0, 0]
+  expect samples_of(file_of(deep, bits: 24)) == [32_767, -16_384, 1, 0]
+  expect samples_of(file_of([0, 0, 0, 0x80, 0, 0, 0, 0x20], bits: 32)) == [-32_768, 8192]
+  expect samples_of(file_of([0, 0, 0, 0x3f, 0, 0, 0x80, 0xbf], tag: 3, bits: 32))
+    == [16_384, -32_768]
+}
+
+test "a file that's cut short gives the samples that it has" {
+  file = file_of([1, 0, 2, 0])
+  expect samples_of(file[..file.size - 1]) == [1]
+  expect read(file[..each(0..file.size - 4)]) fails Refusal.not_wav
+}
+
+test "other files are refused" {
+  expect read(file_of([1, 2], bits: 8)) fails Refusal.unsupported
+  expect read(file_of([1, 2], channels: 0)) fails Refusal.not_wav
+  expect read(file_of([])) fails Refusal.empty
+}
+
+test "damage never causes a panic" (body: List<u8>, changes: List<(u8, u8)>) {
+  var file = file_of([0, 0, 0xc0, 0x7f] + body, tag: 3, bits: 32)
+  for (at, byte) in changes { file[at % file.size] = byte }
+  _ = read(file) catch _ { return }
+}
