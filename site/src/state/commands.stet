@@ -1,11 +1,14 @@
 // What the toolbar and the keyboard can do. One table feeds the buttons, the keys and the help.
+import page
 import widgets/shortcuts
 import ../picture/shapes
 import ./camera
+import ./playback
 import ./selection
 import ./tour
 
 pub table Command  | label: Str               | keys: Str {
+  play | "Play or stop" | "space"
   zoom_in          | "Zoom in"                | "plus"
   zoom_out         | "Zoom out"               | "-"
   show_all         | "Show all"               | "0"
@@ -34,12 +37,13 @@ pub fn can_run(command: Command) -> Bool {
     :show_all => camera.can_zoom_out or camera.gain > 1
     :show_selection => selection.selected is not none
     :next_finding | :previous_finding => not tour.findings.is_empty()
-    :deselect | :snap | :magnify => true
+    :play | :deselect | :snap | :magnify => true
   }
 }
 
 pub fn run(command: Command) {
   match command {
+    :play => playback.toggle()
     :zoom_in => camera.zoom(2.0, zoom_point())
     :zoom_out => camera.zoom(0.5, zoom_point())
     :show_selection => if selection.selected is some(selected) { camera.glide_to(selected) }
@@ -66,6 +70,9 @@ fn zoom_point() -> F64 {
 var listener = shortcuts.Listener()
 
 pub fn press(event: KeyEvent) {
+  // Space is left to any control that it would press.
+  if event.key == " " and page.exists(":is(button, input):focus") { return }
+
   // On many keyboards "+" takes Shift, and shares its key with "=".
   also = ["shift+plus", "="].map(keys => shortcuts.Command { id: Command.zoom_in, label: "", keys })
   if @listener.press(event, listed() + also) is some(command) and can_run(command) { run(command) }

@@ -4,6 +4,7 @@ import ../audio/recording { Recording }
 import ../checks/report { Report }
 import ../studio/narration { Order }
 import ./camera
+import ./playback
 import ./selection
 import ./tour
 
@@ -25,6 +26,7 @@ pub action open(name: Text, recording: Recording) {
   @title = name
   @checked = Frozen.of(made)
   @times_opened += 1
+  playback.stop()
   camera.show_all()
   selection.choose(:nothing)
   tour.reset()

@@ -1,10 +1,11 @@
 .stage { position: relative; overflow: hidden; cursor: text; touch-action: pan-y; user-select: none; }
 .stage:focus-visible { outline: 1px solid var(--wave); outline-offset: -1px; }
 
-.finding, .selection, .cursor { min-width: 1px; pointer-events: none; }
+.finding, .selection, .cursor, .playhead { min-width: 1px; pointer-events: none; }
 .finding {
   background: color-mix(in srgb, var(--kind) 16%, transparent);
   box-shadow: inset 1px 0 var(--kind), inset -1px 0 var(--kind);
 }
 .selection { background: #ffffff21; box-shadow: inset 1px 0 #fffc, inset -1px 0 #fffc; }
 .cursor { background: linear-gradient(#fff, #fff) center / 1px 100% no-repeat, #ffffff14; }
+.playhead { min-width: 2px; background: var(--wave-body); }

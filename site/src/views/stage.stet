@@ -3,6 +3,7 @@ import extra/gestures { Motion }
 import ../audio/span { Span }
 import ../audio/units
 import ../state/camera
+import ../state/playback
 import ../state/selection { Choice }
 import ../state/session
 import ../state/tour
@@ -89,16 +90,21 @@ pub view Stage() {
     <lanes.Waveform shown={camera.shown} gain={camera.gain}/>
     <lanes.Phrases shown={camera.shown}/>
     <lanes.Levels shown={camera.shown}/>
-    if tour.current is some(found) {
-      <Over span={found.span} shown={camera.shown} class="finding kind-{found.kind.name}"/>
-    }
-    if selection.selected is some(selected) {
-      <Over span={selected} shown={camera.shown} class="selection"/>
-    }
-    if selection.cursor is some(at) {
-      <Over span={Span(at, at + 1)} shown={camera.shown} class="cursor"/>
-    }
+    <Overlays/>
   </div>
+}
+
+view Overlays() {
+  if tour.current is some(found) {
+    <Over span={found.span} shown={camera.shown} class="finding kind-{found.kind.name}"/>
+  }
+  if selection.selected is some(selected) {
+    <Over span={selected} shown={camera.shown} class="selection"/>
+  }
+  if selection.cursor is some(at) {
+    <Over span={Span(at, at + 1)} shown={camera.shown} class="cursor"/>
+  }
+  if playback.playhead is some(at) { <Over span={Span(at, at + 1)} shown={camera.shown} class="playhead"/> }
 }
 
 fn position_of(event: PointerEvent) -> F64 {

@@ -5,3 +5,4 @@
 .group { display: flex; align-items: center; gap: 0.125rem; }
 .group > span, label { margin-inline: 0.375rem; font-size: 0.75rem; color: var(--faint); }
 label { margin-inline-start: auto; }
+.play { min-width: 4.75rem; background: var(--wave-body); color: var(--screen); }

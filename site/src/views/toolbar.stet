@@ -2,11 +2,19 @@ import icons { Icon }
 import ../audio/units
 import ../state/camera
 import ../state/commands { Command }
+import ../state/playback
 import ../state/selection
 import ../state/session
 
 pub view Toolbar() {
   <div class="toolbar">
+    <button class="small play" on.click={commands.run(:play)}>
+      if playback.playhead is none {
+        <Icon name={icons.play}/>"Play"
+      } else {
+        <Icon name={icons.square}/>"Stop"
+      }
+    </button>
     <div class="group">
       <Tool command={:zoom_out}><Icon name={icons.zoom_out}/></Tool>
       <Tool command={:zoom_in}><Icon name={icons.zoom_in}/></Tool>
