@@ -1,4 +1,5 @@
 import uploads
+import widgets/dialog
 import widgets/toasts
 import widgets/tooltips
 import ./state/commands
@@ -21,6 +22,7 @@ view Page() {
         <Panel key={session.times_opened}/>
       </main>
     </uploads.DropZone>
+    <dialog.ConfirmDialog/>
     <toasts.ToastList/>
     <tooltips.Tooltips/>
   </div>

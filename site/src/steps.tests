@@ -34,3 +34,20 @@ pub fn readout(tab: BrowserTab) -> Text { tab.texts(css(".readout dl > div")).jo
 // Moves the pointer to a sample of the faulty take, while all of that is in view. A pixel there
 // covers about 50 samples.
 pub fn point_at_sample(tab: BrowserTab, at: Int) { point_across(tab, ".stage", F64(at) / 40_000.0) }
+
+// The worked example's recording, with its faults hidden. It lasts 60.392 seconds.
+pub fn open_practice() -> BrowserTab {
+  tab = open_tab("/")
+  tab.click("Practice")
+  tab.type("Take number", "15")
+  tab.click("Start")
+  wait(1s)
+  tab
+}
+
+pub fn mark(tab: BrowserTab, seconds: F64, kind: Str) {
+  point_across(tab, ".stage", seconds / 60.392)
+  tab.pointer_down()
+  tab.pointer_up()
+  tab.click("Mark as {kind}")
+}

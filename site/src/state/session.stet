@@ -1,15 +1,21 @@
 // The recording that's open.
+import widgets/dialog
 import worker
 import ../audio/recording { Recording }
 import ../checks/report { Report }
-import ../studio/narration { Order }
+import ../studio/narration { Fault, Order }
 import ./camera
 import ./playback
+import ./practice
 import ./selection
 import ./tour
 
 // This one has every kind of fault, well spread out.
 const example = Order { number: 15, length: :page, difficulty: :obvious }
+
+pub type Source = given(title: Text, recording: Recording) | practice(Order)
+
+data Prepared { title: Text, checked: Report, hidden_faults: List<Fault>? = none }
 
 pub var title = "Worked example"
 pub var checked = Frozen.of(Report(narration.record(example).recording))
@@ -19,15 +25,40 @@ pub live rate = @checked.recording.rate
 pub live whole = @checked.recording.whole()
 
 // Checks a recording off the page's own thread, if the browser can, and then shows it.
-pub action open(name: Text, recording: Recording) {
+pub action open(source: Source) {
   restart if running
 
-  made = await worker.run(() => Report(recording)) else Report(recording)
-  @title = name
-  @checked = Frozen.of(made)
-  @times_opened += 1
+  if practice.has_unchecked_marks and not await may_discard_marks() { return }
+  prepared = await worker.run(() => prepare(source)) else prepare(source)
   playback.stop()
-  camera.show_all()
   selection.choose(:nothing)
   tour.reset()
+  practice.begin(prepared.hidden_faults)
+  @title = prepared.title
+  @checked = Frozen.of(prepared.checked)
+  @times_opened += 1
+  camera.show_all()
+}
+
+fn may_discard_marks() -> Bool {
+  await dialog.confirm(
+    "Leave this practice take?",
+    detail: "Your marks haven’t been checked, and will be lost.",
+    accept: "Leave",
+    decline: "Keep practicing",
+  )
+}
+
+fn prepare(source: Source) -> Prepared {
+  match source {
+    :given(name, recording) => Prepared { title: name, checked: Report(recording) }
+    :practice(order) => {
+      made = narration.record(order)
+      Prepared {
+        title: "Take {order.number}, {order.difficulty.name} faults",
+        checked: Report(made.recording),
+        hidden_faults: made.faults,
+      }
+    }
+  }
 }

@@ -3,13 +3,14 @@ import ../audio/recording { samples_in }
 import ../audio/span { Span }
 import ../checks/finding { Finding, Kind }
 import ./camera
+import ./practice
 import ./selection
 import ./session
 
 // The place in the list of the finding that was last visited.
 pub var place: Size? = none
 
-pub live findings: [Finding] = session.checked.findings
+pub live findings: [Finding] = if practice.is_hunting { [] } else { session.checked.findings }
 pub live current: Finding? = if @place is some(index) { @findings.get(index) } else { none }
 
 // How much has to be in view to recognize each kind, in milliseconds.

@@ -4,9 +4,11 @@ import uploads
 import ../state/opening
 import ../state/session
 import ./paste_dialog { PasteDialog }
+import ./practice_dialog { PracticeDialog }
 
 pub view Masthead() {
   var is_pasting = false
+  var is_ordering = false
 
   <header class="masthead">
     <Icon name={icons.audio_waveform}/>
@@ -26,7 +28,9 @@ pub view Masthead() {
       <uploads.FileButton accept=".wav" multiple={false} on.files={opening.open_first(value)}>
         <Icon name={icons.folder_open}/>"Open WAV"
       </uploads.FileButton>
+      <button class="primary" on.click={@is_ordering = true}><Icon name={icons.scan_eye}/>"Practice"</button>
     </div>
   </header>
+  if @is_ordering { <PracticeDialog on.close={@is_ordering = false}/> }
   if @is_pasting { <PasteDialog on.close={@is_pasting = false}/> }
 }

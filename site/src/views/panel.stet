@@ -1,17 +1,29 @@
 // The lists beside the editor.
 import icons { Icon }
 import widgets/tabs
+import ../state/practice
 import ../state/session
 import ../state/tour
 import ./export_menu { ExportMenu }
 import ./findings { FindingList }
+import ./hunt { Hunt }
 import ./pauses { PauseList }
 import ./toolbar { Tool }
 
 type Tab = findings | pauses
 
 pub view Panel() {
-  <aside class="panel" aria-label="Results"><Results/></aside>
+  <aside class="panel" aria-label="Results">
+    if practice.round is some(round) and not round.is_over {
+      <Hunt fault_count={round.faults.size}/>
+      <footer>
+        <small class="muted">{round.marks.size.with_noun("mark", "marks")}</small>
+        <button class="primary end" on.click={practice.finish()}>"Check my marks"</button>
+      </footer>
+    } else {
+      <Results/>
+    }
+  </aside>
 }
 
 view Results() {

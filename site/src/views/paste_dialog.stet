@@ -19,8 +19,8 @@ pub view PasteDialog(on.close) {
       return
     }
 
-    session.open("Pasted samples", Recording(known_rate, samples))
     on.close()
+    session.open(:given("Pasted samples", Recording(known_rate, samples)))
   }
 
   <dialog.Dialog aria-label="Check your own samples" on.close={on.close()}>

@@ -3,6 +3,7 @@
 
 .finding, .selection, .cursor, .playhead { min-width: 1px; pointer-events: none; }
 .finding {
+  display: flex; justify-content: center;
   background: color-mix(in srgb, var(--kind) 16%, transparent);
   box-shadow: inset 1px 0 var(--kind), inset -1px 0 var(--kind);
 }

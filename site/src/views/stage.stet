@@ -4,10 +4,12 @@ import ../audio/span { Span }
 import ../audio/units
 import ../state/camera
 import ../state/playback
+import ../state/practice
 import ../state/selection { Choice }
 import ../state/session
 import ../state/tour
 import ./lanes { Over }
+import ./markers { Emblem }
 
 // A selection that's being drawn. `before` is put back if it's interrupted.
 data Drag { anchor: Size, before: Choice }
@@ -95,6 +97,9 @@ pub view Stage() {
 }
 
 view Overlays() {
+  for i, mark in practice.marks key i {
+    <Over span={mark.span} shown={camera.shown} class="finding kind-{mark.kind.name}"><Emblem kind={mark.kind}/></Over>
+  }
   if tour.current is some(found) {
     <Over span={found.span} shown={camera.shown} class="finding kind-{found.kind.name}"/>
   }

@@ -1,5 +1,6 @@
 // The recording's main figures.
 import ../audio/units
+import ../state/practice
 import ../state/session
 
 pub view Summary() {
@@ -30,7 +31,9 @@ pub view Summary() {
     } else {
       <Figure name="Background noise" value="Unknown">"no room tone to measure"</Figure>
     }
-    if @silences.is_empty() {
+    if practice.is_hunting {
+      <Figure name="Digital silence" value="?">"yours to find"</Figure>
+    } else if @silences.is_empty() {
       <Figure name="Digital silence" value="None"/>
     } else {
       <Figure name="Digital silence" value={units.length(@silences.sum(), session.rate)}>

@@ -1,0 +1,41 @@
+import test_tabs { css, wait }
+import ../steps { figures, in_view, mark, open_practice, paste_samples }
+
+with test_tabs
+
+test "nothing gives the faults away until the marks are checked" {
+  tab = open_practice()
+  tab.press("n")
+  wait(1s)
+  expect in_view(tab) == "0:00.000 to 1:00.392"
+  expect tab.count(css(".flag, .tick, .entry")) == 0
+  expect figures(tab)[5] == "Digital silence ? yours to find"
+  tab.click("Check my marks")
+  expect tab.count(css(".flag")) == 6 and tab.count(css(".tick")) == 6
+  expect figures(tab)[5] == "Digital silence 220 ms in 1 place"
+}
+
+test "a mark needs a place, isn't made twice, and can be removed" {
+  tab = open_practice()
+  tab.click("Mark as Click")
+  expect tab.is_visible("Click the place in the waveform first.")
+  mark(tab, 10.0, "Click")
+  tab.click("Mark as Click")
+  expect tab.is_visible("You’ve marked that already.") and tab.is_visible("1 mark")
+  tab.click(css(".marks .icon.ghost"))
+  expect tab.is_visible("0 marks")
+}
+
+test "unchecked marks aren't thrown away without asking" {
+  tab = open_practice()
+  mark(tab, 10.0, "Click")
+  paste_samples(tab, [1, 2])
+  tab.click("Keep practicing")
+  expect tab.is_visible("1 mark")
+  tab.click("Practice")
+  tab.click("Start")
+  wait(1s)
+  tab.click("Leave")
+  wait(1s)
+  expect tab.is_visible("0 marks")
+}
