@@ -25,7 +25,7 @@ pub fn visit(index: Size) {
   found = @findings.get(index) else return
   @place = index
   Window.scroll_into_view("finding-{index}")
-  look_at(found.span, found.kind)
+  frame(found.span, found.kind)
 }
 
 // Goes to the next or the previous finding, and around at the ends.
@@ -35,7 +35,14 @@ pub fn step(direction: Int) {
   visit((from + direction).floor_mod(@findings.size))
 }
 
+// Goes to a mark or a hidden fault, by way of the checker's finding if there's one to be shown.
 pub fn look_at(span: Span, kind: Kind) {
+  reach = samples_in(10, session.rate)
+  @place = @findings.find_where(found => found.kind == kind and found.span.is_near(span, reach))
+  if @place is some(index) { visit(index) } else { frame(span, kind) }
+}
+
+fn frame(span: Span, kind: Kind) {
   selection.choose(:nothing)
   camera.glide_to(span, least: samples_in(context_ms(kind), session.rate))
 }

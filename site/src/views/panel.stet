@@ -8,9 +8,10 @@ import ./export_menu { ExportMenu }
 import ./findings { FindingList }
 import ./hunt { Hunt }
 import ./pauses { PauseList }
+import ./score { Score }
 import ./toolbar { Tool }
 
-type Tab = findings | pauses
+type Tab = score | findings | pauses
 
 pub view Panel() {
   <aside class="panel" aria-label="Results">
@@ -27,13 +28,15 @@ pub view Panel() {
 }
 
 view Results() {
-  var open = Tab.findings
+  live offered = Tab.all.filter(tab => tab != :score or practice.round is not none)
+  var open = @offered[0]
 
-  <tabs.Tabs id="lists" class="tabs" aria-label="Lists" items={Tab.all} selected={@open} on.select={@open = value}>
+  <tabs.Tabs id="lists" class="tabs" aria-label="Lists" items={@offered} selected={@open} on.select={@open = value}>
     view label(tab) { {label_of(tab)} }
   </tabs.Tabs>
   <tabs.Panel id="lists" class="sheet">
     match @open {
+      :score => if practice.round is some(round) { <Score round={round}/> }
       :findings => <FindingList/>
       :pauses => <PauseList/>
     }
@@ -46,6 +49,7 @@ view Results() {
 
 fn label_of(tab: Tab) -> Text {
   match tab {
+    :score => "Score"
     :findings => "Findings ({tour.findings.size.with_commas()})"
     :pauses => "Pauses ({session.checked.timeline.spans_of(:pause).size.with_commas()})"
   }
