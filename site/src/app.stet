@@ -6,6 +6,7 @@ import ./state/commands
 import ./state/opening
 import ./state/session
 import ./views/editor { Editor }
+import ./views/guide { Guide }
 import ./views/masthead { Masthead }
 import ./views/panel { Panel }
 import ./views/summary { Summary }
@@ -20,6 +21,7 @@ view Page() {
           <Editor/>
         </div>
         <Panel key={session.times_opened}/>
+        <Guide/>
       </main>
     </uploads.DropZone>
     <dialog.ConfirmDialog/>

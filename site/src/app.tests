@@ -6,4 +6,25 @@ test "the page opens on a worked example, divided into phrases and pauses" {
   tab = open_tab("/")
   expect tab.is_visible("Worked example · 24,000 Hz")
   expect tab.count(css(".segment.phrase")) == 18 and tab.count(css(".segment.pause")) == 19
+  expect tab.texts(css(".guide h3"))
+    == ["Clipping", "Flat top", "Click", "Likely splice", "Digital silence"]
+}
+
+test "the help lists the keys, and they do nothing behind it or in a field" {
+  tab = open_tab("/")
+  tab.click("Keys")
+  expect tab.is_visible("Scroll forward")
+  tab.press("=")
+  tab.click("Close")
+  tab.click("Paste samples")
+  tab.type("Samples", "= ")
+  tab.click("Cancel")
+  expect tab.is_visible("60.39 s in view") and tab.is_visible("Play")
+}
+
+test "the page fits a phone" {
+  tab = open_tab("/")
+  tab.resize(360, 740)
+  expect not tab.overflows_horizontally(css("html"))
+  expect not tab.overflows_horizontally(css(".listing"))
 }

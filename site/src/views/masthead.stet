@@ -3,12 +3,14 @@ import icons { Icon }
 import uploads
 import ../state/opening
 import ../state/session
+import ./help { Help }
 import ./paste_dialog { PasteDialog }
 import ./practice_dialog { PracticeDialog }
 
+type Dialog = help | paste | practice
+
 pub view Masthead() {
-  var is_pasting = false
-  var is_ordering = false
+  var open: Dialog? = none
 
   <header class="masthead">
     <Icon name={icons.audio_waveform}/>
@@ -24,13 +26,18 @@ pub view Masthead() {
       </p>
     </hgroup>
     <div class="row">
-      <button on.click={@is_pasting = true}><Icon name={icons.clipboard_paste}/>"Paste samples"</button>
+      <button class="ghost wide-only" on.click={@open = :help}><Icon name={icons.keyboard}/>"Keys"</button>
+      <button on.click={@open = :paste}><Icon name={icons.clipboard_paste}/>"Paste samples"</button>
       <uploads.FileButton accept=".wav" multiple={false} on.files={opening.open_first(value)}>
         <Icon name={icons.folder_open}/>"Open WAV"
       </uploads.FileButton>
-      <button class="primary" on.click={@is_ordering = true}><Icon name={icons.scan_eye}/>"Practice"</button>
+      <button class="primary" on.click={@open = :practice}><Icon name={icons.scan_eye}/>"Practice"</button>
     </div>
   </header>
-  if @is_ordering { <PracticeDialog on.close={@is_ordering = false}/> }
-  if @is_pasting { <PasteDialog on.close={@is_pasting = false}/> }
+  match @open {
+    some(:help) => <Help on.close={@open = none}/>
+    some(:paste) => <PasteDialog on.close={@open = none}/>
+    some(:practice) => <PracticeDialog on.close={@open = none}/>
+    none => {}
+  }
 }

@@ -6,6 +6,7 @@ dl { display: flex; flex-wrap: wrap; gap: 0.25rem 1.75rem; margin: 0; }
 dt { font-size: 0.6875rem; line-height: 1.3; color: var(--faint); }
 dd { margin: 0; font: 0.8125rem/1.4 var(--digits); }
 p { margin: 0; font-size: 0.8125rem; color: var(--faint); }
+strong { color: var(--foreground); }
 .legend::before {
   content: ""; display: inline-block; width: 0.6rem; height: 0.6rem; margin-right: 0.4rem;
   border-radius: 2px; background: var(--room-tone);

@@ -1,8 +1,11 @@
 // The figures for the selection, or for the sample under the cursor.
 import ../audio/span { Span }
 import ../audio/units
+import ../state/camera
 import ../state/selection
 import ../state/session
+import ../state/tour
+import ./guide
 
 pub view Readout() {
   <div class="readout" role="status">
@@ -28,6 +31,8 @@ pub view Readout() {
           {units.level(session.checked.recording.measure(Span(at, at + 1)).peak_db())}
         </Entry>
       </dl>
+    } else if tour.current is some(found) and camera.can_zoom_out {
+      <p><strong>"{found.kind.label}. "</strong>{guide.how_to_spot(found.kind)}</p>
     } else {
       <p>"Scroll or pinch to zoom. Drag to select, or double-click a phrase or a pause."</p>
       <p class="legend">"Room tone, where noise is measured"</p>
