@@ -8,7 +8,7 @@ const times_sharper = 4
 
 // A click may ring for a moment. What it's compared with has to reach past a whole cycle of a deep
 // voice, or every pulse of that voice would stand out too.
-const ring_ms = 1
+pub const ring_ms = 1
 const context_ms = 20
 
 pub fn find(recording: Recording) -> List<Span> {

@@ -1,6 +1,6 @@
 // Runs every check on a recording. The page's rules are claims on the Report that it shows.
 import ../audio/measure { Measure, square }
-import ../audio/recording { Recording, samples_in }
+import ../audio/recording { Rate, Recording, samples_in }
 import ../audio/span { Span, are_in_order }
 import ../audio/timeline { Timeline }
 import ./clicks
@@ -16,7 +16,6 @@ const pause_margin_ms = 50
 
 pub type Report {
   pub readonly recording: Recording,
-  pub readonly threshold_db: F64,
   pub readonly timeline: Timeline,
   pub readonly room_tone: List<Span>,
   pub readonly noise: Measure,
@@ -59,21 +58,14 @@ spec fn times_listed(findings: [Finding], kind: Kind, span: Span) -> Int {
 }
 
 pub fn Report.new(take recording: Recording) -> Report {
-  threshold_db = phrases.speech_threshold_db(recording)
-  timeline = phrases.divide(recording, threshold_db)
+  timeline = phrases.divide(recording, phrases.speech_threshold_db(recording))
   var findings = sample_faults(recording)
   margin = samples_in(pause_margin_ms, recording.rate)
-  room_tone = noise.room_tone(timeline.spans_of(:pause), findings.map(found => found.span), margin)
+  spoiled = findings.map(found => spoiled_by(found, recording.rate))
+  room_tone = noise.room_tone(timeline.spans_of(:pause), spoiled, margin)
   findings += seams.find(recording, room_tone).map(seam_finding)
   findings.sort_by(found => found.span.start)
-  Report {
-    noise: noise.measure(recording, room_tone),
-    recording,
-    threshold_db,
-    timeline,
-    room_tone,
-    findings,
-  }
+  Report { noise: noise.measure(recording, room_tone), recording, timeline, room_tone, findings }
 }
 
 pub fn Report.noise_in(self, pause: Span) -> Measure {
@@ -91,13 +83,19 @@ fn sample_faults(recording: Recording) -> List<Finding> {
 
   // The corners of a flat top are sharp, but they're part of that one fault.
   tops = clipped + flattened
-  reach = samples_in(1, recording.rate)
+  reach = samples_in(clicks.ring_ms, recording.rate)
   spikes = clicks.find(recording).filter(click => not tops.any(top => top.is_near(click, reach)))
 
   findings_at(clipped, :clipping, "Stuck at full scale")
     + findings_at(silent, :silence, "Every sample is exactly zero")
     + findings_at(flattened, :flat_top, "Cut flat below full scale")
     + findings_at(spikes, :click, "Far sharper than the sound around it")
+}
+
+// A click's finding is just its sharpest samples, but its faint ringing would swamp the hiss too.
+fn spoiled_by(found: Finding, rate: Rate) -> Span {
+  ring = if found.kind == :click { samples_in(clicks.ring_ms, rate) } else { 0 }
+  Span(max(0, found.span.start - ring), found.span.end + ring)
 }
 
 fn findings_at(spans: [Span], kind: Kind, note: Str) -> List<Finding> {

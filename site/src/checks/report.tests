@@ -17,9 +17,14 @@ test "each fault is listed once, in order of time" {
 
 test "the noise leaves out speech, the edges of pauses, clicks and digital silence" {
   report = Report(Recording(8000, faulty_take()))
-  (quiet, loud) = (3200 + 3600 - 1, 3600 + 5600)
+  (quiet, loud) = (3200 + 3600 - 17, 3600 + 5600)
   expect report.noise.count == quiet + loud
   expect report.noise.energy == quiet * 30 * 30 + loud * 90 * 90
+}
+
+test "a click's ringing isn't counted as noise" {
+  samples = buzz(300, 30) + [i16(14_000), -7700, 3500, -1400] + buzz(300, 30)
+  expect Report(Recording(8000, samples)).noise.peak() == 30
 }
 
 test "a short burst at full scale in a pause isn't also a click, and isn't noise" {
