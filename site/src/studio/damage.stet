@@ -12,13 +12,14 @@ pub fn overdrive(edit sound: [F64], ceiling: F64, width: Int) -> Span {
   for at in peak - width / 2..peak - width / 2 + width { shoulder = min(shoulder, sound[at].abs()) }
   boost = 1.02 * ceiling / max(shoulder, sound[peak].abs() / 3.0) - 1.0
 
-  span = Span(max(0, peak - swell_reach), min(sound.size, peak + swell_reach))
-  for at in span.start..span.end {
+  var first = peak, last = peak
+  for at in max(0, peak - swell_reach)..min(sound.size, peak + swell_reach) {
     nearness = (pi / 2.0 * F64(at - peak) / F64(swell_reach)).cos().powi(2)
     sound[at] = (sound[at] * (1.0 + boost * nearness)).clamp(-ceiling, ceiling)
+    if sound[at].abs() == ceiling { (first, last) = (min(first, at), max(last, at)) }
   }
 
-  span
+  Span(first, last + 1)
 }
 
 fn loudest(sound: [F64]) -> Int {

@@ -19,6 +19,7 @@ test "the score says what was spotted, misnamed, missed and imagined" with test_
     "0:16 Likely splice Not there",
     "0:40 Click Not there",
   ]
+  expect tab.texts(css(".score li"))[0] == "0:04.770 Clipping Spotted"
   tab.click(css(".score button", showing: "Flat top"))
   wait(1s)
   expect tab.is_visible("5 of 6")
