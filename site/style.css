@@ -23,6 +23,7 @@
 .kind-seam { --kind: #c9a2ff; }
 .kind-silence { --kind: #7dbcff; }
 
+h2 { font-family: var(--font-heading); }
 .digits { font: 0.8125rem var(--digits); }
 
 /* The tables in the panel. A row's button covers the whole row. */
@@ -54,3 +55,8 @@
 .desk { display: grid; grid-template-columns: minmax(0, 1fr); gap: 0.875rem; align-content: start; }
 
 @media (width < 66rem) { .bench { grid-template-columns: minmax(0, 1fr); gap: 1.5rem; } }
+@media (width < 30rem) {
+  .masthead > .row { flex: 1; }
+  .masthead > .row > button { flex: auto; }
+  .masthead > .row svg { display: none; }
+}

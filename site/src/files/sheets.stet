@@ -18,7 +18,13 @@ pub fn spreadsheet(findings: [Finding], rate: Rate) -> Text {
   sheet.write_row(["time", "finding", "first_sample", "last_sample", "note"])
   for found in findings {
     time = units.timecode(found.span.start, rate)
-    sheet.write_row([time, found.kind.label, "{found.span.start}", "{found.span.last()}", found.note])
+    sheet.write_row([
+      time,
+      found.kind.label,
+      "{found.span.start}",
+      "{found.span.last()}",
+      found.note,
+    ])
   }
 
   sheet.take_text()

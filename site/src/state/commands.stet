@@ -8,7 +8,7 @@ import ./selection
 import ./tour
 
 pub table Command  | label: Str               | keys: Str {
-  play | "Play or stop" | "space"
+  play             | "Play or stop"           | "space"
   zoom_in          | "Zoom in"                | "plus"
   zoom_out         | "Zoom out"               | "-"
   show_all         | "Show all"               | "0"

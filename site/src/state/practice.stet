@@ -10,11 +10,21 @@ pub var round: Exercise? = none
 
 // Until the round is over, nothing may give away what the checker found.
 pub live is_hunting = @round is some(round) and not round.is_over
-pub live marks: List<Fault> = if @round is some(round) and not round.is_over { round.marks } else { [] }
+
+pub live marks: List<Fault> = if @round is some(round) and not round.is_over {
+  round.marks
+} else {
+  []
+}
+
 pub live has_unchecked_marks = not @marks.is_empty()
 
 // Where a mark would go.
-pub live spot: Span? = if selection.cursor is some(at) { Span(at, at + 1) } else { selection.selected }
+pub live spot: Span? = if selection.cursor is some(at) {
+  Span(at, at + 1)
+} else {
+  selection.selected
+}
 
 pub fn begin(faults: List<Fault>?) { @round = faults.map(hidden => Exercise(hidden)) }
 

@@ -1,6 +1,6 @@
 // The recording that's open.
-import widgets/dialog
 import worker
+import widgets/dialog
 import ../audio/recording { Recording }
 import ../checks/report { Report }
 import ../studio/narration { Fault, Order }

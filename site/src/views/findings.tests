@@ -20,17 +20,17 @@ test "picking a splice zooms to it, and magnifies the hiss" {
   tab = open_faulty_take()
   tab.click(each(css(".entry", showing: "Likely splice"), "Likely splice at 0:02.000"))
   wait(1s)
-  expect in_view(tab) == "0:01.850 to 0:02.150" and tab.is_visible("3 of 5")
+  expect in_view(tab) == "0:01.850 to 0:02.150" and tab.is_visible("Finding 3 of 5")
   expect tab.attribute("×64", "aria-pressed") == "true"
 }
 
 test "the keys step through the findings, and around at the ends" {
   tab = open_faulty_take()
   tab.press("p")
-  expect tab.is_visible("5 of 5")
+  expect tab.is_visible("Finding 5 of 5")
   tab.press("n")
   wait(1s)
-  expect tab.is_visible("1 of 5") and tab.is_visible("24 samples in view")
+  expect tab.is_visible("Finding 1 of 5") and tab.is_visible("24 samples in view")
   expect (tab.attribute(css(".finding"), "style") else "").contains("width: 12.5%")
   expect tab.attribute("×1", "aria-pressed") == "true"
 }

@@ -14,6 +14,8 @@ path { fill: none; vector-effect: non-scaling-stroke; stroke-linejoin: round; }
 .full-scale { stroke: var(--clipping); stroke-dasharray: 3 5; opacity: 0.55; }
 .outline { fill: var(--wave); stroke: var(--wave); }
 .body { fill: var(--wave-body); }
+.magnified .outline { fill-opacity: 0.6; }
+.magnified .body { opacity: 0.2; }
 .line { stroke: var(--wave); stroke-width: 1.5; }
 .stems { stroke: var(--wave); opacity: 0.3; }
 .dots { stroke: var(--wave-body); stroke-width: 5; stroke-linecap: round; }
@@ -21,7 +23,7 @@ path { fill: none; vector-effect: non-scaling-stroke; stroke-linejoin: round; }
 .scale {
   position: absolute; left: 3px; translate: 0 -50%; padding: 1px 3px; border-radius: 3px;
   font: 0.625rem/1 var(--digits); color: var(--faint);
-  background: color-mix(in srgb, var(--screen) 80%, transparent);
+  background: color-mix(in srgb, var(--screen) 92%, transparent);
 }
 .top { top: 4.5%; }
 .half { top: 27.3%; }
@@ -35,10 +37,13 @@ path { fill: none; vector-effect: non-scaling-stroke; stroke-linejoin: round; }
 .pause { color: var(--room-tone); }
 @container (width < 6rem) { .word { display: none; } }
 @container (width < 2.75rem) { .pause > span { display: none; } }
-@container (width < 1.1rem) { .phrase > span { display: none; } }
+@container (width < 0.875rem) { .phrase > span { display: none; } }
 
 .levels { height: clamp(5.5rem, 12dvh, 9rem); }
 .level { fill: #27393f; }
 .room-tone { fill: var(--room-tone); }
 
-@media (width < 45rem) { .ruler .odd { display: none; } }
+@media (width < 45rem) {
+  .ruler .odd { display: none; }
+  .waveform { height: 11rem; }
+}

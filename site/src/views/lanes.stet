@@ -27,7 +27,7 @@ pub view Ruler(shown: Span) {
 pub view Waveform(shown: Span, gain: Int) {
   live wave = shapes.wave(session.checked.recording, shown, gain)
 
-  <div class="waveform">
+  <div class="waveform" class.magnified={gain > 1}>
     <svg viewBox="0 -1100 {width} 2200" preserveAspectRatio="none" aria-hidden="true">
       <path class="grid" d="M0 -500H{width}M0 0H{width}M0 500H{width}"/>
       <path class="grid" class.full-scale={gain == 1} d="M0 -1000H{width}M0 1000H{width}"/>

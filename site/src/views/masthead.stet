@@ -26,12 +26,16 @@ pub view Masthead() {
       </p>
     </hgroup>
     <div class="row">
-      <button class="ghost wide-only" on.click={@open = :help}><Icon name={icons.keyboard}/>"Keys"</button>
+      <button class="ghost wide-only" on.click={@open = :help}>
+        <Icon name={icons.keyboard}/>"Keys"
+      </button>
       <button on.click={@open = :paste}><Icon name={icons.clipboard_paste}/>"Paste samples"</button>
       <uploads.FileButton accept=".wav" multiple={false} on.files={opening.open_first(value)}>
         <Icon name={icons.folder_open}/>"Open WAV"
       </uploads.FileButton>
-      <button class="primary" on.click={@open = :practice}><Icon name={icons.scan_eye}/>"Practice"</button>
+      <button class="primary" on.click={@open = :practice}>
+        <Icon name={icons.scan_eye}/>"Practice"
+      </button>
     </div>
   </header>
   match @open {

@@ -31,7 +31,14 @@ view Results() {
   live offered = Tab.all.filter(tab => tab != :score or practice.round is not none)
   var open = @offered[0]
 
-  <tabs.Tabs id="lists" class="tabs" aria-label="Lists" items={@offered} selected={@open} on.select={@open = value}>
+  <tabs.Tabs
+    id="lists"
+    class="tabs"
+    aria-label="Lists"
+    items={@offered}
+    selected={@open}
+    on.select={@open = value}
+  >
     view label(tab) { {label_of(tab)} }
   </tabs.Tabs>
   <tabs.Panel id="lists" class="sheet">
@@ -60,7 +67,7 @@ view Stepper() {
   <Tool command={:next_finding}><Icon name={icons.chevron_right}/></Tool>
   <small class="muted">
     if tour.place is some(index) {
-      "{(index + 1).with_commas()} of {tour.findings.size.with_commas()}"
+      "Finding {(index + 1).with_commas()} of {tour.findings.size.with_commas()}"
     } else if not tour.findings.is_empty() {
       "See each up close"
     }

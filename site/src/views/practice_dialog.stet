@@ -18,11 +18,15 @@ pub view PracticeDialog(on.close) {
   <dialog.Dialog aria-label="Practice on a new take" on.close={on.close()}>
     <form on.submit={submit()}>
       <h2>"Practice on a new take"</h2>
-      <p class="muted">"You get a fresh recording with faults hidden in it. Mark the ones that you can see, and then find out how you did."</p>
+      <p class="muted">
+        "You get a fresh recording with faults hidden in it. Mark the ones that you can see, and then find out how you did."
+      </p>
       <label>
         "Length"
         <select value={edit @length}>
-          for choice in Length.all { <option value={choice.name}>"{choice.label}, {choice.faults} faults"</option> }
+          for choice in Length.all {
+            <option value={choice.name}>"{choice.label}, {choice.faults} faults"</option>
+          }
         </select>
       </label>
       <label>

@@ -22,5 +22,5 @@ test "the score says what was spotted, misnamed, missed and imagined" with test_
   expect tab.texts(css(".score li"))[0] == "0:04.770 Clipping Spotted"
   tab.click(css(".score button", showing: "Flat top"))
   wait(1s)
-  expect tab.is_visible("5 of 6")
+  expect tab.is_visible("Finding 5 of 6")
 }

@@ -98,7 +98,9 @@ pub view Stage() {
 
 view Overlays() {
   for i, mark in practice.marks key i {
-    <Over span={mark.span} shown={camera.shown} class="finding kind-{mark.kind.name}"><Emblem kind={mark.kind}/></Over>
+    <Over span={mark.span} shown={camera.shown} class="finding kind-{mark.kind.name}">
+      <Emblem kind={mark.kind}/>
+    </Over>
   }
   if tour.current is some(found) {
     <Over span={found.span} shown={camera.shown} class="finding kind-{found.kind.name}"/>
@@ -109,7 +111,9 @@ view Overlays() {
   if selection.cursor is some(at) {
     <Over span={Span(at, at + 1)} shown={camera.shown} class="cursor"/>
   }
-  if playback.playhead is some(at) { <Over span={Span(at, at + 1)} shown={camera.shown} class="playhead"/> }
+  if playback.playhead is some(at) {
+    <Over span={Span(at, at + 1)} shown={camera.shown} class="playhead"/>
+  }
 }
 
 fn position_of(event: PointerEvent) -> F64 {

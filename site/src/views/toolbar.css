@@ -6,3 +6,9 @@
 .group > span, label { margin-inline: 0.375rem; font-size: 0.75rem; color: var(--faint); }
 label { margin-inline-start: auto; }
 .play { min-width: 4.75rem; background: var(--wave-body); color: var(--screen); }
+
+@media (width < 30rem) {
+  .toolbar { column-gap: 0.5rem; padding-inline: 0.5rem; }
+  label { flex: auto; margin: 0; }
+  .segmented button { padding-inline: 0.375rem; }
+}

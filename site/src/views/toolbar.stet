@@ -32,7 +32,7 @@ pub view Toolbar() {
       {Command.snap.label}
     </label>
     <div class="group">
-      <span aria-hidden="true">"Height"</span>
+      <span class="wide-only" aria-hidden="true">"Height"</span>
       <div class="segmented" role="group" aria-label="Height">
         for gain in camera.gains {
           <button class="small" aria-pressed={camera.gain == gain} on.click={camera.magnify(gain)}>
