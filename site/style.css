@@ -27,7 +27,7 @@ h2 { font-family: var(--font-heading); }
 .digits { font: 0.8125rem var(--digits); }
 
 /* The tables in the panel. A row's button covers the whole row. */
-.listing { min-height: 0; border: 0; border-radius: 0; }
+.listing { min-height: 0; margin: 0; border: 0; border-radius: 0; }
 .listing tr { --row-background: var(--card); }
 .listing tr:has([aria-current="true"]) { --row-background: color-mix(in srgb, var(--primary) 14%, var(--card)); }
 .listing :is(th, td):nth-child(n) { padding-inline: 0.625rem; }

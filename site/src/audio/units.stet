@@ -12,6 +12,7 @@ pub fn timecode(at: Int, rate: Int, places: Int = 3) -> Text {
 }
 
 pub fn length(size: Int, rate: Rate) -> Text {
+  if size >= 100 * rate { return "{size / rate / 60} min {size / rate % 60} s" }
   milliseconds = F64(size) * 1000.0 / F64(rate)
   if milliseconds >= 999.5 { return "{(milliseconds / 1000.0).to_fixed(2)} s" }
   "{milliseconds.to_fixed(if milliseconds < 10.0 { 2 } else { 0 })} ms"
@@ -37,4 +38,5 @@ expect timecode(480_000, 8000, places: 0) == "1:00"
 expect [3, 800, 7999, 20_000].map(size => length(size, 8000))
   == ["0.38 ms", "100 ms", "1.00 s", "2.50 s"]
 
+expect length(8000 * 627, 8000) == "10 min 27 s"
 expect [level(-6.02), level(-0.0003), level(none)] == ["−6.0 dBFS", "0.0 dBFS", "silent"]

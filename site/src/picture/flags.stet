@@ -4,18 +4,20 @@ import ../audio/span { Span }
 import ../checks/finding { Finding, Kind }
 import ./shapes { across }
 
-const slots = 100.0
+// This is about as wide as a flag, as a share of the view.
+const least_gap = 0.028
 
 // `index` is the finding's place in the list.
 pub data Flag { key index: Size, kind: Kind, across: F64 }
 
-// Flags the first finding of each kind in each hundredth of the view.
+// A finding shares the last flag of its kind if its own would cover that.
 pub fn place(findings: [Finding], view: Span) -> List<Flag> {
-  var flags = List<Flag>(), taken = Set<(Kind, Int)>()
+  var flags = List<Flag>(), free_from = Map<Kind, F64>()
   for index, found in findings {
     part = found.span.within(view) else continue
     middle = across(F64(part.start + part.end) / 2.0, view)
-    if taken.add((found.kind, (middle * slots).to_int_clamped())) {
+    if middle >= (free_from.get(found.kind) else 0.0) {
+      free_from[found.kind] = middle + least_gap
       flags.push(Flag { index, kind: found.kind, across: middle })
     }
   }

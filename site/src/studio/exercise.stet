@@ -1,5 +1,4 @@
 // A round of practice: someone marks the faults that they see, and is then told how they did.
-import ../audio/span { Span }
 import ./narration { Fault }
 import ./voice { rate }
 

@@ -1,3 +1,4 @@
+import ../audio/span { Span }
 import ../checks/finding { Kind }
 
 fn at(start: Size, kind: Kind, size: Size = 1) -> Fault {
