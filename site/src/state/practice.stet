@@ -4,7 +4,13 @@ import ../audio/span { Span }
 import ../checks/finding { Kind }
 import ../studio/exercise { Exercise }
 import ../studio/narration { Fault }
+import ./camera
 import ./selection
+import ./session
+
+// With more than this in view, a pixel or two would decide whether a mark counts.
+const most_seconds_in_view = 90
+const aiming_seconds = 20
 
 pub var round: Exercise? = none
 
@@ -30,6 +36,11 @@ pub fn begin(faults: List<Fault>?) { @round = faults.map(hidden => Exercise(hidd
 
 pub fn add_mark(kind: Kind) {
   span = @spot else return toasts.show("Click the place in the waveform first.")
+  if selection.cursor is not none and camera.shown.size() > most_seconds_in_view * session.rate {
+    camera.glide_to(span, least: aiming_seconds * session.rate)
+    return toasts.show("That’s too far out to aim. Click the exact place in this closer view.")
+  }
+
   var changed = @round else return
   changed.add_mark(Fault { kind, span }) catch refusal { return toasts.show(refusal.reason) }
   @round = changed

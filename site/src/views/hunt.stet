@@ -31,7 +31,8 @@ pub view Hunt(fault_count: Int) {
 view Marks() {
   if practice.marks.is_empty() {
     <p class="muted hint">
-      "You have no marks yet. Try Height ×64 to see the hiss, and watch the sand-colored room tone for steps and holes."
+      "A mark counts if it’s within a quarter of a second, so zoom in first. "
+      "Try Height ×64 to see the hiss, and watch the sand-colored room tone for steps and holes."
     </p>
   }
   <ul class="marks" aria-label="Your marks" tabindex="-1">

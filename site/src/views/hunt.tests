@@ -1,4 +1,4 @@
-import test_tabs { css, wait }
+import test_tabs { css, open_tab, role, wait }
 import ../steps { figures, in_view, mark, open_practice, paste_samples }
 
 with test_tabs
@@ -38,4 +38,18 @@ test "unchecked marks aren't thrown away without asking" {
   tab.click("Leave")
   wait(1s)
   expect tab.is_visible("0 marks")
+}
+
+test "a mark from too far out zooms in, so that it can be aimed" {
+  tab = open_tab("/")
+  tab.click("Practice")
+  tab.type(role(:field, "Length"), "About 3 minutes, 10 faults")
+  tab.click("Start")
+  wait(100ms)
+  mark(tab, 30.0, "Click")
+  wait(700ms)
+  expect tab.is_visible("Find the 10 hidden faults") and tab.is_visible("0 marks")
+  expect tab.is_visible("20.00 s in view")
+  tab.click("Mark as Click")
+  expect tab.is_visible("1 mark")
 }
