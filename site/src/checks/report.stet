@@ -76,6 +76,12 @@ pub fn Report.noise_in(self, pause: Span) -> Measure {
 fn sample_faults(recording: Recording) -> List<Finding> {
   claim lists_each_run(result, :clipping, recording.samples, :at_full_scale)
   claim lists_each_run(result, :silence, recording.samples, :at_zero)
+  // One stuck run is never listed a second time as a click.
+  claim every click in result {
+    every run in result {
+      if click.kind == :click and run.kind == :clipping { not click.span.overlaps(run.span) }
+    }
+  }
 
   clipped = runs.find(recording.samples, :at_full_scale)
   silent = runs.find(recording.samples, :at_zero)

@@ -1,4 +1,4 @@
-import test_tabs { open_tab }
+import test_tabs { css, open_tab }
 import ../signals { zeros }
 import ../steps { figures, open_faulty_take, paste_samples }
 
@@ -20,4 +20,13 @@ test "pure silence is reported as silence, and not as a quiet room" {
   paste_samples(tab, zeros(500))
   expect figures(tab)[4..]
     == ["Background noise Unknown no room tone to measure", "Digital silence 500 ms in 1 place"]
+}
+
+test "the lanes draw the same phrases, pauses and room tone" {
+  tab = open_faulty_take()
+  expect tab.texts(css(".segment"))
+    == ["500 ms", "Phrase 1", "Pause 1.00 s", "Phrase 2", "Pause 1.00 s"]
+  room_tone = tab.attribute(css("path.room-tone"), "d") else ""
+  expect room_tone.starts_with("M12.0 80L12.0 60.8L") and room_tone.ends_with("L1188.0 51.2V80Z")
+  expect (tab.attribute(css("path.level"), "d") else "").contains("L792.0 15.1L")
 }
