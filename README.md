@@ -1,3 +1,57 @@
 # Narration Waveform Checker
 
-A web page, written in Stet, for learning to spot faults in narrated audio by eye. It's being built.
+A page for apprentice audio editors who are learning to spot faults by eye. It divides a recording into phrases and pauses, measures its background noise, and lists its clipping, flat tops, clicks, likely splices and digital silence. The waveform zooms from a whole chapter down to single samples. There's no server, and nothing is uploaded or saved.
+
+It's written in Stet, whose pages are experimental. It has only been tried in Chromium.
+
+    stet run --watch    # serves it at http://127.0.0.1:8080
+    stet test           # needs Node 22.15 or later, and Chromium
+    stet prove
+    stet release        # writes the site to site/dist
+
+## Using it
+
+- **Start with the worked example.** Pick a finding to fly to it. Export gives the timed list as text, a spreadsheet or Audacity labels.
+- **Look around.** The wheel or a pinch zooms, the overview scrolls, and Height magnifies the hiss. Drag to select and read the level, click to read one sample, and press Play to hear it. Keys lists the shortcuts.
+- **Practice** makes a new take of 1, 3 or 10 minutes with its findings hidden. Mark what you see, and then get a score. A mark counts if it's of the right kind and within a quarter of a second.
+- **Check your own audio.** Paste samples, or open or drop a WAV file of up to 320 MB.
+
+## The rules, and how they're checked
+
+| Rule | Proved, for any samples | Only tested |
+|-|-|-|
+| Phrases and pauses cover every sample exactly once. | There's no gap or overlap, and the two take turns. | Where the boundaries fall. |
+| Background noise is measured only inside pauses. | Each sample that's added up is in a pause, is counted once, and isn't in a run of digital silence. | That the rest of each pause is used, apart from its edges and other faults. Turning the sum into decibels. |
+| Digital silence is reported separately. | Each run of 32 or more zeros is exactly one silence finding, and there are no others. | |
+| A run stuck at full scale is one finding, with its exact first and last sample. | Each run of 2 or more is exactly one clipping finding, there are no others, and no click overlaps one. | That it isn't listed as a flat top too. |
+| Selections snap to zero crossings, and show their level. | Snapping moves each end to its nearest crossing. The peaks and the sum of squares of any span are exact. | Turning a drag into a span, and those sums into decibels. |
+| The findings are a timed list. | They're in order of time. | Writing the times. |
+
+Most of these claims are on `Report` and `Timeline`, in site/src/checks/report.stet and site/src/audio/timeline.stet. They hold for any check that finishes. That a check never panics is only tested.
+
+Finding clicks, flat tops and splices is only tested, on small signals and on generated takes, where the checker has to find every hidden fault and nothing else. So are the readers of text and WAV files, the scoring, and all that the page draws. Page tests compare its figures, lists and drawings with answers that were worked out by hand. They follow the playhead, but nothing tests the sound itself.
+
+## What the words mean here
+
+The brief leaves these open, so they're this page's choices.
+
+- **Samples** are 16-bit, and are counted from 0. Pasted decimals and deeper WAV files are rounded to that, but never to zero. A float over full scale in a WAV file is cut to full scale. Only a file's first channel is read.
+- **Full scale** is 32,767, −32,767 or −32,768. A run that jumps straight from one side to the other is one run. A loud word may have several runs, and each is a finding.
+- **A flat top** is 5 or more equal samples at a peak that's above −24 dBFS and below full scale.
+- **A pause** is at least 200 ms of quiet, or any quiet at either end of the recording. What counts as quiet follows the recording's own levels.
+- **Room tone** is a pause without its first and last 50 ms, and without the clicks, flattened peaks and digital silence in it. The background noise is its unweighted RMS level, where a full-scale square wave is 0 dBFS.
+- **A click** bends the wave at least four times as sharply as anything else within 20 ms. So a burst of crackle can be missed.
+- **A likely splice** is a step of 4 dB or more between two steady stretches of room tone, in their level or their treble. If the step is under a phrase, the finding spans that phrase.
+- **A zero crossing** is where the wave changes sign or touches zero, or either end of the recording. Snapping can be turned off.
+
+The click and splice checks haven't been tried on real voices, so treat what they find as places to look.
+
+## The code
+
+In site/src, audio/, checks/, studio/, files/ and picture/ are plain functions, with no vars or views. state/ has what the page remembers, and views/ draws it.
+
+It uses Stet's look, data_table, gestures, uploads, icons, dialog, toasts, tabs, menus, tooltips and shortcuts. It leaves out three parts that might have fitted:
+
+- extra/zoomable scales a finished picture both ways, and a waveform has to be redrawn along time alone.
+- extra/panes fills a fixed space, and here the lists go under the editor on a narrow screen.
+- widgets/range_slider has two thumbs that can't overlap, and the overview's window can be thinner than a pixel.
