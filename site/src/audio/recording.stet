@@ -38,6 +38,7 @@ pub fn Recording.measure(self, span: Span) -> Measure {
   var total = Measure {}
   var at = span.start
   while at < span.end {
+    // Whether it came from the index or from the samples, the total is exact so far.
     invariant at <= span.end and describes(total, @samples, span.start, at)
 
     block = at / block_size

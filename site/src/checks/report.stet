@@ -76,6 +76,7 @@ pub fn Report.noise_in(self, pause: Span) -> Measure {
 fn sample_faults(recording: Recording) -> List<Finding> {
   claim lists_each_run(result, :clipping, recording.samples, :at_full_scale)
   claim lists_each_run(result, :silence, recording.samples, :at_zero)
+
   // One stuck run is never listed a second time as a click.
   claim every click in result {
     every run in result {

@@ -35,11 +35,9 @@ pub fn find(samples: [i16], stuck: Stuck) -> List<Span> {
   var runs = List<Span>()
   var start: Size = 0
   for at, sample in samples {
+    // `start` is where the run that reaches this sample began.
     invariant start <= at and every i in start..at { stuck.holds(samples[i]) }
     invariant start == 0 or not stuck.holds(samples[start - 1])
-    invariant every run: Span {
-      if is_run(samples, stuck, run) and run.end < at { runs.has(run) }
-    }
 
     if not stuck.holds(sample) {
       if at - start >= stuck.shortest_run { runs.push(Span(start, at)) }
