@@ -44,6 +44,9 @@ test "the wheel zooms about the pointer, and scrolls sideways" {
 test "the overview's window follows a drag, and stays where it's let go" {
   tab = open_faulty_take()
   tab.click("Zoom in")
+  (strip, box) = (tab.bounding_box(css(".overview")), tab.bounding_box(css(".window")))
+  expect box.x.is_near(strip.x + strip.width / 4.0, 1.0)
+  expect box.width.is_near(strip.width / 2.0, 1.0)
   point_across(tab, ".overview", 0.7)
   tab.pointer_down()
   expect in_view(tab) == "0:01.250 to 0:03.750"

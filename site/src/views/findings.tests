@@ -41,4 +41,5 @@ test "a recording that's opened during a glide is shown whole, with its own find
   paste_samples(tab, tone(100))
   expect in_view(tab) == "0:00.000 to 0:00.100"
   expect tab.is_visible("No faults were found.") and tab.is_disabled("Next finding")
+  expect tab.texts(css(".panel footer")) == ["Export"]
 }
