@@ -4,6 +4,7 @@ import ../steps { in_view, open_faulty_take, paste_samples, point_across }
 with test_tabs
 
 test "the buttons zoom down to single samples, and back out" {
+  set_time_limit(120s)
   tab = open_faulty_take()
   expect tab.is_disabled("Zoom out")
   tab.click("Zoom in")

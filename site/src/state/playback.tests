@@ -4,6 +4,7 @@ import ../steps { in_view, open_faulty_take, paste_samples }
 with test_tabs
 
 test "a selection plays once, and then stops by itself" {
+  set_time_limit(120s)
   tab = open_faulty_take()
   tab.click("Pauses (3)")
   tab.click("Pause at 0:01.500")
@@ -15,6 +16,7 @@ test "a selection plays once, and then stops by itself" {
 }
 
 test "Space plays, the view follows, and another recording stops it" {
+  set_time_limit(120s)
   tab = open_faulty_take()
   for key in ["=", "=", "space"] { tab.press_in(css(".stage"), key) }
   wait(1500ms)

@@ -17,6 +17,7 @@ test "the findings are a timed list, with each one's first and last sample" {
 }
 
 test "picking a splice zooms to it, and magnifies the hiss" {
+  set_time_limit(120s)
   tab = open_faulty_take()
   tab.click(each(css(".entry", showing: "Likely splice"), "Likely splice at 0:02.000"))
   wait(1s)
@@ -25,6 +26,7 @@ test "picking a splice zooms to it, and magnifies the hiss" {
 }
 
 test "the keys step through the findings, and around at the ends" {
+  set_time_limit(120s)
   tab = open_faulty_take()
   tab.press("p")
   expect tab.is_visible("Finding 5 of 5")

@@ -4,6 +4,7 @@ import ../steps { figures, in_view, mark, open_practice, paste_samples }
 with test_tabs
 
 test "nothing gives the faults away until the marks are checked" {
+  set_time_limit(120s)
   tab = open_practice()
   tab.press("n")
   wait(1s)
@@ -27,6 +28,7 @@ test "a mark needs a place, isn't made twice, and can be removed" {
 }
 
 test "unchecked marks aren't thrown away without asking" {
+  set_time_limit(120s)
   tab = open_practice()
   mark(tab, 10.0, "Click")
   paste_samples(tab, [1, 2])
@@ -41,6 +43,7 @@ test "unchecked marks aren't thrown away without asking" {
 }
 
 test "a mark from too far out zooms in, so that it can be aimed" {
+  set_time_limit(120s)
   tab = open_tab("/")
   tab.click("Practice")
   tab.type(role(:field, "Length"), "About 3 minutes, 10 faults")

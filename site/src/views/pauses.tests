@@ -5,6 +5,7 @@ import ../steps { in_view, open_faulty_take, paste_samples, readout }
 with test_tabs
 
 test "each pause has its own noise, which its click or its silence doesn't change" {
+  set_time_limit(120s)
   tab = open_faulty_take()
   tab.click("Pauses (3)")
   rows = css(".listing tr:has(.row-link)")

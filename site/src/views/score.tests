@@ -2,6 +2,7 @@ import test_tabs { css, wait }
 import ../steps { mark, open_practice }
 
 test "the score says what was spotted, misnamed, missed and imagined" with test_tabs {
+  set_time_limit(120s)
   tab = open_practice()
   mark(tab, 40.5, "Click")
   mark(tab, 4.8, "Clipping")

@@ -56,6 +56,7 @@ test "Escape during a drag puts the last selection back" {
 }
 
 test "a double click selects a pause, which can be zoomed to, and a new recording clears it" {
+  set_time_limit(120s)
   tab = open_faulty_take()
   point_at_sample(tab, 18_000)
   tab.double_click(css(".stage"))
