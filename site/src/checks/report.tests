@@ -1,4 +1,5 @@
 import ../signals { buzz, faulty_take, tone, zeros }
+import ../takes { Mix, is_about, plain_phrases, plain_take }
 
 fn listed(samples: List<i16>) -> List<Text> {
   Report(Recording(8000, samples)).findings
@@ -41,4 +42,28 @@ test "there's no noise to measure without a pause, or if the pauses are pure sil
 test "any samples can be checked" (rate: recording.Rate, first: i16, pieces: List<(i16, u8)>) {
   samples = [first] + pieces.flat_map(((sample, count)) => List.filled(count, sample))
   for found in Report(Recording(rate, samples)).findings { expect found.span.end <= samples.size }
+}
+
+test "a take that's turned down keeps its phrases, and its noise falls by as much" {
+  gain_db = each(0.0, -15.0, -20.0)
+  report = plain_take().checked(gain_db: gain_db)
+  expect report.timeline.spans_of(:phrase) == plain_phrases
+  expect report.findings == []
+  expect is_about(report.noise, -65.0 + gain_db)
+}
+
+test "loud hiss isn't speech" {
+  report = plain_take(hiss_db: -45.0).checked()
+  expect report.timeline.spans_of(:phrase) == plain_phrases
+  expect report.findings == []
+  expect is_about(report.noise, -45.0)
+}
+
+test "hiss alone is one pause" {
+  var mix = Mix(7000)
+  mix.add_hiss(mix.whole(), -65.0)
+  report = mix.checked()
+  expect report.timeline.spans_of(:pause) == [mix.whole()]
+  expect report.findings == []
+  expect is_about(report.noise, -65.0)
 }

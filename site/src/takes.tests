@@ -1,0 +1,64 @@
+// Whole takes at 16,000 Hz, mixed from sounds whose RMS levels are known. Times are in milliseconds.
+import math { tau }
+import random
+import ./audio/measure { Measure, amplitude }
+import ./audio/recording { Recording }
+import ./audio/span { Span }
+import ./checks/report { Report }
+import ./signals { rounded }
+
+pub type Mix { sound: List<F64> }
+
+pub fn Mix.new(length: Size) -> Mix { Mix { sound: List.filled(length * 16, 0.0) } }
+
+pub fn during(start: Size, length: Size) -> Span { Span(start * 16, (start + length) * 16) }
+
+pub fn Mix.whole(self) -> Span { Span(0, @sound.size) }
+
+pub fn Mix.add_hiss(edit self, span: Span, level_db: F64, seed: Int = 1) {
+  var rng = random.new(seed)
+  rms = amplitude(level_db)
+  for at in span.start..span.end { @sound[at] += rms * rng.normal() }
+}
+
+// A 200 Hz sine wave.
+pub fn Mix.add_tone(edit self, span: Span, level_db: F64) {
+  peak = amplitude(level_db) * F64(2).sqrt()
+  for at in span.start..span.end { @sound[at] += peak * (tau * F64(at % 80) / 80.0).sin() }
+}
+
+// One second of speech, which ends softly.
+pub fn Mix.add_phrase(edit self, start: Size) {
+  @add_tone(during(start, 800), -20.0)
+  @add_tone(during(start + 800, 200), -32.0)
+}
+
+pub fn Mix.samples(self, gain_db: F64 = 0.0) -> List<i16> {
+  gain = F64(10).pow(gain_db / 20.0)
+  @sound.map(value => rounded(value * gain))
+}
+
+pub fn Mix.checked(self, gain_db: F64 = 0.0) -> Report {
+  Report(Recording(16_000, @samples(gain_db: gain_db)))
+}
+
+// Seven seconds, with phrases at 1, 3 and 5 s, and zeros between them.
+pub fn bare_take() -> Mix {
+  var mix = Mix(7000)
+  for start in [1000, 3000, 5000] { mix.add_phrase(start) }
+
+  mix
+}
+
+pub fn plain_take(hiss_db: F64 = -65.0, seed: Int = 1) -> Mix {
+  var mix = bare_take()
+  mix.add_hiss(mix.whole(), hiss_db, seed: seed)
+  mix
+}
+
+pub const plain_phrases: List<Span> = [during(1000, 1000), during(3000, 1000), during(5000, 1000)]
+
+// Hiss is random, so its level is right if it's within half a decibel.
+pub fn is_about(noise: Measure, level_db: F64) -> Bool {
+  noise.rms_db() is some(measured) and measured.is_near(level_db, 0.5)
+}
