@@ -1,5 +1,5 @@
 import ../signals { buzz, faulty_take, tone, zeros }
-import ../takes { Mix, is_about, plain_phrases, plain_take }
+import ../takes { Mix, bare_take, during, is_about, plain_phrases, plain_take }
 
 fn listed(samples: List<i16>) -> List<Text> {
   Report(Recording(8000, samples)).findings
@@ -66,4 +66,55 @@ test "hiss alone is one pause" {
   expect report.timeline.spans_of(:pause) == [mix.whole()]
   expect report.findings == []
   expect is_about(report.noise, -65.0)
+}
+
+// A recording may be nearly all speech, or nearly all pause.
+table Pace | phrase_ms: Size | pause_ms: Size | phrases: Size {
+  even     | 600             | 500            | 3
+  hurried  | 9000            | 200            | 1
+  sparse   | 200             | 2500           | 1
+}
+
+type SpeechDb = Int where -35 <= it <= -10
+type ContrastDb = Int where 10 <= it <= 55
+type TurnDownDb = Int where 0 <= it <= 20
+
+test "a narration has the same phrases at any level, and its noise is that of its hiss" (
+  pace: Pace,
+  speech_db: SpeechDb,
+  contrast_db: ContrastDb,
+  down_db: TurnDownDb,
+  seed: Int,
+) {
+  set_time_limit(120s)
+  hiss_db = F64(max(speech_db - contrast_db, -85 + down_db))
+  ending_db = F64(speech_db - min(12, contrast_db / 3))
+  period = pace.phrase_ms + pace.pause_ms
+  spoken = List.filled_by(pace.phrases, i => during(pace.pause_ms + i * period, pace.phrase_ms))
+  var mix = Mix(pace.pause_ms + pace.phrases * period)
+  mix.add_hiss(mix.whole(), hiss_db, seed: seed)
+  for phrase in spoken {
+    ending = phrase.end - phrase.size() / 5
+    mix.add_tone(Span(phrase.start, ending), F64(speech_db))
+    mix.add_tone(Span(ending, phrase.end), ending_db)
+  }
+
+  for gain_db in [0.0, -F64(down_db)] {
+    report = mix.checked(gain_db: gain_db)
+    expect report.timeline.spans_of(:phrase) == spoken
+    expect report.findings == []
+    expect is_about(report.noise, hiss_db + gain_db)
+  }
+}
+
+test "a take with silence for pauses has the same phrases at any level" {
+  report = bare_take().checked(gain_db: each(0.0, -10.0, -20.0))
+  expect report.timeline.spans_of(:phrase) == plain_phrases
+}
+
+test "hiss that has a splice or a dropout in it still isn't speech" {
+  var mix = Mix(3000)
+  mix.add_hiss(each(mix.whole(), during(1000, 2000)), -65.0)
+  mix.add_hiss(during(2000, 1000), -55.0, seed: 2)
+  expect mix.checked().timeline.spans_of(:phrase) == []
 }

@@ -1,4 +1,5 @@
 import ../checks/report { Report }
+import ../signals { rounded }
 
 // What the checker got wrong about a narration. It has to be right to within 10 ms.
 fn disagreements(order: Order) -> List<Text> {
@@ -42,4 +43,17 @@ test "an order always gives the same narration, and another number gives another
   expect first.faults != record(Order { ..order, number: 2 }).faults
   expect first.faults.size == 6
   expect Kind.all.all(kind => first.faults.any(fault => fault.kind == kind))
+}
+
+test "a take that's turned down by 20 dB keeps its phrases to within 10 ms, and is 20 dB quieter" {
+  set_time_limit(120s)
+  made = record(Order { number: each(1, 7), length: :page, difficulty: :obvious }).recording
+  full = Report(made)
+  low = Report(Recording(rate, made.samples.map(sample => rounded(F64(sample) / 10.0))))
+  expect low.timeline.segments.size == full.timeline.segments.size
+  for i, segment in low.timeline.segments {
+    expect (segment.span.end - full.timeline.segments[i].span.end).abs() <= 240
+  }
+
+  expect (full.noise.rms() / low.noise.rms()).is_near(10.0, 0.2)
 }
