@@ -38,7 +38,8 @@ The brief leaves these open, so they're this page's choices.
 - **Samples** are 16-bit, and are counted from 0. Pasted decimals and deeper WAV files are rounded to that, but never to zero. A float over full scale in a WAV file is cut to full scale. Only a file's first channel is read.
 - **Full scale** is 32,767, −32,767 or −32,768. A run that jumps straight from one side to the other is one run. A loud word may have several runs, and each is a finding.
 - **A flat top** is 5 or more equal samples at a peak that's above −24 dBFS and below full scale.
-- **A pause** is at least 200 ms of quiet, or any quiet at either end of the recording. What counts as quiet follows the recording's own levels.
+- **A pause** is at least 200 ms of quiet, or any quiet at either end of the recording.
+- **Quiet** follows the recording's own levels, so turning it up or down changes nothing. It's the bottom third of the way from the hiss to the loud speech, and anything 26 dB or more below the usual speech. Speech has to stand 15 dB above the hiss, or about 8 dB if it has a pitch. If nothing does, the recording is taken to be all one sound, which is quiet below −38 dBFS. In a recording with no speech, any sound that stands 15 dB above the hiss is taken for a phrase.
 - **Room tone** is a pause without its first and last 50 ms, and without the clicks, flattened peaks and digital silence in it. The background noise is its unweighted RMS level, where a full-scale square wave is 0 dBFS.
 - **A click** bends the wave at least four times as sharply as anything else within 20 ms. So a burst of crackle can be missed.
 - **A likely splice** is a step of 4 dB or more between two steady stretches of room tone, in their level or their treble. If the step is under a phrase, the finding spans that phrase.
