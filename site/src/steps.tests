@@ -2,11 +2,11 @@
 import test_tabs { BrowserTab, css, open_tab, wait }
 import ./signals { faulty_take }
 
-pub fn paste_samples(tab: BrowserTab, samples: [i16]) {
+pub fn paste_samples(tab: BrowserTab, samples: [i16], rate: Int = 8000) {
   tab.click("Paste samples")
   if tab.is_visible("Clear") { tab.click("Clear") } else { tab.type("Samples", "") }
   tab.paste("Samples", samples.map(sample => "{sample}").join(" "))
-  tab.type("Sample rate in Hz", "8000")
+  tab.type("Sample rate in Hz", "{rate}")
   tab.click("Check samples")
   wait(1s)
 }

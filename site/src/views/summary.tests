@@ -1,6 +1,7 @@
-import test_tabs { css, open_tab }
+import test_tabs { BrowserTab, css, open_tab }
 import ../signals { zeros }
 import ../steps { figures, open_faulty_take, paste_samples }
+import ../takes { plain_take }
 
 with test_tabs
 
@@ -29,4 +30,18 @@ test "the lanes draw the same phrases, pauses and room tone" {
   room_tone = tab.attribute(css("path.room-tone"), "d") else ""
   expect room_tone.starts_with("M12.0 80L12.0 60.8L") and room_tone.ends_with("L1188.0 51.2V80Z")
   expect (tab.attribute(css("path.level"), "d") else "").contains("L792.0 15.1L")
+}
+
+fn stretches_of_room_tone(tab: BrowserTab) -> Int {
+  (tab.attribute(css("path.room-tone"), "d") else "").bytes.count(letter => letter == 'M')
+}
+
+test "a take that's turned down by 20 dB shows room tone in all four pauses" {
+  set_time_limit(120s)
+  tab = open_tab("/")
+  paste_samples(tab, plain_take().samples(gain_db: -20.0), rate: 16_000)
+  expect figures(tab)[1] == "Phrases 3 3.00 s in all"
+  expect figures(tab)[4] == "Background noise −84.9 dBFS from 3.60 s of pauses"
+  expect stretches_of_room_tone(tab) == 4
+  expect tab.bounding_box(css("path.room-tone")).height >= 10.0
 }
