@@ -31,3 +31,8 @@ test "a span's level leaves out its neighbors, and is cut to the view" {
   recording = Recording(8000, [33, 33, 33, 9000, 9000])
   expect levels(recording, [Span(0, 3)], Span(1, 5)) == "M0.0 80L0.0 59.9L300.0 59.9L600.0 59.9V80Z"
 }
+
+test "any level down to -90 dBFS fills at least a twentieth of the lane" {
+  recording = Recording(8000, buzz(100, i16(1 << each(0..15))))
+  expect depth_of(recording.measure(recording.whole())) <= 0.95 * F64(level_depth)
+}
