@@ -10,7 +10,7 @@ pub const width = 1200
 pub const reach = 1000
 
 // The level lane has 0 dBFS at y = 0, and goes down one unit for each decibel, as far as this.
-pub const level_depth = 80
+pub const level_depth = 100
 
 const most_dots = 160
 const level_window_ms = 20

@@ -24,12 +24,13 @@ test "the level lane is as deep as the level is low, and silence is at the botto
   path = levels(recording, [recording.whole()], recording.whole())
   expect path.contains("L200.0 20.0L")
     and path.contains("L600.0 59.9L")
-    and path.contains("L1000.0 80.0L")
+    and path.contains("L1000.0 100.0L")
 }
 
 test "a span's level leaves out its neighbors, and is cut to the view" {
   recording = Recording(8000, [33, 33, 33, 9000, 9000])
-  expect levels(recording, [Span(0, 3)], Span(1, 5)) == "M0.0 80L0.0 59.9L300.0 59.9L600.0 59.9V80Z"
+  expect levels(recording, [Span(0, 3)], Span(1, 5))
+    == "M0.0 100L0.0 59.9L300.0 59.9L600.0 59.9V100Z"
 }
 
 test "any level down to -90 dBFS fills at least a twentieth of the lane" {

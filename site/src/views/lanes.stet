@@ -72,9 +72,9 @@ pub view Levels(shown: Span) {
         class="room-tone"
         d={shapes.levels(session.checked.recording, session.checked.room_tone, shown)}
       />
-      <path class="grid" d="M0 20H{width}M0 40H{width}M0 60H{width}"/>
+      <path class="grid" d="M0 20H{width}M0 40H{width}M0 60H{width}M0 80H{width}"/>
     </svg>
-    for depth in [20, 40, 60] {
+    for depth in [20, 40, 60, 80] {
       <span class="scale" style.top="{100 * depth / level_depth}%">"−{depth}"</span>
     }
   </div>

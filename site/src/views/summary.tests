@@ -28,7 +28,7 @@ test "the lanes draw the same phrases, pauses and room tone" {
   expect tab.texts(css(".segment"))
     == ["500 ms", "Phrase 1", "Pause 1.00 s", "Phrase 2", "Pause 1.00 s"]
   room_tone = tab.attribute(css("path.room-tone"), "d") else ""
-  expect room_tone.starts_with("M12.0 80L12.0 60.8L") and room_tone.ends_with("L1188.0 51.2V80Z")
+  expect room_tone.starts_with("M12.0 100L12.0 60.8L") and room_tone.ends_with("L1188.0 51.2V100Z")
   expect (tab.attribute(css("path.level"), "d") else "").contains("L792.0 15.1L")
 }
 
@@ -44,4 +44,5 @@ test "a take that's turned down by 20 dB shows room tone in all four pauses" {
   expect figures(tab)[4] == "Background noise −84.9 dBFS from 3.60 s of pauses"
   expect stretches_of_room_tone(tab) == 4
   expect tab.bounding_box(css("path.room-tone")).height >= 10.0
+  expect tab.texts(css(".levels .scale")) == ["−20", "−40", "−60", "−80"]
 }
