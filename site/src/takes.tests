@@ -1,5 +1,5 @@
 // Whole takes at 16,000 Hz, mixed from sounds whose RMS levels are known. Times are in milliseconds.
-import math { tau }
+import math { pi, tau }
 import random
 import ./audio/measure { Measure, amplitude }
 import ./audio/recording { Recording }
@@ -25,6 +25,15 @@ pub fn Mix.add_hiss(edit self, span: Span, level_db: F64, seed: Int = 1) {
 pub fn Mix.add_tone(edit self, span: Span, level_db: F64) {
   peak = amplitude(level_db) * F64(2).sqrt()
   for at in span.start..span.end { @sound[at] += peak * (tau * F64(at % 80) / 80.0).sin() }
+}
+
+// White noise that swells and fades as half a sine.
+pub fn Mix.add_breath(edit self, span: Span, peak_db: F64) {
+  var rng = random.new(span.start)
+  peak = amplitude(peak_db)
+  for i in 0..span.size() {
+    @sound[span.start + i] += peak * (pi * F64(i) / F64(span.size())).sin() * rng.normal()
+  }
 }
 
 // One second of speech, which ends softly.
@@ -53,6 +62,13 @@ pub fn bare_take() -> Mix {
 pub fn plain_take(hiss_db: F64 = -65.0, seed: Int = 1) -> Mix {
   var mix = bare_take()
   mix.add_hiss(mix.whole(), hiss_db, seed: seed)
+  mix
+}
+
+pub fn breathy_take(seed: Int = 1) -> Mix {
+  var mix = plain_take(seed: seed)
+  for start in [550, 2550, 4550] { mix.add_breath(during(start, 350), -52.0) }
+
   mix
 }
 

@@ -1,5 +1,5 @@
 import ../signals { buzz, faulty_take, tone, zeros }
-import ../takes { Mix, bare_take, during, is_about, plain_phrases, plain_take }
+import ../takes { Mix, bare_take, breathy_take, during, is_about, plain_phrases, plain_take }
 
 fn listed(samples: List<i16>) -> List<Text> {
   Report(Recording(8000, samples)).findings
@@ -117,4 +117,25 @@ test "hiss that has a splice or a dropout in it still isn't speech" {
   mix.add_hiss(each(mix.whole(), during(1000, 2000)), -65.0)
   mix.add_hiss(during(2000, 1000), -55.0, seed: 2)
   expect mix.checked().timeline.spans_of(:phrase) == []
+}
+
+test "a breath stays in its pause, and is neither a splice nor noise" {
+  gain_db = each(0.0, -15.0)
+  report = breathy_take(seed: each(1..=5)).checked(gain_db: gain_db)
+  pauses = report.timeline.spans_of(:pause)
+  expect report.timeline.spans_of(:phrase) == plain_phrases and pauses.size == 4
+  expect report.findings == []
+  expect is_about(report.noise, -65.0 + gain_db)
+  for pause in pauses { expect is_about(report.noise_in(pause), -65.0 + gain_db) }
+}
+
+test "a real splice is still found among breaths" {
+  var mix = bare_take()
+  mix.add_hiss(during(0, 4250), -65.0, seed: each(1..=5))
+  mix.add_hiss(during(4250, 2750), -57.0, seed: 6)
+  for start in [550, 2550] { mix.add_breath(during(start, 350), -52.0) }
+  report = mix.checked()
+  expect report.findings.map(found => found.note) == ["Hiss rises by 8 dB"]
+  expect during(4240, 20).contains(report.findings[0].span)
+  expect report.noise.rms_db() is some(level_db) and level_db.is_near(-59.0, 1.0)
 }
