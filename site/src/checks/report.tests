@@ -139,3 +139,60 @@ test "a real splice is still found among breaths" {
   expect during(4240, 20).contains(report.findings[0].span)
   expect report.noise.rms_db() is some(level_db) and level_db.is_near(-59.0, 1.0)
 }
+
+type BreathMs = Int where 150 <= it <= 900
+type BreathDb = Int where 8 <= it <= 30
+type Percent = Int where 0 <= it <= 100
+
+test "a breath of any length, loudness and place in its pause is never a splice or room tone" (
+  length: BreathMs,
+  over_hiss_db: BreathDb,
+  place: Percent,
+  seed: Int,
+) {
+  set_time_limit(120s)
+  hiss_db = F64(-52 - over_hiss_db)
+  breath = during(2000 + (1000 - length) * place / 100, length)
+  var mix = plain_take(hiss_db: hiss_db, seed: seed)
+  mix.add_breath(breath, -52.0)
+  report = mix.checked()
+  expect report.timeline.spans_of(:phrase) == plain_phrases
+  expect report.findings == []
+  expect is_about(report.noise, hiss_db)
+
+  // Its very ends are lost in the hiss, and the room tone around it is still used.
+  audible = Span(breath.start + breath.size() / 10, breath.end - breath.size() / 10)
+  expect not report.room_tone.any(stretch => stretch.overlaps(audible))
+  expect report.noise.count >= (3600 - length - 200) * 16
+}
+
+test "a breath that's hidden by a hum, and shows only in the treble, isn't a splice" {
+  var mix = breathy_take()
+  mix.add_tone(mix.whole(), -50.0)
+  report = mix.checked()
+  expect report.findings == []
+  expect not report.room_tone.any(stretch => stretch.overlaps(during(2600, 250)))
+}
+
+test "a patch of louder hiss that's as short as a breath is still two splices" {
+  patch = each(during(2300, 350), during(2210, 600), during(2700, 1600))
+  var mix = plain_take()
+  mix.add_hiss(patch, each(-60.0, -52.0), seed: 2)
+  [up, down] = mix.checked().findings else panic("expected two findings")
+  expect (up.span.start - patch.start).abs() <= 160 and (down.span.start - patch.end).abs() <= 160
+}
+
+test "a splice is found beside a breath in its own pause" {
+  var mix = breathy_take()
+  mix.add_hiss(each(during(0, 4250), during(4250, 2750)), -58.0, seed: 2)
+  [found] = mix.checked().findings else panic("expected one finding")
+  expect during(4240, 20).contains(found.span)
+}
+
+test "the end of a word that's too soft to be speech is neither a splice nor noise" {
+  var mix = plain_take()
+  mix.add_tone(during(2000, each(60, 150, 400)), -48.0)
+  report = mix.checked()
+  expect report.findings == []
+  expect is_about(report.noise_in(during(2000, 1000)), -65.0)
+}
