@@ -2,16 +2,13 @@
 //
 // The room tone is cut into short readings, and those from all the pauses go in one row. So a seam
 // that's hidden under a phrase shows too, between the readings on either side of that phrase.
-import ../audio/measure { decibels }
-import ../audio/recording { Recording, samples_in }
+import ../audio/measure
+import ../audio/recording { Recording }
 import ../audio/span { Span }
+import ./reading { Band, Reading, levels, mean, power, readings_of }
 
-const reading_ms = 25
 const readings_a_side = 5
 const least_step_db = 4.0
-
-// Hiss can change in loudness, or keep its loudness and change how much treble it has.
-pub type Band = whole | treble
 
 // The span is one sample if the change is in the open. Otherwise the change is somewhere in it.
 pub data Seam { span: Span, band: Band, before_db: F64, after_db: F64 }
@@ -29,8 +26,6 @@ pub fn Seam.describe(self) -> Text {
   if @span.size() == 1 { "Hiss {change}" } else { "Hiss {change} somewhere in here" }
 }
 
-data Reading { span: Span, whole_db: F64, treble_db: F64 }
-
 pub fn find(recording: Recording, room_tone: [Span]) -> List<Seam> {
   readings = room_tone.flat_map(tone => readings_of(recording, tone))
   var seams = List<Seam>()
@@ -46,36 +41,6 @@ pub fn find(recording: Recording, room_tone: [Span]) -> List<Seam> {
   }
 
   seams
-}
-
-fn readings_of(recording: Recording, tone: Span) -> List<Reading> {
-  size = samples_in(reading_ms, recording.rate)
-  List.filled_by(tone.size() / size, i => {
-    span = Span(tone.start + i * size, tone.start + (i + 1) * size)
-    Reading {
-      span,
-      whole_db: level_db(recording.samples, span, :whole),
-      treble_db: level_db(recording.samples, span, :treble),
-    }
-  })
-}
-
-// The treble is the difference between a sample and the one before it.
-fn power(samples: [i16], at: Int, band: Band) -> F64 {
-  value = match band {
-    :whole => F64(samples[at])
-    :treble => F64(samples[at]) - F64(samples[at - 1])
-  }
-
-  value * value
-}
-
-fn level_db(samples: [i16], span: Span, band: Band) -> F64 {
-  var total = 0.0
-  for at in span.start + 1..span.end { total += power(samples, at, band) }
-
-  // Below half of one step, a 16-bit level says more about rounding than about the room.
-  decibels(max(0.5, (total / F64(span.size() - 1)).sqrt()))
 }
 
 // A step begins to show a reading early, while one side still has some of the other's hiss in it.
@@ -105,12 +70,6 @@ fn step_at(readings: [Reading], at: Int, band: Band) -> Seam? {
     after_db,
   }
 }
-
-fn levels(readings: [Reading], band: Band) -> List<F64> {
-  readings.map(reading => if band is :whole { reading.whole_db } else { reading.treble_db })
-}
-
-fn mean(values: [F64]) -> F64 { values.sum() / F64(values.size) }
 
 fn spread(values: [F64]) -> F64 {
   var low = values[0], high = values[0]
