@@ -20,8 +20,9 @@ It's written in Stet, whose pages are experimental. It has only been tried in Ch
 
 | Rule | Proved, for any samples | Only tested |
 |-|-|-|
-| Phrases and pauses cover every sample exactly once. | There's no gap or overlap, and the two take turns. | Where the boundaries fall. |
-| Background noise is measured only inside pauses. | Each sample that's added up is in a pause, is counted once, and isn't in a run of digital silence. | That the rest of each pause is used, apart from its edges and other faults. Turning the sum into decibels. |
+| Phrases and pauses cover every sample exactly once. | There's no gap or overlap, and the two take turns. | Where the boundaries fall, and that turning a narration down by up to 20 dB doesn't move them. |
+| Background noise is measured only inside pauses. | Each sample that's added up is in a pause, is counted once, and isn't in a run of digital silence. | That the rest of each pause is used, apart from what Room tone leaves out, below. Turning the sum into decibels. |
+| A breath is neither noise nor a splice. | No sample of a breath that was found is added to the noise, and no splice starts or ends in one. | Finding the breaths. |
 | Digital silence is reported separately. | Each run of 32 or more zeros is exactly one silence finding, and there are no others. | |
 | A run stuck at full scale is one finding, with its exact first and last sample. | Each run of 2 or more is exactly one clipping finding, there are no others, and no click overlaps one. | That it isn't listed as a flat top too. |
 | Selections snap to zero crossings, and show their level. | Snapping moves each end to its nearest crossing. The peaks and the sum of squares of any span are exact. | Turning a drag into a span, and those sums into decibels. |
@@ -40,9 +41,12 @@ The brief leaves these open, so they're this page's choices.
 - **A flat top** is 5 or more equal samples at a peak that's above −24 dBFS and below full scale.
 - **A pause** is at least 200 ms of quiet, or any quiet at either end of the recording.
 - **Quiet** follows the recording's own levels, so turning it up or down changes nothing. It's the bottom third of the way from the hiss to the loud speech, and anything 26 dB or more below the usual speech. Speech has to stand 15 dB above the hiss, or about 8 dB if it has a pitch. If nothing does, the recording is taken to be all one sound, which is quiet below −38 dBFS. In a recording with no speech, any sound that stands 15 dB above the hiss is taken for a phrase.
-- **Room tone** is a pause without its first and last 50 ms, and without the clicks, flattened peaks and digital silence in it. The background noise is its unweighted RMS level, where a full-scale square wave is 0 dBFS.
+- **Room tone** is a pause without its first and last 50 ms, and without the breaths, clicks, flattened peaks and digital silence in it. The background noise is its unweighted RMS level, where a full-scale square wave is 0 dBFS.
+- **A breath** is a swell in a pause that lasts up to a second, and stands 4 dB above the hiss on both sides of it for 100 ms, in its level or its treble. It stays part of its pause, but isn't room tone, and nor are the 25 ms on each side. The soft end of a word is left out in the same way. Hiss that starts at once, holds level for 200 ms and stops at once isn't a swell, but two splices. The rule goes by shape alone, so it has limits:
+  - A short patch of louder hiss that's faded in and out, or has a breath on it, is taken for a breath. So are the surges of a deep rumble, whose noise can then read about 1 dB low.
+  - A breath that's longer or fainter, or is cut off by an end of the recording, is taken for room tone. One that's too loud to be quiet is taken for speech.
 - **A click** bends the wave at least four times as sharply as anything else within 20 ms. So a burst of crackle can be missed.
-- **A likely splice** is a step of 4 dB or more between two steady stretches of room tone, in their level or their treble. If the step is under a phrase, the finding spans that phrase.
+- **A likely splice** is a step of 4 dB or more between two steady stretches of room tone, in their level or their treble. If the step is under a phrase or a breath, the finding spans it.
 - **A zero crossing** is where the wave changes sign or touches zero, or either end of the recording. Snapping can be turned off.
 
 The click and splice checks haven't been tried on real voices, so treat what they find as places to look.

@@ -1,4 +1,5 @@
-// Whole takes at 16,000 Hz, mixed from sounds whose RMS levels are known. Times are in milliseconds.
+// Whole takes at 16,000 Hz, mixed from sounds whose RMS levels are known. Times are in
+// milliseconds.
 import math { pi, tau }
 import random
 import ./audio/measure { Measure, amplitude }

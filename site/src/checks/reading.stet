@@ -11,6 +11,8 @@ pub type Band = whole | treble
 pub data Reading { span: Span, whole_db: F64, treble_db: F64 }
 
 pub fn readings_of(recording: Recording, tone: Span) -> List<Reading> {
+  claim every reading in result { tone.contains(reading.span) }
+
   size = samples_in(reading_ms, recording.rate)
   List.filled_by(tone.size() / size, i => {
     span = Span(tone.start + i * size, tone.start + (i + 1) * size)
@@ -32,7 +34,7 @@ pub fn power(samples: [i16], at: Int, band: Band) -> F64 {
   value * value
 }
 
-fn level_db(samples: [i16], span: Span, band: Band) -> F64 {
+pub fn level_db(samples: [i16], span: Span, band: Band) -> F64 {
   var total = 0.0
   for at in span.start + 1..span.end { total += power(samples, at, band) }
 

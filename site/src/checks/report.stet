@@ -3,6 +3,7 @@ import ../audio/measure { Measure, square }
 import ../audio/recording { Rate, Recording, samples_in }
 import ../audio/span { Span, are_in_order }
 import ../audio/timeline { Timeline }
+import ./breaths
 import ./clicks
 import ./finding { Finding, Kind }
 import ./flat_tops
@@ -17,6 +18,7 @@ const pause_margin_ms = 50
 pub type Report {
   pub readonly recording: Recording,
   pub readonly timeline: Timeline,
+  pub readonly breathing: List<Span>,
   pub readonly room_tone: List<Span>,
   pub readonly noise: Measure,
   pub readonly findings: List<Finding>,
@@ -42,6 +44,17 @@ pub type Report {
       if is_run(@recording.samples, :at_zero, run) { not tone.overlaps(run) }
     }
   }
+  // A breath isn't measured as noise, and no splice starts or ends in one.
+  claim every breath in @breathing {
+    every tone in @room_tone { not tone.overlaps(breath) }
+  }
+  claim every breath in @breathing {
+    every found in @findings {
+      if found.kind == :seam {
+        not breath.has(found.span.start) and not breath.has(found.span.last())
+      }
+    }
+  }
 
 // Whether the findings of one kind are just the runs, with each run listed once.
 spec fn lists_each_run(findings: [Finding], kind: Kind, samples: [i16], stuck: Stuck) -> Bool {
@@ -62,10 +75,19 @@ pub fn Report.new(take recording: Recording) -> Report {
   var findings = sample_faults(recording)
   margin = samples_in(pause_margin_ms, recording.rate)
   spoiled = findings.map(found => spoiled_by(found, recording.rate))
-  room_tone = noise.room_tone(timeline.spans_of(:pause), spoiled, margin)
+  pauses = timeline.spans_of(:pause)
+  breathing = breaths.find(recording, pauses, noise.room_tone(pauses, spoiled, 0))
+  room_tone = noise.room_tone(pauses, spoiled + breathing, margin)
   findings += seams.find(recording, room_tone).map(seam_finding)
   findings.sort_by(found => found.span.start)
-  Report { noise: noise.measure(recording, room_tone), recording, timeline, room_tone, findings }
+  Report {
+    noise: noise.measure(recording, room_tone),
+    recording,
+    timeline,
+    breathing,
+    room_tone,
+    findings,
+  }
 }
 
 pub fn Report.noise_in(self, pause: Span) -> Measure {
@@ -76,6 +98,7 @@ pub fn Report.noise_in(self, pause: Span) -> Measure {
 fn sample_faults(recording: Recording) -> List<Finding> {
   claim lists_each_run(result, :clipping, recording.samples, :at_full_scale)
   claim lists_each_run(result, :silence, recording.samples, :at_zero)
+  claim every found in result { found.kind != :seam }
 
   // One stuck run is never listed a second time as a click.
   claim every click in result {

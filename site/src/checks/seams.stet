@@ -3,12 +3,13 @@
 // The room tone is cut into short readings, and those from all the pauses go in one row. So a seam
 // that's hidden under a phrase shows too, between the readings on either side of that phrase.
 import ../audio/measure
-import ../audio/recording { Recording }
+import ../audio/recording { Recording, samples_in }
 import ../audio/span { Span }
-import ./reading { Band, Reading, levels, mean, power, readings_of }
+import ./noise { is_covered }
+import ./reading { Band, Reading, level_db, levels, mean, power, reading_ms, readings_of }
 
 const readings_a_side = 5
-const least_step_db = 4.0
+pub const least_step_db = 4.0
 
 // The span is one sample if the change is in the open. Otherwise the change is somewhere in it.
 pub data Seam { span: Span, band: Band, before_db: F64, after_db: F64 }
@@ -26,13 +27,32 @@ pub fn Seam.describe(self) -> Text {
   if @span.size() == 1 { "Hiss {change}" } else { "Hiss {change} somewhere in here" }
 }
 
+// Whether all but 2 dB of the step comes at one sample. This reads a little past each end.
+pub fn Seam.is_sudden(self, recording: Recording) -> Bool {
+  at = pinpoint(recording.samples, self).span.start
+  size = samples_in(reading_ms, recording.rate)
+  just_before = level_db(recording.samples, Span(at - size, at), @band)
+  just_after = level_db(recording.samples, Span(at, at + size), @band)
+  (just_after - just_before).abs() >= @step_db() - 2.0
+}
+
+spec fn has_both_ends(room_tone: [Span], span: Span) -> Bool {
+  is_covered(room_tone, span.start) and is_covered(room_tone, span.last())
+}
+
 pub fn find(recording: Recording, room_tone: [Span]) -> List<Seam> {
+  claim every seam in result { has_both_ends(room_tone, seam.span) }
+
   readings = room_tone.flat_map(tone => readings_of(recording, tone))
+  prove every one in readings { has_both_ends(room_tone, one.span) }
   var seams = List<Seam>()
   var at = 0
   while at < readings.size {
+    invariant every seam in seams { has_both_ends(room_tone, seam.span) }
+
     if Band.all.filter_map(band => cleanest_step_at(readings, at, band)).first() is some(seam) {
-      is_in_the_open = seam.span.size() == 3 * readings[at].span.size()
+      prove has_both_ends(room_tone, seam.span)
+      is_in_the_open = room_tone.any(tone => tone.contains(seam.span))
       seams.push(if is_in_the_open { pinpoint(recording.samples, seam) } else { seam })
       at += readings_a_side
     }
@@ -45,6 +65,12 @@ pub fn find(recording: Recording, room_tone: [Span]) -> List<Seam> {
 
 // A step begins to show a reading early, while one side still has some of the other's hiss in it.
 fn cleanest_step_at(readings: [Reading], at: Int, band: Band) -> Seam? {
+  claim if result is some(found) {
+    1 <= at < readings.size - 1
+      and found.span.start == readings[at - 1].span.start
+      and found.span.end == readings[at + 1].span.end
+  }
+
   seam = try step_at(readings, at, band)
   if step_at(readings, at + 1, band) is some(next) and next.step_db() > seam.step_db() {
     return none
@@ -61,7 +87,7 @@ fn step_at(readings: [Reading], at: Int, band: Band) -> Seam? {
   (before_db, after_db) = (mean(before), mean(after))
   step = (after_db - before_db).abs()
 
-  // A breath or a fade changes the level too, but it isn't steady on both sides.
+  // A fade changes the level too, but it isn't steady on both sides.
   if step < least_step_db or max(spread(before), spread(after)) > step / 2.0 { return none }
   Seam {
     span: Span(readings[at - 1].span.start, readings[at + 1].span.end),
@@ -81,6 +107,9 @@ fn spread(values: [F64]) -> F64 {
 // Narrows a seam to the sample that best parts the old hiss from the new. Each sample is evidence
 // for one or the other, and the evidence for the old is at its greatest just before the change.
 fn pinpoint(samples: [i16], seam: Seam) -> Seam {
+  require seam.span.size() > 1
+  claim seam.span.contains(result.span)
+
   (before, after) =
     (measure.amplitude(seam.before_db).powi(2), measure.amplitude(seam.after_db).powi(2))
   var evidence = 0.0, most = 0.0, change = seam.span.start + 1

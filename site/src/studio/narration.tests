@@ -1,3 +1,4 @@
+import math { pi }
 import ../checks/report { Report }
 import ../signals { rounded }
 
@@ -56,4 +57,25 @@ test "a take that's turned down by 20 dB keeps its phrases to within 10 ms, and 
   }
 
   expect (full.noise.rms() / low.noise.rms()).is_near(10.0, 0.2)
+}
+
+test "a breath in each clean pause changes no finding, and hardly changes the noise" {
+  set_time_limit(120s)
+  made = record(Order { number: each(1, 2), length: :page, difficulty: :subtle })
+  plain = Report(made.recording)
+  var samples = made.recording.samples, air = Hiss(5)
+  size = rate * 350 / 1000
+  for pause in plain.timeline.spans_of(:pause) {
+    if made.faults.any(fault => fault.span.overlaps(pause)) { continue }
+    for i in 0..size {
+      at = pause.end - rate / 10 - size + i
+      breath = amplitude(-52.0) * (pi * F64(i) / F64(size)).sin() * air.white()
+      samples[at] = rounded(F64(samples[at]) + breath)
+    }
+  }
+
+  breathy = Report(Recording(rate, samples))
+  expect breathy.findings.size == plain.findings.size
+  expect breathy.findings.all(found => made.faults.any(fault => is_same(found, fault)))
+  expect (breathy.noise.rms() / plain.noise.rms()).is_near(1.0, 0.06)
 }

@@ -1,7 +1,7 @@
 import test_tabs { BrowserTab, css, open_tab }
 import ../signals { zeros }
 import ../steps { figures, open_faulty_take, paste_samples }
-import ../takes { plain_take }
+import ../takes { breathy_take, plain_take }
 
 with test_tabs
 
@@ -45,4 +45,18 @@ test "a take that's turned down by 20 dB shows room tone in all four pauses" {
   expect stretches_of_room_tone(tab) == 4
   expect tab.bounding_box(css("path.room-tone")).height >= 10.0
   expect tab.texts(css(".levels .scale")) == ["−20", "−40", "−60", "−80"]
+}
+
+test "breaths are left out of the noise, of each pause's figure, and of the lane's room tone" {
+  set_time_limit(120s)
+  tab = open_tab("/")
+  paste_samples(tab, breathy_take().samples(), rate: 16_000)
+  expect figures(tab)[1..3] == ["Phrases 3 3.00 s in all", "Pauses 4 longest 1.00 s"]
+  expect figures(tab)[4].starts_with("Background noise −65.0 dBFS")
+
+  // Three of the four pauses are cut in two.
+  expect stretches_of_room_tone(tab) == 7
+  tab.click("Pauses (4)")
+  expect tab.texts(css(".listing tr:has(.row-link) td:last-child"))
+    == ["−65.0 dBFS", "−65.0 dBFS", "−65.1 dBFS", "−65.0 dBFS"]
 }

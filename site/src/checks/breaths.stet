@@ -1,0 +1,125 @@
+// Finds breaths, where a pause briefly swells above the hiss on both sides. The soft end of a word
+// does the same, and isn't room tone either.
+//
+// This looks at the same readings as the splice check does, so it sees whatever that could.
+import ../audio/pitch { has_pitch }
+import ../audio/recording { Recording, samples_in }
+import ../audio/span { Span }
+import ./reading { Band, Reading, levels, mean, reading_ms, readings_of }
+import ./seams { Seam, least_step_db }
+
+// These are counts of readings: 1 s, 100 ms and 200 ms.
+const longest_breath = 40
+const window = 4
+const past_a_phrase = 8
+
+// A rise lasts until it's this near the hiss.
+const edge_db = 1.5
+
+// A patch of spliced-in hiss lasts 200 ms or more, and is this near its loudest at both ends.
+const shortest_patch = 8
+const level_within_db = 2.0
+
+// `faultless` is the pauses without their faults. The breaths that are found may overlap.
+pub fn find(recording: Recording, pauses: [Span], faultless: [Span]) -> List<Span> {
+  readings = faultless.flat_map(part => readings_of(recording, part))
+
+  // The very ends of a breath are lost in the hiss.
+  margin = samples_in(reading_ms, recording.rate)
+  var breaths = List<Span>()
+  for band in Band.all {
+    row = Row(readings, band)
+    for pause in pauses {
+      own = Span.between(
+        readings.partition_point(one => one.span.start < pause.start),
+        readings.partition_point(one => one.span.start < pause.end),
+      ) else continue
+      for rise in row.rises_in(own) {
+        if row.is_spliced_in(recording, rise, own) { continue }
+        (start, end) = (readings[rise.start].span.start, readings[rise.last()].span.end)
+        breaths.push(Span(max(pause.start, start - margin), min(pause.end, end + margin)))
+      }
+    }
+  }
+
+  breaths
+}
+
+// One band's levels in all the pauses, end to end. Its methods' spans count readings, not samples.
+// `means[i]` is the mean of the window that ends with reading i, which may hang over either end.
+type Row { readings: [Reading], band: Band, levels: List<F64>, means: List<F64> }
+
+fn Row.new(readings: [Reading], band: Band) -> Row {
+  all = levels(readings, band)
+  means = List.filled_by(
+    all.size + window - 1,
+    i => mean(all[max(0, i + 1 - window)..min(i + 1, all.size)]),
+  )
+  Row { readings, band, levels: all, means }
+}
+
+fn Row.rises_in(self, pause: Span) -> List<Span> {
+  var rises = List<Span>()
+  for at in pause.start..pause.end {
+    if rises.last() is some(latest) and latest.has(at) { continue }
+
+    // Between two splices, the far hiss isn't the hiss that a breath rises from.
+    found = @rise_at(at, pause, longest_breath) else @rise_at(at, pause, longest_breath / 2)
+    if found is some(rise) { rises.push(rise) }
+  }
+
+  rises
+}
+
+// A breath may run into a phrase, so the hiss on that side is looked for just past the phrase too.
+fn Row.rise_at(self, at: Int, pause: Span, reach: Int) -> Span? {
+  first = max(0, max(at - reach, pause.start - past_a_phrase + window - 1))
+  end = min(@means.size, min(at + reach + window, pause.end + past_a_phrase))
+  ahead = at + window - 1
+  hiss_db = max(lowest(@means[first..at + 1]), lowest(@means[ahead..end]))
+  if min(@levels[at], @means[ahead]) < hiss_db + least_step_db { return none }
+
+  rise = Span(@foot(at, -1, pause, hiss_db), @foot(at, 1, pause, hiss_db) + 1)
+  if rise.size() > longest_breath { none } else { rise }
+}
+
+// Walks outward to a rise's last reading. Where the hiss is lower on this side, it goes on
+// downhill.
+fn Row.foot(self, from: Int, step: Int, pause: Span, hiss_db: F64) -> Int {
+  var at = from
+  while pause.has(at + step) {
+    beyond_db = @levels.get(at + 2 * step) else hiss_db
+    if @levels[at + step] < min(hiss_db, beyond_db) + edge_db { break }
+    at += step
+  }
+
+  at
+}
+
+// Louder hiss between two splices rises too, but it's level, and it starts and stops at once.
+fn Row.is_spliced_in(self, recording: Recording, rise: Span, pause: Span) -> Bool {
+  if rise.size() < shortest_patch { return false }
+
+  // The first and last readings may each straddle a splice.
+  ends_db = min(@levels[rise.start + 1], @levels[rise.last() - 1])
+  open_ends = [rise.start, rise.last()].filter(at => pause.has(at - 2) and pause.has(at + 2))
+  @means[rise.start + window..rise.last()].all(level => level <= ends_db + level_within_db)
+    and open_ends.all(at => @seam_at(at).is_sudden(recording))
+    and not has_pitch(recording, @readings[rise.middle()].span)
+}
+
+fn Row.seam_at(self, at: Int) -> Seam {
+  Seam {
+    span: Span(@readings[at - 1].span.start, @readings[at + 1].span.end),
+    band: @band,
+    before_db: @means[at - 1],
+    after_db: @means[at + window],
+  }
+}
+
+fn lowest(values: [F64]) -> F64 {
+  var low = values[0]
+  for value in values { low = min(low, value) }
+
+  low
+}
