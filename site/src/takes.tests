@@ -73,6 +73,13 @@ pub fn breathy_take(seed: Int = 1) -> Mix {
   mix
 }
 
+// The first phrase runs on faintly before the gate shuts.
+pub fn gated_take() -> Mix {
+  var mix = bare_take()
+  mix.add_tone(during(2000, 60), -48.0)
+  mix
+}
+
 pub const plain_phrases: List<Span> = [during(1000, 1000), during(3000, 1000), during(5000, 1000)]
 
 // Hiss is random, so its level is right if it's within half a decibel.

@@ -1,5 +1,7 @@
 import ../signals { buzz, faulty_take, tone, zeros }
-import ../takes { Mix, bare_take, breathy_take, during, is_about, plain_phrases, plain_take }
+import ../takes {
+  Mix, bare_take, breathy_take, during, gated_take, is_about, plain_phrases, plain_take,
+}
 
 fn listed(samples: List<i16>) -> List<Text> {
   Report(Recording(8000, samples)).findings
@@ -195,4 +197,12 @@ test "the end of a word that's too soft to be speech is neither a splice nor noi
   report = mix.checked()
   expect report.findings == []
   expect is_about(report.noise_in(during(2000, 1000)), -65.0)
+}
+
+test "a gated take has no noise to measure, however long it is" {
+  times = each(1, 40)
+  report = Report(Recording(16_000, gated_take().samples().repeat(times)))
+  expect report.timeline.spans_of(:phrase).size == 3 * times
+  expect report.findings.map(found => found.kind) == List.filled(3 * times + 1, Kind.silence)
+  expect report.noise.count == 0
 }

@@ -1,6 +1,7 @@
-import test_tabs { css, wait }
+import test_tabs { css, open_tab, wait }
 import ../signals { tone, zeros }
-import ../steps { in_view, open_faulty_take, paste_samples, readout }
+import ../steps { figures, in_view, open_faulty_take, paste_samples, readout }
+import ../takes { gated_take }
 
 with test_tabs
 
@@ -18,4 +19,14 @@ test "each pause has its own noise, which its click or its silence doesn't chang
   paste_samples(tab, tone(100) + zeros(300))
   tab.click("Pauses (1)")
   expect tab.texts(rows) == ["0:00.100 300 ms unknown"]
+}
+
+test "a gated take's noise is unknown, and so is each pause's" {
+  set_time_limit(120s)
+  tab = open_tab("/")
+  paste_samples(tab, gated_take().samples(), rate: 16_000)
+  expect figures(tab)[4] == "Background noise Unknown no room tone to measure"
+  tab.click("Pauses (4)")
+  expect tab.texts(css(".listing tr:has(.row-link) td:last-child"))
+    == ["unknown", "unknown", "unknown", "unknown"]
 }
