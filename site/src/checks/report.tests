@@ -206,3 +206,36 @@ test "a gated take has no noise to measure, however long it is" {
   expect report.findings.map(found => found.kind) == List.filled(3 * times + 1, Kind.silence)
   expect report.noise.count == 0
 }
+
+type FringeMs = Int where 1 <= it <= 300
+type ClosedMs = Int where 200 <= it <= 1000
+type FaintDb = Int where -70 <= it <= -47
+
+test "whatever a gate lets through around speech isn't noise" (
+  word_end: FringeMs,
+  closed: ClosedMs,
+  word_start: FringeMs,
+  faint_db: FaintDb,
+  breath: BreathMs?,
+  down_db: TurnDownDb,
+) {
+  set_time_limit(120s)
+  second = 2000 + word_end + closed + word_start
+  var mix = Mix(second + 2000)
+  mix.add_phrase(1000)
+  mix.add_tone(during(2000, word_end), F64(faint_db))
+  mix.add_hiss(during(second - word_start, word_start), F64(faint_db))
+  mix.add_phrase(second)
+  if breath is some(length) { mix.add_breath(during(950 - length, length), -52.0) }
+  report = mix.checked(gain_db: -F64(down_db))
+  expect report.timeline.spans_of(:phrase).size == 2
+  expect not report.findings.any(found => found.kind == :seam)
+  expect report.noise.count == 0
+}
+
+test "real room tone is still measured beside a long silence, or around a dropout" {
+  padded = tone(500) + buzz(350, 30) + zeros(5000)
+  expect Report(Recording(8000, padded)).room_tone == [Span(4400, 6800)]
+  holed = tone(500) + buzz(150, 30) + zeros(100) + buzz(150, 30) + tone(500)
+  expect Report(Recording(8000, holed)).room_tone == [Span(4400, 5200), Span(6000, 6800)]
+}
