@@ -45,6 +45,7 @@ The brief leaves these open, so they're this page's choices.
 - **A breath** is a swell in a pause that lasts up to a second, and stands 4 dB above the hiss on both sides of it for 100 ms, in its level or its treble. It stays part of its pause, but isn't room tone, and nor are the 25 ms on each side. The soft end of a word is left out in the same way. Hiss that starts at once, holds level for 200 ms and stops at once isn't a swell, but two splices. The rule goes by shape alone, so it has limits:
   - A short patch of louder hiss that's faded in and out, or has a breath on it, is taken for a breath. So are the surges of a deep rumble, whose noise can then read about 1 dB low.
   - A breath that's longer or fainter, or is cut off by an end of the recording, is taken for room tone. One that's too loud to be quiet is taken for speech.
+- **A gated pause** has more digital silence than room tone. There, or throughout a recording if most of its pauses are gated, a stretch counts as room tone only if it lasts 300 ms. If none does, the noise is unknown. So a shorter stretch of real hiss is passed over, and a faint word that runs on for longer is measured as noise.
 - **A click** bends the wave at least four times as sharply as anything else within 20 ms. So a burst of crackle can be missed.
 - **A likely splice** is a step of 4 dB or more between two steady stretches of room tone, in their level or their treble. If the step is under a phrase or a breath, the finding spans it.
 - **A zero crossing** is where the wave changes sign or touches zero, or either end of the recording. Snapping can be turned off.

@@ -65,6 +65,40 @@ fn without(span: Span, holes: [Span]) -> List<Span> {
   pieces
 }
 
+// A gate silences the room, and lets through only scraps, such as the ends of words. So in a gated
+// pause, or anywhere if most pauses are gated, a stretch is room tone only if it's long.
+pub fn without_scraps(
+  tones: [Span],
+  pauses: [Span],
+  silences: [Span],
+  shortest: Size,
+) -> List<Span> {
+  claim every tone in result { tones.has(tone) }
+  claim every tone in tones {
+    if tone.size() >= shortest { result.has(tone) }
+  }
+
+  claim if are_in_order(tones) { are_in_order(result) }
+
+  gated = pauses.filter(pause => size_within(pause, silences) > size_within(pause, tones))
+  is_all_gated = 2 * gated.size > pauses.size
+  var kept = List<Span>()
+  for tone in tones {
+    is_scrap = tone.size() < shortest and (is_all_gated or gated.any(pause => pause.contains(tone)))
+    if not is_scrap { kept.push(tone) }
+  }
+
+  kept
+}
+
+// How much of a pause some spans cover. They have to be in order.
+fn size_within(pause: Span, spans: [Span]) -> Int {
+  rest = spans[spans.partition_point(span => span.end <= pause.start)..]
+  rest[..rest.partition_point(span => span.start < pause.end)].sum(
+    span => min(span.end, pause.end) - max(span.start, pause.start)
+  )
+}
+
 // The measure of all the room tone together.
 pub fn measure(recording: Recording, tones: [Span]) -> Measure {
   proved require every tone in tones { tone.end <= recording.samples.size }

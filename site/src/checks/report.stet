@@ -15,6 +15,9 @@ import ./seams { Seam }
 // The ends of a pause still hold the fading edges of speech.
 const pause_margin_ms = 50
 
+// What a gate lets through at the end of a word is shorter than this.
+const shortest_gated_tone_ms = 300
+
 pub type Report {
   pub readonly recording: Recording,
   pub readonly timeline: Timeline,
@@ -73,11 +76,7 @@ spec fn times_listed(findings: [Finding], kind: Kind, span: Span) -> Int {
 pub fn Report.new(take recording: Recording) -> Report {
   timeline = phrases.divide(recording, phrases.speech_threshold_db(recording))
   var findings = sample_faults(recording)
-  margin = samples_in(pause_margin_ms, recording.rate)
-  spoiled = findings.map(found => spoiled_by(found, recording.rate))
-  pauses = timeline.spans_of(:pause)
-  breathing = breaths.find(recording, pauses, noise.room_tone(pauses, spoiled, 0))
-  room_tone = noise.room_tone(pauses, spoiled + breathing, margin)
+  (breathing, room_tone) = sift_pauses(recording, timeline.spans_of(:pause), findings)
   findings += seams.find(recording, room_tone).map(seam_finding)
   findings.sort_by(found => found.span.start)
   Report {
@@ -92,6 +91,28 @@ pub fn Report.new(take recording: Recording) -> Report {
 
 pub fn Report.noise_in(self, pause: Span) -> Measure {
   noise.measure(@recording, @room_tone.filter(tone => pause.contains(tone)))
+}
+
+// Returns the breaths in the pauses, and then the room tone that's left.
+fn sift_pauses(
+  recording: Recording,
+  pauses: [Span],
+  faults: [Finding],
+) -> (List<Span>, List<Span>) {
+  claim if are_in_order(pauses) { are_in_order(result.1) }
+  claim every tone in result.1 {
+    (any pause in pauses { pause.contains(tone) })
+      and (every breath in result.0 { not tone.overlaps(breath) })
+      and every fault in faults { not tone.overlaps(fault.span) }
+  }
+
+  rate = recording.rate
+  spoiled = faults.map(found => spoiled_by(found, rate))
+  silences = faults.filter(found => found.kind == :silence).map(found => found.span)
+  breathing = breaths.find(recording, pauses, noise.room_tone(pauses, spoiled, 0))
+  tones = noise.room_tone(pauses, spoiled + breathing, samples_in(pause_margin_ms, rate))
+  shortest = samples_in(shortest_gated_tone_ms, rate)
+  (breathing, noise.without_scraps(tones, pauses, silences, shortest))
 }
 
 // The faults that show in the samples themselves, wherever the pauses are.
