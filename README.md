@@ -30,7 +30,7 @@ It's written in Stet, whose pages are experimental. It has only been tried in Ch
 
 Most of these claims are on `Report` and `Timeline`, in site/src/checks/report.stet and site/src/audio/timeline.stet. They hold for any check that finishes. That a check never panics is only tested.
 
-Finding clicks, flat tops and splices is only tested, on small signals and on generated takes, where the checker has to find every hidden fault and nothing else. So are the readers of text and WAV files, the scoring, and all that the page draws. Page tests compare its figures, lists and drawings with answers that were worked out by hand. They follow the playhead, but nothing tests the sound itself.
+Finding clicks, flat tops, splices, breaths and gated pauses is only tested, on small signals and on generated takes, where the checker has to find every hidden fault and nothing else. So are the readers of text and WAV files, the scoring, and all that the page draws. Page tests compare its figures, lists and drawings with answers that were worked out by hand. They follow the playhead, but nothing tests the sound itself.
 
 ## What the words mean here
 
@@ -40,11 +40,11 @@ The brief leaves these open, so they're this page's choices.
 - **Full scale** is 32,767, −32,767 or −32,768. A run that jumps straight from one side to the other is one run. A loud word may have several runs, and each is a finding.
 - **A flat top** is 5 or more equal samples at a peak that's above −24 dBFS and below full scale.
 - **A pause** is at least 200 ms of quiet, or any quiet at either end of the recording.
-- **Quiet** follows the recording's own levels, so turning it up or down changes nothing. It's the bottom third of the way from the hiss to the loud speech, and anything 26 dB or more below the usual speech. Speech has to stand 15 dB above the hiss, or about 8 dB if it has a pitch. If nothing does, the recording is taken to be all one sound, which is quiet below −38 dBFS. In a recording with no speech, any sound that stands 15 dB above the hiss is taken for a phrase.
+- **Quiet** follows the recording's own levels, so a narration keeps its phrases when it's turned up or down, apart from rounding. It's the bottom third of the way from the hiss to the loud speech, and anything 26 dB or more below the usual speech. Speech has to stand 15 dB above the hiss, or about 8 dB if it has a pitch. If nothing does, the recording is taken to be all one sound, which is quiet below −38 dBFS. So a second voice that's 26 dB softer is taken for a pause, and in a recording with no speech, any sound that stands 15 dB above the hiss is taken for a phrase.
 - **Room tone** is a pause without its first and last 50 ms, and without the breaths, clicks, flattened peaks and digital silence in it. The background noise is its unweighted RMS level, where a full-scale square wave is 0 dBFS.
 - **A breath** is a swell in a pause that lasts up to a second, and stands 4 dB above the hiss on both sides of it for 100 ms, in its level or its treble. It stays part of its pause, but isn't room tone, and nor are the 25 ms on each side. The soft end of a word is left out in the same way. Hiss that starts at once, holds level for 200 ms and stops at once isn't a swell, but two splices. The rule goes by shape alone, so it has limits:
-  - A short patch of louder hiss that's faded in and out, or has a breath on it, is taken for a breath. So are the surges of a deep rumble, whose noise can then read about 1 dB low.
-  - A breath that's longer or fainter, or is cut off by an end of the recording, is taken for room tone. One that's too loud to be quiet is taken for speech.
+  - A short patch of louder hiss that's faded in and out, or has a breath or a loud hum on it, is taken for a breath. So are the surges of a deep rumble, whose noise can then read about 1 dB low.
+  - A breath that's longer or fainter, or is cut off by an end of the recording, is taken for room tone, and may be listed as a splice. One that's too loud to be quiet is taken for speech.
 - **A gated pause** has more digital silence than room tone. There, or throughout a recording if most of its pauses are gated, a stretch counts as room tone only if it lasts 300 ms. If none does, the noise is unknown. So a shorter stretch of real hiss is passed over, and a faint word that runs on for longer is measured as noise.
 - **A click** bends the wave at least four times as sharply as anything else within 20 ms. So a burst of crackle can be missed.
 - **A likely splice** is a step of 4 dB or more between two steady stretches of room tone, in their level or their treble. If the step is under a phrase or a breath, the finding spans it.
