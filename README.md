@@ -21,7 +21,7 @@ It's written in Stet, whose pages are experimental. It has only been tried in Ch
 | Rule | Proved, for any samples | Only tested |
 |-|-|-|
 | Phrases and pauses cover every sample exactly once. | There's no gap or overlap, and the two take turns. | Where the boundaries fall, and that turning a narration down by up to 20 dB doesn't move them. |
-| Background noise is measured only inside pauses. | Each sample that's added up is in a pause, is counted once, and isn't in a run of digital silence. | That the rest of each pause is used, apart from what Room tone leaves out, below. Turning the sum into decibels. |
+| Background noise is measured only inside pauses. | Each sample that's added up is in a pause, is counted once, and isn't in a run of digital silence. | That the rest of each pause is used, apart from its edges, its breaths, other faults and a gate's scraps. Turning the sum into decibels. |
 | A breath is neither noise nor a splice. | No sample of a breath that was found is added to the noise, and no splice starts or ends in one. | Finding the breaths. |
 | Digital silence is reported separately. | Each run of 32 or more zeros is exactly one silence finding, and there are no others. | |
 | A run stuck at full scale is one finding, with its exact first and last sample. | Each run of 2 or more is exactly one clipping finding, there are no others, and no click overlaps one. | That it isn't listed as a flat top too. |
@@ -50,7 +50,7 @@ The brief leaves these open, so they're this page's choices.
 - **A likely splice** is a step of 4 dB or more between two steady stretches of room tone, in their level or their treble. If the step is under a phrase or a breath, the finding spans it.
 - **A zero crossing** is where the wave changes sign or touches zero, or either end of the recording. Snapping can be turned off.
 
-The click and splice checks haven't been tried on real voices, so treat what they find as places to look.
+The click, breath and splice checks haven't been tried on real voices, so treat what they find as places to look.
 
 ## The code
 

@@ -44,6 +44,8 @@ pub fn find(recording: Recording, room_tone: [Span]) -> List<Seam> {
   claim every seam in result { has_both_ends(room_tone, seam.span) }
 
   readings = room_tone.flat_map(tone => readings_of(recording, tone))
+
+  // A seam starts in one reading and ends in another.
   prove every one in readings { has_both_ends(room_tone, one.span) }
   var seams = List<Seam>()
   var at = 0
@@ -51,7 +53,6 @@ pub fn find(recording: Recording, room_tone: [Span]) -> List<Seam> {
     invariant every seam in seams { has_both_ends(room_tone, seam.span) }
 
     if Band.all.filter_map(band => cleanest_step_at(readings, at, band)).first() is some(seam) {
-      prove has_both_ends(room_tone, seam.span)
       is_in_the_open = room_tone.any(tone => tone.contains(seam.span))
       seams.push(if is_in_the_open { pinpoint(recording.samples, seam) } else { seam })
       at += readings_a_side
