@@ -4,7 +4,9 @@ import ../audio/span { Span }
 
 // Four equal samples in a row still happen by chance, every few hours of speech.
 const shortest_top = 5
-const lowest_top = 2048
+
+// This is the first value above -24 dBFS.
+const lowest_top = 2068
 
 // A slow, round peak may repeat a sample too, but it then falls away by less than this.
 const least_drop = 32
@@ -25,15 +27,19 @@ pub fn find(samples: [i16]) -> List<Span> {
 }
 
 fn is_cut_peak(samples: [i16], run: Span) -> Bool {
-  if run.start < 2 or run.end + 2 > samples.size { return false }
+  if run.start == 0 or run.end == samples.size { return false }
   top = samples[run.start]
   not is_full_scale(top)
     and Int(top).abs() >= lowest_top
-    and falls_from(top, samples[run.start - 1], samples[run.start - 2])
-    and falls_from(top, samples[run.end], samples[run.end + 1])
+    and falls_from(top, samples[run.start - 1], samples[max(run.start - 2, 0)])
+    and falls_from(top, samples[run.end], samples[min(run.end + 1, samples.size - 1)])
 }
 
+// The wave may dip for just one sample, and then be cut again.
 fn falls_from(top: Int, next: Int, after_next: Int) -> Bool {
-  sign = if top > 0 { 1 } else { -1 }
-  (top - next) * sign > 0 and (top - after_next) * sign >= least_drop
+  if top > 0 {
+    next < top and top - min(next, after_next) >= least_drop
+  } else {
+    next > top and max(next, after_next) - top >= least_drop
+  }
 }

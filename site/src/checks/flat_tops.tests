@@ -21,3 +21,21 @@ test "a ledge on a slope, a short top and a quiet one aren't flattened peaks" {
 test "the round peaks of a slow hum aren't flattened" {
   expect find(List.filled_by(9600, i => rounded(3000.0 * (tau * F64(i) / 1920.0).sin()))).is_empty()
 }
+
+test "a top has to be above -24 dBFS, which is 2067.5" {
+  sign = each(i16(1), i16(-1))
+  expect find([i16(0), 0] + List.filled(5, sign * 2067) + [i16(0), 0]) == []
+  expect find([i16(0), 0] + List.filled(5, sign * 2068) + [i16(0), 0]) == [Span(2, 7)]
+}
+
+test "a dip of one sample between two tops hides neither" {
+  top = List.filled(5, i16(9000))
+  expect find([i16(0), 5000] + top + [i16(8000)] + top + [i16(5000), 0])
+    == [Span(2, 7), Span(8, 13)]
+}
+
+test "one sample on each side is enough to show a peak, and none isn't" {
+  top = List.filled(5, i16(9000))
+  expect find([i16(0)] + top + [i16(0)]) == [Span(1, 6)]
+  expect find(top + [i16(0), 0] + top) == []
+}
