@@ -12,6 +12,8 @@ pub const ring_ms = 1
 const context_ms = 20
 
 pub fn find(recording: Recording) -> List<Span> {
+  claim every click in result { click.end <= recording.samples.size }
+
   samples = recording.samples[..]
   ring = samples_in(ring_ms, recording.rate).clamp(1, max(1, samples.size / 8))
   reach = samples_in(context_ms, recording.rate)

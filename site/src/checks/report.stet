@@ -6,7 +6,7 @@ import ../audio/timeline { Timeline }
 import ./breaths
 import ./clicks
 import ./finding { Finding, Kind }
-import ./flat_tops
+import ./flat_tops { is_flat_top }
 import ./noise
 import ./phrases
 import ./runs { Stuck, is_run }
@@ -31,6 +31,10 @@ pub type Report {
   // Each run at full scale is one finding, and so is each run of digital silence.
   claim lists_each_run(@findings, :clipping, @recording.samples, :at_full_scale)
   claim lists_each_run(@findings, :silence, @recording.samples, :at_zero)
+  claim lists_each_flat_top(@findings, @recording.samples)
+  // Nothing else is listed on top of a run or a flat top, though a splice's range may span one.
+  claim lists_no_fault_twice(@findings)
+  claim every found in @findings { found.span.end <= @recording.samples.size }
   claim every i in 1..@findings.size { @findings[i - 1].span.start <= @findings[i].span.start }
   // The noise is that of the room tone, with no sample counted twice.
   claim are_in_order(@room_tone)
@@ -67,6 +71,27 @@ spec fn lists_each_run(findings: [Finding], kind: Kind, samples: [i16], stuck: S
     and every run: Span {
       if is_run(samples, stuck, run) { times_listed(findings, kind, run) == 1 }
     }
+}
+
+spec fn lists_each_flat_top(findings: [Finding], samples: [i16]) -> Bool {
+  (every found in findings {
+    if found.kind == :flat_top { is_flat_top(samples, found.span) }
+  })
+    and every top: Span {
+      if is_flat_top(samples, top) { times_listed(findings, :flat_top, top) == 1 }
+    }
+}
+
+spec fn lists_no_fault_twice(findings: [Finding]) -> Bool {
+  every cut in findings {
+    every other in findings {
+      if cut.kind is :clipping | :flat_top
+          and other.kind != :seam
+          and other.span.overlaps(cut.span) {
+        other.kind == cut.kind and other.span == cut.span
+      }
+    }
+  }
 }
 
 spec fn times_listed(findings: [Finding], kind: Kind, span: Span) -> Int {
@@ -119,13 +144,10 @@ fn sift_pauses(
 fn sample_faults(recording: Recording) -> List<Finding> {
   claim lists_each_run(result, :clipping, recording.samples, :at_full_scale)
   claim lists_each_run(result, :silence, recording.samples, :at_zero)
-  claim every found in result { found.kind != :seam }
-
-  // One stuck run is never listed a second time as a click.
-  claim every click in result {
-    every run in result {
-      if click.kind == :click and run.kind == :clipping { not click.span.overlaps(run.span) }
-    }
+  claim lists_each_flat_top(result, recording.samples)
+  claim lists_no_fault_twice(result)
+  claim every found in result {
+    found.kind != :seam and found.span.end <= recording.samples.size
   }
 
   clipped = runs.find(recording.samples, :at_full_scale)
