@@ -19,8 +19,19 @@ pub fn Span.last(self) -> Size { @end - 1 }
 pub fn Span.middle(self) -> Size { @start + @size() / 2 }
 pub fn Span.moved(self, by: Size) -> Span { Span(@start + by, @end + by) }
 pub fn Span.has(self, at: Int) -> Bool { @start <= at < @end }
-pub fn Span.contains(self, other: Span) -> Bool { @start <= other.start and other.end <= @end }
-pub fn Span.overlaps(self, other: Span) -> Bool { @start < other.end and other.start < @end }
+
+// Many claims rest on these two, so each says what it means sample by sample.
+pub fn Span.contains(self, other: Span) -> Bool {
+  claim result == every at in other.start..other.end { @has(at) }
+
+  @start <= other.start and other.end <= @end
+}
+
+pub fn Span.overlaps(self, other: Span) -> Bool {
+  claim result == any at in other.start..other.end { @has(at) }
+
+  @start < other.end and other.start < @end
+}
 
 // The part of this span that's inside the other.
 pub fn Span.within(self, other: Span) -> Span? {
@@ -37,4 +48,47 @@ pub spec fn are_in_order(spans: [Span]) -> Bool {
   every later in 0..spans.size {
     every earlier in 0..later { spans[earlier].end <= spans[later].start }
   }
+}
+
+pub spec fn is_covered(spans: [Span], at: Int) -> Bool {
+  any span in spans { span.has(at) }
+}
+
+pub spec fn count_covered(spans: [Span], start: Int, end: Int) -> Int {
+  range_list(start, end).count(at => is_covered(spans, at))
+}
+
+// How many of a range's samples some spans cover.
+pub fn size_within(range: Span, spans: [Span]) -> Int {
+  claim if are_in_order(spans) { result == count_covered(spans, range.start, range.end) }
+
+  rest = spans[spans.partition_point(span => span.end <= range.start)..]
+  inside = rest[..rest.partition_point(span => span.start < range.end)]
+  proof if are_in_order(spans) {
+    prove every at in range.start..range.end { is_covered(spans, at) == is_covered(inside, at) }
+    overlaps_add_up(inside, range)
+  }
+
+  inside.sum(span => min(span.end, range.end) - max(span.start, range.start))
+}
+
+proof fn overlaps_add_up(spans: [Span], range: Span) {
+  require are_in_order(spans) and every span in spans { span.overlaps(range) }
+  claim count_covered(spans, range.start, range.end)
+    == spans.sum(span => min(span.end, range.end) - max(span.start, range.start))
+
+  if spans.size > 0 {
+    overlaps_add_up(spans[..spans.size - 1], range)
+    last_adds_its_overlap(spans, range.start, range.end)
+  }
+}
+
+proof fn last_adds_its_overlap(spans: [Span], start: Int, end: Int) {
+  require are_in_order(spans) and spans.size > 0 and start <= end
+  decreases end - start
+  claim count_covered(spans, start, end)
+    == count_covered(spans[..spans.size - 1], start, end)
+      + max(0, min(spans[spans.size - 1].end, end) - max(spans[spans.size - 1].start, start))
+
+  if start < end { last_adds_its_overlap(spans, start, end - 1) }
 }

@@ -1,15 +1,11 @@
 // Picks out the room tone, which is the part of the pauses where background noise can be measured.
 import ../audio/measure { Measure, square }
 import ../audio/recording { Recording }
-import ../audio/span { Span, are_in_order }
+import ../audio/span { Span, are_in_order, is_covered, size_within }
 
 // Whether a sample is in a pause, and at least `margin` samples from both of its ends.
 pub spec fn is_well_inside(pauses: [Span], margin: Int, at: Int) -> Bool {
   any pause in pauses { pause.start + margin <= at < pause.end - margin }
-}
-
-pub spec fn is_covered(spans: [Span], at: Int) -> Bool {
-  any span in spans { span.has(at) }
 }
 
 // The pauses without the faults in them, and without a margin where speech fades in or out. The
@@ -89,14 +85,6 @@ pub fn without_scraps(
   }
 
   kept
-}
-
-// How much of a pause some spans cover. They have to be in order.
-fn size_within(pause: Span, spans: [Span]) -> Int {
-  rest = spans[spans.partition_point(span => span.end <= pause.start)..]
-  rest[..rest.partition_point(span => span.start < pause.end)].sum(
-    span => min(span.end, pause.end) - max(span.start, pause.start)
-  )
 }
 
 // The measure of all the room tone together.

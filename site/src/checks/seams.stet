@@ -4,8 +4,7 @@
 // that's hidden under a phrase shows too, between the readings on either side of that phrase.
 import ../audio/measure
 import ../audio/recording { Recording, samples_in }
-import ../audio/span { Span }
-import ./noise { is_covered }
+import ../audio/span { Span, is_covered }
 import ./reading { Band, Reading, level_db, levels, mean, power, reading_ms, readings_of }
 
 const readings_a_side = 5
