@@ -43,3 +43,6 @@ pub fn faulty_take() -> List<i16> {
 
   samples
 }
+
+// Bursts of 20 ms, each too short to be a phrase, with 10 ms of buzz before each.
+pub fn rattle(bursts: Size) -> List<i16> { (buzz(10, 30) + tone(20)).repeat(bursts) }

@@ -34,17 +34,13 @@ pub fn Timeline.extend(edit self, part: Part, end: Size) {
 }
 
 // Gives each brief segment of one part to its two neighbors. The first and last are left alone.
-pub fn Timeline.without_brief(self, part: Part, shortest: Size) -> Timeline {
+pub fn Timeline.without_brief(self, part: Part, is_brief: fn(Span) -> Bool) -> Timeline {
   claim result.size == @size
 
   var merged = Timeline()
   for i, segment in @segments {
-    is_brief = segment.part == part and segment.span.size() < shortest
-    is_inner = 0 < i < @segments.size - 1
-    merged.extend(
-      if is_brief and is_inner { @segments[i - 1].part } else { segment.part },
-      segment.span.end,
-    )
+    is_dropped = segment.part == part and 0 < i < @segments.size - 1 and is_brief(segment.span)
+    merged.extend(if is_dropped { @segments[i - 1].part } else { segment.part }, segment.span.end)
   }
 
   merged

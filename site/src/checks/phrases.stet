@@ -1,7 +1,7 @@
 // Divides a recording into phrases and pauses, by the level of each hundredth of a second.
 import ../audio/pitch { has_pitch }
 import ../audio/recording { Recording, samples_in }
-import ../audio/span { Span }
+import ../audio/span { Span, size_within }
 import ../audio/timeline { Timeline }
 
 const frame_ms = 10
@@ -81,7 +81,11 @@ pub fn divide(recording: Recording, threshold_db: F64) -> Timeline {
     by_frame.extend(if is_loud { :phrase } else { :pause }, frame.end)
   }
 
+  // A burst that's too brief for a phrase stays in its gap, but isn't any of that gap's quiet.
+  quiet = by_frame.spans_of(:pause)
+  shortest_phrase = samples_in(shortest_phrase_ms, recording.rate)
+  shortest_pause = samples_in(shortest_pause_ms, recording.rate)
   by_frame
-    .without_brief(:phrase, samples_in(shortest_phrase_ms, recording.rate))
-    .without_brief(:pause, samples_in(shortest_pause_ms, recording.rate))
+    .without_brief(:phrase, sound => sound.size() < shortest_phrase)
+    .without_brief(:pause, gap => size_within(gap, quiet) < shortest_pause)
 }

@@ -1,4 +1,4 @@
-import ../signals { buzz, hiss, tone, zeros }
+import ../signals { buzz, hiss, rattle, tone, zeros }
 
 fn parts(samples: List<i16>) -> List<Text> {
   recording = Recording(8000, samples)
@@ -21,6 +21,19 @@ test "a click doesn't split a pause" {
   var samples = tone(300) + hiss(300, 30.0) + tone(300)
   samples[3600] = 20_000
   expect parts(samples) == ["phrase 0..2400", "pause 2400..4800", "phrase 4800..7200"]
+}
+
+test "a sound is a phrase once it fills three frames, or if it's at an end" {
+  gap = buzz(300, 30)
+  expect parts(tone(300) + gap + tone(20) + gap) == ["phrase 0..2400", "pause 2400..7360"]
+  expect parts(tone(300) + gap + tone(30) + gap)[2] == "phrase 4800..5040"
+  expect parts(tone(300) + gap + tone(5))[2] == "phrase 4800..4840"
+}
+
+test "the bursts in a gap don't count toward its 200 ms of quiet" {
+  (before, after) = (buzz(500, 30) + tone(500), buzz(10, 30) + tone(500))
+  expect parts(before + rattle(18) + after) == ["pause 0..4000", "phrase 4000..16400"]
+  expect parts(before + rattle(19) + after)[2] == "pause 8000..12640"
 }
 
 test "the threshold suits a noisy room and a soft voice" {
