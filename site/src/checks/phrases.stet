@@ -3,8 +3,7 @@ import ../audio/pitch { has_pitch }
 import ../audio/recording { Recording, samples_in }
 import ../audio/span { Span, size_within }
 import ../audio/timeline { Timeline }
-
-const frame_ms = 10
+import ./frames
 
 // A click doesn't make a phrase, and the gap between two words doesn't make a pause.
 const shortest_phrase_ms = 25
@@ -24,16 +23,10 @@ const lone_threshold_db = -38.0
 // Stands in for the level of digital silence, which is below that of any sound.
 const silence_db = -200.0
 
-fn frames(recording: Recording) -> List<Span> {
-  size = samples_in(frame_ms, recording.rate)
-  total = recording.samples.size
-  List.filled_by(total.ceil_div(size), i => Span(i * size, min((i + 1) * size, total)))
-}
-
 // The level above which sound counts as speech. It comes from the recording's own levels, so it
 // moves with them when the recording is turned up or down.
 pub fn speech_threshold_db(recording: Recording) -> F64 {
-  spans = frames(recording)
+  spans = frames.all(recording)
   levels = spans.map(frame => recording.measure(frame).rms_db() else silence_db)
   sounding = ascending(levels.filter(level => level > silence_db))
   if sounding.size < 3 { return lone_threshold_db }
@@ -73,11 +66,10 @@ fn ascending(take levels: List<F64>) -> List<F64> {
 pub fn divide(recording: Recording, threshold_db: F64) -> Timeline {
   claim result.size == recording.samples.size
 
-  frame_size = samples_in(frame_ms, recording.rate)
   var by_frame = Timeline()
   while by_frame.size < recording.samples.size {
-    frame = Span(by_frame.size, min(by_frame.size + frame_size, recording.samples.size))
-    is_loud = recording.measure(frame).rms_db() is some(level) and level > threshold_db
+    frame = frames.around(recording, by_frame.size)
+    is_loud = frames.is_above(recording, frame, threshold_db)
     by_frame.extend(if is_loud { :phrase } else { :pause }, frame.end)
   }
 

@@ -7,6 +7,7 @@ import ./breaths
 import ./clicks
 import ./finding { Finding, Kind }
 import ./flat_tops { is_flat_top }
+import ./frames
 import ./noise
 import ./phrases
 import ./runs { Stuck, is_run }
@@ -99,9 +100,10 @@ spec fn times_listed(findings: [Finding], kind: Kind, span: Span) -> Int {
 }
 
 pub fn Report.new(take recording: Recording) -> Report {
-  timeline = phrases.divide(recording, phrases.speech_threshold_db(recording))
+  threshold_db = phrases.speech_threshold_db(recording)
+  timeline = phrases.divide(recording, threshold_db)
   var findings = sample_faults(recording)
-  (breathing, room_tone) = sift_pauses(recording, timeline.spans_of(:pause), findings)
+  (breathing, room_tone) = sift_pauses(recording, threshold_db, timeline.spans_of(:pause), findings)
   findings += seams.find(recording, room_tone).map(seam_finding)
   findings.sort_by(found => found.span.start)
   Report {
@@ -121,6 +123,7 @@ pub fn Report.noise_in(self, pause: Span) -> Measure {
 // Returns the breaths in the pauses, and then the room tone that's left.
 fn sift_pauses(
   recording: Recording,
+  threshold_db: F64,
   pauses: [Span],
   faults: [Finding],
 ) -> (List<Span>, List<Span>) {
@@ -133,9 +136,10 @@ fn sift_pauses(
 
   rate = recording.rate
   spoiled = faults.map(found => spoiled_by(found, rate))
-  silences = faults.filter(found => found.kind == :silence).map(found => found.span)
+  silences = spans_of(faults, :silence)
   breathing = breaths.find(recording, pauses, noise.room_tone(pauses, spoiled, 0))
-  tones = noise.room_tone(pauses, spoiled + breathing, samples_in(pause_margin_ms, rate))
+  bursts = frames.bursts(recording, threshold_db, pauses, spans_of(faults, :click))
+  tones = noise.room_tone(pauses, spoiled + breathing + bursts, samples_in(pause_margin_ms, rate))
   shortest = samples_in(shortest_gated_tone_ms, rate)
   (breathing, noise.without_scraps(tones, pauses, silences, shortest))
 }
@@ -169,6 +173,10 @@ fn sample_faults(recording: Recording) -> List<Finding> {
 fn spoiled_by(found: Finding, rate: Rate) -> Span {
   ring = if found.kind == :click { samples_in(clicks.ring_ms, rate) } else { 0 }
   Span(max(0, found.span.start - ring), found.span.end + ring)
+}
+
+fn spans_of(findings: [Finding], kind: Kind) -> List<Span> {
+  findings.filter(found => found.kind == kind).map(found => found.span)
 }
 
 fn findings_at(spans: [Span], kind: Kind, note: Str) -> List<Finding> {

@@ -1,4 +1,4 @@
-import ../signals { buzz, faulty_take, tone, zeros }
+import ../signals { buzz, faulty_take, rattle, tone, zeros }
 import ../takes {
   Mix, bare_take, breathy_take, during, gated_take, is_about, plain_phrases, plain_take,
 }
@@ -238,4 +238,10 @@ test "real room tone is still measured beside a long silence, or around a dropou
   expect Report(Recording(8000, padded)).room_tone == [Span(4400, 6800)]
   holed = tone(500) + buzz(150, 30) + zeros(100) + buzz(150, 30) + tone(500)
   expect Report(Recording(8000, holed)).room_tone == [Span(4400, 5200), Span(6000, 6800)]
+}
+
+test "a rattle that's too long for a breath is neither noise nor a splice" {
+  samples = tone(500) + buzz(300, 30) + rattle(50) + buzz(300, 30) + tone(500)
+  expect Report(Recording(8000, samples)).noise.peak() == 30
+  expect listed(samples) == []
 }
