@@ -19,6 +19,7 @@ pub fn Span.last(self) -> Size { @end - 1 }
 pub fn Span.middle(self) -> Size { @start + @size() / 2 }
 pub fn Span.moved(self, by: Size) -> Span { Span(@start + by, @end + by) }
 pub fn Span.has(self, at: Int) -> Bool { @start <= at < @end }
+pub spec fn Span.is_at_an_end(self, size: Int) -> Bool { @start == 0 or @end == size }
 
 // Many claims rest on these two, so each says what it means sample by sample.
 pub fn Span.contains(self, other: Span) -> Bool {
@@ -60,15 +61,22 @@ pub spec fn count_covered(spans: [Span], start: Int, end: Int) -> Int {
 
 // How many of a range's samples some spans cover.
 pub fn size_within(range: Span, spans: [Span]) -> Int {
-  claim if are_in_order(spans) { result == count_covered(spans, range.start, range.end) }
+  proved require are_in_order(spans)
+  claim result == count_covered(spans, range.start, range.end)
+  claim never panics
 
   rest = spans[spans.partition_point(span => span.end <= range.start)..]
   inside = rest[..rest.partition_point(span => span.start < range.end)]
-  proof if are_in_order(spans) {
-    prove every at in range.start..range.end { is_covered(spans, at) == is_covered(inside, at) }
-    overlaps_add_up(inside, range)
+  prove every at in range.start..range.end { is_covered(spans, at) == is_covered(inside, at) }
+  prove every n in 0..=inside.size {
+    0
+      <= inside[..n].sum(span => min(span.end, range.end) - max(span.start, range.start))
+      <= range.size()
+  } by {
+    overlaps_add_up(inside[..n], range)
   }
 
+  proof overlaps_add_up(inside, range)
   inside.sum(span => min(span.end, range.end) - max(span.start, range.start))
 }
 

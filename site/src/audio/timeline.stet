@@ -1,5 +1,5 @@
 // A recording's phrases and pauses, in a type that can't hold a gap or an overlap.
-import ./span { Span, are_in_order }
+import ./span { Span, are_in_order, count_covered, is_covered, size_within }
 
 pub type Part = phrase | pause
 pub data Segment { part: Part, span: Span }
@@ -16,12 +16,21 @@ pub type Timeline { pub readonly size: Size, pub readonly segments: List<Segment
   // Phrases and pauses take turns.
   claim every i in 1..@segments.size { @segments[i - 1].part != @segments[i].part }
 
+pub spec fn Timeline.puts_in(self, part: Part, at: Int) -> Bool {
+  any segment in @segments { segment.part == part and segment.span.has(at) }
+}
+
 pub fn Timeline.new() -> Timeline { Timeline { size: 0, segments: [] } }
 
 // Adds the samples up to `end`. They join the last segment if that's the same part.
 pub fn Timeline.extend(edit self, part: Part, end: Size) {
   require end > @size
   claim @size == end
+  claim every other: Part {
+    every at in 0..end {
+      @puts_in(other, at) == if at < old @size { old @puts_in(other, at) } else { other == part }
+    }
+  }
 
   last = @segments.size - 1
   if last >= 0 and @segments[last].part == part {
@@ -33,14 +42,43 @@ pub fn Timeline.extend(edit self, part: Part, end: Size) {
   @size = end
 }
 
+spec fn Timeline.keeps(self, span: Span, shortest: Int, counted: [Span]) -> Bool {
+  span.is_at_an_end(@size) or count_covered(counted, span.start, span.end) >= shortest
+}
+
 // Gives each brief segment of one part to its two neighbors. The first and last are left alone.
-pub fn Timeline.without_brief(self, part: Part, is_brief: fn(Span) -> Bool) -> Timeline {
+// Only the samples in `counted` go toward a segment's length.
+pub fn Timeline.without_brief(self, part: Part, shortest: Size, counted: [Span]) -> Timeline {
+  proved require are_in_order(counted)
   claim result.size == @size
+  claim every kept in result.segments {
+    if kept.part == part { @segments.has(kept) and @keeps(kept.span, shortest, counted) }
+  }
+
+  claim every given in @segments {
+    if given.part == part and @keeps(given.span, shortest, counted) { result.segments.has(given) }
+  }
 
   var merged = Timeline()
   for i, segment in @segments {
-    is_dropped = segment.part == part and 0 < i < @segments.size - 1 and is_brief(segment.span)
-    merged.extend(if is_dropped { @segments[i - 1].part } else { segment.part }, segment.span.end)
+    invariant merged.size == if i == 0 { 0 } else { @segments[i - 1].span.end }
+    invariant every kept in merged.segments {
+      if kept.part == part {
+        @segments[..i].has(kept) and @keeps(kept.span, shortest, counted)
+      }
+    }
+
+    invariant every done in @segments[..i] {
+      if done.part == part and @keeps(done.span, shortest, counted) { merged.segments.has(done) }
+    }
+
+    proof meets_its_neighbors(self, i)
+    is_brief = segment.part == part and size_within(segment.span, counted) < shortest
+    is_inner = 0 < i < @segments.size - 1
+    merged.extend(
+      if is_brief and is_inner { @segments[i - 1].part } else { segment.part },
+      segment.span.end,
+    )
   }
 
   merged
@@ -53,6 +91,7 @@ pub fn Timeline.spans_of(self, part: Part) -> List<Span> {
   }
 
   claim are_in_order(result)
+  claim every at: Int { is_covered(result, at) == @puts_in(part, at) }
 
   var spans = List<Span>()
   for segment in @segments {
@@ -60,4 +99,32 @@ pub fn Timeline.spans_of(self, part: Part) -> List<Span> {
   }
 
   spans
+}
+
+proof fn meets_its_neighbors(timeline: Timeline, i: Int) {
+  require 0 <= i < timeline.segments.size
+
+  spec span = timeline.segments[i].span
+  claim span.start == if i == 0 { 0 } else { timeline.segments[i - 1].span.end }
+  claim (span.end == timeline.size) == (i == timeline.segments.size - 1)
+
+  prove span.start == 0 or any other in timeline.segments { other.span.has(span.start - 1) }
+  prove span.end == timeline.size or any other in timeline.segments { other.span.has(span.end) }
+}
+
+// Since the parts take turns, neighboring samples of one part are in one segment.
+pub proof fn is_in_one_segment(timeline: Timeline, part: Part, span: Span) {
+  require every at in span.start..span.end { timeline.puts_in(part, at) }
+  claim any segment in timeline.segments { segment.part == part and segment.span.contains(span) }
+
+  prove timeline.puts_in(part, span.start) and timeline.puts_in(part, span.last())
+  prove every i, segment in timeline.segments {
+    if segment.part == part and segment.span.has(span.start) { span.end <= segment.span.end }
+  } by {
+    meets_its_neighbors(timeline, i)
+    if segment.span.end < span.end {
+      meets_its_neighbors(timeline, i + 1)
+      prove timeline.puts_in(part, segment.span.end)
+    }
+  }
 }

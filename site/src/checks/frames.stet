@@ -1,24 +1,51 @@
 // Cuts a recording into frames of a hundredth of a second, each of which is loud or quiet.
+import ../audio/measure { Measure, square }
 import ../audio/recording { Recording, samples_in }
 import ../audio/span { Span }
 
 const frame_ms = 10
+
+pub spec fn frame_start(recording: Recording, at: Int) -> Int { at - at % (recording.rate / 100) }
+
+// Whether the RMS level of the frame that a sample is in is above the threshold.
+pub spec fn is_loud(recording: Recording, threshold_db: F64, at: Int) -> Bool {
+  opaque
+  if not (0 <= at < recording.samples.size) { return false }
+  start = frame_start(recording, at)
+  frame = recording.samples[start..min(start + recording.rate / 100, recording.samples.size)]
+  proof sum_bounds(frame, square, 0, 1 << 30)
+  Measure { count: frame.size, energy: frame.sum(square) }.rms_db() is some(level)
+    and level > threshold_db
+}
 
 pub fn all(recording: Recording) -> List<Span> {
   size = samples_in(frame_ms, recording.rate)
   List.filled_by(recording.samples.size.ceil_div(size), i => around(recording, i * size))
 }
 
+spec fn is_frame(recording: Recording, span: Span) -> Bool {
+  span.end == min(span.start + recording.rate / 100, recording.samples.size)
+    and every at in span.start..span.end { frame_start(recording, at) == span.start }
+}
+
 // The frame that a sample is in. The last one may be short.
 pub fn around(recording: Recording, at: Size) -> Span {
   require at < recording.samples.size
+  claim result.has(at) and is_frame(recording, result)
 
   size = samples_in(frame_ms, recording.rate)
   start = at - at % size
+  prove every other in start..start + size { other % size == other - start } by {
+    division_is_unique(other, size, at / size, other - start)
+  }
+
   Span(start, min(start + size, recording.samples.size))
 }
 
 pub fn is_above(recording: Recording, frame: Span, threshold_db: F64) -> Bool {
+  proved require is_frame(recording, frame)
+  claim every at in frame.start..frame.end { is_loud(recording, threshold_db, at) == result }
+
   recording.measure(frame).rms_db() is some(level) and level > threshold_db
 }
 

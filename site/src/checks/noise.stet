@@ -69,12 +69,13 @@ pub fn without_scraps(
   silences: [Span],
   shortest: Size,
 ) -> List<Span> {
+  proved require are_in_order(tones) and are_in_order(silences)
   claim every tone in result { tones.has(tone) }
   claim every tone in tones {
     if tone.size() >= shortest { result.has(tone) }
   }
 
-  claim if are_in_order(tones) { are_in_order(result) }
+  claim are_in_order(result)
 
   gated = pauses.filter(pause => size_within(pause, silences) > size_within(pause, tones))
   is_all_gated = 2 * gated.size > pauses.size

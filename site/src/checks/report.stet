@@ -21,6 +21,7 @@ const shortest_gated_tone_ms = 300
 
 pub type Report {
   pub readonly recording: Recording,
+  pub readonly threshold_db: F64,
   pub readonly timeline: Timeline,
   pub readonly breathing: List<Span>,
   pub readonly room_tone: List<Span>,
@@ -29,6 +30,8 @@ pub type Report {
 }
   // A Timeline covers each of its samples exactly once, and this one has all of the recording's.
   claim @timeline.size == @recording.samples.size
+  // The pauses are just the gaps in the speech that have 200 ms of quiet, or are at an end.
+  claim phrases.is_divided_at(@timeline, @recording, @threshold_db)
   // Each run at full scale is one finding, and so is each run of digital silence.
   claim lists_each_run(@findings, :clipping, @recording.samples, :at_full_scale)
   claim lists_each_run(@findings, :silence, @recording.samples, :at_zero)
@@ -66,6 +69,7 @@ pub type Report {
 
 // Whether the findings of one kind are just the runs, with each run listed once.
 spec fn lists_each_run(findings: [Finding], kind: Kind, samples: [i16], stuck: Stuck) -> Bool {
+  opaque
   (every found in findings {
     if found.kind == kind { is_run(samples, stuck, found.span) }
   })
@@ -75,6 +79,7 @@ spec fn lists_each_run(findings: [Finding], kind: Kind, samples: [i16], stuck: S
 }
 
 spec fn lists_each_flat_top(findings: [Finding], samples: [i16]) -> Bool {
+  opaque
   (every found in findings {
     if found.kind == :flat_top { is_flat_top(samples, found.span) }
   })
@@ -84,6 +89,7 @@ spec fn lists_each_flat_top(findings: [Finding], samples: [i16]) -> Bool {
 }
 
 spec fn lists_no_fault_twice(findings: [Finding]) -> Bool {
+  opaque
   every cut in findings {
     every other in findings {
       if cut.kind is :clipping | :flat_top
@@ -102,13 +108,13 @@ spec fn times_listed(findings: [Finding], kind: Kind, span: Span) -> Int {
 pub fn Report.new(take recording: Recording) -> Report {
   threshold_db = phrases.speech_threshold_db(recording)
   timeline = phrases.divide(recording, threshold_db)
-  var findings = sample_faults(recording)
-  (breathing, room_tone) = sift_pauses(recording, threshold_db, timeline.spans_of(:pause), findings)
-  findings += seams.find(recording, room_tone).map(seam_finding)
-  findings.sort_by(found => found.span.start)
+  faults = sample_faults(recording)
+  (breathing, room_tone) = sift_pauses(recording, threshold_db, timeline.spans_of(:pause), faults)
+  findings = timed_list(recording, faults, seams.find(recording, room_tone))
   Report {
     noise: noise.measure(recording, room_tone),
     recording,
+    threshold_db,
     timeline,
     breathing,
     room_tone,
@@ -127,7 +133,8 @@ fn sift_pauses(
   pauses: [Span],
   faults: [Finding],
 ) -> (List<Span>, List<Span>) {
-  claim if are_in_order(pauses) { are_in_order(result.1) }
+  proved require are_in_order(pauses) and are_in_order(spans_of(faults, :silence))
+  claim are_in_order(result.1)
   claim every tone in result.1 {
     (any pause in pauses { pause.contains(tone) })
       and (every breath in result.0 { not tone.overlaps(breath) })
@@ -150,6 +157,7 @@ fn sample_faults(recording: Recording) -> List<Finding> {
   claim lists_each_run(result, :silence, recording.samples, :at_zero)
   claim lists_each_flat_top(result, recording.samples)
   claim lists_no_fault_twice(result)
+  claim are_in_order(spans_of(result, :silence))
   claim every found in result {
     found.kind != :seam and found.span.end <= recording.samples.size
   }
@@ -167,6 +175,23 @@ fn sample_faults(recording: Recording) -> List<Finding> {
     + findings_at(silent, :silence, "Every sample is exactly zero")
     + findings_at(flattened, :flat_top, "Cut flat below full scale")
     + findings_at(spikes, :click, "Far sharper than the sound around it")
+}
+
+fn timed_list(recording: Recording, faults: [Finding], splices: [Seam]) -> List<Finding> {
+  proved require lists_each_run(faults, :clipping, recording.samples, :at_full_scale)
+  proved require lists_each_run(faults, :silence, recording.samples, :at_zero)
+  proved require lists_each_flat_top(faults, recording.samples) and lists_no_fault_twice(faults)
+  claim lists_each_run(result, :clipping, recording.samples, :at_full_scale)
+  claim lists_each_run(result, :silence, recording.samples, :at_zero)
+  claim lists_each_flat_top(result, recording.samples) and lists_no_fault_twice(result)
+  claim every i in 1..result.size { result[i - 1].span.start <= result[i].span.start }
+  claim every found in result {
+    faults.has(found) or (found.kind == :seam and any seam in splices { seam.span == found.span })
+  }
+
+  var findings = faults + splices.map(seam_finding)
+  findings.sort_by(found => found.span.start)
+  findings
 }
 
 // A click's finding is just its sharpest samples, but its faint ringing would swamp the hiss too.
