@@ -5,6 +5,12 @@ import ../audio/span { Span }
 
 const frame_ms = 10
 
+// Stands in for the level of digital silence, which is below that of any sound.
+pub const silence_db = -200.0
+
+// The prover knows little of logarithms, so this range is checked as each frame is measured.
+pub type Level = F64 where silence_db <= it <= 0.0
+
 pub spec fn frame_start(recording: Recording, at: Int) -> Int { at - at % (recording.rate / 100) }
 
 // Whether the RMS level of the frame that a sample is in is above the threshold.
@@ -19,11 +25,22 @@ pub spec fn is_loud(recording: Recording, threshold_db: F64, at: Int) -> Bool {
 }
 
 pub fn all(recording: Recording) -> List<Span> {
-  size = samples_in(frame_ms, recording.rate)
-  List.filled_by(recording.samples.size.ceil_div(size), i => around(recording, i * size))
+  claim every frame in result { is_frame(recording, frame) }
+  claim every i in 1..result.size { result[i].start == result[i - 1].end }
+
+  var frames = List<Span>(), at: Size = 0
+  while at < recording.samples.size {
+    invariant at == (frames.last()?.end else 0)
+
+    frame = around(recording, at)
+    frames.push(frame)
+    at = frame.end
+  }
+
+  frames
 }
 
-spec fn is_frame(recording: Recording, span: Span) -> Bool {
+pub spec fn is_frame(recording: Recording, span: Span) -> Bool {
   span.end == min(span.start + recording.rate / 100, recording.samples.size)
     and every at in span.start..span.end { frame_start(recording, at) == span.start }
 }
@@ -40,6 +57,23 @@ pub fn around(recording: Recording, at: Size) -> Span {
   }
 
   Span(start, min(start + size, recording.samples.size))
+}
+
+pub spec fn is_level_of(recording: Recording, frame: Span, level: F64) -> Bool {
+  every threshold_db: F64 {
+    every at in frame.start..frame.end {
+      if threshold_db >= silence_db {
+        is_loud(recording, threshold_db, at) == (level > threshold_db)
+      }
+    }
+  }
+}
+
+pub fn level_of(recording: Recording, frame: Span) -> Level {
+  proved require is_frame(recording, frame)
+  claim is_level_of(recording, frame, result)
+
+  recording.measure(frame).rms_db() else silence_db
 }
 
 pub fn is_above(recording: Recording, frame: Span, threshold_db: F64) -> Bool {

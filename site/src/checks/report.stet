@@ -9,7 +9,7 @@ import ./finding { Finding, Kind }
 import ./flat_tops { is_flat_top }
 import ./frames
 import ./noise
-import ./phrases
+import ./phrases { has_quiet, has_speech }
 import ./runs { Stuck, is_run }
 import ./seams { Seam }
 
@@ -32,6 +32,13 @@ pub type Report {
   claim @timeline.size == @recording.samples.size
   // The pauses are just the gaps in the speech that have 200 ms of quiet, or are at an end.
   claim phrases.is_divided_at(@timeline, @recording, @threshold_db)
+  // The threshold can't be so high or so low that everything falls on one side of it.
+  claim @threshold_db == -38.0
+    or (has_speech(@recording, @threshold_db) and has_quiet(@recording, @threshold_db))
+  // Whatever the threshold is, a recording that holds -38 dBFS for 25 ms is never all one pause.
+  claim if has_speech(@recording, -38.0) {
+    any segment in @timeline.segments { segment.part == :phrase }
+  }
   // Each run at full scale is one finding, and so is each run of digital silence.
   claim lists_each_run(@findings, :clipping, @recording.samples, :at_full_scale)
   claim lists_each_run(@findings, :silence, @recording.samples, :at_zero)
@@ -108,6 +115,7 @@ spec fn times_listed(findings: [Finding], kind: Kind, span: Span) -> Int {
 pub fn Report.new(take recording: Recording) -> Report {
   threshold_db = phrases.speech_threshold_db(recording)
   timeline = phrases.divide(recording, threshold_db)
+  proof phrases.speech_makes_a_phrase(timeline, recording, threshold_db)
   faults = sample_faults(recording)
   (breathing, room_tone) = sift_pauses(recording, threshold_db, timeline.spans_of(:pause), faults)
   findings = timed_list(recording, faults, seams.find(recording, room_tone))
