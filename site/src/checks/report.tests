@@ -203,7 +203,8 @@ test "a gated take has no noise to measure, however long it is" {
   times = each(1, 40)
   report = Report(Recording(16_000, gated_take().samples().repeat(times)))
   expect report.timeline.spans_of(:phrase).size == 3 * times
-  expect report.findings.map(found => found.kind) == List.filled(3 * times + 1, Kind.silence)
+  expect report.findings.map(found => found.kind)
+    == List.filled(3 * times + 1, finding.Kind.silence)
   expect report.noise.count == 0
 }
 
