@@ -51,6 +51,13 @@ pub spec fn are_in_order(spans: [Span]) -> Bool {
   }
 }
 
+// Whether they also have samples between them, so that no two could be joined.
+pub spec fn are_apart(spans: [Span]) -> Bool {
+  every later in 0..spans.size {
+    every earlier in 0..later { spans[earlier].end < spans[later].start }
+  }
+}
+
 pub spec fn is_covered(spans: [Span], at: Int) -> Bool {
   any span in spans { span.has(at) }
 }

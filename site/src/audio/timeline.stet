@@ -1,5 +1,5 @@
 // A recording's phrases and pauses, in a type that can't hold a gap or an overlap.
-import ./span { Span, are_in_order, count_covered, is_covered, size_within }
+import ./span { Span, are_apart, are_in_order, count_covered, is_covered, size_within }
 
 pub type Part = phrase | pause
 pub data Segment { part: Part, span: Span }
@@ -18,6 +18,10 @@ pub type Timeline { pub readonly size: Size, pub readonly segments: List<Segment
 
 pub spec fn Timeline.puts_in(self, part: Part, at: Int) -> Bool {
   any segment in @segments { segment.part == part and segment.span.has(at) }
+}
+
+pub spec fn Timeline.spans(self, part: Part) -> [Span] {
+  @segments.filter(segment => segment.part == part).map(segment => segment.span)
 }
 
 pub fn Timeline.new() -> Timeline { Timeline { size: 0, segments: [] } }
@@ -90,8 +94,16 @@ pub fn Timeline.spans_of(self, part: Part) -> List<Span> {
     if segment.part == part { result.has(segment.span) }
   }
 
-  claim are_in_order(result)
+  claim are_apart(result) and result == @spans(part)
   claim every at: Int { is_covered(result, at) == @puts_in(part, at) }
+
+  prove every later in 0..@segments.size {
+    every earlier in 0..later {
+      if @segments[earlier].part == @segments[later].part {
+        @segments[earlier].span.end < @segments[later - 1].span.end <= @segments[later].span.start
+      }
+    }
+  }
 
   var spans = List<Span>()
   for segment in @segments {

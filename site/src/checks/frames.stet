@@ -1,7 +1,7 @@
 // Cuts a recording into frames of a hundredth of a second, each of which is loud or quiet.
 import ../audio/measure { Measure, square }
 import ../audio/recording { Recording, samples_in }
-import ../audio/span { Span }
+import ../audio/span { Span, is_covered }
 
 const frame_ms = 10
 
@@ -83,6 +83,13 @@ pub fn is_above(recording: Recording, frame: Span, threshold_db: F64) -> Bool {
   recording.measure(frame).rms_db() is some(level) and level > threshold_db
 }
 
+// A frame in which a click starts may be loud only because of that click.
+pub spec fn is_burst(recording: Recording, threshold_db: F64, clicks: [Span], at: Int) -> Bool {
+  is_loud(recording, threshold_db, at) and every click in clicks {
+    frame_start(recording, click.start) != frame_start(recording, at)
+  }
+}
+
 // The loud frames in the pauses, apart from those in which a click starts.
 pub fn bursts(
   recording: Recording,
@@ -90,6 +97,17 @@ pub fn bursts(
   pauses: [Span],
   clicks: [Span],
 ) -> List<Span> {
+  proved require every click in clicks { click.end <= recording.samples.size }
+  claim every frame in result {
+    every at in frame.start..frame.end { is_burst(recording, threshold_db, clicks, at) }
+  }
+
+  claim every pause in pauses {
+    every at in pause.start..pause.end {
+      if is_burst(recording, threshold_db, clicks, at) { is_covered(result, at) }
+    }
+  }
+
   clicked = Set.of(clicks.map(click => around(recording, click.start).start))
   var found = List<Span>()
   for pause in pauses {

@@ -79,6 +79,7 @@ pub fn timed_list(recording: Recording, faults: [Finding], splices: [Seam]) -> L
   claim lists_each_run(result, :silence, recording.samples, :at_zero)
   claim lists_each_flat_top(result, recording.samples) and lists_no_fault_twice(result)
   claim every i in 1..result.size { result[i - 1].span.start <= result[i].span.start }
+  claim every fault in faults { result.has(fault) }
   claim every found in result {
     faults.has(found) or (found.kind == :seam and any seam in splices { seam.span == found.span })
   }

@@ -1,7 +1,11 @@
 // Picks out the room tone, which is the part of the pauses where background noise can be measured.
 import ../audio/measure { Measure, square }
-import ../audio/recording { Recording }
-import ../audio/span { Span, are_in_order, is_covered, size_within }
+import ../audio/recording { Recording, samples_in }
+import ../audio/span { Span, are_apart, are_in_order, count_covered, is_covered, size_within }
+import ./runs { is_run }
+
+// What a gate lets through at the end of a word is shorter than this.
+const shortest_gated_tone_ms = 300
 
 // Whether a sample is in a pause, and at least `margin` samples from both of its ends.
 pub spec fn is_well_inside(pauses: [Span], margin: Int, at: Int) -> Bool {
@@ -20,10 +24,11 @@ pub fn room_tone(pauses: [Span], faults: [Span], margin: Size) -> List<Span> {
   }
 
   claim every at: Int {
-    if is_well_inside(pauses, margin, at) { is_covered(faults, at) or is_covered(result, at) }
+    is_covered(result, at) == (is_well_inside(pauses, margin, at) and not is_covered(faults, at))
   }
 
   claim if are_in_order(pauses) { are_in_order(result) }
+  claim if are_apart(pauses) { are_apart(result) }
 
   holes = faults.sorted_by(fault => fault.start)
   var tones = List<Span>()
@@ -47,7 +52,7 @@ fn without(span: Span, holes: [Span]) -> List<Span> {
   }
 
   claim every at in span.start..span.end { is_covered(holes, at) or is_covered(result, at) }
-  claim are_in_order(result)
+  claim are_apart(result)
 
   var pieces = List<Span>()
   var start = span.start
@@ -61,28 +66,70 @@ fn without(span: Span, holes: [Span]) -> List<Span> {
   pieces
 }
 
+pub spec fn is_silent(recording: Recording, at: Int) -> Bool {
+  opaque
+  any run: Span { is_run(recording.samples, :at_zero, run) and run.has(at) }
+}
+
+// Whether more of a pause's samples are digital silence than are clear.
+spec fn is_gated(pause: Span, clear: [Span], recording: Recording) -> Bool {
+  range_list(pause.start, pause.end).count(at => is_silent(recording, at))
+    > count_covered(clear, pause.start, pause.end)
+}
+
+spec fn is_scrap(stretch: Span, clear: [Span], recording: Recording, pauses: [Span]) -> Bool {
+  stretch.size() < recording.rate * 3 / 10
+    and (2 * pauses.count(pause => is_gated(pause, clear, recording)) > pauses.size
+      or any pause in pauses {
+        pause.contains(stretch) and is_gated(pause, clear, recording)
+      })
+}
+
+pub spec fn lacks_just_the_scraps(
+  tones: [Span],
+  clear: [Span],
+  recording: Recording,
+  pauses: [Span],
+) -> Bool {
+  opaque
+  every stretch: Span {
+    tones.has(stretch) == (clear.has(stretch) and not is_scrap(stretch, clear, recording, pauses))
+  }
+}
+
 // A gate silences the room, and lets through only scraps, such as the ends of words. So in a gated
 // pause, or anywhere if most pauses are gated, a stretch is room tone only if it's long.
 pub fn without_scraps(
-  tones: [Span],
+  clear: [Span],
+  recording: Recording,
   pauses: [Span],
   silences: [Span],
-  shortest: Size,
 ) -> List<Span> {
-  proved require are_in_order(tones) and are_in_order(silences)
-  claim every tone in result { tones.has(tone) }
-  claim every tone in tones {
-    if tone.size() >= shortest { result.has(tone) }
-  }
-
+  proved require are_in_order(clear) and are_in_order(silences)
+  proved require every at: Int { is_covered(silences, at) == is_silent(recording, at) }
+  claim lacks_just_the_scraps(result, clear, recording, pauses)
+  claim every tone in result { clear.has(tone) }
   claim are_in_order(result)
 
-  gated = pauses.filter(pause => size_within(pause, silences) > size_within(pause, tones))
+  prove every pause in pauses {
+    count_covered(silences, pause.start, pause.end)
+      == range_list(pause.start, pause.end).count(at => is_silent(recording, at))
+  }
+
+  gated = pauses.filter(pause => size_within(pause, silences) > size_within(pause, clear))
+  prove gated == pauses.filter(pause => is_gated(pause, clear, recording))
   is_all_gated = 2 * gated.size > pauses.size
+  shortest = samples_in(shortest_gated_tone_ms, recording.rate)
   var kept = List<Span>()
-  for tone in tones {
-    is_scrap = tone.size() < shortest and (is_all_gated or gated.any(pause => pause.contains(tone)))
-    if not is_scrap { kept.push(tone) }
+  for i, stretch in clear {
+    invariant every done: Span {
+      kept.has(done) == (clear[..i].has(done) and not is_scrap(done, clear, recording, pauses))
+    }
+
+    is_dropped =
+      stretch.size() < shortest and (is_all_gated or gated.any(pause => pause.contains(stretch)))
+    prove is_dropped == is_scrap(stretch, clear, recording, pauses)
+    if not is_dropped { kept.push(stretch) }
   }
 
   kept

@@ -9,7 +9,7 @@ import ./listing {
 }
 import ./noise
 import ./phrases { has_quiet, has_speech }
-import ./room { sift_pauses }
+import ./room
 import ./runs { is_run }
 import ./seams
 
@@ -21,6 +21,7 @@ pub type Report {
   pub readonly room_tone: List<Span>,
   pub readonly noise: Measure,
   pub readonly findings: List<Finding>,
+  clear: ProofOnly<List<Span>>,
 }
   // A Timeline covers each of its samples exactly once, and this one has all of the recording's.
   claim @timeline.size == @recording.samples.size
@@ -47,6 +48,16 @@ pub type Report {
   claim @noise.count == @room_tone.sum(tone => tone.size())
   claim @noise.energy
     == @room_tone.sum(tone => @recording.samples[tone.start..tone.end].sum(square))
+  // The room tone is every clear stretch of the pauses, unless it's one of a gate's scraps.
+  claim room.are_the_clear_stretches(
+    @clear,
+    @recording,
+    @threshold_db,
+    @timeline.spans(:pause),
+    @findings,
+    @breathing,
+  )
+  claim noise.lacks_just_the_scraps(@room_tone, @clear, @recording, @timeline.spans(:pause))
   // Speech can't make the room seem noisier than it is, and digital silence can't flatter it.
   claim every tone in @room_tone {
     any segment in @timeline.segments { segment.part == :pause and segment.span.contains(tone) }
@@ -69,20 +80,25 @@ pub type Report {
   }
 
 pub fn Report.new(take recording: Recording) -> Report {
+  claim identical(result.recording, old recording)
+
   threshold_db = phrases.speech_threshold_db(recording)
   timeline = phrases.divide(recording, threshold_db)
   proof phrases.speech_makes_a_phrase(timeline, recording, threshold_db)
   faults = sample_faults(recording)
-  (breathing, room_tone) = sift_pauses(recording, threshold_db, timeline.spans_of(:pause), faults)
-  findings = timed_list(recording, faults, seams.find(recording, room_tone))
+  pauses = timeline.spans_of(:pause)
+  sifted = room.sift_pauses(recording, threshold_db, pauses, faults)
+  findings = timed_list(recording, faults, seams.find(recording, sifted.tone))
+  proof room.splices_spoil_nothing(recording, threshold_db, pauses, sifted, faults, findings)
   Report {
-    noise: noise.measure(recording, room_tone),
+    noise: noise.measure(recording, sifted.tone),
     recording,
     threshold_db,
     timeline,
-    breathing,
-    room_tone,
+    breathing: sifted.breathing,
+    room_tone: sifted.tone,
     findings,
+    clear: proof_only(sifted.clear),
   }
 }
 

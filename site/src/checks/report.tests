@@ -246,3 +246,24 @@ test "a rattle that's too long for a breath is neither noise nor a splice" {
   expect Report(Recording(8000, samples)).noise.peak() == 30
   expect listed(samples) == []
 }
+
+// How many milliseconds each stretch of room tone lasts, with a phrase on both sides of each pause.
+fn room_tone_ms(pauses: List<List<i16>>) -> List<Int> {
+  samples = tone(500) + pauses.flat_map(pause => pause + tone(500))
+  Report(Recording(8000, samples)).room_tone.map(stretch => stretch.size() / 8)
+}
+
+test "a pause is gated only if its silence is longer than its room tone" {
+  expect room_tone_ms([buzz(150, 30) + zeros(200) + buzz(150, 30)]) == [100, 100]
+  expect room_tone_ms([buzz(150, 30) + zeros(201) + buzz(149, 30)]) == []
+}
+
+test "in a gated pause, a stretch counts once it lasts 300 ms" {
+  expect room_tone_ms([buzz(349, 30) + zeros(1001) + buzz(350, 30)]) == [300]
+}
+
+test "a short pause keeps its room tone until more than half of the pauses are gated" {
+  (short, gated) = (buzz(250, 30), zeros(400))
+  expect room_tone_ms([short, gated]) == [150]
+  expect room_tone_ms([short, gated, gated]) == []
+}
