@@ -87,7 +87,7 @@ pub fn size_within(range: Span, spans: [Span]) -> Int {
   inside.sum(span => min(span.end, range.end) - max(span.start, range.start))
 }
 
-proof fn overlaps_add_up(spans: [Span], range: Span) {
+pub proof fn overlaps_add_up(spans: [Span], range: Span) {
   require are_in_order(spans) and every span in spans { span.overlaps(range) }
   claim count_covered(spans, range.start, range.end)
     == spans.sum(span => min(span.end, range.end) - max(span.start, range.start))
@@ -106,4 +106,12 @@ proof fn last_adds_its_overlap(spans: [Span], start: Int, end: Int) {
       + max(0, min(spans[spans.size - 1].end, end) - max(spans[spans.size - 1].start, start))
 
   if start < end { last_adds_its_overlap(spans, start, end - 1) }
+}
+
+pub proof fn is_in_one_span(spans: [Span], range: Span) {
+  require are_apart(spans) and every at in range.start..range.end { is_covered(spans, at) }
+  claim any span in spans { span.contains(range) }
+
+  prove is_covered(spans, range.start)
+  prove every span in spans { not is_covered(spans, span.end) }
 }

@@ -1,7 +1,9 @@
 // Picks out the room tone, which is the part of the pauses where background noise can be measured.
 import ../audio/measure { Measure, square }
 import ../audio/recording { Recording, samples_in }
-import ../audio/span { Span, are_apart, are_in_order, count_covered, is_covered, size_within }
+import ../audio/span {
+  Span, are_apart, are_in_order, count_covered, is_covered, overlaps_add_up, size_within,
+}
 import ./runs { is_run }
 
 // What a gate lets through at the end of a word is shorter than this.
@@ -145,4 +147,57 @@ pub fn measure(recording: Recording, tones: [Span]) -> Measure {
   for tone in tones { total = total.plus(recording.measure(tone)) }
 
   total
+}
+
+// The sum of the squares of the samples from `start` up to `end` that some spans cover.
+pub spec fn energy_covered(samples: [i16], spans: [Span], start: Int, end: Int) -> Int {
+  range_list(start, end).sum(at => if is_covered(spans, at) and samples.get(at) is some(sample) {
+    square(sample)
+  } else {
+    0
+  })
+}
+
+pub fn measure_in(recording: Recording, tones: [Span], pause: Span) -> Measure {
+  proved require are_in_order(tones) and every tone in tones { tone.end <= recording.samples.size }
+  spec cuts_none = every tone in tones {
+    if tone.overlaps(pause) { pause.contains(tone) }
+  }
+
+  claim if cuts_none {
+    result.count == count_covered(tones, pause.start, pause.end)
+      and result.energy == energy_covered(recording.samples, tones, pause.start, pause.end)
+  }
+
+  own = tones.filter(tone => pause.contains(tone))
+  proof if cuts_none {
+    prove every at in pause.start..pause.end { is_covered(tones, at) == is_covered(own, at) }
+    overlaps_add_up(own, pause)
+    energies_add_up(recording.samples, own, pause)
+  }
+
+  measure(recording, own)
+}
+
+proof fn energies_add_up(samples: [i16], tones: [Span], pause: Span) {
+  require are_in_order(tones)
+    and every tone in tones { pause.contains(tone) and tone.end <= samples.size }
+  claim energy_covered(samples, tones, pause.start, pause.end)
+    == tones.sum(tone => samples[tone.start..tone.end].sum(square))
+
+  if tones.size > 0 {
+    energies_add_up(samples, tones[..tones.size - 1], pause)
+    last_adds_its_energy(samples, tones, tones[tones.size - 1], pause.start, pause.end)
+  }
+}
+
+proof fn last_adds_its_energy(samples: [i16], tones: [Span], last: Span, start: Int, end: Int) {
+  require are_in_order(tones) and tones.last() == last and last.end <= samples.size
+  require start <= last.start and start <= end
+  decreases end - start
+  claim energy_covered(samples, tones, start, end)
+    == energy_covered(samples, tones[..tones.size - 1], start, end)
+      + samples[last.start..max(last.start, min(end, last.end))].sum(square)
+
+  if start < end { last_adds_its_energy(samples, tones, last, start, end - 1) }
 }

@@ -1,9 +1,10 @@
 // Runs every check on a recording. The page's rules are claims on the Report that it shows.
 import ../audio/measure { Measure, square }
 import ../audio/recording { Recording }
-import ../audio/span { Span, are_in_order }
+import ../audio/span { Span, are_in_order, count_covered, is_covered, is_in_one_span }
 import ../audio/timeline { Timeline }
 import ./finding { Finding }
+import ./frames { is_loud }
 import ./listing {
   lists_each_flat_top, lists_each_run, lists_no_fault_twice, sample_faults, timed_list,
 }
@@ -102,6 +103,45 @@ pub fn Report.new(take recording: Recording) -> Report {
   }
 }
 
+// One pause's own noise, which is that of just the samples of room tone in it.
 pub fn Report.noise_in(self, pause: Span) -> Measure {
-  noise.measure(@recording, @room_tone.filter(tone => pause.contains(tone)))
+  claim if @timeline.spans(:pause).has(pause) {
+    result.count == count_covered(@room_tone, pause.start, pause.end)
+      and result.energy
+        == noise.energy_covered(@recording.samples, @room_tone, pause.start, pause.end)
+  }
+
+  prove if @timeline.spans(:pause).has(pause) {
+    pause.end <= @recording.samples.size and every tone in @room_tone {
+      if tone.overlaps(pause) { pause.contains(tone) }
+    }
+  }
+
+  noise.measure_in(@recording, @room_tone, pause)
+}
+
+// The noise can't be unknown if there's a plain pause of 400 ms, whatever else the recording has.
+pub proof fn a_plain_pause_is_measured(report: Report, pause: Span) {
+  spec rate = report.recording.rate
+
+  require report.timeline.spans(:pause).has(pause) and pause.size() * 1000 >= rate * 400
+  require every breath in report.breathing { not breath.overlaps(pause) }
+  require every found in report.findings { found.kind == :seam or not found.span.overlaps(pause) }
+  require every at in pause.start..pause.end {
+    not is_loud(report.recording, report.threshold_db, at)
+  }
+
+  claim report.noise.count >= pause.size() - rate / 10
+
+  spec middle = Span(pause.start + rate / 20, pause.end - rate / 20)
+  prove every at in middle.start..middle.end {
+    noise.is_well_inside(report.timeline.spans(:pause), rate / 20, at)
+      and not room.is_faulty(report.findings, rate, at)
+  }
+
+  prove every at in middle.start..middle.end { is_covered(report.clear, at) }
+  is_in_one_span(report.clear, middle)
+  prove middle.size() >= rate * 3 / 10
+  prove any tone in report.room_tone { tone.contains(middle) }
+  prove every tone in report.room_tone { tone.size() <= report.noise.count }
 }
