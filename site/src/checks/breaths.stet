@@ -4,8 +4,8 @@
 // This looks at the same readings as the splice check does, so it sees whatever that could.
 import ../audio/pitch { has_pitch }
 import ../audio/recording { Recording, samples_in }
-import ../audio/span { Span }
-import ./reading { Band, Reading, levels, mean, reading_ms, readings_of }
+import ../audio/span { Span, are_in_order }
+import ./reading { Band, Reading, are_readings, is_read, levels, mean, reading_ms, readings_along }
 import ./seams { Seam, least_step_db }
 
 // These are counts of readings: 1 s, 100 ms and 200 ms.
@@ -20,9 +20,23 @@ const edge_db = 1.5
 const shortest_patch = 8
 const level_within_db = 2.0
 
+// Between faults, a breath lasts at most a second, and 25 ms on each side.
+pub spec fn is_brief(breath: Span, faultless: [Span], rate: Int) -> Bool {
+  every part in faultless {
+    min(part.end, breath.end) - max(part.start, breath.start) <= rate * 1050 / 1000
+  }
+}
+
 // `faultless` is the pauses without their faults. The breaths that are found may overlap.
 pub fn find(recording: Recording, pauses: [Span], faultless: [Span]) -> List<Span> {
-  readings = faultless.flat_map(part => readings_of(recording, part))
+  proved require are_in_order(faultless)
+  claim every breath in result {
+    any pause in pauses { pause.contains(breath) }
+  }
+
+  claim every breath in result { is_brief(breath, faultless, recording.rate) }
+
+  readings = readings_along(recording, faultless)
 
   // The very ends of a breath are lost in the hiss.
   margin = samples_in(reading_ms, recording.rate)
@@ -37,7 +51,9 @@ pub fn find(recording: Recording, pauses: [Span], faultless: [Span]) -> List<Spa
       for rise in row.rises_in(own) {
         if row.is_spliced_in(recording, rise, own) { continue }
         (start, end) = (readings[rise.start].span.start, readings[rise.last()].span.end)
-        breaths.push(Span(max(pause.start, start - margin), min(pause.end, end + margin)))
+        breath = Span(max(pause.start, start - margin), min(pause.end, end + margin))
+        proof a_short_rise_is_brief(recording, faultless, readings, rise, breath)
+        breaths.push(breath)
       }
     }
   }
@@ -59,6 +75,8 @@ fn Row.new(readings: [Reading], band: Band) -> Row {
 }
 
 fn Row.rises_in(self, pause: Span) -> List<Span> {
+  claim every rise in result { rise.size() <= 40 }
+
   var rises = List<Span>()
   for at in pause.start..pause.end {
     if rises.last() is some(latest) and latest.has(at) { continue }
@@ -122,4 +140,59 @@ fn lowest(values: [F64]) -> F64 {
   for value in values { low = min(low, value) }
 
   low
+}
+
+proof fn a_short_rise_is_brief(
+  recording: Recording,
+  faultless: [Span],
+  readings: [Reading],
+  rise: Span,
+  breath: Span,
+) {
+  spec size = recording.rate / 40
+
+  require are_readings(readings, recording) and rise.end <= readings.size and rise.size() <= 40
+  require every part in faultless {
+    every at in part.start..part.end - size { is_read(readings, at) }
+  }
+
+  require breath.start >= readings[rise.start].span.start - size
+  require breath.end <= readings[rise.last()].span.end + size
+
+  claim is_brief(breath, faultless, recording.rate)
+
+  prove every part in faultless {
+    min(part.end, breath.end) - max(part.start, breath.start) <= 42 * size
+  } by {
+    spec start = max(part.start, breath.start) + size
+    spec end = min(part.end, breath.end) - size
+    readings_reach_only_so_far(recording, readings, rise.start, rise.last(), start, end)
+    prove rise.size() * size <= 40 * size
+  }
+}
+
+proof fn readings_reach_only_so_far(
+  recording: Recording,
+  readings: [Reading],
+  first: Int,
+  last: Int,
+  start: Int,
+  end: Int,
+) {
+  require are_readings(readings, recording) and 0 <= first <= last < readings.size
+  require readings[first].span.start <= start and end <= readings[last].span.end
+  require every at in start..end { is_read(readings, at) }
+  decreases last
+  claim end - start <= (last + 1 - first) * (recording.rate / 40)
+
+  if first < last {
+    spec cut = min(end, readings[last].span.start)
+    prove if start < cut {
+      is_read(readings, cut - 1) and cut <= readings[last - 1].span.end
+    }
+
+    if start < cut {
+      readings_reach_only_so_far(recording, readings, first, last - 1, start, cut)
+    }
+  }
 }

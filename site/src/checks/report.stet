@@ -68,6 +68,8 @@ pub type Report {
       if is_run(@recording.samples, :at_zero, run) { not tone.overlaps(run) }
     }
   }
+  // A breath is in a pause, and is too short to hide much of its room tone.
+  claim room.could_be_breaths(@breathing, @recording.rate, @timeline.spans(:pause), @findings)
   // A breath isn't measured as noise, and no splice starts or ends in one.
   claim every breath in @breathing {
     every tone in @room_tone { not tone.overlaps(breath) }

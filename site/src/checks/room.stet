@@ -1,6 +1,6 @@
 // Sorts what's in the pauses into breaths, room tone and the rest.
 import ../audio/recording { Rate, Recording, samples_in }
-import ../audio/span { Span, are_apart, are_in_order, is_covered }
+import ../audio/span { Span, are_apart, are_in_order, is_covered, is_in_one_span }
 import ./breaths
 import ./clicks
 import ./finding { Finding }
@@ -56,6 +56,27 @@ pub spec fn is_in_a_burst(
   }
 }
 
+// Whether each is in a pause, and lasts at most 1.05 s from one fault to the next.
+pub spec fn could_be_breaths(
+  breathing: [Span],
+  rate: Rate,
+  pauses: [Span],
+  findings: [Finding],
+) -> Bool {
+  opaque
+  every breath in breathing {
+    (any pause in pauses { pause.contains(breath) }) and every piece: Span {
+      if breath.contains(piece) and is_faultless(findings, rate, piece) {
+        piece.size() <= rate * 1050 / 1000
+      }
+    }
+  }
+}
+
+spec fn is_faultless(findings: [Finding], rate: Rate, span: Span) -> Bool {
+  every at in span.start..span.end { not is_faulty(findings, rate, at) }
+}
+
 // `tone` is those of the clear stretches that aren't a gate's scraps.
 pub data Sifted { breathing: List<Span>, clear: List<Span>, tone: List<Span> }
 
@@ -74,6 +95,7 @@ pub fn sift_pauses(
   claim are_the_clear_stretches(
     result.clear, recording, threshold_db, pauses, faults, result.breathing,
   )
+  claim could_be_breaths(result.breathing, recording.rate, pauses, faults)
   claim are_in_order(result.tone)
   claim every tone in result.tone {
     (any pause in pauses { pause.contains(tone) })
@@ -83,11 +105,27 @@ pub fn sift_pauses(
 
   claim noise.lacks_just_the_scraps(result.tone, result.clear, recording, pauses)
 
-  spoiled = spoiled_spans(faults, recording.rate)
-  breathing = breaths.find(recording, pauses, noise.room_tone(pauses, spoiled, 0))
+  breathing = breaths_in(recording, pauses, faults)
   clear = clear_stretches(recording, threshold_db, pauses, faults, breathing)
   tone = noise.without_scraps(clear, recording, pauses, silences_in(recording, faults))
   Sifted { breathing, clear, tone }
+}
+
+fn breaths_in(recording: Recording, pauses: [Span], faults: [Finding]) -> List<Span> {
+  proved require are_apart(pauses) and every fault in faults { fault.kind != :seam }
+  claim could_be_breaths(result, recording.rate, pauses, faults)
+
+  faultless = noise.room_tone(pauses, spoiled_spans(faults, recording.rate), 0)
+  prove every piece: Span {
+    if is_faultless(faults, recording.rate, piece)
+        and any pause in pauses { pause.contains(piece) } {
+      any part in faultless { part.contains(piece) }
+    }
+  } by {
+    is_in_one_span(faultless, piece)
+  }
+
+  breaths.find(recording, pauses, faultless)
 }
 
 fn clear_stretches(
@@ -163,8 +201,10 @@ pub proof fn splices_spoil_nothing(
   require are_the_clear_stretches(
     sifted.clear, recording, threshold_db, pauses, faults, sifted.breathing,
   )
+  require could_be_breaths(sifted.breathing, recording.rate, pauses, faults)
   require every fault in faults { findings.has(fault) }
   require every found in findings { found.kind == :seam or faults.has(found) }
+  claim could_be_breaths(sifted.breathing, recording.rate, pauses, findings)
   claim are_the_clear_stretches(
     sifted.clear, recording, threshold_db, pauses, findings, sifted.breathing,
   )
