@@ -27,9 +27,61 @@ pub spec fn is_brief(breath: Span, faultless: [Span], rate: Int) -> Bool {
   }
 }
 
+// Whether one of the breath's readings stands out in its level or its treble.
+pub spec fn is_swell(breath: Span, readings: [Reading]) -> Bool {
+  any band: Band {
+    any top in 0..readings.size {
+      breath.has(readings[top].span.start)
+        and stands_out(readings.map(one => one.level_db(band)), top)
+    }
+  }
+}
+
+// A reading, and the four that start with it, are 4 dB above four within a second on each side.
+spec fn stands_out(row: [F64], top: Int) -> Bool {
+  opaque
+  0 <= top < row.size and any before in max(0, top - 40)..=top {
+    any after in top + 3..min(top + 44, row.size + 3) {
+      min(row[top], mean_up_to(row, top + 3))
+        >= max(mean_up_to(row, before), mean_up_to(row, after)) + 4.0
+    }
+  }
+}
+
+// The mean of the four levels that end with this one. They may hang over either end of the row.
+spec fn mean_up_to(row: [F64], last: Int) -> F64 {
+  require 0 <= last < row.size + 3
+
+  mean(row[max(0, last - 3)..min(last + 1, row.size)])
+}
+
+// Whether each breath is a swell among true readings of the pauses.
+pub spec fn are_swells(breathing: [Span], recording: Recording, pauses: [Span]) -> Bool {
+  opaque
+  any readings: List<Reading> { swell_among(readings, breathing, recording, pauses) }
+}
+
+spec fn swell_among(
+  readings: [Reading],
+  breathing: [Span],
+  recording: Recording,
+  pauses: [Span],
+) -> Bool {
+  are_readings(readings, recording)
+    and (every one in readings {
+      any pause in pauses { pause.contains(one.span) }
+    })
+    and every breath in breathing { is_swell(breath, readings) }
+}
+
 // `faultless` is the pauses without their faults. The breaths that are found may overlap.
 pub fn find(recording: Recording, pauses: [Span], faultless: [Span]) -> List<Span> {
   proved require are_in_order(faultless)
+  proved require every part in faultless {
+    any pause in pauses { pause.contains(part) }
+  }
+
+  claim are_swells(result, recording, pauses)
   claim every breath in result {
     any pause in pauses { pause.contains(breath) }
   }
@@ -42,28 +94,40 @@ pub fn find(recording: Recording, pauses: [Span], faultless: [Span]) -> List<Spa
   margin = samples_in(reading_ms, recording.rate)
   var breaths = List<Span>()
   for band in Band.all {
+    invariant every found in breaths { is_swell(found, readings) }
+
     row = Row(readings, band)
     for pause in pauses {
+      invariant every found in breaths { is_swell(found, readings) }
+
       own = Span.between(
         readings.partition_point(one => one.span.start < pause.start),
         readings.partition_point(one => one.span.start < pause.end),
       ) else continue
       for rise in row.rises_in(own) {
+        invariant every found in breaths { is_swell(found, readings) }
+
         if row.is_spliced_in(recording, rise, own) { continue }
         (start, end) = (readings[rise.start].span.start, readings[rise.last()].span.end)
         breath = Span(max(pause.start, start - margin), min(pause.end, end + margin))
         proof a_short_rise_is_brief(recording, faultless, readings, rise, breath)
+        prove every top in rise.start..rise.end { breath.has(readings[top].span.start) }
+        prove is_swell(breath, readings)
         breaths.push(breath)
       }
     }
   }
 
+  prove swell_among(readings, breaths, recording, pauses)
   breaths
 }
 
 // One band's levels in all the pauses, end to end. Its methods' spans count readings, not samples.
 // `means[i]` is the mean of the window that ends with reading i, which may hang over either end.
 type Row { readings: [Reading], band: Band, levels: List<F64>, means: List<F64> }
+  claim identical(@levels[..], @readings.map(one => one.level_db(@band)))
+  claim @means.size == @levels.size + 3
+    and every i, level in @means { identical(level, mean_up_to(@levels, i)) }
 
 fn Row.new(readings: [Reading], band: Band) -> Row {
   all = levels(readings, band)
@@ -74,8 +138,14 @@ fn Row.new(readings: [Reading], band: Band) -> Row {
   Row { readings, band, levels: all, means }
 }
 
+spec fn Row.is_rise(self, rise: Span, pause: Span) -> Bool {
+  pause.contains(rise)
+    and rise.size() <= 40
+    and any top in rise.start..rise.end { stands_out(@levels, top) }
+}
+
 fn Row.rises_in(self, pause: Span) -> List<Span> {
-  claim every rise in result { rise.size() <= 40 }
+  claim every rise in result { @is_rise(rise, pause) }
 
   var rises = List<Span>()
   for at in pause.start..pause.end {
@@ -91,11 +161,16 @@ fn Row.rises_in(self, pause: Span) -> List<Span> {
 
 // A breath may run into a phrase, so the hiss on that side is looked for just past the phrase too.
 fn Row.rise_at(self, at: Int, pause: Span, reach: Int) -> Span? {
+  proved require pause.has(at) and reach <= 40
+  claim if result is some(found) { @is_rise(found, pause) }
+
   first = max(0, max(at - reach, pause.start - past_a_phrase + window - 1))
   end = min(@means.size, min(at + reach + window, pause.end + past_a_phrase))
   ahead = at + window - 1
   hiss_db = max(lowest(@means[first..at + 1]), lowest(@means[ahead..end]))
-  if min(@levels[at], @means[ahead]) < hiss_db + least_step_db { return none }
+  is_raised = min(@levels[at], @means[ahead]) >= hiss_db + least_step_db
+  if not is_raised { return none }
+  prove stands_out(@levels, at)
 
   rise = Span(@foot(at, -1, pause, hiss_db), @foot(at, 1, pause, hiss_db) + 1)
   if rise.size() > longest_breath { none } else { rise }
@@ -104,6 +179,9 @@ fn Row.rise_at(self, at: Int, pause: Span, reach: Int) -> Span? {
 // Walks outward to a rise's last reading. Where the hiss is lower on this side, it goes on
 // downhill.
 fn Row.foot(self, from: Int, step: Int, pause: Span, hiss_db: F64) -> Int {
+  proved require pause.has(from)
+  claim pause.has(result) and if step < 0 { result <= from } else { result >= from }
+
   var at = from
   while pause.has(at + step) {
     beyond_db = @levels.get(at + 2 * step) else hiss_db
@@ -135,12 +213,7 @@ fn Row.seam_at(self, at: Int) -> Seam {
   }
 }
 
-fn lowest(values: [F64]) -> F64 {
-  var low = values[0]
-  for value in values { low = min(low, value) }
-
-  low
-}
+fn lowest(values: [F64]) -> F64 { values.min() else panic("there's always a window") }
 
 proof fn a_short_rise_is_brief(
   recording: Recording,

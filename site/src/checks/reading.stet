@@ -84,6 +84,9 @@ pub fn power(samples: [i16], at: Int, band: Band) -> F64 {
 }
 
 pub fn level_db(samples: [i16], span: Span, band: Band) -> F64 {
+  require span.end <= samples.size
+  claim never panics
+
   var total = 0.0
   for at in span.start + 1..span.end { total += power(samples, at, band) }
 

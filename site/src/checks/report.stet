@@ -3,6 +3,7 @@ import ../audio/measure { Measure, square }
 import ../audio/recording { Recording }
 import ../audio/span { Span, are_in_order, count_covered, is_covered, is_in_one_span }
 import ../audio/timeline { Timeline }
+import ./breaths
 import ./finding { Finding }
 import ./frames { is_loud }
 import ./listing {
@@ -70,6 +71,8 @@ pub type Report {
   }
   // A breath is in a pause, and is too short to hide much of its room tone.
   claim room.could_be_breaths(@breathing, @recording.rate, @timeline.spans(:pause), @findings)
+  // A breath stands 4 dB above some of the pauses' sound on each side of it.
+  claim breaths.are_swells(@breathing, @recording, @timeline.spans(:pause))
   // A breath isn't measured as noise, and no splice starts or ends in one.
   claim every breath in @breathing {
     every tone in @room_tone { not tone.overlaps(breath) }
