@@ -8,7 +8,12 @@ pub table Stuck | shortest_run: Size {
   at_zero       | 32
 }
 
+// The search and its claims share these limits, so README.md's numbers are claimed for them.
+claim Stuck.at_full_scale.shortest_run == 2 and Stuck.at_zero.shortest_run == 32
+
 pub fn Stuck.holds(self, sample: i16) -> Bool {
+  claim result == if self is :at_zero { sample == 0 } else { sample is 32_767 | -32_767 | -32_768 }
+
   match self {
     :at_full_scale => is_full_scale(sample)
     :at_zero => sample == 0
