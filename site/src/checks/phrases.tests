@@ -1,4 +1,5 @@
 import ../signals { buzz, hiss, rattle, tone, zeros }
+import ./threshold { speech_threshold_db }
 
 fn parts(samples: List<i16>) -> List<Text> {
   recording = Recording(8000, samples)
@@ -56,28 +57,6 @@ test "each sample is counted once" (first: i16, pieces: List<(Bool, u8)>) {
 
   segments = divide(Recording(8000, samples), -38.0).segments
   expect segments.sum(segment => segment.span.size()) == samples.size
-}
-
-fn threshold_of(samples: List<i16>) -> Text {
-  speech_threshold_db(Recording(8000, samples)).to_fixed(1)
-}
-
-// Buzz of height 3, 30, 300 and 3000 is at -80.8, -60.8, -40.8 and -20.8 dBFS.
-test "the threshold is a third of the way from the hiss to the loud speech" {
-  expect threshold_of(buzz(500, 300) + buzz(500, 3000)) == "-34.1"
-  expect threshold_of(buzz(500, 30) + buzz(500, 600) + buzz(100, 3000)) == "-47.4"
-}
-
-test "the threshold is never more than 26 dB below the usual speech" {
-  expect threshold_of(buzz(500, 3) + buzz(500, 3000) + buzz(100, 6000)) == "-46.8"
-}
-
-test "speech stands 15 dB above the hiss, or 8 dB if it has a pitch" {
-  // A steady value has no pitch. These are 14.9, 15.1, 7.9 and 8.1 dB above the first half.
-  expect threshold_of(buzz(500, 100) + List.filled(4000, i16(556))) == "-38.0"
-  expect threshold_of(buzz(500, 100) + List.filled(4000, i16(569))) == "-45.3"
-  expect threshold_of(buzz(500, 100) + buzz(500, 248)) == "-38.0"
-  expect threshold_of(buzz(500, 100) + buzz(500, 254)) == "-45.3"
 }
 
 test "the loudest and the faintest frames that there can be have a level" {

@@ -14,6 +14,7 @@ import ./phrases { has_quiet, has_speech }
 import ./room
 import ./runs { is_run }
 import ./seams
+import ./threshold
 
 pub type Report {
   pub readonly recording: Recording,
@@ -88,7 +89,7 @@ pub type Report {
 pub fn Report.new(take recording: Recording) -> Report {
   claim identical(result.recording, old recording)
 
-  threshold_db = phrases.speech_threshold_db(recording)
+  threshold_db = threshold.speech_threshold_db(recording)
   timeline = phrases.divide(recording, threshold_db)
   proof phrases.speech_makes_a_phrase(timeline, recording, threshold_db)
   faults = sample_faults(recording)

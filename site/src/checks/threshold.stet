@@ -1,0 +1,133 @@
+// Chooses the level that parts a recording's speech from its quiet.
+import ../audio/pitch { has_pitch }
+import ../audio/recording { Recording }
+import ../audio/span { Span }
+import ./frames { Level, is_level_of, is_loud, silence_db }
+import ./phrases { has_quiet, has_speech, is_speech }
+
+// Speech stands this far above the quiet. It can be nearer if it's plainly a voice.
+const clear_contrast_db = 15.0
+const least_contrast_db = 8.0
+
+// However quiet the room is, a sound this far below the usual speech, such as a breath, isn't
+// speech.
+const speech_range_db = 26.0
+
+// This is only for a recording that's all one sound, and so has nothing to compare it with.
+const lone_threshold_db = -38.0
+
+// The level above which sound counts as speech. It comes from the recording's own levels, so it
+// moves with them when the recording is turned up or down.
+pub fn speech_threshold_db(recording: Recording) -> F64 {
+  claim result == -38.0 or (has_speech(recording, result) and has_quiet(recording, result))
+
+  spans = frames.all(recording)
+  levels = spans.map(frame => F64(frames.level_of(recording, frame)))
+  threshold_db = own_threshold_db(recording, spans, levels) else return lone_threshold_db
+  proof three_loud_frames_are_speech(recording, spans, levels, threshold_db)
+  threshold_db
+}
+
+// One frame is below the threshold, and three in a row are above it.
+spec fn parts_levels(levels: [F64], threshold_db: F64) -> Bool {
+  (any level in levels { level < threshold_db })
+    and any i in 0..levels.size - 2 { held_level(levels, i) > threshold_db }
+}
+
+// There's none if the recording is all one sound.
+fn own_threshold_db(recording: Recording, spans: [Span], levels: [F64]) -> F64? {
+  proved require every level in levels { silence_db <= level <= 0.0 }
+  claim if result is some(threshold_db) { parts_levels(levels, threshold_db) }
+
+  sounding = ascending(levels.filter(level => level > silence_db))
+  if sounding.size < 3 { return none }
+  quiet = sounding[sounding.size / 20]
+  loud = sounding[sounding.size * 19 / 20]
+
+  held = List.filled_by(levels.size - 2, i => held_level(levels, i))
+  clear_db = max(quiet + clear_contrast_db, (quiet + loud) / 2.0)
+  speech = ascending(held.filter(level => level >= clear_db))
+  usual = speech.get(speech.size / 2)
+    else return narrow_threshold_db(recording, spans, levels, held, loud)
+  threshold_db = between(quiet, max(loud, usual), usual)
+  prove levels.has(quiet) and held.has(usual)
+  prove usual >= clear_db and usual - quiet >= 7.0
+  prove quiet < threshold_db < usual
+  threshold_db
+}
+
+// Nothing stands clear. That may be hiss with a splice in it, or a voice whose pauses are noisy,
+// gated or very few.
+fn narrow_threshold_db(
+  recording: Recording,
+  spans: [Span],
+  levels: [F64],
+  held: [F64],
+  loud: F64,
+) -> F64? {
+  proved require levels.has(loud) and every level in levels { silence_db <= level <= 0.0 }
+  proved require held.size == levels.size - 2
+    and every i, level in held { level == held_level(levels, i) }
+  claim if result is some(threshold_db) { parts_levels(levels, threshold_db) }
+
+  var loudest = 0, quietest = loud
+  for i, level in held {
+    invariant quietest <= 0.0 and any other in levels { other <= quietest }
+
+    if level > held[loudest] { loudest = i }
+    quietest = min(quietest, max(levels[i], max(levels[i + 1], levels[i + 2])))
+  }
+
+  is_narration = held[loudest] - quietest >= least_contrast_db
+    and has_pitch(recording, Span(spans[loudest].start, spans[loudest + 2].end))
+  if is_narration { between(quietest, held[loudest], held[loudest]) } else { none }
+}
+
+// Speech holds its level for three frames, and a click doesn't.
+fn held_level(levels: [F64], i: Int) -> F64 { min(levels[i], min(levels[i + 1], levels[i + 2])) }
+
+// The threshold is nearer the quiet frames than the loud ones, so that an "s" is speech too.
+fn between(quiet_db: Level, loud_db: Level, usual_speech_db: Level) -> F64 {
+  claim result > quiet_db
+  claim if usual_speech_db - quiet_db >= 7.0
+      and (usual_speech_db >= loud_db or usual_speech_db >= (quiet_db + loud_db) / 2.0) {
+    result < usual_speech_db
+  }
+
+  contrast_db = max(loud_db - quiet_db, clear_contrast_db)
+  max(quiet_db + contrast_db / 3.0, usual_speech_db - speech_range_db)
+}
+
+fn ascending(take levels: List<F64>) -> List<F64> {
+  levels.sort_with((a, b) => a < b)
+  levels
+}
+
+proof fn three_loud_frames_are_speech(
+  recording: Recording,
+  spans: [Span],
+  levels: [F64],
+  threshold_db: F64,
+) {
+  require spans.size == levels.size and parts_levels(levels, threshold_db)
+  require every i, span in spans {
+    frames.is_frame(recording, span)
+      and is_level_of(recording, span, levels[i])
+      and levels[i] >= silence_db
+  }
+
+  require every i in 1..spans.size { spans[i].start == spans[i - 1].end }
+  claim has_speech(recording, threshold_db) and has_quiet(recording, threshold_db)
+
+  prove threshold_db >= silence_db
+  prove every i, level in levels {
+    if level < threshold_db { not is_loud(recording, threshold_db, spans[i].start) }
+  }
+
+  prove every i in 0..levels.size - 2 {
+    if held_level(levels, i) > threshold_db {
+      spans[i].start < spans[i + 1].start < spans[i + 2].end
+        and is_speech(recording, threshold_db, Span(spans[i].start, spans[i + 2].end))
+    }
+  }
+}
