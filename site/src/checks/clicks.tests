@@ -1,4 +1,4 @@
-import ../signals { hiss, tone }
+import ../signals { hiss, tone, zeros }
 
 fn clicks_in(samples: List<i16>) -> List<Span> { find(Recording(8000, samples)) }
 
@@ -30,4 +30,23 @@ test "a spike too faint to matter is left out" {
 
 test "with nothing around it to compare with, a bend isn't a click" {
   expect clicks_in([0, 9000, 0]).is_empty()
+}
+
+// A spike of 4000 at sample 400, and another some samples later.
+fn two_spikes(distance: Int, height: i16) -> List<i16> {
+  var samples = zeros(200)
+  samples[400] = 4000
+  samples[400 + distance] = height
+  samples
+}
+
+test "a click is at least four times as sharp as anything near it" {
+  expect clicks_in(two_spikes(80, 1000)) == [Span(400, 401)]
+  expect clicks_in(two_spikes(80, 1001)) == []
+}
+
+// A spike bends its neighbors too, so it reaches one sample further than the 160 of 20 ms.
+test "a click is compared with just the 20 ms on each side" {
+  expect clicks_in(two_spikes(161, 4000)) == []
+  expect clicks_in(two_spikes(162, 4000)) == [Span(400, 401), Span(562, 563)]
 }

@@ -267,3 +267,8 @@ test "a short pause keeps its room tone until more than half of the pauses are g
   expect room_tone_ms([short, gated]) == [150]
   expect room_tone_ms([short, gated, gated]) == []
 }
+
+test "a click that's near a clipped run, but isn't its corner, is still listed" {
+  samples = buzz(300, 30) + [i16(32_767), 32_767] + buzz(25, 30) + [i16(-9000)] + buzz(300, 30)
+  expect listed(samples) == ["clipping 2400-2401", "click 2602-2602"]
+}

@@ -36,3 +36,8 @@ test "a change under a phrase is placed somewhere around that phrase" {
   [seam] = find(recording, [Span(0, 4000), Span(12_000, 16_000)]) else panic("expected one seam")
   expect seam.span == Span(3600, 12_200)
 }
+
+test "a step of 4.03 dB is a seam, and one of 3.97 dB isn't" {
+  expect seams_in(buzz(500, 100) + buzz(500, 159)).map(seam => seam.span) == [Span(4000, 4001)]
+  expect seams_in(buzz(500, 100) + buzz(500, 158)).is_empty()
+}

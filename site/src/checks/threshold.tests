@@ -21,3 +21,12 @@ test "speech stands 15 dB above the hiss, or 8 dB if it has a pitch" {
   expect threshold_of(buzz(500, 100) + buzz(500, 248)) == "-38.0"
   expect threshold_of(buzz(500, 100) + buzz(500, 254)) == "-45.3"
 }
+
+test "the hiss and the loud speech are each a twentieth of the way in from the extremes" {
+  expect threshold_of(buzz(60, 30) + buzz(440, 300) + buzz(460, 3000) + buzz(40, 30_000)) == "-46.8"
+  expect threshold_of(buzz(40, 30) + buzz(460, 300) + buzz(460, 3000) + buzz(40, 30_000)) == "-34.1"
+}
+
+test "faint sounds aren't the usual speech, even if there's more of them" {
+  expect threshold_of(buzz(300, 3) + buzz(600, 30) + buzz(300, 3000)) == "-46.8"
+}
