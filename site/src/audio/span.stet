@@ -112,6 +112,6 @@ pub proof fn is_in_one_span(spans: [Span], range: Span) {
   require are_apart(spans) and every at in range.start..range.end { is_covered(spans, at) }
   claim any span in spans { span.contains(range) }
 
-  prove is_covered(spans, range.start)
+  // The range can't leave the span that it starts in, since the next sample isn't covered.
   prove every span in spans { not is_covered(spans, span.end) }
 }

@@ -97,14 +97,6 @@ pub fn Timeline.spans_of(self, part: Part) -> List<Span> {
   claim are_apart(result) and result == @spans(part)
   claim every at: Int { is_covered(result, at) == @puts_in(part, at) }
 
-  prove every later in 0..@segments.size {
-    every earlier in 0..later {
-      if @segments[earlier].part == @segments[later].part {
-        @segments[earlier].span.end < @segments[later - 1].span.end <= @segments[later].span.start
-      }
-    }
-  }
-
   var spans = List<Span>()
   for segment in @segments {
     if segment.part == part { spans.push(segment.span) }
@@ -121,7 +113,6 @@ proof fn meets_its_neighbors(timeline: Timeline, i: Int) {
   claim (span.end == timeline.size) == (i == timeline.segments.size - 1)
 
   prove span.start == 0 or any other in timeline.segments { other.span.has(span.start - 1) }
-  prove span.end == timeline.size or any other in timeline.segments { other.span.has(span.end) }
 }
 
 // Since the parts take turns, neighboring samples of one part are in one segment.
@@ -129,14 +120,9 @@ pub proof fn is_in_one_segment(timeline: Timeline, part: Part, span: Span) {
   require every at in span.start..span.end { timeline.puts_in(part, at) }
   claim any segment in timeline.segments { segment.part == part and segment.span.contains(span) }
 
-  prove timeline.puts_in(part, span.start) and timeline.puts_in(part, span.last())
   prove every i, segment in timeline.segments {
     if segment.part == part and segment.span.has(span.start) { span.end <= segment.span.end }
   } by {
     meets_its_neighbors(timeline, i)
-    if segment.span.end < span.end {
-      meets_its_neighbors(timeline, i + 1)
-      prove timeline.puts_in(part, segment.span.end)
-    }
   }
 }

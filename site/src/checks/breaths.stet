@@ -98,27 +98,20 @@ pub fn find(recording: Recording, pauses: [Span], faultless: [Span]) -> List<Spa
 
     row = Row(readings, band)
     for pause in pauses {
-      invariant every found in breaths { is_swell(found, readings) }
-
       own = Span.between(
         readings.partition_point(one => one.span.start < pause.start),
         readings.partition_point(one => one.span.start < pause.end),
       ) else continue
       for rise in row.rises_in(own) {
-        invariant every found in breaths { is_swell(found, readings) }
-
         if row.is_spliced_in(recording, rise, own) { continue }
         (start, end) = (readings[rise.start].span.start, readings[rise.last()].span.end)
         breath = Span(max(pause.start, start - margin), min(pause.end, end + margin))
         proof a_short_rise_is_brief(recording, faultless, readings, rise, breath)
-        prove every top in rise.start..rise.end { breath.has(readings[top].span.start) }
-        prove is_swell(breath, readings)
         breaths.push(breath)
       }
     }
   }
 
-  prove swell_among(readings, breaths, recording, pauses)
   breaths
 }
 
@@ -240,7 +233,6 @@ proof fn a_short_rise_is_brief(
     spec start = max(part.start, breath.start) + size
     spec end = min(part.end, breath.end) - size
     readings_reach_only_so_far(recording, readings, rise.start, rise.last(), start, end)
-    prove rise.size() * size <= 40 * size
   }
 }
 
@@ -260,9 +252,6 @@ proof fn readings_reach_only_so_far(
 
   if first < last {
     spec cut = min(end, readings[last].span.start)
-    prove if start < cut {
-      is_read(readings, cut - 1) and cut <= readings[last - 1].span.end
-    }
 
     if start < cut {
       readings_reach_only_so_far(recording, readings, first, last - 1, start, cut)

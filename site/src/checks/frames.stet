@@ -52,6 +52,8 @@ pub fn around(recording: Recording, at: Size) -> Span {
 
   size = samples_in(frame_ms, recording.rate)
   start = at - at % size
+
+  // Each sample of this frame rounds down to the same start.
   prove every other in start..start + size { other % size == other - start } by {
     division_is_unique(other, size, at / size, other - start)
   }

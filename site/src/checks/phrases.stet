@@ -139,12 +139,6 @@ pub proof fn speech_makes_a_phrase(timeline: Timeline, recording: Recording, thr
   claim if has_speech(recording, threshold_db) {
     any segment in timeline.segments { segment.part == :phrase }
   }
-
-  prove every sound: Span {
-    if is_speech(recording, threshold_db, sound) { timeline.puts_in(:phrase, sound.start) }
-  } by {
-    prove is_loud(recording, threshold_db, sound.start) and sound.start < timeline.size
-  }
 }
 
 proof fn a_wider_gap_has_more_quiet(

@@ -1,7 +1,7 @@
 // Runs every check on a recording. The page's rules are claims on the Report that it shows.
 import ../audio/measure { Measure, square }
 import ../audio/recording { Recording }
-import ../audio/span { Span, are_in_order, count_covered, is_covered, is_in_one_span }
+import ../audio/span { Span, are_in_order, count_covered, is_in_one_span }
 import ../audio/timeline { Timeline }
 import ./breaths
 import ./finding { Finding }
@@ -24,6 +24,7 @@ pub type Report {
   pub readonly room_tone: List<Span>,
   pub readonly noise: Measure,
   pub readonly findings: List<Finding>,
+  // What the room tone would be if no pause were gated.
   clear: ProofOnly<List<Span>>,
 }
   // A Timeline covers each of its samples exactly once, and this one has all of the recording's.
@@ -41,7 +42,7 @@ pub type Report {
   claim lists_each_run(@findings, :clipping, @recording.samples, :at_full_scale)
   claim lists_each_run(@findings, :silence, @recording.samples, :at_zero)
   claim lists_each_flat_top(@findings, @recording.samples)
-  // Nothing else is listed on top of a run or a flat top, though a splice's range may span one.
+  // Nothing else is listed on a clipped run or a flat top, though a splice's range may span one.
   claim lists_no_fault_twice(@findings)
   claim every found in @findings { found.span.end <= @recording.samples.size }
   claim every i in 1..@findings.size { @findings[i - 1].span.start <= @findings[i].span.start }
@@ -117,8 +118,9 @@ pub fn Report.noise_in(self, pause: Span) -> Measure {
         == noise.energy_covered(@recording.samples, @room_tone, pause.start, pause.end)
   }
 
+  // No stretch of room tone is only partly in a pause.
   prove if @timeline.spans(:pause).has(pause) {
-    pause.end <= @recording.samples.size and every tone in @room_tone {
+    every tone in @room_tone {
       if tone.overlaps(pause) { pause.contains(tone) }
     }
   }
@@ -145,9 +147,7 @@ pub proof fn a_plain_pause_is_measured(report: Report, pause: Span) {
       and not room.is_faulty(report.findings, rate, at)
   }
 
-  prove every at in middle.start..middle.end { is_covered(report.clear, at) }
   is_in_one_span(report.clear, middle)
   prove middle.size() >= rate * 3 / 10
   prove any tone in report.room_tone { tone.contains(middle) }
-  prove every tone in report.room_tone { tone.size() <= report.noise.count }
 }
