@@ -48,7 +48,7 @@ The brief leaves these open, so they're this page's choices.
 - **A pause** is at least 200 ms of quiet, or any quiet at either end of the recording. Each frame of 10 ms is either quiet or loud. A loud sound is always in a phrase if it lasts 25 ms, or is at an end. A shorter one is **a burst**, which doesn't split a pause, but doesn't count toward its 200 ms. So a long rattle of bursts can be a pause, though the bursts aren't measured as its noise. All such lengths are rounded down to whole samples.
 - **Quiet** follows the recording's own levels, so a narration keeps its phrases when it's turned up or down, apart from rounding. It's the bottom third of the way from the hiss to the loud speech, and anything 26 dB or more below the usual speech. Speech has to stand 15 dB above the hiss, or about 8 dB if it has a pitch. If nothing does, the recording is taken to be all one sound, which is quiet below −38 dBFS. So a second voice that's 26 dB softer is taken for a pause, and in a recording with no speech, any sound that stands 15 dB above the hiss is taken for a phrase.
 - **Room tone** is a pause without its first and last 50 ms, and without the breaths, bursts, clicks, flattened peaks and digital silence in it. A click takes 1 ms on each side with it, in place of the whole frame that it starts in. The background noise is its unweighted RMS level, where a full-scale square wave is 0 dBFS.
-- **A breath** is a swell in a pause that lasts up to a second, not counting any fault in it, and averages 4 dB above the hiss on both sides of it over 100 ms, in its level or its treble. It stays part of its pause, but isn't room tone, and nor are the 25 ms on each side. The soft end of a word is left out in the same way. Hiss that starts at once, holds level for 200 ms and stops at once isn't a swell, but two splices. The rule goes by shape alone, so it has limits:
+- **A breath** is a swell in a pause that lasts up to a second, not counting any fault in it, and averages 4 dB above the hiss on both sides of it over 100 ms, in its level or its treble. It stays part of its pause, but isn't room tone, and nor are the 25 ms on each side. The soft end of a word is left out in the same way. Beside digital silence there may be no hiss, so a sound of up to a second there is also compared with its own two ends. Hiss that starts at once, holds level for 200 ms and stops at once isn't a swell, but two splices. The rule goes by shape alone, so it has limits:
   - A short patch of louder hiss that's faded in and out, or has a breath or a loud hum on it, is taken for a breath. So are the surges of a deep rumble, whose noise can then read about 1 dB low.
   - A breath that's longer or fainter, or is cut off by an end of the recording, is taken for room tone, and may be listed as a splice. One that's too loud to be quiet is taken for speech.
 - **A gated pause** has more digital silence than room tone. There, or throughout a recording if most of its pauses are gated, a stretch counts as room tone only if it lasts 300 ms. If none does, the noise is unknown. So a shorter stretch of real hiss is passed over, and a faint word that runs on for longer is measured as noise.

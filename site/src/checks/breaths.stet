@@ -4,7 +4,7 @@
 // This looks at the same readings as the splice check does, so it sees whatever that could.
 import ../audio/pitch { has_pitch }
 import ../audio/recording { Recording, samples_in }
-import ../audio/span { Span, are_in_order }
+import ../audio/span { Span, are_in_order, size_within }
 import ./reading { Band, Reading, are_readings, is_read, levels, mean, reading_ms, readings_along }
 import ./seams { Seam, least_step_db }
 
@@ -29,6 +29,7 @@ pub spec fn is_brief(breath: Span, faultless: [Span], rate: Int) -> Bool {
 
 // Whether one of the breath's readings stands out in its level or its treble.
 pub spec fn is_swell(breath: Span, readings: [Reading]) -> Bool {
+  opaque
   any band: Band {
     any top in 0..readings.size {
       breath.has(readings[top].span.start)
@@ -58,20 +59,17 @@ spec fn mean_up_to(row: [F64], last: Int) -> F64 {
 // Whether each breath is a swell among true readings of the pauses.
 pub spec fn are_swells(breathing: [Span], recording: Recording, pauses: [Span]) -> Bool {
   opaque
-  any readings: List<Reading> { swell_among(readings, breathing, recording, pauses) }
+  every breath in breathing {
+    any readings: List<Reading> {
+      are_read_in(pauses, readings, recording) and is_swell(breath, readings)
+    }
+  }
 }
 
-spec fn swell_among(
-  readings: [Reading],
-  breathing: [Span],
-  recording: Recording,
-  pauses: [Span],
-) -> Bool {
-  are_readings(readings, recording)
-    and (every one in readings {
-      any pause in pauses { pause.contains(one.span) }
-    })
-    and every breath in breathing { is_swell(breath, readings) }
+spec fn are_read_in(pauses: [Span], readings: [Reading], recording: Recording) -> Bool {
+  are_readings(readings, recording) and every one in readings {
+    any pause in pauses { pause.contains(one.span) }
+  }
 }
 
 // `faultless` is the pauses without their faults. The breaths that are found may overlap.
@@ -110,6 +108,36 @@ pub fn find(recording: Recording, pauses: [Span], faultless: [Span]) -> List<Spa
         breaths.push(breath)
       }
     }
+  }
+
+  breaths
+}
+
+// Beside digital silence, the nearest readings may be a gate's scraps, and not hiss. So a short
+// part there is compared with its own two ends as well.
+pub fn find_beside_silence(
+  recording: Recording,
+  pauses: [Span],
+  faultless: [Span],
+  silences: [Span],
+) -> List<Span> {
+  proved require are_in_order(silences)
+  proved require every part in faultless {
+    any pause in pauses { pause.contains(part) }
+  }
+
+  claim are_swells(result, recording, pauses)
+  claim every breath in result {
+    breath.size() <= recording.rate and any pause in pauses { pause.contains(breath) }
+  }
+
+  longest = longest_breath * samples_in(reading_ms, recording.rate)
+  var breaths = List<Span>()
+  for part in faultless {
+    invariant are_swells(breaths, recording, pauses)
+
+    touches_silence = size_within(Span(max(0, part.start - 1), part.end + 1), silences) > 0
+    if touches_silence and part.size() <= longest { breaths += find(recording, [part], [part]) }
   }
 
   breaths

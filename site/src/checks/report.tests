@@ -272,3 +272,20 @@ test "a click that's near a clipped run, but isn't its corner, is still listed" 
   samples = buzz(300, 30) + [i16(32_767), 32_767] + buzz(25, 30) + [i16(-9000)] + buzz(300, 30)
   expect listed(samples) == ["clipping 2400-2401", "click 2602-2602"]
 }
+
+test "a breath that opens a gate isn't noise, even if the next pause's scraps are louder" {
+  var mix = Mix(4230)
+  mix.add_breath(during(628, 322), -52.0)
+  mix.add_phrase(1000)
+  mix.add_tone(during(2000, 1), -47.0)
+  mix.add_hiss(during(2201, 29), -47.0)
+  mix.add_phrase(2230)
+  expect mix.checked().noise.count == 0
+}
+
+test "steady hiss between two silences is still room tone" {
+  var mix = bare_take()
+  mix.add_hiss(during(2300, 400), -65.0, seed: each(1..=10))
+  report = mix.checked()
+  expect report.breathing == [] and is_about(report.noise, -65.0)
+}

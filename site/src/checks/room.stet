@@ -105,14 +105,22 @@ pub fn sift_pauses(
 
   claim noise.lacks_just_the_scraps(result.tone, result.clear, recording, pauses)
 
-  breathing = breaths_in(recording, pauses, faults)
+  silences = silences_in(recording, faults)
+  breathing = breaths_in(recording, pauses, faults, silences)
   clear = clear_stretches(recording, threshold_db, pauses, faults, breathing)
-  tone = noise.without_scraps(clear, recording, pauses, silences_in(recording, faults))
+  tone = noise.without_scraps(clear, recording, pauses, silences)
   Sifted { breathing, clear, tone }
 }
 
-fn breaths_in(recording: Recording, pauses: [Span], faults: [Finding]) -> List<Span> {
-  proved require are_apart(pauses) and every fault in faults { fault.kind != :seam }
+fn breaths_in(
+  recording: Recording,
+  pauses: [Span],
+  faults: [Finding],
+  silences: [Span],
+) -> List<Span> {
+  proved require are_apart(pauses) and are_in_order(silences)
+  proved require every fault in faults { fault.kind != :seam }
+  claim breaths.are_swells(result, recording, pauses)
   claim could_be_breaths(result, recording.rate, pauses, faults)
 
   faultless = noise.room_tone(pauses, spoiled_spans(faults, recording.rate), 0)
@@ -126,6 +134,7 @@ fn breaths_in(recording: Recording, pauses: [Span], faults: [Finding]) -> List<S
   }
 
   breaths.find(recording, pauses, faultless)
+    + breaths.find_beside_silence(recording, pauses, faultless, silences)
 }
 
 fn clear_stretches(
