@@ -1,3 +1,4 @@
+import math { pi }
 import ../signals { buzz, faulty_take, rattle, tone, zeros }
 import ../takes {
   Mix, bare_take, breathy_take, during, gated_take, is_about, plain_phrases, plain_take,
@@ -162,8 +163,11 @@ test "a breath of any length, loudness and place in its pause is never a splice 
   expect report.findings == []
   expect is_about(report.noise, hiss_db)
 
-  // Its very ends are lost in the hiss, and the room tone around it is still used.
-  audible = Span(breath.start + breath.size() / 10, breath.end - breath.size() / 10)
+  // A tenth at each end is lost in the hiss, or as much as is fainter than the hiss. The room tone
+  // around it is still used.
+  fainter = F64(10).pow(-F64(over_hiss_db) / 20.0).asin() / pi * F64(breath.size())
+  lost = max(breath.size() / 10, fainter.to_int_clamped(0, breath.size()))
+  audible = Span(breath.start + lost, breath.end - lost)
   expect not report.room_tone.any(stretch => stretch.overlaps(audible))
   expect report.noise.count >= (3600 - length - 200) * 16
 }
