@@ -1,0 +1,52 @@
+// Takes with mouth clicks in them, at any rate. Times are in seconds.
+import math { pi, tau }
+import random
+import ./audio/measure { amplitude }
+import ./audio/recording { Rate, Recording }
+import ./checks/report { Report }
+import ./signals { rounded }
+
+pub type Take { rate: Rate, sound: List<F64> }
+
+// White hiss, with a 200 Hz tone at -20 dBFS for speech in every second second.
+pub fn Take.new(seconds: Size = 7, rate: Rate = 44_100, hiss_db: F64 = -65.0, seed: Int = 1) -> Take {
+  var rng = random.new(seed)
+  (hiss, speech) = (amplitude(hiss_db), amplitude(-20.0) * F64(2).sqrt())
+  var sound = List.filled_by(seconds * rate, _ => hiss * rng.normal())
+  for at in 0..sound.size {
+    if at / rate % 2 == 1 { sound[at] += speech * (tau * 200.0 * F64(at) / F64(rate)).sin() }
+  }
+
+  Take { rate, sound }
+}
+
+pub fn Take.sample_at(self, time: F64) -> Size {
+  (time * F64(@rate)).round().to_int_clamped(0, @sound.size)
+}
+
+// A sound that starts at once and dies away. Without a pitch, it's made of random values.
+pub data Tick { height: F64, decay: F64, pitch: F64? = 4000.0, length: F64 = 0.015 }
+
+pub fn Take.add_tick(edit self, time: F64, tick: Tick) {
+  start = @sample_at(time)
+  var rng = random.new(start)
+  for i in 0..@sample_at(tick.length) {
+    since = F64(i) / F64(@rate)
+    wave = if tick.pitch is some(pitch) { (tau * pitch * since).sin() } else { 2.0 * rng.float() - 1.0 }
+    @sound[start + i] += tick.height * (-since / tick.decay).exp() * wave
+  }
+}
+
+pub fn Take.add_spike(edit self, at: Size, height: F64) { @sound[at] += height }
+
+// White noise that swells and fades as half a sine.
+pub fn Take.add_breath(edit self, time: F64, length: F64 = 0.35, level_db: F64 = -52.0) {
+  (start, size) = (@sample_at(time), @sample_at(length))
+  var rng = random.new(start)
+  level = amplitude(level_db)
+  for i in 0..size { @sound[start + i] += level * (pi * F64(i) / F64(size)).sin() * rng.normal() }
+}
+
+pub fn Take.samples(self, gain: F64 = 1.0) -> List<i16> { @sound.map(value => rounded(value * gain)) }
+
+pub fn Take.checked(self, gain: F64 = 1.0) -> Report { Report(Recording(@rate, @samples(gain: gain))) }
