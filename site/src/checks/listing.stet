@@ -1,9 +1,11 @@
 // Makes the timed list, in which each fault is one finding.
 import ../audio/recording { Recording, samples_in }
 import ../audio/span { Span, are_in_order }
+import ../audio/timeline { Timeline }
 import ./clicks
 import ./finding { Finding, Kind }
 import ./flat_tops { is_flat_top }
+import ./mouth_clicks { is_mouth_click }
 import ./runs { Stuck, is_run }
 import ./seams { Seam }
 
@@ -39,6 +41,25 @@ pub spec fn lists_no_fault_twice(findings: [Finding]) -> Bool {
       }
     }
   }
+}
+
+// Each is one click. If it's clipped or has a flat top, that's listed in place of the click.
+pub spec fn lists_each_mouth_click(findings: [Finding], recording: Recording, timeline: Timeline) -> Bool {
+  opaque
+  every sound: Span {
+    if is_mouth_click(recording, timeline, sound) {
+      count = findings.count(found => found.kind == :click and found.span.overlaps(sound))
+      if is_cut_within(findings, sound, 0) {
+        count == 0
+      } else {
+        count == 1 or (count == 0 and is_cut_within(findings, sound, recording.rate / 50))
+      }
+    }
+  }
+}
+
+spec fn is_cut_within(findings: [Finding], sound: Span, reach: Size) -> Bool {
+  any cut in findings { cut.kind is :clipping | :flat_top and cut.span.is_near(sound, reach) }
 }
 
 spec fn times_listed(findings: [Finding], kind: Kind, span: Span) -> Int {

@@ -1,3 +1,4 @@
+import ../audio/measure { amplitude }
 import ../ticks { Take, Tick }
 import ./report { Report }
 
@@ -76,4 +77,52 @@ test "a clipped tick is listed as clipping, and not also as a click" {
     "clipping 110269-110270",
   ]
   expect_plain(report)
+}
+
+table Speed | rate: recording.Rate {
+  phone     | 8000
+  low       | 22_050
+  studio    | 48_000
+}
+
+type HeightDb = Int where -42 <= it <= 5
+type HissDb = Int where -85 <= it <= -65
+type DecayTenthsMs = Int where 2 <= it <= 200
+type Pitch = Int where 300 <= it <= 3900
+type LengthMs = Int where 2 <= it <= 19
+type PlaceTenthsMs = Int where 0 <= it <= 4000
+
+test "a tick of any height, shape and place in a pause is listed once, and isn't noise" (
+  speed: Speed,
+  height_db: HeightDb,
+  hiss_db: HissDb,
+  decay: DecayTenthsMs,
+  pitch: Pitch?,
+  length: LengthMs,
+  place: PlaceTenthsMs,
+  seed: Int,
+) {
+  set_time_limit(120s)
+  var made = Take(seconds: 2, rate: speed.rate, hiss_db: F64(hiss_db), seed: seed)
+  plain = made.checked()
+  time = 0.3 + F64(place) / 10_000.0
+  tick = Tick {
+    height: amplitude(F64(height_db)),
+    decay: F64(decay) / 10_000.0,
+    pitch: pitch.map(hertz => F64(hertz)),
+    length: F64(length) / 1000.0,
+  }
+
+  made.add_tick(time, tick)
+  report = made.checked()
+  sound = Span(made.sample_at(time), made.sample_at(time) + made.sample_at(tick.length))
+
+  // A faint tick may not stand four times as high as the hiss.
+  hiss = plain.recording.measure(Span(0, speed.rate))
+  if report.recording.measure(sound).peak() < max(33, 4 * hiss.peak()) { return }
+
+  cuts = report.findings.count(found => found.kind is :clipping | :flat_top)
+  expect report.findings.count(found => found.kind == :click) == if cuts > 0 { 0 } else { 1 }
+  expect report.findings.all(found => found.kind != :seam and sound.contains(found.span))
+  expect has_noise(report, F64(hiss_db))
 }

@@ -7,7 +7,7 @@ import ./breaths
 import ./finding { Finding }
 import ./frames { is_loud }
 import ./listing {
-  lists_each_flat_top, lists_each_run, lists_no_fault_twice, sample_faults, timed_list,
+  lists_each_flat_top, lists_each_mouth_click, lists_each_run, lists_no_fault_twice, sample_faults, timed_list,
 }
 import ./noise
 import ./phrases { has_quiet, has_speech }
@@ -42,6 +42,8 @@ pub type Report {
   claim lists_each_run(@findings, :clipping, @recording.samples, :at_full_scale)
   claim lists_each_run(@findings, :silence, @recording.samples, :at_zero)
   claim lists_each_flat_top(@findings, @recording.samples)
+  // A short sound that stands alone in a pause is listed, and never as two clicks.
+  claim lists_each_mouth_click(@findings, @recording, @timeline)
   // Nothing else is listed on a clipped run or a flat top, though a splice's range may span one.
   claim lists_no_fault_twice(@findings)
   claim every found in @findings { found.span.end <= @recording.samples.size }
@@ -69,6 +71,12 @@ pub type Report {
   claim every tone in @room_tone {
     every run: Span {
       if is_run(@recording.samples, :at_zero, run) { not tone.overlaps(run) }
+    }
+  }
+  // No sample of a listed click is measured as noise.
+  claim every tone in @room_tone {
+    every found in @findings {
+      if found.kind == :click { not tone.overlaps(found.span) }
     }
   }
   // A breath is in a pause, and is too short to hide much of its room tone.
