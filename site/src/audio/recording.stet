@@ -3,7 +3,7 @@
 import ./measure { Measure, describes }
 import ./span { Span }
 
-const block_size = 128
+pub const block_size = 128
 
 // Samples a second.
 pub type Rate = Int where 8000 <= it <= 192_000, "Give a rate from 8000 to 192000."

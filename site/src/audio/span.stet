@@ -39,6 +39,9 @@ pub fn Span.within(self, other: Span) -> Span? {
   if @overlaps(other) { Span(max(@start, other.start), min(@end, other.end)) } else { none }
 }
 
+// Both spans, and whatever is between them.
+pub fn Span.joined(self, other: Span) -> Span { Span(min(@start, other.start), max(@end, other.end)) }
+
 // Whether the spans overlap, or have fewer than `reach` samples between them.
 pub fn Span.is_near(self, other: Span, reach: Size) -> Bool {
   @start < other.end + reach and other.start < @end + reach
@@ -64,6 +67,19 @@ pub spec fn is_covered(spans: [Span], at: Int) -> Bool {
 
 pub spec fn count_covered(spans: [Span], start: Int, end: Int) -> Int {
   range_list(start, end).count(at => is_covered(spans, at))
+}
+
+// The first of some spans that overlaps a range.
+pub fn first_overlap(range: Span, spans: [Span]) -> Span? {
+  proved require are_in_order(spans)
+  claim if result is some(found) {
+    spans.has(found) and found.overlaps(range)
+  } else {
+    every span in spans { not span.overlaps(range) }
+  }
+
+  next = try spans.get(spans.partition_point(span => span.end <= range.start))
+  if next.overlaps(range) { next } else { none }
 }
 
 // How many of a range's samples some spans cover.

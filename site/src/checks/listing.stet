@@ -1,11 +1,11 @@
 // Makes the timed list, in which each fault is one finding.
 import ../audio/recording { Recording, samples_in }
-import ../audio/span { Span, are_in_order }
+import ../audio/span { Span, are_in_order, first_overlap }
 import ../audio/timeline { Timeline }
 import ./clicks
 import ./finding { Finding, Kind }
 import ./flat_tops { is_flat_top }
-import ./mouth_clicks { is_mouth_click }
+import ./mouth_clicks { MouthClick, is_mouth_click }
 import ./runs { Stuck, is_run }
 import ./seams { Seam }
 
@@ -44,7 +44,11 @@ pub spec fn lists_no_fault_twice(findings: [Finding]) -> Bool {
 }
 
 // Each is one click. If it's clipped or has a flat top, that's listed in place of the click.
-pub spec fn lists_each_mouth_click(findings: [Finding], recording: Recording, timeline: Timeline) -> Bool {
+pub spec fn lists_each_mouth_click(
+  findings: [Finding],
+  recording: Recording,
+  timeline: Timeline,
+) -> Bool {
   opaque
   every sound: Span {
     if is_mouth_click(recording, timeline, sound) {
@@ -59,15 +63,17 @@ pub spec fn lists_each_mouth_click(findings: [Finding], recording: Recording, ti
 }
 
 spec fn is_cut_within(findings: [Finding], sound: Span, reach: Size) -> Bool {
-  any cut in findings { cut.kind is :clipping | :flat_top and cut.span.is_near(sound, reach) }
+  any cut in findings {
+    cut.kind is :clipping | :flat_top and cut.span.is_near(sound, reach)
+  }
 }
 
 spec fn times_listed(findings: [Finding], kind: Kind, span: Span) -> Int {
   findings.count(found => found.kind == kind and found.span == span)
 }
 
-// The faults that show in the samples themselves, wherever the pauses are.
-pub fn sample_faults(recording: Recording) -> List<Finding> {
+// The faults that show in the samples themselves, which is all but the splices.
+pub fn sample_faults(recording: Recording, mouth: [MouthClick]) -> List<Finding> {
   claim lists_each_run(result, :clipping, recording.samples, :at_full_scale)
   claim lists_each_run(result, :silence, recording.samples, :at_zero)
   claim lists_each_flat_top(result, recording.samples)
@@ -89,7 +95,43 @@ pub fn sample_faults(recording: Recording) -> List<Finding> {
   findings_at(clipped, :clipping, "Stuck at full scale")
     + findings_at(silent, :silence, "Every sample is exactly zero")
     + findings_at(flattened, :flat_top, "Cut flat below full scale")
-    + findings_at(spikes, :click, "Far sharper than the sound around it")
+    + click_findings(spikes, mouth, clipped, flattened)
+}
+
+// A mouth click is one finding, together with any spikes in its zone.
+fn click_findings(
+  spikes: [Span],
+  mouth: [MouthClick],
+  clipped: [Span],
+  flattened: [Span],
+) -> List<Finding> {
+  zones = mouth.map(click => click.zone)
+  var found = List<Finding>(), spiky = Map<Span, Span>()
+  for spike in spikes {
+    if first_overlap(spike, zones) is some(zone) and spike.within(zone) is some(part) {
+      spiky[zone] = part.joined(spiky.get(zone) else part)
+    } else {
+      found.push(sharp_click(spike))
+    }
+  }
+
+  for click in mouth {
+    is_cut = first_overlap(click.zone, clipped) is not none
+      or first_overlap(click.zone, flattened) is not none
+    if not is_cut { found.push(one_click(click.body, spiky.get(click.zone))) }
+  }
+
+  found
+}
+
+// A spike of one sample on the click itself keeps that exact sample.
+fn one_click(body: Span, spike: Span?) -> Finding {
+  sharp = spike else return Finding { kind: :click, span: body, note: "Far higher than the pause around it" }
+  sharp_click(if sharp.size() == 1 and sharp.overlaps(body) { sharp } else { sharp.joined(body) })
+}
+
+fn sharp_click(span: Span) -> Finding {
+  Finding { kind: :click, span, note: "Far sharper than the sound around it" }
 }
 
 pub fn timed_list(recording: Recording, faults: [Finding], splices: [Seam]) -> List<Finding> {

@@ -7,8 +7,10 @@ import ./breaths
 import ./finding { Finding }
 import ./frames { is_loud }
 import ./listing {
-  lists_each_flat_top, lists_each_mouth_click, lists_each_run, lists_no_fault_twice, sample_faults, timed_list,
+  lists_each_flat_top, lists_each_mouth_click, lists_each_run, lists_no_fault_twice, sample_faults,
+  timed_list,
 }
+import ./mouth_clicks
 import ./noise
 import ./phrases { has_quiet, has_speech }
 import ./room
@@ -21,6 +23,7 @@ pub type Report {
   pub readonly threshold_db: F64,
   pub readonly timeline: Timeline,
   pub readonly breathing: List<Span>,
+  pub readonly ringing: List<Span>,
   pub readonly room_tone: List<Span>,
   pub readonly noise: Measure,
   pub readonly findings: List<Finding>,
@@ -62,6 +65,7 @@ pub type Report {
     @timeline.spans(:pause),
     @findings,
     @breathing,
+    @ringing,
   )
   claim noise.lacks_just_the_scraps(@room_tone, @clear, @recording, @timeline.spans(:pause))
   // Speech can't make the room seem noisier than it is, and digital silence can't flatter it.
@@ -101,17 +105,22 @@ pub fn Report.new(take recording: Recording) -> Report {
   threshold_db = threshold.speech_threshold_db(recording)
   timeline = phrases.divide(recording, threshold_db)
   proof phrases.speech_makes_a_phrase(timeline, recording, threshold_db)
-  faults = sample_faults(recording)
+  mouth = mouth_clicks.find(recording, timeline)
+  faults = sample_faults(recording, mouth)
+  ringing = mouth.map(click => click.ringing)
   pauses = timeline.spans_of(:pause)
-  sifted = room.sift_pauses(recording, threshold_db, pauses, faults)
+  sifted = room.sift_pauses(recording, threshold_db, pauses, faults, ringing)
   findings = timed_list(recording, faults, seams.find(recording, sifted.tone))
-  proof room.splices_spoil_nothing(recording, threshold_db, pauses, sifted, faults, findings)
+  proof room.splices_spoil_nothing(
+    recording, threshold_db, pauses, sifted, ringing, faults, findings,
+  )
   Report {
     noise: noise.measure(recording, sifted.tone),
     recording,
     threshold_db,
     timeline,
     breathing: sifted.breathing,
+    ringing,
     room_tone: sifted.tone,
     findings,
     clear: proof_only(sifted.clear),
@@ -142,6 +151,7 @@ pub proof fn a_plain_pause_is_measured(report: Report, pause: Span) {
 
   require report.timeline.spans(:pause).has(pause) and pause.size() * 1000 >= rate * 400
   require every breath in report.breathing { not breath.overlaps(pause) }
+  require every ring in report.ringing { not ring.overlaps(pause) }
   require every found in report.findings { found.kind == :seam or not found.span.overlaps(pause) }
   require every at in pause.start..pause.end {
     not is_loud(report.recording, report.threshold_db, at)

@@ -13,7 +13,7 @@ import ./runs { is_run }
 const pause_margin_ms = 50
 
 // Whether the stretches are all of the pauses, apart from their first and last 50 ms, their faults,
-// their breaths and their bursts.
+// their breaths, their bursts and the ringing of their mouth clicks.
 pub spec fn are_the_clear_stretches(
   stretches: [Span],
   recording: Recording,
@@ -21,6 +21,7 @@ pub spec fn are_the_clear_stretches(
   pauses: [Span],
   findings: [Finding],
   breathing: [Span],
+  ringing: [Span],
 ) -> Bool {
   opaque
   are_apart(stretches) and every at: Int {
@@ -28,6 +29,7 @@ pub spec fn are_the_clear_stretches(
       == (noise.is_well_inside(pauses, recording.rate / 20, at)
         and not is_faulty(findings, recording.rate, at)
         and not is_covered(breathing, at)
+        and not is_covered(ringing, at)
         and not is_in_a_burst(recording, threshold_db, findings, at))
   }
 }
@@ -85,6 +87,7 @@ pub fn sift_pauses(
   threshold_db: F64,
   pauses: [Span],
   faults: [Finding],
+  ringing: [Span],
 ) -> Sifted {
   proved require are_apart(pauses) and are_in_order(spans_of(faults, :silence))
   proved require every fault in faults {
@@ -93,7 +96,7 @@ pub fn sift_pauses(
 
   proved require lists_each_run(faults, :silence, recording.samples, :at_zero)
   claim are_the_clear_stretches(
-    result.clear, recording, threshold_db, pauses, faults, result.breathing,
+    result.clear, recording, threshold_db, pauses, faults, result.breathing, ringing,
   )
   claim could_be_breaths(result.breathing, recording.rate, pauses, faults)
   claim are_in_order(result.tone)
@@ -107,7 +110,7 @@ pub fn sift_pauses(
 
   silences = silences_in(recording, faults)
   breathing = breaths_in(recording, pauses, faults, silences)
-  clear = clear_stretches(recording, threshold_db, pauses, faults, breathing)
+  clear = clear_stretches(recording, threshold_db, pauses, faults, breathing, ringing)
   tone = noise.without_scraps(clear, recording, pauses, silences)
   Sifted { breathing, clear, tone }
 }
@@ -143,13 +146,14 @@ fn clear_stretches(
   pauses: [Span],
   faults: [Finding],
   breathing: [Span],
+  ringing: [Span],
 ) -> List<Span> {
   proved require are_apart(pauses)
   proved require every fault in faults {
     fault.kind != :seam and fault.span.end <= recording.samples.size
   }
 
-  claim are_the_clear_stretches(result, recording, threshold_db, pauses, faults, breathing)
+  claim are_the_clear_stretches(result, recording, threshold_db, pauses, faults, breathing, ringing)
   claim are_in_order(result)
   claim every stretch in result {
     (any pause in pauses { pause.contains(stretch) })
@@ -165,7 +169,11 @@ fn clear_stretches(
     }
   }
 
-  noise.room_tone(pauses, spoiled + breathing + bursts, samples_in(pause_margin_ms, recording.rate))
+  noise.room_tone(
+    pauses,
+    spoiled + breathing + ringing + bursts,
+    samples_in(pause_margin_ms, recording.rate),
+  )
 }
 
 fn silences_in(recording: Recording, faults: [Finding]) -> List<Span> {
@@ -204,18 +212,19 @@ pub proof fn splices_spoil_nothing(
   threshold_db: F64,
   pauses: [Span],
   sifted: Sifted,
+  ringing: [Span],
   faults: [Finding],
   findings: [Finding],
 ) {
   require are_the_clear_stretches(
-    sifted.clear, recording, threshold_db, pauses, faults, sifted.breathing,
+    sifted.clear, recording, threshold_db, pauses, faults, sifted.breathing, ringing,
   )
   require could_be_breaths(sifted.breathing, recording.rate, pauses, faults)
   require every fault in faults { findings.has(fault) }
   require every found in findings { found.kind == :seam or faults.has(found) }
   claim could_be_breaths(sifted.breathing, recording.rate, pauses, findings)
   claim are_the_clear_stretches(
-    sifted.clear, recording, threshold_db, pauses, findings, sifted.breathing,
+    sifted.clear, recording, threshold_db, pauses, findings, sifted.breathing, ringing,
   )
 
   prove every at: Int {
