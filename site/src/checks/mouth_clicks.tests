@@ -1,4 +1,5 @@
 import ../audio/measure { amplitude }
+import ../signals { buzz, hiss, tone }
 import ../ticks { Take, Tick }
 import ./report { Report }
 
@@ -118,8 +119,8 @@ test "a tick of any height, shape and place in a pause is listed once, and isn't
   sound = Span(made.sample_at(time), made.sample_at(time) + made.sample_at(tick.length))
 
   // A faint tick may not stand four times as high as the hiss.
-  hiss = plain.recording.measure(Span(0, speed.rate))
-  if report.recording.measure(sound).peak() < max(33, 4 * hiss.peak()) { return }
+  room = plain.recording.measure(Span(0, speed.rate))
+  if report.recording.measure(sound).peak() < max(33, 4 * room.peak()) { return }
 
   cuts = report.findings.count(found => found.kind is :clipping | :flat_top)
   expect report.findings.count(found => found.kind == :click) == if cuts > 0 { 0 } else { 1 }
@@ -128,4 +129,116 @@ test "a tick of any height, shape and place in a pause is listed once, and isn't
   // A tick that starts or stops at once bends the wave at the sample beside it too.
   bent = Span(sound.start - 1, sound.end + 1)
   expect report.findings.all(found => found.kind != :seam and bent.contains(found.span))
+}
+
+// A square wave of 500 Hz, which is too long and too steady to be a spike.
+fn knock(size: Size, height: i16) -> List<i16> {
+  List.filled_by(size, i => if i / 8 % 2 == 0 { height } else { -height })
+}
+
+// Puts a sound at sample 8000, in the middle of a pause of buzz.
+fn in_a_pause(sound: List<i16>, room: i16 = 5) -> Report {
+  Report(Recording(8000, tone(500) + buzz(500, room) + sound + buzz(500, room) + tone(500)))
+}
+
+test "a click lasts up to 20 ms" {
+  expect listed(in_a_pause(knock(160, 100))) == ["click 8000-8159"]
+  expect listed(in_a_pause(knock(161, 100))) == []
+}
+
+test "a click peaks above -60 dBFS" {
+  expect listed(in_a_pause(knock(40, 33))) == ["click 8000-8039"]
+  expect listed(in_a_pause(knock(40, 32))) == []
+}
+
+test "a click is at least four times as high as the room" {
+  expect listed(in_a_pause(knock(40, 120), room: 30)) == ["click 8000-8039"]
+  expect listed(in_a_pause(knock(40, 119), room: 30)) == []
+}
+
+test "a click is compared with just the 100 ms on each side" {
+  pair = knock(40, 2000) + buzz(100, 5) + knock(40, 2000)
+  expect listed(in_a_pause(pair)) == ["click 8000-8039", "click 8840-8879"]
+  expect listed(in_a_pause(pair[..100] + pair[101..])) == []
+}
+
+test "two knocks within 20 ms are one click" {
+  pair = knock(16, 2000) + buzz(15, 5) + knock(16, 1500)
+  expect listed(in_a_pause(pair)) == ["click 8000-8151"]
+}
+
+test "a sound beside a word, or between two, isn't chased" {
+  (pause, click) = (buzz(500, 5), knock(40, 2000))
+  expect listed(Report(Recording(8000, pause + click + buzz(90, 5) + tone(500)))) == []
+  soft = tone(500, peak: 400.0)
+  expect listed(Report(Recording(8000, pause + soft + knock(80, 2000) + soft + pause))) == []
+}
+
+test "a click that makes three frames loud is still a phrase, and is listed too" {
+  report = in_a_pause(buzz(5, 5) + knock(160, 2000) + buzz(5, 5))
+  expect report.timeline.spans_of(:phrase)[1] == Span(8000, 8240)
+  expect listed(report) == ["click 8040-8199"]
+}
+
+test "a click needs 20 ms of something else to compare it with" {
+  expect listed(Report(Recording(8000, knock(40, 100) + buzz(20, 5)))) == ["click 0-39"]
+  expect listed(Report(Recording(8000, knock(40, 100) + buzz(20, 5)[1..]))) == []
+}
+
+test "a faint spike keeps its exact sample, even if the hiss nearby is over a quarter of it" {
+  expect listed(in_a_pause([26] + buzz(10, 20) + [100], room: 20)) == ["click 8081-8081"]
+}
+
+test "a thump and a spike within 20 ms are one click, but a later spike is another" {
+  // This is smooth enough to let the spike stand out, and is over 500 from 8011 to 8069.
+  thump = List.filled_by(80, i => i16(2000 - 50 * (i - 40).abs()))
+  expect listed(in_a_pause(thump + buzz(5, 5) + [480])) == ["click 8011-8120"]
+  expect listed(in_a_pause(thump + buzz(25, 5) + [480])) == ["click 8011-8069", "click 8280-8280"]
+}
+
+test "a spike on a thump keeps its exact sample, and the thump isn't noise" {
+  var thump = tone(5, peak: 2000.0)
+  thump[20] = 1500
+  report = in_a_pause(thump)
+  expect listed(report) == ["click 8020-8020"]
+  expect report.noise.peak() == 5
+}
+
+test "a click with a flat top is listed as just that, and isn't noise" {
+  report = in_a_pause([i16(1000), 3000, 3000, 3000, 3000, 3000, 1000] + knock(140, 60))
+  expect listed(report) == ["flat_top 8001-8005"]
+  expect report.noise.peak() == 5
+}
+
+test "a click that rings on past 20 ms is one finding, and its ringing isn't noise" {
+  var made = Take(seconds: 2, hiss_db: -85.0)
+  made.add_tick(0.5, Tick { height: each(100.0, 400.0), decay: 0.012, length: 0.15 })
+  report = made.checked()
+  expect report.findings.map(found => found.kind.name) == ["click"]
+  expect has_noise(report, -85.0)
+}
+
+test "a click costs the room tone just 20 ms on each side" {
+  expect in_a_pause(knock(40, 100)).room_tone == [Span(4400, 7840), Span(8200, 11_600)]
+}
+
+type AnyHissDb = Int where -100 <= it <= -25
+type BreathMs = Int where 100 <= it <= 900
+type BreathDb = Int where -65 <= it <= -35
+
+test "hiss and breaths give no clicks" (
+  speed: Speed,
+  hiss_db: AnyHissDb,
+  length: BreathMs,
+  breath_db: BreathDb,
+  seed: Int,
+) {
+  set_time_limit(120s)
+  var made = Take(seconds: 3, rate: speed.rate, hiss_db: F64(hiss_db), seed: seed)
+  made.add_breath(2.05, length: F64(length) / 1000.0, level_db: F64(breath_db))
+  expect not made.checked().findings.any(found => found.kind == :click)
+}
+
+test "a scrap of hiss is no click, however short it is" {
+  expect Report(Recording(8000, hiss(each(1..=60), 100.0))).findings == []
 }
