@@ -95,7 +95,7 @@ pub fn sample_faults(recording: Recording, mouth: [MouthClick]) -> List<Finding>
   findings_at(clipped, :clipping, "Stuck at full scale")
     + findings_at(silent, :silence, "Every sample is exactly zero")
     + findings_at(flattened, :flat_top, "Cut flat below full scale")
-    + click_findings(spikes, mouth, clipped, flattened)
+    + click_findings(spikes, mouth, clipped, flattened, reach)
 }
 
 // A mouth click is one finding, together with any spikes in its zone.
@@ -104,6 +104,7 @@ fn click_findings(
   mouth: [MouthClick],
   clipped: [Span],
   flattened: [Span],
+  ring: Size,
 ) -> List<Finding> {
   zones = mouth.map(click => click.zone)
   var found = List<Finding>(), spiky = Map<Span, Span>()
@@ -118,16 +119,17 @@ fn click_findings(
   for click in mouth {
     is_cut = first_overlap(click.zone, clipped) is not none
       or first_overlap(click.zone, flattened) is not none
-    if not is_cut { found.push(one_click(click.body, spiky.get(click.zone))) }
+    if not is_cut { found.push(one_click(click.body, spiky.get(click.zone), ring)) }
   }
 
   found
 }
 
-// A spike of one sample on the click itself keeps that exact sample.
-fn one_click(body: Span, spike: Span?) -> Finding {
+// A spike on the click keeps its own samples if it's just one, or if the rest is only its ring.
+fn one_click(body: Span, spike: Span?, ring: Size) -> Finding {
   sharp = spike else return Finding { kind: :click, span: body, note: "Far higher than the pause around it" }
-  sharp_click(if sharp.size() == 1 and sharp.overlaps(body) { sharp } else { sharp.joined(body) })
+  is_exact = sharp.overlaps(body) and (sharp.size() == 1 or body.size() <= ring)
+  sharp_click(if is_exact { sharp } else { sharp.joined(body) })
 }
 
 fn sharp_click(span: Span) -> Finding {

@@ -204,6 +204,10 @@ test "a spike on a thump keeps its exact sample, and the thump isn't noise" {
   expect report.noise.peak() == 5
 }
 
+test "a spike that rings for under 1 ms keeps just its sharpest samples" {
+  expect listed(in_a_pause([6000, -3300, 1600, -600])) == ["click 8000-8001"]
+}
+
 test "a click with a flat top is listed as just that, and isn't noise" {
   report = in_a_pause([i16(1000), 3000, 3000, 3000, 3000, 3000, 1000] + knock(140, 60))
   expect listed(report) == ["flat_top 8001-8005"]
