@@ -9,12 +9,19 @@ import ./signals { rounded }
 pub type Take { rate: Rate, sound: List<F64> }
 
 // White hiss, with a 200 Hz tone at -20 dBFS for speech in every second second.
-pub fn Take.new(seconds: Size = 7, rate: Rate = 44_100, hiss_db: F64 = -65.0, seed: Int = 1) -> Take {
+pub fn Take.new(
+  seconds: Size = 7,
+  rate: Rate = 44_100,
+  hiss_db: F64 = -65.0,
+  seed: Int = 1,
+) -> Take {
   var rng = random.new(seed)
   (hiss, speech) = (amplitude(hiss_db), amplitude(-20.0) * F64(2).sqrt())
   var sound = List.filled_by(seconds * rate, _ => hiss * rng.normal())
   for at in 0..sound.size {
-    if at / rate % 2 == 1 { sound[at] += speech * (tau * 200.0 * F64(at) / F64(rate)).sin() }
+    if at / rate % 2 == 1 {
+      sound[at] += speech * (tau * 200.0 * F64(at) / F64(rate)).sin()
+    }
   }
 
   Take { rate, sound }
@@ -32,7 +39,12 @@ pub fn Take.add_tick(edit self, time: F64, tick: Tick) {
   var rng = random.new(start)
   for i in 0..@sample_at(tick.length) {
     since = F64(i) / F64(@rate)
-    wave = if tick.pitch is some(pitch) { (tau * pitch * since).sin() } else { 2.0 * rng.float() - 1.0 }
+    wave = if tick.pitch is some(pitch) {
+      (tau * pitch * since).sin()
+    } else {
+      2.0 * rng.float() - 1.0
+    }
+
     @sound[start + i] += tick.height * (-since / tick.decay).exp() * wave
   }
 }
@@ -44,9 +56,15 @@ pub fn Take.add_breath(edit self, time: F64, length: F64 = 0.35, level_db: F64 =
   (start, size) = (@sample_at(time), @sample_at(length))
   var rng = random.new(start)
   level = amplitude(level_db)
-  for i in 0..size { @sound[start + i] += level * (pi * F64(i) / F64(size)).sin() * rng.normal() }
+  for i in 0..size {
+    @sound[start + i] += level * (pi * F64(i) / F64(size)).sin() * rng.normal()
+  }
 }
 
-pub fn Take.samples(self, gain: F64 = 1.0) -> List<i16> { @sound.map(value => rounded(value * gain)) }
+pub fn Take.samples(self, gain: F64 = 1.0) -> List<i16> {
+  @sound.map(value => rounded(value * gain))
+}
 
-pub fn Take.checked(self, gain: F64 = 1.0) -> Report { Report(Recording(@rate, @samples(gain: gain))) }
+pub fn Take.checked(self, gain: F64 = 1.0) -> Report {
+  Report(Recording(@rate, @samples(gain: gain)))
+}

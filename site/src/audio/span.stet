@@ -40,7 +40,9 @@ pub fn Span.within(self, other: Span) -> Span? {
 }
 
 // Both spans, and whatever is between them.
-pub fn Span.joined(self, other: Span) -> Span { Span(min(@start, other.start), max(@end, other.end)) }
+pub fn Span.joined(self, other: Span) -> Span {
+  Span(min(@start, other.start), max(@end, other.end))
+}
 
 // Whether the spans overlap, or have fewer than `reach` samples between them.
 pub fn Span.is_near(self, other: Span, reach: Size) -> Bool {

@@ -1,11 +1,13 @@
 // Makes the timed list, in which each fault is one finding.
-import ../audio/recording { Recording, samples_in }
+import ../audio/recording { Rate, Recording, samples_in }
 import ../audio/span { Span, are_in_order, first_overlap }
 import ../audio/timeline { Timeline }
 import ./clicks
 import ./finding { Finding, Kind }
 import ./flat_tops { is_flat_top }
-import ./mouth_clicks { MouthClick, is_mouth_click }
+import ./mouth_clicks {
+  MouthClick, are_separate, has_each_mouth_click, is_click_of, is_mouth_click,
+}
 import ./runs { Stuck, is_run }
 import ./seams { Seam }
 
@@ -52,14 +54,35 @@ pub spec fn lists_each_mouth_click(
   opaque
   every sound: Span {
     if is_mouth_click(recording, timeline, sound) {
-      count = findings.count(found => found.kind == :click and found.span.overlaps(sound))
-      if is_cut_within(findings, sound, 0) {
-        count == 0
-      } else {
-        count == 1 or (count == 0 and is_cut_within(findings, sound, recording.rate / 50))
-      }
+      is_listed_once(findings, sound, recording.rate)
     }
   }
+}
+
+spec fn is_listed_once(findings: [Finding], sound: Span, rate: Rate) -> Bool {
+  count = clicks_on(findings, sound)
+  if is_cut_within(findings, sound, 0) {
+    count == 0
+  } else {
+    count == 1 or (count == 0 and is_cut_within(findings, sound, rate / 50))
+  }
+}
+
+// Whether a click's zone has a clipped run or a flat top and no click, or else just one click,
+// which is on its body.
+spec fn lists_once(findings: [Finding], click: MouthClick) -> Bool {
+  opaque
+  count = clicks_on(findings, click.zone)
+  if is_cut_within(findings, click.zone, 0) {
+    count == 0
+  } else {
+    count == 1
+      and any found in findings { found.kind == :click and found.span.overlaps(click.body) }
+  }
+}
+
+spec fn clicks_on(findings: [Finding], span: Span) -> Int {
+  findings.count(found => found.kind == :click and found.span.overlaps(span))
 }
 
 spec fn is_cut_within(findings: [Finding], sound: Span, reach: Size) -> Bool {
@@ -74,6 +97,9 @@ spec fn times_listed(findings: [Finding], kind: Kind, span: Span) -> Int {
 
 // The faults that show in the samples themselves, which is all but the splices.
 pub fn sample_faults(recording: Recording, mouth: [MouthClick]) -> List<Finding> {
+  proved require are_separate(mouth)
+    and every click in mouth { click.zone.end <= recording.samples.size }
+  claim every click in mouth { lists_once(result, click) }
   claim lists_each_run(result, :clipping, recording.samples, :at_full_scale)
   claim lists_each_run(result, :silence, recording.samples, :at_zero)
   claim lists_each_flat_top(result, recording.samples)
@@ -106,9 +132,44 @@ fn click_findings(
   flattened: [Span],
   ring: Size,
 ) -> List<Finding> {
+  proved require are_in_order(clipped) and are_in_order(flattened) and are_separate(mouth)
+  claim every found in result {
+    found.kind == :click
+      and (spikes.has(found.span) or any click in mouth {
+        click.zone.contains(found.span) and not is_cut(click.zone, clipped, flattened)
+      })
+  }
+
+  claim every click in mouth {
+    if is_cut(click.zone, clipped, flattened) {
+      clicks_on(result, click.zone) == 0
+    } else {
+      clicks_on(result, click.zone) == 1 and any found in result { found.span.overlaps(click.body) }
+    }
+  }
+
+  // No spike is lost, unless it's part of a sound that's listed as cut.
+  claim every spike in spikes {
+    (any found in result { found.span.overlaps(spike) }) or any click in mouth {
+      click.zone.overlaps(spike) and is_cut(click.zone, clipped, flattened)
+    }
+  }
+
   zones = mouth.map(click => click.zone)
   var found = List<Finding>(), spiky = Map<Span, Span>()
-  for spike in spikes {
+  for i, spike in spikes {
+    invariant every done in spikes[..i] {
+      (any one in found { one.span == done })
+        or any click in mouth { spiky.get(click.zone) is some(part) and part.overlaps(done) }
+    }
+
+    invariant every zone, part in spiky { zone.contains(part) }
+    invariant every one in found {
+      one.kind == :click
+        and spikes.has(one.span)
+        and every click in mouth { not one.span.overlaps(click.zone) }
+    }
+
     if first_overlap(spike, zones) is some(zone) and spike.within(zone) is some(part) {
       spiky[zone] = part.joined(spiky.get(zone) else part)
     } else {
@@ -116,18 +177,50 @@ fn click_findings(
     }
   }
 
-  for click in mouth {
-    is_cut = first_overlap(click.zone, clipped) is not none
-      or first_overlap(click.zone, flattened) is not none
-    if not is_cut { found.push(one_click(click.body, spiky.get(click.zone), ring)) }
+  for i, click in mouth {
+    invariant every spike in spikes {
+      (any one in found { one.span.overlaps(spike) }) or any j, other in mouth {
+        (j >= i or is_cut(other.zone, clipped, flattened))
+          and spiky.get(other.zone) is some(part)
+          and part.overlaps(spike)
+      }
+    }
+
+    invariant every one in found {
+      one.kind == :click
+        and (spikes.has(one.span) or any other in mouth {
+          other.zone.contains(one.span) and not is_cut(other.zone, clipped, flattened)
+        })
+    }
+
+    invariant every j, other in mouth {
+      if j >= i or is_cut(other.zone, clipped, flattened) {
+        clicks_on(found, other.zone) == 0
+      } else {
+        clicks_on(found, other.zone) == 1 and any one in found { one.span.overlaps(other.body) }
+      }
+    }
+
+    if not is_cut(click.zone, clipped, flattened) {
+      found.push(one_click(click.body, spiky.get(click.zone), ring))
+    }
   }
 
   found
 }
 
+fn is_cut(zone: Span, clipped: [Span], flattened: [Span]) -> Bool {
+  proved require are_in_order(clipped) and are_in_order(flattened)
+  claim result
+    == ((any top in clipped { top.overlaps(zone) }) or any top in flattened { top.overlaps(zone) })
+
+  first_overlap(zone, clipped) is not none or first_overlap(zone, flattened) is not none
+}
+
 // A spike on the click keeps its own samples if it's just one, or if the rest is only its ring.
 fn one_click(body: Span, spike: Span?, ring: Size) -> Finding {
-  sharp = spike else return Finding { kind: :click, span: body, note: "Far higher than the pause around it" }
+  sharp = spike
+    else return Finding { kind: :click, span: body, note: "Far higher than the pause around it" }
   is_exact = sharp.overlaps(body) and (sharp.size() == 1 or body.size() <= ring)
   sharp_click(if is_exact { sharp } else { sharp.joined(body) })
 }
@@ -145,6 +238,7 @@ pub fn timed_list(recording: Recording, faults: [Finding], splices: [Seam]) -> L
   claim lists_each_flat_top(result, recording.samples) and lists_no_fault_twice(result)
   claim every i in 1..result.size { result[i - 1].span.start <= result[i].span.start }
   claim every fault in faults { result.has(fault) }
+  claim every span: Span { clicks_on(result, span) == clicks_on(faults, span) }
   claim every found in result {
     faults.has(found) or (found.kind == :seam and any seam in splices { seam.span == found.span })
   }
@@ -164,4 +258,29 @@ fn findings_at(spans: [Span], kind: Kind, note: Str) -> List<Finding> {
 
 fn seam_finding(seam: Seam) -> Finding {
   Finding { kind: :seam, span: seam.span, note: seam.describe() }
+}
+
+pub proof fn mouth_clicks_are_listed(
+  recording: Recording,
+  timeline: Timeline,
+  mouth: [MouthClick],
+  faults: [Finding],
+  findings: [Finding],
+) {
+  require has_each_mouth_click(mouth, recording, timeline)
+  require every click in mouth { lists_once(faults, click) }
+  require every fault in faults { findings.has(fault) }
+  require every found in findings { found.kind == :seam or faults.has(found) }
+  require every span: Span { clicks_on(findings, span) == clicks_on(faults, span) }
+  claim lists_each_mouth_click(findings, recording, timeline)
+
+  prove every click in mouth { lists_once(findings, click) }
+  prove every sound: Span {
+    every click in mouth {
+      if is_click_of(click, sound, recording.rate) {
+        clicks_on(findings, sound) <= clicks_on(findings, click.zone)
+          and is_listed_once(findings, sound, recording.rate)
+      }
+    }
+  }
 }

@@ -28,35 +28,214 @@ spec fn is_clear_of_words(timeline: Timeline, rate: Int, sound: Span) -> Bool {
   }
 }
 
-// The sound lasts up to 20 ms, and the recording has 20 ms more to compare it with. Its top is
-// above -60 dBFS, which is 32.8, and four times as high as anything else within 100 ms.
+// The sound lasts up to 20 ms, and the recording has 20 ms more to compare it with. It peaks at
+// `top`, which is above -60 dBFS, or 32.8, and four times as high as anything else within 100 ms.
 spec fn stands_alone(recording: Recording, sound: Span, top: Int) -> Bool {
   (samples, rate) = (recording.samples, recording.rate)
   sound.has(top)
     and sound.end <= samples.size
     and sound.size() <= rate / 50 <= samples.size - sound.size()
-    and Int(samples[top]).abs() > 32
-    and every at in max(0, sound.start - rate / 10)..min(sound.end + rate / 10, samples.size) {
-      sound.has(at) or 4 * Int(samples[at]).abs() <= Int(samples[top]).abs()
+    and height(samples, top) > 32
+    and every at in sound.start - rate / 10..sound.end + rate / 10 {
+      if sound.has(at) {
+        height(samples, at) <= height(samples, top)
+      } else {
+        4 * height(samples, at) <= height(samples, top)
+      }
     }
+}
+
+spec fn height(samples: [i16], at: Int) -> Int {
+  if 0 <= at < samples.size { Int(samples[at]).abs() } else { 0 }
+}
+
+spec fn is_core(recording: Recording, core: Span, top: Int) -> Bool {
+  stands_alone(recording, core, top)
+    and 4 * height(recording.samples, core.start) > height(recording.samples, top)
+    and 4 * height(recording.samples, core.last()) > height(recording.samples, top)
 }
 
 // `zone` is all that the click's 20 ms could cover. `body` is the part to list, and `ringing` is
 // all that can be heard of it.
 pub data MouthClick { zone: Span, body: Span, ringing: Span }
 
+// Whether each sound that fits the rule holds one click's body, and is inside that click's zone.
+pub spec fn has_each_mouth_click(
+  found: [MouthClick],
+  recording: Recording,
+  timeline: Timeline,
+) -> Bool {
+  opaque
+  every sound: Span {
+    if is_mouth_click(recording, timeline, sound) {
+      any click in found { is_click_of(click, sound, recording.rate) }
+    }
+  }
+}
+
+pub spec fn is_click_of(click: MouthClick, sound: Span, rate: Int) -> Bool {
+  sound.contains(click.body)
+    and click.zone.contains(sound)
+    and click.zone.start >= sound.start - rate / 50
+    and click.zone.end <= sound.end + rate / 50
+}
+
+pub spec fn are_separate(found: [MouthClick]) -> Bool {
+  (every click in found { click.zone.contains(click.body) }) and every later in 0..found.size {
+    every earlier in 0..later { found[earlier].zone.end <= found[later].zone.start }
+  }
+}
+
+// Whether each mouth click is rung, and nothing is that's more than 120 ms from one.
+pub spec fn is_the_ringing(ringing: [Span], recording: Recording, timeline: Timeline) -> Bool {
+  opaque
+  (every ring in ringing {
+    any sound: Span {
+      is_mouth_click(recording, timeline, sound) and is_close(ring, sound, recording.rate)
+    }
+  })
+    and every sound: Span {
+      every top in sound.start..sound.end {
+        if is_clear_of_words(timeline, recording.rate, sound)
+            and stands_alone(recording, sound, top) {
+          any ring in ringing { is_ring_of(ring, recording, sound, top) }
+        }
+      }
+    }
+}
+
+spec fn is_close(ring: Span, sound: Span, rate: Int) -> Bool {
+  sound.start - ring.start <= rate / 10 + rate / 50
+    and ring.end - sound.end <= rate / 10 + rate / 50
+}
+
+// The ring has each sample that's over half of the peak. If one of those is 0.5 ms from the peak,
+// it has the whole sound.
+spec fn is_ring_of(ring: Span, recording: Recording, sound: Span, top: Int) -> Bool {
+  every at in sound.start..sound.end {
+    if 2 * height(recording.samples, at) > height(recording.samples, top) {
+      ring.has(at) and ((at - top).abs() < recording.rate / 2000 or ring.contains(sound))
+    }
+  }
+}
+
 pub fn find(recording: Recording, timeline: Timeline) -> List<MouthClick> {
+  claim has_each_mouth_click(result, recording, timeline)
+  claim are_separate(result) and every click in result { click.zone.end <= recording.samples.size }
+  claim is_the_ringing(result.map(click => click.ringing), recording, timeline)
+
+  found = cores_in_pauses(recording, timeline)
+  clicks = found.map(core => click_at(recording, core))
+  spec rate = recording.rate
+  prove every i, core in found {
+    core.contains(clicks[i].body)
+      and is_close(clicks[i].ringing, core, rate)
+      and clicks[i].zone.start == max(0, core.end - rate / 50)
+      and clicks[i].zone.end == min(core.start + rate / 50, recording.samples.size)
+      and core.size() <= rate / 50
+      and core.end <= recording.samples.size
+      and is_mouth_click(recording, timeline, core)
+  }
+
+  prove every sound: Span {
+    every top in sound.start..sound.end {
+      if is_clear_of_words(timeline, rate, sound) and stands_alone(recording, sound, top) {
+        any i in 0..found.size {
+          sound.contains(found[i])
+            and is_core(recording, found[i], top)
+            and is_click_of(clicks[i], sound, rate)
+            and is_ring_of(clicks[i].ringing, recording, sound, top)
+        }
+      }
+    }
+  }
+
+  clicks
+}
+
+fn cores_in_pauses(recording: Recording, timeline: Timeline) -> List<Span> {
+  claim every core in result {
+    is_clear_of_words(timeline, recording.rate, core)
+      and any top in core.start..core.end { is_core(recording, core, top) }
+  }
+
+  claim are_far_apart(result, recording.rate)
+  claim every sound: Span {
+    every top in sound.start..sound.end {
+      if is_clear_of_words(timeline, recording.rate, sound)
+          and stands_alone(recording, sound, top) {
+        any core in result { sound.contains(core) and is_core(recording, core, top) }
+      }
+    }
+  }
+
   longest_lone = samples_in(longest_lone_phrase_ms, recording.rate)
   words = timeline.spans_of(:phrase).filter(phrase => phrase.size() > longest_lone)
-  cores(recording)
-    .filter(core => first_overlap(core, words) is none)
-    .map(core => click_at(recording, core))
+  prove every sound: Span {
+    is_clear_of_words(timeline, recording.rate, sound)
+      == every word in words { not word.overlaps(sound) }
+  }
+
+  var kept = List<Span>()
+  all = cores(recording)
+  for i, core in all {
+    invariant every done in all[..i] {
+      if is_clear_of_words(timeline, recording.rate, done) { kept.has(done) }
+    }
+
+    if first_overlap(core, words) is none { kept.push(core) }
+  }
+
+  kept
+}
+
+spec fn are_far_apart(spans: [Span], rate: Int) -> Bool {
+  every later in 0..spans.size {
+    every earlier in 0..later { spans[earlier].end + rate / 10 <= spans[later].start }
+  }
 }
 
 // A click's peak is also that of its block, which the recording has already measured.
 fn cores(recording: Recording) -> List<Span> {
+  claim every core in result {
+    any top in core.start..core.end { is_core(recording, core, top) }
+  }
+
+  claim every later in 0..result.size {
+    every earlier in 0..later {
+      result[earlier].end + recording.rate / 10 <= result[later].start
+    }
+  }
+
+  claim every sound: Span {
+    every top in sound.start..sound.end {
+      if stands_alone(recording, sound, top) {
+        any core in result { sound.contains(core) and is_core(recording, core, top) }
+      }
+    }
+  }
+
   var found = List<Span>(), start = 0
   while start < recording.samples.size {
+    invariant 0 <= start
+    invariant every core in found {
+      core.start < start and any top in core.start..core.end { is_core(recording, core, top) }
+    }
+
+    invariant every later in 0..found.size {
+      every earlier in 0..later {
+        found[earlier].end + recording.rate / 10 <= found[later].start
+      }
+    }
+
+    invariant every sound: Span {
+      every top in sound.start..sound.end {
+        if top < start and stands_alone(recording, sound, top) {
+          any core in found { sound.contains(core) and is_core(recording, core, top) }
+        }
+      }
+    }
+
     block = Span(start, min(start + block_size, recording.samples.size))
     if core_peaking_in(recording, block) is some(core) and found.last() != core { found.push(core) }
     start = block.end
@@ -66,6 +245,19 @@ fn cores(recording: Recording) -> List<Span> {
 }
 
 fn core_peaking_in(recording: Recording, block: Span) -> Span? {
+  proved require block.end <= recording.samples.size and block.size() <= 128
+  claim if result is some(found) {
+    any top in block.start..block.end { is_core(recording, found, top) }
+  }
+
+  claim every sound: Span {
+    every top in block.start..block.end {
+      if stands_alone(recording, sound, top) {
+        result is some(found) and sound.contains(found) and is_core(recording, found, top)
+      }
+    }
+  }
+
   peak = peak_of(recording, block.start, block.end)
   if peak < faintest_peak { return none }
 
@@ -84,6 +276,20 @@ fn core_peaking_in(recording: Recording, block: Span) -> Span? {
 }
 
 fn click_at(recording: Recording, core: Span) -> MouthClick {
+  proved require any top in core.start..core.end { is_core(recording, core, top) }
+  claim core.contains(result.body) and is_close(result.ringing, core, recording.rate)
+  claim result.zone.start == max(0, core.end - recording.rate / 50)
+    and result.zone.end == min(core.start + recording.rate / 50, recording.samples.size)
+  claim every sound: Span {
+    every top in core.start..core.end {
+      if sound.contains(core)
+          and stands_alone(recording, sound, top)
+          and is_core(recording, core, top) {
+        is_ring_of(result.ringing, recording, sound, top)
+      }
+    }
+  }
+
   longest = samples_in(longest_ms, recording.rate)
   context = widened(recording, core, samples_in(context_ms, recording.rate))
 
@@ -103,8 +309,14 @@ fn click_at(recording: Recording, core: Span) -> MouthClick {
   }
 }
 
-// From a span's first sample that's higher than a level to its last. There has to be one.
+// From a span's first sample that's higher than a level to its last.
 fn part_above(samples: [i16], span: Span, level: Int) -> Span {
+  proved require span.end <= samples.size
+    and any at in span.start..span.end { height(samples, at) > level }
+  claim span.contains(result)
+  claim height(samples, result.start) > level and height(samples, result.last()) > level
+  claim every at in span.start..span.end { result.has(at) or height(samples, at) <= level }
+
   var first = span.start, last = span.last()
   while Int(samples[first]).abs() <= level { first += 1 }
   while Int(samples[last]).abs() <= level { last -= 1 }
@@ -113,6 +325,10 @@ fn part_above(samples: [i16], span: Span, level: Int) -> Span {
 }
 
 fn peak_of(recording: Recording, start: Size, end: Size) -> Int {
+  proved require end <= recording.samples.size
+  claim every at in start..end { height(recording.samples, at) <= result }
+  claim result == 0 or any at in start..end { height(recording.samples, at) == result }
+
   if start < end { recording.measure(Span(start, end)).peak() } else { 0 }
 }
 

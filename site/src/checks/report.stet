@@ -83,6 +83,11 @@ pub type Report {
       if found.kind == :click { not tone.overlaps(found.span) }
     }
   }
+  // Nor is a mouth click's ringing, even if that click is listed as clipping or as a flat top.
+  claim mouth_clicks.is_the_ringing(@ringing, @recording, @timeline)
+  claim every ring in @ringing {
+    every tone in @room_tone { not tone.overlaps(ring) }
+  }
   // A breath is in a pause, and is too short to hide much of its room tone.
   claim room.could_be_breaths(@breathing, @recording.rate, @timeline.spans(:pause), @findings)
   // A breath stands 4 dB above some of the pauses' sound on each side of it.
@@ -111,6 +116,7 @@ pub fn Report.new(take recording: Recording) -> Report {
   pauses = timeline.spans_of(:pause)
   sifted = room.sift_pauses(recording, threshold_db, pauses, faults, ringing)
   findings = timed_list(recording, faults, seams.find(recording, sifted.tone))
+  proof listing.mouth_clicks_are_listed(recording, timeline, mouth, faults, findings)
   proof room.splices_spoil_nothing(
     recording, threshold_db, pauses, sifted, ringing, faults, findings,
   )

@@ -103,6 +103,7 @@ pub fn sift_pauses(
   claim every tone in result.tone {
     (any pause in pauses { pause.contains(tone) })
       and (every breath in result.breathing { not tone.overlaps(breath) })
+      and (every ring in ringing { not tone.overlaps(ring) })
       and every fault in faults { not tone.overlaps(fault.span) }
   }
 
@@ -158,6 +159,7 @@ fn clear_stretches(
   claim every stretch in result {
     (any pause in pauses { pause.contains(stretch) })
       and (every breath in breathing { not stretch.overlaps(breath) })
+      and (every ring in ringing { not stretch.overlaps(ring) })
       and every fault in faults { not stretch.overlaps(fault.span) }
   }
 
