@@ -5,9 +5,7 @@ import ../audio/timeline { Timeline }
 import ./clicks
 import ./finding { Finding, Kind }
 import ./flat_tops { is_flat_top }
-import ./mouth_clicks {
-  MouthClick, are_separate, has_each_mouth_click, is_click_of, is_mouth_click,
-}
+import ./mouth_clicks { MouthClick, are_separate, has_each_mouth_click, is_mouth_click }
 import ./runs { Stuck, is_run }
 import ./seams { Seam }
 
@@ -275,12 +273,4 @@ pub proof fn mouth_clicks_are_listed(
   claim lists_each_mouth_click(findings, recording, timeline)
 
   prove every click in mouth { lists_once(findings, click) }
-  prove every sound: Span {
-    every click in mouth {
-      if is_click_of(click, sound, recording.rate) {
-        clicks_on(findings, sound) <= clicks_on(findings, click.zone)
-          and is_listed_once(findings, sound, recording.rate)
-      }
-    }
-  }
 }

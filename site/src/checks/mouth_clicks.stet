@@ -3,7 +3,7 @@
 // Many spans around one click fit the rule. The shortest is its core, which runs from its first
 // sample that's over a quarter of its peak to its last.
 import ../audio/recording { Recording, block_size, samples_in }
-import ../audio/span { Span, are_in_order, first_overlap }
+import ../audio/span { Span, first_overlap }
 import ../audio/timeline { Timeline }
 
 const longest_ms = 20
@@ -73,7 +73,7 @@ pub spec fn has_each_mouth_click(
   }
 }
 
-pub spec fn is_click_of(click: MouthClick, sound: Span, rate: Int) -> Bool {
+spec fn is_click_of(click: MouthClick, sound: Span, rate: Int) -> Bool {
   sound.contains(click.body)
     and click.zone.contains(sound)
     and click.zone.start >= sound.start - rate / 50
@@ -86,7 +86,7 @@ pub spec fn are_separate(found: [MouthClick]) -> Bool {
   }
 }
 
-// Whether each mouth click is rung, and nothing is that's more than 120 ms from one.
+// Whether each mouth click has a ring, and each ring stays within 120 ms of a mouth click.
 pub spec fn is_the_ringing(ringing: [Span], recording: Recording, timeline: Timeline) -> Bool {
   opaque
   (every ring in ringing {
@@ -127,6 +127,8 @@ pub fn find(recording: Recording, timeline: Timeline) -> List<MouthClick> {
   found = cores_in_pauses(recording, timeline)
   clicks = found.map(core => click_at(recording, core))
   spec rate = recording.rate
+
+  // What click_at claims holds of each click, and so for each sound around its core.
   prove every i, core in found {
     core.contains(clicks[i].body)
       and is_close(clicks[i].ringing, core, rate)
@@ -171,10 +173,6 @@ fn cores_in_pauses(recording: Recording, timeline: Timeline) -> List<Span> {
 
   longest_lone = samples_in(longest_lone_phrase_ms, recording.rate)
   words = timeline.spans_of(:phrase).filter(phrase => phrase.size() > longest_lone)
-  prove every sound: Span {
-    is_clear_of_words(timeline, recording.rate, sound)
-      == every word in words { not word.overlaps(sound) }
-  }
 
   var kept = List<Span>()
   all = cores(recording)
@@ -201,11 +199,7 @@ fn cores(recording: Recording) -> List<Span> {
     any top in core.start..core.end { is_core(recording, core, top) }
   }
 
-  claim every later in 0..result.size {
-    every earlier in 0..later {
-      result[earlier].end + recording.rate / 10 <= result[later].start
-    }
-  }
+  claim are_far_apart(result, recording.rate)
 
   claim every sound: Span {
     every top in sound.start..sound.end {
@@ -217,15 +211,8 @@ fn cores(recording: Recording) -> List<Span> {
 
   var found = List<Span>(), start = 0
   while start < recording.samples.size {
-    invariant 0 <= start
     invariant every core in found {
       core.start < start and any top in core.start..core.end { is_core(recording, core, top) }
-    }
-
-    invariant every later in 0..found.size {
-      every earlier in 0..later {
-        found[earlier].end + recording.rate / 10 <= found[later].start
-      }
     }
 
     invariant every sound: Span {
@@ -245,7 +232,7 @@ fn cores(recording: Recording) -> List<Span> {
 }
 
 fn core_peaking_in(recording: Recording, block: Span) -> Span? {
-  proved require block.end <= recording.samples.size and block.size() <= 128
+  proved require block.end <= recording.samples.size and block.size() <= block_size
   claim if result is some(found) {
     any top in block.start..block.end { is_core(recording, found, top) }
   }
