@@ -278,22 +278,31 @@ fn click_at(recording: Recording, core: Span) -> MouthClick {
   }
 
   longest = samples_in(longest_ms, recording.rate)
-  context = widened(recording, core, samples_in(context_ms, recording.rate))
+  reach = samples_in(context_ms, recording.rate)
 
-  // The two ends of the context show how high the room is, and hiss never reaches twice that.
-  floor = 2 * max(
-    peak_of(recording, context.start, min(context.start + longest, core.start)),
-    peak_of(recording, max(context.end - longest, core.end), context.end),
-  )
+  // Hiss doesn't reach twice its own nearby peak. That's looked for at two distances, since the
+  // click may still be ringing at the nearer one, and there may be a word at the farther one.
+  floor = 2 * min(peak_beside(recording, core, 2 * longest), peak_beside(recording, core, reach))
 
   // Unless it's a mere spike, which is over in 0.5 ms, a sound rings on below that floor.
-  audible = part_above(recording.samples, context, floor)
+  audible = part_above(recording.samples, widened(recording, core, reach), floor)
   is_spike = audible.size() <= recording.rate / 2000
   MouthClick {
     zone: Span(max(0, core.end - longest), min(core.start + longest, recording.samples.size)),
     body: part_above(recording.samples, core, floor),
     ringing: if is_spike { audible } else { widened(recording, audible, longest) },
   }
+}
+
+// The peak of the last 20 ms that are within reach of a core, on either side.
+fn peak_beside(recording: Recording, core: Span, reach: Size) -> Int {
+  proved require core.end <= recording.samples.size
+
+  (around, size) = (widened(recording, core, reach), samples_in(longest_ms, recording.rate))
+  max(
+    peak_of(recording, around.start, min(around.start + size, core.start)),
+    peak_of(recording, max(around.end - size, core.end), around.end),
+  )
 }
 
 // From a span's first sample that's higher than a level to its last.

@@ -222,6 +222,19 @@ test "a click that rings on past 20 ms is one finding, and its ringing isn't noi
   expect has_noise(report, -85.0)
 }
 
+test "a quick tick's ringing isn't noise, even with a word just 90 ms away" {
+  var made = Take(seconds: 3)
+  made.add_tick(each(0.91, 2.09), Tick { height: 23_000.0, decay: each(0.0004, 0.0005) })
+  report = made.checked()
+  expect report.findings.map(found => found.kind.name) == ["click"]
+  expect has_noise(report, -65.0)
+}
+
+test "a spike on a splice costs no more room tone than any other spike" {
+  samples = tone(500) + buzz(500, 30) + [i16(9000)] + buzz(500, 90) + tone(500)
+  expect Report(Recording(8000, samples)).room_tone == [Span(4400, 7992), Span(8009, 11_600)]
+}
+
 test "a click costs the room tone just 20 ms on each side" {
   expect in_a_pause(knock(40, 100)).room_tone == [Span(4400, 7840), Span(8200, 11_600)]
 }
