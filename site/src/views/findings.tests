@@ -1,6 +1,6 @@
-import test_tabs { css, wait }
-import ../signals { tone }
-import ../steps { in_view, open_faulty_take, paste_samples }
+import test_tabs { css, open_tab, wait }
+import ../signals { buzz, tone }
+import ../steps { figures, in_view, open_faulty_take, paste_samples }
 
 with test_tabs
 
@@ -14,6 +14,19 @@ test "the findings are a timed list, with each one's first and last sample" {
     "0:04.400 Digital silence Every sample is exactly zero Samples 35,200–36,799",
   ]
   expect (tab.attribute("Digital silence at 0:04.400", "style") else "").contains("90%")
+}
+
+test "a mouth click is listed and shown whole, isn't in the noise, and is in the field guide" {
+  set_time_limit(120s)
+  tab = open_tab("/")
+  paste_samples(tab, tone(500) + buzz(500, 30) + tone(10, peak: 500.0) + buzz(490, 30) + tone(500))
+  expect tab.texts(css(".listing tr:has(.entry)"))
+    == ["0:01.000 Click Far higher than the pause around it Samples 8,002–8,078"]
+  expect figures(tab)[4].contains("−60.8 dBFS")
+  tab.press("n")
+  wait(1s)
+  expect in_view(tab) == "0:00.997 to 0:01.012"
+  expect tab.texts(css(".guide .kind-click p"))[0].contains("mouth click")
 }
 
 test "picking a splice zooms to it, and magnifies the hiss" {

@@ -7,7 +7,7 @@ import ./markers { Emblem }
 pub table how_to_spot(kind: Kind) -> Str {
   :clipping => "A peak hits the dashed line and stays there. Up close, its samples sit in a dead level row."
   :flat_top => "A peak is cut level short of the dashed line. It clipped earlier on, and was then turned down."
-  :click    => "A needle that’s a few samples wide. Speech swells and fades, but a click does neither."
+  :click    => "A needle that stands alone, often in a pause. Up close, it’s a spike of a few samples, or a mouth click that rings for up to 20 ms."
   :seam     => "The hiss changes thickness or texture all at once. Raise the height, or look for a step in the room tone."
   :silence  => "The hiss stops, and leaves a perfectly straight line. No real room is ever that quiet."
 }
@@ -15,7 +15,7 @@ pub table how_to_spot(kind: Kind) -> Str {
 table what_to_do(kind: Kind) -> Str {
   :clipping => "Ask for the line again with less gain. Turning it down won’t bring the peak back."
   :flat_top => "Look for the stage that overloaded, and go back to the audio from before it."
-  :click    => "Redraw those few samples, or cut them out between two zero crossings."
+  :click    => "In a pause, replace it and its ringing with room tone. In a word, redraw those few samples."
   :seam     => "Match the two takes’ levels, and crossfade the join."
   :silence  => "Fill the hole with room tone from a pause nearby."
 }
