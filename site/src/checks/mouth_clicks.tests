@@ -124,7 +124,7 @@ test "a tick of any height, shape and place in a pause is listed once, and isn't
 
   cuts = report.findings.count(found => found.kind is :clipping | :flat_top)
   expect report.findings.count(found => found.kind == :click) == if cuts > 0 { 0 } else { 1 }
-  expect has_noise(report, F64(hiss_db))
+  expect has_noise(report, plain.noise.rms_db() else panic("there's always hiss"))
 
   // A tick that starts or stops at once bends the wave at the sample beside it too.
   bent = Span(sound.start - 1, sound.end + 1)
