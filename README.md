@@ -23,7 +23,7 @@ It's written in Stet, whose pages are experimental. It has only been tried in Ch
 | Phrases and pauses cover every sample exactly once. | There's no gap or overlap, and the two take turns. | |
 | A pause is 200 ms of quiet. | Each pause has 200 ms of quiet or is at an end, and has nothing loud in it but bursts. Every such gap is in a pause. | Turning a frame's sum of squares into decibels. |
 | Quiet follows the recording's own levels. | The threshold is −38 dBFS, or else some speech is above it and some frame isn't. So if the frames stay above −38 dBFS for 25 ms, the recording isn't all one pause. | The threshold's exact value, and that turning a narration down by up to 20 dB doesn't move its phrases. |
-| Background noise is measured only inside pauses. | It adds up each sample of room tone once. The room tone is all that's left of the pauses, as it's defined below. So it has no digital silence, and no loud frame unless a click starts there. A pause of 400 ms with no fault, breath or burst is always measured. | Finding the clicks and breaths that are left out. Turning the sum into decibels. |
+| Background noise is measured only inside pauses. | It adds up each sample of room tone once. The room tone is all that's left of the pauses, as it's defined below. So it has no digital silence, and no loud frame unless a click starts there. A pause of 400 ms with no fault, breath, burst or ringing is always measured. | Finding the spikes and breaths that are left out. Turning the sum into decibels. |
 | Each pause has its own noise figure. | It adds up just that pause's room tone, and all of it. | Turning the sum into decibels, and putting it in the pause's row. |
 | A gate's scraps aren't noise. | A stretch is passed over exactly when it's under 300 ms, and its pause is gated or most pauses are. | |
 | A breath is neither noise nor a splice. | No sample of a breath that was found is added to the noise, and no splice starts or ends in one. | That every breath is found. |
@@ -31,12 +31,14 @@ It's written in Stet, whose pages are experimental. It has only been tried in Ch
 | Digital silence is reported separately. | Each run of 32 or more zeros is exactly one silence finding, and there are no others. | |
 | A run stuck at full scale is one finding, with its exact first and last sample. | Each run of 2 or more is exactly one clipping finding, and there are no others. No click, flat top or silence overlaps one, though a splice's range may span it. | |
 | A flat top is one finding too. | Each is exactly one finding, with its exact ends, and there are no others. No click overlaps one. | |
+| A mouth click is listed, and never as two clicks. | Each sound that fits the rule below has exactly one click on it, or else a clipped run or a flat top within 20 ms. If it's clipped or has a flat top, it has no click. | That hiss, breaths and other sounds give no clicks. Just where the finding starts and ends. |
+| A click isn't noise. | No sample of a listed click is room tone. Nor is any sample of a mouth click that's over half of its peak, even if it's listed as clipping or a flat top. If one of those is 0.5 ms from the peak, none of its 20 ms is. What's left out as ringing is within 120 ms of a mouth click. | That the fainter ringing is left out too, and little else. |
 | Selections snap to zero crossings, and show their level. | Snapping moves each end to its nearest crossing. The peaks and the sum of squares of any span are exact. | Turning a drag into a span, and those sums into decibels. |
 | The findings are a timed list. | They're in order of time, and inside the recording. | Writing the times. |
 
 Apart from those about selections, these claims are about the `Report` that the page shows and its `Timeline`, in site/src/checks/report.stet and site/src/audio/timeline.stet. They hold for any check that finishes. That a check never panics is only tested. The threshold's proof needs each frame's level to be from −200 to 0 dBFS, which is checked on every frame as the page runs.
 
-Finding clicks, splices and breaths is only tested: on small signals, on both sides of their limits, and on generated takes, where the checker has to find every hidden fault and nothing else. So are the readers of text and WAV files, the scoring, and all that the page draws. Page tests compare its figures, lists and drawings with answers that were worked out by hand. They follow the playhead, but nothing tests the sound itself.
+Finding spikes, splices and breaths is only tested: on small signals, on both sides of their limits, and on generated takes, where the checker has to find every hidden fault and nothing else. So are the readers of text and WAV files, the scoring, and all that the page draws. Page tests compare its figures, lists and drawings with answers that were worked out by hand. They follow the playhead, but nothing tests the sound itself.
 
 ## What the words mean here
 
@@ -45,14 +47,21 @@ The brief leaves these open, so they're this page's choices.
 - **Samples** are 16-bit, and are counted from 0. Pasted decimals and deeper WAV files are rounded to that, but never to zero. A float over full scale in a WAV file is cut to full scale. Only a file's first channel is read.
 - **Full scale** is 32,767, −32,767 or −32,768. A run that jumps straight from one side to the other is one run. A loud word may have several runs, and each is a finding.
 - **A flat top** is 5 or more equal samples at a peak that's above −24 dBFS and below full scale. On each side, the wave has to turn toward zero at once, and fall by 32 or more within two samples. So the round peak of a slow hum isn't one, and nor is a top that's cut off by an end of the recording.
-- **A pause** is at least 200 ms of quiet, or any quiet at either end of the recording. Each frame of 10 ms is either quiet or loud. A loud sound is always in a phrase if it lasts 25 ms, or is at an end. A shorter one is **a burst**, which doesn't split a pause, but doesn't count toward its 200 ms. So a long rattle of bursts can be a pause, though the bursts aren't measured as its noise. All such lengths are rounded down to whole samples.
+- **A pause** is at least 200 ms of quiet, or any quiet at either end of the recording. Each frame of 10 ms is either quiet or loud. A loud sound is always in a phrase if it lasts 25 ms, or is at an end. A shorter one is **a burst**, which doesn't split a pause, but doesn't count toward its 200 ms. So a long rattle with 200 ms of quiet in all is a pause, though the bursts aren't measured as its noise. All such lengths are rounded down to whole samples.
 - **Quiet** follows the recording's own levels, so a narration keeps its phrases when it's turned up or down, apart from rounding. It's the bottom third of the way from the hiss to the loud speech, and anything 26 dB or more below the usual speech. Speech has to stand 15 dB above the hiss, or about 8 dB if it has a pitch. If nothing does, the recording is taken to be all one sound, which is quiet below −38 dBFS. So a second voice that's 26 dB softer is taken for a pause, and in a recording with no speech, any sound that stands 15 dB above the hiss is taken for a phrase.
-- **Room tone** is a pause without its first and last 50 ms, and without the breaths, bursts, clicks, flattened peaks and digital silence in it. A click takes 1 ms on each side with it, in place of the whole frame that it starts in. The background noise is its unweighted RMS level, where a full-scale square wave is 0 dBFS.
+- **Room tone** is a pause without its first and last 50 ms, and without the breaths, bursts, clicks, flattened peaks and digital silence in it. A click takes 1 ms on each side with it, in place of the whole frame that it starts in. A mouth click also takes its **ringing**, which is all that stands twice as high as the room's own peaks within 100 ms, and 20 ms more on each side unless that's over in 0.5 ms. The background noise is its unweighted RMS level, where a full-scale square wave is 0 dBFS.
 - **A breath** is a swell in a pause that lasts up to a second, not counting any fault in it, and averages 4 dB above the hiss on both sides of it over 100 ms, in its level or its treble. It stays part of its pause, but isn't room tone, and nor are the 25 ms on each side. The soft end of a word is left out in the same way. Beside digital silence there may be no hiss, so a sound of up to a second there is also compared with its own two ends. Hiss that starts at once, holds level for 200 ms and stops at once isn't a swell, but two splices. The rule goes by shape alone, so it has limits:
   - A short patch of louder hiss that's faded in and out, or has a breath or a loud hum on it, is taken for a breath. So are the surges of a deep rumble, whose noise can then read about 1 dB low.
   - A breath that's longer or fainter, or is cut off by an end of the recording, is taken for room tone, and may be listed as a splice. One that's too loud to be quiet is taken for speech.
 - **A gated pause** has more digital silence than room tone. There, or throughout a recording if most of its pauses are gated, a stretch counts as room tone only if it lasts 300 ms. If none does, the noise is unknown. So a shorter stretch of real hiss is passed over, and a faint word that runs on for longer is measured as noise.
-- **A click** bends the wave at least four times as sharply as anything else within 20 ms. So dense crackle can be missed.
+- **A click** is a mouth click or a spike.
+- **A mouth click** is a sound in a pause that lasts up to 20 ms, peaks above −60 dBFS, and is at least four times as high as anything else within 100 ms of it. It's one finding however it rings, and that covers its tall part, which is about as long as it stays over a quarter of its peak. If it's clipped or has a flat top, it's listed as that and not also as a click. The rule goes by height alone, so it has limits:
+  - The samples can't tell a click beside a word from a consonant. So a click is missed if it's in a phrase, or within 100 ms of speech that's over a quarter as high, unless it's a spike.
+  - So is one that's under four times as high as the hiss's peaks, or as a hum, a breath or another click within 100 ms. Two like clicks that are 20 to 100 ms apart hide each other, and a faint click that's missed is measured as noise.
+  - Whatever fits in the same 20 ms is one sound. So a spike there is part of the one click, or of the clipping or the flat top.
+  - A loud click can fill three or four frames, and so be a phrase by itself. It stays one, but a phrase of up to 40 ms is searched as a pause is. A click that's less than 200 ms from a word may join that word's phrase in this way, and is then missed.
+  - Any other sound that fits is listed too, such as a tap, or a scrap that a gate lets through. The recording has to have 20 ms of something else to compare it with.
+- **A spike** can be anywhere, even in a word, but has to be far shorter. It bends the wave at least four times as sharply as anything else from 1 to 20 ms away, so it has to die down within about 1 ms. It also has to bend it as much as a lone sample of 300 does, which is about −41 dBFS, and half as much again as any step between two samples there. So dense crackle can be missed. A spike of one sample is listed at just that sample, unless it's beside a mouth click in the same 20 ms.
 - **A likely splice** is a step of 4 dB or more between two steady stretches of room tone, in their level or their treble. If the step is under a phrase or a breath, the finding spans it.
 - **A zero crossing** is where the wave changes sign or touches zero, or either end of the recording. Snapping can be turned off.
 

@@ -1,4 +1,4 @@
-// Finds clicks, which are places where the wave bends far more sharply than anywhere nearby.
+// Finds spikes, which are clicks where the wave bends far more sharply than anywhere nearby.
 import ../audio/recording { Recording, samples_in }
 import ../audio/span { Span }
 
