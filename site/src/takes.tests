@@ -66,6 +66,14 @@ pub fn plain_take(hiss_db: F64 = -65.0, seed: Int = 1) -> Mix {
   mix
 }
 
+// Two takes that are joined at `join`, each with its own hiss.
+pub fn joined_takes(before_db: F64, join: Size, after_db: F64, seed: Int = 1) -> Mix {
+  var mix = bare_take()
+  mix.add_hiss(during(0, join), before_db, seed: seed)
+  mix.add_hiss(during(join, 7000 - join), after_db, seed: ~seed)
+  mix
+}
+
 pub fn breathy_take(seed: Int = 1) -> Mix {
   var mix = plain_take(seed: seed)
   for start in [550, 2550, 4550] { mix.add_breath(during(start, 350), -52.0) }

@@ -1,7 +1,8 @@
 import math { pi }
 import ../signals { buzz, faulty_take, rattle, tone, zeros }
 import ../takes {
-  Mix, bare_take, breathy_take, during, gated_take, is_about, plain_phrases, plain_take,
+  Mix, bare_take, breathy_take, during, gated_take, is_about, joined_takes, plain_phrases,
+  plain_take,
 }
 
 fn listed(samples: List<i16>) -> List<Text> {
@@ -120,6 +121,19 @@ test "hiss that has a splice or a dropout in it still isn't speech" {
   mix.add_hiss(each(mix.whole(), during(1000, 2000)), -65.0)
   mix.add_hiss(during(2000, 1000), -55.0, seed: 2)
   expect mix.checked().timeline.spans_of(:phrase) == []
+}
+
+test "a much noisier take keeps its pauses, and its splice is listed" {
+  report = joined_takes(-55.0, 4500, -42.0).checked()
+  expect report.timeline.spans_of(:phrase) == plain_phrases
+  expect report.findings.map(found => found.kind.name) == ["seam"]
+  expect is_about(report.noise_in(during(6000, 1000)), -42.0)
+}
+
+test "a quiet lead-in doesn't stand for the noise of a noisy narration" {
+  report = joined_takes(-90.0, 500, -50.0).checked()
+  expect report.timeline.spans_of(:phrase) == plain_phrases
+  expect is_about(report.noise, -50.6)
 }
 
 test "a breath stays in its pause, and is neither a splice nor noise" {
