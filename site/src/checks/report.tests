@@ -136,6 +136,28 @@ test "a quiet lead-in doesn't stand for the noise of a noisy narration" {
   expect is_about(report.noise, -50.6)
 }
 
+type NoisyDb = Int where -60 <= it <= -40
+type StepDb = Int where 6 <= it <= 40
+type JoinMs = Int where 2400 <= it <= 4600
+
+test "two joined takes keep their phrases and their own noise, however unlike their hiss is" (
+  noisy_db: NoisyDb,
+  step_db: StepDb,
+  is_noisy_first: Bool,
+  join: JoinMs,
+  seed: Int,
+) {
+  set_time_limit(120s)
+  (noisy, quiet) = (F64(noisy_db), F64(max(noisy_db - step_db, -85)))
+  (before_db, after_db) = if is_noisy_first { (noisy, quiet) } else { (quiet, noisy) }
+  report = joined_takes(before_db, join, after_db, seed: seed).checked()
+  expect report.timeline.spans_of(:phrase) == plain_phrases
+  expect is_about(report.noise_in(during(0, 1000)), before_db)
+  expect is_about(report.noise_in(during(6000, 1000)), after_db)
+  expect report.findings.map(found => found.kind.name) == ["seam"]
+  expect report.findings[0].span.overlaps(during(join - 25, 50))
+}
+
 test "a breath stays in its pause, and is neither a splice nor noise" {
   gain_db = each(0.0, -15.0)
   report = breathy_take(seed: each(1..=5)).checked(gain_db: gain_db)
