@@ -22,7 +22,7 @@ It's written in Stet, whose pages are experimental. It has only been tried in Ch
 |-|-|-|
 | Phrases and pauses cover every sample exactly once. | There's no gap or overlap, and the two take turns. | |
 | A pause is 200 ms of quiet. | Each pause has 200 ms of quiet or is at an end, and has nothing loud in it but bursts. Every such gap is in a pause. | Turning a frame's sum of squares into decibels. |
-| Quiet follows the recording's own levels. | The threshold is −38 dBFS, or else some speech is above it and some frame isn't. So if the frames stay above −38 dBFS for 25 ms, the recording isn't all one pause. | The threshold's exact value, and that turning a narration down by up to 20 dB doesn't move its phrases. |
+| Quiet follows the recording's own levels. | The threshold is −38 dBFS, or else some speech is above it and some frame isn't. So if the frames stay above −38 dBFS for 25 ms, the recording isn't all one pause. | The threshold's exact value, that it's above each take's hiss, and that turning a narration down by up to 20 dB doesn't move its phrases. |
 | Background noise is measured only inside pauses. | It adds up each sample of room tone once. The room tone is all that's left of the pauses, as it's defined below. So it has no digital silence, and no loud frame unless a click starts there. A pause of 400 ms with no fault, breath, burst or ringing is always measured. | Finding the spikes and breaths that are left out. Turning the sum into decibels. |
 | Each pause has its own noise figure. | It adds up just that pause's room tone, and all of it. | Turning the sum into decibels, and putting it in the pause's row. |
 | A gate's scraps aren't noise. | A stretch is passed over exactly when it's under 300 ms, and its pause is gated or most pauses are. | |
@@ -49,6 +49,7 @@ The brief leaves these open, so they're this page's choices.
 - **A flat top** is 5 or more equal samples at a peak that's above −24 dBFS and below full scale. On each side, the wave has to turn toward zero at once, and fall by 32 or more within two samples. So the round peak of a slow hum isn't one, and nor is a top that's cut off by an end of the recording.
 - **A pause** is at least 200 ms of quiet, or any quiet at either end of the recording. Each frame of 10 ms is either quiet or loud. A loud sound is always in a phrase if it lasts 25 ms, or is at an end. A shorter one is **a burst**, which doesn't split a pause, but doesn't count toward its 200 ms. So a long rattle with 200 ms of quiet in all is a pause, though the bursts aren't measured as its noise. All such lengths are rounded down to whole samples.
 - **Quiet** follows the recording's own levels, so a narration keeps its phrases when it's turned up or down, apart from rounding. It's the bottom third of the way from the hiss to the loud speech, and anything 26 dB or more below the usual speech. Speech has to stand 15 dB above the hiss, or about 8 dB if it has a pitch. If nothing does, the recording is taken to be all one sound, which is quiet below −38 dBFS. So a second voice that's 26 dB softer is taken for a pause, and in a recording with no speech, any sound that stands 15 dB above the hiss is taken for a phrase.
+- **A noisier take** raises the threshold to 5 dB above its own hiss, if it isn't there already. That hiss has to have no pitch, and hold steady for 300 ms both before and after a sound that's 15 dB louder, with nothing 4 dB quieter in between. So loud hiss that no phrase is spoken over, or a loud hum, is still taken for speech, and its splice is missed. There's one threshold for the whole recording, so a very noisy take can also split the other takes' phrases at their softest sounds.
 - **Room tone** is a pause without its first and last 50 ms, and without the breaths, bursts, clicks, flattened peaks and digital silence in it. A click takes 1 ms on each side with it, in place of the whole frame that it starts in. A mouth click also takes its **ringing**, which is all that stands twice as high as the room's own peaks within 100 ms, and 20 ms more on each side unless that's over in 0.5 ms. The background noise is its unweighted RMS level, where a full-scale square wave is 0 dBFS.
 - **A breath** is a swell in a pause that lasts up to a second, not counting any fault in it, and averages 4 dB above the hiss on both sides of it over 100 ms, in its level or its treble. It stays part of its pause, but isn't room tone, and nor are the 25 ms on each side. The soft end of a word is left out in the same way. Beside digital silence there may be no hiss, so a sound of up to a second there is also compared with its own two ends. Hiss that starts at once, holds level for 200 ms and stops at once isn't a swell, but two splices. The rule goes by shape alone, so it has limits:
   - A short patch of louder hiss that's faded in and out, or has a breath or a loud hum on it, is taken for a breath. So are the surges of a deep rumble, whose noise can then read about 1 dB low.

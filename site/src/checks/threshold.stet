@@ -2,11 +2,11 @@
 import ../audio/pitch { has_pitch }
 import ../audio/recording { Recording }
 import ../audio/span { Span }
+import ./background { clear_contrast_db }
 import ./frames { Level, is_level_of, is_loud, silence_db }
 import ./phrases { has_quiet, has_speech, is_speech }
 
-// Speech stands this far above the quiet. It can be nearer if it's plainly a voice.
-const clear_contrast_db = 15.0
+// Speech can be this near the quiet if it's plainly a voice.
 const least_contrast_db = 8.0
 
 // However quiet the room is, a sound this far below the usual speech, such as a breath, isn't
@@ -23,7 +23,8 @@ pub fn speech_threshold_db(recording: Recording) -> F64 {
 
   spans = frames.all(recording)
   levels = spans.map(frame => F64(frames.level_of(recording, frame)))
-  threshold_db = own_threshold_db(recording, spans, levels) else return lone_threshold_db
+  own_db = own_threshold_db(recording, spans, levels) else return lone_threshold_db
+  threshold_db = clear_of_hiss(recording, levels, own_db)
   proof three_loud_frames_are_speech(recording, spans, levels, threshold_db)
   threshold_db
 }
@@ -81,6 +82,23 @@ fn narrow_threshold_db(
   is_narration = held[loudest] - quietest >= least_contrast_db
     and has_pitch(recording, Span(spans[loudest].start, spans[loudest + 2].end))
   if is_narration { between(quietest, held[loudest], held[loudest]) } else { none }
+}
+
+// A threshold that suits the quietest take may be under a noisier take's hiss. It's raised no more
+// than it has to be, so that soft speech stays above it.
+fn clear_of_hiss(recording: Recording, levels: [F64], threshold_db: F64) -> F64 {
+  proved require parts_levels(levels, threshold_db)
+    and every level in levels { silence_db <= level <= 0.0 }
+  claim parts_levels(levels, result)
+
+  margin_db = clear_contrast_db / 3.0
+  held = List.filled_by(levels.size - 2, i => held_level(levels, i))
+  speech_db = held.max() else panic("there are three frames of speech")
+  (low_db, high_db) = (threshold_db - margin_db, speech_db - clear_contrast_db)
+  hiss_db = background.loudest_hiss_db(recording, low_db, high_db) else return threshold_db
+  prove silence_db <= speech_db <= 0.0 and hiss_db + margin_db < speech_db
+  prove any i in 0..levels.size - 2 { held_level(levels, i) == speech_db }
+  max(threshold_db, hiss_db + margin_db)
 }
 
 // Speech holds its level for three frames, and a click doesn't.

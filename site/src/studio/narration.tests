@@ -79,3 +79,17 @@ test "a breath in each clean pause changes no finding, and hardly changes the no
   expect breathy.findings.all(found => made.faults.any(fault => is_same(found, fault)))
   expect (breathy.noise.rms() / plain.noise.rms()).is_near(1.0, 0.06)
 }
+
+test "a voice keeps its phrases when its second half has far more hiss" {
+  set_time_limit(120s)
+  made = record(Order { number: each(1, 2), length: :page, difficulty: :subtle }).recording
+  var samples = made.samples, air = Hiss(5)
+  join = Report(made).timeline.spans_of(:phrase)[9].middle()
+  for edit sample in samples[join..] {
+    sample = rounded(F64(sample) + amplitude(-44.0) * air.soft())
+  }
+
+  report = Report(Recording(rate, samples))
+  expect report.timeline.spans_of(:phrase).size == 18
+  expect report.findings.any(found => found.kind == :seam and found.span.has(join))
+}
