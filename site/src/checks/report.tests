@@ -179,6 +179,11 @@ test "a real splice is still found among breaths" {
   expect report.noise.rms_db() is some(level_db) and level_db.is_near(-59.0, 1.0)
 }
 
+test "hiss that only gets louder isn't said to turn brighter" {
+  report = joined_takes(-65.0, each(2100, 2150, 6800), -57.0).checked()
+  expect report.findings.map(found => found.note) == ["Hiss rises by 8 dB"]
+}
+
 type BreathMs = Int where 150 <= it <= 900
 type BreathDb = Int where 8 <= it <= 30
 type Percent = Int where 0 <= it <= 100
