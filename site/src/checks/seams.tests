@@ -1,3 +1,4 @@
+import ../audio/measure { amplitude }
 import ../signals { buzz, hiss, rounded, tone }
 
 fn seams_in(samples: List<i16>) -> List<Seam> {
@@ -40,4 +41,40 @@ test "a change under a phrase is placed somewhere around that phrase" {
 test "a step of 4.03 dB is a seam, and one of 3.97 dB isn't" {
   expect seams_in(buzz(500, 100) + buzz(500, 159)).map(seam => seam.span) == [Span(4000, 4001)]
   expect seams_in(buzz(500, 100) + buzz(500, 158)).is_empty()
+}
+
+// Hiss with about 7 dB less treble, at the same level.
+fn dulled(samples: List<i16>) -> List<i16> {
+  var smoothed = 0.0, dull = List<i16>()
+  for sample in samples {
+    smoothed = 0.8 * smoothed + 0.6 * F64(sample)
+    dull.push(rounded(smoothed))
+  }
+
+  dull
+}
+
+type StepDb = Int where 6 <= it <= 30
+type BeforeMs = Int where 150 <= it <= 400
+
+test "a seam's note says what changed: the level, by how much, or else the tone" (
+  step_db: StepDb?,
+  is_upward: Bool,
+  before: BeforeMs,
+  seed: Int,
+) {
+  (low, high) = if step_db is some(step) {
+    (hiss(400, amplitude(-70.0), seed: seed), hiss(400, amplitude(F64(step - 70)), seed: ~seed))
+  } else {
+    (dulled(hiss(400, 100.0, seed: seed)), hiss(400, 100.0, seed: ~seed))
+  }
+
+  (first, second) = if is_upward { (low, high) } else { (high, low) }
+  [seam] = seams_in(first[..before * 8] + second) else panic("expected one seam")
+  if step_db is some(step) {
+    change = if is_upward { "rises" } else { "falls" }
+    expect [step - 1, step, step + 1].any(size => seam.describe() == "Hiss {change} by {size} dB")
+  } else {
+    expect seam.describe() == if is_upward { "Hiss turns brighter" } else { "Hiss turns duller" }
+  }
 }
