@@ -10,10 +10,14 @@ import ./reading { Band, Reading, level_db, levels, mean, power, reading_ms, rea
 const readings_a_side = 5
 pub const least_step_db = 4.0
 
+// Steps this close in the level and in the treble are the same step.
+const same_step_within_db = 2.0
+
 // The span is one sample if the change is in the open. Otherwise the change is somewhere in it.
 pub data Seam { span: Span, band: Band, before_db: F64, after_db: F64 }
 
-fn Seam.step_db(self) -> F64 { (@after_db - @before_db).abs() }
+fn Seam.rise_db(self) -> F64 { @after_db - @before_db }
+fn Seam.step_db(self) -> F64 { @rise_db().abs() }
 
 pub fn Seam.describe(self) -> Text {
   change = match (@band, @after_db > @before_db) {
@@ -53,7 +57,8 @@ pub fn find(recording: Recording, room_tone: [Span]) -> List<Seam> {
 
     if Band.all.filter_map(band => cleanest_step_at(readings, at, band)).first() is some(seam) {
       is_in_the_open = room_tone.any(tone => tone.contains(seam.span))
-      seams.push(if is_in_the_open { pinpoint(recording.samples, seam) } else { seam })
+      span = if is_in_the_open { pinpoint(recording.samples, seam).span } else { seam.span }
+      seams.push(Seam { ..plainest_change(readings, at, seam), span })
       at += readings_a_side
     }
 
@@ -79,22 +84,41 @@ fn cleanest_step_at(readings: [Reading], at: Int, band: Band) -> Seam? {
   seam
 }
 
-// Compares the readings before this one with those after it, since it may straddle the change.
+// The treble moves with the level, and may show a step first. The tone has changed only if the
+// treble has a step that the level hasn't.
+fn plainest_change(readings: [Reading], at: Int, found: Seam) -> Seam {
+  level = change_at(readings, at, :whole)
+  is_in_the_level = level.step_db() >= least_step_db
+    or level.rise_db().is_near(found.rise_db(), same_step_within_db)
+  if is_in_the_level { level } else { found }
+}
+
 fn step_at(readings: [Reading], at: Int, band: Band) -> Seam? {
   if at < readings_a_side or at + readings_a_side >= readings.size { return none }
-  before = levels(readings[at - readings_a_side..at], band)
-  after = levels(readings[at + 1..at + 1 + readings_a_side], band)
-  (before_db, after_db) = (mean(before), mean(after))
-  step = (after_db - before_db).abs()
+  change = change_at(readings, at, band)
+  (before, after) = sides(readings, at, band)
 
   // A fade changes the level too, but it isn't steady on both sides.
-  if step < least_step_db or max(spread(before), spread(after)) > step / 2.0 { return none }
+  is_steady = max(spread(before), spread(after)) <= change.step_db() / 2.0
+  if change.step_db() >= least_step_db and is_steady { change } else { none }
+}
+
+fn change_at(readings: [Reading], at: Int, band: Band) -> Seam {
+  (before, after) = sides(readings, at, band)
   Seam {
     span: Span(readings[at - 1].span.start, readings[at + 1].span.end),
     band,
-    before_db,
-    after_db,
+    before_db: mean(before),
+    after_db: mean(after),
   }
+}
+
+// The levels before this reading and those after it, since it may straddle the change.
+fn sides(readings: [Reading], at: Int, band: Band) -> (List<F64>, List<F64>) {
+  (
+    levels(readings[at - readings_a_side..at], band),
+    levels(readings[at + 1..at + 1 + readings_a_side], band),
+  )
 }
 
 fn spread(values: [F64]) -> F64 {
