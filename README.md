@@ -63,7 +63,7 @@ The brief leaves these open, so they're this page's choices.
   - A loud click can fill three or four frames, and so be a phrase by itself. It stays one, but a phrase of up to 40 ms is searched as a pause is. A click that's less than 200 ms from a word may join that word's phrase in this way, and is then missed.
   - Any other sound that fits is listed too, such as a tap, or a scrap that a gate lets through. The recording has to have 20 ms of something else to compare it with.
 - **A spike** can be anywhere, even in a word, but has to be far shorter. It bends the wave at least four times as sharply as anything else from 1 to 20 ms away, so it has to die down within about 1 ms. It also has to bend it as much as a lone sample of 300 does, which is about −41 dBFS, and half as much again as any step between two samples there. So dense crackle can be missed. A spike of one sample is listed at just that sample, unless it's beside a mouth click in the same 20 ms.
-- **A likely splice** is a step of 4 dB or more between two steady stretches of room tone, in their level or their treble. If the step is under a phrase or a breath, the finding spans it. Its note gives the step in level, and says brighter or duller only if that's under 4 dB and over 2 dB from the treble's.
+- **A likely splice** is a step of 4 dB or more between two steady stretches of room tone, in their level or their treble. Each stretch is five readings of 25 ms, which may differ by half of the step. So a small step can be missed by chance, most of all at 8,000 Hz, and so can one within 200 ms of an end of the recording. If the step is under a phrase or a breath, the finding spans it. Its note gives the step in level, and says brighter or duller only if that's under 4 dB and over 2 dB from the treble's.
 - **A zero crossing** is where the wave changes sign or touches zero, or either end of the recording. Snapping can be turned off.
 
 The click, breath and splice checks haven't been tried on real voices, so treat what they find as places to look.

@@ -43,6 +43,12 @@ test "a step of 4.03 dB is a seam, and one of 3.97 dB isn't" {
   expect seams_in(buzz(500, 100) + buzz(500, 158)).is_empty()
 }
 
+// These wobble by 6.0 and 8.0 dB, and then step up by 15 and 14 dB.
+test "each side of a seam is steady to within half of its step" {
+  expect seams_in((buzz(25, 100) + buzz(25, 200)).repeat(10) + buzz(500, 800)).size == 1
+  expect seams_in((buzz(25, 100) + buzz(25, 250)).repeat(10) + buzz(500, 800)).is_empty()
+}
+
 // Hiss with about 7 dB less treble, at the same level.
 fn dulled(samples: List<i16>) -> List<i16> {
   var smoothed = 0.0, dull = List<i16>()
@@ -64,13 +70,16 @@ test "a seam's note says what changed: the level, by how much, or else the tone"
   seed: Int,
 ) {
   (low, high) = if step_db is some(step) {
-    (hiss(400, amplitude(-70.0), seed: seed), hiss(400, amplitude(F64(step - 70)), seed: ~seed))
+    (hiss(800, amplitude(-70.0), seed: seed), hiss(800, amplitude(F64(step - 70)), seed: ~seed))
   } else {
-    (dulled(hiss(400, 100.0, seed: seed)), hiss(400, 100.0, seed: ~seed))
+    (dulled(hiss(800, 100.0, seed: seed)), hiss(800, 100.0, seed: ~seed))
   }
 
   (first, second) = if is_upward { (low, high) } else { (high, low) }
-  [seam] = seams_in(first[..before * 8] + second) else panic("expected one seam")
+
+  // At 8,000 Hz a reading has so few samples that hiss is sometimes unsteady by chance.
+  recording = Recording(16_000, first[..before * 16] + second)
+  [seam] = find(recording, [recording.whole()]) else panic("expected one seam")
   if step_db is some(step) {
     change = if is_upward { "rises" } else { "falls" }
     expect [step - 1, step, step + 1].any(size => seam.describe() == "Hiss {change} by {size} dB")
