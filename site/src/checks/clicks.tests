@@ -50,3 +50,10 @@ test "a click is compared with just the 20 ms on each side" {
   expect clicks_in(two_spikes(161, 4000)) == []
   expect clicks_in(two_spikes(162, 4000)) == [Span(400, 401), Span(562, 563)]
 }
+
+test "a spike on the first or the last sample is found at that sample" {
+  var samples = tone(300)
+  samples[0] = 9000
+  samples[2399] = 9000
+  expect clicks_in(samples) == [Span(0, 1), Span(2399, 2400)]
+}
