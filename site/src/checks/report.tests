@@ -334,3 +334,20 @@ test "steady hiss between two silences is still room tone" {
   report = mix.checked()
   expect report.breathing == [] and is_about(report.noise, -65.0)
 }
+
+type SpikeHeight = Int where 4000 <= it <= 20_000
+
+test "a spike of one sample is listed at just that sample, wherever it is" (
+  height: SpikeHeight,
+  is_upward: Bool,
+  is_in_a_word: Bool,
+  from_start: u8,
+  to_end: u8,
+) {
+  size = 200 + Int(from_start) + to_end
+  at = each(Int(from_start), size - 1 - to_end)
+  var samples = if is_in_a_word { tone(100) } else { buzz(100, 30) }
+  samples.truncate(size)
+  samples[at] += i16(if is_upward { height } else { -height })
+  expect listed(samples) == ["click {at}-{at}"]
+}
