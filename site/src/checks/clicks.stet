@@ -66,5 +66,16 @@ fn extent(samples: [i16], at: Int, ring: Int) -> Span {
     if bend(samples, near) > least { (first, last) = (min(first, near), max(last, near)) }
   }
 
-  Span(first, last + 1)
+  if first < last { return Span(first, last + 1) }
+  spike = spiked_sample(samples, at)
+  Span(spike, spike + 1)
+}
+
+// A spike at an end of the recording has no bend of its own. It bends its one neighbor, and unlike
+// a spike on that neighbor, it leaves the next sample straight.
+fn spiked_sample(samples: [i16], bent: Int) -> Int {
+  least = bend(samples, bent) / 4
+  if bent == 1 and bend(samples, bent + 1) <= least { return 0 }
+  if bent == samples.size - 2 and bend(samples, bent - 1) <= least { return bent + 1 }
+  bent
 }
