@@ -47,3 +47,7 @@ test "damage never causes a panic" (body: List<u8>, changes: List<(u8, u8)>) {
   for (at, byte) in changes { file[at % file.size] = byte }
   _ = read(file) catch _ { return }
 }
+
+test "a float that isn't a number is damage, and not a sample at full scale" {
+  expect read(file_of([0, 0, 0, 0x3f, 0, 0, 0xc0, 0x7f], tag: 3, bits: 32)) fails Refusal.not_wav
+}
