@@ -56,9 +56,12 @@ pub fn is_full_scale(sample: i16) -> Bool { sample >= 32_767 or sample <= -32_76
 
 pub fn samples_in(milliseconds: u16, rate: Rate) -> Size { rate * milliseconds / 1000 }
 
+// A share of full scale. It may be over 1, but no sample can stand for a NaN.
+pub type Fraction = F64 where not it.is_nan()
+
 // The sample for a value from -1 to 1. Only a true zero gives 0, so that rounding a faint sound
 // never turns it into digital silence.
-pub fn from_fraction(value: F64) -> i16 {
+pub fn from_fraction(value: Fraction) -> i16 {
   scaled = value * measure.full_scale
   rounded = if 0.0 < scaled.abs() < 1.0 { scaled.sign() } else { scaled.round() }
   i16(rounded.to_int_clamped(-32_768, 32_767))
