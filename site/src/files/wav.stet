@@ -1,7 +1,7 @@
 // Reads an uncompressed WAV file. The browser's own decoder would resample it, which rounds off
 // flat tops and moves every sample.
 import cursor
-import ../audio/recording { Rate, Recording, from_fraction }
+import ../audio/recording { Fraction, Rate, Recording, from_fraction }
 
 pub table Refusal | reason: Str {
   not_wav         | "It isn’t a WAV file, or it’s damaged."
@@ -72,7 +72,10 @@ fn sample_at(body: [u8], at: Size, encoding: Encoding) -> i16 {
     :whole_16 => i16.wrap(body.load_le16(at))
     :whole_24 => from_32_bits((u32(body.load_le16(at + 1)) << 16) | (u32(body[at]) << 8))
     :whole_32 => from_32_bits(body.load_le32(at))
-    :float_32 => from_fraction(F64(F32.from_bits(body.load_le32(at))))
+    :float_32 => {
+      value = F64(F32.from_bits(body.load_le32(at)))
+      from_fraction(Fraction.of(value) else fail Refusal.not_wav)
+    }
   }
 }
 

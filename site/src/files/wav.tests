@@ -43,7 +43,7 @@ test "other files are refused" {
 }
 
 test "damage never causes a panic" (body: List<u8>, changes: List<(u8, u8)>) {
-  var file = file_of([0, 0, 0xc0, 0x7f] + body, tag: 3, bits: 32)
+  var file = file_of([0, 0, each(u8(0xc0), u8(0x80)), 0x7f] + body, tag: 3, bits: 32)
   for (at, byte) in changes { file[at % file.size] = byte }
   _ = read(file) catch _ { return }
 }
