@@ -1,11 +1,19 @@
 // An 8,000 Hz file, with a chunk of odd size before its samples.
-pub fn file_of(body: [u8], tag: u16 = 1, bits: u16 = 16, channels: u16 = 1) -> List<u8> {
+pub fn file_of(
+  body: [u8],
+  tag: u16 = 1,
+  bits: u16 = 16,
+  channels: u16 = 1,
+  padding: u16 = 0,
+) -> List<u8> {
+  frame = channels * (bits / 8 + padding)
   var file = concat(["RIFF....WAVEfmt "])
   file.put_le32(16)
   file.put_le16(tag)
   file.put_le16(channels)
   file.put_le32(8000)
-  file.extend("......")
+  file.put_le32(8000 * u32(frame))
+  file.put_le16(frame)
   file.put_le16(bits)
   file.extend("LIST")
   file.put_le32(3)
@@ -50,4 +58,9 @@ test "damage never causes a panic" (body: List<u8>, changes: List<(u8, u8)>) {
 
 test "a float that isn't a number is damage, and not a sample at full scale" {
   expect read(file_of([0, 0, 0, 0x3f, 0, 0, 0xc0, 0x7f], tag: 3, bits: 32)) fails Refusal.not_wav
+}
+
+test "24-bit samples in four bytes each aren't read as if they were in three" {
+  body: List<u8> = [0, 0, 0x10, 0, 0, 0, 0x20, 0, 0, 0, 0x30, 0]
+  expect read(file_of(body, bits: 24, padding: 1)) fails _
 }
