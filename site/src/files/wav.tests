@@ -64,3 +64,31 @@ test "24-bit samples in four bytes each aren't read as if they were in three" {
   body: List<u8> = [0, 0, 0x10, 0, 0, 0, 0x20, 0, 0, 0, 0x30, 0]
   expect read(file_of(body, bits: 24, padding: 1)) fails _
 }
+
+type Channels = u16 where 1 <= it <= 8
+type Padding = u16 where it <= 2
+
+test "a file of any layout gives its first channel's samples, or is refused if it's padded" (
+  first: i16,
+  rest: List<i16>,
+  encoding: Encoding,
+  channels: Channels,
+  padding: Padding,
+) {
+  samples = [first] + rest
+  var body = List<u8>()
+  for sample in samples {
+    if encoding is :float_32 {
+      body.put_le32((F32(sample) / 32_768.0).bits())
+    } else {
+      body.grow_by(encoding.bytes - 2, 0)
+      body.put_le16(u16.wrap(sample))
+    }
+
+    body.grow_by(channels * (encoding.bytes + padding) - encoding.bytes, 0x55)
+  }
+
+  (tag, bits) = (u16(encoding.tag), u16(encoding.bytes * 8))
+  file = file_of(body, tag: tag, bits: bits, channels: channels, padding: padding)
+  if padding == 0 { expect samples_of(file) == samples } else { expect read(file) fails _ }
+}
