@@ -44,7 +44,7 @@ Finding spikes, splices and breaths is only tested: on small signals, on both si
 
 The brief leaves these open, so they're this page's choices.
 
-- **Samples** are 16-bit, and are counted from 0. Pasted decimals and deeper WAV files are rounded to that, but never to zero. A float over full scale in a WAV file is cut to full scale, and a file with a NaN in it is refused as damaged. Only a file's first channel is read.
+- **Samples** are 16-bit, and are counted from 0. Pasted decimals and deeper WAV files are rounded to that, but never to zero. A float over full scale in a WAV file is cut to full scale, and a file with a NaN in it, or with padding between its samples, is refused. Only a file's first channel is read.
 - **Full scale** is 32,767, −32,767 or −32,768. A run that jumps straight from one side to the other is one run. A loud word may have several runs, and each is a finding.
 - **A flat top** is 5 or more equal samples at a peak that's above −24 dBFS and below full scale. On each side, the wave has to turn toward zero at once, and fall by 32 or more within two samples. So the round peak of a slow hum isn't one, and nor is a top that's cut off by an end of the recording.
 - **A pause** is at least 200 ms of quiet, or any quiet at either end of the recording. Each frame of 10 ms is either quiet or loud. A loud sound is always in a phrase if it lasts 25 ms, or is at an end. A shorter one is **a burst**, which doesn't split a pause, but doesn't count toward its 200 ms. So a long rattle with 200 ms of quiet in all is a pause, though the bursts aren't measured as its noise. All such lengths are rounded down to whole samples.

@@ -6,6 +6,7 @@ import ../audio/recording { Fraction, Rate, Recording, from_fraction }
 pub table Refusal | reason: Str {
   not_wav         | "It isn’t a WAV file, or it’s damaged."
   unsupported     | "It has to be 16, 24 or 32-bit, and from 8,000 to 192,000 Hz."
+  padded          | "Its samples have padding between them. Save it again as a plain WAV."
   empty           | "It has no samples."
 }
 
@@ -52,8 +53,8 @@ fn chunk(file: [u8], name: Literal) -> [u8] {
 fn read_format(bytes: [u8]) -> Format {
   var fields = cursor.new(bytes)
   (written_tag, channels, written_rate) = (fields.le16(), fields.le16(), fields.le32())
-  _ = fields.bytes(6)  // These repeat the others, as bytes a second and bytes a frame.
-  bits = fields.le16()
+  _ = fields.bytes(4)  // This repeats the others, as bytes a second.
+  (frame, bits) = (fields.le16(), fields.le16())
   tag = if written_tag == extensible_tag {
     bytes.le16(24) else fail Refusal.not_wav
   } else {
@@ -64,6 +65,9 @@ fn read_format(bytes: [u8]) -> Format {
 
   encoding = Encoding.all.first_where(known => known.tag == tag and known.bytes * 8 == bits)
     else fail Refusal.unsupported
+
+  // The file doesn't say which end of each sample the padding is at.
+  if frame > channels * encoding.bytes { fail Refusal.padded }
   Format { encoding, channels, rate: Rate.of(written_rate) else fail Refusal.unsupported }
 }
 

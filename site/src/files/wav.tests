@@ -62,7 +62,7 @@ test "a float that isn't a number is damage, and not a sample at full scale" {
 
 test "24-bit samples in four bytes each aren't read as if they were in three" {
   body: List<u8> = [0, 0, 0x10, 0, 0, 0, 0x20, 0, 0, 0, 0x30, 0]
-  expect read(file_of(body, bits: 24, padding: 1)) fails _
+  expect read(file_of(body, bits: 24, padding: 1)) fails Refusal.padded
 }
 
 type Channels = u16 where 1 <= it <= 8
@@ -90,5 +90,9 @@ test "a file of any layout gives its first channel's samples, or is refused if i
 
   (tag, bits) = (u16(encoding.tag), u16(encoding.bytes * 8))
   file = file_of(body, tag: tag, bits: bits, channels: channels, padding: padding)
-  if padding == 0 { expect samples_of(file) == samples } else { expect read(file) fails _ }
+  if padding == 0 {
+    expect samples_of(file) == samples
+  } else {
+    expect read(file) fails Refusal.padded
+  }
 }
