@@ -56,3 +56,23 @@ test "a mark from too far out zooms in, so that it can be aimed" {
   tab.click("Mark as Click")
   expect tab.is_visible("1 mark")
 }
+
+test "a mark that's made while the next recording is checked isn't thrown away without asking" {
+  set_time_limit(120s)
+  tab = open_practice()
+  tab.click("Practice")
+  tab.click("Start")
+  expect tab.has_text(css("hgroup"), "Getting the recording ready")
+  mark(tab, 10.0, "Click")
+  wait(1s)
+  tab.click("Keep practicing")
+  expect tab.is_visible("1 mark")
+}
+
+test "the browser asks before a reload loses unchecked marks" {
+  set_time_limit(120s)
+  tab = open_practice()
+  mark(tab, 10.0, "Click")
+  tab.reload()
+  expect tab.browser_messages() == ["Leave site?"]
+}
