@@ -1,4 +1,5 @@
-import test_tabs { css, open_tab, role, wait }
+import test_tabs { BrowserTab, css, open_tab, role, wait }
+import ../files/wav
 import ../steps { figures, in_view, mark, open_practice, paste_samples }
 
 with test_tabs
@@ -75,4 +76,45 @@ test "the browser asks before a reload loses unchecked marks" {
   mark(tab, 10.0, "Click")
   tab.reload()
   expect tab.browser_messages() == ["Leave site?"]
+}
+
+type Way = pasting | dropping | practicing
+
+fn start_opening(tab: BrowserTab, way: Way) {
+  match way {
+    :pasting => {
+      tab.click("Paste samples")
+      tab.type("Samples", "1 2")
+      tab.click("Check samples")
+    }
+    :dropping => {
+      tab.add_file("one.wav", "audio/wav", wav.file_of([1, 0]))
+      tab.drop_files(css(".stage"), ["one.wav"])
+    }
+    :practicing => {
+      tab.click("Practice")
+      tab.click("Start")
+    }
+  }
+}
+
+test "however another recording is opened, the question covers every mark that would be lost" {
+  set_time_limit(120s)
+  tab = open_practice()
+  for i, way in Way.all {
+    start_opening(tab, way)
+    mark(tab, 10.0 * F64(i + 1), "Click")
+    wait(100ms)
+    tab.click("Keep practicing")
+    expect tab.count(css(".marks li")) == i + 1
+  }
+}
+
+test "a reload asks nothing once the marks are checked" {
+  set_time_limit(120s)
+  tab = open_practice()
+  mark(tab, 10.0, "Click")
+  tab.click("Check my marks")
+  tab.reload()
+  expect tab.browser_messages() == []
 }
