@@ -13,7 +13,7 @@ It's written in Stet, whose pages are experimental. It has only been tried in Ch
 
 - **Start with the worked example.** Pick a finding to fly to it. Export gives the timed list as text, a spreadsheet or Audacity labels.
 - **Look around.** The wheel or a pinch zooms, the overview scrolls, and Height magnifies the hiss. The bottom lane shows the level down to −100 dBFS, and marks the room tone. Drag to select and read the level, click to read one sample, and press Play to hear it. Keys lists the shortcuts.
-- **Practice** makes a new take of 1, 3 or 10 minutes with its findings hidden. Mark what you see, and then get a score. A mark counts if it's of the right kind and within a quarter of a second.
+- **Practice** makes a new take of 1, 3 or 10 minutes with its findings hidden. Mark what you see, and then get a score. A mark counts if it's of the right kind and within a quarter of a second. The page asks before a reload or another recording would lose unchecked marks.
 - **Check your own audio.** Paste samples, or open or drop a WAV file of up to 320 MB.
 
 ## The rules, and how they're checked

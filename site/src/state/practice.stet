@@ -1,4 +1,6 @@
 // The round of practice that's under way, if the recording was made for one.
+import router
+import widgets/dialog
 import widgets/toasts
 import ../audio/span { Span }
 import ../checks/finding { Kind }
@@ -12,6 +14,8 @@ import ./session
 const most_seconds_in_view = 90
 const aiming_seconds = 20
 
+const leaving = "Leave this practice take?"
+
 pub var round: Exercise? = none
 
 // Until the round is over, nothing may give away what the checker found.
@@ -23,7 +27,7 @@ pub live marks: List<Fault> = if @round is some(round) and not round.is_over {
   []
 }
 
-pub live has_unchecked_marks = not @marks.is_empty()
+live has_unchecked_marks = not @marks.is_empty()
 
 // Where a mark would go.
 pub live spot: Span? = if selection.cursor is some(at) {
@@ -32,7 +36,28 @@ pub live spot: Span? = if selection.cursor is some(at) {
   selection.selected
 }
 
-pub fn begin(faults: List<Fault>?) { @round = faults.map(hidden => Exercise(hidden)) }
+// Starts the next recording's round, if it has one. This returns false if they'd rather keep their
+// marks. It asks at the last moment, since they can go on marking while a recording is checked.
+pub fn begin(faults: List<Fault>?) -> Bool {
+  if @has_unchecked_marks and not await may_discard_marks() { return false }
+  @round = faults.map(hidden => Exercise(hidden))
+  true
+}
+
+fn may_discard_marks() -> Bool {
+  await dialog.confirm(
+    leaving,
+    detail: "Your marks haven’t been checked, and will be lost.",
+    accept: "Leave",
+    decline: "Keep practicing",
+  )
+}
+
+task ask_before_a_reload {
+  run while @has_unchecked_marks
+
+  await router.ask_before_leaving(leaving)
+}
 
 pub fn add_mark(kind: Kind) {
   span = @spot else return toasts.show("Click the place in the waveform first.")

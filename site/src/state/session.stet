@@ -1,6 +1,5 @@
 // The recording that's open.
 import worker
-import widgets/dialog
 import ../audio/recording { Recording }
 import ../checks/report { Report }
 import ../studio/narration { Fault, Order }
@@ -28,25 +27,15 @@ pub live whole = @checked.recording.whole()
 pub action open(source: Source) {
   restart if running
 
-  if practice.has_unchecked_marks and not await may_discard_marks() { return }
   prepared = await worker.run(() => prepare(source)) else prepare(source)
+  if not await practice.begin(prepared.hidden_faults) { return }
   playback.stop()
   selection.choose(:nothing)
   tour.reset()
-  practice.begin(prepared.hidden_faults)
   @title = prepared.title
   @checked = Frozen.of(prepared.checked)
   @times_opened += 1
   camera.show_all()
-}
-
-fn may_discard_marks() -> Bool {
-  await dialog.confirm(
-    "Leave this practice take?",
-    detail: "Your marks haven’t been checked, and will be lost.",
-    accept: "Leave",
-    decline: "Keep practicing",
-  )
 }
 
 fn prepare(source: Source) -> Prepared {

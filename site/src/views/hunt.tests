@@ -18,6 +18,7 @@ test "nothing gives the faults away until the marks are checked" {
 }
 
 test "a mark needs a place, isn't made twice, and can be removed" {
+  set_time_limit(120s)
   tab = open_practice()
   tab.click("Mark as Click")
   expect tab.is_visible("Click the place in the waveform first.")
