@@ -86,3 +86,11 @@ test "a second finger pinches, and a canceled touch selects nothing" {
 
   expect readout(tab) == ""
 }
+
+test "Enter selects the phrase at the cursor, as a double click does" {
+  set_time_limit(120s)
+  tab = open_faulty_take()
+  tab.press_in(css(".stage"), "right")
+  tab.press("enter")
+  expect readout(tab).contains("Samples 20,000–31,999,")
+}
