@@ -94,3 +94,14 @@ test "Enter selects the phrase at the cursor, as a double click does" {
   tab.press("enter")
   expect readout(tab).contains("Samples 20,000–31,999,")
 }
+
+test "the keys alone select each phrase and pause in turn" {
+  set_time_limit(120s)
+  tab = open_faulty_take()
+  for _ in 0..41 { tab.press_in(css(".stage"), "left") }
+  for samples in ["0–3,999", "4,000–11,999", "12,000–19,999", "20,000–31,999", "32,000–39,999"] {
+    tab.press("enter")
+    expect readout(tab).contains("Samples {samples},")
+    tab.press("right")
+  }
+}
