@@ -11,7 +11,8 @@ pub view Help(on.close) {
       </div>
       <p class="muted">
         "The wheel or a pinch zooms. To move along, drag the overview, or hold Shift and scroll. "
-        "On the waveform, the arrow keys move the cursor, and select if you hold Shift."
+        "On the waveform, the arrow keys move the cursor, and select if you hold Shift. "
+        "Enter, or a double click, selects a whole phrase or pause."
       </p>
       <shortcuts.Sheet commands={commands.listed()}/>
     </div>

@@ -1,4 +1,4 @@
-// The lanes together, as one surface that takes the pointer, the wheel and the arrow keys.
+// The lanes together, as one surface that takes the pointer, the wheel and the keys.
 import extra/gestures { Motion }
 import ../audio/span { Span }
 import ../audio/units
@@ -64,6 +64,7 @@ pub view Stage() {
     match event.key {
       "ArrowLeft" => selection.nudge(-1, event.shift)
       "ArrowRight" => selection.nudge(1, event.shift)
+      "Enter" => selection.select_segment()
       "Escape" if @drag is not none => abandon()
       else => return
     }
