@@ -9,10 +9,24 @@ It's written in Stet, whose pages are experimental. It has only been tried in Ch
     stet prove
     stet release        # writes the site to site/dist
 
+## Questions for the owner
+
+Each of these can mislead an apprentice today. The brief doesn't settle them, or an earlier ticket chose the rule. The figures are for speech at −20 dBFS over hiss at −65.
+
+1. **Should a flat top be found under dither?** Its samples have to be exactly equal, so clipping that was turned down and then saved with dither isn't listed at all. At 192,000 Hz, a lightly cut 100 Hz peak is missed too. Allowing a wobble of 2 would find the first, but blur each top's exact ends.
+2. **Should a DC offset be taken out first?** It counts as sound. An offset of 50 makes the noise read −56 dBFS, and one of 2,000 makes the whole recording one phrase. It could be subtracted, and listed as a fault of its own.
+3. **Should two clicks be allowed to hide each other?** Two faint ticks 30 or 60 ms apart aren't listed, and can be measured as noise. Dense crackle becomes a phrase with no finding. A click could be compared with the room alone, leaving out other clicks.
+4. **Should a loud click within 200 ms of a word be listed?** One of 19 ms that's 185 ms after a word joins that phrase, and isn't. The search could go by the 100 ms alone, and would then list some consonants.
+5. **How long may a breath be?** One of 1.2 s, or one that the end of the recording cuts off, can be listed as a splice, and adds 1 to 2 dB to the noise. One of 2 s adds 7 dB. One at −40 dBFS is a phrase. A longer limit would hide more short patches of spliced-in hiss, as a faded patch is hidden now.
+6. **Should a sound with a pitch ever be room tone?** A second voice at −48 dBFS that lasts 1.5 s is measured as noise and listed as two splices. So is a faint word of 400 ms before a gate shuts, though with no splice. Leaving such sounds out would leave out a room's hum too.
+7. **Should a sound with no pitch ever be a phrase?** Loud hiss that no phrase is spoken over is one, and its splices are missed, as when just one pause is filled with hiss at −42 dBFS. So is a loud hum, or any hum in a recording of room tone that has a dropout. Calling such hiss a pause would do the same to a whisper.
+8. **Should deep and stereo files be checked as they are?** A fault in the second channel isn't seen. Noise at −110 dBFS reads −90, and a float over full scale is listed as clipping though the file still has its peak.
+9. **Should a paste with decimal commas, or with two columns, be refused?** "0,5 0,25" is read as 0, 5, 0 and 25, and two columns are read as one channel. Refusing them would also refuse some lists that are wrapped over several lines.
+
 ## Using it
 
 - **Start with the worked example.** Pick a finding to fly to it. Export gives the timed list as text, a spreadsheet or Audacity labels.
-- **Look around.** The wheel or a pinch zooms, the overview scrolls, and Height magnifies the hiss. The bottom lane shows the level down to −100 dBFS, and marks the room tone. Drag to select and read the level, click to read one sample, and press Play to hear it. Keys lists the shortcuts.
+- **Look around.** The wheel or a pinch zooms, the overview scrolls, and Height magnifies the hiss. The bottom lane shows the level down to −100 dBFS, and marks the room tone. Drag to select and read the level, double-click or press Enter to select a whole phrase, click to read one sample, and press Play to hear it. Keys lists the shortcuts.
 - **Practice** makes a new take of 1, 3 or 10 minutes with its findings hidden. Mark what you see, and then get a score. A mark counts if it's of the right kind and within a quarter of a second. The page asks before a reload or another recording would lose unchecked marks.
 - **Check your own audio.** Paste samples, or open or drop a WAV file of up to 320 MB.
 
