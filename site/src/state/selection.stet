@@ -35,7 +35,9 @@ pub fn select_segment_at(at: Size) {
 }
 
 // Selects the phrase or pause at the cursor, or else in the middle of the selection or the view.
-pub fn select_segment() { select_segment_at(@cursor else (@selected else camera.shown).middle()) }
+pub fn select_segment() {
+  select_segment_at(@cursor else (@selected else camera.shown).middle())
+}
 
 // Moves the cursor, or one end of the selection, by a hundredth of the view or else by one sample.
 pub fn nudge(direction: Int, extends: Bool) {
