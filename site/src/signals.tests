@@ -21,6 +21,13 @@ pub fn zeros(milliseconds: Size) -> List<i16> { List.filled(milliseconds * 8, i1
 
 pub fn rounded(value: F64) -> i16 { i16(value.round().to_int_clamped(-32_768, 32_767)) }
 
+// As an editor saves them: turned down, rounded, and with -1, 0 or 1 added at random.
+pub fn dithered(samples: [i16], down_db: F64, seed: Int = 1) -> List<i16> {
+  var rng = random.new(seed)
+  gain = F64(10).pow(-down_db / 20.0)
+  samples.map(sample => rounded(F64(sample) * gain) + i16(rng.below(3) - 1))
+}
+
 // Five seconds with one fault of each kind, whose figures can all be worked out by hand.
 //
 //     0.0 s  pause, of buzz at height 30

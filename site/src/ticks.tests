@@ -1,4 +1,4 @@
-// Takes with mouth clicks in them, at any rate. Times are in seconds.
+// Takes at any rate, with mouth clicks and other faults in them. Times are in seconds.
 import math { pi, tau }
 import random
 import ./audio/measure { amplitude }
@@ -8,23 +8,40 @@ import ./signals { rounded }
 
 pub type Take { rate: Rate, sound: List<F64> }
 
-// White hiss, with a 200 Hz tone at -20 dBFS for speech in every second second.
+// The peak of a tone at -20 dBFS.
+pub const speech_peak = amplitude(-20.0) * F64(2).sqrt()
+
+// White hiss, with a tone for speech in every second second.
 pub fn Take.new(
   seconds: Size = 7,
   rate: Rate = 44_100,
   hiss_db: F64 = -65.0,
   seed: Int = 1,
 ) -> Take {
-  var rng = random.new(seed)
-  (hiss, speech) = (amplitude(hiss_db), amplitude(-20.0) * F64(2).sqrt())
-  var sound = List.filled_by(seconds * rate, _ => hiss * rng.normal())
-  for at in 0..sound.size {
-    if at / rate % 2 == 1 {
-      sound[at] += speech * (tau * 200.0 * F64(at) / F64(rate)).sin()
-    }
-  }
+  var made = Take.of_hiss(seconds, rate, hiss_db, seed)
+  for second in 1..seconds by 2 { made.add_tone(second, second + 1, speech_peak) }
 
-  Take { rate, sound }
+  made
+}
+
+pub fn Take.of_hiss(seconds: Size, rate: Rate, hiss_db: F64, seed: Int) -> Take {
+  var rng = random.new(seed)
+  hiss = amplitude(hiss_db)
+  Take { rate, sound: List.filled_by(seconds * rate, _ => hiss * rng.normal()) }
+}
+
+// A 200 Hz sine wave.
+pub fn Take.add_tone(edit self, from: Size, to: Size, peak: F64) {
+  for at in from * @rate..to * @rate {
+    @sound[at] += peak * (tau * 200.0 * F64(at) / F64(@rate)).sin()
+  }
+}
+
+// The middle phrase peaks at 40,000, so each of its 400 peaks is cut at full scale.
+pub fn overloaded_take() -> List<i16> {
+  var made = Take()
+  made.add_tone(3, 4, 40_000.0 - speech_peak)
+  made.samples()
 }
 
 pub fn Take.sample_at(self, time: F64) -> Size {

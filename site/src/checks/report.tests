@@ -1,12 +1,14 @@
 import math { pi }
-import ../signals { buzz, faulty_take, rattle, tone, zeros }
+import ../audio/units
+import ../signals { buzz, dithered, faulty_take, rattle, tone, zeros }
 import ../takes {
   Mix, bare_take, breathy_take, during, gated_take, is_about, joined_takes, plain_phrases,
   plain_take,
 }
+import ../ticks { overloaded_take }
 
-fn listed(samples: List<i16>) -> List<Text> {
-  Report(Recording(8000, samples)).findings
+fn listed(samples: List<i16>, rate: recording.Rate = 8000) -> List<Text> {
+  Report(Recording(rate, samples)).findings
     .map(found => "{found.kind.name} {found.span.start}-{found.span.last()}")
 }
 
@@ -350,4 +352,27 @@ test "a spike of one sample is listed at just that sample, wherever it is" (
   samples.truncate(size)
   samples[at] += i16(if is_upward { height } else { -height })
   expect listed(samples) == ["click {at}-{at}"]
+}
+
+test "a top that wobbles by 2 for 7 samples is one flat top, with its exact ends" {
+  sign = each(i16(1), i16(-1))
+  peak: List<i16> = [
+    0, 4000, 8000, 10_000, 10_001, 9999, 10_000, 10_001, 10_000, 9999, 8000, 4000, 0,
+  ]
+  samples = peak.map(sample => sign * sample)
+  expect listed(samples, rate: 44_100) == ["flat_top 3-9"]
+  expect listed(samples[..4] + [sign * 10_002] + samples[5..], rate: 44_100) == []
+  expect listed(samples[..6] + samples[7..], rate: 44_100) == []
+}
+
+test "a top of equal samples keeps its ends, though its shoulders are within 2 of it" {
+  samples: List<i16> = [0, 8000, 9999, 10_000, 10_000, 10_000, 10_000, 10_000, 9999, 8000, 0]
+  expect listed(samples, rate: 44_100) == ["flat_top 3-7"]
+}
+
+test "an overloaded phrase that's turned down and saved with dither has all its flat tops" {
+  report = Report(Recording(44_100, dithered(overloaded_take(), 3.0)))
+  expect report.findings.count(found => found.kind == :flat_top) == 400
+  expect report.findings.size == 400
+  expect units.level(report.noise.rms_db()) == "−68.0 dBFS"
 }
