@@ -11,23 +11,40 @@ const lowest_top = 2068
 // A slow, round peak may repeat a sample too, but it then falls away by less than this.
 const least_drop = 32
 
-// README.md's rule, with its own numbers. Full scale begins at 32,767, and -24 dBFS is 2067.5.
+// README.md's rule, with its own numbers.
 pub spec fn is_flat_top(samples: [i16], top: Span) -> Bool {
-  top.end <= samples.size
-    and top.size() >= 5
-    and (every at in top.start..top.end { samples[at] == samples[top.start] })
-    and 2067 < Int(samples[top.start]).abs() < 32_767
-    and (drop_to(samples, top, top.start - 1) > 0 and drop_to(samples, top, top.end) > 0)
-    and (drop_to(samples, top, top.start - 1) >= 32 or drop_to(samples, top, top.start - 2) >= 32)
-    and (drop_to(samples, top, top.end) >= 32 or drop_to(samples, top, top.end + 1) >= 32)
+  is_equal_top(samples, top) or (is_dithered_top(samples, top) and every other: Span {
+    if is_equal_top(samples, other) { not other.overlaps(top) }
+  })
 }
 
-// How far the wave has come back from a top. Beyond the recording, it isn't known to have moved.
-spec fn drop_to(samples: [i16], top: Span, at: Int) -> Int {
-  require top.end <= samples.size
+spec fn is_equal_top(samples: [i16], top: Span) -> Bool {
+  top.size() >= 5 and is_cut_at(samples, top, top.start, 0)
+}
+
+spec fn is_dithered_top(samples: [i16], top: Span) -> Bool {
+  top.size() >= 7 and any tallest in top.start..top.end { is_cut_at(samples, top, tallest, 2) }
+}
+
+// The top stays within `wobble` of its tallest sample, and the wave falls away on both sides. Full
+// scale begins at 32,767, and -24 dBFS is 2067.5.
+spec fn is_cut_at(samples: [i16], top: Span, tallest: Int, wobble: Int) -> Bool {
+  (first, last) = (top.start, top.end - 1)
+  top.end <= samples.size
+    and top.has(tallest)
+    and 2067 < Int(samples[tallest]).abs() < 32_767
+    and (every at in top.start..top.end { 0 <= drop(samples, tallest, at) <= wobble })
+    and (drop(samples, tallest, first - 1) > wobble and drop(samples, tallest, last + 1) > wobble)
+    and (drop(samples, tallest, first - 1) >= 32 or drop(samples, tallest, first - 2) >= 32)
+    and (drop(samples, tallest, last + 1) >= 32 or drop(samples, tallest, last + 2) >= 32)
+}
+
+// How far the wave has come back from a peak. Beyond the recording, it isn't known to have moved.
+spec fn drop(samples: [i16], peak: Int, at: Int) -> Int {
+  require 0 <= peak < samples.size
 
   if not (0 <= at < samples.size) { return 0 }
-  (height, there) = (Int(samples[top.start]), Int(samples[at]))
+  (height, there) = (Int(samples[peak]), Int(samples[at]))
   if height > 0 { height - there } else { there - height }
 }
 

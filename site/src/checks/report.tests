@@ -376,3 +376,20 @@ test "an overloaded phrase that's turned down and saved with dither has all its 
   expect report.findings.size == 400
   expect units.level(report.noise.rms_db()) == "−68.0 dBFS"
 }
+
+type OverloadPeak = Int where 40_000 <= it <= 100_000
+
+test "every clipped peak is still one finding once it's turned down and dithered" (
+  peak: OverloadPeak,
+  down_db: TurnDownDb,
+  seed: Int,
+) {
+  clipped = buzz(100, 30) + tone(100, peak: F64(peak)) + buzz(100, 30)
+  runs = Report(Recording(8000, clipped)).findings
+  tops = Report(Recording(8000, dithered(clipped, F64(down_db + 1), seed: seed))).findings
+  expect runs.size == 40 and tops.size == 40
+  for i, top in tops {
+    expect top.kind == :flat_top and top.span.overlaps(runs[i].span)
+    expect (top.span.size() - runs[i].span.size()).abs() <= 2
+  }
+}
