@@ -13,7 +13,6 @@ It's written in Stet, whose pages are experimental. It has only been tried in Ch
 
 Each of these can mislead an apprentice today. The brief doesn't settle them, or an earlier ticket chose the rule. The figures are for speech at −20 dBFS over hiss at −65.
 
-1. **Should a flat top be found under dither?** Its samples have to be exactly equal, so clipping that was turned down and then saved with dither isn't listed at all. At 192,000 Hz, a lightly cut 100 Hz peak is missed too. Allowing a wobble of 2 would find the first, but blur each top's exact ends.
 2. **Should a DC offset be taken out first?** It counts as sound. An offset of 50 makes the noise read −56 dBFS, and one of 2,000 makes the whole recording one phrase. It could be subtracted, and listed as a fault of its own.
 3. **Should two clicks be allowed to hide each other?** Two faint ticks 30 or 60 ms apart aren't listed, and can be measured as noise. Dense crackle becomes a phrase with no finding. A click could be compared with the room alone, leaving out other clicks.
 4. **Should a loud click within 200 ms of a word be listed?** One of 19 ms that's 185 ms after a word joins that phrase, and isn't. The search could go by the 100 ms alone, and would then list some consonants.
@@ -44,7 +43,7 @@ Each of these can mislead an apprentice today. The brief doesn't settle them, or
 | A breath is a short swell in a pause. | Each is inside one pause, and never runs for more than 1.05 s without a fault. Part of it stands 4 dB above some of the pauses' sound on each side. | Measuring the level and the treble, which nearby sound it's compared with, just where it ends, and telling it from two splices. |
 | Digital silence is reported separately. | Each run of 32 or more zeros is exactly one silence finding, and there are no others. | |
 | A run stuck at full scale is one finding, with its exact first and last sample. | Each run of 2 or more is exactly one clipping finding, and there are no others. No click, flat top or silence overlaps one, though a splice's range may span it. | |
-| A flat top is one finding too. | Each is exactly one finding, with its exact ends, and there are no others. No click overlaps one. | |
+| A flat top is one finding too, with or without dither. | Each is exactly one finding, with its exact ends, and there are no others. No click overlaps one. | |
 | A mouth click is listed, and never as two clicks. | Each sound that fits the rule below has exactly one click on it, or else a clipped run or a flat top within 20 ms. If it's clipped or has a flat top, it has no click. | That hiss, breaths and other sounds give no clicks. Just where the finding starts and ends. |
 | A click isn't noise. | No sample of a listed click is room tone. Nor is any sample of a mouth click that's over half of its peak, even if it's listed as clipping or a flat top. If one of those is 0.5 ms from the peak, none of its 20 ms is. What's left out as ringing is within 120 ms of a mouth click. | That the fainter ringing is left out too, and little else. |
 | Selections snap to zero crossings, and show their level. | Snapping moves each end to its nearest crossing. The peaks and the sum of squares of any span are exact. | Turning a drag into a span, and those sums into decibels. |
@@ -60,7 +59,9 @@ The brief leaves these open, so they're this page's choices.
 
 - **Samples** are 16-bit, and are counted from 0. Pasted decimals and deeper WAV files are rounded to that, but never to zero. A float over full scale in a WAV file is cut to full scale, and a file with a NaN in it, or with padding between its samples, is refused. Only a file's first channel is read.
 - **Full scale** is 32,767, −32,767 or −32,768. A run that jumps straight from one side to the other is one run. A loud word may have several runs, and each is a finding.
-- **A flat top** is 5 or more equal samples at a peak that's above −24 dBFS and below full scale. On each side, the wave has to turn toward zero at once, and fall by 32 or more within two samples. So the round peak of a slow hum isn't one, and nor is a top that's cut off by an end of the recording.
+- **A flat top** is 5 or more equal samples at a peak that's above −24 dBFS and below full scale. On each side, the wave has to turn toward zero at once, and fall by 32 or more within two samples. So the round peak of a slow hum isn't one, and nor is a top that's cut off by an end of the recording. At 192,000 Hz, a lightly cut 100 Hz peak is missed too.
+  - Under dither, it may also be 7 or more samples in a row that are all within 2 of their tallest, which is above −24 dBFS and below full scale. On each side, the wave has to fall from the tallest by more than 2 at once, and by 32 or more within two samples. If that overlaps a top of equal samples, only the equal ones are listed.
+  - So stronger dither is missed, and so are shorter or gentler tops.
 - **A pause** is at least 200 ms of quiet, or any quiet at either end of the recording. Each frame of 10 ms is either quiet or loud. A loud sound is always in a phrase if it lasts 25 ms, or is at an end. A shorter one is **a burst**, which doesn't split a pause, but doesn't count toward its 200 ms. So a long rattle with 200 ms of quiet in all is a pause, though the bursts aren't measured as its noise. All such lengths are rounded down to whole samples.
 - **Quiet** follows the recording's own levels, so a narration keeps its phrases when it's turned up or down, apart from rounding. It's the bottom third of the way from the hiss to the loud speech, and anything 26 dB or more below the usual speech. Speech has to stand 15 dB above the hiss, or about 8 dB if it has a pitch. If nothing does, the recording is taken to be all one sound, which is quiet below −38 dBFS. So a second voice that's 26 dB softer is taken for a pause, and in a recording with no speech, any sound that stands 15 dB above the hiss is taken for a phrase.
 - **A noisier take** raises the threshold to 5 dB above its own hiss, if it isn't there already. That hiss has to have no pitch, and hold steady for 300 ms both before and after a sound that's 15 dB louder, with nothing 4 dB quieter in between. So loud hiss that no phrase is spoken over, or a loud hum, is still taken for speech, and its splice is missed. There's one threshold for the whole recording, so a very noisy take can also split the other takes' phrases at their softest sounds.

@@ -2,8 +2,15 @@
 import ../audio/recording { is_full_scale }
 import ../audio/span { Span, are_in_order }
 
-// Four equal samples in a row still happen by chance, every few hours of speech.
-const shortest_top = 5
+// How far apart dither can put two samples that were equal.
+const dither = 2
+
+// Four equal samples in a row still happen by chance, every few hours of speech. Dither makes a top
+// wobble, and samples that are only nearly equal are likelier still.
+table Grain | wobble: Size | shortest: Size {
+  equal     | 0            | 5
+  dithered  | dither       | 7
+}
 
 // This is the first value above -24 dBFS.
 const lowest_top = 2068
@@ -13,9 +20,10 @@ const least_drop = 32
 
 // README.md's rule, with its own numbers.
 pub spec fn is_flat_top(samples: [i16], top: Span) -> Bool {
-  is_equal_top(samples, top) or (is_dithered_top(samples, top) and every other: Span {
-    if is_equal_top(samples, other) { not other.overlaps(top) }
-  })
+  is_equal_top(samples, top)
+    or (is_dithered_top(samples, top) and every other: Span {
+      if is_equal_top(samples, other) { not other.overlaps(top) }
+    })
 }
 
 spec fn is_equal_top(samples: [i16], top: Span) -> Bool {
@@ -57,41 +65,100 @@ pub fn find(samples: [i16]) -> List<Span> {
   claim are_in_order(result)
 
   var tops = List<Span>()
-  var start = 0
-  for at in 1..samples.size {
-    // `start` is where the run of equal samples before this one began.
-    invariant 0 <= start < at
-    invariant every i in start..min(at, samples.size) { samples[i] == samples[start] }
-    invariant start == 0 or (start < samples.size and samples[start - 1] != samples[start])
+  for start in 1..samples.size - 1 {
     invariant every top: Span {
-      if is_flat_top(samples, top) and top.end < at { tops.has(top) }
+      if is_flat_top(samples, top) and top.start < start { tops.has(top) }
     }
 
-    if samples[at] == samples[at - 1] { continue }
-    if at - start >= shortest_top and is_cut_peak(samples, Span(start, at)) {
-      tops.push(Span(start, at))
-    }
+    invariant every top in tops { top.start < start and is_flat_top(samples, top) }
+    invariant are_in_order(tops)
 
-    start = at
+    // This rules out nearly every sample at once.
+    first = Int(samples[start])
+    if first.abs() < lowest_top - dither or (first - samples[start + 1]).abs() > dither { continue }
+    top = top_from(samples, start) else continue
+    prove every other in tops { other.end <= start } by { tops_never_overlap(samples, other, top) }
+    tops.push(top)
   }
 
   tops
 }
 
-fn is_cut_peak(samples: [i16], run: Span) -> Bool {
-  if run.start == 0 or run.end == samples.size { return false }
-  top = samples[run.start]
-  not is_full_scale(top)
+fn top_from(samples: [i16], start: Size) -> Span? {
+  proved require 1 <= start < samples.size - 1
+  claim every top: Span {
+    (result == top) == (top.start == start and is_flat_top(samples, top))
+  }
+
+  if cut_from(samples, start, :equal) is some(top) { return top }
+
+  // The wave falls far within two samples of an equal top, so a dithered one that overlaps it can
+  // only start one sample sooner.
+  if cut_from(samples, start + 1, :equal) is not none { return none }
+  cut_from(samples, start, :dithered)
+}
+
+fn cut_from(samples: [i16], start: Size, grain: Grain) -> Span? {
+  proved require 1 <= start < samples.size
+  claim every top: Span {
+    (result == top)
+      == (top.start == start
+        and if grain is :equal {
+          is_equal_top(samples, top)
+        } else {
+          is_dithered_top(samples, top)
+        })
+  }
+
+  // Without this, a long level stretch would be followed to its end from each of its samples.
+  first = samples[start]
+  if are_within(grain.wobble, first, samples[start - 1])
+      and are_within(grain.wobble, first, samples[max(start - 2, 0)]) {
+    return none
+  }
+
+  var low = first, high = first, end = start + 1
+  while end < samples.size
+      and are_within(grain.wobble, min(low, samples[end]), max(high, samples[end])) {
+    invariant start < end <= samples.size and 0 <= high - low <= grain.wobble
+    invariant every at in start..end { low <= samples[at] <= high }
+    invariant (any at in start..end { samples[at] == low })
+      and any at in start..end { samples[at] == high }
+
+    (low, high) = (min(low, samples[end]), max(high, samples[end]))
+    end += 1
+  }
+
+  run = Span(start, end)
+  tallest = if first > 0 { high } else { low }
+  if run.size() >= grain.shortest and is_cut_peak(samples, run, tallest, grain) {
+    run
+  } else {
+    none
+  }
+}
+
+fn are_within(wobble: Size, one: Int, other: Int) -> Bool { (one - other).abs() <= wobble }
+
+fn is_cut_peak(samples: [i16], run: Span, top: i16, grain: Grain) -> Bool {
+  run.end < samples.size
+    and not is_full_scale(top)
     and Int(top).abs() >= lowest_top
-    and falls_from(top, samples[run.start - 1], samples[max(run.start - 2, 0)])
-    and falls_from(top, samples[run.end], samples[min(run.end + 1, samples.size - 1)])
+    and falls_from(top, samples[run.start - 1], samples[max(run.start - 2, 0)], grain)
+    and falls_from(top, samples[run.end], samples[min(run.end + 1, samples.size - 1)], grain)
 }
 
 // The wave may dip for just one sample, and then be cut again.
-fn falls_from(top: Int, next: Int, after_next: Int) -> Bool {
+fn falls_from(top: Int, next: Int, after_next: Int, grain: Grain) -> Bool {
   if top > 0 {
-    next < top and top - min(next, after_next) >= least_drop
+    top - next > grain.wobble and top - min(next, after_next) >= least_drop
   } else {
-    next > top and max(next, after_next) - top >= least_drop
+    next - top > grain.wobble and max(next, after_next) - top >= least_drop
   }
+}
+
+proof fn tops_never_overlap(samples: [i16], earlier: Span, later: Span) {
+  require is_flat_top(samples, earlier) and is_flat_top(samples, later)
+  require earlier.start < later.start
+  claim earlier.end <= later.start
 }

@@ -39,3 +39,38 @@ test "one sample on each side is enough to show a peak, and none isn't" {
   expect find([i16(0)] + top + [i16(0)]) == [Span(1, 6)]
   expect find(top + [i16(0), 0] + top) == []
 }
+
+// A top of seven samples that wobbles by 2, between whatever is given, above or below zero.
+fn tops_around(before: List<i16>, tallest: i16, after: List<i16>) -> List<Span> {
+  sign = each(i16(1), i16(-1))
+  top = [i16(2), 1, 0, 2, 0, 1, 2].map(under => tallest - under)
+  find((before + top + after).map(sample => sign * sample))
+}
+
+test "a dithered top goes by its tallest sample, which is above -24 dBFS and below full scale" {
+  expect tops_around([0], each(i16(2068), i16(32_766)), [0]) == [Span(1, 8)]
+  expect tops_around([0], each(i16(2067), i16(32_767)), [0]) == []
+}
+
+test "the wave falls from a dithered top by 3 at once, and by 32 within two samples" {
+  expect tops_around([8968, 8997], 9000, [8997, 8968]) == [Span(2, 9)]
+  expect tops_around([8969, 8997], 9000, [0]) == []
+  expect tops_around([0], 9000, [8997, 8969]) == []
+  expect tops_around([0, 8998], 9000, [8998, 0]) == [Span(1, 10)]
+}
+
+test "a dithered ledge isn't a top, and nor is one that an end of the recording cuts off" {
+  expect tops_around([0], 9000, [9003, 0]) == []
+  expect tops_around([], 9000, [0]) == [] and tops_around([0], 9000, []) == []
+}
+
+test "equal samples in a dithered top give way to it, unless they're a top themselves" {
+  level = List.filled(6, i16(9000))
+  expect find([i16(0), 8999, 8999] + level + [i16(0)]) == [Span(1, 9)]
+  expect find([i16(0), 8999] + level + [i16(0)]) == [Span(2, 8)]
+  expect find([i16(0)] + level + [i16(8999), 0]) == [Span(1, 7)]
+}
+
+test "a long level stretch is followed only once" {
+  expect find([i16(0)] + [i16(9000), 9001].repeat(500_000) + [i16(12_000)]) == []
+}
