@@ -21,6 +21,8 @@ pub fn zeros(milliseconds: Size) -> List<i16> { List.filled(milliseconds * 8, i1
 
 pub fn rounded(value: F64) -> i16 { i16(value.round().to_int_clamped(-32_768, 32_767)) }
 
+pub fn shifted(samples: [i16], offset: i16) -> List<i16> { samples.map(sample => sample + offset) }
+
 // As an editor saves them: turned down, rounded, and with -1, 0 or 1 added at random.
 pub fn dithered(samples: [i16], down_db: F64, seed: Int = 1) -> List<i16> {
   var rng = random.new(seed)

@@ -1,7 +1,8 @@
 import test_tabs { BrowserTab, css, open_tab }
-import ../signals { zeros }
+import ../signals { shifted, zeros }
 import ../steps { figures, open_faulty_take, paste_samples }
 import ../takes { breathy_take, plain_take }
+import ../ticks { Take }
 
 with test_tabs
 
@@ -59,4 +60,27 @@ test "breaths are left out of the noise, of each pause's figure, and of the lane
   tab.click("Pauses (4)")
   expect tab.texts(css(".listing tr:has(.row-link) td:last-child"))
     == ["−65.0 dBFS", "−65.0 dBFS", "−65.1 dBFS", "−65.0 dBFS"]
+}
+
+fn notices(tab: BrowserTab) -> List<Text> { tab.texts(css(".desk .alert")) }
+
+const advice = "Every figure includes it, so remove it and check again."
+
+test "an offset that passes for a noisy room is pointed out, with the noise without it" {
+  set_time_limit(120s)
+  tab = open_tab("/")
+  expect notices(tab) == []
+  paste_samples(tab, shifted(Take().samples(), 100), rate: 44_100)
+  expect figures(tab)[4].starts_with("Background noise −50.2 dBFS")
+  expect notices(tab)
+    == ["There’s a DC offset of +100. {advice} Without it, the background noise is −65.0 dBFS."]
+}
+
+test "an offset that makes one long phrase is pointed out, with no figure for the noise" {
+  set_time_limit(120s)
+  tab = open_tab("/")
+  paste_samples(tab, shifted(Take().samples(), 2000), rate: 44_100)
+  expect figures(tab)[1] == "Phrases 1 7.00 s in all"
+  expect figures(tab)[4] == "Background noise Unknown no room tone to measure"
+  expect notices(tab) == ["There’s a DC offset of +2,000. {advice}"]
 }
