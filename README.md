@@ -13,7 +13,6 @@ It's written in Stet, whose pages are experimental. It has only been tried in Ch
 
 Each of these can mislead an apprentice today. The brief doesn't settle them, or an earlier ticket chose the rule. The figures are for speech at −20 dBFS over hiss at −65.
 
-2. **Should a DC offset be taken out first?** It counts as sound. An offset of 50 makes the noise read −56 dBFS, and one of 2,000 makes the whole recording one phrase. It could be subtracted, and listed as a fault of its own.
 3. **Should two clicks be allowed to hide each other?** Two faint ticks 30 or 60 ms apart aren't listed, and can be measured as noise. Dense crackle becomes a phrase with no finding. A click could be compared with the room alone, leaving out other clicks.
 4. **Should a loud click within 200 ms of a word be listed?** One of 19 ms that's 185 ms after a word joins that phrase, and isn't. The search could go by the 100 ms alone, and would then list some consonants.
 5. **How long may a breath be?** One of 1.2 s, or one that the end of the recording cuts off, can be listed as a splice, and adds 1 to 2 dB to the noise. One of 2 s adds 7 dB. One at −40 dBFS is a phrase. A longer limit would hide more short patches of spliced-in hiss, as a faded patch is hidden now.
@@ -38,6 +37,7 @@ Each of these can mislead an apprentice today. The brief doesn't settle them, or
 | Quiet follows the recording's own levels. | The threshold is −38 dBFS, or else some speech is above it and some frame isn't. So if the frames stay above −38 dBFS for 25 ms, the recording isn't all one pause. | The threshold's exact value, that it's above each take's hiss, and that turning a narration down by up to 20 dB doesn't move its phrases. |
 | Background noise is measured only inside pauses. | It adds up each sample of room tone once. The room tone is all that's left of the pauses, as it's defined below. So it has no digital silence, and no loud frame unless a click starts there. A pause of 400 ms with no fault, breath, burst or ringing is always measured. | Finding the spikes and breaths that are left out. Turning the sum into decibels. |
 | Each pause has its own noise figure. | It adds up just that pause's room tone, and all of it. | Turning the sum into decibels, and putting it in the pause's row. |
+| A DC offset is pointed out. | There's a notice exactly when the rule below says, going by the exact sums of the samples. Its offset is the nearest whole number to their mean. It speaks of what's left exactly when there's room tone. | Working out what's left, and drawing the notice. |
 | A gate's scraps aren't noise. | A stretch is passed over exactly when it's under 300 ms, and its pause is gated or most pauses are. | |
 | A breath is neither noise nor a splice. | No sample of a breath that was found is added to the noise, and no splice starts or ends in one. | That every breath is found. |
 | A breath is a short swell in a pause. | Each is inside one pause, and never runs for more than 1.05 s without a fault. Part of it stands 4 dB above some of the pauses' sound on each side. | Measuring the level and the treble, which nearby sound it's compared with, just where it ends, and telling it from two splices. |
@@ -66,6 +66,7 @@ The brief leaves these open, so they're this page's choices.
 - **Quiet** follows the recording's own levels, so a narration keeps its phrases when it's turned up or down, apart from rounding. It's the bottom third of the way from the hiss to the loud speech, and anything 26 dB or more below the usual speech. Speech has to stand 15 dB above the hiss, or about 8 dB if it has a pitch. If nothing does, the recording is taken to be all one sound, which is quiet below −38 dBFS. So a second voice that's 26 dB softer is taken for a pause, and in a recording with no speech, any sound that stands 15 dB above the hiss is taken for a phrase.
 - **A noisier take** raises the threshold to 5 dB above its own hiss, if it isn't there already. That hiss has to have no pitch, and hold steady for 300 ms both before and after a sound that's 15 dB louder, with nothing 4 dB quieter in between. So loud hiss that no phrase is spoken over, or a loud hum, is still taken for speech, and its splice is missed. There's one threshold for the whole recording, so a very noisy take can also split the other takes' phrases at their softest sounds.
 - **Room tone** is a pause without its first and last 50 ms, and without the breaths, bursts, clicks, flattened peaks and digital silence in it. A click takes 1 ms on each side with it, in place of the whole frame that it starts in. A mouth click also takes its **ringing**, which is all that stands twice as high as the room's own peaks within 100 ms, and 20 ms more on each side unless that's over in 0.5 ms. The background noise is its unweighted RMS level, where a full-scale square wave is 0 dBFS.
+- **A DC offset** is the mean of the room tone, or of the whole recording if there's no room tone. It gets a notice under the summary if those samples make at least a second, and their mean is at least 2 from zero and at least a third of their RMS. If there's room tone, the notice also gives the noise about the exact mean, or says that nothing else is there. The offset isn't taken out, and isn't a finding. So the phrases, the figures and the findings all include it, and a large one makes the whole recording one phrase.
 - **A breath** is a swell in a pause that lasts up to a second, not counting any fault in it, and averages 4 dB above the hiss on both sides of it over 100 ms, in its level or its treble. It stays part of its pause, but isn't room tone, and nor are the 25 ms on each side. The soft end of a word is left out in the same way. Beside digital silence there may be no hiss, so a sound of up to a second there is also compared with its own two ends. Hiss that starts at once, holds level for 200 ms and stops at once isn't a swell, but two splices. The rule goes by shape alone, so it has limits:
   - A short patch of louder hiss that's faded in and out, or has a breath or a loud hum on it, is taken for a breath. So are the surges of a deep rumble, whose noise can then read about 1 dB low.
   - A breath that's longer or fainter, or is cut off by an end of the recording, is taken for room tone, and may be listed as a splice. One that's too loud to be quiet is taken for speech.

@@ -19,5 +19,5 @@ test "pure silence has no level" {
 test "a span over several blocks of the index counts only its own samples" {
   recording = Recording(8000, List.filled_by(1000, i => i16(i)))
   expect recording.measure(Span(100, 901))
-    == Measure { count: 801, energy: 243_076_800, low: 100, high: 900 }
+    == Measure { count: 801, sum: 400_500, energy: 243_076_800, low: 100, high: 900 }
 }

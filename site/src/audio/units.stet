@@ -30,6 +30,10 @@ pub fn level(level_db: F64?) -> Text {
   if digits == "0.0" { "0.0 dBFS" } else { "−{digits} dBFS" }
 }
 
+pub fn signed(value: Int) -> Text {
+  "{if value < 0 { "−" } else { "+" }}{value.abs().with_commas()}"
+}
+
 expect timecode(498_765, 8000) == "1:02.345"
 expect timecode(479_999, 8000) == "0:59.999"
 expect timecode(1, 8000, places: 6) == "0:00.000125"

@@ -1,5 +1,5 @@
 // Picks out the room tone, which is the part of the pauses where background noise can be measured.
-import ../audio/measure { Measure, square }
+import ../audio/measure { Measure, square, value }
 import ../audio/recording { Recording, samples_in }
 import ../audio/span {
   Span, are_apart, are_in_order, count_covered, is_covered, overlaps_add_up, size_within,
@@ -141,6 +141,7 @@ pub fn without_scraps(
 pub fn measure(recording: Recording, tones: [Span]) -> Measure {
   proved require every tone in tones { tone.end <= recording.samples.size }
   claim result.count == tones.sum(tone => tone.size())
+  claim result.sum == tones.sum(tone => recording.samples[tone.start..tone.end].sum(value))
   claim result.energy == tones.sum(tone => recording.samples[tone.start..tone.end].sum(square))
 
   var total = Measure {}
@@ -173,6 +174,7 @@ pub fn measure_in(recording: Recording, tones: [Span], pause: Span) -> Measure {
   proof if cuts_none {
     prove every at in pause.start..pause.end { is_covered(tones, at) == is_covered(own, at) }
     overlaps_add_up(own, pause)
+    prove count_covered(tones, pause.start, pause.end) == own.sum(tone => tone.size())
     energies_add_up(recording.samples, own, pause)
   }
 

@@ -12,5 +12,5 @@ test "room tone goes around faults, even if they overlap or come out of order" {
 test "only the given spans are measured" {
   recording = Recording(8000, [3, -4, 9000, 0, 5])
   expect measure(recording, [Span(0, 2), Span(4, 5)])
-    == Measure { count: 3, energy: 50, low: -4, high: 5 }
+    == Measure { count: 3, sum: 4, energy: 50, low: -4, high: 5 }
 }

@@ -1,5 +1,5 @@
 // Runs every check on a recording. The page's rules are claims on the Report that it shows.
-import ../audio/measure { Measure, square }
+import ../audio/measure { Measure, square, value }
 import ../audio/recording { Recording }
 import ../audio/span { Span, are_in_order, count_covered, is_in_one_span }
 import ../audio/timeline { Timeline }
@@ -12,6 +12,7 @@ import ./listing {
 }
 import ./mouth_clicks
 import ./noise
+import ./offset { Offset }
 import ./phrases { has_quiet, has_speech }
 import ./room
 import ./runs { is_run }
@@ -55,6 +56,7 @@ pub type Report {
   claim are_in_order(@room_tone)
     and every tone in @room_tone { tone.end <= @recording.samples.size }
   claim @noise.count == @room_tone.sum(tone => tone.size())
+  claim @noise.sum == @room_tone.sum(tone => @recording.samples[tone.start..tone.end].sum(value))
   claim @noise.energy
     == @room_tone.sum(tone => @recording.samples[tone.start..tone.end].sum(square))
   // The room tone is every clear stretch of the pauses, unless it's one of a gate's scraps.
@@ -149,6 +151,28 @@ pub fn Report.noise_in(self, pause: Span) -> Measure {
   }
 
   noise.measure_in(@recording, @room_tone, pause)
+}
+
+// The DC offset of the room tone, or else of the whole recording, if it's worth a notice.
+pub fn Report.offset(self) -> Offset? {
+  spec samples = @recording.samples[..]
+  claim if @room_tone.is_empty() {
+    offset.is_notice_for(
+      result,
+      samples.size,
+      samples.sum(value),
+      samples.sum(square),
+      @recording.rate,
+    )
+  } else {
+    offset.is_notice_for(result, @noise.count, @noise.sum, @noise.energy, @recording.rate)
+  }
+
+  claim if result is some(found) { (found.remainder is :unknown) == @room_tone.is_empty() }
+
+  if not @room_tone.is_empty() { return offset.of(@noise, @recording.rate) }
+  overall = try offset.of(@recording.measure(@recording.whole()), @recording.rate)
+  Offset { ..overall, remainder: :unknown }
 }
 
 // The noise can't be unknown if there's a plain pause of 400 ms, whatever else the recording has.

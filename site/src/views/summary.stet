@@ -1,5 +1,6 @@
 // The recording's main figures.
 import ../audio/units
+import ../checks/offset { Offset }
 import ../state/practice
 import ../state/session
 
@@ -10,6 +11,7 @@ pub view Summary() {
     session.checked.findings.filter(found => found.kind == :silence).map(found => found.span.size())
   live overall = session.checked.recording.measure(session.whole)
   live noise = session.checked.noise
+  live shift = session.checked.offset()
 
   <dl class="summary">
     <Figure name="Length" value={units.timecode(session.whole.end, session.rate)}>
@@ -41,6 +43,21 @@ pub view Summary() {
       </Figure>
     }
   </dl>
+  if @shift is some(found) { <OffsetNotice found={found}/> }
+}
+
+view OffsetNotice(found: Offset) {
+  <p class="alert warning" role="status">
+    <span>
+      <strong>"There’s a DC offset of {units.signed(found.mean)}."</strong>
+      " Every figure includes it, so remove it and check again."
+      match found.remainder {
+        :unknown => ""
+        :nothing => " Without it, there’s nothing else in the room tone."
+        :noise(level) => " Without it, the background noise is {units.level(level)}."
+      }
+    </span>
+  </p>
 }
 
 view Figure(name: Str, value: Str, children: view()) {

@@ -1,6 +1,4 @@
 import test_tabs { BrowserTab, css, open_tab }
-import ../audio/measure
-import ../audio/units
 import ../signals { buzz, shifted, zeros }
 import ../steps { figures, open_faulty_take, paste_samples }
 import ../takes { breathy_take, plain_take }
@@ -87,21 +85,11 @@ test "an offset that makes one long phrase is pointed out, with no figure for th
   expect notices(tab) == ["There’s a DC offset of +2,000. {advice}"]
 }
 
-type Shift = i16 where -300 <= it <= 300
-type BuzzHeight = i16 where 1 <= it <= 100
-
-test "if an offset of 2 or more adds 0.6 dB to the noise, a notice gives the right figure" (
-  shift: Shift,
-  height: BuzzHeight,
-) {
-  set_time_limit(120s)
+test "a room tone that's all offset is said to have nothing else, until another take is opened" {
   tab = open_tab("/")
-  paste_samples(tab, shifted(buzz(1200, height), shift))
-  right_db = measure.decibels(F64(height))
-  shown_db = measure.decibels((F64(height).powi(2) + F64(shift).powi(2)).sqrt())
-  expect figures(tab)[4].starts_with("Background noise {units.level(shown_db)}")
-  if shown_db > right_db + 0.6 and shift.abs() > 1 {
-    [notice] = notices(tab) else panic("expected a notice")
-    expect notice.contains("{shift.abs()}. ") and notice.ends_with("{units.level(right_db)}.")
-  }
+  paste_samples(tab, shifted(zeros(1200), -10))
+  expect notices(tab)
+    == ["There’s a DC offset of −10. {advice} Without it, there’s nothing else in the room tone."]
+  paste_samples(tab, buzz(1200, 30))
+  expect notices(tab) == []
 }
