@@ -29,3 +29,16 @@ test "a refusal says which entry is wrong" {
   expect refusal("5 32768") == "Entry 2 is 32768. Whole samples have to be from −32,768 to 32,767."
   expect refusal("0.5 1.5") == "Entry 2 is 1.5. Samples with decimals have to be from −1 to 1."
 }
+
+fn is_refused_for_its_layout(text: Str) -> Bool {
+  refusal(text).ends_with("Use decimal points and one column.")
+}
+
+test "decimal commas and two columns are refused" {
+  expect is_refused_for_its_layout(each("0,5 0,25", "0\n0,5\n-0,25", "0 0.5\n1 0.25"))
+}
+
+test "a list with commas isn't taken for decimal commas or for columns" {
+  expect read(each("0,5,0,25", "0, 5, 0, 25")) == [0, 5, 0, 25]
+  expect read("1,2,3\n4,5") == [1, 2, 3, 4, 5]
+}
