@@ -42,3 +42,68 @@ test "a list with commas isn't taken for decimal commas or for columns" {
   expect read(each("0,5,0,25", "0, 5, 0, 25")) == [0, 5, 0, 25]
   expect read("1,2,3\n4,5") == [1, 2, 3, 4, 5]
 }
+
+table Gap         | written: Str | commas: Int | cuts: Bool | ends_line: Bool {
+  comma           | ","          | 1           | false      | false
+  comma_and_space | ", "         | 1           | true       | false
+  space           | " "          | 0           | true       | false
+  tab             | "\t"         | 0           | true       | false
+  semicolon       | ";"          | 0           | true       | false
+  brackets        | ")("         | 0           | false      | false
+  line_feed       | "\n"         | 0           | true       | true
+  carriage_return | "\r"         | 0           | true       | true
+  blank_line      | "\r\n \r\n"  | 0           | true       | true
+  comma_and_line  | ",\n"        | 1           | true       | true
+}
+
+// README.md's rule, for single digits with these gaps between them.
+fn should_be_refused(gaps: [Gap]) -> Bool {
+  var numbers_by_line: List<Int> = [1], commas_by_piece: List<Int> = [0]
+  for gap in gaps {
+    commas_by_piece[commas_by_piece.size - 1] += gap.commas
+    if gap.cuts { commas_by_piece.push(0) }
+    if gap.ends_line { numbers_by_line.push(0) }
+    numbers_by_line[numbers_by_line.size - 1] += 1
+  }
+
+  (numbers_by_line.size > 1 and numbers_by_line.all(count => count == 2))
+    or (gaps.has(:comma) and commas_by_piece.size > 1 and commas_by_piece.all(count => count <= 1))
+}
+
+test "every layout of up to five numbers is refused just as the rule says, or else read in order" {
+  var gaps = List<Gap>()
+  for _ in 0..each(0..=4) { gaps.push(Gap.all[each(0..Gap.all.size)]) }
+
+  var text = "0"
+  for i, gap in gaps { text += "{gap.written}{i + 1}" }
+
+  for padded in [text, " \n{text}\r\n", "[{text}]"] {
+    if should_be_refused(gaps) {
+      expect is_refused_for_its_layout(padded)
+    } else {
+      expect read(padded) == List.filled_by(gaps.size + 1, i => i16(i))
+    }
+  }
+}
+
+type Thousandths = Int where -999 <= it <= 999
+
+test "a spreadsheet's samples are read as they are or refused, and never as other samples" (
+  first: Thousandths,
+  second: Thousandths,
+  rest: List<Thousandths>,
+) {
+  values = ([first, second] + rest).map(value => F64(value) / 1000.0)
+  (point, beside) = (each(".", ","), each("", "\t", ";", " "))
+  text = List
+    .filled_by(values.size, i => {
+      cell = values[i].to_fixed(3).replace(".", point)
+      if beside.is_empty() { cell } else { "0{beside}{cell}" }
+    })
+    .join(each("\n", "\r\n"))
+  if point == "." and beside.is_empty() {
+    expect read(text) == values.map(value => from_fraction(value))
+  } else {
+    expect is_refused_for_its_layout(text)
+  }
+}
