@@ -19,7 +19,6 @@ Each of these can mislead an apprentice today. The brief doesn't settle them, or
 6. **Should a sound with a pitch ever be room tone?** A second voice at −48 dBFS that lasts 1.5 s is measured as noise and listed as two splices. So is a faint word of 400 ms before a gate shuts, though with no splice. Leaving such sounds out would leave out a room's hum too.
 7. **Should a sound with no pitch ever be a phrase?** Loud hiss that no phrase is spoken over is one, and its splices are missed, as when just one pause is filled with hiss at −42 dBFS. So is a loud hum, or any hum in a recording of room tone that has a dropout. Calling such hiss a pause would do the same to a whisper.
 8. **Should deep and stereo files be checked as they are?** A fault in the second channel isn't seen. Noise at −110 dBFS reads −90, and a float over full scale is listed as clipping though the file still has its peak.
-9. **Should a paste with decimal commas, or with two columns, be refused?** "0,5 0,25" is read as 0, 5, 0 and 25, and two columns are read as one channel. Refusing them would also refuse some lists that are wrapped over several lines.
 
 ## Using it
 
@@ -58,6 +57,10 @@ Finding spikes, splices and breaths is only tested: on small signals, on both si
 The brief leaves these open, so they're this page's choices.
 
 - **Samples** are 16-bit, and are counted from 0. Pasted decimals and deeper WAV files are rounded to that, but never to zero. A float over full scale in a WAV file is cut to full scale, and a file with a NaN in it, or with padding between its samples, is refused. Only a file's first channel is read.
+- **A paste** is one list of numbers. It's refused if it looks like two columns or like decimal commas, with the advice to use decimal points and one column:
+  - It has several lines of numbers, and each has exactly two. Lines with no numbers don't count.
+  - Or it has a comma between two digits, and its spaces, tabs, semicolons or line ends cut it into several pieces, none of which has more than one comma. Empty pieces don't count.
+  - So a list that's wrapped in pairs is refused too. Three columns are still read as one list, and so are "0,5" alone and "0,5, 0,25".
 - **Full scale** is 32,767, −32,767 or −32,768. A run that jumps straight from one side to the other is one run. A loud word may have several runs, and each is a finding.
 - **A flat top** is 5 or more equal samples at a peak that's above −24 dBFS and below full scale. On each side, the wave has to turn toward zero at once, and fall by 32 or more within two samples. So the round peak of a slow hum isn't one, and nor is a top that's cut off by an end of the recording. At 192,000 Hz, a lightly cut 100 Hz peak is missed too.
   - Under dither, it may also be 7 or more samples in a row that are all within 2 of their tallest, which is above −24 dBFS and below full scale. On each side, the wave has to fall from the tallest by more than 2 at once, and by 32 or more within two samples. If that overlaps a top of equal samples, only the equal ones are listed.

@@ -107,3 +107,12 @@ test "a spreadsheet's samples are read as they are or refused, and never as othe
     expect is_refused_for_its_layout(text)
   }
 }
+
+test "columns of whole numbers that are out of range are still refused as columns" {
+  expect refusal("0 0.5\n1 0.25\n2 0.125")
+    == "Each line has two numbers, as if in two columns. Use decimal points and one column."
+}
+
+test "a comma has to have a digit on both sides to be a decimal comma" {
+  expect read("1,-2 3 ,4 5, 6") == [1, -2, 3, 4, 5, 6]
+}

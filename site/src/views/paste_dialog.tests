@@ -37,3 +37,12 @@ test "a long paste isn't put in the field, but is added to what was there" {
   wait(1s)
   expect tab.is_visible("30,001 samples")
 }
+
+test "decimal commas are refused, and the dialog says what to paste instead" {
+  tab = open_tab("/")
+  tab.click("Paste samples")
+  tab.type("Samples", "0,5 0,25")
+  tab.click("Check samples")
+  expect tab.texts(role(:alert))
+    == ["These look like numbers with decimal commas. Use decimal points and one column."]
+}
