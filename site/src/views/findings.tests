@@ -1,6 +1,7 @@
-import test_tabs { css, open_tab, wait }
+import test_tabs { BrowserTab, css, open_tab, wait }
 import ../signals { buzz, tone }
 import ../steps { figures, in_view, open_faulty_take, paste_samples }
+import ../ticks { overloaded_take }
 
 with test_tabs
 
@@ -57,4 +58,28 @@ test "a recording that's opened during a glide is shown whole, with its own find
   expect in_view(tab) == "0:00.000 to 0:00.100"
   expect tab.is_visible("No faults were found.") and tab.is_disabled("Next finding")
   expect tab.texts(css(".panel footer")) == ["Export"]
+}
+
+// The time in the current finding's row, if all of that row shows under the list's header.
+fn row_in_view(tab: BrowserTab) -> Text {
+  wait(1s)
+  current = `.listing tr:has([aria-current="true"])`
+  if tab.count(css(current)) == 0 { return "not drawn" }
+  row = tab.bounding_box(css(current))
+  (header, list) =
+    (tab.bounding_box(css(".listing thead th:first-child")), tab.bounding_box(css(".listing")))
+  is_whole =
+    row.y >= header.y + header.height - 1.0 and row.y + row.height <= list.y + list.height + 1.0
+  if is_whole { tab.texts(css("{current} .digits"))[0] } else { "out of view" }
+}
+
+test "the list follows a jump from one end of 400 findings to the other" {
+  set_time_limit(120s)
+  tab = open_tab("/")
+  paste_samples(tab, overloaded_take(), rate: 44_100)
+  tab.click("Previous finding")
+  expect tab.is_visible("Finding 400 of 400")
+  expect row_in_view(tab) == "0:03.998"
+  tab.click("Next finding")
+  expect row_in_view(tab) == "0:03.000"
 }
