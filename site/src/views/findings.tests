@@ -1,5 +1,5 @@
 import test_tabs { BrowserTab, css, open_tab, wait }
-import ../signals { buzz, tone }
+import ../signals { buzz, dithered, tone }
 import ../steps { figures, in_view, open_faulty_take, paste_samples }
 import ../ticks { overloaded_take }
 
@@ -82,4 +82,63 @@ test "the list follows a jump from one end of 400 findings to the other" {
   expect row_in_view(tab) == "0:03.998"
   tab.click("Next finding")
   expect row_in_view(tab) == "0:03.000"
+}
+
+table Sorting      | presses: List<Text> {
+  by_time          | []
+  latest_first     | ["Time"]
+  by_kind          | ["Finding"]
+  by_kind_reversed | ["Finding", "Finding"]
+}
+
+// 200 flat tops and then 200 clipped runs, one every 2.5 ms.
+fn open_many_findings() -> BrowserTab {
+  tab = open_tab("/")
+  clipped = tone(500, peak: 50_000.0)
+  paste_samples(tab, dithered(clipped, 3.0) + clipped)
+  tab.set_reduced_motion(true)
+  tab
+}
+
+test "however a finding is reached, and however the list is sorted, its row comes into view" {
+  set_time_limit(120s)
+  tab = open_many_findings()
+  for header in Sorting.all[each(0..Sorting.all.size)].presses {
+    tab.click(css(".listing th button", showing: header))
+  }
+
+  tab.press("p")
+  expect row_in_view(tab) == "0:00.998"
+  tab.press("n")
+  expect row_in_view(tab) == "0:00.000"
+
+  // By a flag in the middle, and by the same flag once the list has been scrolled away.
+  tab.press("0")
+  flag = tab.name_of(css(".flag:nth-of-type(10)"))
+  for _ in 0..2 {
+    tab.click(flag)
+    expect flag.ends_with(" at {row_in_view(tab)}")
+    tab.scroll_by(css(".listing"), 0.0, 3000.0)
+    expect row_in_view(tab) == "not drawn"
+  }
+}
+
+test "a finding that's reached behind another tab is in view once the list is opened" {
+  set_time_limit(120s)
+  tab = open_many_findings()
+  tab.resize(each(1280, 390), 800)
+  tab.click("Pauses (0)")
+  tab.click("Previous finding")
+  tab.click("Findings (400)")
+  expect row_in_view(tab) == "0:00.998"
+}
+
+test "the current row stays in view when the list is sorted again" {
+  set_time_limit(120s)
+  tab = open_many_findings()
+  tab.press("n")
+  for header in ["Time", "Finding", "Finding"] {
+    tab.click(css(".listing th button", showing: header))
+    expect row_in_view(tab) == "0:00.000"
+  }
 }
