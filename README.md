@@ -22,7 +22,7 @@ Each of these can mislead an apprentice today. The brief doesn't settle them, or
 
 ## Using it
 
-- **Start with the worked example.** Pick a finding to fly to it. Export gives the timed list as text, a spreadsheet or Audacity labels.
+- **Start with the worked example.** Pick a finding to fly to it. The list scrolls to its row however it was reached, and again when it's sorted or its tab is opened. Export gives the timed list as text, a spreadsheet or Audacity labels.
 - **Look around.** The wheel or a pinch zooms, the overview scrolls, and Height magnifies the hiss. The bottom lane shows the level down to −100 dBFS, and marks the room tone. Drag to select and read the level, double-click or press Enter to select a whole phrase, click to read one sample, and press Play to hear it. Keys lists the shortcuts.
 - **Practice** makes a new take of 1, 3 or 10 minutes with its findings hidden. Mark what you see, and then get a score. A mark counts if it's of the right kind and within a quarter of a second. The page asks before a reload or another recording would lose unchecked marks.
 - **Check your own audio.** Paste samples, or open or drop a WAV file of up to 320 MB.

@@ -24,8 +24,13 @@ pub fn reset() { @place = none }
 pub fn visit(index: Size) {
   found = @findings.get(index) else return
   @place = index
-  Window.scroll_into_view("finding-{index}")
+  reveal_row()
   frame(found.span, found.kind)
+}
+
+// The list only draws the rows that are in view, so this goes by the row's key.
+pub fn reveal_row() {
+  if @place is some(index) { Window.reveal_row("findings", "{index}") }
 }
 
 // Goes to the next or the previous finding, and around at the ends.

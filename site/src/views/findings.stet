@@ -29,7 +29,15 @@ pub view FindingList() {
   live table =
     data_table.table(@rows, row => "{row.index}", @columns, default_sort: "start", is_paged: false)
 
+  // The finding may have been reached while another tab was open, and sorting moves its row.
+  task show_current_row {
+    restart on @table.sorts
+
+    tour.reveal_row()
+  }
+
   <data_table.Table
+    id="findings"
     table={@table}
     label="Findings"
     class="listing"
@@ -41,7 +49,6 @@ pub view FindingList() {
         <span class="digits">{units.timecode(row.start, session.rate)}</span>
       } else {
         <button
-          id="finding-{row.index}"
           class="plain row-link entry"
           aria-current={tour.place == row.index}
           on.click={tour.visit(row.index)}
