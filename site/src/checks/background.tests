@@ -18,6 +18,16 @@ test "hiss is steady for 300 ms" {
   expect found_in(spoken_over(hiss(200, 330.0))) == "none"
 }
 
+test "a phrase lasts up to 29.6 s, so that the hiss is back within 30 s" {
+  expect found_in(spoken_over(hiss(400, 330.0), phrase: tone(29_600))) == "-40"
+  expect found_in(spoken_over(hiss(400, 330.0), phrase: tone(29_700))) == "none"
+}
+
+test "a phrase of 29.5 s is short enough wherever it starts" {
+  room = hiss(500 + each(1, 30, 60, 99), 330.0)
+  expect found_in(spoken_over(room, phrase: tone(29_500))) == "-40"
+}
+
 test "speech stands 15 dB above the hiss" {
   expect found_in(spoken_over(hiss(400, 330.0), phrase: buzz(500, 2000))) == "-40"
   expect found_in(spoken_over(hiss(400, 330.0), phrase: buzz(500, 1750))) == "none"

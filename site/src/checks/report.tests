@@ -5,7 +5,7 @@ import ../takes {
   Mix, bare_take, breathy_take, during, gated_take, is_about, joined_takes, plain_phrases,
   plain_take,
 }
-import ../ticks { overloaded_take }
+import ../ticks { Take, overloaded_take, speech_peak }
 
 fn listed(samples: List<i16>, rate: recording.Rate = 8000) -> List<Text> {
   Report(Recording(rate, samples)).findings
@@ -130,6 +130,16 @@ test "a much noisier take keeps its pauses, and its splice is listed" {
   expect report.timeline.spans_of(:phrase) == plain_phrases
   expect report.findings.map(found => found.kind.name) == ["seam"]
   expect is_about(report.noise_in(during(6000, 1000)), -42.0)
+}
+
+test "a noisier take keeps its pauses and its splice, even if its one phrase is long" {
+  var noisy = Take.of_hiss(14, 44_100, -42.0, 2)
+  noisy.add_tone(1, 13, speech_peak)
+  report = Report(Recording(44_100, Take().samples() + noisy.samples()))
+  expect report.timeline.spans_of(:phrase).size == 4 and report.timeline.spans_of(:pause).size == 5
+  expect units.level(report.noise.rms_db()) == "−46.7 dBFS"
+  [found] = report.findings else panic("expected one finding")
+  expect found.kind == :seam and (F64(found.span.start) / 44_100.0).is_near(7.0, 0.01)
 }
 
 test "a quiet lead-in doesn't stand for the noise of a noisy narration" {
