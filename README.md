@@ -9,17 +9,6 @@ It's written in Stet, whose pages are experimental. It has only been tried in Ch
     stet prove
     stet release        # writes the site to site/dist
 
-## Questions for the owner
-
-Each of these can mislead an apprentice today. The brief doesn't settle them, or an earlier ticket chose the rule. The figures are for speech at −20 dBFS over hiss at −65.
-
-3. **Should two clicks be allowed to hide each other?** Two faint ticks 30 or 60 ms apart aren't listed, and can be measured as noise. Dense crackle becomes a phrase with no finding. A click could be compared with the room alone, leaving out other clicks.
-4. **Should a loud click within 200 ms of a word be listed?** One of 19 ms that's 185 ms after a word joins that phrase, and isn't. The search could go by the 100 ms alone, and would then list some consonants.
-5. **How long may a breath be?** One of 1.2 s, or one that the end of the recording cuts off, can be listed as a splice, and adds 1 to 2 dB to the noise. One of 2 s adds 7 dB. One at −40 dBFS is a phrase. A longer limit would hide more short patches of spliced-in hiss, as a faded patch is hidden now.
-6. **Should a sound with a pitch ever be room tone?** A second voice at −48 dBFS that lasts 1.5 s is measured as noise and listed as two splices. So is a faint word of 400 ms before a gate shuts, though with no splice. Leaving such sounds out would leave out a room's hum too.
-7. **Should a sound with no pitch ever be a phrase?** Loud hiss that no phrase is spoken over is one, and its splices are missed, as when just one pause is filled with hiss at −42 dBFS. So is a loud hum, or any hum in a recording of room tone that has a dropout. Calling such hiss a pause would do the same to a whisper.
-8. **Should deep and stereo files be checked as they are?** A fault in the second channel isn't seen. Noise at −110 dBFS reads −90, and a float over full scale is listed as clipping though the file still has its peak.
-
 ## Using it
 
 - **Start with the worked example.** Pick a finding to fly to it. The list scrolls to its row however it was reached, and again when it's sorted or its tab is opened. Export gives the timed list as text, a spreadsheet or Audacity labels.
@@ -54,9 +43,9 @@ Finding spikes, splices and breaths is only tested: on small signals, on both si
 
 ## What the words mean here
 
-The brief leaves these open, so they're this page's choices.
+The brief leaves these open, so they're this page's choices. The examples are for speech at −20 dBFS over hiss at −65.
 
-- **Samples** are 16-bit, and are counted from 0. Pasted decimals and deeper WAV files are rounded to that, but never to zero. A float over full scale in a WAV file is cut to full scale, and a file with a NaN in it, or with padding between its samples, is refused. Only a file's first channel is read.
+- **Samples** are 16-bit, and are counted from 0. Pasted decimals and deeper WAV files are rounded to that, but never to zero, so noise at −110 dBFS reads −90. A float over full scale in a WAV file is cut to full scale, and so is listed as clipping though the file still has its peak. A file with a NaN in it, or with padding between its samples, is refused. Only a file's first channel is read, so a fault in the second isn't seen.
 - **A paste** is one list of numbers. It's refused if it looks like two columns or like decimal commas, with the advice to use decimal points and one column:
   - It has several lines of numbers, and each has exactly two. Lines with no numbers don't count.
   - Or it has a comma between two digits, and its spaces, tabs, semicolons or line ends cut it into several pieces, none of which has more than one comma. Empty pieces don't count.
@@ -66,22 +55,22 @@ The brief leaves these open, so they're this page's choices.
   - Under dither, it may also be 7 or more samples in a row that are all within 2 of their tallest, which is above −24 dBFS and below full scale. On each side, the wave has to fall from the tallest by more than 2 at once, and by 32 or more within two samples. If that overlaps a top of equal samples, only the equal ones are listed.
   - So stronger dither is missed, and so are shorter or gentler tops.
 - **A pause** is at least 200 ms of quiet, or any quiet at either end of the recording. Each frame of 10 ms is either quiet or loud. A loud sound is always in a phrase if it lasts 25 ms, or is at an end. A shorter one is **a burst**, which doesn't split a pause, but doesn't count toward its 200 ms. So a long rattle with 200 ms of quiet in all is a pause, though the bursts aren't measured as its noise. All such lengths are rounded down to whole samples.
-- **Quiet** follows the recording's own levels, so a narration keeps its phrases when it's turned up or down, apart from rounding. It's the bottom third of the way from the hiss to the loud speech, and anything 26 dB or more below the usual speech. Speech has to stand 15 dB above the hiss, or about 8 dB if it has a pitch. If nothing does, the recording is taken to be all one sound, which is quiet below −38 dBFS. So a second voice that's 26 dB softer is taken for a pause, and in a recording with no speech, any sound that stands 15 dB above the hiss is taken for a phrase.
-- **A noisier take** raises the threshold to 5 dB above its own hiss, if it isn't there already. That hiss has to have no pitch, and hold steady for 300 ms both before and after a sound that's 15 dB louder, with nothing 4 dB quieter in between. That sound can last 29.5 s, or 29.6 s at the most, so a take whose phrases are all longer raises nothing. So loud hiss that no phrase is spoken over, or a loud hum, is still taken for speech, and its splice is missed. There's one threshold for the whole recording, so a very noisy take can also split the other takes' phrases at their softest sounds.
-- **Room tone** is a pause without its first and last 50 ms, and without the breaths, bursts, clicks, flattened peaks and digital silence in it. A click takes 1 ms on each side with it, in place of the whole frame that it starts in. A mouth click also takes its **ringing**, which is all that stands twice as high as the room's own peaks within 100 ms, and 20 ms more on each side unless that's over in 0.5 ms. The background noise is its unweighted RMS level, where a full-scale square wave is 0 dBFS.
+- **Quiet** follows the recording's own levels, so a narration keeps its phrases when it's turned up or down, apart from rounding. It's the bottom third of the way from the hiss to the loud speech, and anything 26 dB or more below the usual speech. Speech has to stand 15 dB above the hiss, or about 8 dB if it has a pitch. If nothing does, the recording is taken to be all one sound, which is quiet below −38 dBFS. So a second voice that's 26 dB softer is taken for a pause, and in a recording with no speech, any sound that stands 15 dB above the hiss is taken for a phrase. So is any hum in a recording of room tone that has a dropout.
+- **A noisier take** raises the threshold to 5 dB above its own hiss, if it isn't there already. That hiss has to have no pitch, and hold steady for 300 ms both before and after a sound that's 15 dB louder, with nothing 4 dB quieter in between. That sound can last 29.5 s, or 29.6 s at the most, so a take whose phrases are all longer raises nothing. So loud hiss that no phrase is spoken over, or a loud hum, is still taken for speech, and its splices are missed, as when just one pause is filled with hiss at −42 dBFS. There's one threshold for the whole recording, so a very noisy take can also split the other takes' phrases at their softest sounds.
+- **Room tone** is a pause without its first and last 50 ms, and without the breaths, bursts, clicks, flattened peaks and digital silence in it. A click takes 1 ms on each side with it, in place of the whole frame that it starts in. A mouth click also takes its **ringing**, which is all that stands twice as high as the room's own peaks within 100 ms, and 20 ms more on each side unless that's over in 0.5 ms. The background noise is its unweighted RMS level, where a full-scale square wave is 0 dBFS. Room tone may have a pitch, as a room's hum does. So a second voice at −48 dBFS that lasts 1.5 s is measured as noise, and listed as two splices.
 - **A DC offset** is the mean of the room tone, or of the whole recording if there's no room tone. It gets a notice under the summary if those samples make at least a second, and their mean is at least 2 from zero and at least a third of their RMS. If there's room tone, the notice also gives the noise about the exact mean, or says that nothing else is there. The offset isn't taken out, and isn't a finding. So the phrases, the figures and the findings all include it, and a large one makes the whole recording one phrase.
 - **A breath** is a swell in a pause that lasts up to a second, not counting any fault in it, and averages 4 dB above the hiss on both sides of it over 100 ms, in its level or its treble. It stays part of its pause, but isn't room tone, and nor are the 25 ms on each side. The soft end of a word is left out in the same way. Beside digital silence there may be no hiss, so a sound of up to a second there is also compared with its own two ends. Hiss that starts at once, holds level for 200 ms and stops at once isn't a swell, but two splices. The rule goes by shape alone, so it has limits:
   - A short patch of louder hiss that's faded in and out, or has a breath or a loud hum on it, is taken for a breath. So are the surges of a deep rumble, whose noise can then read about 1 dB low.
-  - A breath that's longer or fainter, or is cut off by an end of the recording, is taken for room tone, and may be listed as a splice. One that's too loud to be quiet is taken for speech.
-- **A gated pause** has more digital silence than room tone. There, or throughout a recording if most of its pauses are gated, a stretch counts as room tone only if it lasts 300 ms. If none does, the noise is unknown. So a shorter stretch of real hiss is passed over, and a faint word that runs on for longer is measured as noise.
+  - A breath that's longer or fainter, or is cut off by an end of the recording, is taken for room tone, and may be listed as a splice. One of 1.2 s, or one that's cut off, adds 1 to 2 dB to the noise, and one of 2 s adds 7 dB. One that's too loud to be quiet, as at −40 dBFS, is taken for speech.
+- **A gated pause** has more digital silence than room tone. There, or throughout a recording if most of its pauses are gated, a stretch counts as room tone only if it lasts 300 ms. If none does, the noise is unknown. So a shorter stretch of real hiss is passed over, and a faint word that runs on for longer, such as 400 ms, is measured as noise.
 - **A click** is a mouth click or a spike.
 - **A mouth click** is a sound in a pause that lasts up to 20 ms, peaks above −60 dBFS, and is at least four times as high as anything else within 100 ms of it. It's one finding however it rings, and that covers its tall part, which is about as long as it stays over a quarter of its peak. If it's clipped or has a flat top, it's listed as that and not also as a click. The rule goes by height alone, so it has limits:
   - The samples can't tell a click beside a word from a consonant. So a click is missed if it's in a phrase, or within 100 ms of speech that's over a quarter as high, unless it's a spike.
   - So is one that's under four times as high as the hiss's peaks, or as a hum, a breath or another click within 100 ms. Two like clicks that are 20 to 100 ms apart hide each other, and a faint click that's missed is measured as noise.
   - Whatever fits in the same 20 ms is one sound. So a spike there is part of the one click, or of the clipping or the flat top.
-  - A loud click can fill three or four frames, and so be a phrase by itself. It stays one, but a phrase of up to 40 ms is searched as a pause is. A click that's less than 200 ms from a word may join that word's phrase in this way, and is then missed.
+  - A loud click can fill three or four frames, and so be a phrase by itself. It stays one, but a phrase of up to 40 ms is searched as a pause is. A click that's less than 200 ms from a word may join that word's phrase in this way, and is then missed, as a loud one of 19 ms is at 185 ms.
   - Any other sound that fits is listed too, such as a tap, or a scrap that a gate lets through. The recording has to have 20 ms of something else to compare it with.
-- **A spike** can be anywhere, even in a word, but has to be far shorter. It bends the wave at least four times as sharply as anything else from 1 to 20 ms away, so it has to die down within about 1 ms. It also has to bend it as much as a lone sample of 300 does, which is about −41 dBFS, and half as much again as any step between two samples there. So dense crackle can be missed. A spike of one sample is listed at just that sample, unless it's beside a mouth click in the same 20 ms.
+- **A spike** can be anywhere, even in a word, but has to be far shorter. It bends the wave at least four times as sharply as anything else from 1 to 20 ms away, so it has to die down within about 1 ms. It also has to bend it as much as a lone sample of 300 does, which is about −41 dBFS, and half as much again as any step between two samples there. So dense crackle can be missed, and become a phrase with no finding. A spike of one sample is listed at just that sample, unless it's beside a mouth click in the same 20 ms.
 - **A likely splice** is a step of 4 dB or more between two steady stretches of room tone, in their level or their treble. Each stretch is five readings of 25 ms, which may differ by half of the step. So a small step can be missed by chance, most of all at 8,000 Hz, and so can one within 200 ms of an end of the recording. If the step is under a phrase or a breath, the finding spans it. Its note gives the step in level, and says brighter or duller only if that's under 4 dB and over 2 dB from the treble's.
 - **A zero crossing** is where the wave changes sign or touches zero, or either end of the recording. Snapping can be turned off.
 
