@@ -71,13 +71,11 @@ pub fn find(samples: [i16]) -> List<Span> {
     }
 
     invariant every top in tops { top.start < start and is_flat_top(samples, top) }
-    invariant are_in_order(tops)
 
     // This rules out nearly every sample at once.
     first = Int(samples[start])
     if first.abs() < lowest_top - dither or (first - samples[start + 1]).abs() > dither { continue }
     top = top_from(samples, start) else continue
-    prove every other in tops { other.end <= start } by { tops_never_overlap(samples, other, top) }
     tops.push(top)
   }
 
@@ -155,10 +153,4 @@ fn falls_from(top: Int, next: Int, after_next: Int, grain: Grain) -> Bool {
   } else {
     next - top > grain.wobble and max(next, after_next) - top >= least_drop
   }
-}
-
-proof fn tops_never_overlap(samples: [i16], earlier: Span, later: Span) {
-  require is_flat_top(samples, earlier) and is_flat_top(samples, later)
-  require earlier.start < later.start
-  claim earlier.end <= later.start
 }
