@@ -111,15 +111,34 @@ pub fn sample_faults(recording: Recording, mouth: [MouthClick]) -> List<Finding>
   silent = runs.find(recording.samples, :at_zero)
   flattened = flat_tops.find(recording.samples)
 
-  // The corners of a flat top are sharp, but they're part of that one fault.
-  tops = clipped + flattened
   reach = samples_in(clicks.ring_ms, recording.rate)
-  spikes = clicks.find(recording).filter(click => not tops.any(top => top.is_near(click, reach)))
+  spikes = without_corners(clicks.find(recording), clipped, flattened, reach)
 
   findings_at(clipped, :clipping, "Stuck at full scale")
     + findings_at(silent, :silence, "Every sample is exactly zero")
     + findings_at(flattened, :flat_top, "Cut flat below full scale")
     + click_findings(spikes, mouth, clipped, flattened, reach)
+}
+
+// The corners of a flat top are sharp, but they're part of that one fault.
+fn without_corners(spikes: [Span], clipped: [Span], flattened: [Span], reach: Size) -> List<Span> {
+  proved require are_in_order(clipped) and are_in_order(flattened)
+  claim every spike: Span {
+    result.has(spike) == (spikes.has(spike) and not is_corner(spike, clipped, flattened, reach))
+  }
+
+  var kept = List<Span>()
+  for spike in spikes {
+    around = Span(max(0, spike.start - reach), spike.end + reach)
+    if not is_cut(around, clipped, flattened) { kept.push(spike) }
+  }
+
+  kept
+}
+
+spec fn is_corner(spike: Span, clipped: [Span], flattened: [Span], reach: Size) -> Bool {
+  (any top in clipped { top.is_near(spike, reach) })
+    or any top in flattened { top.is_near(spike, reach) }
 }
 
 // A mouth click is one finding, together with any spikes in its zone.
