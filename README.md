@@ -1,6 +1,6 @@
 # Narration Waveform Checker
 
-A page for apprentice audio editors who are learning to spot faults by eye. It divides a recording into phrases and pauses, measures its background noise, and lists its clipping, flat tops, clicks, likely splices and digital silence. The waveform zooms from a whole chapter down to single samples. There's no server, and nothing is uploaded or saved.
+A page for apprentice audio editors who are learning to spot faults by eye. It divides a recording into phrases and pauses, measures its background noise, and lists its clipping, flat tops, clicks, likely splices and digital silence. Then it says whether the chapter is ready to send. The waveform zooms from a whole chapter down to single samples. There's no server, nothing is uploaded, and only the publisher's limits are saved.
 
 It's written in Stet, whose pages are experimental. It has only been tried in Chromium.
 
@@ -15,6 +15,29 @@ It's written in Stet, whose pages are experimental. It has only been tried in Ch
 - **Look around.** The wheel or a pinch zooms, the overview scrolls, and Height magnifies the hiss. The bottom lane shows the level down to −100 dBFS, and marks the room tone. Drag to select and read the level, double-click or press Enter to select a whole phrase, click to read one sample, and press Play to hear it. Keys lists the shortcuts.
 - **Practice** makes a new take of 1, 3 or 10 minutes with its findings hidden. Mark what you see, and then get a score. A mark counts if it's of the right kind and within a quarter of a second. The page asks before a reload or another recording would lose unchecked marks.
 - **Check your own audio.** Paste samples, or open or drop a WAV file of up to 320 MB.
+
+## Ready to send
+
+The verdict is under the summary, and its eight lines are under the editor. It's "Ready to send" when all eight pass. Otherwise it's "Not ready", and counts the lines that fail or are Unknown. For a file with several channels, it says that only the first was checked.
+
+| Line | Default limit | It's Unknown if |
+|-|-|-|
+| RMS of the whole recording | −23 to −18 dBFS | every sample is zero |
+| Peak | at most −3 dBFS | every sample is zero |
+| Background noise | at most −60 dBFS | the summary says so |
+| Head, before the first speech | 0.5 to 1 s | there's no speech |
+| Tail, after the last speech | 1 to 5 s | there's no speech |
+| Longest gap between speech | at most 3 s | there's no speech |
+| DC offset | no notice | |
+| Open findings | none | |
+
+- **Figures** are rounded to 0.1 dB or 0.01 s, with halves going away from zero, and are judged as shown. One that's on its limit passes.
+- **Speech** is any phrase longer than 40 ms, so a click can't end the head or split a gap. With one such phrase, the longest gap is 0. Each gap that's too long as shown is listed. Picking one, or the head or the tail, selects it and flies there. Picking the peak flies to the first sample that's as high as any.
+- **The gain** is advised if the RMS, peak or noise fails. It's the smallest, up or down in steps of 0.1 dB, that brings all three figures as shown within their limits. If none does, the page names whichever of the peak and the noise can't pass while the RMS does. Unknown noise is left out of this. The samples never change.
+- **A finding** starts open, and can be accepted as harmless or reopened, by a button or a key. So can all that start in the selection, at once. It stays in the list and on the waveform, marked. A flag that stands for several findings is marked only if they're all accepted. Another recording starts afresh, and the page asks before that or a reload would lose accepted findings.
+- **Limits** can be changed: levels from −100 to 0 in steps of 0.1, and times from 0 to 60 in steps of 0.01. A change counts at Enter, or on leaving its field. Anything else, or a lower limit above its upper, is refused with the reason, and the old limit stands. Limits outlast a reload and are shared by the browser's tabs, and Reset restores the defaults. So do saved limits that can't be read.
+- **Exports.** The text begins with the verdict, its lines and any gain advice, and can be copied even with no findings. There and in the Audacity labels, an accepted finding ends with " (accepted)". The spreadsheet's last column, "status", is "open" or "accepted".
+- **In practice,** all of this is hidden until the marks are checked, and never changes a score.
 
 ## The rules, and how they're checked
 
