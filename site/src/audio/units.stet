@@ -2,6 +2,20 @@
 import ./recording { Rate }
 import ./span { Span }
 
+// A level and a length of time, as exactly as the page shows them.
+pub type Decibels = Decimal(1)
+pub type Seconds = Decimal(2)
+
+pub fn in_decibels(level_db: F64) -> Decibels {
+  Decibels.read(level_db.to_fixed(1)) else panic("a sound's level is finite")
+}
+
+pub fn in_seconds(size: Size, rate: Rate) -> Seconds {
+  claim -rate < 2 * (result.units * rate - 100 * size) <= rate
+
+  Seconds.units(size / rate * 100 + (size % rate * 200 + rate) / (2 * rate))
+}
+
 // The time at which a sample starts, as in "1:02.345". It's cut short and not rounded, so that a
 // time never points past its sample.
 pub fn timecode(at: Int, rate: Int, places: Int = 3) -> Text {
@@ -26,9 +40,10 @@ pub fn samples(span: Span) -> Text {
 
 pub fn level(level_db: F64?) -> Text {
   known = level_db else return "silent"
-  digits = known.abs().to_fixed(1)
-  if digits == "0.0" { "0.0 dBFS" } else { "−{digits} dBFS" }
+  dbfs(in_decibels(known))
 }
+
+pub fn dbfs(shown: Decibels) -> Text { "{shown} dBFS".replace("-", "−") }
 
 pub fn signed(value: Int) -> Text {
   "{if value < 0 { "−" } else { "+" }}{value.abs().with_commas()}"
@@ -44,3 +59,5 @@ expect [3, 800, 7999, 20_000].map(size => length(size, 8000))
 
 expect length(8000 * 627, 8000) == "10 min 27 s"
 expect [level(-6.02), level(-0.0003), level(none)] == ["−6.0 dBFS", "0.0 dBFS", "silent"]
+expect [8039, 8040].map(size => in_seconds(size, 8000)) == [1.00, 1.01]
+expect [-21.749, -21.75].map(level_db => in_decibels(level_db)) == [-21.7, -21.8]

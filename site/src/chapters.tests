@@ -1,0 +1,34 @@
+// The takes that the verdict is tried on. They're at 44,100 Hz, over hiss at -65 dBFS.
+import ./audio/measure { amplitude }
+import ./ticks { Take, Tick }
+
+// A second of tone at each of some times.
+fn spoken(seconds: Size, starts: [Size], tone_db: F64, hiss_db: F64 = -65.0) -> Take {
+  var made = Take.of_hiss(seconds, 44_100, hiss_db, 1)
+  for start in starts { made.add_tone(start, start + 1, peak_of(tone_db)) }
+
+  made
+}
+
+fn peak_of(tone_db: F64) -> F64 { amplitude(tone_db) * F64(2).sqrt() }
+
+pub fn good_take(tone_db: F64 = -18.0) -> Take { spoken(7, [1, 3, 5], tone_db) }
+pub fn hissless_take() -> Take { spoken(7, [1, 3, 5], -18.0, hiss_db: -400.0) }
+pub fn hiss_alone() -> Take { spoken(7, [], -18.0) }
+
+// One click is in its head, and the other is halfway through a gap of 4 s.
+pub fn gappy_take() -> Take {
+  var made = spoken(10, [1, 3, 8], -17.0)
+  for time in [0.305, 6.005] {
+    made.add_tick(time, Tick { height: 8000.0, decay: 1e9, pitch: 1000.0, length: 0.019 })
+  }
+
+  made
+}
+
+// The middle phrase has 400 clipped runs.
+pub fn clipped_take() -> Take {
+  var made = good_take()
+  made.add_tone(3, 4, 40_000.0 - peak_of(-18.0))
+  made
+}
