@@ -53,6 +53,8 @@ h2 { font-family: var(--font-heading); }
 
 .bench { display: grid; grid-template-columns: minmax(0, 1fr) 23.5rem; gap: 2.5rem 1.5rem; }
 .desk { display: grid; grid-template-columns: minmax(0, 1fr); gap: 0.875rem; align-content: start; }
+/* The waveform makes room for the verdict, so that the editor still fits the window. */
+.desk:has(.verdict) { --verdict-height: 3.5rem; }
 
 @media (width < 66rem) { .bench { grid-template-columns: minmax(0, 1fr); gap: 1.5rem; } }
 @media (width < 30rem) {

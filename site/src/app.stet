@@ -4,7 +4,10 @@ import widgets/toasts
 import widgets/tooltips
 import ./state/commands
 import ./state/opening
+import ./state/readiness
 import ./state/session
+import ./views/banner { Banner }
+import ./views/checklist { Checklist }
 import ./views/editor { Editor }
 import ./views/guide { Guide }
 import ./views/masthead { Masthead }
@@ -18,9 +21,11 @@ view Page() {
       <main class="bench">
         <div class="desk">
           <Summary/>
+          if readiness.current is some(verdict) { <Banner verdict={verdict}/> }
           <Editor/>
         </div>
         <Panel key={session.times_opened}/>
+        if readiness.current is some(verdict) { <Checklist verdict={verdict}/> }
         <Guide/>
       </main>
     </uploads.DropZone>

@@ -1,5 +1,6 @@
 // Steps that the page tests share.
 import test_tabs { BrowserTab, css, open_tab, wait }
+import ./files/wav
 import ./signals { faulty_take }
 
 pub fn paste_samples(tab: BrowserTab, samples: [i16], rate: Int = 8000) {
@@ -51,3 +52,24 @@ pub fn mark(tab: BrowserTab, seconds: F64, kind: Str) {
   tab.pointer_up()
   tab.click("Mark as {kind}")
 }
+
+// Drops a 44,100 Hz file on the page, which is quicker than pasting it.
+pub fn drop_take(tab: BrowserTab, samples: [i16]) {
+  var body = List<u8>()
+  for sample in samples { body.put_le16(u16.wrap(sample)) }
+
+  tab.add_file("take.wav", "audio/wav", wav.file_of(body, rate: 44_100))
+  tab.drop_files(css(".stage"), ["take.wav"])
+  wait(1s)
+}
+
+// The page with such a take, where a flight is over at once.
+pub fn open_take(samples: [i16]) -> BrowserTab {
+  tab = open_tab("/")
+  tab.set_reduced_motion(true)
+  drop_take(tab, samples)
+  tab
+}
+
+pub fn verdict_shown(tab: BrowserTab) -> List<Text> { tab.texts(css(".verdict p")) }
+pub fn lines_shown(tab: BrowserTab) -> List<Text> { tab.texts(css(".lines tr:has(.badge)")) }

@@ -1,18 +1,19 @@
-// An 8,000 Hz file, with a chunk of odd size before its samples.
+// A file with a chunk of odd size before its samples.
 pub fn file_of(
   body: [u8],
   tag: u16 = 1,
   bits: u16 = 16,
   channels: u16 = 1,
   padding: u16 = 0,
+  rate: u32 = 8000,
 ) -> List<u8> {
   frame = channels * (bits / 8 + padding)
   var file = concat(["RIFF....WAVEfmt "])
   file.put_le32(16)
   file.put_le16(tag)
   file.put_le16(channels)
-  file.put_le32(8000)
-  file.put_le32(8000 * u32(frame))
+  file.put_le32(rate)
+  file.put_le32(rate * u32(frame))
   file.put_le16(frame)
   file.put_le16(bits)
   file.extend("LIST")

@@ -9,7 +9,7 @@ path { fill: none; vector-effect: non-scaling-stroke; stroke-linejoin: round; }
   font: 0.6875rem/1.2 var(--digits); color: var(--faint);
 }
 
-.waveform { height: clamp(11rem, 88dvh - 25.5rem, 30rem); }
+.waveform { height: clamp(11rem, 88dvh - 25.5rem - var(--verdict-height, 0rem), 30rem); }
 .grid { stroke: var(--rule); }
 .full-scale { stroke: var(--clipping); stroke-dasharray: 3 5; opacity: 0.55; }
 .outline { fill: var(--wave); stroke: var(--wave); }

@@ -1,0 +1,42 @@
+// The verdict in words, for the page and for the copied text.
+import ../audio/units
+import ./verdict { Line, Verdict }
+
+pub fn tally(verdict: Verdict) -> Text {
+  if verdict.is_ready() { return "All {Line.all.size} lines pass." }
+  lines = verdict.not_passing()
+  verb = if lines.size == 1 { "doesn’t" } else { "don’t" }
+  "{lines.size} of {Line.all.size} lines {verb} pass: {lines.map(line => Text(line.label)).join(", ")}."
+}
+
+pub fn figure(verdict: Verdict, line: Line) -> Text { known_figure(verdict, line) else "Unknown" }
+
+fn known_figure(verdict: Verdict, line: Line) -> Text? {
+  figures = verdict.figures
+  match line {
+    :rms => units.dbfs(try figures.rms)
+    :peak => units.dbfs(try figures.peak)
+    :noise => units.dbfs(try figures.noise)
+    :head => "{(try figures.lulls).head.length} s"
+    :tail => "{(try figures.lulls).tail.length} s"
+    :gap => "{(try figures.lulls).longest_gap()} s"
+    :offset => if figures.offset is some(mean) { units.signed(mean) } else { "No notice" }
+    :findings => verdict.open_findings.with_commas()
+  }
+}
+
+pub fn limit(verdict: Verdict, line: Line) -> Text {
+  limits = verdict.limits
+  match line {
+    :rms => "{plain("{limits.rms_low}")} to {plain("{limits.rms_high}")} dBFS"
+    :peak => "at most {plain("{limits.peak}")} dBFS"
+    :noise => "at most {plain("{limits.noise}")} dBFS"
+    :head => "{plain("{limits.head_low}")} to {plain("{limits.head_high}")} s"
+    :tail => "{plain("{limits.tail_low}")} to {plain("{limits.tail_high}")} s"
+    :gap => "at most {plain("{limits.gap}")} s"
+    :offset => "no notice"
+    :findings => "none"
+  }
+}
+
+fn plain(number: Str) -> Text { number.without_trailing_zeros().replace("-", "−") }

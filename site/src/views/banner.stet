@@ -1,0 +1,12 @@
+// The verdict, under the summary.
+import ../sending/verdict { Verdict }
+import ../sending/wording
+
+pub view Banner(verdict: Verdict) {
+  <div class="verdict" class.ready={verdict.is_ready()}>
+    <div role="status">
+      <p><strong>{verdict.headline()}</strong>" {wording.tally(verdict)}"</p>
+    </div>
+    <button class="small" on.click={Window.scroll_into_view("checklist")}>"See the lines"</button>
+  </div>
+}

@@ -1,0 +1,49 @@
+// The verdict's eight lines.
+import fields
+import extra/data_table
+import ../sending/verdict { Line, Outcome, Verdict }
+import ../sending/wording
+
+pub data Row { line: Line, figure: Text, limit: Text, outcome: Outcome }
+pub Row is fields.Fields
+
+table tone_of(outcome: Outcome) -> Literal {
+  :passed  => "success"
+  :failed  => "danger"
+  :unknown => "warning"
+}
+
+pub view Checklist(verdict: Verdict) {
+  <section id="checklist" class="checklist">
+    <h2>"Before it’s sent"</h2>
+    <Lines verdict={verdict}/>
+  </section>
+}
+
+view Lines(verdict: Verdict) {
+  live rows = Line.all.map(line => Row {
+    line,
+    figure: wording.figure(verdict, line),
+    limit: wording.limit(verdict, line),
+    outcome: verdict.outcome(line),
+  })
+
+  live columns = [
+    data_table.column("line", "Line", sortable: false, cell_class: "wrap"),
+    data_table.column("figure", "Figure", sortable: false),
+    data_table.column("limit", "Limit", sortable: false, cell_class: "wrap"),
+    data_table.column("outcome", "Result", sortable: false),
+  ]
+  live table = data_table.table(@rows, row => "{row.line.name}", @columns)
+
+  <data_table.Table table={@table} label="Lines" class="lines" cards={false}>
+    view cell(row, field) {
+      match field {
+        "line" => "{row.line.label}"
+        "figure" => <span class="digits">{row.figure}</span>
+        "limit" => <span class="muted">{row.limit}</span>
+        else => <span class="badge {tone_of(row.outcome)}">{row.outcome.label}</span>
+      }
+    }
+  </data_table.Table>
+}
