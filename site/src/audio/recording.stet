@@ -51,6 +51,18 @@ pub fn Recording.measure(self, span: Span) -> Measure {
   total
 }
 
+// The first sample that's as far from zero as any.
+pub fn Recording.peak_at(self) -> Size {
+  claim result < @samples.size
+  claim every sample in @samples { Int(sample).abs() <= Int(@samples[result]).abs() }
+
+  peak = @measure(@whole()).peak()
+  from = block_size * (@blocks.find_where(block => block.peak() == peak) else @blocks.size)
+  from
+    + (@samples[from..].find_where(sample => Int(sample).abs() == peak)
+      else panic("the peak is a sample"))
+}
+
 // Some converters stop at -32,767 and others at -32,768, so both count.
 pub fn is_full_scale(sample: i16) -> Bool { sample >= 32_767 or sample <= -32_767 }
 

@@ -21,3 +21,11 @@ test "a span over several blocks of the index counts only its own samples" {
   expect recording.measure(Span(100, 901))
     == Measure { count: 801, sum: 400_500, energy: 243_076_800, low: 100, high: 900 }
 }
+
+test "the peak is found in any block or after the last, and on either side of zero" {
+  var samples = List.filled(300, i16(7))
+  at = each(0, 127, 128, 255, 256, 298)
+  samples[at] = each(i16(900), i16(-900), i16(-32_768))
+  samples[299] = 900
+  expect Recording(8000, samples).peak_at() == at
+}

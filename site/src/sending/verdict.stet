@@ -1,6 +1,7 @@
 // Judges a recording's figures by the publisher's limits.
 import ./figures { Figures }
 import ./limits { Limits }
+import ./speech { Lull }
 
 pub table Line | label: Str {
   rms          | "RMS"
@@ -67,6 +68,16 @@ fn Verdict.passes(self, line: Line) -> Bool? {
     :offset => @figures.offset is none
     :findings => @open_findings == 0
   }
+}
+
+pub fn Verdict.long_gaps(self) -> List<Lull> {
+  claim result.is_empty() == (@outcome(:gap) != :failed)
+  claim if @figures.lulls is some(lulls) {
+    result == lulls.gaps.filter(gap => gap.length > @limits.gap)
+  }
+
+  found = @figures.lulls else return []
+  found.gaps.filter(gap => gap.length > @limits.gap)
 }
 
 pub fn Verdict.not_passing(self) -> List<Line> {

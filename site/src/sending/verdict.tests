@@ -1,6 +1,6 @@
 import ../audio/units { Seconds }
 import ../chapters { hiss_alone, hissless_take }
-import ./speech { Lull, Lulls }
+import ./speech { Lulls }
 import ./wording
 
 fn lasting(length: Seconds) -> Lull { Lull { start: 0, end: 0, length } }
@@ -72,4 +72,9 @@ test "hiss alone fails on its RMS, and its three times are unknown" {
   expect Line.all.map(line => verdict.outcome(line))
     == [:failed, :passed, :passed, :unknown, :unknown, :unknown, :passed, :passed]
   expect wording.figure(verdict, :rms) == "−65.0 dBFS"
+}
+
+test "a gap is listed only if it's too long as it's shown" {
+  expect judged(Figures { ..fine, lulls: timed(1, 3, 2) }).long_gaps() == []
+  expect judged(Figures { ..fine, lulls: timed(1, 3.01, 2) }).long_gaps() == [lasting(3.01)]
 }

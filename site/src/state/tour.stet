@@ -2,6 +2,7 @@
 import ../audio/recording { samples_in }
 import ../audio/span { Span }
 import ../checks/finding { Finding, Kind }
+import ../sending/speech { Lull }
 import ./camera
 import ./practice
 import ./selection
@@ -45,6 +46,19 @@ pub fn look_at(span: Span, kind: Kind) {
   reach = samples_in(10, session.rate)
   @place = @findings.find_where(found => found.kind == kind and found.span.is_near(span, reach))
   if @place is some(index) { visit(index) } else { frame(span, kind) }
+}
+
+pub fn look_at_peak() {
+  at = session.checked.recording.peak_at()
+  frame(Span(at, at + 1), :clipping)
+  selection.choose(:sample(at))
+}
+
+// An empty head or tail is shown by the cursor, in the second that's beside it.
+pub fn look_at_lull(lull: Lull) {
+  selection.choose(:range(lull.start, lull.end))
+  at = min(lull.start, session.whole.last())
+  camera.glide_to(Span.between(lull.start, lull.end) else Span(at, at + 1), least: session.rate)
 }
 
 fn frame(span: Span, kind: Kind) {

@@ -1,8 +1,11 @@
 // The verdict's eight lines.
 import fields
 import extra/data_table
+import ../sending/figures { Figures }
 import ../sending/verdict { Line, Outcome, Verdict }
 import ../sending/wording
+import ../state/tour
+import ./gaps { GapList }
 
 pub data Row { line: Line, figure: Text, limit: Text, outcome: Outcome }
 pub Row is fields.Fields
@@ -17,6 +20,7 @@ pub view Checklist(verdict: Verdict) {
   <section id="checklist" class="checklist">
     <h2>"Before it’s sent"</h2>
     <Lines verdict={verdict}/>
+    if verdict.outcome(:gap) == :failed { <GapList gaps={verdict.long_gaps()}/> }
   </section>
 }
 
@@ -39,11 +43,28 @@ view Lines(verdict: Verdict) {
   <data_table.Table table={@table} label="Lines" class="lines" cards={false}>
     view cell(row, field) {
       match field {
-        "line" => "{row.line.label}"
+        "line" => <Name line={row.line} figures={verdict.figures}/>
         "figure" => <span class="digits">{row.figure}</span>
         "limit" => <span class="muted">{row.limit}</span>
         else => <span class="badge {tone_of(row.outcome)}">{row.outcome.label}</span>
       }
     }
   </data_table.Table>
+}
+
+// A line that's about one place in the recording is a way to get there.
+view Name(line: Line, figures: Figures) {
+  if line == :peak and figures.peak is not none {
+    <Link line={line} on.click={tour.look_at_peak()}/>
+  } else if line == :head and figures.lulls is some(lulls) {
+    <Link line={line} on.click={tour.look_at_lull(lulls.head)}/>
+  } else if line == :tail and figures.lulls is some(lulls) {
+    <Link line={line} on.click={tour.look_at_lull(lulls.tail)}/>
+  } else {
+    "{line.label}"
+  }
+}
+
+view Link(line: Line, ...button) {
+  <button class="link row-link" aria-label="Go to the {line.name}" ...>{line.label}</button>
 }

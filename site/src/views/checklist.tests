@@ -1,7 +1,7 @@
-import test_tabs { css, open_tab }
-import ../chapters { good_take }
-import ../signals { shifted, zeros }
-import ../steps { drop_take, lines_shown, open_take, verdict_shown }
+import test_tabs { css }
+import ../chapters { gappy_take, good_take }
+import ../signals { shifted, tone, zeros }
+import ../steps { drop_take, figures, in_view, lines_shown, open_take, readout, verdict_shown }
 
 with test_tabs
 
@@ -31,6 +31,44 @@ test "a recording of zeros has six unknown lines, which fit a phone" {
   expect verdict_shown(tab)[0].starts_with("Not ready 7 of 8 lines don’t pass: RMS, Peak,")
   expect lines_shown(tab)[0] == "RMS Unknown −23 to −18 dBFS Unknown"
   expect tab.texts(css(".lines .badge")) == List<Text>.filled(6, "Unknown") + ["Pass", "Fail"]
+  expect tab.count(css(".lines button, .gaps")) == 0
   tab.resize(360, 740)
   expect not tab.overflows_horizontally(css(".lines"))
+}
+
+test "a gap that a click splits is listed whole, and it, the head and the tail can be flown to" {
+  set_time_limit(120s)
+  tab = open_take(gappy_take().samples())
+  expect figures(tab)[1].starts_with("Phrases 5 ") and figures(tab)[2].ends_with("longest 2.00 s")
+  expect tab.texts(css(".entry strong")) == ["Click", "Click"]
+  expect verdict_shown(tab) == ["Not ready 2 of 8 lines don’t pass: Longest gap, Open findings."]
+  expect lines_shown(tab)[3..] == [
+    "Head 1.00 s 0.5 to 1 s Pass",
+    "Tail 1.00 s 1 to 5 s Pass",
+    "Longest gap 4.00 s at most 3 s Fail",
+    "DC offset No notice no notice Pass",
+    "Open findings 2 none Fail",
+  ]
+  expect tab.texts(css(".gaps tr:has(.row-link)")) == ["0:04.000 4.00 s"]
+
+  tab.click("Gap at 0:04.000")
+  expect in_view(tab) == "0:03.000 to 0:09.000" and readout(tab).contains("Length 4.00 s")
+  tab.click("Go to the head")
+  expect in_view(tab) == "0:00.000 to 0:01.500"
+  tab.click("Go to the tail")
+  expect in_view(tab) == "0:08.500 to 0:10.000"
+}
+
+test "the peak can be flown to, and so can a head or a tail that's empty" {
+  set_time_limit(120s)
+  var samples = tone(11_025)
+  samples[44_110] = -9000
+  tab = open_take(samples)
+  tab.click("Go to the peak")
+  expect in_view(tab) == "0:00.998 to 0:01.001"
+  expect readout(tab).contains("Sample 44,110, Value −9,000")
+  tab.click("Go to the head")
+  expect in_view(tab) == "0:00.000 to 0:01.000" and readout(tab).contains("Sample 0,")
+  tab.click("Go to the tail")
+  expect in_view(tab) == "0:01.000 to 0:02.000" and readout(tab).contains("Sample 88,199,")
 }
