@@ -1,5 +1,6 @@
 // The verdict in words, for the page and for the copied text.
 import ../audio/units
+import ./gain
 import ./verdict { Line, Verdict }
 
 pub fn tally(verdict: Verdict) -> Text {
@@ -7,6 +8,20 @@ pub fn tally(verdict: Verdict) -> Text {
   lines = verdict.not_passing()
   verb = if lines.size == 1 { "doesn’t" } else { "don’t" }
   "{lines.size} of {Line.all.size} lines {verb} pass: {lines.map(line => Text(line.label)).join(", ")}."
+}
+
+pub fn gain_advice(verdict: Verdict) -> Text? {
+  match try gain.advice(verdict) {
+    :apply(change) => {
+      amount = "{if change < 0 { "−" } else { "+" }}{change.abs()}"
+      helped = if verdict.figures.noise is none { "RMS and peak" } else { "RMS, peak and noise" }
+      "Apply a gain of {amount} dB to bring the {helped} within their limits."
+    }
+    :no_gain_helps(blockers) => {
+      names = blockers.map(line => "the {line.name}").join(" and ")
+      "No gain helps: {names} can’t pass while the RMS does."
+    }
+  }
 }
 
 pub fn figure(verdict: Verdict, line: Line) -> Text { known_figure(verdict, line) else "Unknown" }

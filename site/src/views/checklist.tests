@@ -72,3 +72,11 @@ test "the peak can be flown to, and so can a head or a tail that's empty" {
   tab.click("Go to the tail")
   expect in_view(tab) == "0:01.000 to 0:02.000" and readout(tab).contains("Sample 88,199,")
 }
+
+test "a take that's too soft is told its gain" {
+  set_time_limit(120s)
+  expect verdict_shown(open_take(good_take(tone_db: -20.0).samples())) == [
+    "Not ready 1 of 8 lines doesn’t pass: RMS.",
+    "Apply a gain of +0.7 dB to bring the RMS, peak and noise within their limits.",
+  ]
+}
