@@ -4,6 +4,7 @@ import widgets/shortcuts
 import ../picture/shapes
 import ./camera
 import ./playback
+import ./review
 import ./selection
 import ./tour
 
@@ -17,6 +18,8 @@ pub table Command  | label: Str               | keys: Str {
   snap             | "Snap to zero crossings" | "s"
   next_finding     | "Next finding"           | "n"
   previous_finding | "Previous finding"       | "p"
+  accept           | "Accept the finding"     | "a"
+  reopen           | "Reopen the finding"     | "r"
   pan_back         | "Scroll back"            | ","
   pan_on           | "Scroll forward"         | "."
   magnify          | "Change the height"      | "h"
@@ -37,6 +40,7 @@ pub fn can_run(command: Command) -> Bool {
     :show_all => camera.can_zoom_out or camera.gain > 1
     :show_selection => selection.selected is not none
     :next_finding | :previous_finding => not tour.findings.is_empty()
+    :accept | :reopen => tour.current is not none
     :play | :deselect | :snap | :magnify => true
   }
 }
@@ -50,6 +54,8 @@ pub fn run(command: Command) {
     :deselect => selection.choose(:nothing)
     :next_finding => tour.step(1)
     :previous_finding => tour.step(-1)
+    :accept => if tour.place is some(index) { review.set(index, :accepted) }
+    :reopen => if tour.place is some(index) { review.set(index, :open) }
     :snap => selection.toggle_snapping()
     :show_all => camera.show_all()
     :pan_back => camera.pan(-0.5)

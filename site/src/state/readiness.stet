@@ -3,6 +3,7 @@ import ../sending/figures { Figures }
 import ../sending/limits { Limits }
 import ../sending/verdict { Verdict }
 import ./practice
+import ./review
 import ./session
 
 // These take a pass over the recording, so they're kept apart from what the user can change.
@@ -12,5 +13,5 @@ live measured = Figures.of(session.checked)
 pub live current: Verdict? = if practice.is_hunting {
   none
 } else {
-  Verdict { figures: @measured, limits: Limits {}, open_findings: session.checked.findings.size }
+  Verdict { figures: @measured, limits: Limits {}, open_findings: review.open_count }
 }

@@ -6,6 +6,7 @@ import ../studio/narration { Fault, Order }
 import ./camera
 import ./playback
 import ./practice
+import ./review
 import ./selection
 import ./tour
 
@@ -28,10 +29,12 @@ pub action open(source: Source) {
   restart if running
 
   prepared = await worker.run(() => prepare(source)) else prepare(source)
+  if not await review.may_leave() { return }
   if not await practice.begin(prepared.hidden_faults) { return }
   playback.stop()
   selection.choose(:nothing)
   tour.reset()
+  review.reset()
   @title = prepared.title
   @checked = Frozen.of(prepared.checked)
   @times_opened += 1

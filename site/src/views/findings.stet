@@ -3,6 +3,7 @@ import fields
 import extra/data_table
 import ../audio/units
 import ../checks/finding { Kind }
+import ../state/review
 import ../state/session
 import ../state/tour
 import ./markers { Emblem }
@@ -45,17 +46,28 @@ pub view FindingList() {
     empty="No faults were found."
   >
     view cell(row, field) {
+      (time, status) = (units.timecode(row.start, session.rate), review.marked.at(row.index))
       if field == "start" {
-        <span class="digits">{units.timecode(row.start, session.rate)}</span>
+        <div class="when">
+          <span class="digits">{time}</span>
+          <button
+            class="small"
+            aria-label="{status.opposite().verb} {row.kind.label} at {time}"
+            on.click={review.set(row.index, status.opposite())}
+          >
+            {status.opposite().verb}
+          </button>
+        </div>
       } else {
         <button
           class="plain row-link entry"
           aria-current={tour.place == row.index}
           on.click={tour.visit(row.index)}
         >
-          <Emblem kind={row.kind}/>
+          <Emblem kind={row.kind} status={status}/>
           <div>
             <strong>{row.kind.label}</strong>
+            if status == :accepted { " " <span class="badge success">"Accepted"</span> }
             <div class="muted">{row.note}</div>
             <div class="muted">{row.extent}</div>
           </div>

@@ -8,11 +8,11 @@ with test_tabs
 test "the findings are a timed list, with each one's first and last sample" {
   tab = open_faulty_take()
   expect tab.texts(css(".listing tr:has(.entry)")) == [
-    "0:00.751 Clipping Stuck at full scale Samples 6,009–6,011",
-    "0:01.750 Click Far sharper than the sound around it Sample 14,000",
-    "0:02.000 Likely splice Hiss rises by 10 dB Sample 16,000",
-    "0:02.751 Flat top Cut flat below full scale Samples 22,008–22,012",
-    "0:04.400 Digital silence Every sample is exactly zero Samples 35,200–36,799",
+    "0:00.751 Accept Clipping Stuck at full scale Samples 6,009–6,011",
+    "0:01.750 Accept Click Far sharper than the sound around it Sample 14,000",
+    "0:02.000 Accept Likely splice Hiss rises by 10 dB Sample 16,000",
+    "0:02.751 Accept Flat top Cut flat below full scale Samples 22,008–22,012",
+    "0:04.400 Accept Digital silence Every sample is exactly zero Samples 35,200–36,799",
   ]
   expect (tab.attribute("Digital silence at 0:04.400", "style") else "").contains("90%")
 }
@@ -22,7 +22,7 @@ test "a mouth click is listed and shown whole, isn't in the noise, and is in the
   tab = open_tab("/")
   paste_samples(tab, tone(500) + buzz(500, 30) + tone(10, peak: 500.0) + buzz(490, 30) + tone(500))
   expect tab.texts(css(".listing tr:has(.entry)"))
-    == ["0:01.000 Click Far higher than the pause around it Samples 8,002–8,078"]
+    == ["0:01.000 Accept Click Far higher than the pause around it Samples 8,002–8,078"]
   expect figures(tab)[4].contains("−60.8 dBFS")
   tab.press("n")
   wait(1s)

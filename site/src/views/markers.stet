@@ -3,7 +3,9 @@ import icons { Icon }
 import ../audio/units
 import ../checks/finding { Kind }
 import ../picture/flags
+import ../sending/statuses { Status }
 import ../state/camera
+import ../state/review
 import ../state/session
 import ../state/tour
 
@@ -15,25 +17,30 @@ table icon_of(kind: Kind) -> icons.Drawing {
   :silence  => icons.volume_x
 }
 
-// Each kind has its own icon as well as its own color.
-pub view Emblem(kind: Kind) {
-  <span class="emblem kind-{kind.name}"><Icon name={icon_of(kind)}/></span>
+// Each kind has its own icon as well as its own color. An accepted finding has a tick in their
+// place.
+pub view Emblem(kind: Kind, status: Status = :open) {
+  <span class="emblem kind-{kind.name}" class.accepted={status == :accepted}>
+    <Icon name={if status == :accepted { icons.check } else { icon_of(kind) }}/>
+  </span>
 }
 
 pub view Flags() {
   <div class="flags">
-    for flag in flags.place(tour.findings, camera.shown) {
+    for flag in flags.place(tour.findings, review.marked, camera.shown) {
       found = tour.findings.get(flag.index) else continue
-      name = "{flag.kind.label} at {units.timecode(found.span.start, session.rate)}"
+      name =
+        "{flag.kind.label} at {units.timecode(found.span.start, session.rate)}{flag.status.suffix}"
       <button
         class="plain flag"
+        class.accepted={flag.status == :accepted}
         tabindex="-1"
         style.left="{(100.0 * flag.across).round_to(2)}%"
         aria-label={name}
         data-tip={name}
         on.click={tour.visit(flag.index)}
       >
-        <Emblem kind={flag.kind}/>
+        <Emblem kind={flag.kind} status={flag.status}/>
       </button>
     }
   </div>
@@ -41,7 +48,11 @@ pub view Flags() {
 
 // A tick on the overview for each finding.
 pub view Ticks() {
-  for flag in flags.place(tour.findings, session.whole) {
-    <span class="tick kind-{flag.kind.name}" style.left="{100.0 * flag.across}%"></span>
+  for flag in flags.place(tour.findings, review.marked, session.whole) {
+    <span
+      class="tick kind-{flag.kind.name}"
+      class.accepted={flag.status == :accepted}
+      style.left="{100.0 * flag.across}%"
+    ></span>
   }
 }

@@ -11,3 +11,4 @@ strong { color: var(--foreground); }
   content: ""; display: inline-block; width: 0.6rem; height: 0.6rem; margin-right: 0.4rem;
   border-radius: 2px; background: var(--room-tone);
 }
+.advice { flex: 1 1 16rem; }

@@ -2,6 +2,7 @@
 import ../audio/span { Span }
 import ../audio/units
 import ../state/camera
+import ../state/review
 import ../state/selection
 import ../state/session
 import ../state/tour
@@ -31,8 +32,14 @@ pub view Readout() {
           {units.level(session.checked.recording.measure(Span(at, at + 1)).peak_db())}
         </Entry>
       </dl>
-    } else if tour.current is some(found) and camera.can_zoom_out {
-      <p><strong>"{found.kind.label}. "</strong>{guide.how_to_spot(found.kind)}</p>
+    } else if tour.current is some(found) and tour.place is some(index) and camera.can_zoom_out {
+      status = review.marked.at(index)
+      <p class="advice">
+        <strong>"{found.kind.label}{status.suffix}. "</strong>{guide.how_to_spot(found.kind)}
+      </p>
+      <button class="small" on.click={review.set(index, status.opposite())}>
+        "{status.opposite().verb} this finding"
+      </button>
     } else {
       <p>"Scroll or pinch to zoom. Drag to select, or double-click a phrase or a pause."</p>
       <p class="legend">"Room tone, where noise is measured"</p>

@@ -7,6 +7,7 @@
   background: color-mix(in srgb, var(--kind) 16%, transparent);
   box-shadow: inset 1px 0 var(--kind), inset -1px 0 var(--kind);
 }
+.finding.accepted { background: none; box-shadow: none; border-inline: 1px dashed var(--kind); }
 .selection { background: #ffffff21; box-shadow: inset 1px 0 #fffc, inset -1px 0 #fffc; }
 .cursor { background: linear-gradient(#fff, #fff) center / 1px 100% no-repeat, #ffffff14; }
 .playhead { min-width: 2px; background: var(--wave-body); }

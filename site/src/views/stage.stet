@@ -5,6 +5,7 @@ import ../audio/units
 import ../state/camera
 import ../state/playback
 import ../state/practice
+import ../state/review
 import ../state/selection { Choice }
 import ../state/session
 import ../state/tour
@@ -103,8 +104,12 @@ view Overlays() {
       <Emblem kind={mark.kind}/>
     </Over>
   }
-  if tour.current is some(found) {
-    <Over span={found.span} shown={camera.shown} class="finding kind-{found.kind.name}"/>
+  if tour.current is some(found) and tour.place is some(index) {
+    <Over
+      span={found.span}
+      shown={camera.shown}
+      class="finding kind-{found.kind.name} {review.marked.at(index).name}"
+    />
   }
   if selection.selected is some(selected) {
     <Over span={selected} shown={camera.shown} class="selection"/>

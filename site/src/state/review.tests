@@ -1,0 +1,112 @@
+import test_tabs { BrowserTab, css, wait }
+import ../chapters { hissless_take }
+import ../steps {
+  figures, lines_shown, mark, open_faulty_take, open_practice, open_take, paste_samples,
+  verdict_shown,
+}
+
+with test_tabs
+
+fn open_line(tab: BrowserTab) -> Text { lines_shown(tab)[7] }
+
+test "a finding is accepted and reopened by a button or a key, and stays in sight, marked" {
+  set_time_limit(120s)
+  tab = open_faulty_take()
+  tab.press("a")
+  expect open_line(tab) == "Open findings 5 none Fail"
+  tab.click("Accept Click at 0:01.750")
+  expect open_line(tab) == "Open findings 4 none Fail" and tab.is_visible("See each up close")
+  expect tab.texts(css(".listing tr:has(.accepted)"))
+    == ["0:01.750 Reopen Click Accepted Far sharper than the sound around it Sample 14,000"]
+  expect tab.count(css(".flag")) == 5 and tab.count(css(".tick.accepted")) == 1
+  expect tab.name_of(css(".flag.accepted")) == "Click at 0:01.750 (accepted)"
+
+  tab.press("n")
+  wait(1s)
+  tab.press("a")
+  expect open_line(tab) == "Open findings 3 none Fail" and tab.count(css(".finding.accepted")) == 1
+  tab.click("Reopen this finding")
+  expect open_line(tab) == "Open findings 4 none Fail" and tab.count(css(".finding.accepted")) == 0
+  tab.press("n")
+  tab.press("r")
+  expect open_line(tab) == "Open findings 5 none Fail"
+}
+
+test "a row's button accepts that row's finding, however the list is sorted" {
+  set_time_limit(120s)
+  tab = open_faulty_take()
+  tab.click(css(".listing th button", showing: "Time"))
+  tab.click("Accept Flat top at 0:02.751")
+  expect tab.name_of(css(".flag.accepted")) == "Flat top at 0:02.751 (accepted)"
+}
+
+test "with its silences accepted, a take with no hiss still isn't ready, though no line fails" {
+  set_time_limit(120s)
+  tab = open_take(hissless_take().samples())
+  expect tab.texts(css(".entry strong")) == List<Text>.filled(4, "Digital silence")
+  before = figures(tab)
+  for _ in 0..4 {
+    tab.press("n")
+    tab.press("a")
+  }
+
+  expect verdict_shown(tab) == ["Not ready 1 of 8 lines doesn’t pass: Background noise."]
+  expect lines_shown(tab).filter(line => not line.ends_with(" Pass"))
+    == ["Background noise Unknown at most −60 dBFS Unknown"]
+  expect figures(tab) == before
+}
+
+test "the page asks before another recording loses accepted findings, and then starts afresh" {
+  set_time_limit(120s)
+  tab = open_faulty_take()
+  tab.click("Accept Clipping at 0:00.751")
+  paste_samples(tab, [32_767, 32_767])
+  tab.click("Keep reviewing")
+  expect open_line(tab) == "Open findings 4 none Fail"
+  paste_samples(tab, [32_767, 32_767])
+  tab.click("Leave")
+  expect open_line(tab) == "Open findings 1 none Fail" and tab.count(css(".accepted")) == 0
+}
+
+test "a finding that's accepted while the next recording is checked is asked about too" {
+  set_time_limit(120s)
+  tab = open_faulty_take()
+  tab.click("Practice")
+  tab.click("Start")
+  expect tab.has_text(css("hgroup"), "Getting the recording ready")
+  tab.click("Accept Clipping at 0:00.751")
+  wait(1s)
+  tab.click("Keep reviewing")
+  expect open_line(tab) == "Open findings 4 none Fail"
+}
+
+test "a reload asks only while a finding is accepted" {
+  set_time_limit(120s)
+  tab = open_faulty_take()
+  is_reopened = each(false, true)
+  tab.click("Accept Clipping at 0:00.751")
+  if is_reopened { tab.click("Reopen Clipping at 0:00.751") }
+  tab.reload()
+  expect tab.browser_messages() == if is_reopened { [] } else { ["Leave site?"] }
+}
+
+test "practice hides the verdict until the marks are checked, and accepting keeps the score" {
+  set_time_limit(120s)
+  tab = open_practice()
+  mark(tab, 4.8, "Clipping")
+  for key in ["n", "a"] { tab.press(key) }
+  expect tab.count(css(".verdict, .checklist")) == 0 and not tab.screen().contains("Accept")
+
+  tab.click("Check my marks")
+  expect verdict_shown(tab) == [
+    "Not ready 3 of 8 lines don’t pass: Peak, Background noise, Open findings.",
+    "No gain helps: the peak and the noise can’t pass while the RMS does.",
+  ]
+  expect open_line(tab) == "Open findings 6 none Fail"
+  score = tab.texts(css(".score"))
+  tab.click(css(".score button", showing: "Clipping"))
+  wait(1s)
+  tab.click("Accept this finding")
+  expect open_line(tab) == "Open findings 5 none Fail"
+  expect tab.texts(css(".score")) == score and tab.is_visible("You spotted 1 of 6")
+}
