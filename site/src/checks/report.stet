@@ -153,6 +153,17 @@ pub fn Report.noise_in(self, pause: Span) -> Measure {
   noise.measure_in(@recording, @room_tone, pause)
 }
 
+// The findings that start in a span are those from the first of these places up to the second.
+pub fn Report.places_starting_in(self, span: Span) -> (Size, Size) {
+  claim result.0 <= result.1 <= @findings.size
+  claim every i, found in @findings { (result.0 <= i < result.1) == span.has(found.span.start) }
+
+  (
+    @findings.partition_point(found => found.span.start < span.start),
+    @findings.partition_point(found => found.span.start < span.end),
+  )
+}
+
 // The DC offset of the room tone, or else of the whole recording, if it's worth a notice.
 pub fn Report.offset(self) -> Offset? {
   spec samples = @recording.samples[..]

@@ -8,21 +8,23 @@ import ./review
 import ./selection
 import ./tour
 
-pub table Command  | label: Str               | keys: Str {
-  play             | "Play or stop"           | "space"
-  zoom_in          | "Zoom in"                | "plus"
-  zoom_out         | "Zoom out"               | "-"
-  show_all         | "Show all"               | "0"
-  show_selection   | "Zoom to the selection"  | "z"
-  deselect         | "Clear the selection"    | "escape"
-  snap             | "Snap to zero crossings" | "s"
-  next_finding     | "Next finding"           | "n"
-  previous_finding | "Previous finding"       | "p"
-  accept           | "Accept the finding"     | "a"
-  reopen           | "Reopen the finding"     | "r"
-  pan_back         | "Scroll back"            | ","
-  pan_on           | "Scroll forward"         | "."
-  magnify          | "Change the height"      | "h"
+pub table Command  | label: Str                    | keys: Str {
+  play             | "Play or stop"                | "space"
+  zoom_in          | "Zoom in"                     | "plus"
+  zoom_out         | "Zoom out"                    | "-"
+  show_all         | "Show all"                    | "0"
+  show_selection   | "Zoom to the selection"       | "z"
+  deselect         | "Clear the selection"         | "escape"
+  snap             | "Snap to zero crossings"      | "s"
+  next_finding     | "Next finding"                | "n"
+  previous_finding | "Previous finding"            | "p"
+  accept           | "Accept the finding"          | "a"
+  reopen           | "Reopen the finding"          | "r"
+  accept_selected  | "Accept all in the selection" | "shift+a"
+  reopen_selected  | "Reopen all in the selection" | "shift+r"
+  pan_back         | "Scroll back"                 | ","
+  pan_on           | "Scroll forward"              | "."
+  magnify          | "Change the height"           | "h"
 }
 
 pub fn listed() -> List<shortcuts.Command<Command>> {
@@ -41,6 +43,8 @@ pub fn can_run(command: Command) -> Bool {
     :show_selection => selection.selected is not none
     :next_finding | :previous_finding => not tour.findings.is_empty()
     :accept | :reopen => tour.current is not none
+    :accept_selected => review.count_selected(:open) > 0
+    :reopen_selected => review.count_selected(:accepted) > 0
     :play | :deselect | :snap | :magnify => true
   }
 }
@@ -56,6 +60,8 @@ pub fn run(command: Command) {
     :previous_finding => tour.step(-1)
     :accept => if tour.place is some(index) { review.set(index, :accepted) }
     :reopen => if tour.place is some(index) { review.set(index, :open) }
+    :accept_selected => review.set_selected(:accepted)
+    :reopen_selected => review.set_selected(:open)
     :snap => selection.toggle_snapping()
     :show_all => camera.show_all()
     :pan_back => camera.pan(-0.5)

@@ -1,5 +1,5 @@
 import test_tabs { BrowserTab, css, wait }
-import ../chapters { hissless_take }
+import ../chapters { clipped_take, hissless_take }
 import ../steps {
   figures, lines_shown, mark, open_faulty_take, open_practice, open_take, paste_samples,
   verdict_shown,
@@ -94,7 +94,9 @@ test "practice hides the verdict until the marks are checked, and accepting keep
   set_time_limit(120s)
   tab = open_practice()
   mark(tab, 4.8, "Clipping")
-  for key in ["n", "a"] { tab.press(key) }
+  tab.press_in(css(".stage"), "enter")
+  expect tab.count(css(".selection")) == 1
+  for key in ["shift+a", "n", "a"] { tab.press(key) }
   expect tab.count(css(".verdict, .checklist")) == 0 and not tab.screen().contains("Accept")
 
   tab.click("Check my marks")
@@ -109,4 +111,36 @@ test "practice hides the verdict until the marks are checked, and accepting keep
   tab.click("Accept this finding")
   expect open_line(tab) == "Open findings 5 none Fail"
   expect tab.texts(css(".score")) == score and tab.is_visible("You spotted 1 of 6")
+}
+
+test "an overloaded phrase's 400 findings are accepted at once, and its levels still fail" {
+  set_time_limit(120s)
+  tab = open_take(clipped_take().samples())
+  expect lines_shown(tab).filter(line => not line.ends_with(" Pass")) == [
+    "RMS −10.3 dBFS −23 to −18 dBFS Fail",
+    "Peak 0.0 dBFS at most −3 dBFS Fail",
+    "Open findings 400 none Fail",
+  ]
+  expect verdict_shown(tab)[1].starts_with("Apply a gain of −7.7 dB ")
+
+  tab.press_in(css(".stage"), "enter")
+  tab.click("Accept 400 findings")
+  expect verdict_shown(tab)[0] == "Not ready 2 of 8 lines don’t pass: RMS, Peak."
+  expect open_line(tab) == "Open findings 0 none Pass" and tab.is_visible("Findings (400)")
+  tab.press("shift+r")
+  expect open_line(tab) == "Open findings 400 none Fail"
+}
+
+test "only the findings that start in the selection are accepted or reopened with it" {
+  set_time_limit(120s)
+  tab = open_faulty_take()
+  tab.click("Accept Clipping at 0:00.751")
+  tab.click("Accept Click at 0:01.750")
+  tab.click("Pauses (3)")
+  tab.click("Pause at 0:01.500")
+  expect tab.texts(css(".readout button")) == ["Accept 1 finding", "Reopen 1 finding"]
+  tab.press("shift+a")
+  expect open_line(tab) == "Open findings 2 none Fail"
+  tab.click("Reopen 2 findings")
+  expect open_line(tab) == "Open findings 4 none Fail"
 }

@@ -12,3 +12,4 @@ strong { color: var(--foreground); }
   border-radius: 2px; background: var(--room-tone);
 }
 .advice { flex: 1 1 16rem; }
+.row:empty { display: none; }

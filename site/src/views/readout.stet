@@ -1,6 +1,7 @@
 // The figures for the selection, or for the sample under the cursor.
 import ../audio/span { Span }
 import ../audio/units
+import ../sending/statuses { Status }
 import ../state/camera
 import ../state/review
 import ../state/selection
@@ -21,6 +22,7 @@ pub view Readout() {
         <Entry name="Peak">{units.level(level.peak_db())}</Entry>
         <Entry name="RMS">{units.level(level.rms_db())}</Entry>
       </dl>
+      <SelectedFindings/>
     } else if selection.cursor is some(at) {
       <dl>
         <Entry name="Cursor">{units.timecode(at, session.rate, places: 6)}</Entry>
@@ -43,6 +45,18 @@ pub view Readout() {
     } else {
       <p>"Scroll or pinch to zoom. Drag to select, or double-click a phrase or a pause."</p>
       <p class="legend">"Room tone, where noise is measured"</p>
+    }
+  </div>
+}
+
+view SelectedFindings() {
+  <div class="row">
+    for status in [Status.accepted, :open] {
+      count = review.count_selected(status.opposite())
+      if count == 0 { continue }
+      <button class="small" on.click={review.set_selected(status)}>
+        "{status.verb} {count.with_noun("finding", "findings")}"
+      </button>
     }
   </div>
 }
