@@ -10,6 +10,7 @@ import ./views/banner { Banner }
 import ./views/checklist { Checklist }
 import ./views/editor { Editor }
 import ./views/guide { Guide }
+import ./views/limit_fields { LimitFields }
 import ./views/masthead { Masthead }
 import ./views/panel { Panel }
 import ./views/summary { Summary }
@@ -25,7 +26,10 @@ view Page() {
           <Editor/>
         </div>
         <Panel key={session.times_opened}/>
-        if readiness.current is some(verdict) { <Checklist verdict={verdict}/> }
+        if readiness.current is some(verdict) {
+          <Checklist verdict={verdict}/>
+          <LimitFields limits={verdict.limits}/>
+        }
         <Guide/>
       </main>
     </uploads.DropZone>

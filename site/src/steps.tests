@@ -73,3 +73,8 @@ pub fn open_take(samples: [i16]) -> BrowserTab {
 
 pub fn verdict_shown(tab: BrowserTab) -> List<Text> { tab.texts(css(".verdict p")) }
 pub fn lines_shown(tab: BrowserTab) -> List<Text> { tab.texts(css(".lines tr:has(.badge)")) }
+
+pub fn set_limit(tab: BrowserTab, label: Str, typed: Str) {
+  tab.type(label, typed)
+  tab.press("enter")
+}

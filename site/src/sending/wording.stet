@@ -1,6 +1,7 @@
 // The verdict in words, for the page and for the copied text.
 import ../audio/units
 import ./gain
+import ./limits { Limit, Limits, Refusal }
 import ./verdict { Line, Verdict }
 
 pub fn tally(verdict: Verdict) -> Text {
@@ -43,15 +44,29 @@ fn known_figure(verdict: Verdict, line: Line) -> Text? {
 pub fn limit(verdict: Verdict, line: Line) -> Text {
   limits = verdict.limits
   match line {
-    :rms => "{plain("{limits.rms_low}")} to {plain("{limits.rms_high}")} dBFS"
-    :peak => "at most {plain("{limits.peak}")} dBFS"
-    :noise => "at most {plain("{limits.noise}")} dBFS"
-    :head => "{plain("{limits.head_low}")} to {plain("{limits.head_high}")} s"
-    :tail => "{plain("{limits.tail_low}")} to {plain("{limits.tail_high}")} s"
-    :gap => "at most {plain("{limits.gap}")} s"
+    :rms => "{number(limits, :rms_low)} to {with_unit(limits, :rms_high)}"
+    :peak => "at most {with_unit(limits, :peak)}"
+    :noise => "at most {with_unit(limits, :noise)}"
+    :head => "{number(limits, :head_low)} to {with_unit(limits, :head_high)}"
+    :tail => "{number(limits, :tail_low)} to {with_unit(limits, :tail_high)}"
+    :gap => "at most {with_unit(limits, :gap)}"
     :offset => "no notice"
     :findings => "none"
   }
 }
 
-fn plain(number: Str) -> Text { number.without_trailing_zeros().replace("-", "−") }
+pub fn number(limits: Limits, which: Limit) -> Text {
+  "{limits.get(which)}".without_trailing_zeros().replace("-", "−")
+}
+
+fn with_unit(limits: Limits, which: Limit) -> Text { "{number(limits, which)} {which.scale.unit}" }
+
+pub fn reason(refusal: Refusal, limits: Limits, which: Limit) -> Text {
+  why = match refusal {
+    :off_scale => "{which.scale.rule}"
+    :above(upper) => "That’s above the upper limit of {with_unit(limits, upper)}."
+    :below(lower) => "That’s below the lower limit of {with_unit(limits, lower)}."
+  }
+
+  "{why} It stays at {with_unit(limits, which)}."
+}

@@ -1,10 +1,13 @@
 // Whether the recording that's open is ready to send.
+import storage
 import ../sending/figures { Figures }
-import ../sending/limits { Limits }
+import ../sending/limits { Limit, Limits, Refusal }
 import ../sending/verdict { Verdict }
 import ./practice
 import ./review
 import ./session
+
+live saved = storage.slot("limits", Limits {})
 
 // These take a pass over the recording, so they're kept apart from what the user can change.
 live measured = Figures.of(session.checked)
@@ -13,5 +16,12 @@ live measured = Figures.of(session.checked)
 pub live current: Verdict? = if practice.is_hunting {
   none
 } else {
-  Verdict { figures: @measured, limits: Limits {}, open_findings: review.open_count }
+  Verdict { figures: @measured, limits: @saved.value, open_findings: review.open_count }
 }
+
+pub fn set_limit(limit: Limit, typed: Str) {
+  amount = limits.read(typed) else fail Refusal.off_scale
+  @saved.change(it => it.set(limit, amount))
+}
+
+pub fn reset_limits() { @saved.set(Limits {}) }
