@@ -21,7 +21,7 @@ pub table Outcome | label: Str {
 }
 
 // The page draws the figures, the limits and the outcomes from one of these, so they always agree.
-pub data Verdict { figures: Figures, limits: Limits, open_findings: Size }
+pub data Verdict { figures: Figures, limits: Limits, open_findings: Size, channels: Size = 1 }
 
 spec fn Verdict.lacks_a_figure(self, line: Line) -> Bool {
   match line {

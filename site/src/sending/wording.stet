@@ -11,6 +11,11 @@ pub fn tally(verdict: Verdict) -> Text {
   "{lines.size} of {Line.all.size} lines {verb} pass: {lines.map(line => Text(line.label)).join(", ")}."
 }
 
+pub fn channel_note(verdict: Verdict) -> Text? {
+  if verdict.channels == 1 { return none }
+  "Only the first of its {verdict.channels} channels was checked."
+}
+
 pub fn gain_advice(verdict: Verdict) -> Text? {
   match try gain.advice(verdict) {
     :apply(change) => {

@@ -16,7 +16,12 @@ live measured = Figures.of(session.checked)
 pub live current: Verdict? = if practice.is_hunting {
   none
 } else {
-  Verdict { figures: @measured, limits: @saved.value, open_findings: review.open_count }
+  Verdict {
+    figures: @measured,
+    limits: @saved.value,
+    open_findings: review.open_count,
+    channels: session.channels,
+  }
 }
 
 pub fn set_limit(limit: Limit, typed: Str) {

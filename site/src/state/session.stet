@@ -13,12 +13,18 @@ import ./tour
 // This one has every kind of fault, well spread out.
 const example = Order { number: 15, length: :page, difficulty: :obvious }
 
-pub type Source = given(title: Text, recording: Recording) | practice(Order)
+pub type Source = given(title: Text, recording: Recording, channels: Size) | practice(Order)
 
-data Prepared { title: Text, checked: Report, hidden_faults: List<Fault>? = none }
+data Prepared {
+  title: Text,
+  checked: Report,
+  channels: Size = 1,
+  hidden_faults: List<Fault>? = none,
+}
 
 pub var title = "Worked example"
 pub var checked = Frozen.of(Report(narration.record(example).recording))
+pub var channels: Size = 1
 pub var times_opened = 0
 
 pub live rate = @checked.recording.rate
@@ -37,13 +43,18 @@ pub action open(source: Source) {
   review.reset()
   @title = prepared.title
   @checked = Frozen.of(prepared.checked)
+  @channels = prepared.channels
   @times_opened += 1
   camera.show_all()
 }
 
 fn prepare(source: Source) -> Prepared {
   match source {
-    :given(name, recording) => Prepared { title: name, checked: Report(recording) }
+    :given(name, recording, count) => Prepared {
+      title: name,
+      checked: Report(recording),
+      channels: count,
+    }
     :practice(order) => {
       made = narration.record(order)
       Prepared {

@@ -6,6 +6,7 @@ pub view Banner(verdict: Verdict) {
   <div class="verdict" class.ready={verdict.is_ready()}>
     <div role="status">
       <p><strong>{verdict.headline()}</strong>" {wording.tally(verdict)}"</p>
+      if wording.channel_note(verdict) is some(note) { <p>{note}</p> }
       if wording.gain_advice(verdict) is some(advice) { <p>{advice}</p> }
     </div>
     <button class="small" on.click={Window.scroll_into_view("checklist")}>"See the lines"</button>

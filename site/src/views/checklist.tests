@@ -1,7 +1,10 @@
-import test_tabs { css }
+import test_tabs { css, open_tab, wait }
 import ../chapters { gappy_take, good_take }
+import ../files/wav
 import ../signals { shifted, tone, zeros }
-import ../steps { drop_take, figures, in_view, lines_shown, open_take, readout, verdict_shown }
+import ../steps {
+  drop_take, figures, in_view, lines_shown, open_take, paste_samples, readout, verdict_shown,
+}
 
 with test_tabs
 
@@ -79,4 +82,16 @@ test "a take that's too soft is told its gain" {
     "Not ready 1 of 8 lines doesn’t pass: RMS.",
     "Apply a gain of +0.7 dB to bring the RMS, peak and noise within their limits.",
   ]
+}
+
+test "the verdict on a stereo file says that only its first channel was checked" {
+  set_time_limit(120s)
+  note = "Only the first of its 2 channels was checked."
+  tab = open_tab("/")
+  tab.add_file("two.wav", "audio/wav", wav.file_of([1, 0, 2, 0], channels: 2))
+  tab.drop_files(css(".stage"), ["two.wav"])
+  wait(1s)
+  expect verdict_shown(tab)[1] == note
+  paste_samples(tab, [1, 2])
+  expect not verdict_shown(tab).has(note)
 }
