@@ -3,20 +3,36 @@ import csv
 import ../audio/recording { Rate }
 import ../audio/units
 import ../checks/finding { Finding }
+import ../sending/statuses { Statuses }
+import ../sending/verdict { Line, Verdict }
+import ../sending/wording
 
-pub fn notes(findings: [Finding], rate: Rate) -> Text {
-  var text = ""
-  for found in findings {
-    text += "{units.timecode(found.span.start, rate)}  {found.kind.label}. {found.note}. {found.extent()}.\n"
+pub fn notes(verdict: Verdict, findings: [Finding], marked: Statuses, rate: Rate) -> Text {
+  var text = preamble(verdict)
+  if not findings.is_empty() { text += "\n" }
+  for index, found in findings {
+    text += "{units.timecode(found.span.start, rate)}  {found.kind.label}. {found.note}. {found.extent()}.{marked.at(index).suffix}\n"
   }
 
   text
 }
 
-pub fn spreadsheet(findings: [Finding], rate: Rate) -> Text {
+fn preamble(verdict: Verdict) -> Text {
+  var text = "{verdict.headline()}. {wording.tally(verdict)}\n"
+  if wording.channel_note(verdict) is some(note) { text += "{note}\n" }
+  for line in Line.all {
+    (figure, limit) = (wording.figure(verdict, line), wording.limit(verdict, line))
+    text += "{line.label}: {figure}. Limit: {limit}. {verdict.outcome(line).label}.\n"
+  }
+
+  if wording.gain_advice(verdict) is some(advice) { text += "{advice}\n" }
+  text
+}
+
+pub fn spreadsheet(findings: [Finding], marked: Statuses, rate: Rate) -> Text {
   var sheet = csv.Writer.for_people(',')
-  sheet.write_row(["time", "finding", "first_sample", "last_sample", "note"])
-  for found in findings {
+  sheet.write_row(["time", "finding", "first_sample", "last_sample", "note", "status"])
+  for index, found in findings {
     time = units.timecode(found.span.start, rate)
     sheet.write_row([
       time,
@@ -24,6 +40,7 @@ pub fn spreadsheet(findings: [Finding], rate: Rate) -> Text {
       "{found.span.start}",
       "{found.span.last()}",
       found.note,
+      marked.at(index).name,
     ])
   }
 
@@ -31,10 +48,10 @@ pub fn spreadsheet(findings: [Finding], rate: Rate) -> Text {
 }
 
 // Audacity's label format is a start, an end and a name, with tabs between them.
-pub fn labels(findings: [Finding], rate: Rate) -> Text {
+pub fn labels(findings: [Finding], marked: Statuses, rate: Rate) -> Text {
   var text = ""
-  for found in findings {
-    text += "{seconds(found.span.start, rate)}\t{seconds(found.span.end, rate)}\t{found.kind.label}\n"
+  for index, found in findings {
+    text += "{seconds(found.span.start, rate)}\t{seconds(found.span.end, rate)}\t{found.kind.label}{marked.at(index).suffix}\n"
   }
 
   text
