@@ -15,6 +15,8 @@ pub fn Figures.of(report: Report) -> Figures {
     rate,
   )
   claim (result.noise is none) == (report.noise.energy == 0)
+  claim (result.peak is none) == every sample in report.recording.samples { sample == 0 }
+  claim result.offset == report.offset()?.mean
 
   overall = report.recording.measure(report.recording.whole())
   Figures {

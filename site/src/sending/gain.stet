@@ -61,6 +61,10 @@ pub fn advice(verdict: Verdict) -> Advice? {
     if noise + least > limits.noise { blockers.push(:noise) }
   }
 
+  // The least gain that suits the RMS also suits each line that isn't a blocker.
+  prove fits(verdict, :rms, least)
+    and every line: Line { blockers.has(line) or fits(verdict, line, least) }
+
   if least > most { return :no_gain_helps(blockers) }
   if least > 0 { :apply(least) } else if most < 0 { :apply(most) } else { none }
 }
