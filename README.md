@@ -13,6 +13,7 @@ It's written in Stet, whose pages are experimental. It has only been tried in Ch
 
 - **Start with the worked example.** Pick a finding to fly to it. The list scrolls to its row however it was reached, and again when it's sorted or its tab is opened. Export gives the timed list as text, a spreadsheet or Audacity labels.
 - **Look around.** The wheel or a pinch zooms, the overview scrolls, and Height magnifies the hiss. The bottom lane shows the level down to −100 dBFS, and marks the room tone. Drag to select and read the level, double-click or press Enter to select a whole phrase, click to read one sample, and press Play to hear it. Keys lists the shortcuts.
+- **Get it ready to send.** Read the verdict, and accept the findings that are harmless. A and R accept and reopen the current finding, or with Shift all that start in the selection.
 - **Practice** makes a new take of 1, 3 or 10 minutes with its findings hidden. Mark what you see, and then get a score. A mark counts if it's of the right kind and within a quarter of a second. The page asks before a reload or another recording would lose unchecked marks.
 - **Check your own audio.** Paste samples, or open or drop a WAV file of up to 320 MB.
 
@@ -34,9 +35,9 @@ The verdict is under the summary, and its eight lines are under the editor. It's
 - **Figures** are rounded to 0.1 dB or 0.01 s, with halves going away from zero, and are judged as shown. One that's on its limit passes.
 - **Speech** is any phrase longer than 40 ms, so a click can't end the head or split a gap. With one such phrase, the longest gap is 0. Each gap that's too long as shown is listed. Picking one, or the head or the tail, selects it and flies there. Picking the peak flies to the first sample that's as high as any.
 - **The gain** is advised if the RMS, peak or noise fails. It's the smallest, up or down in steps of 0.1 dB, that brings all three figures as shown within their limits. If none does, the page names whichever of the peak and the noise can't pass while the RMS does. Unknown noise is left out of this. The samples never change.
-- **A finding** starts open, and can be accepted as harmless or reopened, by a button or a key. So can all that start in the selection, at once. It stays in the list and on the waveform, marked. A flag that stands for several findings is marked only if they're all accepted. Another recording starts afresh, and the page asks before that or a reload would lose accepted findings.
-- **Limits** can be changed: levels from −100 to 0 in steps of 0.1, and times from 0 to 60 in steps of 0.01. A change counts at Enter, or on leaving its field. Anything else, or a lower limit above its upper, is refused with the reason, and the old limit stands. Limits outlast a reload and are shared by the browser's tabs, and Reset restores the defaults. So do saved limits that can't be read.
-- **Exports.** The text begins with the verdict, its lines and any gain advice, and can be copied even with no findings. There and in the Audacity labels, an accepted finding ends with " (accepted)". The spreadsheet's last column, "status", is "open" or "accepted".
+- **A finding** starts open, and can be accepted as harmless or reopened, by a button or a key. So can all that start in the selection, at once. It stays in the list and on the waveform, marked. A flag that stands for several findings is marked only if they're all accepted, and otherwise leads to the first that's open. Another recording starts afresh, and the page asks before that or a reload would lose accepted findings.
+- **Limits** can be changed: levels from −100 to 0 in steps of 0.1, and times from 0 to 60 in steps of 0.01. A change counts at Enter, or on leaving its field. Anything else, or a lower limit above its upper, is refused with the reason, and the old limit stands. Limits outlast a reload and are shared by the browser's tabs, and Reset restores the defaults. The page also starts with those if what was saved can't be read.
+- **Exports.** The text begins with the verdict, its lines and any gain advice, and can be copied even with no findings, though the other two need some. There and in the Audacity labels, an accepted finding ends with " (accepted)". The spreadsheet's last column, "status", is "open" or "accepted".
 - **In practice,** all of this is hidden until the marks are checked, and never changes a score.
 
 ## The rules, and how they're checked
@@ -59,8 +60,14 @@ The verdict is under the summary, and its eight lines are under the editor. It's
 | A click isn't noise. | No sample of a listed click is room tone. Nor is any sample of a mouth click that's over half of its peak, even if it's listed as clipping or a flat top. If one of those is 0.5 ms from the peak, none of its 20 ms is. What's left out as ringing is within 120 ms of a mouth click. | That the fainter ringing is left out too, and little else. |
 | Selections snap to zero crossings, and show their level. | Snapping moves each end to its nearest crossing. The peaks and the sum of squares of any span are exact. | Turning a drag into a span, and those sums into decibels. |
 | The findings are a timed list. | They're in order of time, and inside the recording. | Writing the times. |
+| It's "Ready to send" exactly when every line passes. | That holds for any figures and limits. A line passes exactly when its rounded figure is within its limit, so Unknown never does. | Turning the levels into tenths of a decibel, passing in the limits and the count of open findings, and writing the lines. |
+| The head, the tail and the gaps go by speech. | They have the exact ends of the phrases that are over 40 ms, and are timed to the nearest 0.01 s. The gaps that are listed are just those over the limit. The sample that's picked as the peak is as high as any. | Flying there. |
+| An advised gain is the smallest that works. | It brings the rounded figures within their limits, and no other that's as small does. "No gain helps" is the answer only when none would, and names just the lines that can't pass with the RMS. There's advice exactly when one of the three fails, if the RMS and the peak are known. | Its wording. |
+| A bad limit is refused, and the old one stands. | A number is taken exactly when it's in range, on a step, and doesn't cross its other limit. No other limit changes, and none does if it's refused. | Reading what's typed, matching each field to its line, saving it, and Reset. |
+| Accepting changes only the findings that were chosen. | Every other finding keeps its status, and the open ones are counted exactly. Those chosen by a selection are just the ones that start in it. | The buttons and keys, the marks, the exports, and asking before they're lost. |
+| Accepting a finding or changing a limit changes no phrase, pause, level or finding. | | Both are kept apart from the `Report`, which only opening a recording replaces. Tests compare the figures, phrases, lists and exports before and after. |
 
-Apart from those about selections, these claims are about the `Report` that the page shows and its `Timeline`, in site/src/checks/report.stet and site/src/audio/timeline.stet. They hold for any check that finishes. That a check never panics is only tested. The threshold's proof needs each frame's level to be from −200 to 0 dBFS, which is checked on every frame as the page runs.
+The claims about the verdict, the gain, the limits and accepting are in site/src/sending. Apart from those, and the ones about selections and the peak, these claims are about the `Report` that the page shows and its `Timeline`, in site/src/checks/report.stet and site/src/audio/timeline.stet. They hold for any check that finishes. That a check never panics is only tested. The threshold's proof needs each frame's level to be from −200 to 0 dBFS, which is checked on every frame as the page runs.
 
 Finding spikes, splices and breaths is only tested: on small signals, on both sides of their limits, and on generated takes, where the checker has to find every hidden fault and nothing else. So are the readers of text and WAV files, the scoring, and all that the page draws. Page tests compare its figures, lists and drawings with answers that were worked out by hand. They follow the playhead, but nothing tests the sound itself.
 
@@ -101,7 +108,7 @@ The click, breath and splice checks haven't been tried on real voices, so treat 
 
 ## The code
 
-In site/src, audio/, checks/, studio/, files/ and picture/ are plain functions, with no vars or views. state/ has what the page remembers, and views/ draws it.
+In site/src, audio/, checks/, sending/, studio/, files/ and picture/ are plain functions, with no vars or views. state/ has what the page remembers, and views/ draws it.
 
 It uses Stet's look, data_table, gestures, uploads, icons, dialog, toasts, tabs, menus, tooltips and shortcuts. It leaves out three parts that might have fitted:
 
