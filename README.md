@@ -14,6 +14,7 @@ It's written in Stet, whose pages are experimental. It has only been tried in Ch
 - **Start with the worked example.** Pick a finding to fly to it. The list scrolls to its row however it was reached, and again when it's sorted or its tab is opened. Export gives the timed list as text, a spreadsheet or Audacity labels.
 - **Look around.** The wheel or a pinch zooms, the overview scrolls, and Height magnifies the hiss. The bottom lane shows the level down to −100 dBFS, and marks the room tone. Drag to select and read the level, double-click or press Enter to select a whole phrase, click to read one sample, and press Play to hear it. Keys lists the shortcuts.
 - **Get it ready to send.** Read the verdict, and accept the findings that are harmless. A and R accept and reopen the current finding, or with Shift all that start in the selection.
+- **Take the noise from a stretch.** Select it, and press "Take the noise from here" or T. "Use the whole recording", or W, brings back the usual figure.
 - **Practice** makes a new take of 1, 3 or 10 minutes with its findings hidden. Mark what you see, and then get a score. A mark counts if it's of the right kind and within a quarter of a second. The page asks before a reload or another recording would lose unchecked marks.
 - **Check your own audio.** Paste samples, or open or drop a WAV file of up to 320 MB.
 
@@ -37,8 +38,20 @@ The verdict is under the summary, and its eight lines are under the editor. It's
 - **The gain** is advised if the RMS, peak or noise fails. It's the smallest, up or down in steps of 0.1 dB, that brings all three figures as shown within their limits. If none does, the page names whichever of the peak and the noise can't pass while the RMS does. Unknown noise is left out of this. The samples never change.
 - **A finding** starts open, and can be accepted as harmless or reopened, by a button or a key. So can all that start in the selection, at once. It stays in the list and on the waveform, marked. A flag that stands for several findings is marked only if they're all accepted, and otherwise leads to the first that's open. Another recording starts afresh, and the page asks before that or a reload would lose accepted findings.
 - **Limits** can be changed: levels from −100 to 0 in steps of 0.1, and times from 0 to 60 in steps of 0.01. A change counts at Enter, or on leaving its field. Anything else, or a lower limit above its upper, is refused with the reason, and the old limit stands. Limits outlast a reload and are shared by the browser's tabs, and Reset restores the defaults. The page also starts with those if what was saved can't be read.
-- **Exports.** The text begins with the verdict, its lines and any gain advice, and can be copied even with no findings, though the other two need some. There and in the Audacity labels, an accepted finding ends with " (accepted)". The spreadsheet's last column, "status", is "open" or "accepted".
+- **Exports.** The text begins with the verdict, its lines, each gap that's too long with its length and time, and any gain advice. It can be copied even with no findings, though the other two need some. There and in the Audacity labels, an accepted finding ends with " (accepted)". The spreadsheet's last column, "status", is "open" or "accepted".
 - **In practice,** all of this is hidden until the marks are checked, and never changes a score.
+
+## The noise from a chosen stretch
+
+- **One figure.** The summary, the verdict's noise line, the gain advice and the copied text all go by the stretch. The summary, the verdict and the text say so, and give its start and end. The DC offset's notice and line still go by the whole recording, and no phrase, pause, pause's own noise, finding or status changes.
+- **Only its room tone is measured,** since the brief has noise measured only inside pauses. So speech, breaths, clicks and digital silence in the stretch are left out, and the summary says how much was left to measure. If nothing was, the noise is Unknown, and the chapter isn't ready.
+- **Under half a second** is refused with the reason, and the old figure stands. That goes by the selection as it's snapped, and not by how much room tone it has.
+- **It stays,** marked on the waveform, whatever is selected later, until another replaces it or the whole recording is used. Another recording or a reload forgets it, without asking.
+- **In practice,** it's offered only once the marks are checked.
+
+## Flags
+
+No flag overlaps another, on a screen of any width. Crowded findings of one kind share a flag. Those of different kinds keep their own, which move aside to make room, as does one at an edge.
 
 ## The rules, and how they're checked
 
