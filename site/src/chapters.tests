@@ -16,6 +16,9 @@ pub fn good_take(tone_db: F64 = -18.0) -> Take { spoken(7, [1, 3, 5], tone_db) }
 pub fn hissless_take() -> Take { spoken(7, [1, 3, 5], -18.0, hiss_db: -400.0) }
 pub fn hiss_alone() -> Take { spoken(7, [], -18.0) }
 
+// Its gaps last 4 s and 5 s.
+pub fn slow_take() -> Take { spoken(15, [1, 6, 12], -15.0) }
+
 // One click is in its head, and the other is halfway through a gap of 4 s.
 pub fn gappy_take() -> Take {
   var made = spoken(10, [1, 3, 8], -17.0)

@@ -78,3 +78,9 @@ pub fn set_limit(tab: BrowserTab, label: Str, typed: Str) {
   tab.type(label, typed)
   tab.press("enter")
 }
+
+pub fn copied_text(tab: BrowserTab) -> List<Text> {
+  tab.click("Export")
+  tab.click("Copy as text")
+  (tab.copied() else "").lines().map(line => copy line)
+}

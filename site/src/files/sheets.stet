@@ -8,7 +8,7 @@ import ../sending/verdict { Line, Verdict }
 import ../sending/wording
 
 pub fn notes(verdict: Verdict, findings: [Finding], marked: Statuses, rate: Rate) -> Text {
-  var text = preamble(verdict)
+  var text = preamble(verdict, rate)
   if not findings.is_empty() { text += "\n" }
   for index, found in findings {
     text += "{units.timecode(found.span.start, rate)}  {found.kind.label}. {found.note}. {found.extent()}.{marked.at(index).suffix}\n"
@@ -17,12 +17,16 @@ pub fn notes(verdict: Verdict, findings: [Finding], marked: Statuses, rate: Rate
   text
 }
 
-fn preamble(verdict: Verdict) -> Text {
+fn preamble(verdict: Verdict, rate: Rate) -> Text {
   var text = "{verdict.headline()}. {wording.tally(verdict)}\n"
   if wording.channel_note(verdict) is some(note) { text += "{note}\n" }
   for line in Line.all {
     (figure, limit) = (wording.figure(verdict, line), wording.limit(verdict, line))
     text += "{line.label}: {figure}. Limit: {limit}. {verdict.outcome(line).label}.\n"
+  }
+
+  for gap in verdict.long_gaps() {
+    text += "Gap that’s too long: {gap.length} s at {units.timecode(gap.start, rate)}.\n"
   }
 
   if wording.gain_advice(verdict) is some(advice) { text += "{advice}\n" }

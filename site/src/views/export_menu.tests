@@ -1,6 +1,6 @@
 import test_tabs { BrowserTab, css }
-import ../chapters { clipped_take, gappy_take, good_take }
-import ../steps { open_faulty_take, open_take }
+import ../chapters { clipped_take, gappy_take, good_take, slow_take }
+import ../steps { copied_text, open_faulty_take, open_take, set_limit }
 
 with test_tabs
 
@@ -56,6 +56,20 @@ test "with no findings, the verdict and its lines can still be copied" {
   ]
 }
 
+test "the text lists each gap that's too long, after the eight lines" {
+  set_time_limit(120s)
+  tab = open_take(slow_take().samples())
+  expect copied_text(tab)[8..] == [
+    "Open findings: 0. Limit: none. Pass.",
+    "Gap that’s too long: 4.00 s at 0:02.000.",
+    "Gap that’s too long: 5.00 s at 0:07.000.",
+  ]
+  set_limit(tab, "Longest gap, in s", "4")
+  expect copied_text(tab)[9..] == ["Gap that’s too long: 5.00 s at 0:07.000."]
+  set_limit(tab, "Longest gap, in s", "5")
+  expect copied_text(tab)[8..] == ["Open findings: 0. Limit: none. Pass."]
+}
+
 test "each export marks just the findings that are accepted" {
   set_time_limit(120s)
   tab = open_take(gappy_take().samples())
@@ -63,7 +77,7 @@ test "each export marks just the findings that are accepted" {
   one = export_all(tab)
   expect one.sheet.map(row => copy (row.cut_last(',').1 else "")) == ["status", "open", "accepted"]
   expect one.labels[0].ends_with("\tClick") and one.labels[1].ends_with("\tClick (accepted)")
-  expect one.notes[10].ends_with(".") and one.notes[11].ends_with(". (accepted)")
+  expect one.notes[11].ends_with(".") and one.notes[12].ends_with(". (accepted)")
   tab.click("Accept Click at 0:00.305")
   expect export_all(tab).sheet[1..].count(row => row.ends_with(",accepted")) == 2
 }
