@@ -159,25 +159,17 @@ pub spec fn energy_covered(samples: [i16], spans: [Span], start: Int, end: Int) 
   })
 }
 
-pub fn measure_in(recording: Recording, tones: [Span], pause: Span) -> Measure {
+// The measure of the room tone that's in a span, which may cut through some of it.
+pub fn measure_in(recording: Recording, tones: [Span], span: Span) -> Measure {
   proved require are_in_order(tones) and every tone in tones { tone.end <= recording.samples.size }
-  spec cuts_none = every tone in tones {
-    if tone.overlaps(pause) { pause.contains(tone) }
-  }
+  claim result.count == count_covered(tones, span.start, span.end)
+  claim result.energy == energy_covered(recording.samples, tones, span.start, span.end)
 
-  claim if cuts_none {
-    result.count == count_covered(tones, pause.start, pause.end)
-      and result.energy == energy_covered(recording.samples, tones, pause.start, pause.end)
-  }
-
-  own = tones.filter(tone => pause.contains(tone))
-  proof if cuts_none {
-    prove every at in pause.start..pause.end { is_covered(tones, at) == is_covered(own, at) }
-    overlaps_add_up(own, pause)
-    prove count_covered(tones, pause.start, pause.end) == own.sum(tone => tone.size())
-    energies_add_up(recording.samples, own, pause)
-  }
-
+  own = tones.filter_map(tone => tone.within(span))
+  prove every at in span.start..span.end { is_covered(tones, at) == is_covered(own, at) }
+  proof overlaps_add_up(own, span)
+  prove count_covered(tones, span.start, span.end) == own.sum(tone => tone.size())
+  proof energies_add_up(recording.samples, own, span)
   measure(recording, own)
 }
 

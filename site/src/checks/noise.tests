@@ -14,3 +14,10 @@ test "only the given spans are measured" {
   expect measure(recording, [Span(0, 2), Span(4, 5)])
     == Measure { count: 3, sum: 4, energy: 50, low: -4, high: 5 }
 }
+
+test "a span that cuts through the room tone measures just the part that's in it" {
+  (recording, tones) = (Recording(8000, [3, -4, 9000, 2, 5]), [Span(0, 2), Span(3, 5)])
+  expect measure_in(recording, tones, Span(1, 4))
+    == Measure { count: 2, sum: -2, energy: 20, low: -4, high: 2 }
+  expect measure_in(recording, tones, Span(2, 3)) == Measure {}
+}

@@ -135,22 +135,12 @@ pub fn Report.new(take recording: Recording) -> Report {
   }
 }
 
-// One pause's own noise, which is that of just the samples of room tone in it.
-pub fn Report.noise_in(self, pause: Span) -> Measure {
-  claim if @timeline.spans(:pause).has(pause) {
-    result.count == count_covered(@room_tone, pause.start, pause.end)
-      and result.energy
-        == noise.energy_covered(@recording.samples, @room_tone, pause.start, pause.end)
-  }
+// The noise of one pause or of any other span, which is that of just the room tone in it.
+pub fn Report.noise_in(self, span: Span) -> Measure {
+  claim result.count == count_covered(@room_tone, span.start, span.end)
+  claim result.energy == noise.energy_covered(@recording.samples, @room_tone, span.start, span.end)
 
-  // No stretch of room tone is only partly in a pause.
-  prove if @timeline.spans(:pause).has(pause) {
-    every tone in @room_tone {
-      if tone.overlaps(pause) { pause.contains(tone) }
-    }
-  }
-
-  noise.measure_in(@recording, @room_tone, pause)
+  noise.measure_in(@recording, @room_tone, span)
 }
 
 // The findings that start in a span are those from the first of these places up to the second.

@@ -29,6 +29,14 @@ test "the noise leaves out speech, the edges of pauses, clicks and digital silen
   expect report.noise.energy == quiet * 30 * 30 + loud * 90 * 90
 }
 
+test "so does the noise of a span that runs from a phrase to digital silence" {
+  report = Report(Recording(8000, faulty_take()))
+  measured = report.noise_in(Span(8000, 36_000))
+  (quiet, loud) = (3600 - 17, 3600 + 2800)
+  expect measured.count == quiet + loud and measured.energy == quiet * 30 * 30 + loud * 90 * 90
+  expect report.noise_in(report.recording.whole()) == report.noise
+}
+
 test "a click's ringing isn't counted as noise" {
   samples = buzz(300, 30) + [i16(14_000), -7700, 3500, -1400] + buzz(300, 30)
   expect Report(Recording(8000, samples)).noise.peak() == 30
