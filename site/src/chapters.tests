@@ -16,6 +16,15 @@ pub fn good_take(tone_db: F64 = -18.0) -> Take { spoken(7, [1, 3, 5], tone_db) }
 pub fn hissless_take() -> Take { spoken(7, [1, 3, 5], -18.0, hiss_db: -400.0) }
 pub fn hiss_alone() -> Take { spoken(7, [], -18.0) }
 
+// Its hiss is 12 dB louder from 3.5 to 5.5 s.
+pub fn pickup_take(tone_db: F64 = -18.0) -> Take {
+  var made = hiss_alone()
+  made.turn_up(3.5, 5.5, 12.0)
+  for start in 1..=5 by 2 { made.add_tone(start, start + 1, peak_of(tone_db)) }
+
+  made
+}
+
 // Its gaps last 4 s and 5 s.
 pub fn slow_take() -> Take { spoken(15, [1, 6, 12], -15.0) }
 

@@ -30,6 +30,11 @@ pub fn Take.of_hiss(seconds: Size, rate: Rate, hiss_db: F64, seed: Int) -> Take 
   Take { rate, sound: List.filled_by(seconds * rate, _ => hiss * rng.normal()) }
 }
 
+pub fn Take.turn_up(edit self, from: F64, to: F64, gain_db: F64) {
+  gain = F64(10).pow(gain_db / 20.0)
+  for at in @sample_at(from)..@sample_at(to) { @sound[at] *= gain }
+}
+
 // A 200 Hz sine wave.
 pub fn Take.add_tone(edit self, from: Size, to: Size, peak: F64) {
   for at in from * @rate..to * @rate {

@@ -1,12 +1,25 @@
 // What a publisher measures, rounded as the page shows it. None of it depends on a limit.
+import ../audio/measure { Measure }
+import ../audio/span { count_covered }
 import ../audio/units { Decibels, in_decibels }
+import ../checks/noise { energy_covered }
 import ../checks/report { Report }
+import ./noise_source { NoiseSource }
 import ./speech { Lulls, speech_in }
 
-// A figure is none if it's unknown, but for `offset`, which is none if there's no notice.
-pub data Figures { rms: Decibels?, peak: Decibels?, noise: Decibels?, lulls: Lulls?, offset: Int? }
+// A figure is none if it's unknown, but for `offset`, which is none if there's no notice. The noise
+// is the level of `room_tone`, which is all that there is in `noise_source`.
+pub data Figures {
+  rms: Decibels?,
+  peak: Decibels?,
+  noise: Decibels?,
+  noise_source: NoiseSource = :whole_recording,
+  room_tone: Measure = Measure {},
+  lulls: Lulls?,
+  offset: Int?,
+}
 
-pub fn Figures.of(report: Report) -> Figures {
+pub fn Figures.of(report: Report, source: NoiseSource = :whole_recording) -> Figures {
   spec rate = report.recording.rate
   claim speech.are_around(
     result.lulls,
@@ -14,15 +27,30 @@ pub fn Figures.of(report: Report) -> Figures {
     report.recording.samples.size,
     rate,
   )
-  claim (result.noise is none) == (report.noise.energy == 0)
+
+  // The noise is always that of the place that's named with it.
+  claim result.noise_source == source
+  claim match result.noise_source {
+    :whole_recording => result.room_tone == report.noise
+    :stretch(chosen) => result.room_tone.count
+        == count_covered(report.room_tone, chosen.start, chosen.end)
+      and result.room_tone.energy
+        == energy_covered(report.recording.samples, report.room_tone, chosen.start, chosen.end)
+  }
+
+  claim result.noise == result.room_tone.rms_db().map(level => in_decibels(level))
+  claim (result.noise is none) == (result.room_tone.energy == 0)
   claim (result.peak is none) == every sample in report.recording.samples { sample == 0 }
   claim result.offset == report.offset()?.mean
 
   overall = report.recording.measure(report.recording.whole())
+  room_tone = if source is :stretch(chosen) { report.noise_in(chosen) } else { report.noise }
   Figures {
     rms: overall.rms_db().map(level => in_decibels(level)),
     peak: overall.peak_db().map(level => in_decibels(level)),
-    noise: report.noise.rms_db().map(level => in_decibels(level)),
+    noise: room_tone.rms_db().map(level => in_decibels(level)),
+    noise_source: source,
+    room_tone,
     lulls: speech.lulls_in(report.timeline, report.recording.rate),
     offset: report.offset()?.mean,
   }

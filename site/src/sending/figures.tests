@@ -1,6 +1,7 @@
 import ../audio/recording { Recording }
-import ../chapters { gappy_take, good_take, hiss_alone }
-import ../signals { zeros }
+import ../audio/span { Span }
+import ../chapters { gappy_take, good_take, hiss_alone, pickup_take }
+import ../signals { buzz, shifted, tone, zeros }
 import ./speech { times }
 
 test "the good take's figures are those worked out by hand" {
@@ -20,4 +21,38 @@ test "hiss alone has no times, and zeros alone have no figures at all" {
   expect found.rms == some(-65.0) and found.lulls is none
   expect Figures.of(Report(Recording(8000, zeros(500))))
     == Figures { rms: none, peak: none, noise: none, lulls: none, offset: none }
+}
+
+fn stretch(from_ms: Size, to_ms: Size, rate: Size = 44_100) -> NoiseSource {
+  :stretch(Span(from_ms * rate / 1000, to_ms * rate / 1000))
+}
+
+test "a stretch gives the noise of its own room tone, and changes no other figure" {
+  report = pickup_take().checked()
+  usual = Figures.of(report)
+  expect usual.noise == some(-58.3)
+
+  // The third is mostly speech, and the fourth is nothing else.
+  cases: List<(NoiseSource, Decibels?)> = [
+    (stretch(2200, 2800), -65.0),
+    (stretch(4200, 4800), -53.0),
+    (stretch(1200, 2800), -65.0),
+    (stretch(1200, 1800), none),
+  ]
+  for (source, level) in cases {
+    found = Figures.of(report, source: source)
+    expect found
+      == Figures { ..usual, noise: level, noise_source: source, room_tone: found.room_tone }
+  }
+}
+
+test "digital silence in a stretch can't flatter the noise" {
+  report = Report(Recording(8000, buzz(1000, 30) + zeros(600) + buzz(1000, 30) + tone(1000)))
+  expect Figures.of(report, source: stretch(900, 1600, rate: 8000)).noise == some(-60.8)
+  expect Figures.of(report, source: stretch(1000, 1600, rate: 8000)).noise is none
+}
+
+test "a DC offset still counts, though the stretch is too short to show one" {
+  report = Report(Recording(8000, shifted(buzz(2000, 30) + tone(1000), 20)))
+  expect Figures.of(report, source: stretch(500, 1000, rate: 8000)).offset == some(20)
 }
