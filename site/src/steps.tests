@@ -84,3 +84,11 @@ pub fn copied_text(tab: BrowserTab) -> List<Text> {
   tab.click("Copy as text")
   (tab.copied() else "").lines().map(line => copy line)
 }
+
+// Drags from one time to another, while all of a recording of `length` seconds is in view.
+pub fn select(tab: BrowserTab, from: F64, to: F64, length: F64 = 7.0) {
+  point_across(tab, ".stage", from / length)
+  tab.pointer_down()
+  point_across(tab, ".stage", to / length)
+  tab.pointer_up()
+}

@@ -1,5 +1,7 @@
 // The verdict in words, for the page and for the copied text.
+import ../audio/recording { Rate }
 import ../audio/units
+import ./figures { Figures }
 import ./gain
 import ./limits { Limit, Limits, Refusal }
 import ./verdict { Line, Verdict }
@@ -14,6 +16,19 @@ pub fn tally(verdict: Verdict) -> Text {
 pub fn channel_note(verdict: Verdict) -> Text? {
   if verdict.channels == 1 { return none }
   "Only the first of its {verdict.channels} channels was checked."
+}
+
+// This is none if the noise is the whole recording's.
+pub fn stretch(figures: Figures, rate: Rate) -> Text? {
+  claim (result is none) == (figures.noise_source == :whole_recording)
+
+  :stretch(chosen) = figures.noise_source else return none
+  "a chosen stretch, {units.timecode(chosen.start, rate)} to {units.timecode(chosen.end, rate)}"
+}
+
+pub fn stretch_note(figures: Figures, rate: Rate) -> Text? {
+  lack = if figures.noise is none { ", which has no room tone to measure" } else { "" }
+  "The noise was taken from {try stretch(figures, rate)}{lack}."
 }
 
 pub fn gain_advice(verdict: Verdict) -> Text? {

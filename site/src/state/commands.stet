@@ -4,6 +4,8 @@ import widgets/shortcuts
 import ../picture/shapes
 import ./camera
 import ./playback
+import ./practice
+import ./readiness
 import ./review
 import ./selection
 import ./tour
@@ -22,6 +24,8 @@ pub table Command  | label: Str                    | keys: Str {
   reopen           | "Reopen the finding"          | "r"
   accept_selected  | "Accept all in the selection" | "shift+a"
   reopen_selected  | "Reopen all in the selection" | "shift+r"
+  take_noise       | "Take the noise from here"    | "t"
+  use_whole        | "Use the whole recording"     | "w"
   pan_back         | "Scroll back"                 | ","
   pan_on           | "Scroll forward"              | "."
   magnify          | "Change the height"           | "h"
@@ -45,6 +49,8 @@ pub fn can_run(command: Command) -> Bool {
     :accept | :reopen => tour.current is not none
     :accept_selected => review.count_selected(:open) > 0
     :reopen_selected => review.count_selected(:accepted) > 0
+    :take_noise => selection.selected is not none and not practice.is_hunting
+    :use_whole => readiness.measured.noise_source != :whole_recording
     :play | :deselect | :snap | :magnify => true
   }
 }
@@ -62,6 +68,8 @@ pub fn run(command: Command) {
     :reopen => if tour.place is some(index) { review.set(index, :open) }
     :accept_selected => review.set_selected(:accepted)
     :reopen_selected => review.set_selected(:open)
+    :take_noise => readiness.take_noise_from_selection()
+    :use_whole => readiness.use_whole_recording()
     :snap => selection.toggle_snapping()
     :show_all => camera.show_all()
     :pan_back => camera.pan(-0.5)

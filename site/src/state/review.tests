@@ -138,7 +138,8 @@ test "only the findings that start in the selection are accepted or reopened wit
   tab.click("Accept Click at 0:01.750")
   tab.click("Pauses (3)")
   tab.click("Pause at 0:01.500")
-  expect tab.texts(css(".readout button")) == ["Accept 1 finding", "Reopen 1 finding"]
+  expect tab.texts(css(".readout button"))
+    == ["Take the noise from here", "Accept 1 finding", "Reopen 1 finding"]
   tab.press("shift+a")
   expect open_line(tab) == "Open findings 2 none Fail"
   tab.click("Reopen 2 findings")

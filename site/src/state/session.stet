@@ -6,6 +6,7 @@ import ../studio/narration { Fault, Order }
 import ./camera
 import ./playback
 import ./practice
+import ./readiness
 import ./review
 import ./selection
 import ./tour
@@ -41,6 +42,7 @@ pub action open(source: Source) {
   selection.choose(:nothing)
   tour.reset()
   review.reset()
+  readiness.use_whole_recording()
   @title = prepared.title
   @checked = Frozen.of(prepared.checked)
   @channels = prepared.channels

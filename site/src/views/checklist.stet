@@ -4,6 +4,7 @@ import extra/data_table
 import ../sending/figures { Figures }
 import ../sending/verdict { Line, Outcome, Verdict }
 import ../sending/wording
+import ../state/session
 import ../state/tour
 import ./gaps { GapList }
 
@@ -60,6 +61,9 @@ view Name(line: Line, figures: Figures) {
     <Link line={line} on.click={tour.look_at_lull(lulls.head)}/>
   } else if line == :tail and figures.lulls is some(lulls) {
     <Link line={line} on.click={tour.look_at_lull(lulls.tail)}/>
+  } else if line == :noise and wording.stretch(figures, session.rate) is some(stretch) {
+    "{line.label}"
+    <div class="muted source">"from {stretch}"</div>
   } else {
     "{line.label}"
   }

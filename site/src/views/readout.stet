@@ -8,6 +8,7 @@ import ../state/selection
 import ../state/session
 import ../state/tour
 import ./guide
+import ./toolbar { Offer }
 
 pub view Readout() {
   <div class="readout" role="status">
@@ -22,7 +23,7 @@ pub view Readout() {
         <Entry name="Peak">{units.level(level.peak_db())}</Entry>
         <Entry name="RMS">{units.level(level.rms_db())}</Entry>
       </dl>
-      <SelectedFindings/>
+      <SelectionButtons/>
     } else if selection.cursor is some(at) {
       <dl>
         <Entry name="Cursor">{units.timecode(at, session.rate, places: 6)}</Entry>
@@ -49,8 +50,9 @@ pub view Readout() {
   </div>
 }
 
-view SelectedFindings() {
+view SelectionButtons() {
   <div class="row">
+    <Offer command={:take_noise}/>
     for status in [Status.accepted, :open] {
       count = review.count_selected(status.opposite())
       if count == 0 { continue }

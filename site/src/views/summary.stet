@@ -1,7 +1,10 @@
 // The recording's main figures.
 import ../audio/units
 import ../checks/offset { Offset }
+import ../sending/figures { Figures }
+import ../sending/wording
 import ../state/practice
+import ../state/readiness
 import ../state/session
 
 pub view Summary() {
@@ -10,7 +13,6 @@ pub view Summary() {
   live silences =
     session.checked.findings.filter(found => found.kind == :silence).map(found => found.span.size())
   live overall = session.checked.recording.measure(session.whole)
-  live noise = session.checked.noise
   live shift = session.checked.offset()
 
   <dl class="summary">
@@ -26,13 +28,7 @@ pub view Summary() {
     <Figure name="Peak" value={units.level(@overall.peak_db())}>
       "RMS {units.level(@overall.rms_db())}"
     </Figure>
-    if @noise.rms_db() is some(level) {
-      <Figure name="Background noise" value={units.level(level)}>
-        "from {units.length(@noise.count, session.rate)} of pauses"
-      </Figure>
-    } else {
-      <Figure name="Background noise" value="Unknown">"no room tone to measure"</Figure>
-    }
+    <Noise figures={readiness.measured}/>
     if practice.is_hunting {
       <Figure name="Digital silence" value="?">"yours to find"</Figure>
     } else if @silences.is_empty() {
@@ -44,6 +40,20 @@ pub view Summary() {
     }
   </dl>
   if @shift is some(found) { <OffsetNotice found={found}/> }
+}
+
+view Noise(figures: Figures) {
+  <Figure
+    name="Background noise"
+    value={figures.noise.map(level => units.dbfs(level)) else "Unknown"}
+  >
+    if figures.noise is none {
+      "no room tone to measure"
+    } else {
+      "from {units.length(figures.room_tone.count, session.rate)} of pauses"
+    }
+    if wording.stretch(figures, session.rate) is some(stretch) { <div>"in {stretch}"</div> }
+  </Figure>
 }
 
 view OffsetNotice(found: Offset) {

@@ -62,3 +62,10 @@ pub view Tool(command: Command, children: view()) {
     children()
   </button>
 }
+
+// A button that's there only while its command can be run.
+pub view Offer(command: Command) {
+  if commands.can_run(command) {
+    <button class="small" on.click={commands.run(command)}>{command.label}</button>
+  }
+}
