@@ -36,10 +36,19 @@ fn expect_noise(tab: BrowserTab, level: Str, outcome: Str, times: Str?) {
     expect verdict_shown(tab)[1] == text[1]
   } else {
     expect line == "Background noise {level} at most −60 dBFS {outcome}"
+    expect tab.count(css(".stretch")) == 0
     expect not (tab.screen() + text.join("\n")).contains("stretch")
   }
 
   expect tab.is_visible(use_whole) == (times is not none)
+}
+
+// The one mark on the waveform lies between these shares of its width.
+fn expect_mark(tab: BrowserTab, from: F64, to: F64) {
+  (stage, box) = (tab.bounding_box(css(".stage")), tab.bounding_box(css(".stretch")))
+  expect tab.count(css(".stretch")) == 1
+  expect (box.x - stage.x).is_near(from * stage.width, 2.0)
+  expect box.width.is_near((to - from) * stage.width, 2.0)
 }
 
 // All that choosing a stretch mustn't change.
@@ -77,6 +86,7 @@ test "the noise is taken from one stretch, then from another, and then from the 
   select(tab, 0.5, 6.5)
   tab.click("Accept 2 findings")
   expect verdict_shown(tab)[0] == "Ready to send All 8 lines pass."
+  expect_mark(tab, 2.2 / 7.0, 2.8 / 7.0)
   accepted_lists = lists(tab)
 
   pickup = select_times(tab, 4.2, 4.8)
@@ -84,8 +94,10 @@ test "the noise is taken from one stretch, then from another, and then from the 
   expect_noise(tab, "−53.0 dBFS", "Fail", pickup)
   expect verdict_shown(tab)[0] == "Not ready 1 of 8 lines doesn’t pass: Background noise."
   expect verdict_shown(tab)[2] == no_gain and copied_text(tab).has(no_gain)
+  expect_mark(tab, 4.2 / 7.0, 4.8 / 7.0)
   for key in ["z", "escape"] { tab.press(key) }
   expect tab.count(css(".selection")) == 0
+  expect_mark(tab, 1.0 / 6.0, 5.0 / 6.0)
   expect_noise(tab, "−53.0 dBFS", "Fail", pickup)
 
   tab.press("0")

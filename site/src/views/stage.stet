@@ -5,6 +5,7 @@ import ../audio/units
 import ../state/camera
 import ../state/playback
 import ../state/practice
+import ../state/readiness
 import ../state/review
 import ../state/selection { Choice }
 import ../state/session
@@ -99,6 +100,9 @@ pub view Stage() {
 }
 
 view Overlays() {
+  if readiness.measured.noise_source is :stretch(chosen) {
+    <Over span={chosen} shown={camera.shown} class="stretch"><span>"Noise"</span></Over>
+  }
   for i, mark in practice.marks key i {
     <Over span={mark.span} shown={camera.shown} class="finding kind-{mark.kind.name}">
       <Emblem kind={mark.kind}/>
