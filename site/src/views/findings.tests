@@ -14,7 +14,8 @@ test "the findings are a timed list, with each one's first and last sample" {
     "0:02.751 Accept Flat top Cut flat below full scale Samples 22,008–22,012",
     "0:04.400 Accept Digital silence Every sample is exactly zero Samples 35,200–36,799",
   ]
-  expect (tab.attribute("Digital silence at 0:04.400", "style") else "").contains("90%")
+  (stage, flag) = (tab.bounding_box(css(".stage")), tab.bounding_box("Digital silence at 0:04.400"))
+  expect (flag.x + flag.width / 2.0).is_near(stage.x + 0.9 * stage.width, 1.0)
 }
 
 test "a mouth click is listed and shown whole, isn't in the noise, and is in the field guide" {

@@ -1,8 +1,9 @@
 // Shows where the findings are on the waveform.
+import browser
 import icons { Icon }
 import ../audio/units
 import ../checks/finding { Kind }
-import ../picture/flags
+import ../picture/flags { Strip }
 import ../sending/statuses { Status }
 import ../state/camera
 import ../state/review
@@ -26,8 +27,20 @@ pub view Emblem(kind: Kind, status: Status = :open) {
 }
 
 pub view Flags() {
-  <div class="flags">
-    for flag in flags.place(tour.findings, review.marked, camera.shown) {
+  var strip: Strip? = none
+  live pins = if @strip is some(strip) {
+    flags.lay_out(tour.findings, review.marked, camera.shown, strip)
+  } else {
+    []
+  }
+
+  fn follow_size(element: HTMLElement) {
+    ResizeObserver(_ => @strip = strip_in(element)).observe(element)
+  }
+
+  <div class="flags" on.mount={follow_size(element)}>
+    for pin in @pins key pin.flag.index {
+      flag = pin.flag
       found = tour.findings.get(flag.index) else continue
       name =
         "{flag.kind.label} at {units.timecode(found.span.start, session.rate)}{flag.status.suffix}"
@@ -35,7 +48,7 @@ pub view Flags() {
         class="plain flag"
         class.accepted={flag.status == :accepted}
         tabindex="-1"
-        style.left="{(100.0 * flag.across).round_to(2)}%"
+        style.left="{pin.left}px"
         aria-label={name}
         data-tip={name}
         on.click={tour.visit(flag.index)}
@@ -44,6 +57,13 @@ pub view Flags() {
       </button>
     }
   </div>
+}
+
+// A flag is as wide as the strip is tall, whatever size the text is.
+fn strip_in(element: HTMLElement) -> Strip? {
+  box = element.get_bounding_client_rect()
+  (width, flag_width) = (try box.width.floor().to_int(), try box.height.ceil().to_int())
+  if width > 0 { Strip { width, flag_width } } else { none }
 }
 
 // A tick on the overview for each finding.
