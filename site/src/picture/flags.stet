@@ -62,6 +62,11 @@ pub fn lay_out(findings: [Finding], marked: Statuses, view: Span, strip: Strip) 
   // Those that were pushed off the end come back, and push the others.
   var edge: Int = strip.width
   for i in reverse 0..pins.size {
+    invariant every later in i..pins.size {
+      edge <= pins[later].left
+        and every earlier in i..later { pins[earlier].left + strip.flag_width <= pins[later].left }
+    }
+
     edge = min(pins[i].left, edge - strip.flag_width)
     pins[i].left = edge
   }
