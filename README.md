@@ -79,8 +79,12 @@ No flag overlaps another, on a screen of any width. Crowded findings of one kind
 | A bad limit is refused, and the old one stands. | A number is taken exactly when it's in range, on a step, and doesn't cross its other limit. No other limit changes, and none does if it's refused. | Reading what's typed, matching each field to its line, saving it, and Reset. |
 | Accepting changes only the findings that were chosen. | Every other finding keeps its status, and the open ones are counted exactly. Those chosen by a selection are just the ones that start in it. | The buttons and keys, the marks, the exports, and asking before they're lost. |
 | Accepting a finding or changing a limit changes no phrase, pause, level or finding. | | Both are kept apart from the `Report`, which only opening a recording replaces. Tests compare the figures, phrases, lists and exports before and after. |
+| A chosen stretch gives the noise of its own room tone. | The figure comes from just the samples of room tone in the stretch, and all of them. A selection is refused exactly when it's under half a second, and then the old choice stands. The DC offset's line doesn't go by it. | Turning the sum into decibels, the buttons and keys, the mark, and forgetting it. |
+| There's one noise figure, and a stretch is never passed off as the whole recording. | The `Figures` name the place that their noise was measured from, and there are words for a stretch exactly when they name one. | That the summary, the verdict, the gain advice and the copied text all read those same `Figures`, and show the words with the right times. |
+| Choosing a stretch changes no phrase, pause, pause's own noise, finding or status. | | It's kept apart from the `Report` and the statuses. Tests compare the lists before and after. |
+| No flag overlaps another. | Each is placed at least a flag's width after the one before. | Measuring the flags and their strip, and drawing them. That they stay in sight and near their findings, and that each kind keeps a flag. |
 
-The claims about the verdict, the gain, the limits and accepting are in site/src/sending. Apart from those, and the ones about selections and the peak, these claims are about the `Report` that the page shows and its `Timeline`, in site/src/checks/report.stet and site/src/audio/timeline.stet. They hold for any check that finishes. That a check never panics is only tested. The threshold's proof needs each frame's level to be from −200 to 0 dBFS, which is checked on every frame as the page runs.
+The claims about the verdict, the gain, the limits, accepting and the chosen stretch are in site/src/sending. Apart from those, and the ones about selections, flags and the peak, these claims are about the `Report` that the page shows and its `Timeline`, in site/src/checks/report.stet and site/src/audio/timeline.stet. They hold for any check that finishes. That a check never panics is only tested. The threshold's proof needs each frame's level to be from −200 to 0 dBFS, which is checked on every frame as the page runs.
 
 Finding spikes, splices and breaths is only tested: on small signals, on both sides of their limits, and on generated takes, where the checker has to find every hidden fault and nothing else. So are the readers of text and WAV files, the scoring, and all that the page draws. Page tests compare its figures, lists and drawings with answers that were worked out by hand. They follow the playhead, but nothing tests the sound itself.
 
