@@ -55,38 +55,44 @@ No flag overlaps another, on a screen of any width. Crowded findings of one kind
 
 ## The rules, and how they're checked
 
-| Rule | Proved, for any samples | Only tested |
+The table says which part of each rule is proved. Its words, such as "room tone" and "burst", are defined in the next section. These gaps apply to every row:
+
+- **The proofs start from the samples as they were read,** which are one channel of 16 bits. Reading a paste or a WAV file is only tested.
+- **They stop short of the screen.** Turning sums into decibels is only tested. So are the buttons, the keys, the exports, the scoring, and all that the page writes or draws. Those tests use answers that were worked out by hand. They follow the playhead, but nothing tests the sound itself.
+- **Finding spikes, splices and breaths is only tested:** on small signals, on both sides of their limits, and on generated takes, where the checker has to find every hidden fault and nothing else.
+- **They hold for any check that finishes.** That a check never panics is only tested. The threshold's proof needs each frame's level to be from −200 to 0 dBFS, which is checked as the page runs.
+
+| Rule | Proved | Only tested |
 |-|-|-|
 | Phrases and pauses cover every sample exactly once. | There's no gap or overlap, and the two take turns. | |
-| A pause is 200 ms of quiet. | Each pause has 200 ms of quiet or is at an end, and has nothing loud in it but bursts. Every such gap is in a pause. | Turning a frame's sum of squares into decibels. |
-| Quiet follows the recording's own levels. | The threshold is −38 dBFS, or else some speech is above it and some frame isn't. So if the frames stay above −38 dBFS for 25 ms, the recording isn't all one pause. | The threshold's exact value, that it's above each take's hiss, and that turning a narration down by up to 20 dB doesn't move its phrases. |
-| Background noise is measured only inside pauses. | It adds up each sample of room tone once. The room tone is all that's left of the pauses, as it's defined below. So it has no digital silence, and no loud frame unless a click starts there. A pause of 400 ms with no fault, breath, burst or ringing is always measured. | Finding the spikes and breaths that are left out. Turning the sum into decibels. |
-| Each pause has its own noise figure. | It adds up just that pause's room tone, and all of it. | Turning the sum into decibels, and putting it in the pause's row. |
-| A DC offset is pointed out. | There's a notice exactly when the rule below says, going by the exact sums of the samples. Its offset is the nearest whole number to their mean. It speaks of what's left exactly when there's room tone. | Working out what's left, and drawing the notice. |
-| A gate's scraps aren't noise. | A stretch is passed over exactly when it's under 300 ms, and its pause is gated or most pauses are. | |
+| A pause is 200 ms of quiet. | Each pause has 200 ms of quiet or is at an end, and has nothing loud in it but bursts. Every such gap is in a pause. | |
+| Quiet follows the recording's own levels. | The threshold for quiet is either −38 dBFS, or has some of the recording on each side of it. A recording that stays above −38 dBFS for 25 ms is never all one pause. | That the threshold follows the levels and is above each take's hiss. That turning a narration down by up to 20 dB doesn't move its phrases. |
+| Background noise is measured only inside pauses. | Each sample of room tone counts once, and nothing else does. Room tone is in a pause, and has no digital silence, and no loud frame unless a click starts there. A pause of 400 ms with no fault, breath, burst or ringing is always measured. | |
+| Each pause has its own noise figure. | It comes from just that pause's room tone, and all of it. | |
+| A DC offset is pointed out. | There's a notice exactly when the rule below says. Its offset is the samples' mean, to the nearest whole number. | The noise that would be left without it. |
+| A gate's scraps aren't noise. | A piece of room tone is left out exactly when it's under 300 ms, and its pause is gated or most pauses are. | |
 | A breath is neither noise nor a splice. | No sample of a breath that was found is added to the noise, and no splice starts or ends in one. | That every breath is found. |
 | A breath is a short swell in a pause. | Each is inside one pause, and never runs for more than 1.05 s without a fault. Part of it stands 4 dB above some of the pauses' sound on each side. | Measuring the level and the treble, which nearby sound it's compared with, just where it ends, and telling it from two splices. |
 | Digital silence is reported separately. | Each run of 32 or more zeros is exactly one silence finding, and there are no others. | |
 | A run stuck at full scale is one finding, with its exact first and last sample. | Each run of 2 or more is exactly one clipping finding, and there are no others. No click, flat top or silence overlaps one, though a splice's range may span it. | |
 | A flat top is one finding too, with or without dither. | Each is exactly one finding, with its exact ends, and there are no others. No click overlaps one. | |
-| A mouth click is listed, and never as two clicks. | Each sound that fits the rule below has exactly one click on it, or else a clipped run or a flat top within 20 ms. If it's clipped or has a flat top, it has no click. | That hiss, breaths and other sounds give no clicks. Just where the finding starts and ends. |
-| A click isn't noise. | No sample of a listed click is room tone. Nor is any sample of a mouth click that's over half of its peak, even if it's listed as clipping or a flat top. If one of those is 0.5 ms from the peak, none of its 20 ms is. What's left out as ringing is within 120 ms of a mouth click. | That the fainter ringing is left out too, and little else. |
-| Selections snap to zero crossings, and show their level. | Snapping moves each end to its nearest crossing. The peaks and the sum of squares of any span are exact. | Turning a drag into a span, and those sums into decibels. |
-| The findings are a timed list. | They're in order of time, and inside the recording. | Writing the times. |
-| It's "Ready to send" exactly when every line passes. | That holds for any figures and limits. A line passes exactly when its rounded figure is within its limit, so Unknown never does. | Turning the levels into tenths of a decibel, passing in the limits and the count of open findings, and writing the lines. |
-| The head, the tail and the gaps go by speech. | They have the exact ends of the phrases that are over 40 ms, and are timed to the nearest 0.01 s. The gaps that are listed are just those over the limit. The sample that's picked as the peak is as high as any. | Flying there. |
-| An advised gain is the smallest that works. | It brings the rounded figures within their limits, and no other that's as small does. "No gain helps" is the answer only when none would, and names just the lines that can't pass with the RMS. There's advice exactly when one of the three fails, if the RMS and the peak are known. | Its wording. |
+| A mouth click is listed, and never as two clicks. | Each one is listed as exactly one click, or else there's clipping or a flat top within 20 ms. If it's clipped or has a flat top, it has no click. This leaves out any that's in a phrase of over 40 ms, even one that its own ringing made. | That hiss, breaths and other sounds give no clicks. Just where the finding starts and ends. |
+| A click isn't noise. | No sample of a listed click is room tone. Nor is any part of a mouth click that's over half of its peak, however it's listed. What's left out as ringing is within 120 ms of a mouth click. | That the fainter ringing is left out too, and little else. |
+| Selections snap to zero crossings, and show their level. | Snapping moves each end to its nearest crossing. The peak and the sum of squares of any selection are exact. | What counts as a crossing, and turning a drag into a selection. |
+| The findings are a timed list. | They're in order of time, and inside the recording. | |
+| It's "Ready to send" exactly when every line passes. | That holds for any figures and limits. A line passes exactly when its rounded figure is within its limit, so Unknown never does. | That the RMS and peak figures are those of the recording, and that the verdict is given your limits and the count of open findings. |
+| The head, the tail and the gaps go by speech. | They have the exact ends of the phrases that are over 40 ms, and are timed to the nearest 0.01 s. The gaps that are listed are just those over the limit. | That those phrases are speech. Today a loud click or breath can count as speech, and so pass a head or a gap that's too long (see REVIEWS.md). |
+| Picking the peak goes to the highest sample. | The sample that's picked is as high as any. | |
+| An advised gain is the smallest that works. | It brings the figures, as they're shown, within their limits, and no other that's as small does. "No gain helps" is the answer only when none would, and names just the lines that can't pass with the RMS. There's advice exactly when one of the three fails, if the RMS and the peak are known. The figures are 16-bit, so the advice can be wrong for a file with a peak over full scale, or with noise under −90 dBFS. | |
 | A bad limit is refused, and the old one stands. | A number is taken exactly when it's in range, on a step, and doesn't cross its other limit. No other limit changes, and none does if it's refused. | Reading what's typed, matching each field to its line, saving it, and Reset. |
-| Accepting changes only the findings that were chosen. | Every other finding keeps its status, and the open ones are counted exactly. Those chosen by a selection are just the ones that start in it. | The buttons and keys, the marks, the exports, and asking before they're lost. |
-| Accepting a finding or changing a limit changes no phrase, pause, level or finding. | | Both are kept apart from the `Report`, which only opening a recording replaces. Tests compare the figures, phrases, lists and exports before and after. |
-| A chosen stretch gives the noise of its own room tone. | The figure comes from just the samples of room tone in the stretch, and all of them. A selection is refused exactly when it's under half a second, and then the old choice stands. The DC offset's line doesn't go by it. | Turning the sum into decibels, the buttons and keys, the mark, and forgetting it. |
-| There's one noise figure, and a stretch is never passed off as the whole recording. | The `Figures` name the place that their noise was measured from, and there are words for a stretch exactly when they name one. | That the summary, the verdict, the gain advice and the copied text all read those same `Figures`, and show the words with the right times. |
-| Choosing a stretch changes no phrase, pause, pause's own noise, finding or status. | | It's kept apart from the `Report` and the statuses. Tests compare the lists before and after. |
-| No flag overlaps another. | Each is placed at least a flag's width after the one before. | Measuring the flags and their strip, and drawing them. That they stay in sight and near their findings, and that each kind keeps a flag. |
+| Accepting changes only the findings that were chosen. | Every other finding keeps its status, and the open ones are counted exactly. Those chosen by a selection are just the ones that start in it. | Asking before they're lost. |
+| Accepting a finding or changing a limit changes no phrase, pause, level or finding. | | All of it. |
+| A chosen stretch gives the noise of its own room tone. | The figure comes from just the room tone in the stretch, and all of it. A selection is refused exactly when it's under half a second, and then the old choice stands. That sets no least amount of room tone, so the figure can rest on a few samples and be far too low (see REVIEWS.md). The DC offset's line doesn't go by the stretch. | That the stretch stays until it's replaced or forgotten. |
+| There's one noise figure, and a stretch is never passed off as the whole recording. | The figure is kept together with the place that it was measured from. Words that name a stretch are made exactly when that place is one. | That the summary, the verdict, the gain advice and the copied text all use that figure, and that the words are shown with the right times. |
+| Choosing a stretch changes no phrase, pause, pause's own noise, finding or status. | | All of it. |
+| No flag overlaps another. | Each is placed at least a flag's width after the one before. | Measuring the flags and their strip. That they stay in sight and near their findings, and that each kind keeps a flag. |
 
-The claims about the verdict, the gain, the limits, accepting and the chosen stretch are in site/src/sending. Apart from those, and the ones about selections, flags and the peak, these claims are about the `Report` that the page shows and its `Timeline`, in site/src/checks/report.stet and site/src/audio/timeline.stet. They hold for any check that finishes. That a check never panics is only tested. The threshold's proof needs each frame's level to be from −200 to 0 dBFS, which is checked on every frame as the page runs.
-
-Finding spikes, splices and breaths is only tested: on small signals, on both sides of their limits, and on generated takes, where the checker has to find every hidden fault and nothing else. So are the readers of text and WAV files, the scoring, and all that the page draws. Page tests compare its figures, lists and drawings with answers that were worked out by hand. They follow the playhead, but nothing tests the sound itself.
+The claims about phrases, noise and findings are in site/src/checks/report.stet and site/src/audio/timeline.stet. Those about the verdict, the gain, the limits, accepting and the chosen stretch are in site/src/sending.
 
 ## What the words mean here
 
