@@ -13,7 +13,7 @@ The takes are 16-bit WAV files at 44,100 Hz, with the default limits. Unless it 
 
 All of it was on the built page, in Chromium. Nothing else went wrong.
 
-- The ticket's cases, apart from the zoom in case 3. Choosing a stretch twice, in speech, at the head and the tail, and under a DC offset. Pressing T in a field and in a dialog. Opening another recording, and declining to.
+- The ticket's eight cases. Choosing a stretch twice, in speech, at the head and the tail, and under a DC offset. Pressing T in a field and in a dialog. Opening another recording, and declining to.
 - 300 random recordings, from one sample to 8 s and from 8,000 to 192,000 Hz. Their clipping, digital silence, RMS, peak and gain advice matched a separate model, and none panicked. In 110 a stretch was chosen: the summary, the noise line and the copied text agreed, and no finding changed.
 - Odd limits, limits changed in a second tab, and damaged saved limits. Odd pastes, float files and files cut short.
 - Flags on screens from 280 to 768 px wide. None overlapped or left the strip.
