@@ -10,7 +10,7 @@ fn spoken(seconds: Size, starts: [Size], tone_db: F64, hiss_db: F64 = -65.0) -> 
   made
 }
 
-fn peak_of(tone_db: F64) -> F64 { amplitude(tone_db) * F64(2).sqrt() }
+pub fn peak_of(tone_db: F64) -> F64 { amplitude(tone_db) * F64(2).sqrt() }
 
 pub fn good_take(tone_db: F64 = -18.0) -> Take { spoken(7, [1, 3, 5], tone_db) }
 pub fn hissless_take() -> Take { spoken(7, [1, 3, 5], -18.0, hiss_db: -400.0) }
@@ -23,6 +23,18 @@ pub fn pickup_take(tone_db: F64 = -18.0) -> Take {
   for start in 1..=5 by 2 { made.add_tone(start, start + 1, peak_of(tone_db)) }
 
   made
+}
+
+// Hiss at -68 dBFS that has little above 300 Hz.
+pub fn dull_room(seed: Int) -> Take { Take.of_hiss(7, 44_100, -68.0, seed, low_pass: 300.0) }
+
+// Adds the good take's speech. Its last phrase may start early.
+pub fn with_speech(take room: Take, last_start: F64 = 5.0) -> Take {
+  for (from, to) in [(1.0, 2.0), (3.0, 4.0), (last_start, 6.0)] {
+    room.add_sine(from, to, peak_of(-18.0))
+  }
+
+  room
 }
 
 // Its gaps last 4 s and 5 s.

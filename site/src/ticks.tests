@@ -24,10 +24,28 @@ pub fn Take.new(
   made
 }
 
-pub fn Take.of_hiss(seconds: Size, rate: Rate, hiss_db: F64, seed: Int) -> Take {
-  var rng = random.new(seed)
+pub fn Take.of_hiss(
+  seconds: Size,
+  rate: Rate,
+  hiss_db: F64,
+  seed: Int,
+  low_pass: F64? = none,
+) -> Take {
   hiss = amplitude(hiss_db)
-  Take { rate, sound: List.filled_by(seconds * rate, _ => hiss * rng.normal()) }
+  Take { rate, sound: noise(seconds * rate, rate, low_pass, seed).map(value => hiss * value) }
+}
+
+// Its RMS is 1. It's white, or else dulled by a one-pole low-pass at so many hertz.
+fn noise(size: Size, rate: Rate, low_pass: F64?, seed: Int) -> List<F64> {
+  kept = low_pass.map(hertz => (-tau * hertz / F64(rate)).exp()) else 0.0
+  fresh = (1.0 - kept * kept).sqrt()
+  var rng = random.new(seed), values = List<F64>(), value = 0.0
+  for _ in 0..size {
+    value = kept * value + fresh * rng.normal()
+    values.push(value)
+  }
+
+  values
 }
 
 pub fn Take.turn_up(edit self, from: F64, to: F64, gain_db: F64) {
@@ -35,10 +53,13 @@ pub fn Take.turn_up(edit self, from: F64, to: F64, gain_db: F64) {
   for at in @sample_at(from)..@sample_at(to) { @sound[at] *= gain }
 }
 
-// A 200 Hz sine wave.
 pub fn Take.add_tone(edit self, from: Size, to: Size, peak: F64) {
-  for at in from * @rate..to * @rate {
-    @sound[at] += peak * (tau * 200.0 * F64(at) / F64(@rate)).sin()
+  @add_sine(F64(from), F64(to), peak)
+}
+
+pub fn Take.add_sine(edit self, from: F64, to: F64, peak: F64, pitch: F64 = 200.0) {
+  for at in @sample_at(from)..@sample_at(to) {
+    @sound[at] += peak * (tau * pitch * F64(at) / F64(@rate)).sin()
   }
 }
 
@@ -73,13 +94,19 @@ pub fn Take.add_tick(edit self, time: F64, tick: Tick) {
 
 pub fn Take.add_spike(edit self, at: Size, height: F64) { @sound[at] += height }
 
-// White noise that swells and fades as half a sine.
-pub fn Take.add_breath(edit self, time: F64, length: F64 = 0.35, level_db: F64 = -52.0) {
+// Noise that swells and fades as half a sine.
+pub fn Take.add_breath(
+  edit self,
+  time: F64,
+  length: F64 = 0.35,
+  level_db: F64 = -52.0,
+  low_pass: F64? = none,
+  seed: Int? = none,
+) {
   (start, size) = (@sample_at(time), @sample_at(length))
-  var rng = random.new(start)
   level = amplitude(level_db)
-  for i in 0..size {
-    @sound[start + i] += level * (pi * F64(i) / F64(size)).sin() * rng.normal()
+  for i, value in noise(size, @rate, low_pass, seed else start) {
+    @sound[start + i] += level * (pi * F64(i) / F64(size)).sin() * value
   }
 }
 

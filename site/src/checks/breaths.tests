@@ -1,5 +1,7 @@
 import random
+import ../chapters { dull_room, with_speech }
 import ../signals { buzz, tone, zeros }
+import ./report { Report }
 
 // Both bands may find the same breath.
 fn found_in(recording: Recording, pauses: [Span], faultless: [Span]) -> List<Span> {
@@ -54,4 +56,55 @@ test "a swell at the start of a pause is compared with the hiss before the phras
   recording = Recording(8000, buzz(500, 100) + tone(500) + buzz(100, 159) + buzz(400, 100))
   pauses = [Span(0, 4000), Span(8000, 12_000)]
   expect found_in(recording, pauses, pauses) == [Span(8000, 9000)]
+}
+
+fn has_noise(report: Report, level_db: F64, within_db: F64) -> Bool {
+  report.noise.rms_db() is some(measured) and measured.is_near(level_db, within_db)
+}
+
+// Whether the findings are just splices, each within 10 ms of its time.
+fn has_splices(report: Report, times: [F64]) -> Bool {
+  rate = report.recording.rate
+  if report.findings.size != times.size { return false }
+  for i, found in report.findings {
+    (start, end) = (F64(found.span.start) / F64(rate), F64(found.span.end) / F64(rate))
+    if found.kind != :seam or not (start - 0.01 <= times[i] <= end + 0.01) { return false }
+  }
+
+  true
+}
+
+test "in a dull room, a patch of far louder hiss is two splices, and is noise" {
+  set_time_limit(120s)
+  var room = dull_room(each(1..=20))
+  room.turn_up(2.25, 2.75, 18.0)
+  report = with_speech(room).checked()
+  expect has_splices(report, [2.25, 2.75]) and report.findings.all(found => found.span.size() == 1)
+  expect has_noise(report, -58.2, 1.0)
+}
+
+test "so is a noisy pickup that fills a whole pause" {
+  set_time_limit(120s)
+  var room = dull_room(each(1..=20))
+  room.turn_up(3.5, 5.5, 18.0)
+  report = with_speech(room, last_start: 4.8).checked()
+  expect has_splices(report, [3.5, 5.5]) and has_noise(report, -56.8, 1.0)
+  for i, phrase in report.timeline.spans_of(:phrase)[1..] {
+    expect report.findings[i].span.contains(phrase)
+  }
+}
+
+type Breath = none_at_all | white | dull
+
+test "a dull room has no findings, and nor does a breath in it, which isn't noise" {
+  set_time_limit(120s)
+  (seed, breath) = (each(1..=20), each(Breath.none_at_all, Breath.white, Breath.dull))
+  var made = with_speech(dull_room(seed))
+  if breath != :none_at_all {
+    low_pass: F64? = if breath == :dull { 300.0 } else { none }
+    made.add_breath(2.25, length: 0.5, level_db: -50.0, low_pass: low_pass, seed: ~seed)
+  }
+
+  report = made.checked()
+  expect report.findings == [] and has_noise(report, -68.0, 0.5)
 }
