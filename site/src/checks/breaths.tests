@@ -1,6 +1,7 @@
 import random
 import ../chapters { dull_room, with_speech }
 import ../signals { buzz, tone, zeros }
+import ../ticks { Take }
 import ./report { Report }
 
 // Both bands may find the same breath.
@@ -107,4 +108,40 @@ test "a dull room has no findings, and nor does a breath in it, which isn't nois
 
   report = made.checked()
   expect report.findings == [] and has_noise(report, -68.0, 0.5)
+}
+
+type LowPass = Int where 150 <= it <= 3000
+type StepDb = Int where 12 <= it <= 24
+type LengthMs = Int where 300 <= it <= 700
+type PlaceMs = Int where 0 <= it <= 50
+
+test "however dull a room is, hard-edged hiss in it is spliced in, and a swell is a breath" (
+  low_pass: LowPass,
+  step_db: StepDb,
+  length_ms: LengthMs,
+  place_ms: PlaceMs,
+  seed: Int,
+) {
+  set_time_limit(120s)
+  (rate, hertz) = (each(recording.Rate(16_000), recording.Rate(44_100)), F64(low_pass))
+  (length, loud_db) = (F64(length_ms) / 1000.0, F64(step_db - 76))
+  start = 2.475 + F64(place_ms) / 1000.0 - length / 2.0
+  room = Take.of_hiss(7, rate, -76.0, seed, low_pass: hertz)
+
+  var patched = room
+  patched.turn_up(start, start + length, F64(step_db))
+  report = with_speech(patched).checked()
+  expect has_splices(report, [start, start + length])
+
+  // The pauses have 3.6 s of room tone, and the patch is part of it.
+  share = length / 3.6
+  expect has_noise(
+    report,
+    -76.0 + 10.0 * (1.0 - share + share * F64(10).pow(F64(step_db) / 10.0)).log10(),
+    1.5,
+  )
+
+  var breathy = with_speech(room)
+  breathy.add_breath(start, length: length, level_db: loud_db, low_pass: hertz, seed: ~seed)
+  expect breathy.checked().findings == [] and has_noise(breathy.checked(), -76.0, 0.7)
 }
