@@ -29,9 +29,9 @@ pub fn pickup_take(tone_db: F64 = -18.0) -> Take {
 pub fn dull_room(seed: Int) -> Take { Take.of_hiss(7, 44_100, -68.0, seed, low_pass: 300.0) }
 
 // Adds the good take's speech. Its last phrase may start early.
-pub fn with_speech(take room: Take, last_start: F64 = 5.0) -> Take {
+pub fn with_speech(take room: Take, last_start: F64 = 5.0, pitch: F64 = 200.0) -> Take {
   for (from, to) in [(1.0, 2.0), (3.0, 4.0), (last_start, 6.0)] {
-    room.add_sine(from, to, peak_of(-18.0))
+    room.add_sine(from, to, peak_of(-18.0), pitch: pitch)
   }
 
   room

@@ -90,27 +90,47 @@ pub fn find(recording: Recording, pauses: [Span], faultless: [Span]) -> List<Spa
 
   // The very ends of a breath are lost in the hiss.
   margin = samples_in(reading_ms, recording.rate)
+  (whole, treble) = (Row(readings, :whole), Row(readings, :treble))
   var breaths = List<Span>()
-  for band in Band.all {
+  for pause in pauses {
     invariant every found in breaths { is_swell(found, readings) }
 
-    row = Row(readings, band)
-    for pause in pauses {
-      own = Span.between(
-        readings.partition_point(one => one.span.start < pause.start),
-        readings.partition_point(one => one.span.start < pause.end),
-      ) else continue
-      for rise in row.rises_in(own) {
-        if row.is_spliced_in(recording, rise, own) { continue }
-        (start, end) = (readings[rise.start].span.start, readings[rise.last()].span.end)
-        breath = Span(max(pause.start, start - margin), min(pause.end, end + margin))
-        proof a_short_rise_is_brief(recording, faultless, readings, rise, breath)
-        breaths.push(breath)
-      }
+    own = Span.between(
+      readings.partition_point(one => one.span.start < pause.start),
+      readings.partition_point(one => one.span.start < pause.end),
+    ) else continue
+    for rise in swells_in(recording, whole, treble, own) {
+      (start, end) = (readings[rise.start].span.start, readings[rise.last()].span.end)
+      breath = Span(max(pause.start, start - margin), min(pause.end, end + margin))
+      proof a_short_rise_is_brief(recording, faultless, readings, rise, breath)
+      breaths.push(breath)
     }
   }
 
   breaths
+}
+
+// The rises in either band that weren't spliced in. The level of dull hiss wavers too much to show
+// a patch's hard edges, but its treble holds steady. So a patch in the treble is one in both.
+fn swells_in(recording: Recording, whole: Row, treble: Row, pause: Span) -> List<Span> {
+  claim every rise in result { whole.is_rise(rise, pause) or treble.is_rise(rise, pause) }
+
+  var swells = List<Span>(), patches = List<Span>()
+  for rise in treble.rises_in(pause) {
+    if treble.is_spliced_in(recording, rise, pause) {
+      patches.push(rise)
+    } else {
+      swells.push(rise)
+    }
+  }
+
+  for rise in whole.rises_in(pause) {
+    is_patch =
+      patches.any(patch => patch.has(rise.middle())) or whole.is_spliced_in(recording, rise, pause)
+    if not is_patch { swells.push(rise) }
+  }
+
+  swells
 }
 
 // Beside digital silence, the nearest readings may be a gate's scraps, and not hiss. So a short
@@ -214,15 +234,29 @@ fn Row.foot(self, from: Int, step: Int, pause: Span, hiss_db: F64) -> Int {
 }
 
 // Louder hiss between two splices rises too, but it's level, and it starts and stops at once.
-fn Row.is_spliced_in(self, recording: Recording, rise: Span, pause: Span) -> Bool {
+fn Row.is_spliced_in(self, recording: Recording, found: Span, pause: Span) -> Bool {
+  rise = @without_faint_ends(found)
   if rise.size() < shortest_patch { return false }
 
   // The first and last readings may each straddle a splice.
   ends_db = min(@levels[rise.start + 1], @levels[rise.last() - 1])
   open_ends = [rise.start, rise.last()].filter(at => pause.has(at - 2) and pause.has(at + 2))
+
+  // One reading of dull hiss can seem to have a pitch by chance.
+  middle = @readings[rise.middle() - 1..rise.middle() + 1]
   @means[rise.start + window..rise.last()].all(level => level <= ends_db + level_within_db)
     and open_ends.all(at => @seam_at(at).is_sudden(recording))
-    and not has_pitch(recording, @readings[rise.middle()].span)
+    and not middle.all(one => has_pitch(recording, one.span))
+}
+
+// By chance, a rise may begin or end with a few readings of the hiss beside it.
+fn Row.without_faint_ends(self, rise: Span) -> Span {
+  least_db = mean(@levels[rise.start..rise.end]) - least_step_db
+  var first = rise.start, last = rise.last()
+  while @levels[first] < least_db { first += 1 }
+  while @levels[last] < least_db { last -= 1 }
+
+  Span(first, last + 1)
 }
 
 fn Row.seam_at(self, at: Int) -> Seam {
