@@ -40,12 +40,16 @@ pub fn with_speech(take room: Take, last_start: F64 = 5.0, pitch: F64 = 200.0) -
 // Its gaps last 4 s and 5 s.
 pub fn slow_take() -> Take { spoken(15, [1, 6, 12], -15.0) }
 
-// One click is in its head, and the other is halfway through a gap of 4 s.
+// Its second gap runs from 4 to 8 s.
+pub fn long_gap_take() -> Take { spoken(10, [1, 3, 8], -17.0) }
+
+pub const flat_tick = Tick { height: 8000.0, decay: 1e9, pitch: 1000.0, length: 0.019 }
+pub const ringing_click = Tick { height: 20_000.0, decay: 0.01, pitch: 1000.0, length: 0.2 }
+
+// One click is in its head, and the other is halfway through its long gap.
 pub fn gappy_take() -> Take {
-  var made = spoken(10, [1, 3, 8], -17.0)
-  for time in [0.305, 6.005] {
-    made.add_tick(time, Tick { height: 8000.0, decay: 1e9, pitch: 1000.0, length: 0.019 })
-  }
+  var made = long_gap_take()
+  for time in [0.305, 6.005] { made.add_tick(time, flat_tick) }
 
   made
 }

@@ -1,8 +1,12 @@
 import ../audio/recording { Recording }
 import ../audio/span { Span }
-import ../chapters { gappy_take, good_take, hiss_alone, pickup_take }
+import ../chapters {
+  flat_tick, gappy_take, good_take, hiss_alone, long_gap_take, peak_of, pickup_take, ringing_click,
+}
 import ../signals { buzz, shifted, tone, zeros }
+import ../ticks { Take }
 import ./speech { times }
+import ./verdict { judged }
 
 test "the good take's figures are those worked out by hand" {
   found = Figures.of(good_take().checked())
@@ -14,6 +18,38 @@ test "clicks that are phrases of their own don't shorten the head or the gap" {
   report = gappy_take().checked()
   expect report.timeline.spans_of(:phrase).size == 5
   expect times(Figures.of(report).lulls) == "1.00 4.00 1.00"
+}
+
+test "a click that rings for 50 ms is listed, and doesn't split its gap" {
+  var made = long_gap_take()
+  made.add_tick(6.005, ringing_click)
+  report = made.checked()
+  expect report.timeline.spans_of(:phrase).size == 4
+  expect times(Figures.of(report).lulls) == "1.00 4.00 1.00"
+  expect report.findings.map(found => (found.kind.name, found.span.start / 441)) == [("click", 600)]
+}
+
+test "a word of 150 ms does split its gap" {
+  var made = long_gap_take()
+  made.add_sine(6.0, 6.15, peak_of(-17.0))
+  report = made.checked()
+  expect times(Figures.of(report).lulls) == "1.00 2.00 1.00" and report.findings == []
+  expect judged(Figures.of(report)).is_ready()
+}
+
+test "a tick just before the first word doesn't end the head" {
+  var made = Take.of_hiss(1, 44_100, -65.0, 2)
+  made.add_tick(0.965, flat_tick)
+  samples = made.samples() + good_take().samples()[37_485..]
+  found = Figures.of(Report(Recording(44_100, samples)))
+  expect times(found.lulls) == "1.15 1.00 1.00" and judged(found).not_passing() == [:head]
+}
+
+test "two ticks that make one phrase don't split a gap" {
+  var made = long_gap_take()
+  for time in [5.905, 6.005] { made.add_tick(time, flat_tick) }
+  found = Figures.of(made.checked())
+  expect times(found.lulls) == "1.00 4.00 1.00" and judged(found).not_passing() == [:gap]
 }
 
 test "hiss alone has no times, and zeros alone have no figures at all" {
