@@ -4,7 +4,7 @@ import ../chapters {
   flat_tick, gappy_take, good_take, hiss_alone, long_gap_take, peak_of, pickup_take, ringing_click,
 }
 import ../signals { buzz, shifted, tone, zeros }
-import ../ticks { Take }
+import ../ticks { Take, Tick }
 import ./speech { times }
 import ./verdict { judged }
 
@@ -50,6 +50,74 @@ test "two ticks that make one phrase don't split a gap" {
   for time in [5.905, 6.005] { made.add_tick(time, flat_tick) }
   found = Figures.of(made.checked())
   expect times(found.lulls) == "1.00 4.00 1.00" and judged(found).not_passing() == [:gap]
+}
+
+// The head, the two gaps and the tail of `timed_take`, in milliseconds.
+table Place | start: Size | end: Size {
+  head      | 0           | 700
+  short_gap | 1200        | 1700
+  long_gap  | 2200        | 3200
+  tail      | 3700        | 4000
+}
+
+fn timed_take(speech_db: Int, seed: Int) -> Take {
+  var made = Take.of_hiss(4, 16_000, F64(speech_db - 48), seed)
+  for start in [0.7, 1.7, 3.2] { made.add_sine(start, start + 0.5, peak_of(F64(speech_db))) }
+
+  made
+}
+
+type SpeechDb = Int where -35 <= it <= -15
+type Height = Int where 500 <= it <= 30_000
+type DecayMs = Int where 1 <= it <= 40
+type Pitch = Int where 100 <= it <= 4000
+type Percent = Int where 0 <= it <= 100
+type ApartMs = Int where 50 <= it <= 300
+
+test "a click that touches no word changes no time, however high it is or long it rings" (
+  speech_db: SpeechDb,
+  height: Height,
+  decay: DecayMs,
+  pitch: Pitch?,
+  starts_with_a_spike: Bool,
+  place: Place,
+  along: Percent,
+  seed: Int,
+) {
+  set_time_limit(120s)
+  var made = timed_take(speech_db, seed)
+  length = min(250, 8 * decay)
+  time = F64(place.start + 20) / 1000.0
+    + F64((place.end - place.start - 40 - length) * along) / 100_000.0
+  made.add_tick(time, Tick {
+    height: F64(height),
+    decay: F64(decay) / 1000.0,
+    pitch: pitch.map(hertz => F64(hertz)),
+    length: F64(length) / 1000.0,
+  })
+
+  if starts_with_a_spike { made.add_spike(made.sample_at(time), F64(height)) }
+  expect_the_same_times(made)
+}
+
+test "nor does any row of ticks" (speech_db: SpeechDb, height: Height, apart: ApartMs, seed: Int) {
+  set_time_limit(120s)
+  var made = timed_take(speech_db, seed)
+  for place in Place.all {
+    var at = place.start + 20
+    while at + 40 <= place.end {
+      made.add_tick(F64(at) / 1000.0, Tick { ..flat_tick, height: F64(height) })
+      at += apart
+    }
+  }
+
+  expect_the_same_times(made)
+}
+
+fn expect_the_same_times(made: Take) {
+  lulls = Figures.of(made.checked()).lulls else panic("expected speech")
+  expect ([lulls.head] + lulls.gaps + [lulls.tail]).map(lull => (Int(lull.start), Int(lull.end)))
+    == Place.all.map(place => (16 * place.start, 16 * place.end))
 }
 
 test "hiss alone has no times, and zeros alone have no figures at all" {
