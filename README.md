@@ -34,7 +34,10 @@ The verdict is under the summary, and its eight lines are under the editor. It's
 | Open findings | none | |
 
 - **Figures** are rounded to 0.1 dB or 0.01 s, with halves going away from zero, and are judged as shown. One that's on its limit passes.
-- **Speech** is any phrase longer than 40 ms, so a click can't end the head or split a gap. With one such phrase, the longest gap is 0. Each gap that's too long as shown is listed. Picking one, or the head or the tail, selects it and flies there. Picking the peak flies to the first sample that's as high as any.
+- **Speech** starts and ends with a word, and **a word** is any unbroken loud sound that holds for 100 ms. It holds if it has ten frames in a row whose last five have at least half the RMS of the first five. So a click or a row of ticks can't end the head or split a gap, even if it's a phrase or joins one, and nor can a click's ringing as it dies away. The samples can't always tell a click from a short word, so the rule has limits:
+  - A shorter sound that's cut off from the words by quiet is timed as part of the head, the tail or a gap. A first or last consonant can be, and so adds its length, which is up to 0.15 s for a quarter of the practice takes' phrases.
+  - Any sound that holds is a word, even if it starts with a listed spike. So is a thump that takes over about 35 ms to fall by half, a breath at −40 dBFS, or a pause that's filled with hiss at −42 dBFS, and each can pass a gap that's too long. A click that touches a word is part of it.
+- **A gap** is 200 ms or more between two words. If there's none, the longest gap is 0. Each gap that's too long as shown is listed. Picking one, or the head or the tail, selects it and flies there. Picking the peak flies to the first sample that's as high as any.
 - **The gain** is advised if the RMS, peak or noise fails. It's the smallest, up or down in steps of 0.1 dB, that brings all three figures as shown within their limits. If none does, the page names whichever of the peak and the noise can't pass while the RMS does. Unknown noise is left out of this. The samples never change.
 - **A finding** starts open, and can be accepted as harmless or reopened, by a button or a key. So can all that start in the selection, at once. It stays in the list and on the waveform, marked. A flag that stands for several findings is marked only if they're all accepted, and otherwise leads to the first that's open. Another recording starts afresh, and the page asks before that or a reload would lose accepted findings.
 - **Limits** can be changed: levels from −100 to 0 in steps of 0.1, and times from 0 to 60 in steps of 0.01. A change counts at Enter, or on leaving its field. Anything else, or a lower limit above its upper, is refused with the reason, and the old limit stands. Limits outlast a reload and are shared by the browser's tabs, and Reset restores the defaults. The page also starts with those if what was saved can't be read.
@@ -76,12 +79,13 @@ The table says which part of each rule is proved. Its words, such as "room tone"
 | Digital silence is reported separately. | Each run of 32 or more zeros is exactly one silence finding, and there are no others. | |
 | A run stuck at full scale is one finding, with its exact first and last sample. | Each run of 2 or more is exactly one clipping finding, and there are no others. No click, flat top or silence overlaps one, though a splice's range may span it. | |
 | A flat top is one finding too, with or without dither. | Each is exactly one finding, with its exact ends, and there are no others. No click overlaps one. | |
-| A mouth click is listed, and never as two clicks. | Each one is listed as exactly one click, or else there's clipping or a flat top within 20 ms. If it's clipped or has a flat top, it has no click. This leaves out any that's in a phrase of over 40 ms, even one that its own ringing made. | That hiss, breaths and other sounds give no clicks. Just where the finding starts and ends. |
+| A mouth click is listed, and never as two clicks. | Each one is listed as exactly one click, or else there's clipping or a flat top within 20 ms. If it's clipped or has a flat top, it has no click. This leaves out any that's in speech. | That hiss, breaths and other sounds give no clicks. Just where the finding starts and ends. |
 | A click isn't noise. | No sample of a listed click is room tone. Nor is any part of a mouth click that's over half of its peak, however it's listed. What's left out as ringing is within 120 ms of a mouth click. | That the fainter ringing is left out too, and little else. |
 | Selections snap to zero crossings, and show their level. | Snapping moves each end to its nearest crossing. The peak and the sum of squares of any selection are exact. | What counts as a crossing, and turning a drag into a selection. |
 | The findings are a timed list. | They're in order of time, and inside the recording. | |
 | It's "Ready to send" exactly when every line passes. | That holds for any figures and limits. A line passes exactly when its rounded figure is within its limit, so Unknown never does. | That the RMS and peak figures are those of the recording, and that the verdict is given your limits and the count of open findings. |
-| The head, the tail and the gaps go by speech. | They have the exact ends of the phrases that are over 40 ms, and are timed to the nearest 0.01 s. The gaps that are listed are just those over the limit. | That those phrases are speech. Today a loud click or breath can count as speech, and so pass a head or a gap that's too long (see REVIEWS.md). |
+| The head, the tail and the gaps go by speech. | They're just the stretches that have no word in them, with their exact ends, and are timed to the nearest 0.01 s. The gaps that are listed are just those over the limit. | That what the rule calls a word is one. |
+| A listed click that stands alone in a pause never changes the head, the tail or a gap. | Each pause is wholly inside one of them, whatever is listed in it. So is any stretch of 200 ms whose sounds all last under ten frames, even if they're phrases. | That a click which rings for longer is no word. That adding a click doesn't move the threshold for quiet enough to move a word. |
 | Picking the peak goes to the highest sample. | The sample that's picked is as high as any. | |
 | An advised gain is the smallest that works. | It brings the figures, as they're shown, within their limits, and no other that's as small does. "No gain helps" is the answer only when none would, and names just the lines that can't pass with the RMS. There's advice exactly when one of the three fails, if the RMS and the peak are known. The figures are 16-bit, so the advice can be wrong for a file with a peak over full scale, or with noise under −90 dBFS. | |
 | A bad limit is refused, and the old one stands. | A number is taken exactly when it's in range, on a step, and doesn't cross its other limit. No other limit changes, and none does if it's refused. | Reading what's typed, matching each field to its line, saving it, and Reset. |
@@ -117,11 +121,11 @@ The brief leaves these open, so they're this page's choices. The examples are fo
   - A breath that's longer or fainter, or is cut off by an end of the recording, is taken for room tone, and may be listed as a splice. One of 1.2 s, or one that's cut off, adds 1 to 2 dB to the noise, and one of 2 s adds 7 dB. One that's too loud to be quiet, as at −40 dBFS, is taken for speech.
 - **A gated pause** has more digital silence than room tone. There, or throughout a recording if most of its pauses are gated, a stretch counts as room tone only if it lasts 300 ms. If none does, the noise is unknown. So a shorter stretch of real hiss is passed over, and a faint word that runs on for longer, such as 400 ms, is measured as noise.
 - **A click** is a mouth click or a spike.
-- **A mouth click** is a sound in a pause that lasts up to 20 ms, peaks above −60 dBFS, and is at least four times as high as anything else within 100 ms of it. It's one finding however it rings, and that covers its tall part, which is about as long as it stays over a quarter of its peak. If it's clipped or has a flat top, it's listed as that and not also as a click. The rule goes by height alone, so it has limits:
-  - The samples can't tell a click beside a word from a consonant. So a click is missed if it's in a phrase, or within 100 ms of speech that's over a quarter as high, unless it's a spike.
+- **A mouth click** is a sound outside the speech that lasts up to 20 ms, peaks above −60 dBFS, and is at least four times as high as anything else within 100 ms of it. It's one finding however it rings, and that covers its tall part, which is about as long as it stays over a quarter of its peak. If it's clipped or has a flat top, it's listed as that and not also as a click. The rule goes by height alone, so it has limits:
+  - The samples can't tell a click beside a word from a consonant. So a click is missed if it's in speech, or within 100 ms of speech that's over a quarter as high, unless it's a spike.
   - So is one that's under four times as high as the hiss's peaks, or as a hum, a breath or another click within 100 ms. Two like clicks that are 20 to 100 ms apart hide each other, and a faint click that's missed is measured as noise.
   - Whatever fits in the same 20 ms is one sound. So a spike there is part of the one click, or of the clipping or the flat top.
-  - A loud click can fill three or four frames, and so be a phrase by itself. It stays one, but a phrase of up to 40 ms is searched as a pause is. A click that's less than 200 ms from a word may join that word's phrase in this way, and is then missed, as a loud one of 19 ms is at 185 ms.
+  - A loud click can fill three frames or more, and so be a phrase by itself, or join that of a word that's less than 200 ms away. It stays in that phrase, but it's still listed, since all of the head, the tail and the gaps is searched.
   - Any other sound that fits is listed too, such as a tap, or a scrap that a gate lets through. The recording has to have 20 ms of something else to compare it with.
 - **A spike** can be anywhere, even in a word, but has to be far shorter. It bends the wave at least four times as sharply as anything else from 1 to 20 ms away, so it has to die down within about 1 ms. It also has to bend it as much as a lone sample of 300 does, which is about −41 dBFS, and half as much again as any step between two samples there. So dense crackle can be missed, and become a phrase with no finding. A spike of one sample is listed at just that sample, unless it's beside a mouth click in the same 20 ms.
 - **A likely splice** is a step of 4 dB or more between two steady stretches of room tone, in their level or their treble. Each stretch is five readings of 25 ms, which may differ by half of the step. So a small step can be missed by chance, most of all at 8,000 Hz, and so can one within 200 ms of an end of the recording. If the step is under a phrase or a breath, the finding spans it. Its note gives the step in level, and says brighter or duller only if that's under 4 dB and over 2 dB from the treble's.

@@ -3,7 +3,7 @@ import ../audio/measure { Measure, square }
 import ../audio/recording { Recording, samples_in }
 import ../audio/span { Span, is_covered }
 
-const frame_ms = 10
+pub const frame_ms = 10
 
 // Stands in for the level of digital silence, which is below that of any sound.
 pub const silence_db = -200.0

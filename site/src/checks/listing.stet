@@ -47,13 +47,11 @@ pub spec fn lists_no_fault_twice(findings: [Finding]) -> Bool {
 pub spec fn lists_each_mouth_click(
   findings: [Finding],
   recording: Recording,
-  timeline: Timeline,
+  speech: Timeline,
 ) -> Bool {
   opaque
   every sound: Span {
-    if is_mouth_click(recording, timeline, sound) {
-      is_listed_once(findings, sound, recording.rate)
-    }
+    if is_mouth_click(recording, speech, sound) { is_listed_once(findings, sound, recording.rate) }
   }
 }
 
@@ -279,17 +277,17 @@ fn seam_finding(seam: Seam) -> Finding {
 
 pub proof fn mouth_clicks_are_listed(
   recording: Recording,
-  timeline: Timeline,
+  speech: Timeline,
   mouth: [MouthClick],
   faults: [Finding],
   findings: [Finding],
 ) {
-  require has_each_mouth_click(mouth, recording, timeline)
+  require has_each_mouth_click(mouth, recording, speech)
   require every click in mouth { lists_once(faults, click) }
   require every fault in faults { findings.has(fault) }
   require every found in findings { found.kind == :seam or faults.has(found) }
   require every span: Span { clicks_on(findings, span) == clicks_on(faults, span) }
-  claim lists_each_mouth_click(findings, recording, timeline)
+  claim lists_each_mouth_click(findings, recording, speech)
 
   prove every click in mouth { lists_once(findings, click) }
 }

@@ -1,4 +1,4 @@
-// Finds mouth clicks, which are short sounds in a pause that stand far above all that's near them.
+// Finds mouth clicks, which are short sounds outside the speech that stand far above all near them.
 //
 // Many spans around one click fit the rule. The shortest is its core, which runs from its first
 // sample that's over a quarter of its peak to its last.
@@ -13,18 +13,15 @@ const times_higher = 4
 // This is the first value above -60 dBFS.
 const faintest_peak = 33
 
-// A click of 20 ms can make up to four frames loud, and so be a phrase all by itself.
-const longest_lone_phrase_ms = 40
-
 // README.md's rule, with its own numbers.
-pub spec fn is_mouth_click(recording: Recording, timeline: Timeline, sound: Span) -> Bool {
-  is_clear_of_words(timeline, recording.rate, sound)
+pub spec fn is_mouth_click(recording: Recording, speech: Timeline, sound: Span) -> Bool {
+  is_clear_of_words(speech, sound)
     and any top in sound.start..sound.end { stands_alone(recording, sound, top) }
 }
 
-spec fn is_clear_of_words(timeline: Timeline, rate: Int, sound: Span) -> Bool {
-  every segment in timeline.segments {
-    if segment.part == :phrase and segment.span.overlaps(sound) { segment.span.size() <= rate / 25 }
+spec fn is_clear_of_words(speech: Timeline, sound: Span) -> Bool {
+  every segment in speech.segments {
+    if segment.part == :phrase { not segment.span.overlaps(sound) }
   }
 }
 
@@ -63,11 +60,11 @@ pub data MouthClick { zone: Span, body: Span, ringing: Span }
 pub spec fn has_each_mouth_click(
   found: [MouthClick],
   recording: Recording,
-  timeline: Timeline,
+  speech: Timeline,
 ) -> Bool {
   opaque
   every sound: Span {
-    if is_mouth_click(recording, timeline, sound) {
+    if is_mouth_click(recording, speech, sound) {
       any click in found { is_click_of(click, sound, recording.rate) }
     }
   }
@@ -87,17 +84,16 @@ pub spec fn are_separate(found: [MouthClick]) -> Bool {
 }
 
 // Whether each mouth click has a ring, and each ring stays within 120 ms of a mouth click.
-pub spec fn is_the_ringing(ringing: [Span], recording: Recording, timeline: Timeline) -> Bool {
+pub spec fn is_the_ringing(ringing: [Span], recording: Recording, speech: Timeline) -> Bool {
   opaque
   (every ring in ringing {
     any sound: Span {
-      is_mouth_click(recording, timeline, sound) and is_close(ring, sound, recording.rate)
+      is_mouth_click(recording, speech, sound) and is_close(ring, sound, recording.rate)
     }
   })
     and every sound: Span {
       every top in sound.start..sound.end {
-        if is_clear_of_words(timeline, recording.rate, sound)
-            and stands_alone(recording, sound, top) {
+        if is_clear_of_words(speech, sound) and stands_alone(recording, sound, top) {
           any ring in ringing { is_ring_of(ring, recording, sound, top) }
         }
       }
@@ -119,12 +115,12 @@ spec fn is_ring_of(ring: Span, recording: Recording, sound: Span, top: Int) -> B
   }
 }
 
-pub fn find(recording: Recording, timeline: Timeline) -> List<MouthClick> {
-  claim has_each_mouth_click(result, recording, timeline)
+pub fn find(recording: Recording, speech: Timeline) -> List<MouthClick> {
+  claim has_each_mouth_click(result, recording, speech)
   claim are_separate(result) and every click in result { click.zone.end <= recording.samples.size }
-  claim is_the_ringing(result.map(click => click.ringing), recording, timeline)
+  claim is_the_ringing(result.map(click => click.ringing), recording, speech)
 
-  found = cores_in_pauses(recording, timeline)
+  found = cores_in_pauses(recording, speech)
   clicks = found.map(core => click_at(recording, core))
   spec rate = recording.rate
 
@@ -136,12 +132,12 @@ pub fn find(recording: Recording, timeline: Timeline) -> List<MouthClick> {
       and clicks[i].zone.end == min(core.start + rate / 50, recording.samples.size)
       and core.size() <= rate / 50
       and core.end <= recording.samples.size
-      and is_mouth_click(recording, timeline, core)
+      and is_mouth_click(recording, speech, core)
   }
 
   prove every sound: Span {
     every top in sound.start..sound.end {
-      if is_clear_of_words(timeline, rate, sound) and stands_alone(recording, sound, top) {
+      if is_clear_of_words(speech, sound) and stands_alone(recording, sound, top) {
         any i in 0..found.size {
           sound.contains(found[i])
             and is_core(recording, found[i], top)
@@ -155,30 +151,27 @@ pub fn find(recording: Recording, timeline: Timeline) -> List<MouthClick> {
   clicks
 }
 
-fn cores_in_pauses(recording: Recording, timeline: Timeline) -> List<Span> {
+fn cores_in_pauses(recording: Recording, speech: Timeline) -> List<Span> {
   claim every core in result {
-    is_clear_of_words(timeline, recording.rate, core)
+    is_clear_of_words(speech, core)
       and any top in core.start..core.end { is_core(recording, core, top) }
   }
 
   claim are_far_apart(result, recording.rate)
   claim every sound: Span {
     every top in sound.start..sound.end {
-      if is_clear_of_words(timeline, recording.rate, sound)
-          and stands_alone(recording, sound, top) {
+      if is_clear_of_words(speech, sound) and stands_alone(recording, sound, top) {
         any core in result { sound.contains(core) and is_core(recording, core, top) }
       }
     }
   }
 
-  longest_lone = samples_in(longest_lone_phrase_ms, recording.rate)
-  words = timeline.spans_of(:phrase).filter(phrase => phrase.size() > longest_lone)
-
+  words = speech.spans_of(:phrase)
   var kept = List<Span>()
   all = cores(recording)
   for i, core in all {
     invariant every done in all[..i] {
-      if is_clear_of_words(timeline, recording.rate, done) { kept.has(done) }
+      if is_clear_of_words(speech, done) { kept.has(done) }
     }
 
     if first_overlap(core, words) is none { kept.push(core) }

@@ -6,7 +6,7 @@ import ./frames { is_loud }
 
 // A click doesn't make a phrase, and the gap between two words doesn't make a pause.
 const shortest_phrase_ms = 25
-const shortest_pause_ms = 200
+pub const shortest_pause_ms = 200
 
 // Loud throughout, and either 25 ms long or at an end of the recording.
 pub spec fn is_speech(recording: Recording, threshold_db: F64, sound: Span) -> Bool {
@@ -75,7 +75,7 @@ spec fn follows_each_frame(timeline: Timeline, recording: Recording, threshold_d
   }
 }
 
-fn divide_by_frame(recording: Recording, threshold_db: F64) -> Timeline {
+pub fn divide_by_frame(recording: Recording, threshold_db: F64) -> Timeline {
   claim result.size == recording.samples.size
     and follows_each_frame(result, recording, threshold_db)
 

@@ -18,11 +18,14 @@ import ./room
 import ./runs { is_run }
 import ./seams
 import ./threshold
+import ./words
 
 pub type Report {
   pub readonly recording: Recording,
   pub readonly threshold_db: F64,
   pub readonly timeline: Timeline,
+  // The phrases and pauses as they would be without any sound that isn't a word.
+  pub readonly speech: Timeline,
   pub readonly breathing: List<Span>,
   pub readonly ringing: List<Span>,
   pub readonly room_tone: List<Span>,
@@ -35,6 +38,9 @@ pub type Report {
   claim @timeline.size == @recording.samples.size
   // The pauses are just the gaps in the speech that have 200 ms of quiet, or are at an end.
   claim phrases.is_divided_at(@timeline, @recording, @threshold_db)
+  // The head, the gaps and the tail are just the stretches that have no word in them.
+  claim @speech.size == @recording.samples.size
+    and words.is_divided_at(@speech, @recording, @threshold_db)
   // The threshold can't be so high or so low that everything falls on one side of it.
   claim @threshold_db == -38.0
     or (has_speech(@recording, @threshold_db) and has_quiet(@recording, @threshold_db))
@@ -46,8 +52,8 @@ pub type Report {
   claim lists_each_run(@findings, :clipping, @recording.samples, :at_full_scale)
   claim lists_each_run(@findings, :silence, @recording.samples, :at_zero)
   claim lists_each_flat_top(@findings, @recording.samples)
-  // A short sound that stands alone in a pause is listed, and never as two clicks.
-  claim lists_each_mouth_click(@findings, @recording, @timeline)
+  // A short sound that stands alone outside the speech is listed, and never as two clicks.
+  claim lists_each_mouth_click(@findings, @recording, @speech)
   // Nothing else is listed on a clipped run or a flat top, though a splice's range may span one.
   claim lists_no_fault_twice(@findings)
   claim every found in @findings { found.span.end <= @recording.samples.size }
@@ -86,7 +92,7 @@ pub type Report {
     }
   }
   // Nor is a mouth click's ringing, even if that click is listed as clipping or as a flat top.
-  claim mouth_clicks.is_the_ringing(@ringing, @recording, @timeline)
+  claim mouth_clicks.is_the_ringing(@ringing, @recording, @speech)
   claim every ring in @ringing {
     every tone in @room_tone { not tone.overlaps(ring) }
   }
@@ -112,13 +118,14 @@ pub fn Report.new(take recording: Recording) -> Report {
   threshold_db = threshold.speech_threshold_db(recording)
   timeline = phrases.divide(recording, threshold_db)
   proof phrases.speech_makes_a_phrase(timeline, recording, threshold_db)
-  mouth = mouth_clicks.find(recording, timeline)
+  speech = words.divide(recording, threshold_db)
+  mouth = mouth_clicks.find(recording, speech)
   faults = sample_faults(recording, mouth)
   ringing = mouth.map(click => click.ringing)
   pauses = timeline.spans_of(:pause)
   sifted = room.sift_pauses(recording, threshold_db, pauses, faults, ringing)
   findings = timed_list(recording, faults, seams.find(recording, sifted.tone))
-  proof listing.mouth_clicks_are_listed(recording, timeline, mouth, faults, findings)
+  proof listing.mouth_clicks_are_listed(recording, speech, mouth, faults, findings)
   proof room.splices_spoil_nothing(
     recording, threshold_db, pauses, sifted, ringing, faults, findings,
   )
@@ -127,6 +134,7 @@ pub fn Report.new(take recording: Recording) -> Report {
     recording,
     threshold_db,
     timeline,
+    speech,
     breathing: sifted.breathing,
     ringing,
     room_tone: sifted.tone,

@@ -5,7 +5,7 @@ import ../audio/units { Decibels, in_decibels }
 import ../checks/noise { energy_covered }
 import ../checks/report { Report }
 import ./noise_source { NoiseSource }
-import ./speech { Lulls, speech_in }
+import ./speech { Lulls }
 
 // A figure is none if it's unknown, but for `offset`, which is none if there's no notice. The noise
 // is the level of `room_tone`, which is all that there is in `noise_source`.
@@ -23,7 +23,7 @@ pub fn Figures.of(report: Report, source: NoiseSource = :whole_recording) -> Fig
   spec rate = report.recording.rate
   claim speech.are_around(
     result.lulls,
-    speech_in(report.timeline, rate),
+    report.speech.spans(:phrase),
     report.recording.samples.size,
     rate,
   )
@@ -51,7 +51,7 @@ pub fn Figures.of(report: Report, source: NoiseSource = :whole_recording) -> Fig
     noise: room_tone.rms_db().map(level => in_decibels(level)),
     noise_source: source,
     room_tone,
-    lulls: speech.lulls_in(report.timeline, report.recording.rate),
+    lulls: speech.lulls_in(report.speech, report.recording.rate),
     offset: report.offset()?.mean,
   }
 }

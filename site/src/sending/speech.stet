@@ -4,17 +4,10 @@ import ../audio/span { Span, are_apart }
 import ../audio/timeline { Timeline }
 import ../audio/units { Seconds, in_seconds }
 
-// A loud click can be a phrase by itself, but not a longer one than this.
-const longest_click_ms = 40
-
 // The head, the tail or a gap. Unlike a Span it may be empty, as when speech starts at once.
 pub data Lull { start: Size, end: Size, length: Seconds } where start <= end
 
 pub data Lulls { head: Lull, gaps: List<Lull>, tail: Lull }
-
-pub spec fn speech_in(timeline: Timeline, rate: Int) -> [Span] {
-  timeline.spans(:phrase).filter(phrase => phrase.size() * 1000 > 40 * rate)
-}
 
 // Whether it has just those ends, and its length is theirs to the nearest 0.01 s.
 spec fn Lull.runs(self, start: Int, end: Int, rate: Int) -> Bool {
@@ -34,10 +27,9 @@ pub spec fn are_around(lulls: Lulls?, speech: [Span], size: Int, rate: Int) -> B
 
 // This is none if there's no speech.
 pub fn lulls_in(timeline: Timeline, rate: Rate) -> Lulls? {
-  claim are_around(result, speech_in(timeline, rate), timeline.size, rate)
+  claim are_around(result, timeline.spans(:phrase), timeline.size, rate)
 
-  speech =
-    timeline.spans_of(:phrase).filter(phrase => phrase.size() > longest_click_ms * rate / 1000)
+  speech = timeline.spans_of(:phrase)
   Lulls {
     head: lull(0, (try speech.first()).start, rate),
     gaps: List.filled_by(speech.size - 1, i => lull(speech[i].end, speech[i + 1].start, rate)),

@@ -1,0 +1,164 @@
+// Finds where speech starts and ends, which the phrases can't say. A click or a few ticks can be a
+// phrase of their own, or join a word's.
+import ../audio/measure { square }
+import ../audio/recording { Recording, samples_in }
+import ../audio/span { Span, count_covered }
+import ../audio/timeline { Timeline, is_in_one_segment, meets_its_neighbors }
+import ./frames { frame_ms, is_loud }
+import ./phrases { divide_by_frame, shortest_pause_ms }
+
+// A word holds for twice this many frames.
+const frames_a_half = 5
+
+// README.md's rule, with its own numbers.
+pub spec fn is_word(recording: Recording, threshold_db: F64, sound: Span) -> Bool {
+  (every at in sound.start..sound.end { is_loud(recording, threshold_db, at) })
+    and any start in sound.start..sound.end { holds_from(recording, sound, start) }
+}
+
+// Ten frames of the sound start here, and the RMS of the last five is at least half of the first's.
+spec fn holds_from(recording: Recording, sound: Span, start: Int) -> Bool {
+  (samples, frame) = (recording.samples, recording.rate / 100)
+  0 <= start
+    and start % frame == 0
+    and start + 10 * frame <= sound.end <= samples.size
+    and 4 * samples[start + 5 * frame..start + 10 * frame].sum(square)
+      >= samples[start..start + 5 * frame].sum(square)
+}
+
+// Free of words, and either 200 ms long or at an end of the recording.
+pub spec fn is_wordless(recording: Recording, threshold_db: F64, gap: Span) -> Bool {
+  gap.end <= recording.samples.size
+    and (every sound: Span {
+      if is_word(recording, threshold_db, sound) { not gap.overlaps(sound) }
+    })
+    and (gap.size() >= recording.rate / 5 or gap.is_at_an_end(recording.samples.size))
+}
+
+// Each pause is wordless, and all that's wordless is in a pause. Only one timeline does both.
+pub spec fn is_divided_at(speech: Timeline, recording: Recording, threshold_db: F64) -> Bool {
+  opaque
+  (every segment in speech.segments {
+    if segment.part == :pause { is_wordless(recording, threshold_db, segment.span) }
+  })
+    and every gap: Span {
+      if is_wordless(recording, threshold_db, gap) {
+        any segment in speech.segments { segment.part == :pause and segment.span.contains(gap) }
+      }
+    }
+}
+
+// The phrases and pauses as they would be if the words were the only sounds.
+pub fn divide(recording: Recording, threshold_db: F64) -> Timeline {
+  claim result.size == recording.samples.size
+  claim is_divided_at(result, recording, threshold_db)
+
+  words = just_the_words(recording, threshold_db)
+  gaps = words.spans_of(:pause)
+  prove every gap in gaps { count_covered(gaps, gap.start, gap.end) == gap.size() }
+  prove every gap: Span {
+    if is_wordless(recording, threshold_db, gap) {
+      any segment in words.segments { segment.part == :pause and segment.span.contains(gap) }
+    }
+  } by {
+    is_in_one_segment(words, :pause, gap)
+  }
+
+  words.without_brief(:pause, samples_in(shortest_pause_ms, recording.rate), gaps)
+}
+
+spec fn is_in_a_word(recording: Recording, threshold_db: F64, at: Int) -> Bool {
+  any sound: Span { is_word(recording, threshold_db, sound) and sound.has(at) }
+}
+
+fn just_the_words(recording: Recording, threshold_db: F64) -> Timeline {
+  claim result.size == recording.samples.size
+  claim every at in 0..result.size {
+    result.puts_in(:pause, at) != is_in_a_word(recording, threshold_db, at)
+  }
+
+  by_frame = divide_by_frame(recording, threshold_db)
+  prove every sound: Span {
+    if is_word(recording, threshold_db, sound) {
+      any segment in by_frame.segments { segment.part == :phrase and segment.span.contains(sound) }
+    }
+  } by {
+    is_in_one_segment(by_frame, :phrase, sound)
+  }
+
+  var words = Timeline()
+  for i, segment in by_frame.segments {
+    invariant words.size == if i == 0 { 0 } else { by_frame.segments[i - 1].span.end }
+    invariant every at in 0..words.size {
+      words.puts_in(:pause, at) != is_in_a_word(recording, threshold_db, at)
+    }
+
+    proof meets_its_neighbors(by_frame, i)
+    is_spoken = segment.part == :phrase and holds(recording, segment.span)
+    prove if is_spoken { is_word(recording, threshold_db, segment.span) }
+    prove every at in segment.span.start..segment.span.end {
+      is_in_a_word(recording, threshold_db, at) == is_spoken
+    }
+
+    words.extend(if is_spoken { :phrase } else { :pause }, segment.span.end)
+  }
+
+  words
+}
+
+// A click is over too soon, or else it's dying away for as long as it rings.
+fn holds(recording: Recording, sound: Span) -> Bool {
+  proved require sound.end <= recording.samples.size
+  claim result == any start in sound.start..sound.end { holds_from(recording, sound, start) }
+
+  frame = samples_in(frame_ms, recording.rate)
+  half = frames_a_half * frame
+  for start in sound.start..=sound.end - 2 * half {
+    if start % frame != 0 { continue }
+    first = Span(start, start + half)
+    if 4 * recording.measure(first.moved(half)).energy >= recording.measure(first).energy {
+      return true
+    }
+  }
+
+  false
+}
+
+// However many clicks a stretch has, and however high they are, they can't split it or shorten it
+// unless they leave no quiet for 100 ms on end.
+pub proof fn brief_sounds_change_no_time(
+  speech: Timeline,
+  recording: Recording,
+  threshold_db: F64,
+  gap: Span,
+) {
+  require is_divided_at(speech, recording, threshold_db) and gap.end <= recording.samples.size
+  require gap.size() >= recording.rate / 5 or gap.is_at_an_end(recording.samples.size)
+  require every sound: Span {
+    if sound.overlaps(gap) and sound.size() >= 10 * (recording.rate / 100) {
+      any at in sound.start..sound.end { not is_loud(recording, threshold_db, at) }
+    }
+  }
+
+  claim any segment in speech.segments { segment.part == :pause and segment.span.contains(gap) }
+
+  prove is_wordless(recording, threshold_db, gap)
+}
+
+// So nothing that's in a pause is ever timed as speech.
+pub proof fn a_pause_has_no_speech(
+  speech: Timeline,
+  timeline: Timeline,
+  recording: Recording,
+  threshold_db: F64,
+) {
+  require is_divided_at(speech, recording, threshold_db)
+    and phrases.is_divided_at(timeline, recording, threshold_db)
+  claim every pause in timeline.segments {
+    if pause.part == :pause {
+      any segment in speech.segments {
+        segment.part == :pause and segment.span.contains(pause.span)
+      }
+    }
+  }
+}
