@@ -37,6 +37,9 @@ pub fn with_speech(take room: Take, last_start: F64 = 5.0, pitch: F64 = 200.0) -
   room
 }
 
+// It's ready to send, and so is its first half by itself.
+pub fn two_part_take() -> Take { spoken(15, [1, 3, 5, 8, 10, 12], -18.0) }
+
 // Its gaps last 4 s and 5 s.
 pub fn slow_take() -> Take { spoken(15, [1, 6, 12], -15.0) }
 

@@ -53,15 +53,21 @@ pub fn mark(tab: BrowserTab, seconds: F64, kind: Str) {
   tab.click("Mark as {kind}")
 }
 
-// Drops a 44,100 Hz file on the page, which is quicker than pasting it.
-pub fn drop_take(tab: BrowserTab, samples: [i16]) {
+pub fn wav_of(samples: [i16]) -> List<u8> {
   var body = List<u8>()
   for sample in samples { body.put_le16(u16.wrap(sample)) }
 
-  tab.add_file("take.wav", "audio/wav", wav.file_of(body, rate: 44_100))
+  wav.file_of(body, rate: 44_100)
+}
+
+pub fn drop_file(tab: BrowserTab, file: [u8]) {
+  tab.add_file("take.wav", "audio/wav", file)
   tab.drop_files(css(".stage"), ["take.wav"])
   wait(1s)
 }
+
+// Drops a 44,100 Hz file on the page, which is quicker than pasting it.
+pub fn drop_take(tab: BrowserTab, samples: [i16]) { drop_file(tab, wav_of(samples)) }
 
 // The page with such a take, where a flight is over at once.
 pub fn open_take(samples: [i16]) -> BrowserTab {
