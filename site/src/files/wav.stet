@@ -20,30 +20,45 @@ table Encoding | tag: Int | bytes: Size {
 // With this tag, the real one comes later in the format's chunk.
 const extensible_tag = 0xfffe
 
+// A recorder that streams can't know how many bytes of samples will follow, and writes more than
+// this.
+const longest_stated_bytes = 2_000_000_000
+
 data Format { encoding: Encoding, channels: Size, rate: Rate }
 
+data Chunk { bytes: [u8], stated_size: Size }
+
+// How many samples a file has, if that's fewer than its header states.
+pub data Shortfall { present: Size, stated: Size } where present < stated
+
 // Only the first channel is read, since mixing channels would hide clipping in one of them.
-pub data Opened { recording: Recording, channels: Size }
+pub data Opened { recording: Recording, channels: Size, shortfall: Shortfall? }
 
 pub fn read(file: [u8]) -> Opened {
   if not (file.size >= 12 and file.starts_with("RIFF") and file[8..].starts_with("WAVE")) {
     fail Refusal.not_wav
   }
 
-  format = read_format(chunk(file, "fmt ")) catch cursor.Error(_) { fail Refusal.not_wav }
+  format = read_format(chunk(file, "fmt ").bytes) catch cursor.Error(_) { fail Refusal.not_wav }
   body = chunk(file, "data")
   frame = format.channels * format.encoding.bytes
-  if body.size < frame { fail Refusal.empty }
-  samples = List.filled_by(body.size / frame, i => sample_at(body, i * frame, format.encoding))
-  Opened { recording: Recording(format.rate, samples), channels: format.channels }
+  if body.bytes.size < frame { fail Refusal.empty }
+  (present, stated) = (body.bytes.size / frame, body.stated_size / frame)
+  is_cut_short = present < stated and body.stated_size <= longest_stated_bytes
+  samples = List.filled_by(present, i => sample_at(body.bytes, i * frame, format.encoding))
+  Opened {
+    recording: Recording(format.rate, samples),
+    channels: format.channels,
+    shortfall: if is_cut_short { Shortfall { present, stated } } else { none },
+  }
 }
 
 // A recorder that was interrupted leaves a chunk shorter than it says, so this gives what's there.
-fn chunk(file: [u8], name: Literal) -> [u8] {
+fn chunk(file: [u8], name: Literal) -> Chunk {
   var at = 12
   while file.le32(at + 4) is some(size) {
     end = min(file.size, at + 8 + size)
-    if file[at..].starts_with(name) { return file[at + 8..end] }
+    if file[at..].starts_with(name) { return Chunk { bytes: file[at + 8..end], stated_size: size } }
     at = end + size % 2
   }
 

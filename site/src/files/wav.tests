@@ -45,6 +45,16 @@ test "a file that's cut short gives the samples that it has" {
   expect read(file[..each(0..file.size - 4)]) fails Refusal.not_wav
 }
 
+test "a header states a length of up to 2,000,000,000 bytes" {
+  var file = file_of([])
+  file.truncate(file.size - 4)
+  claimed: u32 = each(2_000_000_000, 2_000_000_001, 4_294_967_295)
+  file.put_le32(claimed)
+  file.extend([1, 0])
+  expect read(file).shortfall?.stated
+    == if claimed == 2_000_000_000 { some(1_000_000_000) } else { none }
+}
+
 test "other files are refused" {
   expect read(file_of([1, 2], bits: 8)) fails Refusal.unsupported
   expect read(file_of([1, 2], channels: 0)) fails Refusal.not_wav
@@ -95,5 +105,26 @@ test "a file of any layout gives its first channel's samples, or is refused if i
     expect samples_of(file) == samples
   } else {
     expect read(file) fails Refusal.padded
+  }
+}
+
+test "a file of any layout is cut short just when it has lost part of a whole sample" (
+  encoding: Encoding,
+  channels: Channels,
+  more_samples: u8,
+  has_a_stray_byte: Bool,
+  lost_bytes: u8,
+) {
+  (frame, stated) = (channels * encoding.bytes, 1 + Int(more_samples))
+  body = List.filled(stated * frame + (if has_a_stray_byte { 1 } else { 0 }), u8(0))
+  (tag, bits) = (u16(encoding.tag), u16(encoding.bytes * 8))
+  header_size = file_of([]).size
+  file = file_of(body, tag: tag, bits: bits, channels: channels) + concat(["LIST...."])
+  kept = max(header_size + frame, file.size - lost_bytes)
+  opened = read(file[..kept])
+  if kept >= header_size + stated * frame {
+    expect opened.shortfall is none and opened.recording.samples.size == stated
+  } else {
+    expect opened.shortfall == some(Shortfall { present: opened.recording.samples.size, stated })
   }
 }

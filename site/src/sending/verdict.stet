@@ -1,4 +1,5 @@
 // Judges a recording's figures by the publisher's limits.
+import ../files/wav { Shortfall }
 import ./figures { Figures }
 import ./limits { Limits }
 import ./speech { Lull }
@@ -21,7 +22,13 @@ pub table Outcome | label: Str {
 }
 
 // The page draws the figures, the limits and the outcomes from one of these, so they always agree.
-pub data Verdict { figures: Figures, limits: Limits, open_findings: Size, channels: Size = 1 }
+pub data Verdict {
+  figures: Figures,
+  limits: Limits,
+  open_findings: Size,
+  channels: Size = 1,
+  shortfall: Shortfall?,
+}
 
 spec fn Verdict.lacks_a_figure(self, line: Line) -> Bool {
   match line {
@@ -100,6 +107,9 @@ pub fn Verdict.headline(self) -> Str {
   claim if result == "Ready to send" {
     @figures.noise is not none and @figures.lulls is not none and @open_findings == 0
   }
+
+  // Nor one whose file is cut short, whatever has been accepted.
+  claim if @shortfall is not none { result == "Not ready" }
 
   if @is_ready() { "Ready to send" } else { "Not ready" }
 }

@@ -22,7 +22,7 @@ pub const fine = Figures {
 }
 
 pub fn judged(figures: Figures) -> Verdict {
-  Verdict { figures, limits: Limits {}, open_findings: 0 }
+  Verdict { figures, limits: Limits {}, open_findings: 0, shortfall: none }
 }
 
 test "a figure on its limit passes, and one that's a step beyond it fails" {

@@ -27,6 +27,7 @@ pub live current: Verdict? = if practice.is_hunting {
     limits: @saved.value,
     open_findings: review.open_count,
     channels: session.channels,
+    shortfall: session.shortfall,
   }
 }
 

@@ -2,6 +2,7 @@
 import worker
 import ../audio/recording { Recording }
 import ../checks/report { Report }
+import ../files/wav { Shortfall }
 import ../studio/narration { Fault, Order }
 import ./camera
 import ./playback
@@ -14,18 +15,22 @@ import ./tour
 // This one has every kind of fault, well spread out.
 const example = Order { number: 15, length: :page, difficulty: :obvious }
 
-pub type Source = given(title: Text, recording: Recording, channels: Size) | practice(Order)
+pub type Source =
+  | given(title: Text, recording: Recording, channels: Size, shortfall: Shortfall?)
+  | practice(Order)
 
 data Prepared {
   title: Text,
   checked: Report,
   channels: Size = 1,
+  shortfall: Shortfall? = none,
   hidden_faults: List<Fault>? = none,
 }
 
 pub var title = "Worked example"
 pub var checked = Frozen.of(Report(narration.record(example).recording))
 pub var channels: Size = 1
+pub var shortfall: Shortfall? = none
 pub var times_opened = 0
 
 pub live rate = @checked.recording.rate
@@ -46,16 +51,18 @@ pub action open(source: Source) {
   @title = prepared.title
   @checked = Frozen.of(prepared.checked)
   @channels = prepared.channels
+  @shortfall = prepared.shortfall
   @times_opened += 1
   camera.show_all()
 }
 
 fn prepare(source: Source) -> Prepared {
   match source {
-    :given(name, recording, count) => Prepared {
+    :given(name, recording, count, lacking) => Prepared {
       title: name,
       checked: Report(recording),
       channels: count,
+      shortfall: lacking,
     }
     :practice(order) => {
       made = narration.record(order)
