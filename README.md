@@ -28,7 +28,7 @@ The verdict is under the summary, and its eight lines are under the editor. It's
 | Peak | at most −3 dBFS | every sample is zero |
 | Background noise | at most −60 dBFS | the summary says so |
 | Head, before the first speech | 0.5 to 1 s | there's no speech |
-| Tail, after the last speech | 1 to 5 s | there's no speech |
+| Tail, after the last speech | 1 to 5 s | there's no speech, or the file is cut short |
 | Longest gap between speech | at most 3 s | there's no speech |
 | DC offset | no notice | |
 | Open findings | none | |
@@ -38,6 +38,7 @@ The verdict is under the summary, and its eight lines are under the editor. It's
   - A shorter sound that's cut off from the words by quiet is timed as part of the head, the tail or a gap. A first or last consonant can be, and so adds its length, which is up to 0.15 s for a quarter of the practice takes' phrases.
   - Any sound that holds is a word, even if it starts with a listed spike. So is a thump that takes over about 35 ms to fall by half, a breath at −40 dBFS, or a pause that's filled with hiss at −42 dBFS, and each can pass a gap that's too long. A click that touches a word is part of it.
 - **A gap** is 200 ms or more between two words. If there's none, the longest gap is 0. Each gap that's too long as shown is listed. Picking one, or the head or the tail, selects it and flies there. Picking the peak flies to the first sample that's as high as any.
+- **A file is cut short** if it has fewer whole samples than its header states, as a failed copy does. It's opened and checked, but its tail is Unknown, so it's never ready. The verdict and the copied text say so, and give both lengths. A header that claims over 2,000,000,000 bytes of samples, as streaming recorders write, states no length, so such a file gets no warning even if it was cut.
 - **The gain** is advised if the RMS, peak or noise fails. It's the smallest, up or down in steps of 0.1 dB, that brings all three figures as shown within their limits. If none does, the page names whichever of the peak and the noise can't pass while the RMS does. Unknown noise is left out of this. The samples never change.
 - **A finding** starts open, and can be accepted as harmless or reopened, by a button or a key. So can all that start in the selection, at once. It stays in the list and on the waveform, marked. A flag that stands for several findings is marked only if they're all accepted, and otherwise leads to the first that's open. Another recording starts afresh, and the page asks before that or a reload would lose accepted findings.
 - **Limits** can be changed: levels from −100 to 0 in steps of 0.1, and times from 0 to 60 in steps of 0.01. A change counts at Enter, or on leaving its field. Anything else, or a lower limit above its upper, is refused with the reason, and the old limit stands. Limits outlast a reload and are shared by the browser's tabs, and Reset restores the defaults. The page also starts with those if what was saved can't be read.
@@ -84,6 +85,7 @@ The table says which part of each rule is proved. Its words, such as "room tone"
 | Selections snap to zero crossings, and show their level. | Snapping moves each end to its nearest crossing. The peak and the sum of squares of any selection are exact. | What counts as a crossing, and turning a drag into a selection. |
 | The findings are a timed list. | They're in order of time, and inside the recording. | |
 | It's "Ready to send" exactly when every line passes. | That holds for any figures and limits. A line passes exactly when its rounded figure is within its limit, so Unknown never does. | That the RMS and peak figures are those of the recording, and that the verdict is given your limits and the count of open findings. |
+| A file that's cut short is never "Ready to send". | That holds for any figures, limits and accepted findings. Its tail is Unknown, and there are words to warn of it. | Telling from the header that it's cut short, passing that to the verdict, and showing the words with the right lengths. |
 | The head, the tail and the gaps go by speech. | They're just the stretches that have no word in them, with their exact ends, and are timed to the nearest 0.01 s. The gaps that are listed are just those over the limit. | That what the rule calls a word is one. |
 | A listed click that stands alone in a pause never changes the head, the tail or a gap. | Each pause is wholly inside one of them, whatever is listed in it. So is any stretch of 200 ms whose sounds all last under ten frames, even if they're phrases. | That a click which rings for longer is no word. That adding a click doesn't move the threshold for quiet enough to move a word. |
 | Picking the peak goes to the highest sample. | The sample that's picked is as high as any. | |

@@ -30,12 +30,18 @@ pub data Verdict {
   shortfall: Shortfall?,
 }
 
+// A file that's cut short has lost its real end.
+pub fn Verdict.tail(self) -> Lull? {
+  if @shortfall is none { @figures.lulls?.tail } else { none }
+}
+
 spec fn Verdict.lacks_a_figure(self, line: Line) -> Bool {
   match line {
     :rms => @figures.rms is none
     :peak => @figures.peak is none
     :noise => @figures.noise is none
-    :head | :tail | :gap => @figures.lulls is none
+    :head | :gap => @figures.lulls is none
+    :tail => @figures.lulls is none or @shortfall is not none
     :offset | :findings => false
   }
 }
@@ -48,8 +54,9 @@ spec fn Verdict.is_within_limit(self, line: Line) -> Bool {
     :noise => @figures.noise is some(noise) and noise <= @limits.noise
     :head =>
       @figures.lulls is some(lulls) and @limits.head_low <= lulls.head.length <= @limits.head_high
-    :tail =>
-      @figures.lulls is some(lulls) and @limits.tail_low <= lulls.tail.length <= @limits.tail_high
+    :tail => @shortfall is none
+      and @figures.lulls is some(lulls)
+      and @limits.tail_low <= lulls.tail.length <= @limits.tail_high
     :gap => @figures.lulls is some(lulls) and every gap in lulls.gaps { gap.length <= @limits.gap }
     :offset => @figures.offset is none
     :findings => @open_findings == 0
@@ -70,7 +77,7 @@ fn Verdict.passes(self, line: Line) -> Bool? {
     :peak => try @figures.peak <= @limits.peak
     :noise => try @figures.noise <= @limits.noise
     :head => @limits.head_low <= (try @figures.lulls).head.length <= @limits.head_high
-    :tail => @limits.tail_low <= (try @figures.lulls).tail.length <= @limits.tail_high
+    :tail => @limits.tail_low <= (try @tail()).length <= @limits.tail_high
     :gap => (try @figures.lulls).longest_gap() <= @limits.gap
     :offset => @figures.offset is none
     :findings => @open_findings == 0

@@ -78,3 +78,15 @@ test "a gap is listed only if it's too long as it's shown" {
   expect judged(Figures { ..fine, lulls: timed(1, 3, 2) }).long_gaps() == []
   expect judged(Figures { ..fine, lulls: timed(1, 3.01, 2) }).long_gaps() == [lasting(3.01)]
 }
+
+test "a long file that's cut short gives its lengths in minutes" {
+  verdict = Verdict {
+    ..judged(fine),
+    shortfall: Shortfall { present: 800_000, stated: 14_448_000 },
+  }
+
+  expect verdict.not_passing() == [:tail] and verdict.outcome(:tail) == :unknown
+  expect (wording.shortfall_note(verdict, 8000) else "").contains(
+    "It has 1 min 40 s of 30 min 6 s,"
+  )
+}

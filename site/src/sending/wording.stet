@@ -1,6 +1,7 @@
 // The verdict in words, for the page and for the copied text.
 import ../audio/recording { Rate }
 import ../audio/units
+import ../files/wav { Shortfall }
 import ./figures { Figures }
 import ./gain
 import ./limits { Limit, Limits, Refusal }
@@ -11,6 +12,22 @@ pub fn tally(verdict: Verdict) -> Text {
   lines = verdict.not_passing()
   verb = if lines.size == 1 { "doesn’t" } else { "don’t" }
   "{lines.size} of {Line.all.size} lines {verb} pass: {lines.map(line => Text(line.label)).join(", ")}."
+}
+
+pub fn shortfall_note(verdict: Verdict, rate: Rate) -> Text? {
+  claim (result is none) == (verdict.shortfall is none)
+
+  Shortfall { present, stated } = try verdict.shortfall
+  lengths = "{cut_length(present, rate)} of {cut_length(stated, rate)}"
+  samples = "{present.with_commas()} of the {stated.with_commas()} samples that its header states"
+  "This file is cut short, so its tail is unknown. It has {lengths}, or {samples}."
+}
+
+// It's never rounded up, or a file that lacks one sample would seem to have its whole length.
+fn cut_length(size: Size, rate: Rate) -> Text {
+  if size >= 100 * rate { return units.length(size, rate) }
+  seconds = "{size / rate}.{(size % rate * 1000 / rate).zero_pad(3)}"
+  "{seconds.without_trailing_zeros()} s"
 }
 
 pub fn channel_note(verdict: Verdict) -> Text? {
@@ -54,7 +71,7 @@ fn known_figure(verdict: Verdict, line: Line) -> Text? {
     :peak => units.dbfs(try figures.peak)
     :noise => units.dbfs(try figures.noise)
     :head => "{(try figures.lulls).head.length} s"
-    :tail => "{(try figures.lulls).tail.length} s"
+    :tail => "{(try verdict.tail()).length} s"
     :gap => "{(try figures.lulls).longest_gap()} s"
     :offset => if figures.offset is some(mean) { units.signed(mean) } else { "No notice" }
     :findings => verdict.open_findings.with_commas()

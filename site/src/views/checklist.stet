@@ -1,7 +1,6 @@
 // The verdict's eight lines.
 import fields
 import extra/data_table
-import ../sending/figures { Figures }
 import ../sending/verdict { Line, Outcome, Verdict }
 import ../sending/wording
 import ../state/session
@@ -44,7 +43,7 @@ view Lines(verdict: Verdict) {
   <data_table.Table table={@table} label="Lines" class="lines" cards={false}>
     view cell(row, field) {
       match field {
-        "line" => <Name line={row.line} figures={verdict.figures}/>
+        "line" => <Name line={row.line} verdict={verdict}/>
         "figure" => <span class="digits">{row.figure}</span>
         "limit" => <span class="muted">{row.limit}</span>
         else => <span class="badge {tone_of(row.outcome)}">{row.outcome.label}</span>
@@ -54,13 +53,15 @@ view Lines(verdict: Verdict) {
 }
 
 // A line that's about one place in the recording is a way to get there.
-view Name(line: Line, figures: Figures) {
+view Name(line: Line, verdict: Verdict) {
+  figures = verdict.figures
+
   if line == :peak and figures.peak is not none {
     <Link line={line} on.click={tour.look_at_peak()}/>
   } else if line == :head and figures.lulls is some(lulls) {
     <Link line={line} on.click={tour.look_at_lull(lulls.head)}/>
-  } else if line == :tail and figures.lulls is some(lulls) {
-    <Link line={line} on.click={tour.look_at_lull(lulls.tail)}/>
+  } else if line == :tail and verdict.tail() is some(tail) {
+    <Link line={line} on.click={tour.look_at_lull(tail)}/>
   } else if line == :noise and wording.stretch(figures, session.rate) is some(stretch) {
     "{line.label}"
     <div class="muted source">"from {stretch}"</div>
