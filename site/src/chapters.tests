@@ -16,6 +16,13 @@ pub fn good_take(tone_db: F64 = -18.0) -> Take { spoken(7, [1, 3, 5], tone_db) }
 pub fn hissless_take() -> Take { spoken(7, [1, 3, 5], -18.0, hiss_db: -400.0) }
 pub fn hiss_alone() -> Take { spoken(7, [], -18.0) }
 
+// Its room hums at -56 dBFS throughout.
+pub fn humming_take() -> Take {
+  var made = spoken(7, [1, 3, 5], -18.0, hiss_db: -75.0)
+  made.add_sine(0.0, 7.0, peak_of(-56.0), pitch: 60.0)
+  made
+}
+
 // Its hiss is 12 dB louder from 3.5 to 5.5 s.
 pub fn pickup_take(tone_db: F64 = -18.0) -> Take {
   var made = hiss_alone()

@@ -1,7 +1,8 @@
 import ../audio/recording { Recording }
 import ../audio/span { Span }
 import ../chapters {
-  flat_tick, gappy_take, good_take, hiss_alone, long_gap_take, peak_of, pickup_take, ringing_click,
+  flat_tick, gappy_take, good_take, hiss_alone, humming_take, long_gap_take, peak_of, pickup_take,
+  ringing_click,
 }
 import ../signals { buzz, shifted, tone, zeros }
 import ../ticks { Take, Tick }
@@ -148,6 +149,19 @@ test "a stretch gives the noise of its own room tone, and changes no other figur
     expect found
       == Figures { ..usual, noise: level, noise_source: source, room_tone: found.room_tone }
   }
+}
+
+test "a stretch that just reaches into a pause has too little room tone to give the noise" {
+  report = humming_take().checked()
+  found = Figures.of(report, source: stretch(1200, each(2053, 2300)))
+  expect found.noise is none and judged(found).not_passing() == [:noise]
+}
+
+test "350 ms of room tone is enough, and so is a recording's last half second" {
+  samples = humming_take().samples()
+  (size, source) = each((samples.size, stretch(1200, 2400)), (286_650, stretch(6000, 6500)))
+  found = Figures.of(Report(Recording(44_100, samples[..size])), source: source)
+  expect found.noise is some(level) and -56.1 <= level <= -55.7
 }
 
 test "digital silence in a stretch can't flatter the noise" {

@@ -1,5 +1,5 @@
 import test_tabs { BrowserTab, css }
-import ../chapters { pickup_take }
+import ../chapters { humming_take, pickup_take }
 import ../signals { shifted }
 import ../steps {
   copied_text, drop_take, figures, lines_shown, mark, open_practice, open_take, select,
@@ -124,6 +124,24 @@ test "a stretch of speech has no noise to measure, and so the chapter isn't read
   ]
   tab.press("w")
   expect_noise(tab, "−58.3 dBFS", "Fail", none)
+}
+
+test "a stretch with a scrap of room tone says that there's too little" {
+  set_time_limit(120s)
+  tab = open_take(humming_take().samples())
+  scrap = select_times(tab, 1.2, 2.3)
+  tab.press("t")
+  expect_noise(tab, "Unknown", "Unknown", scrap)
+  lack = "too little room tone to measure (under 300 ms)"
+  expect figures(tab)[4] == "Background noise Unknown {lack} in a chosen stretch, {scrap}"
+  expect verdict_shown(tab) == [
+    "Not ready 1 of 8 lines doesn’t pass: Background noise.",
+    "The noise was taken from a chosen stretch, {scrap}, which has {lack}.",
+  ]
+  tab.press("escape")
+  enough = select_times(tab, 1.2, 2.4)
+  tab.press("t")
+  expect_noise(tab, "−55.9 dBFS", "Fail", enough)
 }
 
 test "the gain goes by the stretch, until the file is opened again" {
