@@ -38,6 +38,11 @@ pub fn Figures.of(report: Report, source: NoiseSource = :whole_recording) -> Fig
         == energy_covered(report.recording.samples, report.room_tone, chosen.start, chosen.end)
   }
 
+  // A stretch never gives a figure from under 300 ms of room tone.
+  claim if source is :stretch(chosen) and result.noise is not none {
+    count_covered(report.room_tone, chosen.start, chosen.end) * 1000 >= 300 * rate
+  }
+
   claim result.noise == result.room_tone.rms_db().map(level => in_decibels(level))
   claim (result.noise is none) == (result.room_tone.energy == 0)
   claim (result.peak is none) == every sample in report.recording.samples { sample == 0 }
