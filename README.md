@@ -48,7 +48,7 @@ The verdict is under the summary, and its eight lines are under the editor. It's
 ## The noise from a chosen stretch
 
 - **One figure.** The summary, the verdict's noise line, the gain advice and the copied text all go by the stretch. The summary, the verdict and the text say so, and give its start and end. The DC offset's notice and line still go by the whole recording, and no phrase, pause, pause's own noise, finding or status changes.
-- **Only its room tone is measured,** since the brief has noise measured only inside pauses. So speech, breaths, clicks and digital silence in the stretch are left out, and the summary says how much was left to measure. If nothing was, the noise is Unknown, and the chapter isn't ready.
+- **Only its room tone is measured,** since the brief has noise measured only inside pauses. So speech, breaths, clicks and digital silence in the stretch are left out, and the summary says how much was left to measure. If that's under 300 ms in all, the page says that there's too little, or none. The noise is then Unknown, and the chapter isn't ready. The whole recording's figure and each pause's own have no such least amount.
 - **Under half a second** is refused with the reason, and the old figure stands. That goes by the selection as it's snapped, and not by how much room tone it has.
 - **It stays,** marked on the waveform, whatever is selected later, until another replaces it or the whole recording is used. Another recording or a reload forgets it, without asking.
 - **In practice,** it's offered only once the marks are checked.
@@ -93,7 +93,7 @@ The table says which part of each rule is proved. Its words, such as "room tone"
 | A bad limit is refused, and the old one stands. | A number is taken exactly when it's in range, on a step, and doesn't cross its other limit. No other limit changes, and none does if it's refused. | Reading what's typed, matching each field to its line, saving it, and Reset. |
 | Accepting changes only the findings that were chosen. | Every other finding keeps its status, and the open ones are counted exactly. Those chosen by a selection are just the ones that start in it. | Asking before they're lost. |
 | Accepting a finding or changing a limit changes no phrase, pause, level or finding. | | All of it. |
-| A chosen stretch gives the noise of its own room tone. | The figure comes from just the room tone in the stretch, and all of it. A selection is refused exactly when it's under half a second, and then the old choice stands. That sets no least amount of room tone, so the figure can rest on a few samples and be far too low (see REVIEWS.md). The DC offset's line doesn't go by the stretch. | That the stretch stays until it's replaced or forgotten. |
+| A chosen stretch gives the noise of its own room tone. | The figure comes from just the room tone in the stretch, and all of it. A selection is refused exactly when it's under half a second, and then the old choice stands. There's never a figure from under 300 ms of room tone, and there's always one from that much, unless it's all zeros. The DC offset's line doesn't go by the stretch. | That the stretch stays until it's replaced or forgotten. |
 | There's one noise figure, and a stretch is never passed off as the whole recording. | The figure is kept together with the place that it was measured from. Words that name a stretch are made exactly when that place is one. | That the summary, the verdict, the gain advice and the copied text all use that figure, and that the words are shown with the right times. |
 | Choosing a stretch changes no phrase, pause, pause's own noise, finding or status. | | All of it. |
 | No flag overlaps another. | Each is placed at least a flag's width after the one before. | Measuring the flags and their strip. That they stay in sight and near their findings, and that each kind keeps a flag. |

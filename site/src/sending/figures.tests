@@ -164,9 +164,18 @@ test "350 ms of room tone is enough, and so is a recording's last half second" {
   expect found.noise is some(level) and -56.1 <= level <= -55.7
 }
 
+test "exactly 300 ms in all is enough for a stretch, and the whole recording can have less" {
+  // Each pause has 150 ms of room tone, and the second one's ends at sample 11,600.
+  report = Report(Recording(8000, (tone(500) + buzz(250, 30)).repeat(2) + tone(500)))
+  expect Figures.of(report, source: :stretch(Span(0, 11_600))).noise == some(-60.8)
+  expect Figures.of(report, source: :stretch(Span(0, 11_599))).noise is none
+  expect Figures.of(Report(Recording(8000, tone(500) + buzz(250, 30)))).noise == some(-60.8)
+}
+
 test "digital silence in a stretch can't flatter the noise" {
   report = Report(Recording(8000, buzz(1000, 30) + zeros(600) + buzz(1000, 30) + tone(1000)))
-  expect Figures.of(report, source: stretch(900, 1600, rate: 8000)).noise == some(-60.8)
+  expect Figures.of(report, source: stretch(700, 1600, rate: 8000)).noise == some(-60.8)
+  expect Figures.of(report, source: stretch(900, 1600, rate: 8000)).noise is none
   expect Figures.of(report, source: stretch(1000, 1600, rate: 8000)).noise is none
 }
 

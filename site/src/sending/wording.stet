@@ -2,7 +2,7 @@
 import ../audio/recording { Rate }
 import ../audio/units
 import ../files/wav { Shortfall }
-import ./figures { Figures }
+import ./figures { Figures, least_room_tone_ms }
 import ./gain
 import ./limits { Limit, Limits, Refusal }
 import ./verdict { Line, Verdict }
@@ -43,9 +43,19 @@ pub fn stretch(figures: Figures, rate: Rate) -> Text? {
   "a chosen stretch, {units.timecode(chosen.start, rate)} to {units.timecode(chosen.end, rate)}"
 }
 
+// Why the noise is unknown, if it is.
+pub fn lack(figures: Figures) -> Text? {
+  if figures.noise is not none { return none }
+  if figures.noise_source is :stretch(_) and figures.room_tone.count > 0 {
+    "too little room tone to measure (under {least_room_tone_ms} ms)"
+  } else {
+    "no room tone to measure"
+  }
+}
+
 pub fn stretch_note(figures: Figures, rate: Rate) -> Text? {
-  lack = if figures.noise is none { ", which has no room tone to measure" } else { "" }
-  "The noise was taken from {try stretch(figures, rate)}{lack}."
+  why = if lack(figures) is some(lacking) { ", which has {lacking}" } else { "" }
+  "The noise was taken from {try stretch(figures, rate)}{why}."
 }
 
 pub fn gain_advice(verdict: Verdict) -> Text? {

@@ -47,8 +47,8 @@ view Noise(figures: Figures) {
     name="Background noise"
     value={figures.noise.map(level => units.dbfs(level)) else "Unknown"}
   >
-    if figures.noise is none {
-      "no room tone to measure"
+    if wording.lack(figures) is some(lack) {
+      {lack}
     } else {
       "from {units.length(figures.room_tone.count, session.rate)} of pauses"
     }
