@@ -1,4 +1,6 @@
+import ../chapters { peak_of }
 import ../signals { buzz, hiss, rattle, tone, zeros }
+import ../ticks { Take }
 import ./threshold { speech_threshold_db }
 
 fn parts(samples: List<i16>) -> List<Text> {
@@ -62,4 +64,11 @@ test "each sample is counted once" (first: i16, pieces: List<(Bool, u8)>) {
 test "the loudest and the faintest frames that there can be have a level" {
   expect parts(List.filled(4000, i16(-32_768))) == ["phrase 0..4000"]
   expect speech_threshold_db(Recording(192_000, [i16(1)] + zeros(1000))) == -38.0
+}
+
+test "a last sample of hiss that happens to be high isn't a phrase" {
+  var made = Take.of_hiss(7, 44_100, -55.0, 1)
+  for start in 1..=5 by 2 { made.add_tone(start, start + 1, peak_of(-24.0)) }
+  recording = Recording(44_100, made.samples() + [i16(200)])
+  expect divide(recording, speech_threshold_db(recording)).spans_of(:phrase).size == 3
 }

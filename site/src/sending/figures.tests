@@ -121,6 +121,12 @@ fn expect_the_same_times(made: Take) {
     == Place.all.map(place => (16 * place.start, 16 * place.end))
 }
 
+test "a take that's cut one sample into a frame, in a word, has no tail" {
+  report = Report(Recording(44_100, good_take().samples()[..242_551]))
+  expect report.timeline.spans_of(:phrase).size == 3
+  expect times(Figures.of(report).lulls) == "1.00 1.00 0.00"
+}
+
 test "hiss alone has no times, and zeros alone have no figures at all" {
   found = Figures.of(hiss_alone().checked())
   expect found.rms == some(-65.0) and found.lulls is none

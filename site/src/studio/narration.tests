@@ -37,6 +37,11 @@ test "a peak that's level by chance isn't a flat top" {
   expect disagreements(Order { number: 103, length: :page, difficulty: :subtle }) == []
 }
 
+test "a take whose last frame is one high sample of hiss has just its own phrases" {
+  set_time_limit(120s)
+  expect disagreements(Order { number: 2014, length: :chapter, difficulty: :obvious }) == []
+}
+
 test "an order always gives the same narration, and another number gives another" {
   order = Order { number: 1, length: :page, difficulty: :obvious }
   first = record(order)
