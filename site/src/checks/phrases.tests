@@ -72,3 +72,26 @@ test "a last sample of hiss that happens to be high isn't a phrase" {
   recording = Recording(44_100, made.samples() + [i16(200)])
   expect divide(recording, speech_threshold_db(recording)).spans_of(:phrase).size == 3
 }
+
+type ContrastDb = Int where 15 <= it <= 45
+type LastSamples = Int where 1 <= it <= 3
+
+test "hiss stays in the last pause, however the recording ends" (
+  rate: recording.Rate,
+  contrast_db: ContrastDb,
+  last_samples: LastSamples,
+  more_samples: u16?,
+  seed: Int,
+) {
+  set_time_limit(120s)
+  var made = Take.of_hiss(1, rate, F64(-24 - contrast_db), seed)
+  made.add_sine(0.2, 0.5, peak_of(-24.0))
+
+  // It ends on the hiss's own highest value, either just after a whole frame or anywhere.
+  (frame, samples) = (rate / 100, made.samples())
+  highest = samples[..frame * 15].max() else panic("there's always hiss")
+  end = 90 * frame + Int(more_samples else 0) % frame
+  recording = Recording(rate, samples[..end] + List.filled(last_samples, highest))
+  parted = divide(recording, speech_threshold_db(recording))
+  expect parted.segments.map(segment => segment.part.name) == ["pause", "phrase", "pause"]
+}
