@@ -113,7 +113,7 @@ The brief leaves these open, so they're this page's choices. The examples are fo
 - **A flat top** is 5 or more equal samples at a peak that's above −24 dBFS and below full scale. On each side, the wave has to turn toward zero at once, and fall by 32 or more within two samples. So the round peak of a slow hum isn't one, and nor is a top that's cut off by an end of the recording. At 192,000 Hz, a lightly cut 100 Hz peak is missed too.
   - Under dither, it may also be 7 or more samples in a row that are all within 2 of their tallest, which is above −24 dBFS and below full scale. On each side, the wave has to fall from the tallest by more than 2 at once, and by 32 or more within two samples. If that overlaps a top of equal samples, only the equal ones are listed.
   - So stronger dither is missed, and so are shorter or gentler tops.
-- **A pause** is at least 200 ms of quiet, or any quiet at either end of the recording. Each frame of 10 ms is either quiet or loud. A loud sound is always in a phrase if it lasts 25 ms, or is at an end. A shorter one is **a burst**, which doesn't split a pause, but doesn't count toward its 200 ms. So a long rattle with 200 ms of quiet in all is a pause, though the bursts aren't measured as its noise. All such lengths are rounded down to whole samples.
+- **A pause** is at least 200 ms of quiet, or any quiet at either end of the recording. Each frame of 10 ms is either quiet or loud. The last one may be shorter, and is loud only if the last 10 ms are too, so a high sample of hiss there isn't a phrase. A loud sound is always in a phrase if it lasts 25 ms, or is at an end. A shorter one is **a burst**, which doesn't split a pause, but doesn't count toward its 200 ms. So a long rattle with 200 ms of quiet in all is a pause, though the bursts aren't measured as its noise. All such lengths are rounded down to whole samples.
 - **Quiet** follows the recording's own levels, so a narration keeps its phrases when it's turned up or down, apart from rounding. It's the bottom third of the way from the hiss to the loud speech, and anything 26 dB or more below the usual speech. Speech has to stand 15 dB above the hiss, or about 8 dB if it has a pitch. If nothing does, the recording is taken to be all one sound, which is quiet below −38 dBFS. So a second voice that's 26 dB softer is taken for a pause, and in a recording with no speech, any sound that stands 15 dB above the hiss is taken for a phrase. So is any hum in a recording of room tone that has a dropout.
 - **A noisier take** raises the threshold to 5 dB above its own hiss, if it isn't there already. That hiss has to have no pitch, and hold steady for 300 ms both before and after a sound that's 15 dB louder, with nothing 4 dB quieter in between. So loud hiss that no phrase is spoken over, or a loud hum, is still taken for speech, and its splices are missed, as when just one pause is filled with hiss at −42 dBFS. The phrase can last up to 29.5 s, or at best 29.6 s, so a take whose phrases are all longer raises nothing. There's one threshold for the whole recording, so a very noisy take can also split the other takes' phrases at their softest sounds.
 - **Room tone** is a pause without its first and last 50 ms, and without the breaths, bursts, clicks, flattened peaks and digital silence in it. A click takes 1 ms on each side with it, in place of the whole frame that it starts in. A mouth click also takes its **ringing**, which is all that stands twice as high as the room's own peaks within 100 ms, and 20 ms more on each side unless that's over in 0.5 ms. The background noise is its unweighted RMS level, where a full-scale square wave is 0 dBFS. Room tone may have a pitch, as a room's hum does. So a second voice at −48 dBFS that lasts 1.5 s is measured as noise, and listed as two splices.

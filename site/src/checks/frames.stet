@@ -13,14 +13,24 @@ pub type Level = F64 where silence_db <= it <= 0.0
 
 pub spec fn frame_start(recording: Recording, at: Int) -> Int { at - at % (recording.rate / 100) }
 
-// Whether the RMS level of the frame that a sample is in is above the threshold.
+// Whether the RMS level of the frame that a sample is in is above the threshold. A last frame may
+// be just a few samples, so the last 10 ms have to be above it too.
 pub spec fn is_loud(recording: Recording, threshold_db: F64, at: Int) -> Bool {
   opaque
   if not (0 <= at < recording.samples.size) { return false }
   start = frame_start(recording, at)
-  frame = recording.samples[start..min(start + recording.rate / 100, recording.samples.size)]
-  proof sum_bounds(frame, square, 0, 1 << 30)
-  Measure { count: frame.size, energy: frame.sum(square) }.rms_db() is some(level)
+  end = min(start + recording.rate / 100, recording.samples.size)
+  is_over(recording.samples[start..end], threshold_db)
+    and is_over(recording.samples[max(0, end - recording.rate / 100)..end], threshold_db)
+}
+
+// No frame has more samples than one at 192,000 Hz.
+spec fn is_over(samples: [i16], threshold_db: F64) -> Bool {
+  require samples.size <= 1920
+
+  proof sum_bounds(samples, square, 0, 1 << 30)
+
+  Measure { count: samples.size, energy: samples.sum(square) }.rms_db() is some(level)
     and level > threshold_db
 }
 
@@ -75,14 +85,41 @@ pub fn level_of(recording: Recording, frame: Span) -> Level {
   proved require is_frame(recording, frame)
   claim is_level_of(recording, frame, result)
 
-  recording.measure(frame).rms_db() else silence_db
+  own_db = level_in(recording, frame)
+  if lengthened(recording, frame) is some(full) {
+    min(own_db, level_in(recording, full))
+  } else {
+    own_db
+  }
 }
 
 pub fn is_above(recording: Recording, frame: Span, threshold_db: F64) -> Bool {
   proved require is_frame(recording, frame)
   claim every at in frame.start..frame.end { is_loud(recording, threshold_db, at) == result }
 
-  recording.measure(frame).rms_db() is some(level) and level > threshold_db
+  if lengthened(recording, frame) is some(full) and not exceeds(recording, full, threshold_db) {
+    return false
+  }
+
+  exceeds(recording, frame, threshold_db)
+}
+
+// A few samples of hiss can be far above its level. So a short last frame counts as no louder than
+// the last 10 ms, which this gives. There's none for any other frame.
+fn lengthened(recording: Recording, frame: Span) -> Span? {
+  size = samples_in(frame_ms, recording.rate)
+  if frame.size() < size { Span(max(0, frame.end - size), frame.end) } else { none }
+}
+
+fn level_in(recording: Recording, span: Span) -> Level {
+  recording.measure(span).rms_db() else silence_db
+}
+
+fn exceeds(recording: Recording, span: Span, threshold_db: F64) -> Bool {
+  proved require span.end <= recording.samples.size and span.size() <= 1920
+  claim result == is_over(recording.samples[span.start..span.end], threshold_db)
+
+  recording.measure(span).rms_db() is some(level) and level > threshold_db
 }
 
 // A frame in which a click starts may be loud only because of that click.
