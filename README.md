@@ -12,11 +12,11 @@ It's written in Stet, whose pages are experimental. It has only been tried in Ch
 ## Using it
 
 - **Start with the worked example.** Pick a finding to fly to it. The list scrolls to its row however it was reached, and again when it's sorted or its tab is opened. Export gives the timed list as text, a spreadsheet or Audacity labels.
-- **Look around.** The wheel or a pinch zooms, the overview scrolls, and Height magnifies the hiss. The bottom lane shows the level down to −100 dBFS, and marks the room tone. Drag to select and read the level, double-click or press Enter to select a whole phrase, click to read one sample, and press Play to hear it. Keys lists the shortcuts.
+- **Look around.** The wheel or a pinch zooms, the overview scrolls, and Height magnifies the hiss. The bottom lane shows the level down to −100 dBFS, and marks the room tone. Drag to select and read the level, double-click or press Enter to select a whole phrase, click to read one sample, and press Play to hear it, for 15 minutes at most. Keys lists the shortcuts.
 - **Get it ready to send.** Read the verdict, and accept the findings that are harmless. A and R accept and reopen the current finding, or with Shift all that start in the selection.
 - **Take the noise from a stretch.** Select it, and press "Take the noise from here" or T. "Use the whole recording", or W, brings back the usual figure.
 - **Practice** makes a new take of 1, 3 or 10 minutes with its findings hidden. Mark what you see, and then get a score. A mark counts if it's of the right kind and within a quarter of a second. The page asks before a reload or another recording would lose unchecked marks.
-- **Check your own audio.** Paste samples, or open or drop a WAV file of up to 320 MB.
+- **Check your own audio.** Paste samples, or open or drop a WAV file of up to 320 MB. An RF64 file is refused. So is a file whose header says that it has no samples, even if it has some.
 
 ## Ready to send
 
@@ -39,7 +39,7 @@ The verdict is under the summary, and its eight lines are under the editor. It's
   - Any sound that holds is a word, even if it starts with a listed spike. So is a thump that takes over about 35 ms to fall by half, a breath at −40 dBFS, or a pause that's filled with hiss at −42 dBFS, and each can pass a gap that's too long. A click that touches a word is part of it.
 - **A gap** is 200 ms or more between two words. If there's none, the longest gap is 0. Each gap that's too long as shown is listed. Picking one, or the head or the tail, selects it and flies there. Picking the peak flies to the first sample that's as high as any.
 - **A file is cut short** if it has fewer whole samples than its header states, as a failed copy does. It's opened and checked, but its tail is Unknown, so it's never ready. The verdict and the copied text say so, and give both lengths. A header that claims over 2,000,000,000 bytes of samples, as streaming recorders write, states no length, so such a file gets no warning even if it was cut.
-- **The gain** is advised if the RMS, peak or noise fails. It's the smallest, up or down in steps of 0.1 dB, that brings all three figures as shown within their limits. If none does, the page names whichever of the peak and the noise can't pass while the RMS does. Unknown noise is left out of this. The samples never change.
+- **The gain** is advised if the RMS, peak or noise fails. It's the smallest, up or down in steps of 0.1 dB, that brings all three figures as shown within their limits. If none does, the page names whichever of the peak and the noise can't pass while the RMS does. Unknown noise is left out of this. The samples never change. The figures are those of the 16-bit samples, so a float file that peaks at +3 dBFS is advised −3.0 dB, which isn't enough, and one with noise under −90 dBFS may be told that no gain helps when one would.
 - **A finding** starts open, and can be accepted as harmless or reopened, by a button or a key. So can all that start in the selection, at once. It stays in the list and on the waveform, marked. A flag that stands for several findings is marked only if they're all accepted, and otherwise leads to the first that's open. Another recording starts afresh, and the page asks before that or a reload would lose accepted findings.
 - **Limits** can be changed: levels from −100 to 0 in steps of 0.1, and times from 0 to 60 in steps of 0.01. A change counts at Enter, or on leaving its field. Anything else, or a lower limit above its upper, is refused with the reason, and the old limit stands. Limits outlast a reload and are shared by the browser's tabs, and Reset restores the defaults. The page also starts with those if what was saved can't be read.
 - **Exports.** The text begins with the verdict, its lines, each gap that's too long with its length and time, and any gain advice. It can be copied even with no findings, though the other two need some. There and in the Audacity labels, an accepted finding ends with " (accepted)". The spreadsheet's last column, "status", is "open" or "accepted".
@@ -55,7 +55,7 @@ The verdict is under the summary, and its eight lines are under the editor. It's
 
 ## Flags
 
-No flag overlaps another, on a screen of any width. Crowded findings of one kind share a flag. Those of different kinds keep their own, which move aside to make room, as does one at an edge.
+No flag overlaps another, on a screen of any width. Crowded findings of one kind share a flag. Those of different kinds keep their own, which move aside to make room, as does one at an edge. There's no limit to how far, so on a phone, with 10 minutes in view, a flag can stand over a minute from its finding, and several findings may have none of their own.
 
 ## The rules, and how they're checked
 
@@ -116,21 +116,21 @@ The brief leaves these open, so they're this page's choices. The examples are fo
 - **A pause** is at least 200 ms of quiet, or any quiet at either end of the recording. Each frame of 10 ms is either quiet or loud. The last one may be shorter, and is loud only if the last 10 ms are too, so a high sample of hiss there isn't a phrase. A loud sound is always in a phrase if it lasts 25 ms, or is at an end. A shorter one is **a burst**, which doesn't split a pause, but doesn't count toward its 200 ms. So a long rattle with 200 ms of quiet in all is a pause, though the bursts aren't measured as its noise. All such lengths are rounded down to whole samples.
 - **Quiet** follows the recording's own levels, so a narration keeps its phrases when it's turned up or down, apart from rounding. It's the bottom third of the way from the hiss to the loud speech, and anything 26 dB or more below the usual speech. Speech has to stand 15 dB above the hiss, or about 8 dB if it has a pitch. If nothing does, the recording is taken to be all one sound, which is quiet below −38 dBFS. So a second voice that's 26 dB softer is taken for a pause, and in a recording with no speech, any sound that stands 15 dB above the hiss is taken for a phrase. So is any hum in a recording of room tone that has a dropout.
 - **A noisier take** raises the threshold to 5 dB above its own hiss, if it isn't there already. That hiss has to have no pitch, and hold steady for 300 ms both before and after a sound that's 15 dB louder, with nothing 4 dB quieter in between. So loud hiss that no phrase is spoken over, or a loud hum, is still taken for speech, and its splices are missed, as when just one pause is filled with hiss at −42 dBFS. The phrase can last up to 29.5 s, or at best 29.6 s, so a take whose phrases are all longer raises nothing. There's one threshold for the whole recording, so a very noisy take can also split the other takes' phrases at their softest sounds.
-- **Room tone** is a pause without its first and last 50 ms, and without the breaths, bursts, clicks, flattened peaks and digital silence in it. A click takes 1 ms on each side with it, in place of the whole frame that it starts in. A mouth click also takes its **ringing**, which is all that stands twice as high as the room's own peaks within 100 ms, and 20 ms more on each side unless that's over in 0.5 ms. The background noise is its unweighted RMS level, where a full-scale square wave is 0 dBFS. Room tone may have a pitch, as a room's hum does. So a second voice at −48 dBFS that lasts 1.5 s is measured as noise, and listed as two splices.
+- **Room tone** is a pause without its first and last 50 ms, and without the breaths, bursts, clicks, flattened peaks and digital silence in it. A click takes 1 ms on each side with it, in place of the whole frame that it starts in. A mouth click also takes its **ringing**, which is all that stands twice as high as the room's own peaks within 100 ms, and 20 ms more on each side unless that's over in 0.5 ms. The background noise is its unweighted RMS level, where a full-scale square wave is 0 dBFS. Room tone may have a pitch, as a room's hum does. So a second voice at −48 dBFS that lasts 1.5 s is measured as noise, and listed as two splices. Silence that was saved with dither isn't digital silence, so it's room tone too, and a noisy take that was gated and then dithered passes at about −96 dBFS.
 - **A DC offset** is the mean of the room tone, or of the whole recording if there's no room tone. It gets a notice under the summary if those samples make at least a second, and their mean is at least 2 from zero and at least a third of their RMS. If there's room tone, the notice also gives the noise about the exact mean, or says that nothing else is there. The offset isn't taken out, and isn't a finding. So the phrases, the figures and the findings all include it, and a large one makes the whole recording one phrase.
 - **A breath** is a swell in a pause that lasts up to a second, not counting any fault in it, and averages 4 dB above the hiss on both sides of it over 100 ms, in its level or its treble. It stays part of its pause, but isn't room tone, and nor are the 25 ms on each side. The soft end of a word is left out in the same way. Beside digital silence there may be no hiss, so a sound of up to a second there is also compared with its own two ends. Hiss that starts at once, holds level for 200 ms and stops at once isn't a swell, but two splices. It's enough if its treble does that, since the level of dull hiss wavers. The rule goes by shape alone, so it has limits:
-  - A short patch of louder hiss that's faded in and out, or has a breath or a loud hum on it, is taken for a breath. So, at times, is a patch of rumble that raises the treble by less than 4 dB. So are the surges of a deep rumble, whose noise can then read about 1 dB low.
+  - A short patch of louder hiss that's faded in and out, or has a breath or a loud hum on it, is taken for a breath, and isn't noise. So is a pickup that hums, if it fills just one short pause. So, at times, is a patch of rumble that raises the treble by less than 4 dB. So are the surges of a deep rumble, whose noise can then read about 1 dB low.
   - A breath that's longer or fainter, or is cut off by an end of the recording, is taken for room tone, and may be listed as a splice. One of 1.2 s, or one that's cut off, adds 1 to 2 dB to the noise, and one of 2 s adds 7 dB. One that's too loud to be quiet, as at −40 dBFS, is taken for speech.
 - **A gated pause** has more digital silence than room tone. There, or throughout a recording if most of its pauses are gated, a stretch counts as room tone only if it lasts 300 ms. If none does, the noise is unknown. So a shorter stretch of real hiss is passed over, and a faint word that runs on for longer, such as 400 ms, is measured as noise.
 - **A click** is a mouth click or a spike.
 - **A mouth click** is a sound outside the speech that lasts up to 20 ms, peaks above −60 dBFS, and is at least four times as high as anything else within 100 ms of it. It's one finding however it rings, and that covers its tall part, which is about as long as it stays over a quarter of its peak. If it's clipped or has a flat top, it's listed as that and not also as a click. The rule goes by height alone, so it has limits:
   - The samples can't tell a click beside a word from a consonant. So a click is missed if it's in speech, or within 100 ms of speech that's over a quarter as high, unless it's a spike.
-  - So is one that's under four times as high as the hiss's peaks, or as a hum, a breath or another click within 100 ms. Two like clicks that are 20 to 100 ms apart hide each other, and a faint click that's missed is measured as noise.
+  - So is one that's under four times as high as the hiss's peaks, or as a hum, a breath or another click within 100 ms. Two like clicks that are 20 to 100 ms apart hide each other, so a loud rattle in a pause can be neither listed nor measured as noise. A faint click that's missed is measured as noise.
   - Whatever fits in the same 20 ms is one sound. So a spike there is part of the one click, or of the clipping or the flat top.
   - A loud click can fill three frames or more, and so be a phrase by itself, or join that of a word that's less than 200 ms away. It stays in that phrase, but it's still listed, since all of the head, the tail and the gaps is searched.
   - Any other sound that fits is listed too, such as a tap, or a scrap that a gate lets through. The recording has to have 20 ms of something else to compare it with.
 - **A spike** can be anywhere, even in a word, but has to be far shorter. It bends the wave at least four times as sharply as anything else from 1 to 20 ms away, so it has to die down within about 1 ms. It also has to bend it as much as a lone sample of 300 does, which is about −41 dBFS, and half as much again as any step between two samples there. So dense crackle can be missed, and become a phrase with no finding. A spike of one sample is listed at just that sample, unless it's beside a mouth click in the same 20 ms.
-- **A likely splice** is a step of 4 dB or more between two steady stretches of room tone, in their level or their treble. Each stretch is five readings of 25 ms, which may differ by half of the step. So a small step can be missed by chance, most of all at 8,000 Hz, and so can one within 200 ms of an end of the recording. If the step is under a phrase or a breath, the finding spans it. Its note gives the step in level, and says brighter or duller only if that's under 4 dB and over 2 dB from the treble's.
+- **A likely splice** is a step of 4 dB or more between two steady stretches of room tone, in their level or their treble. Each stretch is five readings of 25 ms, which may differ by half of the step. So a small step can be missed by chance, most of all at 8,000 Hz, and so can one within 200 ms of an end of the recording. A noisy pickup that's cut tightly, with 150 ms or less of its hiss on each side of its phrase, can be missed too, and its hiss then isn't measured. If the step is under a phrase or a breath, the finding spans it. Its note gives the step in level, and says brighter or duller only if that's under 4 dB and over 2 dB from the treble's.
 - **A zero crossing** is where the wave changes sign or touches zero, or either end of the recording. Snapping can be turned off.
 
 The click, breath and splice checks haven't been tried on real voices, so treat what they find as places to look.

@@ -1,5 +1,7 @@
 # Reviews
 
+The four bugs below are fixed. Of the questions, a file that's cut short now gets a warning. The owner left the others as they are, and README.md gives those limits.
+
 ## 2027-01-08, at c03b442
 
 Two bugs were found. Each calls a chapter "Ready to send" when it isn't.
