@@ -105,7 +105,7 @@ pub fn Timeline.spans_of(self, part: Part) -> List<Span> {
   spans
 }
 
-pub proof fn meets_its_neighbors(timeline: Timeline, i: Int) {
+proof fn meets_its_neighbors(timeline: Timeline, i: Int) {
   require 0 <= i < timeline.segments.size
 
   spec span = timeline.segments[i].span

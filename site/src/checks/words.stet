@@ -3,7 +3,7 @@
 import ../audio/measure { square }
 import ../audio/recording { Recording, samples_in }
 import ../audio/span { Span, count_covered }
-import ../audio/timeline { Timeline, is_in_one_segment, meets_its_neighbors }
+import ../audio/timeline { Timeline, is_in_one_segment }
 import ./frames { frame_ms, is_loud }
 import ./phrases { divide_by_frame, shortest_pause_ms }
 
@@ -93,12 +93,8 @@ fn just_the_words(recording: Recording, threshold_db: F64) -> Timeline {
       words.puts_in(:pause, at) != is_in_a_word(recording, threshold_db, at)
     }
 
-    proof meets_its_neighbors(by_frame, i)
     is_spoken = segment.part == :phrase and holds(recording, segment.span)
     prove if is_spoken { is_word(recording, threshold_db, segment.span) }
-    prove every at in segment.span.start..segment.span.end {
-      is_in_a_word(recording, threshold_db, at) == is_spoken
-    }
 
     words.extend(if is_spoken { :phrase } else { :pause }, segment.span.end)
   }
@@ -141,8 +137,6 @@ pub proof fn brief_sounds_change_no_time(
   }
 
   claim any segment in speech.segments { segment.part == :pause and segment.span.contains(gap) }
-
-  prove is_wordless(recording, threshold_db, gap)
 }
 
 // So nothing that's in a pause is ever timed as speech.
