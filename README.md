@@ -34,9 +34,9 @@ The verdict is under the summary, and its eight lines are under the editor. It's
 | Open findings | none | |
 
 - **Figures** are rounded to 0.1 dB or 0.01 s, with halves going away from zero, and are judged as shown. One that's on its limit passes.
-- **Speech** starts and ends with a word, and **a word** is any unbroken loud sound that holds for 100 ms. It holds if it has ten frames in a row whose last five have at least half the RMS of the first five. So a click or a row of ticks can't end the head or split a gap, even if it's a phrase or joins one, and nor can a click's ringing as it dies away. The samples can't always tell a click from a short word, so the rule has limits:
-  - A shorter sound that's cut off from the words by quiet is timed as part of the head, the tail or a gap. A first or last consonant can be, and so adds its length, which is about 0.1 s for a quarter of the practice takes' phrases.
-  - Any sound that holds is a word, even if it starts with a listed spike. So is a thump that takes over about 35 ms to fall by half, a breath at −40 dBFS, or a pause that's filled with hiss at −42 dBFS, and each can pass a gap that's too long. A click that touches a word is part of it.
+- **Speech** starts and ends with a word, and **a word** is any unbroken loud sound that holds for 100 ms. It holds if it has ten frames in a row whose last five have at least half the RMS of the first five. A sound of 40 ms or more that's within 20 ms of it, as a consonant is, is part of the word. So a click or a row of ticks can't end the head or split a gap, even if it's a phrase or joins one, and nor can a click's ringing as it dies away. The samples can't always tell a click from a short word, so the rule has limits:
+  - Any other sound is timed as part of the head, the tail or a gap. That includes a word of under 100 ms, and a last "t" that comes after a longer stop.
+  - Any sound that holds is a word, even if it starts with a listed spike. So is a thump that takes over about 35 ms to fall by half, a breath at −40 dBFS, or a pause that's filled with hiss at −42 dBFS, and each can pass a gap that's too long. A click that touches a word is part of it, as is one that rings to within 20 ms of it.
   - Words go by the same threshold for quiet as the phrases do. If soft speech stands under 15 dB above its hiss, a far louder click can raise that over the speech, and the times are then Unknown.
 - **A gap** is 200 ms or more between two words. If there's none, the longest gap is 0. Each gap that's too long as shown is listed. Picking one, or the head or the tail, selects it and flies there. Picking the peak flies to the first sample that's as high as any.
 - **A file is cut short** if it has fewer whole samples than its header states, as a failed copy does. It's opened and checked, but its tail is Unknown, so it's never ready. The verdict and the copied text say so, and give both lengths. A header that claims over 2,000,000,000 bytes of samples, as streaming recorders write, states no length, so such a file gets no warning even if it was cut.
@@ -88,7 +88,7 @@ The table says which part of each rule is proved. Its words, such as "room tone"
 | It's "Ready to send" exactly when every line passes. | That holds for any figures and limits. A line passes exactly when its rounded figure is within its limit, so Unknown never does. | That the RMS and peak figures are those of the recording, and that the verdict is given your limits and the count of open findings. |
 | A file that's cut short is never "Ready to send". | That holds for any figures, limits and accepted findings. Its tail is Unknown, and there are words to warn of it. | Telling from the header that it's cut short, passing that to the verdict, and showing the words with the right lengths. |
 | The head, the tail and the gaps go by speech. | They're just the stretches that have no word in them, with their exact ends, and are timed to the nearest 0.01 s. The gaps that are listed are just those over the limit. | That what the rule calls a word is one. |
-| A listed click that stands alone in a pause never changes the head, the tail or a gap. | Each pause is wholly inside one of them, whatever is listed in it. So is any stretch of 200 ms whose sounds all last under ten frames, even if they're phrases. | That a click which rings for longer is no word. That a click doesn't move the threshold for quiet enough to move a word, where the speech is well above the hiss. |
+| A listed click that stands alone in a pause never changes the head, the tail or a gap. | Each pause is wholly inside one of them, whatever is listed in it. So is any stretch of 200 ms whose sounds all last under ten frames, even if they're phrases, unless one of four frames or more is within two of a longer sound. | That a click which rings for longer is no word. That a click doesn't move the threshold for quiet enough to move a word, where the speech is well above the hiss. |
 | Picking the peak goes to the highest sample. | The sample that's picked is as high as any. | |
 | An advised gain is the smallest that works. | It brings the figures, as they're shown, within their limits, and no other that's as small does. "No gain helps" is the answer only when none would, and names just the lines that can't pass with the RMS. There's advice exactly when one of the three fails, if the RMS and the peak are known. The figures are 16-bit, so the advice can be wrong for a file with a peak over full scale, or with noise under −90 dBFS. | |
 | A bad limit is refused, and the old one stands. | A number is taken exactly when it's in range, on a step, and doesn't cross its other limit. No other limit changes, and none does if it's refused. | Reading what's typed, matching each field to its line, saving it, and Reset. |

@@ -23,6 +23,14 @@ test "a word has all of its unbroken sound, though that starts with a bang or di
   expect spoken(buzz(20, 30_000) + tone(100) + buzz(30, 600)) == ["500..650"]
 }
 
+test "a sound of 40 ms that's within 20 ms of a word is part of it, and a tick isn't" {
+  (word, dip) = (tone(100), buzz(20, 30))
+  expect spoken(tone(40) + dip + word + dip + tone(40)) == ["500..720"]
+  expect spoken(tone(30) + dip + word + dip + tone(30)) == ["550..650"]
+  expect spoken(tone(40) + buzz(30, 30) + word + buzz(30, 30) + tone(40)) == ["570..670"]
+  expect spoken(word + dip + tone(40) + dip + tone(40)) == ["500..660"]
+}
+
 test "two words have a gap once they're 200 ms apart, whatever is between them" {
   expect spoken(tone(100) + buzz(190, 30) + tone(100)) == ["500..890"]
   expect spoken(tone(100) + buzz(200, 30) + tone(100)) == ["500..600", "800..900"]

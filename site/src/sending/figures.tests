@@ -75,7 +75,7 @@ type Pitch = Int where 100 <= it <= 4000
 type Percent = Int where 0 <= it <= 100
 type ApartMs = Int where 50 <= it <= 300
 
-test "a click that touches no word changes no time, however high it is or long it rings" (
+test "a click that's clear of the words changes no time, however high it is or long it rings" (
   speech_db: SpeechDb,
   height: Height,
   decay: DecayMs,
@@ -87,9 +87,9 @@ test "a click that touches no word changes no time, however high it is or long i
 ) {
   set_time_limit(120s)
   var made = timed_take(speech_db, seed)
-  length = min(250, 8 * decay)
-  time = F64(place.start + 20) / 1000.0
-    + F64((place.end - place.start - 40 - length) * along) / 100_000.0
+  length = min(240, 8 * decay)
+  time = F64(place.start + 30) / 1000.0
+    + F64((place.end - place.start - 60 - length) * along) / 100_000.0
   made.add_tick(time, Tick {
     height: F64(height),
     decay: F64(decay) / 1000.0,

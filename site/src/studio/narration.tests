@@ -42,6 +42,13 @@ test "a take whose last frame is one high sample of hiss has just its own phrase
   expect disagreements(Order { number: 2014, length: :chapter, difficulty: :obvious }) == []
 }
 
+test "a narrator's consonants are speech, so each phrase is timed whole" {
+  set_time_limit(120s)
+  checked =
+    Report(record(Order { number: each(1, 2, 15), length: :page, difficulty: :obvious }).recording)
+  expect checked.speech.segments == checked.timeline.segments
+}
+
 test "an order always gives the same narration, and another number gives another" {
   order = Order { number: 1, length: :page, difficulty: :obvious }
   first = record(order)
