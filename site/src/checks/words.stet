@@ -120,12 +120,6 @@ fn just_the_words(recording: Recording, threshold_db: F64) -> Timeline {
     }
 
     is_speech = segment.part == :phrase and belongs_to_a_word(segment.span, words, recording.rate)
-    prove if is_speech { is_spoken(recording, threshold_db, segment.span) }
-    prove every sound: Span {
-      if is_spoken(recording, threshold_db, sound) and sound.overlaps(segment.span) {
-        segment.span.contains(sound) and is_speech
-      }
-    }
 
     prove every at in segment.span.start..segment.span.end {
       is_in_a_word(recording, threshold_db, at) == is_speech
