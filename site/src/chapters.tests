@@ -35,6 +35,31 @@ pub fn pickup_take(tone_db: F64 = -18.0) -> Take {
 // Hiss at -68 dBFS that has little above 300 Hz.
 pub fn dull_room(seed: Int) -> Take { Take.of_hiss(7, 44_100, -68.0, seed, low_pass: 300.0) }
 
+// White hiss at -68 dBFS.
+pub fn quiet_room(seed: Int) -> Take { Take.of_hiss(7, 44_100, -68.0, seed) }
+
+// Adds a dull breath to each of the first three pauses, `after` seconds into it.
+pub fn with_breaths(
+  take room: Take,
+  seed: Int,
+  low_pass: F64 = 300.0,
+  level_db: F64 = -52.0,
+  after: F64 = 0.25,
+  length: F64 = 0.5,
+) -> Take {
+  for pause in 0..=4 by 2 {
+    room.add_breath(
+      F64(pause) + after,
+      length: length,
+      level_db: level_db,
+      low_pass: low_pass,
+      seed: ~(seed * 10 + pause),
+    )
+  }
+
+  room
+}
+
 // Adds the good take's speech. Its last phrase may start early.
 pub fn with_speech(take room: Take, last_start: F64 = 5.0, pitch: F64 = 200.0) -> Take {
   for (from, to) in [(1.0, 2.0), (3.0, 4.0), (last_start, 6.0)] {

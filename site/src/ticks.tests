@@ -48,6 +48,13 @@ fn noise(size: Size, rate: Rate, low_pass: F64?, seed: Int) -> List<F64> {
   values
 }
 
+pub fn Take.add_hiss(edit self, from: F64, to: F64, level_db: F64, low_pass: F64?, seed: Int) {
+  (start, level) = (@sample_at(from), amplitude(level_db))
+  for i, value in noise(@sample_at(to) - start, @rate, low_pass, seed) {
+    @sound[start + i] += level * value
+  }
+}
+
 pub fn Take.turn_up(edit self, from: F64, to: F64, gain_db: F64) {
   gain = F64(10).pow(gain_db / 20.0)
   for at in @sample_at(from)..@sample_at(to) { @sound[at] *= gain }

@@ -1,5 +1,7 @@
 import random
-import ../chapters { dull_room, with_speech }
+import ../chapters { dull_room, quiet_room, with_breaths, with_speech }
+import ../sending/figures { Figures }
+import ../sending/verdict { judged }
 import ../signals { buzz, tone, zeros }
 import ../ticks { Take }
 import ./report { Report }
@@ -157,4 +159,54 @@ test "however dull a room is, hard-edged hiss in it is spliced in, and a swell i
   breathy.add_breath(start, length: length, level_db: loud_db, low_pass: hertz, seed: ~seed)
   breathed = breathy.checked()
   expect breathed.findings == [] and has_noise(breathed, -76.0, 0.7)
+}
+
+fn expect_clean(room: Take) {
+  report = with_speech(room).checked()
+  expect report.findings == [] and has_noise(report, -68.0, 0.5)
+  expect judged(Figures.of(report)).is_ready()
+}
+
+test "breaths that are duller than their room are neither splices nor noise" {
+  set_time_limit(120s)
+  (seed, (low_pass, level_db)) = (each(1..=20), each((300.0, -52.0), (2000.0, -60.0)))
+  expect_clean(with_breaths(quiet_room(seed), seed, low_pass: low_pass, level_db: level_db))
+}
+
+test "nor is one such breath by itself" {
+  set_time_limit(120s)
+  seed = each(1..=20)
+  var room = quiet_room(seed)
+  room.add_breath(2.25, length: 0.5, low_pass: 300.0, seed: ~seed)
+  expect_clean(room)
+}
+
+test "nor are dull breaths that end 50 ms before a word" {
+  set_time_limit(120s)
+  seed = each(1..=20)
+  expect_clean(with_breaths(quiet_room(seed), seed, after: 0.55, length: 0.4))
+}
+
+test "nor are dull breaths at any level from -60 to -50 dBFS" {
+  set_time_limit(120s)
+  (low_pass, step) = (each(300, 1000, 2000), each(0..=20))
+  (seed, level_db) = (low_pass + step, F64(step) / 2.0 - 60.0)
+  expect_clean(with_breaths(quiet_room(seed), seed, low_pass: F64(low_pass), level_db: level_db))
+}
+
+test "a real splice is the only finding among dull breaths" {
+  set_time_limit(120s)
+  seed = each(1..=20)
+  var room = quiet_room(seed)
+  room.turn_up(6.5, 7.0, 8.0)
+  expect has_splices(with_speech(with_breaths(room, seed)).checked(), [6.5], within: 0.025)
+}
+
+test "a dull breath's noise is two splices, and is noise, if it has hard edges" {
+  set_time_limit(120s)
+  seed = each(1..=20)
+  var room = quiet_room(seed)
+  room.add_hiss(2.25, 2.75, -52.0, 300.0, ~seed)
+  report = with_speech(room).checked()
+  expect has_splices(report, [2.25, 2.75], within: 0.025) and has_noise(report, -59.9, 1.0)
 }
