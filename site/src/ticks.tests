@@ -101,7 +101,7 @@ pub fn Take.add_tick(edit self, time: F64, tick: Tick) {
 
 pub fn Take.add_spike(edit self, at: Size, height: F64) { @sound[at] += height }
 
-// Noise that swells and fades as half a sine.
+// Noise that swells and fades as half a sine. It's loudest at `crest`, which is a share of its length.
 pub fn Take.add_breath(
   edit self,
   time: F64,
@@ -109,11 +109,14 @@ pub fn Take.add_breath(
   level_db: F64 = -52.0,
   low_pass: F64? = none,
   seed: Int? = none,
+  crest: F64 = 0.5,
 ) {
   (start, size) = (@sample_at(time), @sample_at(length))
   level = amplitude(level_db)
   for i, value in noise(size, @rate, low_pass, seed else start) {
-    @sound[start + i] += level * (pi * F64(i) / F64(size)).sin() * value
+    along = F64(i) / F64(size)
+    swollen = min(along / crest, (1.0 - along) / (1.0 - crest))
+    @sound[start + i] += level * (pi / 2.0 * swollen).sin() * value
   }
 }
 

@@ -1,5 +1,5 @@
 import random
-import ../chapters { dull_room, quiet_room, with_breaths, with_speech }
+import ../chapters { dull_room, peak_of, quiet_room, with_breaths, with_speech }
 import ../sending/figures { Figures }
 import ../sending/verdict { judged }
 import ../signals { buzz, tone, zeros }
@@ -209,4 +209,63 @@ test "a dull breath's noise is two splices, and is noise, if it has hard edges" 
   room.add_hiss(2.25, 2.75, -52.0, 300.0, ~seed)
   report = with_speech(room).checked()
   expect has_splices(report, [2.25, 2.75], within: 0.025) and has_noise(report, -59.9, 1.0)
+}
+
+type Room = white | pink | dull
+
+fn room_of(kind: Room, seconds: Size, rate: recording.Rate, level_db: F64, seed: Int) -> Take {
+  match kind {
+    :white => Take.of_hiss(seconds, rate, level_db, seed)
+    :dull => Take.of_hiss(seconds, rate, level_db, seed, low_pass: 600.0)
+    :pink => {
+      // Three equal parts, each ten times as bright as the last, are close to pink.
+      part_db = level_db - 10.0 * F64(3).log10()
+      var made = Take.of_hiss(seconds, rate, part_db, seed, low_pass: 100.0)
+      made.add_hiss(0.0, F64(seconds), part_db, 1000.0, seed ^ 1)
+      made.add_hiss(0.0, F64(seconds), part_db, 10_000.0, seed ^ 2)
+      made
+    }
+  }
+}
+
+type BreathMs = Int where 300 <= it <= 800
+type CrestPercent = Int where 25 <= it <= 75
+type ClearMs = Int where 0 <= it <= 200
+
+// Each breath is 1 dB louder than the last, so some stand only just above the room in its treble.
+test "in any room, breaths of any dullness, level, shape and place are neither splices nor noise" (
+  room: Room,
+  low_pass: LowPass?,
+  length_ms: BreathMs,
+  crest: CrestPercent,
+  before_ms: ClearMs,
+  after_ms: ClearMs,
+  seed: Int,
+) {
+  set_time_limit(120s)
+  (rate, breaths) = (each(recording.Rate(16_000), recording.Rate(44_100)), 13)
+  (before, length) = (F64(before_ms) / 1000.0, F64(length_ms) / 1000.0)
+
+  // A word has to start and end on a zero of its tone, or else it clicks.
+  pause_ms = (before_ms + length_ms + after_ms).ceil_div(10) * 10
+  pause = F64(pause_ms) / 1000.0
+  var made = room_of(room, 2 + breaths * (pause_ms + 600) / 1000, rate, -72.0, seed)
+  for i in 0..breaths {
+    // It comes between two words of 150 ms, and the next pause has just the room's hiss.
+    start = 1.0 + F64(i) * (pause + 0.6)
+    made.add_sine(start - 0.15, start, peak_of(-18.0), pitch: 500.0)
+    made.add_sine(start + pause, start + pause + 0.15, peak_of(-18.0), pitch: 500.0)
+    made.add_breath(
+      start + before,
+      length: length,
+      level_db: F64(i - 64),
+      low_pass: low_pass.map(hertz => F64(hertz)),
+      seed: ~seed ^ i,
+      crest: F64(crest) / 100.0,
+    )
+  }
+
+  report = made.checked()
+  expect report.timeline.spans_of(:phrase).size == 2 * breaths
+  expect report.findings == [] and has_noise(report, -72.0, 0.7)
 }
