@@ -5,8 +5,10 @@
 import ../audio/pitch { has_pitch }
 import ../audio/recording { Recording, samples_in }
 import ../audio/span { Span, are_in_order, size_within }
-import ./reading { Band, Reading, are_readings, is_read, levels, mean, reading_ms, readings_along }
-import ./seams { Seam, least_step_db }
+import ./reading {
+  Band, Reading, are_readings, is_read, level_db, levels, mean, reading_ms, readings_along,
+}
+import ./seams { Seam, least_step_db, pinpoint }
 
 // These are counts of readings: 1 s, 100 ms and 200 ms.
 const longest_breath = 40
@@ -19,6 +21,11 @@ const edge_db = 1.5
 // A patch of spliced-in hiss lasts 200 ms or more, and is this near its loudest at both ends.
 const shortest_patch = 8
 const level_within_db = 2.0
+
+// Most of a faint swell is that near too. So a patch's ends may sag by only this share of its
+// height, and by this much in the treble if it's found by its level.
+const sag_share = 0.2
+const treble_sag_db = 0.75
 
 // Between faults, a breath lasts at most a second, and 25 ms on each side.
 pub spec fn is_brief(breath: Span, faultless: [Span], rate: Int) -> Bool {
@@ -118,16 +125,16 @@ fn swells_in(recording: Recording, whole: Row, treble: Row, pause: Span) -> List
   var swells = List<Span>(), patches = List<Span>()
   for rise in treble.rises_in(pause) {
     if treble.is_spliced_in(recording, rise, pause) {
-      patches.push(rise)
+      patches.push(rise.span)
     } else {
-      swells.push(rise)
+      swells.push(rise.span)
     }
   }
 
   for rise in whole.rises_in(pause) {
-    is_patch =
-      patches.any(patch => patch.has(rise.middle())) or whole.is_spliced_in(recording, rise, pause)
-    if not is_patch { swells.push(rise) }
+    is_patch = patches.any(patch => patch.has(rise.span.middle()))
+      or whole.is_spliced_in(recording, rise, pause)
+    if not is_patch { swells.push(rise.span) }
   }
 
   swells
@@ -179,18 +186,21 @@ fn Row.new(readings: [Reading], band: Band) -> Row {
   Row { readings, band, levels: all, means }
 }
 
+// Some readings in a row, and the level of the hiss that they stand above.
+type Rise { span: Span, hiss_db: F64 }
+
 spec fn Row.is_rise(self, rise: Span, pause: Span) -> Bool {
   pause.contains(rise)
     and rise.size() <= 40
     and any top in rise.start..rise.end { stands_out(@levels, top) }
 }
 
-fn Row.rises_in(self, pause: Span) -> List<Span> {
-  claim every rise in result { @is_rise(rise, pause) }
+fn Row.rises_in(self, pause: Span) -> List<Rise> {
+  claim every rise in result { @is_rise(rise.span, pause) }
 
-  var rises = List<Span>()
+  var rises = List<Rise>()
   for at in pause.start..pause.end {
-    if rises.last() is some(latest) and latest.has(at) { continue }
+    if rises.last() is some(latest) and latest.span.has(at) { continue }
 
     // Between two splices, the far hiss isn't the hiss that a breath rises from.
     found = @rise_at(at, pause, longest_breath) else @rise_at(at, pause, longest_breath / 2)
@@ -201,9 +211,9 @@ fn Row.rises_in(self, pause: Span) -> List<Span> {
 }
 
 // A breath may run into a phrase, so the hiss on that side is looked for just past the phrase too.
-fn Row.rise_at(self, at: Int, pause: Span, reach: Int) -> Span? {
+fn Row.rise_at(self, at: Int, pause: Span, reach: Int) -> Rise? {
   proved require pause.has(at) and reach <= 40
-  claim if result is some(found) { @is_rise(found, pause) }
+  claim if result is some(found) { @is_rise(found.span, pause) }
 
   first = max(0, max(at - reach, pause.start - past_a_phrase + window - 1))
   end = min(@means.size, min(at + reach + window, pause.end + past_a_phrase))
@@ -213,8 +223,8 @@ fn Row.rise_at(self, at: Int, pause: Span, reach: Int) -> Span? {
   if not is_raised { return none }
   prove stands_out(@levels, at)
 
-  rise = Span(@foot(at, -1, pause, hiss_db), @foot(at, 1, pause, hiss_db) + 1)
-  if rise.size() > longest_breath { none } else { rise }
+  span = Span(@foot(at, -1, pause, hiss_db), @foot(at, 1, pause, hiss_db) + 1)
+  if span.size() > longest_breath { none } else { Rise { span, hiss_db } }
 }
 
 // Walks outward to a rise's last reading. Where the hiss is lower on this side, it goes on
@@ -234,8 +244,8 @@ fn Row.foot(self, from: Int, step: Int, pause: Span, hiss_db: F64) -> Int {
 }
 
 // Louder hiss between two splices rises too, but it's level, and it starts and stops at once.
-fn Row.is_spliced_in(self, recording: Recording, found: Span, pause: Span) -> Bool {
-  rise = @without_faint_ends(found)
+fn Row.is_spliced_in(self, recording: Recording, found: Rise, pause: Span) -> Bool {
+  rise = @without_faint_ends(found.span)
   if rise.size() < shortest_patch { return false }
 
   // The first and last readings may each straddle a splice.
@@ -245,8 +255,37 @@ fn Row.is_spliced_in(self, recording: Recording, found: Span, pause: Span) -> Bo
   // One reading of dull hiss can seem to have a pitch by chance.
   middle = @readings[rise.middle() - 1..rise.middle() + 1]
   @means[rise.start + window..rise.last()].all(level => level <= ends_db + level_within_db)
+    and @has_full_ends(recording, rise, found.hiss_db)
     and open_ends.all(at => @seam_at(at).is_sudden(recording))
     and not middle.all(one => has_pitch(recording, one.span))
+}
+
+// Whether a rise is at nearly its full height in its very first and last 25 ms. This needs no hiss
+// beside them, so it also tells a breath that fills a short pause.
+fn Row.has_full_ends(self, recording: Recording, rise: Span, hiss_db: F64) -> Bool {
+  middle = @readings[rise.start + 2..rise.end - 2]
+  top_db = mean(levels(middle, @band))
+  start = @change_in(recording, rise.start, hiss_db, top_db)
+  end = @change_in(recording, rise.end - 2, top_db, hiss_db)
+  size = samples_in(reading_ms, recording.rate)
+  ends = [Span(start, start + size), Span(end - size, end)]
+  most_sag_db = min(level_within_db, (top_db - hiss_db) * sag_share)
+
+  // A wavering level can pass by chance. The treble still shows a swell, even if it's too slight
+  // to be a rise there.
+  sag_db(recording, middle, ends, @band) <= most_sag_db
+    and (@band == :treble or sag_db(recording, middle, ends, :treble) <= treble_sag_db)
+}
+
+// How far some ends are below the readings between them, on average.
+fn sag_db(recording: Recording, middle: [Reading], ends: [Span], band: Band) -> F64 {
+  mean(levels(middle, band)) - mean(ends.map(span => level_db(recording.samples, span, band)))
+}
+
+// The sample, in this reading or the next, that best parts one level from the other.
+fn Row.change_in(self, recording: Recording, at: Int, before_db: F64, after_db: F64) -> Size {
+  span = @readings[at].span.joined(@readings[at + 1].span)
+  pinpoint(recording.samples, Seam { span, band: @band, before_db, after_db }).span.start
 }
 
 // By chance, a rise may begin or end with a few readings of the hiss beside it.

@@ -16,10 +16,14 @@ fn found_in(recording: Recording, pauses: [Span], faultless: [Span]) -> List<Spa
   found
 }
 
+fn breaths_in(pause: List<i16>) -> List<Span> {
+  recording = Recording(8000, pause)
+  found_in(recording, [recording.whole()], [recording.whole()])
+}
+
 // The breaths in one pause, which has this sound at sample 4000.
 fn breaths_around(sound: List<i16>) -> List<Span> {
-  recording = Recording(8000, buzz(500, 100) + sound + buzz(500, 100))
-  found_in(recording, [recording.whole()], [recording.whole()])
+  breaths_in(buzz(500, 100) + sound + buzz(500, 100))
 }
 
 // Unlike buzz, this has no pitch. Its level is just as exact.
@@ -46,6 +50,25 @@ test "a breath lasts up to a second" {
 test "sudden, level hiss is a breath until it lasts 200 ms" {
   expect breaths_around(level_hiss(175, 400)) == [Span(3800, 5600)]
   expect breaths_around(level_hiss(200, 400)) == []
+}
+
+// A pause with a patch in it, and one reading of `edge` at each end of that. Every reading has the
+// same hiss, so its treble is as exact as its level.
+fn patched(edge: i16, top: i16) -> List<i16> {
+  side = List.filled(20, i16(100)) + [edge]
+  (side + List.filled(12, top) + side.reversed()).flat_map(height => level_hiss(25, height))
+}
+
+// The patch is 5.0 dB up. Its ends are 4.1 dB up, and then 3.9.
+test "a faint patch has four fifths of its height at its very ends, or else it's a breath" {
+  expect breaths_in(patched(160, 178)) == []
+  expect breaths_in(patched(157, 178)) == [Span(3800, 7000)]
+}
+
+// The patch is 4.2 dB up. It jumps there by 3.4 dB, and then by 2.8.
+test "a faint patch jumps by 3 dB at once, or else it's a breath" {
+  expect breaths_in(patched(110, 162)) == []
+  expect breaths_in(patched(118, 162)) == [Span(4000, 6800)]
 }
 
 test "a dropout in a breath doesn't count toward its second" {
@@ -209,6 +232,17 @@ test "a dull breath's noise is two splices, and is noise, if it has hard edges" 
   room.add_hiss(2.25, 2.75, -52.0, 300.0, ~seed)
   report = with_speech(room).checked()
   expect has_splices(report, [2.25, 2.75], within: 0.025) and has_noise(report, -59.9, 1.0)
+}
+
+test "a short breath of rumble isn't a patch, though its level looks square by chance" {
+  var made = room_of(:pink, 7, 44_100, -72.0, 5)
+  for start in [2.65, 3.1] {
+    made.add_sine(start, start + 0.15, peak_of(-18.0), pitch: 500.0)
+  }
+
+  made.add_breath(2.8, length: 0.3, level_db: -62.0, low_pass: 150.0, seed: ~5 ^ 2, crest: 0.25)
+  report = made.checked()
+  expect report.findings == [] and has_noise(report, -72.0, 0.5)
 }
 
 type Room = white | pink | dull

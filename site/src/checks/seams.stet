@@ -10,6 +10,9 @@ import ./reading { Band, Reading, level_db, levels, mean, power, reading_ms, rea
 const readings_a_side = 5
 pub const least_step_db = 4.0
 
+// A faint swell can have nearly all of its small step at one sample, but not this much.
+const least_sudden_db = 3.0
+
 // Steps this close in the level and in the treble are the same step.
 const same_step_within_db = 2.0
 
@@ -30,13 +33,14 @@ pub fn Seam.describe(self) -> Text {
   if @span.size() == 1 { "Hiss {change}" } else { "Hiss {change} somewhere in here" }
 }
 
-// Whether all but 2 dB of the step comes at one sample. This reads a little past each end.
+// Whether one sample has all but 2 dB of the step, and 3 dB or more. This reads a little past each
+// end.
 pub fn Seam.is_sudden(self, recording: Recording) -> Bool {
   at = pinpoint(recording.samples, self).span.start
   size = samples_in(reading_ms, recording.rate)
   just_before = level_db(recording.samples, Span(at - size, at), @band)
   just_after = level_db(recording.samples, Span(at, at + size), @band)
-  (just_after - just_before).abs() >= @step_db() - 2.0
+  (just_after - just_before).abs() >= max(@step_db() - 2.0, least_sudden_db)
 }
 
 spec fn has_both_ends(room_tone: [Span], span: Span) -> Bool {
@@ -130,7 +134,7 @@ fn spread(values: [F64]) -> F64 {
 
 // Narrows a seam to the sample that best parts the old hiss from the new. Each sample is evidence
 // for one or the other, and the evidence for the old is at its greatest just before the change.
-fn pinpoint(samples: [i16], seam: Seam) -> Seam {
+pub fn pinpoint(samples: [i16], seam: Seam) -> Seam {
   require seam.span.size() > 1
   claim seam.span.contains(result.span)
 
