@@ -111,7 +111,7 @@ The brief leaves these open, so they're this page's choices. The examples are fo
   - Or it has a comma between two digits, and its spaces, tabs, semicolons or line ends cut it into several pieces, none of which has more than one comma. Empty pieces don't count.
   - So a list that's wrapped in pairs is refused too. Three columns are still read as one list, and so are "0,5" alone and "0,5, 0,25".
 - **Full scale** is 32,767, −32,767 or −32,768. A run that jumps straight from one side to the other is one run. A loud word may have several runs, and each is a finding.
-- **A flat top** is 5 or more equal samples at a peak that's above −24 dBFS and below full scale. On each side, the wave has to turn toward zero at once, and fall by 32 or more within two samples. So the round peak of a slow hum isn't one, and nor is a top that's cut off by an end of the recording. At 192,000 Hz, a lightly cut 100 Hz peak is missed too.
+- **A flat top** is 5 or more equal samples at a peak that's above −24 dBFS and below full scale. On each side, the wave has to turn toward zero at once, and fall by 32 or more within two samples. So the round peak of a slow hum isn't one, and nor is a top that's cut off by an end of the recording. At 192,000 Hz, a lightly cut 100 Hz peak is missed too. A pure tone over smooth hiss can get one by chance.
   - Under dither, it may also be 7 or more samples in a row that are all within 2 of their tallest, which is above −24 dBFS and below full scale. On each side, the wave has to fall from the tallest by more than 2 at once, and by 32 or more within two samples. If that overlaps a top of equal samples, only the equal ones are listed.
   - So stronger dither is missed, and so are shorter or gentler tops.
 - **A pause** is at least 200 ms of quiet, or any quiet at either end of the recording. Each frame of 10 ms is either quiet or loud. The last one may be shorter, and is loud only if the last 10 ms are too, so a high sample of hiss there isn't a phrase. A loud sound is always in a phrase if it lasts 25 ms, or is at an end. A shorter one is **a burst**, which doesn't split a pause, but doesn't count toward its 200 ms. So a long rattle with 200 ms of quiet in all is a pause, though the bursts aren't measured as its noise. All such lengths are rounded down to whole samples.
