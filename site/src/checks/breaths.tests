@@ -303,3 +303,25 @@ test "in any room, breaths of any dullness, level, shape and place are neither s
   expect report.timeline.spans_of(:phrase).size == 2 * breaths
   expect report.findings == [] and has_noise(report, -72.0, 0.7)
 }
+
+test "a dull breath on a noisy pickup is no splice and isn't noise, and the pickup keeps its two" {
+  set_time_limit(120s)
+  seed = each(1..=20)
+  var room = quiet_room(seed)
+  room.turn_up(3.5, 5.5, 8.0)
+  room.add_breath(4.2, length: 0.4, level_db: -51.0, low_pass: 200.0, seed: ~seed)
+  report = with_speech(room, last_start: 4.8).checked()
+  expect has_splices(report, [3.5, 5.5])
+  expect report.noise_in(Span(176_400, 211_680)).rms_db() is some(level_db)
+    and level_db.is_near(-60.0, 0.7)
+}
+
+test "a dull breath that runs into a patch is no splice and isn't noise" {
+  set_time_limit(120s)
+  seed = each(1..=20)
+  var room = quiet_room(seed)
+  room.turn_up(2.45, 2.85, 11.0)
+  room.add_breath(2.15, length: 0.4, low_pass: 250.0, seed: ~seed)
+  report = with_speech(room).checked()
+  expect report.findings == [] and has_noise(report, -68.0, 0.5)
+}
