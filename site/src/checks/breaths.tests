@@ -325,3 +325,30 @@ test "a dull breath that runs into a patch is no splice and isn't noise" {
   report = with_speech(room).checked()
   expect report.findings == [] and has_noise(report, -68.0, 0.5)
 }
+
+type RumbleHz = Int where 150 <= it <= 600
+type PatchDb = Int where 6 <= it <= 10
+type OffsetMs = Int where -300 <= it <= 300
+
+test "wherever a dull breath is on a patch, it isn't room tone, and any splice is the patch's" (
+  low_pass: RumbleHz,
+  patch_db: PatchDb,
+  offset_ms: OffsetMs,
+  seed: Int,
+) {
+  set_time_limit(120s)
+  var room = Take.of_hiss(4, 44_100, -72.0, seed)
+  for start in [0.5, 3.0] {
+    room.add_sine(start, start + 0.5, peak_of(-18.0), pitch: 500.0)
+  }
+
+  room.turn_up(1.7, 2.3, F64(patch_db))
+  crest = 2.0 + F64(offset_ms) / 1000.0
+  room.add_breath(crest - 0.2, length: 0.4, low_pass: F64(low_pass), seed: ~seed)
+  report = room.checked()
+  loudest = Span(room.sample_at(crest - 0.1), room.sample_at(crest + 0.1))
+  expect not report.room_tone.any(tone => tone.overlaps(loudest))
+  for found in report.findings {
+    expect [1.7, 2.3].any(edge => found.span.is_near(Span(0, 1).moved(room.sample_at(edge)), 1102))
+  }
+}
