@@ -123,6 +123,7 @@ The brief leaves these open, so they're this page's choices. The examples are fo
   - A faint sound that could be either is taken for a breath. So a hard-edged patch that raises the level or the treble by only 4 to 7 dB is sometimes missed, and isn't noise. That's under 1 in 100 at 16,000 Hz or more, and about 1 in 50 at 8,000 Hz.
   - A breath of about 300 ms or less can still pass for a patch by chance, if it's faint and fills its pause, or swells within about 70 ms. That's rare, unless the pauses on both sides are filled with breaths too, which leaves no hiss to compare it with.
   - A short patch of louder hiss that's faded in and out, or has a breath or a loud hum on it, is taken for a breath, and isn't noise. So is a pickup that hums, if it fills just one short pause. So, at times, is a patch of rumble that raises the treble by less than 4 dB. So are the surges of a deep rumble, whose noise can then read about 1 dB low.
+  - A breath that's too dull to move the treble is left out by itself if it's on a patch, and the patch keeps its splices. But one that runs 100 ms or more beyond the patch can hide it.
   - A breath that's longer or fainter, or is cut off by an end of the recording, is taken for room tone, and may be listed as a splice. One of 1.2 s, or one that's cut off, adds 1 to 2 dB to the noise, and one of 2 s adds 7 dB. One that's too loud to be quiet, as at −40 dBFS, is taken for speech.
 - **A gated pause** has more digital silence than room tone. There, or throughout a recording if most of its pauses are gated, a stretch counts as room tone only if it lasts 300 ms. If none does, the noise is unknown. So a shorter stretch of real hiss is passed over, and a faint word that runs on for longer, such as 400 ms, is measured as noise.
 - **A click** is a mouth click or a spike.

@@ -5,6 +5,7 @@
 import ../audio/pitch { has_pitch }
 import ../audio/recording { Recording, samples_in }
 import ../audio/span { Span, are_in_order, size_within }
+import ./frames { silence_db }
 import ./reading {
   Band, Reading, are_readings, is_read, level_db, levels, mean, reading_ms, readings_along,
 }
@@ -26,6 +27,9 @@ const level_within_db = 2.0
 // height, and by this much in the treble if it's found by its level.
 const sag_share = 0.2
 const treble_sag_db = 0.75
+
+// A breath that runs into a patch hides it, so it has to stand higher than a rumble does by chance.
+const beside_a_patch_db = 6.0
 
 // Between faults, a breath lasts at most a second, and 25 ms on each side.
 pub spec fn is_brief(breath: Span, faultless: [Span], rate: Int) -> Bool {
@@ -118,23 +122,24 @@ pub fn find(recording: Recording, pauses: [Span], faultless: [Span]) -> List<Spa
 }
 
 // The rises in either band that weren't spliced in. The level of dull hiss wavers too much to show
-// a patch's hard edges, but its treble holds steady. So a patch in the treble is one in both.
+// a patch's hard edges, but its treble holds steady. So a patch in the treble is one in both,
+// though a dull breath on it shows only in the level.
 fn swells_in(recording: Recording, whole: Row, treble: Row, pause: Span) -> List<Span> {
   claim every rise in result { whole.is_rise(rise, pause) or treble.is_rise(rise, pause) }
 
   var swells = List<Span>(), patches = List<Span>()
   for rise in treble.rises_in(pause) {
     if treble.is_spliced_in(recording, rise, pause) {
-      patches.push(rise.span)
+      patches.push(treble.without_faint_ends(rise.span))
     } else {
       swells.push(rise.span)
     }
   }
 
-  for rise in whole.rises_in(pause) {
-    is_patch = patches.any(patch => patch.has(rise.span.middle()))
-      or whole.is_spliced_in(recording, rise, pause)
-    if not is_patch { swells.push(rise.span) }
+  var rises = whole.rises_in(pause).filter(rise => not whole.is_just_a_patch(rise, patches))
+  for patch in patches { rises += whole.rises_on(patch, pause) }
+  for rise in rises {
+    if not whole.is_spliced_in(recording, rise, pause) { swells.push(rise.span) }
   }
 
   swells
@@ -195,7 +200,8 @@ spec fn Row.is_rise(self, rise: Span, pause: Span) -> Bool {
     and any top in rise.start..rise.end { stands_out(@levels, top) }
 }
 
-fn Row.rises_in(self, pause: Span) -> List<Rise> {
+// The hiss is taken to be no lower than `floor_db`.
+fn Row.rises_in(self, pause: Span, floor_db: F64 = silence_db) -> List<Rise> {
   claim every rise in result { @is_rise(rise.span, pause) }
 
   var rises = List<Rise>()
@@ -203,22 +209,34 @@ fn Row.rises_in(self, pause: Span) -> List<Rise> {
     if rises.last() is some(latest) and latest.span.has(at) { continue }
 
     // Between two splices, the far hiss isn't the hiss that a breath rises from.
-    found = @rise_at(at, pause, longest_breath) else @rise_at(at, pause, longest_breath / 2)
+    found = @rise_at(at, pause, longest_breath, floor_db)
+      else @rise_at(at, pause, longest_breath / 2, floor_db)
     if found is some(rise) { rises.push(rise) }
   }
 
   rises
 }
 
+// What stands above a patch's own hiss, which is that of its quieter end. It may run off the patch.
+fn Row.rises_on(self, patch: Span, pause: Span) -> List<Rise> {
+  claim every rise in result { @is_rise(rise.span, pause) }
+
+  // The first and last readings may each straddle a splice.
+  floor_db = min(@means[patch.start + window], @means[patch.last() - 1])
+  near =
+    Span(max(pause.start, patch.start - longest_breath), min(pause.end, patch.end + longest_breath))
+  @rises_in(near, floor_db: floor_db).filter(rise => rise.span.overlaps(patch))
+}
+
 // A breath may run into a phrase, so the hiss on that side is looked for just past the phrase too.
-fn Row.rise_at(self, at: Int, pause: Span, reach: Int) -> Rise? {
+fn Row.rise_at(self, at: Int, pause: Span, reach: Int, floor_db: F64) -> Rise? {
   proved require pause.has(at) and reach <= 40
   claim if result is some(found) { @is_rise(found.span, pause) }
 
   first = max(0, max(at - reach, pause.start - past_a_phrase + window - 1))
   end = min(@means.size, min(at + reach + window, pause.end + past_a_phrase))
   ahead = at + window - 1
-  hiss_db = max(lowest(@means[first..at + 1]), lowest(@means[ahead..end]))
+  hiss_db = max(floor_db, max(lowest(@means[first..at + 1]), lowest(@means[ahead..end])))
   is_raised = min(@levels[at], @means[ahead]) >= hiss_db + least_step_db
   if not is_raised { return none }
   prove stands_out(@levels, at)
@@ -241,6 +259,17 @@ fn Row.foot(self, from: Int, step: Int, pause: Span, hiss_db: F64) -> Int {
   }
 
   at
+}
+
+// Whether a rise is centered on a patch, and has no window that stands out beside the patches.
+fn Row.is_just_a_patch(self, rise: Rise, patches: [Span]) -> Bool {
+  near = patches.filter(patch => patch.is_near(rise.span, 1))
+  for end in rise.span.start + window..=rise.span.end {
+    is_beside = not near.any(patch => patch.is_near(Span(end - window, end), 1))
+    if is_beside and @means[end - 1] >= rise.hiss_db + beside_a_patch_db { return false }
+  }
+
+  near.any(patch => patch.has(rise.span.middle()))
 }
 
 // Louder hiss between two splices rises too, but it's level, and it starts and stops at once.

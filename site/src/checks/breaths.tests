@@ -326,6 +326,17 @@ test "a dull breath that runs into a patch is no splice and isn't noise" {
   expect report.findings == [] and has_noise(report, -68.0, 0.5)
 }
 
+test "nor is one that only just runs off a patch" {
+  var room = Take.of_hiss(4, 44_100, -72.0, 0)
+  for start in [0.5, 3.0] {
+    room.add_sine(start, start + 0.5, peak_of(-18.0), pitch: 500.0)
+  }
+
+  room.turn_up(1.7, 2.3, 6.0)
+  room.add_breath(1.612, length: 0.4, low_pass: 150.0, seed: -1)
+  expect has_splices(room.checked(), [1.7, 2.3])
+}
+
 type RumbleHz = Int where 150 <= it <= 600
 type PatchDb = Int where 6 <= it <= 10
 type OffsetMs = Int where -300 <= it <= 300
