@@ -101,7 +101,8 @@ pub fn Take.add_tick(edit self, time: F64, tick: Tick) {
 
 pub fn Take.add_spike(edit self, at: Size, height: F64) { @sound[at] += height }
 
-// Noise that swells and fades as half a sine. It's loudest at `crest`, which is a share of its length.
+// Noise that swells and fades as half a sine. It's loudest at `crest`, which is a share of its
+// length.
 pub fn Take.add_breath(
   edit self,
   time: F64,
