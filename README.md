@@ -120,7 +120,7 @@ The brief leaves these open, so they're this page's choices. The examples are fo
 - **Room tone** is a pause without its first and last 50 ms, and without the breaths, bursts, clicks, flattened peaks and digital silence in it. A click takes 1 ms on each side with it, in place of the whole frame that it starts in. A mouth click also takes its **ringing**, which is all that stands twice as high as the room's own peaks within 100 ms, and 20 ms more on each side unless that's over in 0.5 ms. The background noise is its unweighted RMS level, where a full-scale square wave is 0 dBFS. Room tone may have a pitch, as a room's hum does. So a second voice at −48 dBFS that lasts 1.5 s is measured as noise, and listed as two splices. Silence that was saved with dither isn't digital silence, so it's room tone too, and a noisy take that was gated and then dithered passes at about −96 dBFS.
 - **A DC offset** is the mean of the room tone, or of the whole recording if there's no room tone. It gets a notice under the summary if those samples make at least a second, and their mean is at least 2 from zero and at least a third of their RMS. If there's room tone, the notice also gives the noise about the exact mean, or says that nothing else is there. The offset isn't taken out, and isn't a finding. So the phrases, the figures and the findings all include it, and a large one makes the whole recording one phrase.
 - **A breath** is a swell in a pause that lasts up to a second, not counting any fault in it, and averages 4 dB above the hiss on both sides of it over 100 ms, in its level or its treble. It stays part of its pause, but isn't room tone, and nor are the 25 ms on each side. The soft end of a word is left out in the same way. Beside digital silence there may be no hiss, so a sound of up to a second there is also compared with its own two ends. Hiss that starts at once, holds level for 200 ms and stops at once isn't a swell, but two splices. It's enough if its treble does that, since the level of dull hiss wavers. "At once" means that it jumps by 3 dB or more wherever there's hiss beside it, and that its first and last 25 ms average four fifths of its height and are within 2 dB of it. If only its level rises, they also have to be within 0.75 dB of its middle in the treble. The rule goes by shape alone, so it has limits:
-  - A faint sound that could be either is taken for a breath. So a hard-edged patch that raises the level or the treble by only 4 to 7 dB is sometimes missed, and isn't noise. That's under 1 in 100 at 16,000 Hz or more, and about 1 in 50 at 8,000 Hz.
+  - A faint sound that could be either is taken for a breath. So a hard-edged patch that raises the level or the treble by only 4 to 7 dB is sometimes missed, and isn't noise. From 4.5 dB, that's under 1 in 100 at 16,000 Hz or more, and about 1 in 40 at 8,000 Hz.
   - A breath of about 300 ms or less can still pass for a patch by chance, if it's faint and fills its pause, or swells within about 70 ms. That's rare, unless the pauses on both sides are filled with breaths too, which leaves no hiss to compare it with.
   - A short patch of louder hiss that's faded in and out, or has a breath or a loud hum on it, is taken for a breath, and isn't noise. So is a pickup that hums, if it fills just one short pause. So, at times, is a patch of rumble that raises the treble by less than 4 dB. So are the surges of a deep rumble, whose noise can then read about 1 dB low.
   - A breath that's too dull to move the treble is left out by itself if it's on a patch, and the patch keeps its splices. But one that runs 100 ms or more beyond the patch can hide it.
