@@ -1,9 +1,9 @@
 import random
-import ../chapters { dull_room, peak_of, quiet_room, with_breaths, with_speech }
+import ../chapters { room_of, with_speech }
+import ../mixing { Color, Take }
 import ../sending/figures { Figures }
 import ../sending/verdict { judged }
 import ../signals { buzz, tone, zeros }
-import ../ticks { Take }
 import ./report { Report }
 
 // Both bands may find the same breath.
@@ -102,18 +102,23 @@ fn has_splices(report: Report, times: [F64], within: F64 = 0.01) -> Bool {
 
 test "in a dull room, a patch of far louder hiss is two splices, and is noise" {
   set_time_limit(120s)
-  var room = dull_room(each(1..=20))
+  var room = room_of(-68.0, color: :dull(300.0), seed: each(1..=20))
   room.turn_up(2.25, 2.75, 18.0)
   report = with_speech(room).checked()
   expect has_splices(report, [2.25, 2.75]) and report.findings.all(found => found.span.size() == 1)
   expect has_noise(report, -58.2, 1.0)
 }
 
+// The last phrase starts at 4.8 s, which shortens the pause before it.
+fn with_an_early_phrase(room: Take) -> Take {
+  with_speech(with_speech(room), starts: [4.8], length: 0.2)
+}
+
 test "so is a noisy pickup that fills a whole pause" {
   set_time_limit(120s)
-  var room = dull_room(each(1..=20))
+  var room = room_of(-68.0, color: :dull(300.0), seed: each(1..=20))
   room.turn_up(3.5, 5.5, 18.0)
-  report = with_speech(room, last_start: 4.8).checked()
+  report = with_an_early_phrase(room).checked()
   expect has_splices(report, [3.5, 5.5]) and has_noise(report, -56.8, 1.0)
   for i, phrase in report.timeline.spans_of(:phrase)[1..] {
     expect report.findings[i].span.contains(phrase)
@@ -125,20 +130,17 @@ test "a patch is found though the hiss before it is high by chance, or it seems 
     (recording.Rate(16_000), 664.0, 32_768, 2.1495, 2.8005),
     (recording.Rate(44_100), 150.0, 32_766, 2.343, 2.643),
   )
-  var room = Take.of_hiss(7, rate, -76.0, seed, low_pass: low_pass)
+  var room = room_of(-76.0, color: :dull(low_pass), rate: rate, seed: seed)
   room.turn_up(start, end, 12.0)
   expect has_splices(with_speech(room, pitch: 500.0).checked(), [start, end], within: 0.025)
 }
 
-type Breath = none_at_all | white | dull
-
 test "a dull room has no findings, and nor does a breath in it, which isn't noise" {
   set_time_limit(120s)
-  (seed, breath) = (each(1..=20), each(Breath.none_at_all, Breath.white, Breath.dull))
-  var made = with_speech(dull_room(seed))
-  if breath != :none_at_all {
-    low_pass: F64? = if breath == :dull { 300.0 } else { none }
-    made.add_breath(2.25, length: 0.5, level_db: -50.0, low_pass: low_pass, seed: ~seed)
+  (seed, breath) = (each(1..=20), each(none, some(Color.white), some(Color.dull(300.0))))
+  var made = with_speech(room_of(-68.0, color: :dull(300.0), seed: seed))
+  if breath is some(color) {
+    made.add_breath(2.25, length: 0.5, level_db: -50.0, color: color, seed: ~seed)
   }
 
   report = made.checked()
@@ -161,7 +163,7 @@ test "however dull a room is, hard-edged hiss in it is spliced in, and a swell i
   (rate, hertz) = (each(recording.Rate(16_000), recording.Rate(44_100)), F64(low_pass))
   (length, loud_db) = (F64(length_ms) / 1000.0, F64(step_db - 76))
   start = 2.475 + F64(place_ms) / 1000.0 - length / 2.0
-  room = Take.of_hiss(7, rate, -76.0, seed, low_pass: hertz)
+  room = room_of(-76.0, color: :dull(hertz), rate: rate, seed: seed)
 
   // Over such faint, smooth hiss, a peak of a lower tone can be a flat top by chance.
   pitch = 500.0
@@ -179,9 +181,32 @@ test "however dull a room is, hard-edged hiss in it is spliced in, and a swell i
   )
 
   var breathy = with_speech(room, pitch: pitch)
-  breathy.add_breath(start, length: length, level_db: loud_db, low_pass: hertz, seed: ~seed)
+  breathy.add_breath(start, length: length, level_db: loud_db, color: :dull(hertz), seed: ~seed)
   breathed = breathy.checked()
   expect breathed.findings == [] and has_noise(breathed, -76.0, 0.7)
+}
+
+// White hiss at -68 dBFS, with a dull breath in each of the first three pauses, `after` seconds
+// into it.
+fn breathy_room(
+  seed: Int,
+  low_pass: F64 = 300.0,
+  level_db: F64 = -52.0,
+  after: F64 = 0.25,
+  length: F64 = 0.5,
+) -> Take {
+  var room = room_of(-68.0, seed: seed)
+  for pause in 0..=4 by 2 {
+    room.add_breath(
+      F64(pause) + after,
+      length: length,
+      level_db: level_db,
+      color: :dull(low_pass),
+      seed: ~(seed * 10 + pause),
+    )
+  }
+
+  room
 }
 
 fn expect_clean(room: Take) {
@@ -193,73 +218,59 @@ fn expect_clean(room: Take) {
 test "breaths that are duller than their room are neither splices nor noise" {
   set_time_limit(120s)
   (seed, (low_pass, level_db)) = (each(1..=20), each((300.0, -52.0), (2000.0, -60.0)))
-  expect_clean(with_breaths(quiet_room(seed), seed, low_pass: low_pass, level_db: level_db))
+  expect_clean(breathy_room(seed, low_pass: low_pass, level_db: level_db))
 }
 
 test "nor is one such breath by itself" {
   set_time_limit(120s)
   seed = each(1..=20)
-  var room = quiet_room(seed)
-  room.add_breath(2.25, length: 0.5, low_pass: 300.0, seed: ~seed)
+  var room = room_of(-68.0, seed: seed)
+  room.add_breath(2.25, length: 0.5, color: :dull(300.0), seed: ~seed)
   expect_clean(room)
 }
 
 test "nor are dull breaths that end 50 ms before a word" {
   set_time_limit(120s)
   seed = each(1..=20)
-  expect_clean(with_breaths(quiet_room(seed), seed, after: 0.55, length: 0.4))
+  expect_clean(breathy_room(seed, after: 0.55, length: 0.4))
 }
 
 test "nor are dull breaths at any level from -60 to -50 dBFS" {
   set_time_limit(120s)
   (low_pass, step) = (each(300, 1000, 2000), each(0..=20))
   (seed, level_db) = (low_pass + step, F64(step) / 2.0 - 60.0)
-  expect_clean(with_breaths(quiet_room(seed), seed, low_pass: F64(low_pass), level_db: level_db))
+  expect_clean(breathy_room(seed, low_pass: F64(low_pass), level_db: level_db))
 }
 
 test "a real splice is the only finding among dull breaths" {
   set_time_limit(120s)
   seed = each(1..=20)
-  var room = quiet_room(seed)
+  var room = breathy_room(seed)
   room.turn_up(6.5, 7.0, 8.0)
-  expect has_splices(with_speech(with_breaths(room, seed)).checked(), [6.5], within: 0.025)
+  expect has_splices(with_speech(room).checked(), [6.5], within: 0.025)
 }
 
 test "a dull breath's noise is two splices, and is noise, if it has hard edges" {
   set_time_limit(120s)
   seed = each(1..=20)
-  var room = quiet_room(seed)
-  room.add_hiss(2.25, 2.75, -52.0, 300.0, ~seed)
+  var room = room_of(-68.0, seed: seed)
+  room.add_hiss(2.25, 2.75, -52.0, color: :dull(300.0), seed: ~seed)
   report = with_speech(room).checked()
   expect has_splices(report, [2.25, 2.75], within: 0.025) and has_noise(report, -59.9, 1.0)
 }
 
 test "a short breath of rumble isn't a patch, though its level looks square by chance" {
-  var made = room_of(:pink, 7, 44_100, -72.0, 5)
-  for start in [2.65, 3.1] {
-    made.add_sine(start, start + 0.15, peak_of(-18.0), pitch: 500.0)
-  }
-
-  made.add_breath(2.8, length: 0.3, level_db: -62.0, low_pass: 150.0, seed: ~5 ^ 2, crest: 0.25)
+  room = room_of(-72.0, color: :pink, seed: 5)
+  var made = with_speech(room, starts: [2.65, 3.1], length: 0.15, pitch: 500.0)
+  made.add_breath(2.8, length: 0.3, level_db: -62.0, color: :dull(150.0), seed: ~5 ^ 2, crest: 0.25)
   report = made.checked()
   expect report.findings == [] and has_noise(report, -72.0, 0.5)
 }
 
-type Room = white | pink | dull
-
-fn room_of(kind: Room, seconds: Size, rate: recording.Rate, level_db: F64, seed: Int) -> Take {
-  match kind {
-    :white => Take.of_hiss(seconds, rate, level_db, seed)
-    :dull => Take.of_hiss(seconds, rate, level_db, seed, low_pass: 600.0)
-    :pink => {
-      // Three equal parts, each ten times as bright as the last, are close to pink.
-      part_db = level_db - 10.0 * F64(3).log10()
-      var made = Take.of_hiss(seconds, rate, part_db, seed, low_pass: 100.0)
-      made.add_hiss(0.0, F64(seconds), part_db, 1000.0, seed ^ 1)
-      made.add_hiss(0.0, F64(seconds), part_db, 10_000.0, seed ^ 2)
-      made
-    }
-  }
+table Room | color: Color {
+  white    | :white
+  pink     | :pink
+  dull     | :dull(600.0)
 }
 
 type BreathMs = Int where 300 <= it <= 800
@@ -283,17 +294,18 @@ test "in any room, breaths of any dullness, level, shape and place are neither s
   // A word has to start and end on a zero of its tone, or else it clicks.
   pause_ms = (before_ms + length_ms + after_ms).ceil_div(10) * 10
   pause = F64(pause_ms) / 1000.0
-  var made = room_of(room, 2 + breaths * (pause_ms + 600) / 1000, rate, -72.0, seed)
+  seconds = F64(2 + breaths * (pause_ms + 600) / 1000)
+  var made = room_of(-72.0, color: room.color, seconds: seconds, rate: rate, seed: seed)
   for i in 0..breaths {
     // It comes between two words of 150 ms, and the next pause has just the room's hiss.
     start = 1.0 + F64(i) * (pause + 0.6)
-    made.add_sine(start - 0.15, start, peak_of(-18.0), pitch: 500.0)
-    made.add_sine(start + pause, start + pause + 0.15, peak_of(-18.0), pitch: 500.0)
+    made.add_tone(start - 0.15, start, -18.0, pitch: 500.0)
+    made.add_tone(start + pause, start + pause + 0.15, -18.0, pitch: 500.0)
     made.add_breath(
       start + before,
       length: length,
       level_db: F64(i - 64),
-      low_pass: low_pass.map(hertz => F64(hertz)),
+      color: if low_pass is some(hertz) { :dull(F64(hertz)) } else { :white },
       seed: ~seed ^ i,
       crest: F64(crest) / 100.0,
     )
@@ -307,10 +319,10 @@ test "in any room, breaths of any dullness, level, shape and place are neither s
 test "a dull breath on a noisy pickup is no splice and isn't noise, and the pickup keeps its two" {
   set_time_limit(120s)
   seed = each(1..=20)
-  var room = quiet_room(seed)
+  var room = room_of(-68.0, seed: seed)
   room.turn_up(3.5, 5.5, 8.0)
-  room.add_breath(4.2, length: 0.4, level_db: -51.0, low_pass: 200.0, seed: ~seed)
-  report = with_speech(room, last_start: 4.8).checked()
+  room.add_breath(4.2, length: 0.4, level_db: -51.0, color: :dull(200.0), seed: ~seed)
+  report = with_an_early_phrase(room).checked()
   expect has_splices(report, [3.5, 5.5])
   expect report.noise_in(Span(176_400, 211_680)).rms_db() is some(level_db)
     and level_db.is_near(-60.0, 0.7)
@@ -319,21 +331,23 @@ test "a dull breath on a noisy pickup is no splice and isn't noise, and the pick
 test "a dull breath that runs into a patch is no splice and isn't noise" {
   set_time_limit(120s)
   seed = each(1..=20)
-  var room = quiet_room(seed)
+  var room = room_of(-68.0, seed: seed)
   room.turn_up(2.45, 2.85, 11.0)
-  room.add_breath(2.15, length: 0.4, low_pass: 250.0, seed: ~seed)
+  room.add_breath(2.15, length: 0.4, color: :dull(250.0), seed: ~seed)
   report = with_speech(room).checked()
   expect report.findings == [] and has_noise(report, -68.0, 0.5)
 }
 
-test "nor is one that only just runs off a patch" {
-  var room = Take.of_hiss(4, 44_100, -72.0, 0)
-  for start in [0.5, 3.0] {
-    room.add_sine(start, start + 0.5, peak_of(-18.0), pitch: 500.0)
-  }
+// Four seconds, whose middle pause runs from 1 to 3 s.
+fn long_pause(seed: Int) -> Take {
+  room = room_of(-72.0, seconds: 4.0, seed: seed)
+  with_speech(room, starts: [0.5, 3.0], length: 0.5, pitch: 500.0)
+}
 
+test "nor is one that only just runs off a patch" {
+  var room = long_pause(0)
   room.turn_up(1.7, 2.3, 6.0)
-  room.add_breath(1.612, length: 0.4, low_pass: 150.0, seed: -1)
+  room.add_breath(1.612, length: 0.4, color: :dull(150.0), seed: -1)
   expect has_splices(room.checked(), [1.7, 2.3])
 }
 
@@ -348,14 +362,10 @@ test "wherever a dull breath is on a patch, it isn't room tone, and any splice i
   seed: Int,
 ) {
   set_time_limit(120s)
-  var room = Take.of_hiss(4, 44_100, -72.0, seed)
-  for start in [0.5, 3.0] {
-    room.add_sine(start, start + 0.5, peak_of(-18.0), pitch: 500.0)
-  }
-
+  var room = long_pause(seed)
   room.turn_up(1.7, 2.3, F64(patch_db))
   crest = 2.0 + F64(offset_ms) / 1000.0
-  room.add_breath(crest - 0.2, length: 0.4, low_pass: F64(low_pass), seed: ~seed)
+  room.add_breath(crest - 0.2, length: 0.4, color: :dull(F64(low_pass)), seed: ~seed)
   report = room.checked()
   loudest = Span(room.sample_at(crest - 0.1), room.sample_at(crest + 0.1))
   expect not report.room_tone.any(tone => tone.overlaps(loudest))

@@ -1,12 +1,13 @@
 import ../audio/measure { amplitude }
+import ../chapters { good_take, room_of, with_speech }
+import ../mixing { Take, Tick }
 import ../signals { buzz, hiss, tone }
-import ../ticks { Take, Tick }
 import ./report { Report }
 
 const tick_times: List<F64> = [0.5, 2.5, 4.5, 6.5]
 
 fn with_four(tick: Tick) -> Take {
-  var made = Take()
+  var made = good_take(tone_db: -20.0)
   for time in tick_times { made.add_tick(time, tick) }
 
   made
@@ -47,20 +48,20 @@ test "ticks with no pitch are clicks" {
 }
 
 test "ticks are still clicks in a take that's turned down by 20 dB" {
-  report = with_four(Tick { height: 12_000.0, decay: 0.002 }).checked(gain: 0.1)
+  report = with_four(Tick { height: 12_000.0, decay: 0.002 }).checked(gain_db: -20.0)
   expect_four_clicks(report, noise_db: -85.0)
 }
 
 test "a spike of one sample keeps its exact sample" {
-  var made = Take()
-  made.add_spike(110_250, 4000.0)
+  var made = good_take(tone_db: -20.0)
+  made.add_spike(2.5, 4000.0)
   report = made.checked()
   expect listed(report) == ["click 110250-110250"]
   expect_plain(report)
 }
 
 test "breaths aren't clicks" {
-  var made = Take()
+  var made = good_take(tone_db: -20.0)
   for time in [0.55, 2.55, 4.55] { made.add_breath(time) }
   report = made.checked()
   expect listed(report) == []
@@ -68,7 +69,7 @@ test "breaths aren't clicks" {
 }
 
 test "a clipped tick is listed as clipping, and not also as a click" {
-  var made = Take()
+  var made = good_take(tone_db: -20.0)
   made.add_tick(2.5, Tick { height: 45_000.0, decay: 0.002 })
   report = made.checked()
   expect listed(report) == [
@@ -79,6 +80,9 @@ test "a clipped tick is listed as clipping, and not also as a click" {
   ]
   expect_plain(report)
 }
+
+// The word runs from 1 to 2 s.
+fn with_one_word(room: Take) -> Take { with_speech(room, starts: [1.0], level_db: -20.0) }
 
 table Speed | rate: recording.Rate {
   phone     | 8000
@@ -104,7 +108,7 @@ test "a tick of any height, shape and place in a pause is listed once, and isn't
   seed: Int,
 ) {
   set_time_limit(120s)
-  var made = Take(seconds: 2, rate: speed.rate, hiss_db: F64(hiss_db), seed: seed)
+  var made = with_one_word(room_of(F64(hiss_db), seconds: 2.0, rate: speed.rate, seed: seed))
   plain = made.checked()
   time = 0.3 + F64(place) / 10_000.0
   tick = Tick {
@@ -215,7 +219,7 @@ test "a click with a flat top is listed as just that, and isn't noise" {
 }
 
 test "a click that rings on past 20 ms is one finding, and its ringing isn't noise" {
-  var made = Take(seconds: 2, hiss_db: -85.0)
+  var made = with_one_word(room_of(-85.0, seconds: 2.0))
   made.add_tick(0.5, Tick { height: each(100.0, 400.0), decay: 0.012, length: 0.15 })
   report = made.checked()
   expect report.findings.map(found => found.kind.name) == ["click"]
@@ -223,7 +227,7 @@ test "a click that rings on past 20 ms is one finding, and its ringing isn't noi
 }
 
 test "a quick tick's ringing isn't noise, even with a word just 90 ms away" {
-  var made = Take(seconds: 3)
+  var made = with_one_word(room_of(-65.0, seconds: 3.0))
   made.add_tick(each(0.91, 2.09), Tick { height: 23_000.0, decay: each(0.0004, 0.0005) })
   report = made.checked()
   expect report.findings.map(found => found.kind.name) == ["click"]
@@ -251,7 +255,7 @@ test "hiss and breaths give no clicks" (
   seed: Int,
 ) {
   set_time_limit(120s)
-  var made = Take(seconds: 3, rate: speed.rate, hiss_db: F64(hiss_db), seed: seed)
+  var made = with_one_word(room_of(F64(hiss_db), seconds: 3.0, rate: speed.rate, seed: seed))
   made.add_breath(2.05, length: F64(length) / 1000.0, level_db: F64(breath_db))
   expect not made.checked().findings.any(found => found.kind == :click)
 }

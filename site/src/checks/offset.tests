@@ -1,7 +1,7 @@
 import ../audio/recording { Recording }
 import ../audio/units
+import ../chapters { good_take }
 import ../signals { buzz, shifted, tone, zeros }
-import ../ticks { Take }
 import ./report { Report }
 
 fn described(found: Offset?) -> Text {
@@ -25,7 +25,7 @@ test "the noise includes an offset, and the notice gives the noise without it" {
     (i16(5), "−64.7 dBFS", "none"),
     (i16(0), "−65.0 dBFS", "none"),
   )
-  report = Report(Recording(44_100, shifted(Take().samples(), shift)))
+  report = Report(Recording(44_100, shifted(good_take(tone_db: -20.0).samples(), shift)))
   expect units.level(report.noise.rms_db()) == noise
   expect described(report.offset()) == notice
 }

@@ -1,6 +1,5 @@
-import ../chapters { peak_of }
+import ../chapters { room_of, with_speech }
 import ../signals { buzz, hiss, rattle, tone, zeros }
-import ../ticks { Take }
 import ./threshold { speech_threshold_db }
 
 fn parts(samples: List<i16>) -> List<Text> {
@@ -67,8 +66,7 @@ test "the loudest and the faintest frames that there can be have a level" {
 }
 
 test "a last sample of hiss that happens to be high isn't a phrase" {
-  var made = Take.of_hiss(7, 44_100, -55.0, 1)
-  for start in 1..=5 by 2 { made.add_tone(start, start + 1, peak_of(-24.0)) }
+  made = with_speech(room_of(-55.0), level_db: -24.0)
   recording = Recording(44_100, made.samples() + [i16(200)])
   expect divide(recording, speech_threshold_db(recording)).spans_of(:phrase).size == 3
 }
@@ -84,8 +82,8 @@ test "hiss stays in the last pause, however the recording ends" (
   seed: Int,
 ) {
   set_time_limit(120s)
-  var made = Take.of_hiss(1, rate, F64(-24 - contrast_db), seed)
-  made.add_sine(0.2, 0.5, peak_of(-24.0))
+  var made = room_of(F64(-24 - contrast_db), seconds: 1.0, rate: rate, seed: seed)
+  made.add_tone(0.2, 0.5, -24.0)
 
   // It ends on the hiss's own highest value, either just after a whole frame or anywhere.
   (frame, samples) = (rate / 100, made.samples())

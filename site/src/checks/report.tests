@@ -1,11 +1,11 @@
 import math { pi }
 import ../audio/units
+import ../chapters { clipped_take, good_take, room_of }
 import ../signals { buzz, dithered, faulty_take, rattle, tone, zeros }
 import ../takes {
   Mix, bare_take, breathy_take, during, gated_take, is_about, joined_takes, plain_phrases,
   plain_take,
 }
-import ../ticks { Take, overloaded_take, speech_peak }
 
 fn listed(samples: List<i16>, rate: recording.Rate = 8000) -> List<Text> {
   Report(Recording(rate, samples)).findings
@@ -141,9 +141,9 @@ test "a much noisier take keeps its pauses, and its splice is listed" {
 }
 
 test "a noisier take keeps its pauses and its splice, even if its one phrase is long" {
-  var noisy = Take.of_hiss(14, 44_100, -42.0, 2)
-  noisy.add_tone(1, 13, speech_peak)
-  report = Report(Recording(44_100, Take().samples() + noisy.samples()))
+  var noisy = room_of(-42.0, seconds: 14.0, seed: 2)
+  noisy.add_tone(1.0, 13.0, -20.0)
+  report = Report(Recording(44_100, good_take(tone_db: -20.0).samples() + noisy.samples()))
   expect report.timeline.spans_of(:phrase).size == 4 and report.timeline.spans_of(:pause).size == 5
   expect units.level(report.noise.rms_db()) == "−46.7 dBFS"
   [found] = report.findings else panic("expected one finding")
@@ -389,7 +389,7 @@ test "a top of equal samples keeps its ends, though its shoulders are within 2 o
 }
 
 test "an overloaded phrase that's turned down and saved with dither has all its flat tops" {
-  report = Report(Recording(44_100, dithered(overloaded_take(), 3.0)))
+  report = Report(Recording(44_100, dithered(clipped_take(tone_db: -20.0).samples(), 3.0)))
   expect report.findings.count(found => found.kind == :flat_top) == 400
   expect report.findings.size == 400
   expect units.level(report.noise.rms_db()) == "−68.0 dBFS"

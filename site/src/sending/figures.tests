@@ -1,11 +1,11 @@
 import ../audio/recording { Recording }
 import ../audio/span { Span }
 import ../chapters {
-  flat_tick, gappy_take, good_take, hiss_alone, humming_take, long_gap_take, peak_of, pickup_take,
-  ringing_click,
+  flat_tick, gappy_take, good_take, humming_take, pickup_take, ringing_click, room_of, slow_take,
+  with_speech,
 }
+import ../mixing { Take, Tick }
 import ../signals { buzz, shifted, tone, zeros }
-import ../ticks { Take, Tick }
 import ./speech { times }
 import ./verdict { judged }
 
@@ -22,7 +22,7 @@ test "clicks that are phrases of their own don't shorten the head or the gap" {
 }
 
 test "a click that rings for 50 ms is listed, and doesn't split its gap" {
-  var made = long_gap_take()
+  var made = slow_take()
   made.add_tick(6.005, ringing_click)
   report = made.checked()
   expect report.timeline.spans_of(:phrase).size == 4
@@ -31,15 +31,15 @@ test "a click that rings for 50 ms is listed, and doesn't split its gap" {
 }
 
 test "a word of 150 ms does split its gap" {
-  var made = long_gap_take()
-  made.add_sine(6.0, 6.15, peak_of(-17.0))
+  var made = slow_take()
+  made.add_tone(6.0, 6.15, -17.0)
   report = made.checked()
   expect times(Figures.of(report).lulls) == "1.00 2.00 1.00" and report.findings == []
   expect judged(Figures.of(report)).is_ready()
 }
 
 test "a tick just before the first word doesn't end the head" {
-  var made = Take.of_hiss(1, 44_100, -65.0, 2)
+  var made = room_of(-65.0, seconds: 1.0, seed: 2)
   made.add_tick(0.965, flat_tick)
   samples = made.samples() + good_take().samples()[37_485..]
   found = Figures.of(Report(Recording(44_100, samples)))
@@ -47,7 +47,7 @@ test "a tick just before the first word doesn't end the head" {
 }
 
 test "two ticks that make one phrase don't split a gap" {
-  var made = long_gap_take()
+  var made = slow_take()
   for time in [5.905, 6.005] { made.add_tick(time, flat_tick) }
   found = Figures.of(made.checked())
   expect times(found.lulls) == "1.00 4.00 1.00" and judged(found).not_passing() == [:gap]
@@ -62,10 +62,8 @@ table Place | start: Size | end: Size {
 }
 
 fn timed_take(speech_db: Int, seed: Int) -> Take {
-  var made = Take.of_hiss(4, 16_000, F64(speech_db - 48), seed)
-  for start in [0.7, 1.7, 3.2] { made.add_sine(start, start + 0.5, peak_of(F64(speech_db))) }
-
-  made
+  room = room_of(F64(speech_db - 48), seconds: 4.0, rate: 16_000, seed: seed)
+  with_speech(room, starts: [0.7, 1.7, 3.2], length: 0.5, level_db: F64(speech_db))
 }
 
 type SpeechDb = Int where -35 <= it <= -15
@@ -97,7 +95,7 @@ test "a click that's clear of the words changes no time, however high it is or l
     length: F64(length) / 1000.0,
   })
 
-  if starts_with_a_spike { made.add_spike(made.sample_at(time), F64(height)) }
+  if starts_with_a_spike { made.add_spike(time, F64(height)) }
   expect_the_same_times(made)
 }
 
@@ -128,7 +126,7 @@ test "a take that's cut one sample into a frame, in a word, has no tail" {
 }
 
 test "hiss alone has no times, and zeros alone have no figures at all" {
-  found = Figures.of(hiss_alone().checked())
+  found = Figures.of(room_of(-65.0).checked())
   expect found.rms == some(-65.0) and found.lulls is none
   expect Figures.of(Report(Recording(8000, zeros(500))))
     == Figures { rms: none, peak: none, noise: none, lulls: none, offset: none }

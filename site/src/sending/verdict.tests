@@ -1,5 +1,5 @@
 import ../audio/units { Seconds }
-import ../chapters { hiss_alone, hissless_take }
+import ../chapters { hissless_take, room_of }
 import ./speech { Lulls }
 import ./wording
 
@@ -68,7 +68,7 @@ test "unknown noise isn't a failure, but the chapter isn't ready" {
 }
 
 test "hiss alone fails on its RMS, and its three times are unknown" {
-  verdict = judged(Figures.of(hiss_alone().checked()))
+  verdict = judged(Figures.of(room_of(-65.0).checked()))
   expect Line.all.map(line => verdict.outcome(line))
     == [:failed, :passed, :passed, :unknown, :unknown, :unknown, :passed, :passed]
   expect wording.figure(verdict, :rms) == "−65.0 dBFS"

@@ -1,5 +1,5 @@
 import test_tabs { BrowserTab, css }
-import ../chapters { clipped_take, gappy_take, good_take, slow_take }
+import ../chapters { clipped_take, gappy_take, good_take, slower_take }
 import ../steps { copied_text, open_faulty_take, open_take, set_limit }
 
 with test_tabs
@@ -58,7 +58,7 @@ test "with no findings, the verdict and its lines can still be copied" {
 
 test "the text lists each gap that's too long, after the eight lines" {
   set_time_limit(120s)
-  tab = open_take(slow_take().samples())
+  tab = open_take(slower_take().samples())
   expect copied_text(tab)[8..] == [
     "Open findings: 0. Limit: none. Pass.",
     "Gap that’s too long: 4.00 s at 0:02.000.",

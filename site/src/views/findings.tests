@@ -1,7 +1,7 @@
 import test_tabs { BrowserTab, css, open_tab, wait }
+import ../chapters { clipped_take }
 import ../signals { buzz, dithered, tone }
 import ../steps { figures, in_view, open_faulty_take, paste_samples }
-import ../ticks { overloaded_take }
 
 with test_tabs
 
@@ -77,7 +77,7 @@ fn row_in_view(tab: BrowserTab) -> Text {
 test "the list follows a jump from one end of 400 findings to the other" {
   set_time_limit(120s)
   tab = open_tab("/")
-  paste_samples(tab, overloaded_take(), rate: 44_100)
+  paste_samples(tab, clipped_take(tone_db: -20.0).samples(), rate: 44_100)
   tab.click("Previous finding")
   expect tab.is_visible("Finding 400 of 400")
   expect row_in_view(tab) == "0:03.998"

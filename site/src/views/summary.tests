@@ -1,8 +1,8 @@
 import test_tabs { BrowserTab, css, open_tab }
+import ../chapters { good_take }
 import ../signals { buzz, shifted, zeros }
 import ../steps { figures, open_faulty_take, paste_samples }
 import ../takes { breathy_take, plain_take }
-import ../ticks { Take }
 
 with test_tabs
 
@@ -70,7 +70,7 @@ test "an offset that passes for a noisy room is pointed out, with the noise with
   set_time_limit(120s)
   tab = open_tab("/")
   expect notices(tab) == []
-  paste_samples(tab, shifted(Take().samples(), 100), rate: 44_100)
+  paste_samples(tab, shifted(good_take(tone_db: -20.0).samples(), 100), rate: 44_100)
   expect figures(tab)[4].starts_with("Background noise −50.2 dBFS")
   expect notices(tab)
     == ["There’s a DC offset of +100. {advice} Without it, the background noise is −65.0 dBFS."]
@@ -79,7 +79,7 @@ test "an offset that passes for a noisy room is pointed out, with the noise with
 test "an offset that makes one long phrase is pointed out, with no figure for the noise" {
   set_time_limit(120s)
   tab = open_tab("/")
-  paste_samples(tab, shifted(Take().samples(), 2000), rate: 44_100)
+  paste_samples(tab, shifted(good_take(tone_db: -20.0).samples(), 2000), rate: 44_100)
   expect figures(tab)[1] == "Phrases 1 7.00 s in all"
   expect figures(tab)[4] == "Background noise Unknown no room tone to measure"
   expect notices(tab) == ["There’s a DC offset of +2,000. {advice}"]
