@@ -1,9 +1,10 @@
 // Mixes a take from hiss, tones, breaths and ticks. Times are in seconds, and levels are RMS, in
-// dBFS. The takes that several tests share are in chapters.tests.
+// dBFS. The takes that several tests share are in takes.tests.
 import math { pi, tau }
 import random
 import ./audio/measure { amplitude }
 import ./audio/recording { Rate, Recording }
+import ./audio/span { Span }
 import ./checks/report { Report }
 import ./signals { rounded }
 
@@ -18,6 +19,11 @@ pub fn Take.new(seconds: F64 = 7.0, rate: Rate = 44_100) -> Take {
 pub fn Take.sample_at(self, time: F64) -> Size {
   (time * F64(@rate)).round().to_int_clamped(0, @sound.size)
 }
+
+pub fn Take.span(self, from: F64, to: F64) -> Span { Span(@sample_at(from), @sample_at(to)) }
+
+// A time that a test has drawn as a whole number of milliseconds.
+pub fn ms(milliseconds: Int) -> F64 { F64(milliseconds) / 1000.0 }
 
 // Dull noise is white noise that has been through a one-pole low-pass at so many hertz.
 pub type Color = white | dull(hertz: F64) | pink

@@ -1,7 +1,7 @@
 // Steps that the page tests share.
 import test_tabs { BrowserTab, css, open_tab, wait }
 import ./files/wav
-import ./signals { faulty_take }
+import ./takes { faulty_take }
 
 pub fn paste_samples(tab: BrowserTab, samples: [i16], rate: Int = 8000) {
   tab.click("Paste samples")
@@ -12,7 +12,7 @@ pub fn paste_samples(tab: BrowserTab, samples: [i16], rate: Int = 8000) {
   wait(1s)
 }
 
-// The page, with the five seconds that signals.tests describes.
+// The page, with the five seconds that takes.tests describes.
 pub fn open_faulty_take() -> BrowserTab {
   tab = open_tab("/")
   paste_samples(tab, faulty_take())

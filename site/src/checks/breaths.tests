@@ -1,9 +1,9 @@
 import random
-import ../chapters { room_of, with_speech }
-import ../mixing { Color, Take }
+import ../mixing { Color, Take, ms }
 import ../sending/figures { Figures }
 import ../sending/verdict { judged }
 import ../signals { buzz, tone, zeros }
+import ../takes { room_of, with_speech }
 import ./report { Report }
 
 // Both bands may find the same breath.
@@ -161,8 +161,8 @@ test "however dull a room is, hard-edged hiss in it is spliced in, and a swell i
 ) {
   set_time_limit(120s)
   (rate, hertz) = (each(recording.Rate(16_000), recording.Rate(44_100)), F64(low_pass))
-  (length, loud_db) = (F64(length_ms) / 1000.0, F64(step_db - 76))
-  start = 2.475 + F64(place_ms) / 1000.0 - length / 2.0
+  (length, loud_db) = (ms(length_ms), F64(step_db - 76))
+  start = 2.475 + ms(place_ms) - length / 2.0
   room = room_of(-76.0, color: :dull(hertz), rate: rate, seed: seed)
 
   // Over such faint, smooth hiss, a peak of a lower tone can be a flat top by chance.
@@ -289,11 +289,11 @@ test "in any room, breaths of any dullness, level, shape and place are neither s
 ) {
   set_time_limit(120s)
   (rate, breaths) = (each(recording.Rate(16_000), recording.Rate(44_100)), 13)
-  (before, length) = (F64(before_ms) / 1000.0, F64(length_ms) / 1000.0)
+  (before, length) = (ms(before_ms), ms(length_ms))
 
   // A word has to start and end on a zero of its tone, or else it clicks.
   pause_ms = (before_ms + length_ms + after_ms).ceil_div(10) * 10
-  pause = F64(pause_ms) / 1000.0
+  pause = ms(pause_ms)
   seconds = F64(2 + breaths * (pause_ms + 600) / 1000)
   var made = room_of(-72.0, color: room.color, seconds: seconds, rate: rate, seed: seed)
   for i in 0..breaths {
@@ -364,7 +364,7 @@ test "wherever a dull breath is on a patch, it isn't room tone, and any splice i
   set_time_limit(120s)
   var room = long_pause(seed)
   room.turn_up(1.7, 2.3, F64(patch_db))
-  crest = 2.0 + F64(offset_ms) / 1000.0
+  crest = 2.0 + ms(offset_ms)
   room.add_breath(crest - 0.2, length: 0.4, color: :dull(F64(low_pass)), seed: ~seed)
   report = room.checked()
   loudest = Span(room.sample_at(crest - 0.1), room.sample_at(crest + 0.1))

@@ -1,7 +1,7 @@
 import ../audio/measure { amplitude }
-import ../chapters { good_take, room_of, with_speech }
-import ../mixing { Take, Tick }
+import ../mixing { Take, Tick, ms }
 import ../signals { buzz, hiss, tone }
+import ../takes { good_take, room_of, with_speech }
 import ./report { Report }
 
 const tick_times: List<F64> = [0.5, 2.5, 4.5, 6.5]
@@ -115,7 +115,7 @@ test "a tick of any height, shape and place in a pause is listed once, and isn't
     height: amplitude(F64(height_db)),
     decay: F64(decay) / 10_000.0,
     pitch: pitch.map(hertz => F64(hertz)),
-    length: F64(length) / 1000.0,
+    length: ms(length),
   }
 
   made.add_tick(time, tick)
@@ -256,7 +256,7 @@ test "hiss and breaths give no clicks" (
 ) {
   set_time_limit(120s)
   var made = with_one_word(room_of(F64(hiss_db), seconds: 3.0, rate: speed.rate, seed: seed))
-  made.add_breath(2.05, length: F64(length) / 1000.0, level_db: F64(breath_db))
+  made.add_breath(2.05, length: ms(length), level_db: F64(breath_db))
   expect not made.checked().findings.any(found => found.kind == :click)
 }
 

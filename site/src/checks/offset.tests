@@ -1,7 +1,7 @@
 import ../audio/recording { Recording }
 import ../audio/units
-import ../chapters { good_take }
 import ../signals { buzz, shifted, tone, zeros }
+import ../takes { good_take }
 import ./report { Report }
 
 fn described(found: Offset?) -> Text {

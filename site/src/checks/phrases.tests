@@ -1,5 +1,5 @@
-import ../chapters { room_of, with_speech }
 import ../signals { buzz, hiss, rattle, tone, zeros }
+import ../takes { room_of, with_speech }
 import ./threshold { speech_threshold_db }
 
 fn parts(samples: List<i16>) -> List<Text> {

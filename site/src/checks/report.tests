@@ -1,10 +1,15 @@
 import math { pi }
 import ../audio/units
-import ../chapters { clipped_take, good_take, room_of }
-import ../signals { buzz, dithered, faulty_take, rattle, tone, zeros }
+import ../mixing { Take, ms }
+import ../signals { buzz, dithered, rattle, tone, zeros }
 import ../takes {
-  Mix, bare_take, breathy_take, during, gated_take, is_about, joined_takes, plain_phrases,
-  plain_take,
+  bare_take, breathy_take, clipped_take, faulty_take, gated_take, good_take, joined_takes,
+  plain_phrases, plain_rate, plain_take, room_of, with_soft_endings,
+}
+
+// Hiss is random, so its level is right if it's within half a decibel.
+pub fn is_about(noise: Measure, level_db: F64) -> Bool {
+  noise.rms_db() is some(measured) and measured.is_near(level_db, 0.5)
 }
 
 fn listed(samples: List<i16>, rate: recording.Rate = 8000) -> List<Text> {
@@ -74,10 +79,8 @@ test "loud hiss isn't speech" {
 }
 
 test "hiss alone is one pause" {
-  var mix = Mix(7000)
-  mix.add_hiss(mix.whole(), -65.0)
-  report = mix.checked()
-  expect report.timeline.spans_of(:pause) == [mix.whole()]
+  report = room_of(-65.0, rate: plain_rate).checked()
+  expect report.timeline.spans_of(:pause) == [report.recording.whole()]
   expect report.findings == []
   expect is_about(report.noise, -65.0)
 }
@@ -104,17 +107,19 @@ test "a narration has the same phrases at any level, and its noise is that of it
   hiss_db = F64(max(speech_db - contrast_db, -85 + down_db))
   ending_db = F64(speech_db - min(12, contrast_db / 3))
   period = pace.phrase_ms + pace.pause_ms
-  spoken = List.filled_by(pace.phrases, i => during(pace.pause_ms + i * period, pace.phrase_ms))
-  var mix = Mix(pace.pause_ms + pace.phrases * period)
-  mix.add_hiss(mix.whole(), hiss_db, seed: seed)
-  for phrase in spoken {
-    ending = phrase.end - phrase.size() / 5
-    mix.add_tone(Span(phrase.start, ending), F64(speech_db))
-    mix.add_tone(Span(ending, phrase.end), ending_db)
+  seconds = ms(pace.pause_ms + pace.phrases * period)
+  var made = room_of(hiss_db, seconds: seconds, rate: plain_rate, seed: seed)
+  var spoken = List<Span>()
+  for i in 0..pace.phrases {
+    (start, end) = (ms(pace.pause_ms + i * period), ms((i + 1) * period))
+    ending = end - ms(pace.phrase_ms / 5)
+    made.add_tone(start, ending, F64(speech_db))
+    made.add_tone(ending, end, ending_db)
+    spoken.push(made.span(start, end))
   }
 
   for gain_db in [0.0, -F64(down_db)] {
-    report = mix.checked(gain_db: gain_db)
+    report = made.checked(gain_db: gain_db)
     expect report.timeline.spans_of(:phrase) == spoken
     expect report.findings == []
     expect is_about(report.noise, hiss_db + gain_db)
@@ -127,17 +132,18 @@ test "a take with silence for pauses has the same phrases at any level" {
 }
 
 test "hiss that has a splice or a dropout in it still isn't speech" {
-  var mix = Mix(3000)
-  mix.add_hiss(each(mix.whole(), during(1000, 2000)), -65.0)
-  mix.add_hiss(during(2000, 1000), -55.0, seed: 2)
-  expect mix.checked().timeline.spans_of(:phrase) == []
+  var made = Take(seconds: 3.0, rate: plain_rate)
+  made.add_hiss(each(0.0, 1.0), 3.0, -65.0)
+  made.add_hiss(2.0, 3.0, -55.0, seed: 2)
+  expect made.checked().timeline.spans_of(:phrase) == []
 }
 
 test "a much noisier take keeps its pauses, and its splice is listed" {
-  report = joined_takes(-55.0, 4500, -42.0).checked()
+  made = joined_takes(-55.0, 4.5, -42.0)
+  report = made.checked()
   expect report.timeline.spans_of(:phrase) == plain_phrases
   expect report.findings.map(found => found.kind.name) == ["seam"]
-  expect is_about(report.noise_in(during(6000, 1000)), -42.0)
+  expect is_about(report.noise_in(made.span(6.0, 7.0)), -42.0)
 }
 
 test "a noisier take keeps its pauses and its splice, even if its one phrase is long" {
@@ -151,7 +157,7 @@ test "a noisier take keeps its pauses and its splice, even if its one phrase is 
 }
 
 test "a quiet lead-in doesn't stand for the noise of a noisy narration" {
-  report = joined_takes(-90.0, 500, -50.0).checked()
+  report = joined_takes(-90.0, 0.5, -50.0).checked()
   expect report.timeline.spans_of(:phrase) == plain_phrases
   expect is_about(report.noise, -50.6)
 }
@@ -170,12 +176,13 @@ test "two joined takes keep their phrases and their own noise, however unlike th
   set_time_limit(120s)
   (noisy, quiet) = (F64(noisy_db), F64(max(noisy_db - step_db, -85)))
   (before_db, after_db) = if is_noisy_first { (noisy, quiet) } else { (quiet, noisy) }
-  report = joined_takes(before_db, join, after_db, seed: seed).checked()
+  made = joined_takes(before_db, ms(join), after_db, seed: seed)
+  report = made.checked()
   expect report.timeline.spans_of(:phrase) == plain_phrases
-  expect is_about(report.noise_in(during(0, 1000)), before_db)
-  expect is_about(report.noise_in(during(6000, 1000)), after_db)
+  expect is_about(report.noise_in(made.span(0.0, 1.0)), before_db)
+  expect is_about(report.noise_in(made.span(6.0, 7.0)), after_db)
   expect report.findings.map(found => found.kind.name) == ["seam"]
-  expect report.findings[0].span.overlaps(during(join - 25, 50))
+  expect report.findings[0].span.overlaps(made.span(ms(join - 25), ms(join + 25)))
 }
 
 test "a breath stays in its pause, and is neither a splice nor noise" {
@@ -189,18 +196,18 @@ test "a breath stays in its pause, and is neither a splice nor noise" {
 }
 
 test "a real splice is still found among breaths" {
-  var mix = bare_take()
-  mix.add_hiss(during(0, 4250), -65.0, seed: each(1..=5))
-  mix.add_hiss(during(4250, 2750), -57.0, seed: 6)
-  for start in [550, 2550] { mix.add_breath(during(start, 350), -52.0) }
-  report = mix.checked()
+  var made = bare_take()
+  made.add_hiss(0.0, 4.25, -65.0, seed: each(1..=5))
+  made.add_hiss(4.25, 7.0, -57.0, seed: 6)
+  for start in [0.55, 2.55] { made.add_breath(start) }
+  report = made.checked()
   expect report.findings.map(found => found.note) == ["Hiss rises by 8 dB"]
-  expect during(4240, 20).contains(report.findings[0].span)
+  expect made.span(4.24, 4.26).contains(report.findings[0].span)
   expect report.noise.rms_db() is some(level_db) and level_db.is_near(-59.0, 1.0)
 }
 
 test "hiss that only gets louder isn't said to turn brighter" {
-  report = joined_takes(-65.0, each(2100, 2150, 6800), -57.0).checked()
+  report = joined_takes(-65.0, each(2.1, 2.15, 6.8), -57.0).checked()
   expect report.findings.map(found => found.note) == ["Hiss rises by 8 dB"]
 }
 
@@ -216,16 +223,17 @@ test "a breath of any length, loudness and place in its pause is never a splice 
 ) {
   set_time_limit(120s)
   hiss_db = F64(-52 - over_hiss_db)
-  breath = during(2000 + (1000 - length) * place / 100, length)
-  var mix = plain_take(hiss_db: hiss_db, seed: seed)
-  mix.add_breath(breath, -52.0)
-  report = mix.checked()
+  start = 2000 + (1000 - length) * place / 100
+  var made = plain_take(hiss_db: hiss_db, seed: seed)
+  made.add_breath(ms(start), length: ms(length), level_db: -52.0)
+  report = made.checked()
   expect report.timeline.spans_of(:phrase) == plain_phrases
   expect report.findings == []
   expect is_about(report.noise, hiss_db)
 
   // A tenth at each end is lost in the hiss, or as much as is fainter than the hiss. The room tone
   // around it is still used.
+  breath = made.span(ms(start), ms(start + length))
   fainter = F64(10).pow(-F64(over_hiss_db) / 20.0).asin() / pi * F64(breath.size())
   lost = max(breath.size() / 10, fainter.to_int_clamped(0, breath.size()))
   audible = Span(breath.start + lost, breath.end - lost)
@@ -234,34 +242,36 @@ test "a breath of any length, loudness and place in its pause is never a splice 
 }
 
 test "a breath that's hidden by a hum, and shows only in the treble, isn't a splice" {
-  var mix = breathy_take()
-  mix.add_tone(mix.whole(), -50.0)
-  report = mix.checked()
+  var made = breathy_take()
+  made.add_tone(0.0, 7.0, -50.0)
+  report = made.checked()
   expect report.findings == []
-  expect not report.room_tone.any(stretch => stretch.overlaps(during(2600, 250)))
+  expect not report.room_tone.any(stretch => stretch.overlaps(made.span(2.6, 2.85)))
 }
 
 test "a patch of louder hiss that's as short as a breath is still two splices" {
-  patch = each(during(2300, 350), during(2210, 600), during(2700, 1600))
-  var mix = plain_take()
-  mix.add_hiss(patch, each(-60.0, -52.0), seed: 2)
-  [up, down] = mix.checked().findings else panic("expected two findings")
+  (from, to) = each((2.3, 2.65), (2.21, 2.81), (2.7, 4.3))
+  var made = plain_take()
+  made.add_hiss(from, to, each(-60.0, -52.0), seed: 2)
+  patch = made.span(from, to)
+  [up, down] = made.checked().findings else panic("expected two findings")
   expect (up.span.start - patch.start).abs() <= 160 and (down.span.start - patch.end).abs() <= 160
 }
 
 test "a splice is found beside a breath in its own pause" {
-  var mix = breathy_take()
-  mix.add_hiss(each(during(0, 4250), during(4250, 2750)), -58.0, seed: 2)
-  [found] = mix.checked().findings else panic("expected one finding")
-  expect during(4240, 20).contains(found.span)
+  var made = breathy_take()
+  (from, to) = each((0.0, 4.25), (4.25, 7.0))
+  made.add_hiss(from, to, -58.0, seed: 2)
+  [found] = made.checked().findings else panic("expected one finding")
+  expect made.span(4.24, 4.26).contains(found.span)
 }
 
 test "the end of a word that's too soft to be speech is neither a splice nor noise" {
-  var mix = plain_take()
-  mix.add_tone(during(2000, each(60, 150, 400)), -48.0)
-  report = mix.checked()
+  var made = plain_take()
+  made.add_tone(2.0, each(2.06, 2.15, 2.4), -48.0)
+  report = made.checked()
   expect report.findings == []
-  expect is_about(report.noise_in(during(2000, 1000)), -65.0)
+  expect is_about(report.noise_in(made.span(2.0, 3.0)), -65.0)
 }
 
 test "a gated take has no noise to measure, however long it is" {
@@ -287,13 +297,12 @@ test "whatever a gate lets through around speech isn't noise" (
 ) {
   set_time_limit(120s)
   second = 2000 + word_end + closed + word_start
-  var mix = Mix(second + 2000)
-  mix.add_phrase(1000)
-  mix.add_tone(during(2000, word_end), F64(faint_db))
-  mix.add_hiss(during(second - word_start, word_start), F64(faint_db))
-  mix.add_phrase(second)
-  if breath is some(length) { mix.add_breath(during(950 - length, length), -52.0) }
-  report = mix.checked(gain_db: -F64(down_db))
+  silence = Take(seconds: ms(second + 2000), rate: plain_rate)
+  var made = with_soft_endings(silence, starts: [1.0, ms(second)])
+  made.add_tone(2.0, ms(2000 + word_end), F64(faint_db))
+  made.add_hiss(ms(second - word_start), ms(second), F64(faint_db))
+  if breath is some(length) { made.add_breath(ms(950 - length), length: ms(length)) }
+  report = made.checked(gain_db: -F64(down_db))
   expect report.timeline.spans_of(:phrase).size == 2
   expect not report.findings.any(found => found.kind == :seam)
   expect report.noise.count == 0
@@ -339,19 +348,17 @@ test "a click that's near a clipped run, but isn't its corner, is still listed" 
 }
 
 test "a breath that opens a gate isn't noise, even if the next pause's scraps are louder" {
-  var mix = Mix(4230)
-  mix.add_breath(during(628, 322), -52.0)
-  mix.add_phrase(1000)
-  mix.add_tone(during(2000, 1), -47.0)
-  mix.add_hiss(during(2201, 29), -47.0)
-  mix.add_phrase(2230)
-  expect mix.checked().noise.count == 0
+  var made = with_soft_endings(Take(seconds: 4.23, rate: plain_rate), starts: [1.0, 2.23])
+  made.add_breath(0.628, length: 0.322)
+  made.add_tone(2.0, 2.001, -47.0)
+  made.add_hiss(2.201, 2.23, -47.0)
+  expect made.checked().noise.count == 0
 }
 
 test "steady hiss between two silences is still room tone" {
-  var mix = bare_take()
-  mix.add_hiss(during(2300, 400), -65.0, seed: each(1..=10))
-  report = mix.checked()
+  var made = bare_take()
+  made.add_hiss(2.3, 2.7, -65.0, seed: each(1..=10))
+  report = made.checked()
   expect report.breathing == [] and is_about(report.noise, -65.0)
 }
 

@@ -1,11 +1,11 @@
 import ../audio/recording { Recording }
 import ../audio/span { Span }
-import ../chapters {
+import ../mixing { Take, Tick, ms }
+import ../signals { buzz, shifted, tone, zeros }
+import ../takes {
   flat_tick, gappy_take, good_take, humming_take, pickup_take, ringing_click, room_of, slow_take,
   with_speech,
 }
-import ../mixing { Take, Tick }
-import ../signals { buzz, shifted, tone, zeros }
 import ./speech { times }
 import ./verdict { judged }
 
@@ -86,13 +86,12 @@ test "a click that's clear of the words changes no time, however high it is or l
   set_time_limit(120s)
   var made = timed_take(speech_db, seed)
   length = min(240, 8 * decay)
-  time = F64(place.start + 30) / 1000.0
-    + F64((place.end - place.start - 60 - length) * along) / 100_000.0
+  time = ms(place.start + 30) + F64((place.end - place.start - 60 - length) * along) / 100_000.0
   made.add_tick(time, Tick {
     height: F64(height),
-    decay: F64(decay) / 1000.0,
+    decay: ms(decay),
     pitch: pitch.map(hertz => F64(hertz)),
-    length: F64(length) / 1000.0,
+    length: ms(length),
   })
 
   if starts_with_a_spike { made.add_spike(time, F64(height)) }
@@ -105,7 +104,7 @@ test "nor does any row of ticks" (speech_db: SpeechDb, height: Height, apart: Ap
   for place in Place.all {
     var at = place.start + 20
     while at + 40 <= place.end {
-      made.add_tick(F64(at) / 1000.0, Tick { ..flat_tick, height: F64(height) })
+      made.add_tick(ms(at), Tick { ..flat_tick, height: F64(height) })
       at += apart
     }
   }

@@ -1,4 +1,4 @@
-import ../chapters { clipped_take, good_take }
+import ../takes { clipped_take, good_take }
 import ./figures { Figures }
 import ./verdict { fine, judged }
 import ./wording

@@ -1,7 +1,7 @@
 import ../audio/recording { Recording }
 import ../audio/span { Span }
 import ../checks/report { Report }
-import ../signals { faulty_take }
+import ../takes { faulty_take }
 
 test "a finding is in a selection if its first sample is, wherever it ends" {
   report = Report(Recording(8000, faulty_take()))

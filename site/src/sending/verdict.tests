@@ -1,5 +1,5 @@
 import ../audio/units { Seconds }
-import ../chapters { hissless_take, room_of }
+import ../takes { hissless_take, room_of }
 import ./speech { Lulls }
 import ./wording
 

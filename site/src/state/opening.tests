@@ -1,9 +1,9 @@
 import test_tabs { css, open_tab, wait }
-import ../chapters { two_part_take }
 import ../files/wav
 import ../steps {
   copied_text, drop_file, figures, lines_shown, paste_samples, verdict_shown, wav_of,
 }
+import ../takes { two_part_take }
 
 test "a dropped WAV is checked, and any other file leaves the recording open" with test_tabs {
   tab = open_tab("/")

@@ -1,10 +1,10 @@
 import test_tabs { BrowserTab, css }
-import ../chapters { humming_take, pickup_take }
 import ../signals { shifted }
 import ../steps {
   copied_text, drop_take, figures, lines_shown, mark, open_practice, open_take, select,
   verdict_shown,
 }
+import ../takes { humming_take, pickup_take }
 
 with test_tabs
 

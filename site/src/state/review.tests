@@ -1,9 +1,9 @@
 import test_tabs { BrowserTab, css, wait }
-import ../chapters { clipped_take, hissless_take }
 import ../steps {
   figures, lines_shown, mark, open_faulty_take, open_practice, open_take, paste_samples,
   verdict_shown,
 }
+import ../takes { clipped_take, hissless_take }
 
 with test_tabs
 

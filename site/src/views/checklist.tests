@@ -1,10 +1,10 @@
 import test_tabs { css, open_tab, wait }
-import ../chapters { gappy_take, good_take }
 import ../files/wav
 import ../signals { shifted, tone, zeros }
 import ../steps {
   drop_take, figures, in_view, lines_shown, open_take, paste_samples, readout, verdict_shown,
 }
+import ../takes { gappy_take, good_take }
 
 with test_tabs
 

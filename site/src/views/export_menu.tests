@@ -1,6 +1,6 @@
 import test_tabs { BrowserTab, css }
-import ../chapters { clipped_take, gappy_take, good_take, slower_take }
 import ../steps { copied_text, open_faulty_take, open_take, set_limit }
+import ../takes { clipped_take, gappy_take, good_take, slower_take }
 
 with test_tabs
 

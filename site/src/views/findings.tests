@@ -1,7 +1,7 @@
 import test_tabs { BrowserTab, css, open_tab, wait }
-import ../chapters { clipped_take }
 import ../signals { buzz, dithered, tone }
 import ../steps { figures, in_view, open_faulty_take, paste_samples }
+import ../takes { clipped_take }
 
 with test_tabs
 

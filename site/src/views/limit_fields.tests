@@ -1,6 +1,6 @@
 import test_tabs { BrowserTab, css, open_tab }
-import ../chapters { gappy_take, good_take }
 import ../steps { drop_take, figures, lines_shown, open_take, set_limit, verdict_shown }
+import ../takes { gappy_take, good_take }
 
 with test_tabs
 

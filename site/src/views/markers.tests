@@ -1,6 +1,6 @@
 import test_tabs { BrowserTab, css, open_blank_tab, wait }
-import ../chapters { clipped_take }
 import ../steps { drop_take, open_faulty_take }
+import ../takes { clipped_take }
 
 with test_tabs
 

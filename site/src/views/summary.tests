@@ -1,8 +1,7 @@
 import test_tabs { BrowserTab, css, open_tab }
-import ../chapters { good_take }
 import ../signals { buzz, shifted, zeros }
 import ../steps { figures, open_faulty_take, paste_samples }
-import ../takes { breathy_take, plain_take }
+import ../takes { breathy_take, good_take, plain_take }
 
 with test_tabs
 
