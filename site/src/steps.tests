@@ -91,10 +91,15 @@ pub fn copied_text(tab: BrowserTab) -> List<Text> {
   (tab.copied() else "").lines().map(line => copy line)
 }
 
-// Drags from one time to another, while all of a recording of `length` seconds is in view.
-pub fn select(tab: BrowserTab, from: F64, to: F64, length: F64 = 7.0) {
-  point_across(tab, ".stage", from / length)
+// Drags between two shares of the waveform's width, and keeps the pointer down.
+pub fn start_drag(tab: BrowserTab, from: F64, to: F64) {
+  point_across(tab, ".stage", from)
   tab.pointer_down()
-  point_across(tab, ".stage", to / length)
+  point_across(tab, ".stage", to)
+}
+
+// Selects from one time to another, while all of a recording of `length` seconds is in view.
+pub fn select(tab: BrowserTab, from: F64, to: F64, length: F64 = 7.0) {
+  start_drag(tab, from / length, to / length)
   tab.pointer_up()
 }

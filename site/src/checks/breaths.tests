@@ -4,7 +4,7 @@ import ../sending/figures { Figures }
 import ../sending/verdict { judged }
 import ../signals { buzz, tone, zeros }
 import ../takes { room_of, with_speech }
-import ./report { Report }
+import ./report { Report, is_about }
 
 // Both bands may find the same breath.
 fn found_in(recording: Recording, pauses: [Span], faultless: [Span]) -> List<Span> {
@@ -84,10 +84,6 @@ test "a swell at the start of a pause is compared with the hiss before the phras
   expect found_in(recording, pauses, pauses) == [Span(8000, 9000)]
 }
 
-fn has_noise(report: Report, level_db: F64, within_db: F64) -> Bool {
-  report.noise.rms_db() is some(measured) and measured.is_near(level_db, within_db)
-}
-
 // Whether the findings are just splices, each near its time.
 fn has_splices(report: Report, times: [F64], within: F64 = 0.01) -> Bool {
   rate = report.recording.rate
@@ -106,7 +102,7 @@ test "in a dull room, a patch of far louder hiss is two splices, and is noise" {
   room.turn_up(2.25, 2.75, 18.0)
   report = with_speech(room).checked()
   expect has_splices(report, [2.25, 2.75]) and report.findings.all(found => found.span.size() == 1)
-  expect has_noise(report, -58.2, 1.0)
+  expect is_about(report.noise, -58.2, within_db: 1.0)
 }
 
 // The last phrase starts at 4.8 s, which shortens the pause before it.
@@ -119,7 +115,7 @@ test "so is a noisy pickup that fills a whole pause" {
   var room = room_of(-68.0, color: :dull(300.0), seed: each(1..=20))
   room.turn_up(3.5, 5.5, 18.0)
   report = with_an_early_phrase(room).checked()
-  expect has_splices(report, [3.5, 5.5]) and has_noise(report, -56.8, 1.0)
+  expect has_splices(report, [3.5, 5.5]) and is_about(report.noise, -56.8, within_db: 1.0)
   for i, phrase in report.timeline.spans_of(:phrase)[1..] {
     expect report.findings[i].span.contains(phrase)
   }
@@ -144,7 +140,7 @@ test "a dull room has no findings, and nor does a breath in it, which isn't nois
   }
 
   report = made.checked()
-  expect report.findings == [] and has_noise(report, -68.0, 0.5)
+  expect report.findings == [] and is_about(report.noise, -68.0)
 }
 
 type LowPass = Int where 150 <= it <= 3000
@@ -174,16 +170,13 @@ test "however dull a room is, hard-edged hiss in it is spliced in, and a swell i
 
   // The pauses have 3.6 s of room tone, and the patch is part of it.
   share = length / 3.6
-  expect has_noise(
-    report,
-    -76.0 + 10.0 * (1.0 - share + share * F64(10).pow(F64(step_db) / 10.0)).log10(),
-    1.5,
-  )
+  noise_db = -76.0 + 10.0 * (1.0 - share + share * F64(10).pow(F64(step_db) / 10.0)).log10()
+  expect is_about(report.noise, noise_db, within_db: 1.5)
 
   var breathy = with_speech(room, pitch: pitch)
   breathy.add_breath(start, length: length, level_db: loud_db, color: :dull(hertz), seed: ~seed)
   breathed = breathy.checked()
-  expect breathed.findings == [] and has_noise(breathed, -76.0, 0.7)
+  expect breathed.findings == [] and is_about(breathed.noise, -76.0, within_db: 0.7)
 }
 
 // White hiss at -68 dBFS, with a dull breath in each of the first three pauses, `after` seconds
@@ -211,7 +204,7 @@ fn breathy_room(
 
 fn expect_clean(room: Take) {
   report = with_speech(room).checked()
-  expect report.findings == [] and has_noise(report, -68.0, 0.5)
+  expect report.findings == [] and is_about(report.noise, -68.0)
   expect judged(Figures.of(report)).is_ready()
 }
 
@@ -256,7 +249,8 @@ test "a dull breath's noise is two splices, and is noise, if it has hard edges" 
   var room = room_of(-68.0, seed: seed)
   room.add_hiss(2.25, 2.75, -52.0, color: :dull(300.0), seed: ~seed)
   report = with_speech(room).checked()
-  expect has_splices(report, [2.25, 2.75], within: 0.025) and has_noise(report, -59.9, 1.0)
+  expect has_splices(report, [2.25, 2.75], within: 0.025)
+    and is_about(report.noise, -59.9, within_db: 1.0)
 }
 
 test "a short breath of rumble isn't a patch, though its level looks square by chance" {
@@ -264,7 +258,7 @@ test "a short breath of rumble isn't a patch, though its level looks square by c
   var made = with_speech(room, starts: [2.65, 3.1], length: 0.15, pitch: 500.0)
   made.add_breath(2.8, length: 0.3, level_db: -62.0, color: :dull(150.0), seed: ~5 ^ 2, crest: 0.25)
   report = made.checked()
-  expect report.findings == [] and has_noise(report, -72.0, 0.5)
+  expect report.findings == [] and is_about(report.noise, -72.0)
 }
 
 table Room | color: Color {
@@ -313,7 +307,7 @@ test "in any room, breaths of any dullness, level, shape and place are neither s
 
   report = made.checked()
   expect report.timeline.spans_of(:phrase).size == 2 * breaths
-  expect report.findings == [] and has_noise(report, -72.0, 0.7)
+  expect report.findings == [] and is_about(report.noise, -72.0, within_db: 0.7)
 }
 
 test "a dull breath on a noisy pickup is no splice and isn't noise, and the pickup keeps its two" {
@@ -324,8 +318,7 @@ test "a dull breath on a noisy pickup is no splice and isn't noise, and the pick
   room.add_breath(4.2, length: 0.4, level_db: -51.0, color: :dull(200.0), seed: ~seed)
   report = with_an_early_phrase(room).checked()
   expect has_splices(report, [3.5, 5.5])
-  expect report.noise_in(Span(176_400, 211_680)).rms_db() is some(level_db)
-    and level_db.is_near(-60.0, 0.7)
+  expect is_about(report.noise_in(room.span(4.0, 4.8)), -60.0, within_db: 0.7)
 }
 
 test "a dull breath that runs into a patch is no splice and isn't noise" {
@@ -335,7 +328,7 @@ test "a dull breath that runs into a patch is no splice and isn't noise" {
   room.turn_up(2.45, 2.85, 11.0)
   room.add_breath(2.15, length: 0.4, color: :dull(250.0), seed: ~seed)
   report = with_speech(room).checked()
-  expect report.findings == [] and has_noise(report, -68.0, 0.5)
+  expect report.findings == [] and is_about(report.noise, -68.0)
 }
 
 // Four seconds, whose middle pause runs from 1 to 3 s.
@@ -367,7 +360,7 @@ test "wherever a dull breath is on a patch, it isn't room tone, and any splice i
   crest = 2.0 + ms(offset_ms)
   room.add_breath(crest - 0.2, length: 0.4, color: :dull(F64(low_pass)), seed: ~seed)
   report = room.checked()
-  loudest = Span(room.sample_at(crest - 0.1), room.sample_at(crest + 0.1))
+  loudest = room.span(crest - 0.1, crest + 0.1)
   expect not report.room_tone.any(tone => tone.overlaps(loudest))
   for found in report.findings {
     expect [1.7, 2.3].any(edge => found.span.is_near(Span(0, 1).moved(room.sample_at(edge)), 1102))

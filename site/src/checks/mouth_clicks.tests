@@ -2,7 +2,7 @@ import ../audio/measure { amplitude }
 import ../mixing { Take, Tick, ms }
 import ../signals { buzz, hiss, tone }
 import ../takes { good_take, room_of, with_speech }
-import ./report { Report }
+import ./report { Report, checked, is_about, listed }
 
 const tick_times: List<F64> = [0.5, 2.5, 4.5, 6.5]
 
@@ -13,17 +13,9 @@ fn with_four(tick: Tick) -> Take {
   made
 }
 
-fn listed(report: Report) -> List<Text> {
-  report.findings.map(found => "{found.kind.name} {found.span.start}-{found.span.last()}")
-}
-
-fn has_noise(report: Report, level_db: F64) -> Bool {
-  report.noise.rms_db() is some(measured) and measured.is_near(level_db, 0.3)
-}
-
 fn expect_plain(report: Report, noise_db: F64 = -65.0) {
   expect report.timeline.spans_of(:phrase).size == 3 and report.timeline.spans_of(:pause).size == 4
-  expect has_noise(report, noise_db)
+  expect is_about(report.noise, noise_db, within_db: 0.3)
 }
 
 fn expect_four_clicks(report: Report, noise_db: F64 = -65.0) {
@@ -128,7 +120,8 @@ test "a tick of any height, shape and place in a pause is listed once, and isn't
 
   cuts = report.findings.count(found => found.kind is :clipping | :flat_top)
   expect report.findings.count(found => found.kind == :click) == if cuts > 0 { 0 } else { 1 }
-  expect has_noise(report, plain.noise.rms_db() else panic("there's always hiss"))
+  plain_db = plain.noise.rms_db() else panic("there's always hiss")
+  expect is_about(report.noise, plain_db, within_db: 0.3)
 
   // A tick that starts or stops at once bends the wave at the sample beside it too.
   bent = Span(sound.start - 1, sound.end + 1)
@@ -142,7 +135,7 @@ fn knock(size: Size, height: i16) -> List<i16> {
 
 // Puts a sound at sample 8000, in the middle of a pause of buzz.
 fn in_a_pause(sound: List<i16>, room: i16 = 5) -> Report {
-  Report(Recording(8000, tone(500) + buzz(500, room) + sound + buzz(500, room) + tone(500)))
+  checked(tone(500) + buzz(500, room) + sound + buzz(500, room) + tone(500))
 }
 
 test "a click lasts up to 20 ms" {
@@ -173,9 +166,9 @@ test "two knocks within 20 ms are one click" {
 
 test "a sound beside a word, or between two, isn't chased" {
   (pause, click) = (buzz(500, 5), knock(40, 2000))
-  expect listed(Report(Recording(8000, pause + click + buzz(90, 5) + tone(500)))) == []
+  expect listed(checked(pause + click + buzz(90, 5) + tone(500))) == []
   soft = tone(500, peak: 400.0)
-  expect listed(Report(Recording(8000, pause + soft + knock(80, 2000) + soft + pause))) == []
+  expect listed(checked(pause + soft + knock(80, 2000) + soft + pause)) == []
 }
 
 test "a click that makes three frames loud is still a phrase, and is listed too" {
@@ -185,8 +178,8 @@ test "a click that makes three frames loud is still a phrase, and is listed too"
 }
 
 test "a click needs 20 ms of something else to compare it with" {
-  expect listed(Report(Recording(8000, knock(40, 100) + buzz(20, 5)))) == ["click 0-39"]
-  expect listed(Report(Recording(8000, knock(40, 100) + buzz(20, 5)[1..]))) == []
+  expect listed(checked(knock(40, 100) + buzz(20, 5))) == ["click 0-39"]
+  expect listed(checked(knock(40, 100) + buzz(20, 5)[1..])) == []
 }
 
 test "a faint spike keeps its exact sample, even if the hiss nearby is over a quarter of it" {
@@ -223,7 +216,7 @@ test "a click that rings on past 20 ms is one finding, and its ringing isn't noi
   made.add_tick(0.5, Tick { height: each(100.0, 400.0), decay: 0.012, length: 0.15 })
   report = made.checked()
   expect report.findings.map(found => found.kind.name) == ["click"]
-  expect has_noise(report, -85.0)
+  expect is_about(report.noise, -85.0, within_db: 0.3)
 }
 
 test "a quick tick's ringing isn't noise, even with a word just 90 ms away" {
@@ -231,12 +224,12 @@ test "a quick tick's ringing isn't noise, even with a word just 90 ms away" {
   made.add_tick(each(0.91, 2.09), Tick { height: 23_000.0, decay: each(0.0004, 0.0005) })
   report = made.checked()
   expect report.findings.map(found => found.kind.name) == ["click"]
-  expect has_noise(report, -65.0)
+  expect is_about(report.noise, -65.0, within_db: 0.3)
 }
 
 test "a spike on a splice costs no more room tone than any other spike" {
   samples = tone(500) + buzz(500, 30) + [i16(9000)] + buzz(500, 90) + tone(500)
-  expect Report(Recording(8000, samples)).room_tone == [Span(4400, 7992), Span(8009, 11_600)]
+  expect checked(samples).room_tone == [Span(4400, 7992), Span(8009, 11_600)]
 }
 
 test "a click costs the room tone just 20 ms on each side" {
@@ -261,5 +254,5 @@ test "hiss and breaths give no clicks" (
 }
 
 test "a scrap of hiss is no click, however short it is" {
-  expect Report(Recording(8000, hiss(each(1..=60), 100.0))).findings == []
+  expect checked(hiss(each(1..=60), 100.0)).findings == []
 }

@@ -7,18 +7,22 @@ import ../takes {
   plain_phrases, plain_rate, plain_take, room_of, with_soft_endings,
 }
 
-// Hiss is random, so its level is right if it's within half a decibel.
-pub fn is_about(noise: Measure, level_db: F64) -> Bool {
-  noise.rms_db() is some(measured) and measured.is_near(level_db, 0.5)
+pub fn checked(samples: List<i16>, rate: recording.Rate = 8000) -> Report {
+  Report(Recording(rate, samples))
 }
 
-fn listed(samples: List<i16>, rate: recording.Rate = 8000) -> List<Text> {
-  Report(Recording(rate, samples)).findings
-    .map(found => "{found.kind.name} {found.span.start}-{found.span.last()}")
+// Each finding's kind, with its first and last sample.
+pub fn listed(report: Report) -> List<Text> {
+  report.findings.map(found => "{found.kind.name} {found.span.start}-{found.span.last()}")
+}
+
+// Hiss is random, so its level is only ever near the one that it was made at.
+pub fn is_about(noise: Measure, level_db: F64, within_db: F64 = 0.5) -> Bool {
+  noise.rms_db() is some(measured) and measured.is_near(level_db, within_db)
 }
 
 test "each fault is listed once, in order of time" {
-  expect listed(faulty_take()) == [
+  expect listed(checked(faulty_take())) == [
     "clipping 6009-6011",
     "click 14000-14000",
     "seam 16000-16000",
@@ -28,14 +32,14 @@ test "each fault is listed once, in order of time" {
 }
 
 test "the noise leaves out speech, the edges of pauses, clicks and digital silence" {
-  report = Report(Recording(8000, faulty_take()))
+  report = checked(faulty_take())
   (quiet, loud) = (3200 + 3600 - 17, 3600 + 5600)
   expect report.noise.count == quiet + loud
   expect report.noise.energy == quiet * 30 * 30 + loud * 90 * 90
 }
 
 test "so does the noise of a span that runs from a phrase to digital silence" {
-  report = Report(Recording(8000, faulty_take()))
+  report = checked(faulty_take())
   measured = report.noise_in(Span(8000, 36_000))
   (quiet, loud) = (3600 - 17, 3600 + 2800)
   expect measured.count == quiet + loud and measured.energy == quiet * 30 * 30 + loud * 90 * 90
@@ -44,23 +48,23 @@ test "so does the noise of a span that runs from a phrase to digital silence" {
 
 test "a click's ringing isn't counted as noise" {
   samples = buzz(300, 30) + [i16(14_000), -7700, 3500, -1400] + buzz(300, 30)
-  expect Report(Recording(8000, samples)).noise.peak() == 30
+  expect checked(samples).noise.peak() == 30
 }
 
 test "a short burst at full scale in a pause isn't also a click, and isn't noise" {
   samples = buzz(300, 30) + [i16(32_767), 32_767] + buzz(300, 30)
-  expect listed(samples) == ["clipping 2400-2401"]
-  expect Report(Recording(8000, samples)).noise.peak() == 30
+  expect listed(checked(samples)) == ["clipping 2400-2401"]
+  expect checked(samples).noise.peak() == 30
 }
 
 test "there's no noise to measure without a pause, or if the pauses are pure silence" {
-  expect Report(Recording(8000, tone(500))).noise.count == 0
-  expect Report(Recording(8000, tone(500) + zeros(500))).noise.count == 0
+  expect checked(tone(500)).noise.count == 0
+  expect checked(tone(500) + zeros(500)).noise.count == 0
 }
 
 test "any samples can be checked" (rate: recording.Rate, first: i16, pieces: List<(i16, u8)>) {
   samples = [first] + pieces.flat_map(((sample, count)) => List.filled(count, sample))
-  for found in Report(Recording(rate, samples)).findings { expect found.span.end <= samples.size }
+  for found in checked(samples, rate: rate).findings { expect found.span.end <= samples.size }
 }
 
 test "a take that's turned down keeps its phrases, and its noise falls by as much" {
@@ -149,7 +153,7 @@ test "a much noisier take keeps its pauses, and its splice is listed" {
 test "a noisier take keeps its pauses and its splice, even if its one phrase is long" {
   var noisy = room_of(-42.0, seconds: 14.0, seed: 2)
   noisy.add_tone(1.0, 13.0, -20.0)
-  report = Report(Recording(44_100, good_take(tone_db: -20.0).samples() + noisy.samples()))
+  report = checked(good_take(tone_db: -20.0).samples() + noisy.samples(), rate: 44_100)
   expect report.timeline.spans_of(:phrase).size == 4 and report.timeline.spans_of(:pause).size == 5
   expect units.level(report.noise.rms_db()) == "−46.7 dBFS"
   [found] = report.findings else panic("expected one finding")
@@ -203,7 +207,7 @@ test "a real splice is still found among breaths" {
   report = made.checked()
   expect report.findings.map(found => found.note) == ["Hiss rises by 8 dB"]
   expect made.span(4.24, 4.26).contains(report.findings[0].span)
-  expect report.noise.rms_db() is some(level_db) and level_db.is_near(-59.0, 1.0)
+  expect is_about(report.noise, -59.0, within_db: 1.0)
 }
 
 test "hiss that only gets louder isn't said to turn brighter" {
@@ -276,7 +280,7 @@ test "the end of a word that's too soft to be speech is neither a splice nor noi
 
 test "a gated take has no noise to measure, however long it is" {
   times = each(1, 40)
-  report = Report(Recording(16_000, gated_take().samples().repeat(times)))
+  report = checked(gated_take().samples().repeat(times), rate: 16_000)
   expect report.timeline.spans_of(:phrase).size == 3 * times
   expect report.findings.map(found => found.kind)
     == List.filled(3 * times + 1, finding.Kind.silence)
@@ -310,21 +314,21 @@ test "whatever a gate lets through around speech isn't noise" (
 
 test "real room tone is still measured beside a long silence, or around a dropout" {
   padded = tone(500) + buzz(350, 30) + zeros(5000)
-  expect Report(Recording(8000, padded)).room_tone == [Span(4400, 6800)]
+  expect checked(padded).room_tone == [Span(4400, 6800)]
   holed = tone(500) + buzz(150, 30) + zeros(100) + buzz(150, 30) + tone(500)
-  expect Report(Recording(8000, holed)).room_tone == [Span(4400, 5200), Span(6000, 6800)]
+  expect checked(holed).room_tone == [Span(4400, 5200), Span(6000, 6800)]
 }
 
 test "a rattle that's too long for a breath is neither noise nor a splice" {
   samples = tone(500) + buzz(300, 30) + rattle(50) + buzz(300, 30) + tone(500)
-  expect Report(Recording(8000, samples)).noise.peak() == 30
-  expect listed(samples) == []
+  expect checked(samples).noise.peak() == 30
+  expect listed(checked(samples)) == []
 }
 
 // How many milliseconds each stretch of room tone lasts, with a phrase on both sides of each pause.
 fn room_tone_ms(pauses: List<List<i16>>) -> List<Int> {
   samples = tone(500) + pauses.flat_map(pause => pause + tone(500))
-  Report(Recording(8000, samples)).room_tone.map(stretch => stretch.size() / 8)
+  checked(samples).room_tone.map(stretch => stretch.size() / 8)
 }
 
 test "a pause is gated only if its silence is longer than its room tone" {
@@ -344,7 +348,7 @@ test "a short pause keeps its room tone until more than half of the pauses are g
 
 test "a click that's near a clipped run, but isn't its corner, is still listed" {
   samples = buzz(300, 30) + [i16(32_767), 32_767] + buzz(25, 30) + [i16(-9000)] + buzz(300, 30)
-  expect listed(samples) == ["clipping 2400-2401", "click 2602-2602"]
+  expect listed(checked(samples)) == ["clipping 2400-2401", "click 2602-2602"]
 }
 
 test "a breath that opens a gate isn't noise, even if the next pause's scraps are louder" {
@@ -376,7 +380,7 @@ test "a spike of one sample is listed at just that sample, wherever it is" (
   var samples = if is_in_a_word { tone(100) } else { buzz(100, 30) }
   samples.truncate(size)
   samples[at] += i16(if is_upward { height } else { -height })
-  expect listed(samples) == ["click {at}-{at}"]
+  expect listed(checked(samples)) == ["click {at}-{at}"]
 }
 
 test "a top that wobbles by 2 for 7 samples is one flat top, with its exact ends" {
@@ -385,18 +389,18 @@ test "a top that wobbles by 2 for 7 samples is one flat top, with its exact ends
     0, 4000, 8000, 10_000, 10_001, 9999, 10_000, 10_001, 10_000, 9999, 8000, 4000, 0,
   ]
   samples = peak.map(sample => sign * sample)
-  expect listed(samples, rate: 44_100) == ["flat_top 3-9"]
-  expect listed(samples[..4] + [sign * 10_002] + samples[5..], rate: 44_100) == []
-  expect listed(samples[..6] + samples[7..], rate: 44_100) == []
+  expect listed(checked(samples, rate: 44_100)) == ["flat_top 3-9"]
+  expect listed(checked(samples[..4] + [sign * 10_002] + samples[5..], rate: 44_100)) == []
+  expect listed(checked(samples[..6] + samples[7..], rate: 44_100)) == []
 }
 
 test "a top of equal samples keeps its ends, though its shoulders are within 2 of it" {
   samples: List<i16> = [0, 8000, 9999, 10_000, 10_000, 10_000, 10_000, 10_000, 9999, 8000, 0]
-  expect listed(samples, rate: 44_100) == ["flat_top 3-7"]
+  expect listed(checked(samples, rate: 44_100)) == ["flat_top 3-7"]
 }
 
 test "an overloaded phrase that's turned down and saved with dither has all its flat tops" {
-  report = Report(Recording(44_100, dithered(clipped_take(tone_db: -20.0).samples(), 3.0)))
+  report = checked(dithered(clipped_take(tone_db: -20.0).samples(), 3.0), rate: 44_100)
   expect report.findings.count(found => found.kind == :flat_top) == 400
   expect report.findings.size == 400
   expect units.level(report.noise.rms_db()) == "−68.0 dBFS"
@@ -410,8 +414,8 @@ test "every clipped peak is still one finding once it's turned down and dithered
   seed: Int,
 ) {
   clipped = buzz(100, 30) + tone(100, peak: F64(peak)) + buzz(100, 30)
-  runs = Report(Recording(8000, clipped)).findings
-  tops = Report(Recording(8000, dithered(clipped, F64(down_db + 1), seed: seed))).findings
+  runs = checked(clipped).findings
+  tops = checked(dithered(clipped, F64(down_db + 1), seed: seed)).findings
   expect runs.size == 40 and tops.size == 40
   for i, top in tops {
     expect top.kind == :flat_top and top.span.overlaps(runs[i].span)

@@ -1,5 +1,7 @@
 import test_tabs { BrowserTab, css, open_tab, wait }
-import ../steps { in_view, open_faulty_take, paste_samples, point_across, point_at_sample, readout }
+import ../steps {
+  in_view, open_faulty_take, paste_samples, point_across, point_at_sample, readout, start_drag,
+}
 
 with test_tabs
 
@@ -8,12 +10,6 @@ fn open_ten() -> BrowserTab {
   tab = open_tab("/")
   paste_samples(tab, [900, 500, -4096, -8192, -16_384, -8192, -4096, 700, 20_000, 800])
   tab
-}
-
-fn start_drag(tab: BrowserTab, from: F64, to: F64) {
-  point_across(tab, ".stage", from)
-  tab.pointer_down()
-  point_across(tab, ".stage", to)
 }
 
 test "a drag either way snaps to zero crossings and shows its level, until snapping is off" {
