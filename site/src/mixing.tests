@@ -128,6 +128,11 @@ pub fn Take.samples(self, gain_db: F64 = 0.0) -> List<i16> {
   @sound.map(value => rounded(value * gain))
 }
 
+// Its samples as a 24-bit file has them.
+pub fn Take.deep_samples(self) -> List<Int> {
+  @sound.map(value => (256.0 * value).round().to_int_clamped(-8_388_608, 8_388_607))
+}
+
 pub fn Take.checked(self, gain_db: F64 = 0.0) -> Report {
   Report(Recording(@rate, @samples(gain_db: gain_db)))
 }

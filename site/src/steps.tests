@@ -37,12 +37,16 @@ pub fn readout(tab: BrowserTab) -> Text { tab.texts(css(".readout dl > div")).jo
 pub fn point_at_sample(tab: BrowserTab, at: Int) { point_across(tab, ".stage", F64(at) / 40_000.0) }
 
 // The worked example's recording, with its faults hidden. It lasts 60.392 seconds.
-pub fn open_practice() -> BrowserTab {
-  tab = open_tab("/")
+pub fn start_practice(tab: BrowserTab) {
   tab.click("Practice")
   tab.type("Take number", "15")
   tab.click("Start")
   wait(1s)
+}
+
+pub fn open_practice() -> BrowserTab {
+  tab = open_tab("/")
+  start_practice(tab)
   tab
 }
 
@@ -53,11 +57,14 @@ pub fn mark(tab: BrowserTab, seconds: F64, kind: Str) {
   tab.click("Mark as {kind}")
 }
 
-pub fn wav_of(samples: [i16]) -> List<u8> {
+// A 16-bit file, whose channels are all alike.
+pub fn wav_of(samples: [i16], channels: u16 = 1) -> List<u8> {
   var body = List<u8>()
-  for sample in samples { body.put_le16(u16.wrap(sample)) }
+  for sample in samples {
+    for _ in 0..channels { body.put_le16(u16.wrap(sample)) }
+  }
 
-  wav.file_of(body, rate: 44_100)
+  wav.file_of(body, channels: channels, rate: 44_100)
 }
 
 pub fn drop_file(tab: BrowserTab, file: [u8]) {

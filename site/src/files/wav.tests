@@ -6,16 +6,24 @@ pub fn file_of(
   channels: u16 = 1,
   padding: u16 = 0,
   rate: u32 = 8000,
+  is_extensible: Bool = false,
 ) -> List<u8> {
   frame = channels * (bits / 8 + padding)
   var file = concat(["RIFF....WAVEfmt "])
-  file.put_le32(16)
-  file.put_le16(tag)
+  file.put_le32(if is_extensible { 40 } else { 16 })
+  file.put_le16(if is_extensible { 0xfffe } else { tag })
   file.put_le16(channels)
   file.put_le32(rate)
   file.put_le32(rate * u32(frame))
   file.put_le16(frame)
   file.put_le16(bits)
+  if is_extensible {
+    // The size of the rest, the bits that are used, the speakers, and a GUID that has the real tag.
+    for field in [u16(22), bits, 4, 0, tag, 0, 0, 0x10, 0x80, 0xaa00, 0x3800, 0x719b] {
+      file.put_le16(field)
+    }
+  }
+
   file.extend("LIST")
   file.put_le32(3)
   file.extend("abc.data")

@@ -1,17 +1,21 @@
 import test_tabs { css, open_tab, wait }
 import ../files/wav
+import ../mixing { Tick }
 import ../signals { shifted, tone, zeros }
 import ../steps {
   drop_take, figures, in_view, lines_shown, open_take, paste_samples, readout, verdict_shown,
 }
-import ../takes { gappy_take, good_take }
+import ../takes { gappy_take, good_take, slow_take }
 
 with test_tabs
+
+const ready = "Ready to send All 8 lines pass."
+const long_gap = "Not ready 1 of 8 lines doesn’t pass: Longest gap."
 
 test "the good take is ready to send, until it has a DC offset" {
   set_time_limit(120s)
   tab = open_take(good_take().samples())
-  expect verdict_shown(tab) == ["Ready to send All 8 lines pass."]
+  expect verdict_shown(tab) == [ready]
   expect lines_shown(tab) == [
     "RMS −21.7 dBFS −23 to −18 dBFS Pass",
     "Peak −14.9 dBFS at most −3 dBFS Pass",
@@ -60,6 +64,38 @@ test "a gap that a click splits is listed whole, and it, the head and the tail c
   expect in_view(tab) == "0:00.000 to 0:01.500"
   tab.click("Go to the tail")
   expect in_view(tab) == "0:08.500 to 0:10.000"
+}
+
+test "a sound of 90 ms is a phrase, but it takes 100 ms to split a gap" {
+  set_time_limit(120s)
+  (end, gap, verdict) = each((6.09, "4.00", long_gap), (6.1, "2.00", ready))
+  var made = slow_take()
+  made.add_tone(6.0, end, -17.0)
+  tab = open_take(made.samples())
+  expect figures(tab)[1].starts_with("Phrases 4 ") and tab.is_visible("No faults were found.")
+  expect lines_shown(tab)[5].starts_with("Longest gap {gap} s ") and verdict_shown(tab) == [verdict]
+}
+
+test "a thump splits a gap only if it dies away slowly enough to be a word" {
+  set_time_limit(120s)
+  (decay, gap, verdict) = each((0.06, "4.00", long_gap), (0.08, "2.00", ready))
+  var made = slow_take()
+  made.add_tick(6.0, Tick { height: 8000.0, decay, pitch: 1000.0, length: 10.0 * decay })
+  tab = open_take(made.samples())
+  expect tab.is_visible("No faults were found.")
+  expect lines_shown(tab)[5].starts_with("Longest gap {gap} s ") and verdict_shown(tab) == [verdict]
+}
+
+test "a sound of 40 ms shortens the tail if it's 20 ms after the last word, but not 60 ms after" {
+  set_time_limit(120s)
+  (start, line, verdict) = each(
+    (6.02, "Tail 0.94 s 1 to 5 s Fail", "Not ready 1 of 8 lines doesn’t pass: Tail."),
+    (6.06, "Tail 1.00 s 1 to 5 s Pass", ready),
+  )
+  var made = good_take()
+  made.add_tone(start, start + 0.04, -18.0)
+  tab = open_take(made.samples())
+  expect lines_shown(tab)[4] == line and verdict_shown(tab) == [verdict]
 }
 
 test "the peak can be flown to, and so can a head or a tail that's empty" {
