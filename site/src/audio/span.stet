@@ -44,6 +44,14 @@ pub fn Span.joined(self, other: Span) -> Span {
   Span(min(@start, other.start), max(@end, other.end))
 }
 
+// With more on each side, though never from before the first sample.
+pub fn Span.widened(self, by: Size) -> Span { Span(max(0, @start - by), @end + by) }
+
+// With more on each side, as far as there's room for it in a span that holds this one.
+pub fn Span.widened_in(self, bounds: Span, by: Size) -> Span {
+  Span(max(bounds.start, @start - by), min(bounds.end, @end + by))
+}
+
 // Whether the spans overlap, or have fewer than `reach` samples between them.
 pub fn Span.is_near(self, other: Span, reach: Size) -> Bool {
   @start < other.end + reach and other.start < @end + reach
@@ -133,3 +141,7 @@ pub proof fn is_in_one_span(spans: [Span], range: Span) {
   // The range can't leave the span that it starts in, since the next sample isn't covered.
   prove every span in spans { not is_covered(spans, span.end) }
 }
+
+expect Span(3, 5).widened(2) == Span(1, 7) and Span(3, 5).widened(4) == Span(0, 9)
+expect Span(3, 5).widened_in(Span(2, 9), 2) == Span(2, 7)
+expect Span(3, 5).widened_in(Span(0, 6), 2) == Span(1, 6)

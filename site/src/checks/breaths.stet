@@ -111,8 +111,8 @@ pub fn find(recording: Recording, pauses: [Span], faultless: [Span]) -> List<Spa
       readings.partition_point(one => one.span.start < pause.end),
     ) else continue
     for rise in swells_in(recording, whole, treble, own) {
-      (start, end) = (readings[rise.start].span.start, readings[rise.last()].span.end)
-      breath = Span(max(pause.start, start - margin), min(pause.end, end + margin))
+      heard = Span(readings[rise.start].span.start, readings[rise.last()].span.end)
+      breath = heard.widened_in(pause, margin)
       proof a_short_rise_is_brief(recording, faultless, readings, rise, breath)
       breaths.push(breath)
     }
@@ -168,7 +168,7 @@ pub fn find_beside_silence(
   for part in faultless {
     invariant are_swells(breaths, recording, pauses)
 
-    touches_silence = size_within(Span(max(0, part.start - 1), part.end + 1), silences) > 0
+    touches_silence = size_within(part.widened(1), silences) > 0
     if touches_silence and part.size() <= longest { breaths += find(recording, [part], [part]) }
   }
 
@@ -223,8 +223,7 @@ fn Row.rises_on(self, patch: Span, pause: Span) -> List<Rise> {
 
   // The first and last readings may each straddle a splice.
   floor_db = min(@means[patch.start + window], @means[patch.last() - 1])
-  near =
-    Span(max(pause.start, patch.start - longest_breath), min(pause.end, patch.end + longest_breath))
+  near = patch.widened_in(pause, longest_breath)
   @rises_in(near, floor_db: floor_db).filter(rise => rise.span.overlaps(patch))
 }
 

@@ -127,8 +127,7 @@ fn without_corners(spikes: [Span], clipped: [Span], flattened: [Span], reach: Si
 
   var kept = List<Span>()
   for spike in spikes {
-    around = Span(max(0, spike.start - reach), spike.end + reach)
-    if not is_cut(around, clipped, flattened) { kept.push(spike) }
+    if not is_cut(spike.widened(reach), clipped, flattened) { kept.push(spike) }
   }
 
   kept

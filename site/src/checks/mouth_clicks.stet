@@ -242,10 +242,11 @@ fn core_peaking_in(recording: Recording, block: Span) -> Span? {
   if peak < faintest_peak { return none }
 
   longest = samples_in(longest_ms, recording.rate)
-  core = part_above(recording.samples, widened(recording, block, longest), peak / times_higher)
+  core =
+    part_above(recording.samples, block.widened_in(recording.whole(), longest), peak / times_higher)
   if not (core.size() <= longest <= recording.samples.size - core.size()) { return none }
 
-  context = widened(recording, core, samples_in(context_ms, recording.rate))
+  context = core.widened_in(recording.whole(), samples_in(context_ms, recording.rate))
   rest =
     max(peak_of(recording, context.start, core.start), peak_of(recording, core.end, context.end))
   if rest * times_higher <= peak and peak_of(recording, core.start, core.end) == peak {
@@ -278,12 +279,12 @@ fn click_at(recording: Recording, core: Span) -> MouthClick {
   floor = 2 * min(peak_beside(recording, core, 2 * longest), peak_beside(recording, core, reach))
 
   // Unless it's a mere spike, which is over in 0.5 ms, a sound rings on below that floor.
-  audible = part_above(recording.samples, widened(recording, core, reach), floor)
+  audible = part_above(recording.samples, core.widened_in(recording.whole(), reach), floor)
   is_spike = audible.size() <= recording.rate / 2000
   MouthClick {
     zone: Span(max(0, core.end - longest), min(core.start + longest, recording.samples.size)),
     body: part_above(recording.samples, core, floor),
-    ringing: if is_spike { audible } else { widened(recording, audible, longest) },
+    ringing: if is_spike { audible } else { audible.widened_in(recording.whole(), longest) },
   }
 }
 
@@ -291,7 +292,8 @@ fn click_at(recording: Recording, core: Span) -> MouthClick {
 fn peak_beside(recording: Recording, core: Span, reach: Size) -> Int {
   proved require core.end <= recording.samples.size
 
-  (around, size) = (widened(recording, core, reach), samples_in(longest_ms, recording.rate))
+  (around, size) =
+    (core.widened_in(recording.whole(), reach), samples_in(longest_ms, recording.rate))
   max(
     peak_of(recording, around.start, min(around.start + size, core.start)),
     peak_of(recording, max(around.end - size, core.end), around.end),
@@ -319,8 +321,4 @@ fn peak_of(recording: Recording, start: Size, end: Size) -> Int {
   claim result == 0 or any at in start..end { height(recording.samples, at) == result }
 
   if start < end { recording.measure(Span(start, end)).peak() } else { 0 }
-}
-
-fn widened(recording: Recording, span: Span, by: Size) -> Span {
-  Span(max(0, span.start - by), min(span.end + by, recording.samples.size))
 }

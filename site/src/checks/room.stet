@@ -206,7 +206,7 @@ fn spoiled_spans(faults: [Finding], rate: Rate) -> List<Span> {
 // A click's finding is just its sharpest samples, but its faint ringing would swamp the hiss too.
 fn spoiled_by(found: Finding, rate: Rate) -> Span {
   ring = if found.kind == :click { samples_in(clicks.ring_ms, rate) } else { 0 }
-  Span(max(0, found.span.start - ring), found.span.end + ring)
+  found.span.widened(ring)
 }
 
 pub proof fn splices_spoil_nothing(

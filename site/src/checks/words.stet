@@ -160,7 +160,7 @@ fn belongs_to_a_word(sound: Span, words: [Span], rate: Rate) -> Bool {
   frame = samples_in(frame_ms, rate)
   reach = widest_dip * frame + 1
   sound.size() >= shortest_consonant * frame
-    and first_overlap(Span(max(0, sound.start - reach), sound.end + reach), words) is not none
+    and first_overlap(sound.widened(reach), words) is not none
 }
 
 // A click is over too soon, or else it's dying away for as long as it rings.

@@ -42,8 +42,8 @@ fn span_to_play() -> Span {
   } else if tour.current is some(found)
       and camera.can_zoom_out
       and found.span.overlaps(camera.shown) {
-    lead = samples_in(lead_ms, session.rate)
-    (max(0, found.span.start - lead), min(session.whole.end, found.span.end + lead))
+    around = found.span.widened_in(session.whole, samples_in(lead_ms, session.rate))
+    (around.start, around.end)
   } else {
     (camera.shown.start, session.whole.end)
   }
