@@ -5,6 +5,10 @@ import ../audio/span { Span, are_in_order }
 
 pub const reading_ms = 25
 
+// The splice check and the breath check share this, so that any swell which could be taken for a
+// splice is looked at as a breath first.
+pub const least_step_db = 4.0
+
 // Hiss can change in loudness, or keep its loudness and change how much treble it has.
 pub type Band = whole | treble
 

@@ -5,10 +5,11 @@
 import ../audio/measure
 import ../audio/recording { Recording, samples_in }
 import ../audio/span { Span, is_covered }
-import ./reading { Band, Reading, level_db, levels, mean, power, reading_ms, readings_of }
+import ./reading {
+  Band, Reading, least_step_db, level_db, levels, mean, power, reading_ms, readings_of,
+}
 
 const readings_a_side = 5
-pub const least_step_db = 4.0
 
 // A faint swell can have nearly all of its small step at one sample, but not this much.
 const least_sudden_db = 3.0
