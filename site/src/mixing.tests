@@ -123,6 +123,9 @@ pub fn Take.turn_up(edit self, from: F64, to: F64, gain_db: F64) {
   for at in @sample_at(from)..@sample_at(to) { @sound[at] *= gain }
 }
 
+// How far a test may draw a take to be turned down.
+pub type TurnDownDb = Int where 0 <= it <= 20
+
 pub fn Take.samples(self, gain_db: F64 = 0.0) -> List<i16> {
   gain = F64(10).pow(gain_db / 20.0)
   @sound.map(value => rounded(value * gain))

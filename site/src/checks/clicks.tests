@@ -1,4 +1,5 @@
-import ../signals { hiss, tone, zeros }
+import ../signals { buzz, hiss, tone, zeros }
+import ./report { checked, listed }
 
 fn clicks_in(samples: List<i16>) -> List<Span> { find(Recording(8000, samples)) }
 
@@ -56,4 +57,21 @@ test "a spike on the first or the last sample is found at that sample" {
   samples[0] = 9000
   samples[2399] = 9000
   expect clicks_in(samples) == [Span(0, 1), Span(2399, 2400)]
+}
+
+type SpikeHeight = Int where 4000 <= it <= 20_000
+
+test "a spike of one sample is listed at just that sample, wherever it is" (
+  height: SpikeHeight,
+  is_upward: Bool,
+  is_in_a_word: Bool,
+  from_start: u8,
+  to_end: u8,
+) {
+  size = 200 + Int(from_start) + to_end
+  at = each(Int(from_start), size - 1 - to_end)
+  var samples = if is_in_a_word { tone(100) } else { buzz(100, 30) }
+  samples.truncate(size)
+  samples[at] += i16(if is_upward { height } else { -height })
+  expect listed(checked(samples)) == ["click {at}-{at}"]
 }

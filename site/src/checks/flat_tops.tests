@@ -1,5 +1,9 @@
 import math { tau }
-import ../signals { rounded }
+import ../audio/units
+import ../mixing { TurnDownDb }
+import ../signals { buzz, dithered, rounded, tone }
+import ../takes { clipped_take }
+import ./report { checked, listed }
 
 test "a peak that's cut flat is found, above or below zero" {
   samples: List<i16> = [
@@ -73,4 +77,44 @@ test "equal samples in a dithered top give way to it, unless they're a top thems
 
 test "a long level stretch is followed only once" {
   expect find([i16(0)] + [i16(9000), 9001].repeat(500_000) + [i16(12_000)]) == []
+}
+
+test "a top that wobbles by 2 for 7 samples is one flat top, with its exact ends" {
+  sign = each(i16(1), i16(-1))
+  peak: List<i16> = [
+    0, 4000, 8000, 10_000, 10_001, 9999, 10_000, 10_001, 10_000, 9999, 8000, 4000, 0,
+  ]
+  samples = peak.map(sample => sign * sample)
+  expect listed(checked(samples, rate: 44_100)) == ["flat_top 3-9"]
+  expect listed(checked(samples[..4] + [sign * 10_002] + samples[5..], rate: 44_100)) == []
+  expect listed(checked(samples[..6] + samples[7..], rate: 44_100)) == []
+}
+
+test "a top of equal samples keeps its ends, though its shoulders are within 2 of it" {
+  samples: List<i16> = [0, 8000, 9999, 10_000, 10_000, 10_000, 10_000, 10_000, 9999, 8000, 0]
+  expect listed(checked(samples, rate: 44_100)) == ["flat_top 3-7"]
+}
+
+test "an overloaded phrase that's turned down and saved with dither has all its flat tops" {
+  report = checked(dithered(clipped_take(tone_db: -20.0).samples(), 3.0), rate: 44_100)
+  expect report.findings.count(found => found.kind == :flat_top) == 400
+  expect report.findings.size == 400
+  expect units.level(report.noise.rms_db()) == "−68.0 dBFS"
+}
+
+type OverloadPeak = Int where 40_000 <= it <= 100_000
+
+test "every clipped peak is still one finding once it's turned down and dithered" (
+  peak: OverloadPeak,
+  down_db: TurnDownDb,
+  seed: Int,
+) {
+  clipped = buzz(100, 30) + tone(100, peak: F64(peak)) + buzz(100, 30)
+  runs = checked(clipped).findings
+  tops = checked(dithered(clipped, F64(down_db + 1), seed: seed)).findings
+  expect runs.size == 40 and tops.size == 40
+  for i, top in tops {
+    expect top.kind == :flat_top and top.span.overlaps(runs[i].span)
+    expect (top.span.size() - runs[i].span.size()).abs() <= 2
+  }
 }

@@ -1,5 +1,6 @@
 import ../audio/measure { amplitude }
 import ../signals { buzz, hiss, rounded, tone }
+import ../takes { joined_takes }
 
 fn seams_in(samples: List<i16>) -> List<Seam> {
   recording = Recording(8000, samples)
@@ -86,4 +87,9 @@ test "a seam's note says what changed: the level, by how much, or else the tone"
   } else {
     expect seam.describe() == if is_upward { "Hiss turns brighter" } else { "Hiss turns duller" }
   }
+}
+
+test "hiss that only gets louder isn't said to turn brighter" {
+  report = joined_takes(-65.0, each(2.1, 2.15, 6.8), -57.0).checked()
+  expect report.findings.map(found => found.note) == ["Hiss rises by 8 dB"]
 }
