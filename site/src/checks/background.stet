@@ -1,6 +1,6 @@
-// Finds the loudest hiss that's behind the speech, since each take in a chapter has its own.
+// Finds the loudest hiss that's behind the voice, since each take in a chapter has its own.
 //
-// By its level alone, a noisy take's hiss could be soft speech. But hiss is steady and has no
+// By its level alone, a noisy take's hiss could be a soft voice. But hiss is steady and has no
 // pitch, and it's still there after a phrase, with nothing quieter in between. A breath or a "sh"
 // isn't.
 import ../audio/pitch { has_pitch }
@@ -18,7 +18,7 @@ const longest_phrase = 300
 const steady_within_db = 2.0
 const deepest_dip_db = 4.0
 
-// Speech stands this far above the hiss.
+// The voice stands this far above the hiss.
 pub const clear_contrast_db = 15.0
 
 // Only hiss whose level is between the two limits is looked for.

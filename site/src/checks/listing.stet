@@ -2,7 +2,7 @@
 import ../audio/recording { Rate, Recording, samples_in }
 import ../audio/span { Span, are_in_order, first_overlap }
 import ../audio/timeline { Timeline }
-import ./clicks
+import ./spikes { ring_ms }
 import ./finding { Finding, Kind }
 import ./flat_tops { is_flat_top }
 import ./mouth_clicks { MouthClick, are_separate, has_each_mouth_click, is_mouth_click }
@@ -109,13 +109,13 @@ pub fn sample_faults(recording: Recording, mouth: [MouthClick]) -> List<Finding>
   silent = runs.find(recording.samples, :at_zero)
   flattened = flat_tops.find(recording.samples)
 
-  reach = samples_in(clicks.ring_ms, recording.rate)
-  spikes = without_corners(clicks.find(recording), clipped, flattened, reach)
+  reach = samples_in(ring_ms, recording.rate)
+  sharp = without_corners(spikes.find(recording), clipped, flattened, reach)
 
   findings_at(clipped, :clipping, "Stuck at full scale")
     + findings_at(silent, :silence, "Every sample is exactly zero")
     + findings_at(flattened, :flat_top, "Cut flat below full scale")
-    + click_findings(spikes, mouth, clipped, flattened, reach)
+    + click_findings(sharp, mouth, clipped, flattened, reach)
 }
 
 // The corners of a flat top are sharp, but they're part of that one fault.

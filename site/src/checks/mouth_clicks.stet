@@ -120,7 +120,7 @@ pub fn find(recording: Recording, speech: Timeline) -> List<MouthClick> {
   claim are_separate(result) and every click in result { click.zone.end <= recording.samples.size }
   claim is_the_ringing(result.map(click => click.ringing), recording, speech)
 
-  found = cores_in_pauses(recording, speech)
+  found = cores_outside_speech(recording, speech)
   clicks = found.map(core => click_at(recording, core))
   spec rate = recording.rate
 
@@ -151,7 +151,7 @@ pub fn find(recording: Recording, speech: Timeline) -> List<MouthClick> {
   clicks
 }
 
-fn cores_in_pauses(recording: Recording, speech: Timeline) -> List<Span> {
+fn cores_outside_speech(recording: Recording, speech: Timeline) -> List<Span> {
   claim every core in result {
     is_clear_of_words(speech, core)
       and any top in core.start..core.end { is_core(recording, core, top) }

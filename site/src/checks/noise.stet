@@ -1,72 +1,11 @@
 // Picks out the room tone, which is the part of the pauses where background noise can be measured.
 import ../audio/measure { Measure, square, value }
 import ../audio/recording { Recording, samples_in }
-import ../audio/span {
-  Span, are_apart, are_in_order, count_covered, is_covered, overlaps_add_up, size_within,
-}
+import ../audio/span { Span, are_in_order, count_covered, is_covered, overlaps_add_up, size_within }
 import ./runs { is_run }
 
 // What a gate lets through at the end of a word is shorter than this.
 const shortest_gated_tone_ms = 300
-
-// Whether a sample is in a pause, and at least `margin` samples from both of its ends.
-pub spec fn is_well_inside(pauses: [Span], margin: Int, at: Int) -> Bool {
-  any pause in pauses { pause.start + margin <= at < pause.end - margin }
-}
-
-// The pauses without the faults in them, and without a margin where speech fades in or out. The
-// faults may overlap each other.
-pub fn room_tone(pauses: [Span], faults: [Span], margin: Size) -> List<Span> {
-  claim every tone in result {
-    any pause in pauses { pause.contains(tone) }
-  }
-
-  claim every tone in result {
-    every fault in faults { not tone.overlaps(fault) }
-  }
-
-  claim every at: Int {
-    is_covered(result, at) == (is_well_inside(pauses, margin, at) and not is_covered(faults, at))
-  }
-
-  claim if are_in_order(pauses) { are_in_order(result) }
-  claim if are_apart(pauses) { are_apart(result) }
-
-  holes = faults.sorted_by(fault => fault.start)
-  var tones = List<Span>()
-  for pause in pauses {
-    if pause.size() > 2 * margin {
-      tones += without(Span(pause.start + margin, pause.end - margin), holes)
-    }
-  }
-
-  tones
-}
-
-fn without(span: Span, holes: [Span]) -> List<Span> {
-  proved require every later in 0..holes.size {
-    every earlier in 0..later { holes[earlier].start <= holes[later].start }
-  }
-
-  claim every piece in result { span.contains(piece) }
-  claim every piece in result {
-    every hole in holes { not piece.overlaps(hole) }
-  }
-
-  claim every at in span.start..span.end { is_covered(holes, at) or is_covered(result, at) }
-  claim are_apart(result)
-
-  var pieces = List<Span>()
-  var start = span.start
-  for hole in holes {
-    if hole.start >= span.end { break }
-    if start < hole.start { pieces.push(Span(start, hole.start)) }
-    start = max(start, hole.end)
-  }
-
-  if start < span.end { pieces.push(Span(start, span.end)) }
-  pieces
-}
 
 pub spec fn is_silent(recording: Recording, at: Int) -> Bool {
   opaque

@@ -8,17 +8,17 @@ import ./frames { is_loud }
 const shortest_phrase_ms = 25
 pub const shortest_pause_ms = 200
 
-// Loud throughout, and either 25 ms long or at an end of the recording.
-pub spec fn is_speech(recording: Recording, threshold_db: F64, sound: Span) -> Bool {
+// Loud throughout, and either 25 ms long or at an end of the recording. It needn't be a word.
+pub spec fn is_sustained(recording: Recording, threshold_db: F64, sound: Span) -> Bool {
   (every at in sound.start..sound.end { is_loud(recording, threshold_db, at) })
     and (sound.size() >= recording.rate / 40 or sound.is_at_an_end(recording.samples.size))
 }
 
-// Free of speech, and either with 200 ms of quiet or at an end of the recording.
-pub spec fn is_lull(recording: Recording, threshold_db: F64, gap: Span) -> Bool {
+// Free of sustained sound, and either with 200 ms of quiet or at an end of the recording.
+pub spec fn could_be_a_pause(recording: Recording, threshold_db: F64, gap: Span) -> Bool {
   gap.end <= recording.samples.size
     and (every sound: Span {
-      if is_speech(recording, threshold_db, sound) { not gap.overlaps(sound) }
+      if is_sustained(recording, threshold_db, sound) { not gap.overlaps(sound) }
     })
     and (count_quiet(recording, threshold_db, gap) >= recording.rate / 5
       or gap.is_at_an_end(recording.samples.size))
@@ -28,9 +28,9 @@ spec fn count_quiet(recording: Recording, threshold_db: F64, gap: Span) -> Int {
   range_list(gap.start, gap.end).count(at => not is_loud(recording, threshold_db, at))
 }
 
-pub spec fn has_speech(recording: Recording, threshold_db: F64) -> Bool {
+pub spec fn has_sustained_sound(recording: Recording, threshold_db: F64) -> Bool {
   opaque
-  any sound: Span { is_speech(recording, threshold_db, sound) }
+  any sound: Span { is_sustained(recording, threshold_db, sound) }
 }
 
 pub spec fn has_quiet(recording: Recording, threshold_db: F64) -> Bool {
@@ -38,14 +38,14 @@ pub spec fn has_quiet(recording: Recording, threshold_db: F64) -> Bool {
   any at in 0..recording.samples.size { not is_loud(recording, threshold_db, at) }
 }
 
-// Each pause is a lull, and each lull is in a pause. Only one timeline does both.
+// Each pause fits that rule, and each gap that fits it is in a pause. Only one timeline does both.
 pub spec fn is_divided_at(timeline: Timeline, recording: Recording, threshold_db: F64) -> Bool {
   opaque
   (every segment in timeline.segments {
-    if segment.part == :pause { is_lull(recording, threshold_db, segment.span) }
+    if segment.part == :pause { could_be_a_pause(recording, threshold_db, segment.span) }
   })
     and every gap: Span {
-      if is_lull(recording, threshold_db, gap) {
+      if could_be_a_pause(recording, threshold_db, gap) {
         any segment in timeline.segments { segment.part == :pause and segment.span.contains(gap) }
       }
     }
@@ -95,14 +95,14 @@ fn without_bursts(recording: Recording, threshold_db: F64, by_frame: Timeline) -
   claim result.size == by_frame.size
   claim every segment in result.segments {
     every sound: Span {
-      if segment.part == :pause and is_speech(recording, threshold_db, sound) {
+      if segment.part == :pause and is_sustained(recording, threshold_db, sound) {
         not segment.span.overlaps(sound)
       }
     }
   }
 
   claim every gap: Span {
-    if is_lull(recording, threshold_db, gap) {
+    if could_be_a_pause(recording, threshold_db, gap) {
       any segment in result.segments { segment.part == :pause and segment.span.contains(gap) }
     }
   }
@@ -111,11 +111,11 @@ fn without_bursts(recording: Recording, threshold_db: F64, by_frame: Timeline) -
   prove every sound in loud { count_covered(loud, sound.start, sound.end) == sound.size() }
   gaps = by_frame.without_brief(:phrase, samples_in(shortest_phrase_ms, recording.rate), loud)
   prove every segment in gaps.segments {
-    if segment.part == :phrase { is_speech(recording, threshold_db, segment.span) }
+    if segment.part == :phrase { is_sustained(recording, threshold_db, segment.span) }
   }
 
   prove every sound: Span {
-    if is_speech(recording, threshold_db, sound) {
+    if is_sustained(recording, threshold_db, sound) {
       any segment in gaps.segments { segment.part == :phrase and segment.span.contains(sound) }
     }
   } by {
@@ -123,7 +123,7 @@ fn without_bursts(recording: Recording, threshold_db: F64, by_frame: Timeline) -
   }
 
   prove every gap: Span {
-    if is_lull(recording, threshold_db, gap) {
+    if could_be_a_pause(recording, threshold_db, gap) {
       any segment in gaps.segments { segment.part == :pause and segment.span.contains(gap) }
     }
   } by {
@@ -133,10 +133,14 @@ fn without_bursts(recording: Recording, threshold_db: F64, by_frame: Timeline) -
   gaps
 }
 
-pub proof fn speech_makes_a_phrase(timeline: Timeline, recording: Recording, threshold_db: F64) {
+pub proof fn sustained_sound_makes_a_phrase(
+  timeline: Timeline,
+  recording: Recording,
+  threshold_db: F64,
+) {
   require timeline.size == recording.samples.size
     and is_divided_at(timeline, recording, threshold_db)
-  claim if has_speech(recording, threshold_db) {
+  claim if has_sustained_sound(recording, threshold_db) {
     any segment in timeline.segments { segment.part == :phrase }
   }
 }

@@ -1,10 +1,10 @@
 import ../signals { buzz, hiss, rattle, tone, zeros }
 import ../takes { room_of, with_speech }
-import ./threshold { speech_threshold_db }
+import ./threshold { quiet_threshold_db }
 
 fn parts(samples: List<i16>) -> List<Text> {
   recording = Recording(8000, samples)
-  divide(recording, speech_threshold_db(recording)).segments
+  divide(recording, quiet_threshold_db(recording)).segments
     .map(segment => "{segment.part.name} {segment.span.start}..{segment.span.end}")
 }
 
@@ -52,8 +52,8 @@ test "a recording of just one thing is one segment" {
 
 test "each sample is counted once" (first: i16, pieces: List<(Bool, u8)>) {
   var samples: List<i16> = [first]
-  for (is_speech, length) in pieces {
-    samples += if is_speech { tone(length) } else { zeros(length) }
+  for (is_loud_piece, length) in pieces {
+    samples += if is_loud_piece { tone(length) } else { zeros(length) }
   }
 
   segments = divide(Recording(8000, samples), -38.0).segments
@@ -62,13 +62,13 @@ test "each sample is counted once" (first: i16, pieces: List<(Bool, u8)>) {
 
 test "the loudest and the faintest frames that there can be have a level" {
   expect parts(List.filled(4000, i16(-32_768))) == ["phrase 0..4000"]
-  expect speech_threshold_db(Recording(192_000, [i16(1)] + zeros(1000))) == -38.0
+  expect quiet_threshold_db(Recording(192_000, [i16(1)] + zeros(1000))) == -38.0
 }
 
 test "a last sample of hiss that happens to be high isn't a phrase" {
   made = with_speech(room_of(-55.0), level_db: -24.0)
   recording = Recording(44_100, made.samples() + [i16(200)])
-  expect divide(recording, speech_threshold_db(recording)).spans_of(:phrase).size == 3
+  expect divide(recording, quiet_threshold_db(recording)).spans_of(:phrase).size == 3
 }
 
 type ContrastDb = Int where 15 <= it <= 45
@@ -90,6 +90,6 @@ test "hiss stays in the last pause, however the recording ends" (
   highest = samples[..frame * 15].max() else panic("there's always hiss")
   end = 90 * frame + Int(more_samples else 0) % frame
   recording = Recording(rate, samples[..end] + List.filled(last_samples, highest))
-  parted = divide(recording, speech_threshold_db(recording))
+  parted = divide(recording, quiet_threshold_db(recording))
   expect parted.segments.map(segment => segment.part.name) == ["pause", "phrase", "pause"]
 }

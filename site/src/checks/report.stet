@@ -1,4 +1,5 @@
 // Runs every check on a recording. The page's rules are claims on the Report that it shows.
+import ../audio/holes
 import ../audio/measure { Measure, square, value }
 import ../audio/recording { Recording }
 import ../audio/span { Span, are_in_order, count_covered, is_in_one_span }
@@ -13,7 +14,7 @@ import ./listing {
 import ./mouth_clicks
 import ./noise
 import ./offset { Offset }
-import ./phrases { has_quiet, has_speech }
+import ./phrases { has_quiet, has_sustained_sound }
 import ./room
 import ./runs { is_run }
 import ./seams
@@ -36,16 +37,17 @@ pub type Report {
 }
   // A Timeline covers each of its samples exactly once, and this one has all of the recording's.
   claim @timeline.size == @recording.samples.size
-  // The pauses are just the gaps in the speech that have 200 ms of quiet, or are at an end.
+  // The pauses are just the gaps between sustained sounds that have 200 ms of quiet, or are at an
+  // end.
   claim phrases.is_divided_at(@timeline, @recording, @threshold_db)
   // The head, the gaps and the tail are just the stretches that have no word in them.
   claim @speech.size == @recording.samples.size
     and words.is_divided_at(@speech, @recording, @threshold_db)
   // The threshold can't be so high or so low that everything falls on one side of it.
   claim @threshold_db == -38.0
-    or (has_speech(@recording, @threshold_db) and has_quiet(@recording, @threshold_db))
+    or (has_sustained_sound(@recording, @threshold_db) and has_quiet(@recording, @threshold_db))
   // Whatever the threshold is, a recording that holds -38 dBFS for 25 ms is never all one pause.
-  claim if has_speech(@recording, -38.0) {
+  claim if has_sustained_sound(@recording, -38.0) {
     any segment in @timeline.segments { segment.part == :phrase }
   }
   // Each run at full scale is one finding, and so is each run of digital silence.
@@ -115,9 +117,9 @@ pub type Report {
 pub fn Report.new(take recording: Recording) -> Report {
   claim identical(result.recording, old recording)
 
-  threshold_db = threshold.speech_threshold_db(recording)
+  threshold_db = threshold.quiet_threshold_db(recording)
   timeline = phrases.divide(recording, threshold_db)
-  proof phrases.speech_makes_a_phrase(timeline, recording, threshold_db)
+  proof phrases.sustained_sound_makes_a_phrase(timeline, recording, threshold_db)
   speech = words.divide(recording, threshold_db)
   mouth = mouth_clicks.find(recording, speech)
   faults = sample_faults(recording, mouth)
@@ -200,7 +202,7 @@ pub proof fn a_plain_pause_is_measured(report: Report, pause: Span) {
 
   spec middle = Span(pause.start + rate / 20, pause.end - rate / 20)
   prove every at in middle.start..middle.end {
-    noise.is_well_inside(report.timeline.spans(:pause), rate / 20, at)
+    holes.is_well_inside(report.timeline.spans(:pause), rate / 20, at)
       and not room.is_faulty(report.findings, rate, at)
   }
 

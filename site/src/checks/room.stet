@@ -1,13 +1,14 @@
 // Sorts what's in the pauses into breaths, room tone and the rest.
+import ../audio/holes
 import ../audio/recording { Rate, Recording, samples_in }
 import ../audio/span { Span, are_apart, are_in_order, is_covered, is_in_one_span }
 import ./breaths
-import ./clicks
 import ./finding { Finding }
 import ./frames { frame_start, is_loud }
 import ./listing { lists_each_run, spans_of }
 import ./noise
 import ./runs { is_run }
+import ./spikes
 
 // The ends of a pause still hold the fading edges of speech.
 const pause_margin_ms = 50
@@ -26,7 +27,7 @@ pub spec fn are_the_clear_stretches(
   opaque
   are_apart(stretches) and every at: Int {
     is_covered(stretches, at)
-      == (noise.is_well_inside(pauses, recording.rate / 20, at)
+      == (holes.is_well_inside(pauses, recording.rate / 20, at)
         and not is_faulty(findings, recording.rate, at)
         and not is_covered(breathing, at)
         and not is_covered(ringing, at)
@@ -127,7 +128,7 @@ fn breaths_in(
   claim breaths.are_swells(result, recording, pauses)
   claim could_be_breaths(result, recording.rate, pauses, faults)
 
-  faultless = noise.room_tone(pauses, spoiled_spans(faults, recording.rate), 0)
+  faultless = holes.cut_from(pauses, spoiled_spans(faults, recording.rate), 0)
   prove every piece: Span {
     if is_faultless(faults, recording.rate, piece)
         and any pause in pauses { pause.contains(piece) } {
@@ -171,7 +172,7 @@ fn clear_stretches(
     }
   }
 
-  noise.room_tone(
+  holes.cut_from(
     pauses,
     spoiled + breathing + ringing + bursts,
     samples_in(pause_margin_ms, recording.rate),
@@ -205,7 +206,7 @@ fn spoiled_spans(faults: [Finding], rate: Rate) -> List<Span> {
 
 // A click's finding is just its sharpest samples, but its faint ringing would swamp the hiss too.
 fn spoiled_by(found: Finding, rate: Rate) -> Span {
-  ring = if found.kind == :click { samples_in(clicks.ring_ms, rate) } else { 0 }
+  ring = if found.kind == :click { samples_in(spikes.ring_ms, rate) } else { 0 }
   found.span.widened(ring)
 }
 

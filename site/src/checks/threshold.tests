@@ -4,7 +4,7 @@ import ../takes { bare_take, plain_phrases, plain_rate, plain_take, room_of }
 import ./report { is_about }
 
 fn threshold_of(samples: List<i16>) -> Text {
-  speech_threshold_db(Recording(8000, samples)).to_fixed(1)
+  quiet_threshold_db(Recording(8000, samples)).to_fixed(1)
 }
 
 // Buzz of height 3, 30, 300 and 3000 is at -80.8, -60.8, -40.8 and -20.8 dBFS.

@@ -22,10 +22,10 @@ pub table Refusal | reason: Str {
   repeated        | "You’ve marked that already."
 }
 
-pub table Verdict | label: Str {
-  spotted         | "Spotted"
-  misnamed        | "Wrong kind"
-  missed          | "Missed"
+pub table Grade | label: Str {
+  spotted       | "Spotted"
+  misnamed      | "Wrong kind"
+  missed        | "Missed"
 }
 
 pub fn Exercise.new(take faults: List<Fault>) -> Exercise { Exercise { faults } }
@@ -56,7 +56,7 @@ pub fn Exercise.remove_mark(edit self, mark: Fault) {
 
 pub fn Exercise.finish(edit self) { @is_over = true }
 
-pub fn Exercise.verdict(self, fault: Fault) -> Verdict {
+pub fn Exercise.grade(self, fault: Fault) -> Grade {
   if @marks.any(mark => matches(mark, fault)) { return :spotted }
   if @wrong_marks().any(mark => mark.span.is_near(fault.span, tolerance)) {
     :misnamed
@@ -70,4 +70,4 @@ pub fn Exercise.wrong_marks(self) -> List<Fault> {
   @marks.filter(mark => not @faults.any(fault => matches(mark, fault)))
 }
 
-pub fn Exercise.score(self) -> Int { @faults.count(fault => @verdict(fault) == :spotted) }
+pub fn Exercise.score(self) -> Int { @faults.count(fault => @grade(fault) == :spotted) }

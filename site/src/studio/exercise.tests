@@ -11,7 +11,7 @@ test "a fault is spotted by a mark of its own kind, within a quarter of a second
     round.add_mark(mark)
   }
 
-  expect round.faults.map(fault => round.verdict(fault)) == [Verdict.spotted, :misnamed, :missed]
+  expect round.faults.map(fault => round.grade(fault)) == [Grade.spotted, :misnamed, :missed]
   expect round.score() == 1
   expect round.wrong_marks() == [at(50_000, :silence), at(96_001, :clipping)]
 }

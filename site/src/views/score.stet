@@ -2,11 +2,11 @@
 import ../audio/units
 import ../state/session
 import ../state/tour
-import ../studio/exercise { Exercise, Verdict }
+import ../studio/exercise { Exercise, Grade }
 import ../studio/narration { Fault }
 import ./markers { Emblem }
 
-table tone_of(verdict: Verdict) -> Literal {
+table tone_of(grade: Grade) -> Literal {
   :spotted  => "success"
   :misnamed => "warning"
   :missed   => "danger"
@@ -26,8 +26,8 @@ pub view Score(round: Exercise) {
     </p>
     <ul>
       for i, fault in round.faults key i {
-        verdict = round.verdict(fault)
-        <Line place={fault} tone={tone_of(verdict)} outcome={verdict.label}/>
+        grade = round.grade(fault)
+        <Line place={fault} tone={tone_of(grade)} outcome={grade.label}/>
       }
     </ul>
     if not @wrong.is_empty() {

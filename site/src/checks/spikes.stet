@@ -1,4 +1,5 @@
 // Finds spikes, which are clicks where the wave bends far more sharply than anywhere nearby.
+// The other kind of click is in mouth_clicks.stet.
 import ../audio/recording { Recording, samples_in }
 import ../audio/span { Span }
 
@@ -6,29 +7,29 @@ import ../audio/span { Span }
 const faintest_bend = 600
 const times_sharper = 4
 
-// A click may ring for a moment. What it's compared with has to reach past a whole cycle of a deep
+// A spike may ring for a moment. What it's compared with has to reach past a whole cycle of a deep
 // voice, or every pulse of that voice would stand out too.
 pub const ring_ms = 1
 const context_ms = 20
 
 pub fn find(recording: Recording) -> List<Span> {
-  claim every click in result { click.end <= recording.samples.size }
+  claim every spike in result { spike.end <= recording.samples.size }
 
   samples = recording.samples[..]
   ring = samples_in(ring_ms, recording.rate).clamp(1, max(1, samples.size / 8))
   reach = samples_in(context_ms, recording.rate)
-  var clicks = List<Span>()
+  var spikes = List<Span>()
   var at = 1
   while at < samples.size - 1 {
     if bend(samples, at) >= faintest_bend and stands_out(samples, at, ring, reach) {
-      clicks.push(extent(samples, at, ring))
+      spikes.push(extent(samples, at, ring))
       at += ring
     }
 
     at += 1
   }
 
-  clicks
+  spikes
 }
 
 // Twice the distance from a sample to the straight line between its neighbors.
@@ -58,7 +59,7 @@ fn is_rival(samples: [i16], at: Int, sharpness: Int, is_ringing: Bool) -> Bool {
   bend(samples, at) * times_sharper > sharpness or step * 3 > sharpness * 2
 }
 
-// A spike bends each neighbor by half as much as itself, and those aren't part of the click.
+// A spike bends each neighbor by half as much as itself, and those aren't part of it.
 fn extent(samples: [i16], at: Int, ring: Int) -> Span {
   least = bend(samples, at) * 3 / 5
   var first = at, last = at
