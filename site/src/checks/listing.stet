@@ -1,13 +1,12 @@
 // Makes the timed list, in which each fault is one finding.
 import ../audio/recording { Rate, Recording, samples_in }
 import ../audio/span { Span, are_in_order, first_overlap }
-import ../audio/timeline { Timeline }
-import ./spikes { ring_ms }
 import ./finding { Finding, Kind }
 import ./flat_tops { is_flat_top }
 import ./mouth_clicks { MouthClick, are_separate, has_each_mouth_click, is_mouth_click }
 import ./runs { Stuck, is_run }
 import ./seams { Seam }
+import ./spikes { ring_ms }
 
 // Whether the findings of one kind are just the runs, with each run listed once.
 pub spec fn lists_each_run(findings: [Finding], kind: Kind, samples: [i16], stuck: Stuck) -> Bool {
@@ -47,7 +46,7 @@ pub spec fn lists_no_fault_twice(findings: [Finding]) -> Bool {
 pub spec fn lists_each_mouth_click(
   findings: [Finding],
   recording: Recording,
-  speech: Timeline,
+  speech: [Span],
 ) -> Bool {
   opaque
   every sound: Span {
@@ -276,7 +275,7 @@ fn seam_finding(seam: Seam) -> Finding {
 
 pub proof fn mouth_clicks_are_listed(
   recording: Recording,
-  speech: Timeline,
+  speech: [Span],
   mouth: [MouthClick],
   faults: [Finding],
   findings: [Finding],

@@ -3,8 +3,7 @@
 // Many spans around one click fit the rule. The shortest is its core, which runs from its first
 // sample that's over a quarter of its peak to its last.
 import ../audio/recording { Recording, block_size, samples_in }
-import ../audio/span { Span, first_overlap }
-import ../audio/timeline { Timeline }
+import ../audio/span { Span, are_in_order, first_overlap }
 
 const longest_ms = 20
 const context_ms = 100
@@ -14,15 +13,13 @@ const times_higher = 4
 const faintest_peak = 33
 
 // README.md's rule, with its own numbers.
-pub spec fn is_mouth_click(recording: Recording, speech: Timeline, sound: Span) -> Bool {
+pub spec fn is_mouth_click(recording: Recording, speech: [Span], sound: Span) -> Bool {
   is_clear_of_words(speech, sound)
     and any top in sound.start..sound.end { stands_alone(recording, sound, top) }
 }
 
-spec fn is_clear_of_words(speech: Timeline, sound: Span) -> Bool {
-  every segment in speech.segments {
-    if segment.part == :phrase { not segment.span.overlaps(sound) }
-  }
+spec fn is_clear_of_words(speech: [Span], sound: Span) -> Bool {
+  every spoken in speech { not spoken.overlaps(sound) }
 }
 
 // The sound lasts up to 20 ms, and the recording has 20 ms more to compare it with. It peaks at
@@ -60,7 +57,7 @@ pub data MouthClick { zone: Span, body: Span, ringing: Span }
 pub spec fn has_each_mouth_click(
   found: [MouthClick],
   recording: Recording,
-  speech: Timeline,
+  speech: [Span],
 ) -> Bool {
   opaque
   every sound: Span {
@@ -84,7 +81,7 @@ pub spec fn are_separate(found: [MouthClick]) -> Bool {
 }
 
 // Whether each mouth click has a ring, and each ring stays within 120 ms of a mouth click.
-pub spec fn is_the_ringing(ringing: [Span], recording: Recording, speech: Timeline) -> Bool {
+pub spec fn is_the_ringing(ringing: [Span], recording: Recording, speech: [Span]) -> Bool {
   opaque
   (every ring in ringing {
     any sound: Span {
@@ -115,7 +112,8 @@ spec fn is_ring_of(ring: Span, recording: Recording, sound: Span, top: Int) -> B
   }
 }
 
-pub fn find(recording: Recording, speech: Timeline) -> List<MouthClick> {
+pub fn find(recording: Recording, speech: [Span]) -> List<MouthClick> {
+  proved require are_in_order(speech)
   claim has_each_mouth_click(result, recording, speech)
   claim are_separate(result) and every click in result { click.zone.end <= recording.samples.size }
   claim is_the_ringing(result.map(click => click.ringing), recording, speech)
@@ -151,7 +149,8 @@ pub fn find(recording: Recording, speech: Timeline) -> List<MouthClick> {
   clicks
 }
 
-fn cores_outside_speech(recording: Recording, speech: Timeline) -> List<Span> {
+fn cores_outside_speech(recording: Recording, speech: [Span]) -> List<Span> {
+  proved require are_in_order(speech)
   claim every core in result {
     is_clear_of_words(speech, core)
       and any top in core.start..core.end { is_core(recording, core, top) }
@@ -166,7 +165,6 @@ fn cores_outside_speech(recording: Recording, speech: Timeline) -> List<Span> {
     }
   }
 
-  words = speech.spans_of(:phrase)
   var kept = List<Span>()
   all = cores(recording)
   for i, core in all {
@@ -174,7 +172,7 @@ fn cores_outside_speech(recording: Recording, speech: Timeline) -> List<Span> {
       if is_clear_of_words(speech, done) { kept.has(done) }
     }
 
-    if first_overlap(core, words) is none { kept.push(core) }
+    if first_overlap(core, speech) is none { kept.push(core) }
   }
 
   kept

@@ -25,8 +25,8 @@ pub type Report {
   pub readonly recording: Recording,
   pub readonly threshold_db: F64,
   pub readonly timeline: Timeline,
-  // The phrases and pauses as they would be without any sound that isn't a word.
-  pub readonly speech: Timeline,
+  // Unlike a phrase, each of these starts and ends with a word.
+  pub readonly speech: List<Span>,
   pub readonly breathing: List<Span>,
   pub readonly ringing: List<Span>,
   pub readonly room_tone: List<Span>,
@@ -41,8 +41,7 @@ pub type Report {
   // end.
   claim phrases.is_divided_at(@timeline, @recording, @threshold_db)
   // The head, the gaps and the tail are just the stretches that have no word in them.
-  claim @speech.size == @recording.samples.size
-    and words.is_divided_at(@speech, @recording, @threshold_db)
+  claim words.is_the_speech(@speech, @recording, @threshold_db)
   // The threshold can't be so high or so low that everything falls on one side of it.
   claim @threshold_db == -38.0
     or (has_sustained_sound(@recording, @threshold_db) and has_quiet(@recording, @threshold_db))
@@ -120,7 +119,7 @@ pub fn Report.new(take recording: Recording) -> Report {
   threshold_db = threshold.quiet_threshold_db(recording)
   timeline = phrases.divide(recording, threshold_db)
   proof phrases.sustained_sound_makes_a_phrase(timeline, recording, threshold_db)
-  speech = words.divide(recording, threshold_db)
+  speech = words.find_speech(recording, threshold_db)
   mouth = mouth_clicks.find(recording, speech)
   faults = sample_faults(recording, mouth)
   ringing = mouth.map(click => click.ringing)

@@ -2,7 +2,7 @@
 // phrase of their own, or join a word's.
 import ../audio/measure { square }
 import ../audio/recording { Rate, Recording, samples_in }
-import ../audio/span { Span, are_in_order, count_covered, first_overlap }
+import ../audio/span { Span, are_apart, are_in_order, count_covered, first_overlap, is_covered }
 import ../audio/timeline { Timeline, is_in_one_segment }
 import ./frames { frame_ms, is_loud }
 import ./phrases { divide_by_frame, shortest_pause_ms }
@@ -54,23 +54,20 @@ pub spec fn is_wordless(recording: Recording, threshold_db: F64, gap: Span) -> B
     and (gap.size() >= recording.rate / 5 or gap.is_at_an_end(recording.samples.size))
 }
 
-// Each pause is wordless, and all that's wordless is in a pause. Only one timeline does both.
-pub spec fn is_divided_at(speech: Timeline, recording: Recording, threshold_db: F64) -> Bool {
+// The speech is each sample that's in no wordless stretch. Only one list of spans does that.
+pub spec fn is_the_speech(speech: [Span], recording: Recording, threshold_db: F64) -> Bool {
   opaque
-  (every segment in speech.segments {
-    if segment.part == :pause { is_wordless(recording, threshold_db, segment.span) }
-  })
-    and every gap: Span {
-      if is_wordless(recording, threshold_db, gap) {
-        any segment in speech.segments { segment.part == :pause and segment.span.contains(gap) }
-      }
+  are_apart(speech)
+    and (every spoken in speech { spoken.end <= recording.samples.size })
+    and every at in 0..recording.samples.size {
+      is_covered(speech, at)
+        != any gap: Span { is_wordless(recording, threshold_db, gap) and gap.has(at) }
     }
 }
 
-// The phrases and pauses as they would be if the words were the only sounds.
-pub fn divide(recording: Recording, threshold_db: F64) -> Timeline {
-  claim result.size == recording.samples.size
-  claim is_divided_at(result, recording, threshold_db)
+// Each stretch of speech runs from one word to the last that follows it without a gap.
+pub fn find_speech(recording: Recording, threshold_db: F64) -> List<Span> {
+  claim is_the_speech(result, recording, threshold_db)
 
   words = just_the_words(recording, threshold_db)
   gaps = words.spans_of(:pause)
@@ -83,13 +80,28 @@ pub fn divide(recording: Recording, threshold_db: F64) -> Timeline {
     is_in_one_segment(words, :pause, gap)
   }
 
-  words.without_brief(:pause, samples_in(shortest_pause_ms, recording.rate), gaps)
+  joined = words.without_brief(:pause, samples_in(shortest_pause_ms, recording.rate), gaps)
+
+  // Each pause that's left is wordless, and all that's wordless is in one.
+  prove every segment in joined.segments {
+    if segment.part == :pause { is_wordless(recording, threshold_db, segment.span) }
+  }
+
+  prove every gap: Span {
+    if is_wordless(recording, threshold_db, gap) {
+      any segment in joined.segments { segment.part == :pause and segment.span.contains(gap) }
+    }
+  }
+
+  prove every at in 0..joined.size { joined.puts_in(:phrase, at) != joined.puts_in(:pause, at) }
+  joined.spans_of(:phrase)
 }
 
 spec fn is_in_a_word(recording: Recording, threshold_db: F64, at: Int) -> Bool {
   any sound: Span { is_spoken(recording, threshold_db, sound) and sound.has(at) }
 }
 
+// Its phrases are single words here, and its pauses are all else, however short.
 fn just_the_words(recording: Recording, threshold_db: F64) -> Timeline {
   claim result.size == recording.samples.size
   claim every at in 0..result.size {
@@ -184,14 +196,14 @@ fn holds(recording: Recording, sound: Span) -> Bool {
 // However many clicks a stretch has, and however high they are, they can't split it or shorten it
 // if each is under 40 ms, or else is over 20 ms from any sound of 100 ms.
 pub proof fn brief_sounds_change_no_time(
-  speech: Timeline,
+  speech: [Span],
   recording: Recording,
   threshold_db: F64,
   gap: Span,
 ) {
   spec frame = recording.rate / 100
 
-  require is_divided_at(speech, recording, threshold_db) and gap.end <= recording.samples.size
+  require is_the_speech(speech, recording, threshold_db) and gap.end <= recording.samples.size
   require gap.size() >= recording.rate / 5 or gap.is_at_an_end(recording.samples.size)
   require every sound: Span {
     if sound.overlaps(gap) and is_unbroken(recording, threshold_db, sound) {
@@ -203,23 +215,21 @@ pub proof fn brief_sounds_change_no_time(
     }
   }
 
-  claim any segment in speech.segments { segment.part == :pause and segment.span.contains(gap) }
+  claim every spoken in speech { not spoken.overlaps(gap) }
 }
 
 // Nothing that's in a pause is ever timed as speech.
 pub proof fn a_pause_has_no_speech(
-  speech: Timeline,
+  speech: [Span],
   timeline: Timeline,
   recording: Recording,
   threshold_db: F64,
 ) {
-  require is_divided_at(speech, recording, threshold_db)
+  require is_the_speech(speech, recording, threshold_db)
     and phrases.is_divided_at(timeline, recording, threshold_db)
   claim every pause in timeline.segments {
     if pause.part == :pause {
-      any segment in speech.segments {
-        segment.part == :pause and segment.span.contains(pause.span)
-      }
+      every spoken in speech { not spoken.overlaps(pause.span) }
     }
   }
 }

@@ -3,8 +3,7 @@ import ./report { Report }
 
 // The speech in these sounds, which start half a second in, in milliseconds.
 fn spoken(sounds: List<i16>) -> List<Text> {
-  divide(Recording(8000, buzz(500, 30) + sounds + buzz(500, 30)), -38.0)
-    .spans_of(:phrase)
+  find_speech(Recording(8000, buzz(500, 30) + sounds + buzz(500, 30)), -38.0)
     .map(span => "{span.start / 8}..{span.end / 8}")
 }
 
@@ -41,6 +40,6 @@ test "two words have a gap once they're 200 ms apart, whatever is between them" 
 test "a click that joins a word's phrase is listed, and isn't speech" {
   report = Report(Recording(8000, buzz(505, 30) + tone(20) + buzz(175, 30) + tone(500)))
   expect report.timeline.spans_of(:phrase) == [Span(4000, 9600)]
-  expect report.speech.spans_of(:phrase) == [Span(5600, 9600)]
+  expect report.speech == [Span(5600, 9600)]
   expect report.findings.map(found => found.kind.name) == ["click"]
 }

@@ -24,12 +24,7 @@ pub data Figures {
 
 pub fn Figures.of(report: Report, source: NoiseSource = :whole_recording) -> Figures {
   spec rate = report.recording.rate
-  claim speech.are_around(
-    result.lulls,
-    report.speech.spans(:phrase),
-    report.recording.samples.size,
-    rate,
-  )
+  claim speech.are_around(result.lulls, report.speech, report.recording.samples.size, rate)
 
   // The noise is always that of the place that's named with it.
   claim result.noise_source == source
@@ -66,7 +61,7 @@ pub fn Figures.of(report: Report, source: NoiseSource = :whole_recording) -> Fig
     noise: if is_too_little { none } else { room_tone.rms_db().map(level => in_decibels(level)) },
     noise_source: source,
     room_tone,
-    lulls: speech.lulls_in(report.speech, report.recording.rate),
+    lulls: speech.lulls_in(report.speech, report.recording.samples.size, report.recording.rate),
     offset: report.offset()?.mean,
   }
 }

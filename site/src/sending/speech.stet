@@ -1,7 +1,6 @@
 // The speech in a recording, and the stretches around it that a publisher times.
 import ../audio/recording { Rate }
 import ../audio/span { Span, are_apart }
-import ../audio/timeline { Timeline }
 import ../audio/units { Seconds, in_seconds }
 
 // The head, the tail or a gap. Unlike a Span it may be empty, as when speech starts at once.
@@ -25,15 +24,15 @@ pub spec fn are_around(lulls: Lulls?, speech: [Span], size: Int, rate: Int) -> B
     and every i, gap in found.gaps { gap.runs(speech[i].end, speech[i + 1].start, rate) }
 }
 
-// This is none if there's no speech.
-pub fn lulls_in(timeline: Timeline, rate: Rate) -> Lulls? {
-  claim are_around(result, timeline.spans(:phrase), timeline.size, rate)
+// `size` is that of the recording. This is none if there's no speech.
+pub fn lulls_in(speech: [Span], size: Size, rate: Rate) -> Lulls? {
+  proved require are_apart(speech) and every spoken in speech { spoken.end <= size }
+  claim are_around(result, speech, size, rate)
 
-  speech = timeline.spans_of(:phrase)
   Lulls {
     head: lull(0, (try speech.first()).start, rate),
     gaps: List.filled_by(speech.size - 1, i => lull(speech[i].end, speech[i + 1].start, rate)),
-    tail: lull((try speech.last()).end, timeline.size, rate),
+    tail: lull((try speech.last()).end, size, rate),
   }
 }
 

@@ -46,7 +46,7 @@ test "a narrator's consonants are speech, so each phrase is timed whole" {
   set_time_limit(120s)
   checked =
     Report(record(Order { number: each(1, 2, 15), length: :page, difficulty: :obvious }).recording)
-  expect checked.speech.segments == checked.timeline.segments
+  expect checked.speech == checked.timeline.spans_of(:phrase)
 }
 
 test "an order always gives the same narration, and another number gives another" {
