@@ -19,9 +19,7 @@ pub fn notes(verdict: Verdict, findings: [Finding], marked: Statuses, rate: Rate
 
 fn preamble(verdict: Verdict, rate: Rate) -> Text {
   var text = "{verdict.headline()}. {wording.tally(verdict)}\n"
-  if wording.shortfall_note(verdict, rate) is some(note) { text += "{note}\n" }
-  if wording.channel_note(verdict) is some(note) { text += "{note}\n" }
-  if wording.stretch_note(verdict.figures, rate) is some(note) { text += "{note}\n" }
+  for caveat in wording.caveats(verdict, rate) { text += "{caveat}\n" }
   for line in Line.all {
     (figure, limit) = (wording.figure(verdict, line), wording.limit(verdict, line))
     text += "{line.label}: {figure}. Limit: {limit}. {verdict.outcome(line).label}.\n"

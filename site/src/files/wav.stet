@@ -2,6 +2,7 @@
 // flat tops and moves every sample.
 import cursor
 import ../audio/recording { Fraction, Rate, Recording, from_fraction }
+import ./facts { FileFacts, Shortfall }
 
 pub table Refusal | reason: Str {
   not_wav         | "It isn’t a WAV file, or it’s damaged."
@@ -28,11 +29,8 @@ data Format { encoding: Encoding, channels: Size, rate: Rate }
 
 data Chunk { bytes: [u8], stated_size: Size }
 
-// How many samples a file has, if that's fewer than its header states.
-pub data Shortfall { present: Size, stated: Size } where present < stated
-
 // Only the first channel is read, since mixing channels would hide clipping in one of them.
-pub data Opened { recording: Recording, channels: Size, shortfall: Shortfall? }
+pub data Opened { recording: Recording, file: FileFacts }
 
 pub fn read(file: [u8]) -> Opened {
   if not (file.size >= 12 and file.starts_with("RIFF") and file[8..].starts_with("WAVE")) {
@@ -48,8 +46,10 @@ pub fn read(file: [u8]) -> Opened {
   samples = List.filled_by(present, i => sample_at(body.bytes, i * frame, format.encoding))
   Opened {
     recording: Recording(format.rate, samples),
-    channels: format.channels,
-    shortfall: if is_cut_short { Shortfall { present, stated } } else { none },
+    file: FileFacts {
+      channels: format.channels,
+      shortfall: if is_cut_short { Shortfall { present, stated } } else { none },
+    },
   }
 }
 

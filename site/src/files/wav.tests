@@ -59,7 +59,7 @@ test "a header states a length of up to 2,000,000,000 bytes" {
   claimed: u32 = each(2_000_000_000, 2_000_000_001, 4_294_967_295)
   file.put_le32(claimed)
   file.extend([1, 0])
-  expect read(file).shortfall?.stated
+  expect read(file).file.shortfall?.stated
     == if claimed == 2_000_000_000 { some(1_000_000_000) } else { none }
 }
 
@@ -131,8 +131,9 @@ test "a file of any layout is cut short just when it has lost part of a whole sa
   kept = max(header_size + frame, file.size - lost_bytes)
   opened = read(file[..kept])
   if kept >= header_size + stated * frame {
-    expect opened.shortfall is none and opened.recording.samples.size == stated
+    expect opened.file.shortfall is none and opened.recording.samples.size == stated
   } else {
-    expect opened.shortfall == some(Shortfall { present: opened.recording.samples.size, stated })
+    expect opened.file.shortfall
+      == some(Shortfall { present: opened.recording.samples.size, stated })
   }
 }

@@ -1,5 +1,5 @@
 // Judges a recording's figures by the publisher's limits.
-import ../files/wav { Shortfall }
+import ../files/facts { FileFacts }
 import ./figures { Figures }
 import ./limits { Limits }
 import ./speech { Lull }
@@ -22,17 +22,11 @@ pub table Outcome | label: Str {
 }
 
 // The page draws the figures, the limits and the outcomes from one of these, so they always agree.
-pub data Verdict {
-  figures: Figures,
-  limits: Limits,
-  open_findings: Size,
-  channels: Size = 1,
-  shortfall: Shortfall?,
-}
+pub data Verdict { figures: Figures, limits: Limits, open_findings: Size, file: FileFacts }
 
 // A file that's cut short has lost its real end.
 pub fn Verdict.tail(self) -> Lull? {
-  if @shortfall is none { @figures.lulls?.tail } else { none }
+  if @file.shortfall is none { @figures.lulls?.tail } else { none }
 }
 
 spec fn Verdict.lacks_a_figure(self, line: Line) -> Bool {
@@ -41,7 +35,7 @@ spec fn Verdict.lacks_a_figure(self, line: Line) -> Bool {
     :peak => @figures.peak is none
     :noise => @figures.noise is none
     :head | :gap => @figures.lulls is none
-    :tail => @figures.lulls is none or @shortfall is not none
+    :tail => @figures.lulls is none or @file.shortfall is not none
     :offset | :findings => false
   }
 }
@@ -54,7 +48,7 @@ spec fn Verdict.is_within_limit(self, line: Line) -> Bool {
     :noise => @figures.noise is some(noise) and noise <= @limits.noise
     :head =>
       @figures.lulls is some(lulls) and @limits.head_low <= lulls.head.length <= @limits.head_high
-    :tail => @shortfall is none
+    :tail => @file.shortfall is none
       and @figures.lulls is some(lulls)
       and @limits.tail_low <= lulls.tail.length <= @limits.tail_high
     :gap => @figures.lulls is some(lulls) and every gap in lulls.gaps { gap.length <= @limits.gap }
@@ -116,7 +110,7 @@ pub fn Verdict.headline(self) -> Str {
   }
 
   // Nor one whose file is cut short, whatever has been accepted.
-  claim if @shortfall is not none { result == "Not ready" }
+  claim if @file.shortfall is not none { result == "Not ready" }
 
   if @is_ready() { "Ready to send" } else { "Not ready" }
 }

@@ -1,4 +1,5 @@
 import ../audio/units { Seconds }
+import ../files/facts { Shortfall }
 import ../takes { hissless_take, room_of }
 import ./speech { Lulls }
 import ./wording
@@ -22,7 +23,7 @@ pub const fine = Figures {
 }
 
 pub fn judged(figures: Figures) -> Verdict {
-  Verdict { figures, limits: Limits {}, open_findings: 0, shortfall: none }
+  Verdict { figures, limits: Limits {}, open_findings: 0, file: FileFacts {} }
 }
 
 test "a figure on its limit passes, and one that's a step beyond it fails" {
@@ -82,11 +83,9 @@ test "a gap is listed only if it's too long as it's shown" {
 test "a long file that's cut short gives its lengths in minutes" {
   verdict = Verdict {
     ..judged(fine),
-    shortfall: Shortfall { present: 800_000, stated: 14_448_000 },
+    file: FileFacts { shortfall: Shortfall { present: 800_000, stated: 14_448_000 } },
   }
 
   expect verdict.not_passing() == [:tail] and verdict.outcome(:tail) == :unknown
-  expect (wording.shortfall_note(verdict, 8000) else "").contains(
-    "It has 1 min 40 s of 30 min 6 s,"
-  )
+  expect wording.caveats(verdict, 8000)[0].contains("It has 1 min 40 s of 30 min 6 s,")
 }

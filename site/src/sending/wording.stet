@@ -1,7 +1,7 @@
 // The verdict in words, for the page and for the copied text.
 import ../audio/recording { Rate }
 import ../audio/units
-import ../files/wav { Shortfall }
+import ../files/facts { Shortfall }
 import ./figures { Figures, least_room_tone_ms }
 import ./gain
 import ./limits { Limit, Limits, Refusal }
@@ -14,10 +14,20 @@ pub fn tally(verdict: Verdict) -> Text {
   "{lines.size} of {Line.all.size} lines {verb} pass: {lines.map(line => Text(line.label)).join(", ")}."
 }
 
-pub fn shortfall_note(verdict: Verdict, rate: Rate) -> Text? {
-  claim (result is none) == (verdict.shortfall is none)
+// All that has to be said wherever the verdict is, in this order.
+pub fn caveats(verdict: Verdict, rate: Rate) -> List<Text> {
+  notes = [
+    shortfall_note(verdict, rate),
+    channel_note(verdict),
+    stretch_note(verdict.figures, rate),
+  ]
+  notes.filter_map(note => note)
+}
 
-  Shortfall { present, stated } = try verdict.shortfall
+fn shortfall_note(verdict: Verdict, rate: Rate) -> Text? {
+  claim (result is none) == (verdict.file.shortfall is none)
+
+  Shortfall { present, stated } = try verdict.file.shortfall
   lengths = "{cut_length(present, rate)} of {cut_length(stated, rate)}"
   samples = "{present.with_commas()} of the {stated.with_commas()} samples that its header states"
   "This file is cut short, so its tail is unknown. It has {lengths}, or {samples}."
@@ -30,9 +40,9 @@ fn cut_length(size: Size, rate: Rate) -> Text {
   "{seconds.without_trailing_zeros()} s"
 }
 
-pub fn channel_note(verdict: Verdict) -> Text? {
-  if verdict.channels == 1 { return none }
-  "Only the first of its {verdict.channels} channels was checked."
+fn channel_note(verdict: Verdict) -> Text? {
+  if verdict.file.channels == 1 { return none }
+  "Only the first of its {verdict.file.channels} channels was checked."
 }
 
 // This is none if the noise is the whole recording's.
@@ -53,7 +63,7 @@ pub fn lack(figures: Figures) -> Text? {
   }
 }
 
-pub fn stretch_note(figures: Figures, rate: Rate) -> Text? {
+fn stretch_note(figures: Figures, rate: Rate) -> Text? {
   why = if lack(figures) is some(lacking) { ", which has {lacking}" } else { "" }
   "The noise was taken from {try stretch(figures, rate)}{why}."
 }

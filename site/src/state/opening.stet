@@ -17,8 +17,7 @@ pub action open_first(files: List<File>) {
 
   bytes = await Files.read_bytes(file) else return refuse(name, "The browser couldn’t read it.")
   opened = wav.read(bytes) catch refusal { return refuse(name, refusal.reason) }
-  title = if opened.channels == 1 { name } else { "{name}, first channel" }
-  session.open(:given(title, opened.recording, opened.channels, opened.shortfall))
+  session.open(:file(name, opened))
 }
 
 fn refuse(name: Str, reason: Str) {

@@ -26,8 +26,7 @@ pub live current: Verdict? = if practice.is_hunting {
     figures: @measured,
     limits: @saved.value,
     open_findings: review.open_count,
-    channels: session.channels,
-    shortfall: session.shortfall,
+    file: session.file,
   }
 }
 

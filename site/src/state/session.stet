@@ -2,7 +2,8 @@
 import worker
 import ../audio/recording { Recording }
 import ../checks/report { Report }
-import ../files/wav { Shortfall }
+import ../files/facts { FileFacts }
+import ../files/wav { Opened }
 import ../studio/narration { Fault, Order }
 import ./camera
 import ./playback
@@ -15,22 +16,18 @@ import ./tour
 // This one has every kind of fault, well spread out.
 const example = Order { number: 15, length: :page, difficulty: :obvious }
 
-pub type Source =
-  | given(title: Text, recording: Recording, channels: Size, shortfall: Shortfall?)
-  | practice(Order)
+pub type Source = file(name: Text, opened: Opened) | pasted(Recording) | practice(Order)
 
 data Prepared {
   title: Text,
   checked: Report,
-  channels: Size = 1,
-  shortfall: Shortfall? = none,
+  file: FileFacts = FileFacts {},
   hidden_faults: List<Fault>? = none,
 }
 
 pub var title = "Worked example"
 pub var checked = Frozen.of(Report(narration.record(example).recording))
-pub var channels: Size = 1
-pub var shortfall: Shortfall? = none
+pub var file = FileFacts {}
 pub var times_opened = 0
 
 pub live rate = @checked.recording.rate
@@ -50,20 +47,19 @@ pub action open(source: Source) {
   readiness.use_whole_recording()
   @title = prepared.title
   @checked = Frozen.of(prepared.checked)
-  @channels = prepared.channels
-  @shortfall = prepared.shortfall
+  @file = prepared.file
   @times_opened += 1
   camera.show_all()
 }
 
 fn prepare(source: Source) -> Prepared {
   match source {
-    :given(name, recording, count, lacking) => Prepared {
-      title: name,
-      checked: Report(recording),
-      channels: count,
-      shortfall: lacking,
+    :file(name, opened) => Prepared {
+      title: if opened.file.channels == 1 { name } else { "{name}, first channel" },
+      checked: Report(opened.recording),
+      file: opened.file,
     }
+    :pasted(recording) => Prepared { title: "Pasted samples", checked: Report(recording) }
     :practice(order) => {
       made = narration.record(order)
       Prepared {

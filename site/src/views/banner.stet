@@ -8,9 +8,7 @@ pub view Banner(verdict: Verdict) {
   <div class="verdict" class.ready={verdict.is_ready()}>
     <div role="status">
       <p><strong>{verdict.headline()}</strong>" {wording.tally(verdict)}"</p>
-      if wording.shortfall_note(verdict, session.rate) is some(note) { <p>{note}</p> }
-      if wording.channel_note(verdict) is some(note) { <p>{note}</p> }
-      if wording.stretch_note(verdict.figures, session.rate) is some(note) { <p>{note}</p> }
+      for caveat in wording.caveats(verdict, session.rate) { <p>{caveat}</p> }
       if wording.gain_advice(verdict) is some(advice) { <p>{advice}</p> }
     </div>
     <Offer command={:use_whole}/>

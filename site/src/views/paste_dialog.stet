@@ -20,7 +20,7 @@ pub view PasteDialog(on.close) {
     }
 
     on.close()
-    session.open(:given("Pasted samples", Recording(known_rate, samples), 1, none))
+    session.open(:pasted(Recording(known_rate, samples)))
   }
 
   <dialog.Dialog aria-label="Check your own samples" on.close={on.close()}>
