@@ -11,7 +11,7 @@ import ./verdict { judged }
 
 test "the good take's figures are those worked out by hand" {
   found = Figures.of(good_take().checked())
-  expect found.rms == some(-21.7) and found.peak == some(-14.9) and found.noise == some(-65.0)
+  expect found.rms == some(-21.7) and found.peak == some(-14.9) and found.noise == :known(-65.0)
   expect times(found.lulls) == "1.00 1.00 1.00" and found.offset is none
 }
 
@@ -128,7 +128,7 @@ test "hiss alone has no times, and zeros alone have no figures at all" {
   found = Figures.of(room_of(-65.0).checked())
   expect found.rms == some(-65.0) and found.lulls is none
   expect Figures.of(Report(Recording(8000, zeros(500))))
-    == Figures { rms: none, peak: none, noise: none, lulls: none, offset: none }
+    == Figures { rms: none, peak: none, noise: :unknown(:no_room_tone), lulls: none, offset: none }
 }
 
 fn stretch(from_ms: Size, to_ms: Size, rate: Size = 44_100) -> NoiseSource {
@@ -138,48 +138,51 @@ fn stretch(from_ms: Size, to_ms: Size, rate: Size = 44_100) -> NoiseSource {
 test "a stretch gives the noise of its own room tone, and changes no other figure" {
   report = pickup_take().checked()
   usual = Figures.of(report)
-  expect usual.noise == some(-58.3)
+  expect usual.noise == :known(-58.3)
 
   // The third is mostly speech, and the fourth is nothing else.
-  cases: List<(NoiseSource, Decibels?)> = [
-    (stretch(2200, 2800), -65.0),
-    (stretch(4200, 4800), -53.0),
-    (stretch(1200, 2800), -65.0),
-    (stretch(1200, 1800), none),
+  cases: List<(NoiseSource, Noise)> = [
+    (stretch(2200, 2800), :known(-65.0)),
+    (stretch(4200, 4800), :known(-53.0)),
+    (stretch(1200, 2800), :known(-65.0)),
+    (stretch(1200, 1800), :unknown(:no_room_tone)),
   ]
-  for (source, level) in cases {
+  for (source, expected) in cases {
     found = Figures.of(report, source: source)
     expect found
-      == Figures { ..usual, noise: level, noise_source: source, room_tone: found.room_tone }
+      == Figures { ..usual, noise: expected, noise_source: source, room_tone: found.room_tone }
   }
 }
 
 test "a stretch that just reaches into a pause has too little room tone to give the noise" {
   report = humming_take().checked()
   found = Figures.of(report, source: stretch(1200, each(2053, 2300)))
-  expect found.noise is none and judged(found).not_passing() == [:noise]
+  expect found.noise == :unknown(:too_little_room_tone) and judged(found).not_passing() == [:noise]
 }
 
 test "350 ms of room tone is enough, and so is a recording's last half second" {
   samples = humming_take().samples()
   (size, source) = each((samples.size, stretch(1200, 2400)), (286_650, stretch(6000, 6500)))
   found = Figures.of(Report(Recording(44_100, samples[..size])), source: source)
-  expect found.noise is some(level) and -56.1 <= level <= -55.7
+  expect found.noise is :known(level) and -56.1 <= level <= -55.7
 }
 
 test "exactly 300 ms in all is enough for a stretch, and the whole recording can have less" {
   // Each pause has 150 ms of room tone, and the second one's ends at sample 11,600.
   report = Report(Recording(8000, (tone(500) + buzz(250, 30)).repeat(2) + tone(500)))
-  expect Figures.of(report, source: :stretch(Span(0, 11_600))).noise == some(-60.8)
-  expect Figures.of(report, source: :stretch(Span(0, 11_599))).noise is none
-  expect Figures.of(Report(Recording(8000, tone(500) + buzz(250, 30)))).noise == some(-60.8)
+  expect Figures.of(report, source: :stretch(Span(0, 11_600))).noise == :known(-60.8)
+  expect Figures.of(report, source: :stretch(Span(0, 11_599))).noise
+    == :unknown(:too_little_room_tone)
+  expect Figures.of(Report(Recording(8000, tone(500) + buzz(250, 30)))).noise == :known(-60.8)
 }
 
 test "digital silence in a stretch can't flatter the noise" {
   report = Report(Recording(8000, buzz(1000, 30) + zeros(600) + buzz(1000, 30) + tone(1000)))
-  expect Figures.of(report, source: stretch(700, 1600, rate: 8000)).noise == some(-60.8)
-  expect Figures.of(report, source: stretch(900, 1600, rate: 8000)).noise is none
-  expect Figures.of(report, source: stretch(1000, 1600, rate: 8000)).noise is none
+  expect Figures.of(report, source: stretch(700, 1600, rate: 8000)).noise == :known(-60.8)
+  expect Figures.of(report, source: stretch(900, 1600, rate: 8000)).noise
+    == :unknown(:too_little_room_tone)
+  expect Figures.of(report, source: stretch(1000, 1600, rate: 8000)).noise
+    == :unknown(:no_room_tone)
 }
 
 test "a DC offset still counts, though the stretch is too short to show one" {

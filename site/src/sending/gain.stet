@@ -12,7 +12,7 @@ spec fn fits(verdict: Verdict, line: Line, gain: Decibels) -> Bool {
   match line {
     :rms => if figures.rms is some(rms) { limits.rms_low <= rms + gain <= limits.rms_high }
     :peak => if figures.peak is some(peak) { peak + gain <= limits.peak }
-    :noise => if figures.noise is some(noise) { noise + gain <= limits.noise }
+    :noise => if figures.noise is :known(noise) { noise + gain <= limits.noise }
     else => true
   }
 }
@@ -56,7 +56,7 @@ pub fn advice(verdict: Verdict) -> Advice? {
   least = limits.rms_low - rms
   var most = min(limits.rms_high - rms, limits.peak - peak), blockers = List<Line>()
   if peak + least > limits.peak { blockers.push(:peak) }
-  if verdict.figures.noise is some(noise) {
+  if verdict.figures.noise is :known(noise) {
     most = min(most, limits.noise - noise)
     if noise + least > limits.noise { blockers.push(:noise) }
   }

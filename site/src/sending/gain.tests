@@ -24,15 +24,15 @@ test "a clipped take is turned down until its RMS passes too" {
 
 test "the peak or the noise alone can call for a gain, or rule one out" {
   expect advice(judged(Figures { ..fine, peak: 0.0 })) == some(:apply(-3.0))
-  expect advice(judged(Figures { ..fine, noise: -59.9 })) == some(:apply(-0.1))
+  expect advice(judged(Figures { ..fine, noise: :known(-59.9) })) == some(:apply(-0.1))
   expect said(Figures { ..fine, rms: -20.1, peak: 0.0 })
     == "No gain helps: the peak can’t pass while the RMS does."
-  expect said(Figures { ..fine, rms: -30.0, noise: -65.0 })
+  expect said(Figures { ..fine, rms: -30.0, noise: :known(-65.0) })
     == "No gain helps: the peak and the noise can’t pass while the RMS does."
 }
 
 test "unknown noise is left out, and isn't promised to pass" {
-  expect said(Figures { ..fine, noise: none }) == "nothing"
-  expect said(Figures { ..fine, rms: -24.0, noise: none })
+  expect said(Figures { ..fine, noise: :unknown(:no_room_tone) }) == "nothing"
+  expect said(Figures { ..fine, rms: -24.0, noise: :unknown(:no_room_tone) })
     == "Apply a gain of +1.0 dB to bring the RMS and peak within their limits."
 }

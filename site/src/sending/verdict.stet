@@ -33,7 +33,7 @@ spec fn Verdict.lacks_a_figure(self, line: Line) -> Bool {
   match line {
     :rms => @figures.rms is none
     :peak => @figures.peak is none
-    :noise => @figures.noise is none
+    :noise => @figures.noise is :unknown(_)
     :head | :gap => @figures.lulls is none
     :tail => @figures.lulls is none or @file.shortfall is not none
     :offset | :findings => false
@@ -45,7 +45,7 @@ spec fn Verdict.is_within_limit(self, line: Line) -> Bool {
   match line {
     :rms => @figures.rms is some(rms) and rms >= @limits.rms_low and rms <= @limits.rms_high
     :peak => @figures.peak is some(peak) and peak <= @limits.peak
-    :noise => @figures.noise is some(noise) and noise <= @limits.noise
+    :noise => @figures.noise is :known(noise) and noise <= @limits.noise
     :head =>
       @figures.lulls is some(lulls) and @limits.head_low <= lulls.head.length <= @limits.head_high
     :tail => @file.shortfall is none
@@ -69,7 +69,7 @@ fn Verdict.passes(self, line: Line) -> Bool? {
   match line {
     :rms => @limits.rms_low <= try @figures.rms <= @limits.rms_high
     :peak => try @figures.peak <= @limits.peak
-    :noise => try @figures.noise <= @limits.noise
+    :noise => try @figures.noise.level() <= @limits.noise
     :head => @limits.head_low <= (try @figures.lulls).head.length <= @limits.head_high
     :tail => @limits.tail_low <= (try @tail()).length <= @limits.tail_high
     :gap => (try @figures.lulls).longest_gap() <= @limits.gap
@@ -106,7 +106,7 @@ pub fn Verdict.headline(self) -> Str {
   // Whatever the limits are, nobody is told to send a chapter that's unmeasured, has no speech, or
   // has a fault that they haven't accepted.
   claim if result == "Ready to send" {
-    @figures.noise is not none and @figures.lulls is not none and @open_findings == 0
+    @figures.noise is :known(_) and @figures.lulls is not none and @open_findings == 0
   }
 
   // Nor one whose file is cut short, whatever has been accepted.

@@ -17,7 +17,7 @@ fn timed(head: Seconds, gap: Seconds, tail: Seconds) -> Lulls {
 pub const fine = Figures {
   rms: -20.0,
   peak: -6.0,
-  noise: -70.0,
+  noise: :known(-70.0),
   lulls: timed(0.7, 2, 2),
   offset: none,
 }
@@ -31,7 +31,11 @@ test "a figure on its limit passes, and one that's a step beyond it fails" {
     (Line.rms, Figures { ..fine, rms: -23.0 }, Figures { ..fine, rms: -23.1 }),
     (Line.rms, Figures { ..fine, rms: -18.0 }, Figures { ..fine, rms: -17.9 }),
     (Line.peak, Figures { ..fine, peak: -3.0 }, Figures { ..fine, peak: -2.9 }),
-    (Line.noise, Figures { ..fine, noise: -60.0 }, Figures { ..fine, noise: -59.9 }),
+    (
+      Line.noise,
+      Figures { ..fine, noise: :known(-60.0) },
+      Figures { ..fine, noise: :known(-59.9) },
+    ),
     (
       Line.head,
       Figures { ..fine, lulls: timed(0.5, 2, 2) },

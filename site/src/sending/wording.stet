@@ -2,7 +2,7 @@
 import ../audio/recording { Rate }
 import ../audio/units
 import ../files/facts { Shortfall }
-import ./figures { Figures, least_room_tone_ms }
+import ./figures { Figures, Lack, least_room_tone_ms }
 import ./gain
 import ./limits { Limit, Limits, Refusal }
 import ./verdict { Line, Verdict }
@@ -53,18 +53,16 @@ pub fn stretch(figures: Figures, rate: Rate) -> Text? {
   "a chosen stretch, {units.timecode(chosen.start, rate)} to {units.timecode(chosen.end, rate)}"
 }
 
-// Why the noise is unknown, if it is.
-pub fn lack(figures: Figures) -> Text? {
-  if figures.noise is not none { return none }
-  if figures.noise_source is :stretch(_) and figures.room_tone.count > 0 {
-    "too little room tone to measure (under {least_room_tone_ms} ms)"
-  } else {
-    "no room tone to measure"
+// Why the noise is unknown.
+pub fn lack(why: Lack) -> Text {
+  match why {
+    :no_room_tone => "no room tone to measure"
+    :too_little_room_tone => "too little room tone to measure (under {least_room_tone_ms} ms)"
   }
 }
 
 fn stretch_note(figures: Figures, rate: Rate) -> Text? {
-  why = if lack(figures) is some(lacking) { ", which has {lacking}" } else { "" }
+  why = if figures.noise is :unknown(lacking) { ", which has {lack(lacking)}" } else { "" }
   "The noise was taken from {try stretch(figures, rate)}{why}."
 }
 
@@ -72,7 +70,12 @@ pub fn gain_advice(verdict: Verdict) -> Text? {
   match try gain.advice(verdict) {
     :apply(change) => {
       amount = "{if change < 0 { "−" } else { "+" }}{change.abs()}"
-      helped = if verdict.figures.noise is none { "RMS and peak" } else { "RMS, peak and noise" }
+      helped = if verdict.figures.noise is :unknown(_) {
+        "RMS and peak"
+      } else {
+        "RMS, peak and noise"
+      }
+
       "Apply a gain of {amount} dB to bring the {helped} within their limits."
     }
     :no_gain_helps(blockers) => {
@@ -89,7 +92,7 @@ fn known_figure(verdict: Verdict, line: Line) -> Text? {
   match line {
     :rms => units.dbfs(try figures.rms)
     :peak => units.dbfs(try figures.peak)
-    :noise => units.dbfs(try figures.noise)
+    :noise => units.dbfs(try figures.noise.level())
     :head => "{(try figures.lulls).head.length} s"
     :tail => "{(try verdict.tail()).length} s"
     :gap => "{(try figures.lulls).longest_gap()} s"

@@ -45,10 +45,10 @@ pub view Summary() {
 view Noise(figures: Figures) {
   <Figure
     name="Background noise"
-    value={figures.noise.map(level => units.dbfs(level)) else "Unknown"}
+    value={figures.noise.level().map(level => units.dbfs(level)) else "Unknown"}
   >
-    if wording.lack(figures) is some(lack) {
-      {lack}
+    if figures.noise is :unknown(lack) {
+      {wording.lack(lack)}
     } else {
       "from {units.length(figures.room_tone.count, session.rate)} of pauses"
     }
