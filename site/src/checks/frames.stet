@@ -5,6 +5,10 @@ import ../audio/span { Span, is_covered }
 
 pub const frame_ms = 10
 
+// This is 10 ms at the highest rate. The claims need some such limit, to show that a frame's sum of
+// squares fits in a Measure.
+const longest_frame = 192_000 / 100
+
 // Stands in for the level of digital silence, which is below that of any sound.
 pub const silence_db = -200.0
 
@@ -24,9 +28,8 @@ pub spec fn is_loud(recording: Recording, threshold_db: F64, at: Int) -> Bool {
     and is_over(recording.samples[max(0, end - recording.rate / 100)..end], threshold_db)
 }
 
-// No frame has more samples than one at 192,000 Hz.
 spec fn is_over(samples: [i16], threshold_db: F64) -> Bool {
-  require samples.size <= 1920
+  require samples.size <= longest_frame
 
   proof sum_bounds(samples, square, 0, 1 << 30)
 
@@ -85,41 +88,36 @@ pub fn level_of(recording: Recording, frame: Span) -> Level {
   proved require is_frame(recording, frame)
   claim is_level_of(recording, frame, result)
 
-  own_db = level_in(recording, frame)
-  if lengthened(recording, frame) is some(full) {
-    min(own_db, level_in(recording, full))
-  } else {
-    own_db
-  }
+  sound_level(recording, frame) else silence_db
 }
 
 pub fn is_above(recording: Recording, frame: Span, threshold_db: F64) -> Bool {
   proved require is_frame(recording, frame)
   claim every at in frame.start..frame.end { is_loud(recording, threshold_db, at) == result }
 
-  if lengthened(recording, frame) is some(full) and not exceeds(recording, full, threshold_db) {
-    return false
+  sound_level(recording, frame) is some(level) and level > threshold_db
+}
+
+// This is none for digital silence, which is above no threshold.
+fn sound_level(recording: Recording, frame: Span) -> Level? {
+  proved require is_frame(recording, frame)
+  claim every threshold_db: F64 {
+    every at in frame.start..frame.end {
+      is_loud(recording, threshold_db, at) == (result is some(level) and level > threshold_db)
+    }
   }
 
-  exceeds(recording, frame, threshold_db)
-}
-
-// A few samples of hiss can be far above its level. So a short last frame counts as no louder than
-// the last 10 ms, which this gives. There's none for any other frame.
-fn lengthened(recording: Recording, frame: Span) -> Span? {
+  own_db = try level_in(recording, frame)
   size = samples_in(frame_ms, recording.rate)
-  if frame.size() < size { Span(max(0, frame.end - size), frame.end) } else { none }
+  if frame.size() == size { return own_db }
+
+  // A few samples of hiss can be far above its level. So a short last frame counts as no louder
+  // than the last 10 ms.
+  min(own_db, try level_in(recording, Span(max(0, frame.end - size), frame.end)))
 }
 
-fn level_in(recording: Recording, span: Span) -> Level {
-  recording.measure(span).rms_db() else silence_db
-}
-
-fn exceeds(recording: Recording, span: Span, threshold_db: F64) -> Bool {
-  proved require span.end <= recording.samples.size and span.size() <= 1920
-  claim result == is_over(recording.samples[span.start..span.end], threshold_db)
-
-  recording.measure(span).rms_db() is some(level) and level > threshold_db
+fn level_in(recording: Recording, span: Span) -> Level? {
+  Level(try recording.measure(span).rms_db())
 }
 
 // A frame in which a click starts may be loud only because of that click.
