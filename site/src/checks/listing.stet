@@ -1,6 +1,7 @@
 // Makes the timed list, in which each fault is one finding.
 import ../audio/recording { Rate, Recording, samples_in }
 import ../audio/span { Span, are_in_order, first_overlap }
+import ./cut_peaks { CutPeaks }
 import ./finding { Finding, Kind }
 import ./flat_tops { is_flat_top }
 import ./mouth_clicks { MouthClick, are_separate, has_each_mouth_click, is_mouth_click }
@@ -104,57 +105,41 @@ pub fn sample_faults(recording: Recording, mouth: [MouthClick]) -> List<Finding>
     found.kind != :seam and found.span.end <= recording.samples.size
   }
 
-  clipped = runs.find(recording.samples, :at_full_scale)
+  cut = CutPeaks.of(recording.samples)
   silent = runs.find(recording.samples, :at_zero)
-  flattened = flat_tops.find(recording.samples)
+  ring = samples_in(ring_ms, recording.rate)
+  sharp = without_corners(spikes.find(recording), cut, ring)
+  clicks = click_findings(sharp, mouth, cut, ring)
 
-  reach = samples_in(ring_ms, recording.rate)
-  sharp = without_corners(spikes.find(recording), clipped, flattened, reach)
-
-  findings_at(clipped, :clipping, "Stuck at full scale")
+  // Neither kind of click is ever on a cut peak.
+  prove every click in clicks { not cut.overlap(click.span) }
+  findings_at(cut.clipped, :clipping, "Stuck at full scale")
     + findings_at(silent, :silence, "Every sample is exactly zero")
-    + findings_at(flattened, :flat_top, "Cut flat below full scale")
-    + click_findings(sharp, mouth, clipped, flattened, reach)
+    + findings_at(cut.flattened, :flat_top, "Cut flat below full scale")
+    + clicks
 }
 
-// The corners of a flat top are sharp, but they're part of that one fault.
-fn without_corners(spikes: [Span], clipped: [Span], flattened: [Span], reach: Size) -> List<Span> {
-  proved require are_in_order(clipped) and are_in_order(flattened)
+// The corners of a cut peak are sharp, but they're part of that one fault.
+fn without_corners(spikes: [Span], cut: CutPeaks, reach: Size) -> List<Span> {
   claim every spike: Span {
-    result.has(spike) == (spikes.has(spike) and not is_corner(spike, clipped, flattened, reach))
+    result.has(spike) == (spikes.has(spike) and not cut.are_near(spike, reach))
   }
 
-  var kept = List<Span>()
-  for spike in spikes {
-    if not is_cut(spike.widened(reach), clipped, flattened) { kept.push(spike) }
-  }
-
-  kept
-}
-
-spec fn is_corner(spike: Span, clipped: [Span], flattened: [Span], reach: Size) -> Bool {
-  (any top in clipped { top.is_near(spike, reach) })
-    or any top in flattened { top.is_near(spike, reach) }
+  spikes.filter(spike => not cut.overlap(spike.widened(reach)))
 }
 
 // A mouth click is one finding, together with any spikes in its zone.
-fn click_findings(
-  spikes: [Span],
-  mouth: [MouthClick],
-  clipped: [Span],
-  flattened: [Span],
-  ring: Size,
-) -> List<Finding> {
-  proved require are_in_order(clipped) and are_in_order(flattened) and are_separate(mouth)
+fn click_findings(spikes: [Span], mouth: [MouthClick], cut: CutPeaks, ring: Size) -> List<Finding> {
+  proved require are_separate(mouth)
   claim every found in result {
     found.kind == :click
       and (spikes.has(found.span) or any click in mouth {
-        click.zone.contains(found.span) and not is_cut(click.zone, clipped, flattened)
+        click.zone.contains(found.span) and not cut.overlap(click.zone)
       })
   }
 
   claim every click in mouth {
-    if is_cut(click.zone, clipped, flattened) {
+    if cut.overlap(click.zone) {
       clicks_on(result, click.zone) == 0
     } else {
       clicks_on(result, click.zone) == 1 and any found in result { found.span.overlaps(click.body) }
@@ -163,71 +148,79 @@ fn click_findings(
 
   // No spike is lost, unless it's part of a sound that's listed as cut.
   claim every spike in spikes {
-    (any found in result { found.span.overlaps(spike) }) or any click in mouth {
-      click.zone.overlaps(spike) and is_cut(click.zone, clipped, flattened)
-    }
+    (any found in result { found.span.overlaps(spike) })
+      or any click in mouth { click.zone.overlaps(spike) and cut.overlap(click.zone) }
   }
 
-  zones = mouth.map(click => click.zone)
-  var found = List<Finding>(), spiky = Map<Span, Span>()
-  for i, spike in spikes {
-    invariant every done in spikes[..i] {
-      (any one in found { one.span == done })
-        or any click in mouth { spiky.get(click.zone) is some(part) and part.overlaps(done) }
-    }
-
-    invariant every zone, part in spiky { zone.contains(part) }
-    invariant every one in found {
-      one.kind == :click
-        and spikes.has(one.span)
-        and every click in mouth { not one.span.overlaps(click.zone) }
-    }
-
-    if first_overlap(spike, zones) is some(zone) and spike.within(zone) is some(part) {
-      spiky[zone] = part.joined(spiky.get(zone) else part)
-    } else {
-      found.push(sharp_click(spike))
-    }
-  }
-
-  for i, click in mouth {
-    invariant every spike in spikes {
-      (any one in found { one.span.overlaps(spike) }) or any j, other in mouth {
-        (j >= i or is_cut(other.zone, clipped, flattened))
-          and spiky.get(other.zone) is some(part)
-          and part.overlaps(spike)
-      }
-    }
-
-    invariant every one in found {
-      one.kind == :click
-        and (spikes.has(one.span) or any other in mouth {
-          other.zone.contains(one.span) and not is_cut(other.zone, clipped, flattened)
-        })
-    }
-
-    invariant every j, other in mouth {
-      if j >= i or is_cut(other.zone, clipped, flattened) {
-        clicks_on(found, other.zone) == 0
-      } else {
-        clicks_on(found, other.zone) == 1 and any one in found { one.span.overlaps(other.body) }
-      }
-    }
-
-    if not is_cut(click.zone, clipped, flattened) {
-      found.push(one_click(click.body, spiky.get(click.zone), ring))
-    }
-  }
-
-  found
+  sorted = sort_spikes(spikes, mouth.map(click => click.zone))
+  sorted.lone.map(sharp_click) + mouth_findings(mouth, sorted.by_zone, cut, ring)
 }
 
-fn is_cut(zone: Span, clipped: [Span], flattened: [Span]) -> Bool {
-  proved require are_in_order(clipped) and are_in_order(flattened)
-  claim result
-    == ((any top in clipped { top.overlaps(zone) }) or any top in flattened { top.overlaps(zone) })
+// The spikes that are in no mouth click's zone, and the part of each zone that has the others.
+data SortedSpikes { lone: List<Span>, by_zone: Map<Span, Span> }
 
-  first_overlap(zone, clipped) is not none or first_overlap(zone, flattened) is not none
+fn sort_spikes(spikes: [Span], zones: [Span]) -> SortedSpikes {
+  proved require are_in_order(zones)
+  claim every zone, part in result.by_zone { zone.contains(part) }
+  claim every spike in result.lone {
+    spikes.has(spike) and every zone in zones { not spike.overlaps(zone) }
+  }
+
+  claim every spike in spikes { result.has_kept(spike, zones) }
+
+  var sorted = SortedSpikes { lone: [], by_zone: Map() }
+  for i, spike in spikes {
+    invariant every done in spikes[..i] { sorted.has_kept(done, zones) }
+
+    if first_overlap(spike, zones) is some(zone) and spike.within(zone) is some(part) {
+      sorted.by_zone[zone] = part.joined(sorted.by_zone.get(zone) else part)
+    } else {
+      sorted.lone.push(spike)
+    }
+  }
+
+  sorted
+}
+
+spec fn SortedSpikes.has_kept(self, spike: Span, zones: [Span]) -> Bool {
+  @lone.has(spike)
+    or any zone in zones { @by_zone.get(zone) is some(part) and part.overlaps(spike) }
+}
+
+// One finding for each mouth click, unless it's listed as a cut peak.
+fn mouth_findings(
+  mouth: [MouthClick],
+  spiky: Map<Span, Span>,
+  cut: CutPeaks,
+  ring: Size,
+) -> List<Finding> {
+  proved require are_separate(mouth) and every zone, part in spiky { zone.contains(part) }
+  claim every found in result {
+    found.kind == :click and any click in mouth {
+      click.zone.contains(found.span) and not cut.overlap(click.zone)
+    }
+  }
+
+  claim every click in mouth {
+    clicks_on(result, click.zone) == if cut.overlap(click.zone) { 0 } else { 1 }
+  }
+
+  claim every click in mouth {
+    cut.overlap(click.zone) or result.has(one_click(click.body, spiky.get(click.zone), ring))
+  }
+
+  var findings = List<Finding>()
+  for i, click in mouth {
+    invariant every j, other in mouth {
+      clicks_on(findings, other.zone) == if j >= i or cut.overlap(other.zone) { 0 } else { 1 }
+    }
+
+    if not cut.overlap(click.zone) {
+      findings.push(one_click(click.body, spiky.get(click.zone), ring))
+    }
+  }
+
+  findings
 }
 
 // A spike on the click keeps its own samples if it's just one, or if the rest is only its ring.
