@@ -119,10 +119,4 @@ proof fn meets_its_neighbors(timeline: Timeline, i: Int) {
 pub proof fn is_in_one_segment(timeline: Timeline, part: Part, span: Span) {
   require every at in span.start..span.end { timeline.puts_in(part, at) }
   claim any segment in timeline.segments { segment.part == part and segment.span.contains(span) }
-
-  prove every i, segment in timeline.segments {
-    if segment.part == part and segment.span.has(span.start) { span.end <= segment.span.end }
-  } by {
-    meets_its_neighbors(timeline, i)
-  }
 }

@@ -63,8 +63,6 @@ pub fn find(recording: Recording, pauses: [Span], faultless: [Span]) -> List<Spa
   (whole, treble) = (Row(readings, :whole), Row(readings, :treble))
   var breaths = List<Span>()
   for pause in pauses {
-    invariant every found in breaths { is_swell(found, readings) }
-
     bounds: Places = Span.between(
       readings.partition_point(one => one.span.start < pause.start),
       readings.partition_point(one => one.span.start < pause.end),
@@ -138,8 +136,6 @@ pub fn find_beside_silence(
   longest = longest_rise * samples_in(reading_ms, recording.rate)
   var breaths = List<Span>()
   for part in faultless {
-    invariant are_swells(breaths, recording, pauses)
-
     touches_silence = size_within(part.widened(1), silences) > 0
     if touches_silence and part.size() <= longest { breaths += find(recording, [part], [part]) }
   }

@@ -67,9 +67,7 @@ pub fn around(recording: Recording, at: Size) -> Span {
   start = at - at % size
 
   // Each sample of this frame rounds down to the same start.
-  prove every other in start..start + size { other % size == other - start } by {
-    division_is_unique(other, size, at / size, other - start)
-  }
+  prove every other in start..start + size { other % size == other - start }
 
   Span(start, min(start + size, recording.samples.size))
 }

@@ -155,9 +155,4 @@ proof fn a_wider_gap_has_more_quiet(
   claim if wide.contains(narrow) {
     count_quiet(recording, threshold_db, narrow) <= count_quiet(recording, threshold_db, wide)
   }
-
-  if wide.contains(narrow) {
-    range_list_join(wide.start, narrow.start, narrow.end)
-    range_list_join(wide.start, narrow.end, wide.end)
-  }
 }

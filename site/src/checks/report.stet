@@ -200,12 +200,16 @@ pub proof fn a_plain_pause_is_measured(report: Report, pause: Span) {
   claim report.noise.count >= pause.size() - rate / 10
 
   spec middle = Span(pause.start + rate / 20, pause.end - rate / 20)
+
+  // All of the middle is clear, so it's in one clear stretch.
   prove every at in middle.start..middle.end {
     holes.is_well_inside(report.timeline.spans(:pause), rate / 20, at)
       and not room.is_faulty(report.findings, rate, at)
   }
 
   is_in_one_span(report.clear, middle)
+
+  // That's too long to be a gate's scrap.
   prove middle.size() >= rate * 3 / 10
   prove any tone in report.room_tone { tone.contains(middle) }
 }

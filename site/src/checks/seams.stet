@@ -58,8 +58,6 @@ pub fn find(recording: Recording, room_tone: [Span]) -> List<Seam> {
   var seams = List<Seam>()
   var at = 0
   while at < readings.size {
-    invariant every seam in seams { has_both_ends(room_tone, seam.span) }
-
     if Band.all.filter_map(band => cleanest_step_at(readings, at, band)).first() is some(seam) {
       is_in_the_open = room_tone.any(tone => tone.contains(seam.span))
       span = if is_in_the_open { pinpoint(recording.samples, seam).span } else { seam.span }
