@@ -1,4 +1,5 @@
 import test_tabs { css, open_tab }
+import ./steps { copied_text }
 
 with test_tabs
 
@@ -8,6 +9,13 @@ test "the page opens on a worked example, divided into phrases and pauses" {
   expect tab.count(css(".segment.phrase")) == 18 and tab.count(css(".segment.pause")) == 19
   expect tab.texts(css(".guide h3"))
     == ["Clipping", "Flat top", "Click", "Likely splice", "Digital silence"]
+}
+
+const readme: Str = embed "../../README.md"
+
+test "the worked example gives the text that README.md prints" {
+  text = copied_text(open_tab("/")).join("\n")
+  expect readme.contains("```text\n{text}\n```")
 }
 
 test "the help lists the keys, and they do nothing behind it or in a field" {
